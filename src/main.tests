@@ -1,0 +1,87 @@
+// These tests run the real server on a simulated network, disk and clock.
+import json
+import server/access_test { Customer }
+import server/request_search
+import server/scenarios { TestClient, anonymous, as_user, day, kill, start, wait }
+import ./samples { apple }
+
+fn with_server(scenario: fn()) {
+  settings = ["CURATOR_NAME=curator", "CURATOR_PASSWORD=curator password"]
+  scenarios.run(main, settings: settings, scenario)
+}
+
+fn sign_up(name: Str) -> TestClient {
+  as_user(name).with_login(anonymous().post("/join", "name={name}&password={name}+password", :form))
+}
+
+fn log_in(name: Str) -> TestClient {
+  as_user(name)
+    .with_login(anonymous().post("/login", "name={name}&password={name}+password", :form))
+}
+
+// ## The curator's tables
+
+test "the curator keeps the tables, members read them, and they survive a crash" with scenarios {
+  with_server(() => {
+    (curator, ann) = (log_in("curator"), sign_up("ann"))
+    cox = json.encode(apple(120, 130))
+    expect ann.put("/varieties/cox", cox).status() == 403
+    expect curator.put("/varieties/cox", cox).status() == 200
+
+    kill()
+    start([])
+    expect ann.get("/varieties").json_at("varieties.cox") == cox
+    expect anonymous().get("/varieties").status() == 401
+
+    expect ann.delete("/varieties/cox").status() == 403
+    expect curator.delete("/varieties/cox").status() == 204
+    expect curator.delete("/varieties/cox").status() == 404
+    expect ann.get("/varieties").json_at("varieties") == `{}`
+  })
+}
+
+test "a variety that makes no sense is refused" with scenarios {
+  with_server(() => {
+    curator = log_in("curator")
+    cox = json.encode(apple(120, 130))
+    expect curator.put("/varieties/Cox", cox).status() == 404
+    expect curator.put("/varieties/cox", cox.replace("130", "119")).status() == 400
+    expect curator.put("/varieties/cox", cox.replace(`:4,`, `:14,`)).status() == 400
+    expect curator.put("/varieties/cox", cox.replace(`["apple"]`, "[]")).status() == 400
+  })
+}
+
+// ## Accounts
+
+test "an old session needs the password to delete the account" with scenarios {
+  with_server(() => {
+    ann = sign_up("ann")
+    wait(day)
+    expect ann.delete("/me").status() == 403
+    expect ann.call("DELETE", "/me", `{"password":"ann password"}`).status() == 204
+  })
+}
+
+// ## Every route
+// These tests find each route by themselves. If one can't make a request work, send that route one
+// in the set-up.
+
+fn set_up_customer(name: Str) -> Customer {
+  (curator, owner, spare) = (log_in("curator"), sign_up(name), log_in(name))
+  _ = curator.put("/varieties/cox", json.encode(apple(120, 130)))
+  Customer {
+    people: [owner],
+    staff: [curator],
+    staff_only: ["PUT DELETE /varieties/:name"],
+    leavers: [(spare, spare.new_request("POST", "/logout", ""))],
+  }
+}
+
+test "each route keeps members apart" with scenarios {
+  set_time_limit(5m)
+  access_test.run(with_server, set_up_customer)
+}
+
+test "no sequence of requests breaks a rule" (seed: request_search.Seed) with scenarios {
+  request_search.run(with_server, seed, set_up_customer)
+}
