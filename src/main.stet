@@ -10,12 +10,14 @@ import server/http
 import server/members
 import server/saved_state
 import ./accounts
+import ./exchanges
 import ./state { curator_role, database }
 import ./varieties
 
 fn add_routes(edit router: http.Router<Text>) {
   accounts.add_routes(edit router)
   varieties.add_routes(edit router)
+  exchanges.add_routes(edit router)
   router.health("/healthz", () => true)
 }
 
@@ -29,7 +31,11 @@ fn main() {
   host = settings.host("HOST") else "127.0.0.1"
   port = settings.port("PORT") else 8080
 
-  http_config = http.Config { max_body: 65_536, staff_role: curator_role, logged_params: ["name"] }
+  http_config = http.Config {
+    max_body: 65_536,
+    staff_role: curator_role,
+    logged_params: ["name", "exchange"],
+  }
 
   // Check the settings first, since opening the data may upgrade it, and that can't be undone.
   http_config.validate(host)

@@ -2,7 +2,7 @@
 import json
 import server/access_test { Customer }
 import server/request_search
-import server/scenarios { TestClient, anonymous, as_user, day, kill, start, wait }
+import server/scenarios { Reply, TestClient, anonymous, as_user, day, kill, start, wait }
 import ./samples { apple }
 
 fn with_server(scenario: fn()) {
@@ -51,6 +51,33 @@ test "a variety that makes no sense is refused" with scenarios {
   })
 }
 
+// ## Exchanges
+
+// A scene begins on 1 March 2027, just after 09:00.
+fn schedule(client: TestClient, date: Str) -> Reply {
+  client.put("/exchanges/winter", json.object().put("closes_at", "{date}T09:00:00Z").finish())
+}
+
+fn status_of_exchange(client: TestClient) -> Text {
+  client.get("/exchanges").text_at("exchanges.0.status")
+}
+
+test "the curator can move a closing time until it has passed" with scenarios {
+  with_server(() => {
+    (curator, ann) = (log_in("curator"), sign_up("ann"))
+    expect schedule(ann, "2027-03-02").status() == 403
+    expect schedule(curator, "2026-03-02").status() == 400
+    expect schedule(curator, "2027-03-02").status() == 200
+    expect schedule(curator, "2027-03-03").status() == 200
+
+    wait(day)
+    expect status_of_exchange(ann) == "open"
+    wait(day)
+    expect status_of_exchange(ann) == "closed"
+    expect schedule(curator, "2027-03-09").text_at("error") == "closed"
+  })
+}
+
 // ## Accounts
 
 test "an old session needs the password to delete the account" with scenarios {
@@ -69,10 +96,11 @@ test "an old session needs the password to delete the account" with scenarios {
 fn set_up_customer(name: Str) -> Customer {
   (curator, owner, spare) = (log_in("curator"), sign_up(name), log_in(name))
   _ = curator.put("/varieties/cox", json.encode(apple(120, 130)))
+  _ = schedule(curator, "2027-03-02")
   Customer {
     people: [owner],
     staff: [curator],
-    staff_only: ["PUT DELETE /varieties/:name"],
+    staff_only: ["PUT DELETE /varieties/:name", "PUT /exchanges/:exchange"],
     leavers: [(spare, spare.new_request("POST", "/logout", ""))],
   }
 }

@@ -24,3 +24,24 @@ test "the tables hold at most 2,000 varieties" {
   expect is_allowed(State {}, "curator", state => add_varieties(edit state, 2_000))
   expect not is_allowed(State {}, "curator", state => add_varieties(edit state, 2_001))
 }
+
+// The rules are run at the epoch.
+const open = Exchange { closes_at: Moment.epoch() + 1ms }
+const closed = Exchange { closes_at: Moment.epoch() }
+
+fn with_exchange(exchange: Exchange) -> State {
+  var state = State {}
+  state.exchanges.put("winter", exchange)
+  state
+}
+
+fn postpone(edit state: State) {
+  state.exchanges.put("winter", Exchange { closes_at: Moment.epoch() + 1h })
+}
+
+test "only the curator sets a closing time, and not once it has passed" {
+  expect is_allowed(State {}, "curator", postpone)
+  expect is_allowed(with_exchange(open), "curator", postpone)
+  expect not is_allowed(with_exchange(open), "ann", postpone)
+  expect not is_allowed(with_exchange(closed), "curator", postpone)
+}

@@ -1,0 +1,45 @@
+// The routes for exchanges. The curator opens one each winter, and says when it closes.
+import error
+import json { Json }
+import server/http { Request, Response, SignedIn, Staff }
+import server/verbs { Verbs }
+import ./catalog { Name }
+import ./state { database, Exchange, Status }
+
+pub fn add_routes(edit router: http.Router<Text>) {
+  router.read("GET /exchanges", list)
+  router.write("PUT /exchanges/:exchange", schedule)
+}
+
+data ExchangeView is Json { name: Text, closes_at: Moment, status: Status }
+
+fn view(name: Str, exchange: Exchange, now: Moment) -> ExchangeView {
+  ExchangeView { name, closes_at: exchange.closes_at, status: exchange.status(now) }
+}
+
+data ExchangeList is Json { exchanges: List<ExchangeView> }
+
+fn list(_: SignedIn<Text>, request: Request) -> ExchangeList {
+  now = Clock.now()
+  database.read(request, state => ExchangeList {
+    exchanges: state.exchanges.all().to_list().map(((name, exchange)) => view(name, exchange, now)),
+  })
+}
+
+data Schedule is Json { closes_at: Moment }
+
+// Opens an exchange, or moves the closing time of one that's still open.
+fn schedule(curator: Staff<Text>, request: Request, exchange: Name, wanted: Schedule) -> Response {
+  database.write(request, curator, (state, tx) => {
+    if state.exchanges.has(exchange) { state.require_open(exchange, tx.now) }
+
+    // A closing can't be undone, so a mistyped year mustn't cause one.
+    if wanted.closes_at <= tx.now {
+      fail error.with_field(error.bad_request("must be in the future"), "closes_at")
+    }
+
+    scheduled = Exchange { closes_at: wanted.closes_at }
+    state.exchanges.put(exchange, scheduled)
+    http.json_of(200, view(exchange, scheduled, tx.now))
+  })
+}
