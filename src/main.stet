@@ -8,16 +8,23 @@ import server/auth
 import server/config
 import server/http
 import server/members
+import server/private_rows
 import server/saved_state
+import ./access
 import ./accounts
+import ./entries
 import ./exchanges
 import ./state { curator_role, database }
 import ./varieties
+
+// These are the only ways to look inside an entry, and each has a claim about whose it shows.
+claim never uses private_rows.read_as except [access.own_entry]
 
 fn add_routes(edit router: http.Router<Text>) {
   accounts.add_routes(edit router)
   varieties.add_routes(edit router)
   exchanges.add_routes(edit router)
+  entries.add_routes(edit router)
   router.health("/healthz", () => true)
 }
 

@@ -3,6 +3,7 @@ import json
 import server/access_test { Customer }
 import server/request_search
 import server/scenarios { Reply, TestClient, anonymous, as_user, day, kill, start, wait }
+import server/two_worlds
 import ./samples { apple }
 
 fn with_server(scenario: fn()) {
@@ -78,6 +79,82 @@ test "the curator can move a closing time until it has passed" with scenarios {
   })
 }
 
+// ## Entries
+
+const entry_path = "/exchanges/winter/entry"
+
+// Lists two apples that blossom together, opens an exchange until tomorrow, and returns the
+// curator.
+fn open_exchange() -> TestClient {
+  curator = log_in("curator")
+  _ = curator.put("/varieties/cox", json.encode(apple(120, 130)))
+  _ = curator.put("/varieties/discovery", json.encode(apple(118, 126)))
+  _ = schedule(curator, "2027-03-02")
+  curator
+}
+
+// `fields` is the JSON of the entry's trees, offers and wishes.
+fn enter(member: TestClient, fields: Str) -> Reply {
+  member.put(entry_path, "\{\"ship_to\":\"{member.name} Farm\",\"zone\":6,{fields}}")
+}
+
+const offers_both = `"offers":{"cox":1,"discovery":2}`
+const wants_cox = `"trees":[{"species":"apple"}],"wishes":[{"variety":"cox"}]`
+const wants_both = `"wishes":[{"variety":"cox","waive":["graft"]},{"variety":"discovery"}]`
+
+test "a member can replace or withdraw an entry until closing" with scenarios {
+  with_server(() => {
+    ann = sign_up("ann")
+    expect enter(ann, wants_cox).status() == 404
+    _ = open_exchange()
+    expect enter(ann, wants_cox).status() == 200
+    expect ann.delete(entry_path).status() == 204
+    expect ann.get(entry_path).status() == 404
+    expect ann.delete(entry_path).status() == 404
+    expect enter(ann, wants_cox).status() == 200
+    expect enter(ann, offers_both).status() == 200
+
+    wait(day)
+    expect enter(ann, wants_cox).text_at("error") == "closed"
+    expect ann.delete(entry_path).text_at("error") == "closed"
+    saved = ann.get(entry_path)
+    expect saved.int_at("offers.discovery") == 2 and saved.int_at("wishes.size") == 0
+  })
+}
+
+test "a mistake in an entry is refused, and its field is named" with scenarios {
+  with_server(() => {
+    _ = open_exchange()
+    ann = sign_up("ann")
+    for (fields, field) in [
+      (`"trees":[{"variety":"cox"},{"variety":"cocks"}]`, "trees[1]"),
+      (`"trees":[{"species":"aple"}]`, "trees[0]"),
+      (`"offers":{"cocks":1}`, "offers.cocks"),
+      (`"offers":{"cox":0}`, "offers.cox"),
+      (`"wishes":[{"variety":"cocks"}]`, "wishes[0].variety"),
+      (`"wishes":[{"variety":"cox"},{"variety":"cox"}]`, "wishes"),
+      (`"wishes":[{"variety":"cox","waive":["all"]}]`, "wishes[0].waive[0]"),
+    ] {
+      reply = enter(ann, fields)
+      expect reply.status() == 400 and reply.text_at("field") == field
+    }
+  })
+}
+
+// This runs in two worlds, and Ann enters in only one. Then the others try every route, and the
+// test fails if they're sent anything different.
+test "nobody else can tell that Ann has entered, not even the curator" with scenarios {
+  two_worlds.run(with_server, worlds => {
+    (curator, ann, bo) = (open_exchange(), sign_up("ann"), sign_up("bo"))
+    _ = enter(bo, wants_cox)
+    _ = worlds.secretly(
+      owner: ann,
+      outsiders: [bo, curator, anonymous()],
+      () => enter(ann, offers_both),
+    )
+  })
+}
+
 // ## Accounts
 
 test "an old session needs the password to delete the account" with scenarios {
@@ -94,9 +171,8 @@ test "an old session needs the password to delete the account" with scenarios {
 // in the set-up.
 
 fn set_up_customer(name: Str) -> Customer {
-  (curator, owner, spare) = (log_in("curator"), sign_up(name), log_in(name))
-  _ = curator.put("/varieties/cox", json.encode(apple(120, 130)))
-  _ = schedule(curator, "2027-03-02")
+  (curator, owner, spare) = (open_exchange(), sign_up(name), log_in(name))
+  _ = enter(owner, "{offers_both},{wants_both}")
   Customer {
     people: [owner],
     staff: [curator],

@@ -45,3 +45,42 @@ test "only the curator sets a closing time, and not once it has passed" {
   expect not is_allowed(with_exchange(open), "ann", postpone)
   expect not is_allowed(with_exchange(closed), "curator", postpone)
 }
+
+fn enter(edit state: State, member: Str) {
+  state.entries.put(("winter", member), Private(member, Entry { ship_to: "the hall", zone: 6 }))
+}
+
+test "a member changes only their own entry" {
+  var before = with_exchange(open)
+  expect is_allowed(before, "ann", state => enter(edit state, "ann"))
+  expect not is_allowed(before, "curator", state => enter(edit state, "ann"))
+
+  for_bo = Private("bo", Entry { ship_to: "the hall", zone: 6 })
+  expect not is_allowed(before, "ann", state => state.entries.put(("winter", "ann"), for_bo))
+
+  enter(edit before, "ann")
+  expect not is_allowed(before, "bo", state => state.entries.remove(("winter", "ann")))
+}
+
+test "nobody enters an exchange that's closed or doesn't exist" {
+  expect not is_allowed(with_exchange(closed), "ann", state => enter(edit state, "ann"))
+  expect not is_allowed(State {}, "ann", state => enter(edit state, "ann"))
+}
+
+test "an exchange has at most 500 entries" {
+  var before = with_exchange(open)
+  for i in 1..500 { enter(edit before, "member-{i}") }
+  expect is_allowed(before, "ann", state => enter(edit state, "ann"))
+
+  enter(edit before, "bo")
+  expect not is_allowed(before, "ann", state => enter(edit state, "ann"))
+}
+
+test "a removed member's rows are deleted, and nobody else's are" {
+  var state = with_exchange(closed), tx = saved_state.fake_tx("ann", Moment.epoch())
+  for member in ["ann", "bo"] { enter(edit state, member) }
+  expect is_allowed(state, "ann", after => after.remove_member(edit tx, "ann"))
+
+  state.remove_member(edit tx, "ann")
+  expect state.entries.all().keys() == [("winter", "bo")]
+}

@@ -1,0 +1,36 @@
+// What one member privately hands in for an exchange.
+import json { Json }
+import ./catalog { Name, Zone }
+
+// A tree that's known only by its species, such as a rootstock, can be grafted onto. It doesn't
+// count as a pollinator, since nobody knows when it blossoms.
+pub type Tree = variety(Name) | species(Name)
+
+pub type Check = hardiness | graft | pollinator
+
+pub type Waivers = List<Check> where it.size <= 3, "can list at most 3 checks"
+pub data Wish { variety: Name, waive: Waivers = [] }
+
+pub type Sticks = Int where 1 <= it <= 1_000
+pub type Address = Text where not it.is_blank() and it.size <= 500, "must be 1 to 500 bytes of text"
+pub type Trees = List<Tree> where it.size <= 200, "can list at most 200 trees"
+pub type Offers = Map<Name, Sticks> where it.size <= 200, "can list at most 200 varieties"
+
+pub type Wishes = List<Wish>
+  where it.size <= 50 and is_each_once(it), "can list at most 50 varieties, each once"
+
+fn is_each_once(wishes: [Wish]) -> Bool {
+  Set.of(wishes.map(wish => wish.variety)).size == wishes.size
+}
+
+pub data Entry {
+  ship_to: Address,
+  zone: Zone,
+  trees: Trees = [],
+  offers: Offers = Map(),
+  wishes: Wishes = [],  // The most wanted comes first.
+}
+
+pub Entry is Json
+
+pub const max_entries = 500  // in one exchange
