@@ -31,3 +31,14 @@ pub data Variety {
 pub Variety is Json
 
 pub const max_varieties = 2_000
+
+// The tables as the deal reads them. It refers to a variety by its row, which is its position here.
+pub type Catalog = Map<Name, Variety>
+
+// Whether one variety can pollinate another. The caller makes sure that they aren't the same one.
+pub fn Variety.pollinates(self, other: Variety) -> Bool {
+  @has_pollen
+    and @blossom.first_day <= other.blossom.last_day
+    and other.blossom.first_day <= @blossom.last_day
+    and @species == other.species
+}

@@ -1,0 +1,59 @@
+// One member's orchard during the deal: which varieties would grow there, and which would be
+// pollinated. The deal asks about every variety at each search for a partner, so the answers are
+// kept in lists, by row of the catalog.
+import ./catalog { Catalog, Name }
+import ./entry { Entry }
+
+pub type Orchard {
+  pub readonly is_hardy: List<Bool>,
+  pub readonly is_graftable: List<Bool>,
+  pub readonly is_pollinated: List<Bool>,
+}
+
+// A tree whose variety the curator has since deleted counts for nothing.
+pub fn Orchard.new(catalog: Catalog, entry: Entry) -> Orchard {
+  var stocks = Set<Name>(), is_pollinated = catalog.map((_, variety) => variety.is_self_fertile)
+  for tree in entry.trees {
+    match tree {
+      :species(species) => stocks.add(species)
+      :variety(name) => if catalog.position(name) is some(row) {
+        stocks.add(catalog.value_at(row).species)
+        spread_pollen(edit is_pollinated, catalog, row)
+      }
+    }
+  }
+
+  Orchard {
+    is_hardy: catalog.map((_, variety) => variety.coldest_zone <= entry.zone),
+    is_graftable: catalog.map((_, variety) => variety.grafts_onto.any(stock => stocks.has(stock))),
+    is_pollinated,
+  }
+}
+
+fn spread_pollen(edit is_pollinated: [Bool], catalog: Catalog, source: Int) {
+  variety = catalog.value_at(source)
+  for row in 0..catalog.size {
+    if not is_pollinated[row] and row != source and variety.pollinates(catalog.value_at(row)) {
+      is_pollinated[row] = true
+    }
+  }
+}
+
+// A cutting that only came because a check was waived may die, so nothing relies on its pollen.
+fn Orchard.would_thrive(self, row: Int) -> Bool { @is_hardy[row] and @is_graftable[row] }
+
+pub fn Orchard.graft(edit self, catalog: Catalog, row: Int) {
+  if @would_thrive(row) { spread_pollen(edit @is_pollinated, catalog, row) }
+}
+
+// Whether `partner` would pollinate `wanted` here, and pass every check itself.
+pub fn Orchard.suits_as_partner(self, catalog: Catalog, partner: Int, wanted: Int) -> Bool {
+  @would_pollinate(catalog, partner, wanted)
+    and (@is_pollinated[partner] or @would_pollinate(catalog, wanted, partner))
+}
+
+fn Orchard.would_pollinate(self, catalog: Catalog, source: Int, target: Int) -> Bool {
+  source != target
+    and @would_thrive(source)
+    and catalog.value_at(source).pollinates(catalog.value_at(target))
+}
