@@ -1,0 +1,122 @@
+// Deals out the cuttings. This is a pure function of the curator's tables and the entries.
+import ./catalog { Catalog, Name }
+import ./entry { Entry, Wish }
+import ./orchard { Orchard }
+import ./stock { Place, Stock }
+
+// One stick. If it came to pollinate a wish, `partner_of` is that wish's variety.
+pub data Cutting { variety: Name, donor: Place, partner_of: Name? = none }
+
+pub type Obstacle = unlisted | too_cold | incompatible | no_wood | no_pollinator
+pub data Miss { variety: Name, reason: Obstacle }
+
+// What one member comes away with: their cuttings in the order dealt, and the wishes that remain.
+pub data Share { cuttings: List<Cutting> = [], missed: List<Miss> = [] }
+
+// `entries` are in the order of the first round, and the result has a share for each.
+pub fn deal(catalog: Catalog, entries: [Entry]) -> List<Share> {
+  var stock = Stock(catalog, entries), orchards = entries.map(entry => Orchard(catalog, entry))
+  var shares = List.filled(entries.size, Share {})
+  var playing = List<Place>.filled_by(entries.size, place => place)
+  while not playing.is_empty() {
+    // A member who gets nothing drops out, since their orchard is as it was and no wood is added.
+    var served = List<Place>()
+    for place in playing {
+      wishes = entries[place].wishes
+      if take_turn(catalog, edit stock, place, wishes, edit orchards[place], edit shares[place]) {
+        served.push(place)
+      }
+    }
+
+    playing = served.reversed()
+  }
+
+  shares
+}
+
+// Grants the highest wish that can be granted now. If there's none, it notes why and returns false.
+// A wish that was passed over is tried again, since a later cutting may be its pollinator.
+fn take_turn(
+  catalog: Catalog,
+  edit stock: Stock,
+  place: Place,
+  wishes: [Wish],
+  edit orchard: Orchard,
+  edit share: Share,
+) -> Bool {
+  var missed = List<Miss>()
+  for wish in wishes {
+    if share.cuttings.any(cutting => cutting.variety == wish.variety) { continue }
+    match consider(catalog, stock, place, wishes, orchard, wish) {
+      :blocked(reason) => missed.push(Miss { variety: wish.variety, reason })
+      :granted(row, partner) => {
+        share.cuttings.push(Cutting { variety: wish.variety, donor: stock.take_stick(row, place) })
+        orchard.graft(catalog, row)
+        if partner is some(partner_row) {
+          share.cuttings.push(Cutting {
+            variety: catalog.key_at(partner_row),
+            donor: stock.take_stick(partner_row, place),
+            partner_of: wish.variety,
+          })
+
+          orchard.graft(catalog, partner_row)
+        }
+
+        return true
+      }
+    }
+  }
+
+  share.missed = missed
+  false
+}
+
+type Verdict = granted(row: Int, partner: Int?) | blocked(Obstacle)
+
+fn consider(
+  catalog: Catalog,
+  stock: Stock,
+  place: Place,
+  wishes: [Wish],
+  orchard: Orchard,
+  wish: Wish,
+) -> Verdict {
+  row = catalog.position(wish.variety) else return :blocked(:unlisted)
+  if not orchard.is_hardy[row] and not wish.waive.has(:hardiness) { return :blocked(:too_cold) }
+  if not orchard.is_graftable[row] and not wish.waive.has(:graft) { return :blocked(:incompatible) }
+  if stock.sticks_for(row, place) <= 0 { return :blocked(:no_wood) }
+  if orchard.is_pollinated[row] or wish.waive.has(:pollinator) { return :granted(row, none) }
+
+  partner = find_partner(catalog, stock, place, wishes, orchard, row)
+  if partner is none { :blocked(:no_pollinator) } else { :granted(row, partner) }
+}
+
+// Prefers the member's own wishes, in their order. Failing that it takes the most plentiful
+// variety, which is the least likely to be missed by someone else.
+fn find_partner(
+  catalog: Catalog,
+  stock: Stock,
+  place: Place,
+  wishes: [Wish],
+  orchard: Orchard,
+  wanted: Int,
+) -> Int? {
+  for wish in wishes {
+    row = catalog.position(wish.variety) else continue
+    if orchard.suits_as_partner(catalog, row, wanted) and stock.sticks_for(row, place) > 0 {
+      return row
+    }
+  }
+
+  var best: Int? = none, most = 0
+  for row in 0..catalog.size {
+    if not orchard.suits_as_partner(catalog, row, wanted) { continue }
+    sticks = stock.sticks_for(row, place)
+    if sticks > most {
+      best = row
+      most = sticks
+    }
+  }
+
+  best
+}

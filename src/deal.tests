@@ -1,0 +1,107 @@
+import ./entry { Check, Sticks, Tree }
+import ./samples { sample_catalog }
+
+fn donor(offers: List<(Name, Sticks)>) -> Entry {
+  Entry { ship_to: "the hall", zone: 6, offers: Map.of_pairs(offers) }
+}
+
+fn member(tree: Tree, wishes: [Name], waive: List<Check> = []) -> Entry {
+  Entry {
+    ship_to: "the hall",
+    zone: 6,
+    trees: [tree],
+    wishes: wishes.map(variety => Wish { variety, waive }),
+  }
+}
+
+// Deals, and describes each share but the donor's. A "+" marks a partner.
+fn dealt(offers: List<(Name, Sticks)>, members: [Entry]) -> List<Text> {
+  shares = deal(sample_catalog(), members + [donor(offers)])
+  shares[..members.size].map(share => {
+    cuttings = share.cuttings.map(cutting => {
+      if cutting.partner_of is none { "{cutting.variety}" } else { "+{cutting.variety}" }
+    })
+
+    (cuttings + share.missed.map(miss => "{miss.variety}:{miss.reason.name}")).join(" ")
+  })
+}
+
+const rootstock: Tree = :species("apple")
+const every_check: List<Check> = [:hardiness, :graft, :pollinator]
+
+expect deal(sample_catalog(), []) == []
+
+test "turns go back and forth" {
+  names: List<Name> = ["bramley", "comice", "cox", "discovery", "fiesta", "late", "tender"]
+  anyone = member(rootstock, names, every_check)
+  shares = dealt(names.map(name => (name, 1)), [anyone, anyone, anyone])
+  expect shares[0].starts_with("bramley late tender comice:no_wood")
+  expect shares[1].starts_with("comice fiesta bramley:no_wood")
+  expect shares[2].starts_with("cox discovery bramley:no_wood")
+}
+
+test "a wish that fails a check is passed over, and the turn goes to the next wish" {
+  picky = member(:variety("cox"), ["deleted", "tender", "comice", "late", "bramley", "fiesta"])
+  offers: List<(Name, Sticks)> = [("tender", 1), ("comice", 1), ("late", 1), ("fiesta", 1)]
+  expect dealt(offers, [picky, member(:variety("cox"), ["fiesta"])]) == [
+    "fiesta deleted:unlisted tender:too_cold comice:incompatible late:no_pollinator bramley:no_wood",
+    "fiesta:no_wood",
+  ]
+}
+
+test "a waiver lifts only its own check" {
+  for (waived, reason) in [
+    (Check.hardiness, "incompatible"),
+    (Check.graft, "too_cold"),
+    (Check.pollinator, "too_cold"),
+  ] {
+    expect dealt([("tender", 1)], [member(:species("plum"), ["tender"], [waived])])
+      == ["tender:{reason}"]
+  }
+
+  expect dealt([("tender", 1)], [member(:species("plum"), ["tender"], [:hardiness, :graft])])
+    == ["tender:no_pollinator"]
+  expect dealt([("tender", 1)], [member(:species("plum"), ["tender"], every_check)]) == ["tender"]
+}
+
+test "no partner is added for a wish that doesn't need one" {
+  offers: List<(Name, Sticks)> = [("cox", 9), ("fiesta", 9), ("victoria", 9)]
+  members = [
+    member(:variety("discovery"), ["cox"]),
+    member(:species("plum"), ["victoria"]),
+    member(rootstock, ["cox"], [:pollinator]),
+  ]
+
+  expect dealt(offers, members) == ["cox", "victoria", "cox"]
+}
+
+test "a tree of the same variety is no pollinator" {
+  expect dealt([("cox", 1)], [member(:variety("cox"), ["cox"])]) == ["cox:no_pollinator"]
+}
+
+test "a partner is another of the member's wishes, or else the most plentiful that suits" {
+  offers: List<(Name, Sticks)> = [("cox", 2), ("discovery", 2), ("fiesta", 3), ("tender", 9)]
+  expect dealt(offers, [member(rootstock, ["cox", "discovery"]), member(rootstock, ["cox"])])
+    == ["cox +discovery", "cox +fiesta"]
+}
+
+test "when the partners run out, the wish's own stick stays for someone who can use it" {
+  needy = member(rootstock, ["cox"])
+  expect dealt([("cox", 3), ("fiesta", 1)], [needy, needy, member(:variety("fiesta"), ["cox"])])
+    == ["cox +fiesta", "cox:no_pollinator", "cox"]
+}
+
+test "a triploid that was passed over is granted once a later wish can pollinate it" {
+  offers: List<(Name, Sticks)> = [("bramley", 1), ("cox", 1), ("fiesta", 1)]
+  expect dealt(offers, [member(rootstock, ["bramley"])]) == ["bramley:no_pollinator"]
+  expect dealt(offers, [member(rootstock, ["bramley", "cox"])]) == ["cox +fiesta bramley"]
+}
+
+test "a cutting that may not survive isn't counted on as a pollinator" {
+  hopeful = Entry {
+    ..member(rootstock, []),
+    wishes: [Wish { variety: "tender", waive: every_check }, Wish { variety: "cox" }],
+  }
+
+  expect dealt([("tender", 1), ("cox", 1)], [hopeful]) == ["tender cox:no_pollinator"]
+}
