@@ -1,0 +1,178 @@
+// Compares the deal with a slow, plain version, which calls none of its code. The plain version
+// remembers only the cuttings so far, and works everything else out afresh for each question.
+import random
+import ./catalog { Blossom, Catalog, Name, Variety }
+import ./deal { Cutting, Miss, Obstacle, Share }
+import ./entry { Check, Entry, Tree, Wish }
+
+type Model { catalog: Catalog, entries: List<Entry>, shares: List<Share> }
+
+fn Model.is_hardy(self, place: Int, name: Name) -> Bool {
+  @entries[place].zone >= @catalog[name].coldest_zone
+}
+
+fn Model.is_graftable(self, place: Int, name: Name) -> Bool {
+  stocks = @catalog[name].grafts_onto
+  @entries[place].trees.any(tree => match tree {
+    :species(species) => stocks.has(species)
+    :variety(grown) => @catalog.has(grown) and stocks.has(@catalog[grown].species)
+  })
+}
+
+fn Model.thrives(self, place: Int, name: Name) -> Bool {
+  @is_hardy(place, name) and @is_graftable(place, name)
+}
+
+fn Model.pollinates(self, source: Name, target: Name) -> Bool {
+  (a, b) = (@catalog.get(source) else return false, @catalog[target])
+  shared_days =
+    min(a.blossom.last_day, b.blossom.last_day) - max(a.blossom.first_day, b.blossom.first_day) + 1
+  source != target and a.species == b.species and a.has_pollen and shared_days >= 1
+}
+
+// Whether `name` would be pollinated if the member also got `extra`.
+fn Model.is_pollinated(self, place: Int, name: Name, extra: List<Name> = []) -> Bool {
+  cuttings = @shares[place].cuttings.map(cutting => cutting.variety) + extra
+  @catalog[name].is_self_fertile
+    or @entries[place].trees.any(tree => tree is :variety(grown) and @pollinates(grown, name))
+    or cuttings.any(other => @thrives(place, other) and @pollinates(other, name))
+}
+
+fn Model.spare(self, donor: Int, name: Name, place: Int) -> Int {
+  if donor == place { return 0 }
+  asked = @shares.sum(share => share.cuttings.count(c => c.donor == donor and c.variety == name))
+  (@entries[donor].offers.get(name) else 0) - asked
+}
+
+fn Model.spares(self, name: Name, place: Int) -> List<Int> {
+  List.filled_by(@entries.size, donor => @spare(donor, name, place))
+}
+
+fn Model.partner(self, place: Int, wanted: Name) -> Name? {
+  suitable = @catalog.keys().filter(name => {
+    @spares(name, place).sum() > 0
+      and @is_pollinated(place, wanted, [name])
+      and @is_pollinated(place, name, [wanted])
+  })
+
+  for wish in @entries[place].wishes {
+    if suitable.has(wish.variety) { return wish.variety }
+  }
+
+  suitable.sorted_by(name => -@spares(name, place).sum()).first()
+}
+
+fn Model.needs_partner(self, place: Int, wish: Wish) -> Bool {
+  not wish.waive.has(:pollinator) and not @is_pollinated(place, wish.variety)
+}
+
+fn Model.obstacle(self, place: Int, wish: Wish) -> Obstacle? {
+  name = wish.variety
+  if not @catalog.has(name) { return :unlisted }
+  if not (@is_hardy(place, name) or wish.waive.has(:hardiness)) { return :too_cold }
+  if not (@is_graftable(place, name) or wish.waive.has(:graft)) { return :incompatible }
+  if @spares(name, place).sum() == 0 { return :no_wood }
+  if @needs_partner(place, wish) and @partner(place, name) is none { return :no_pollinator }
+  none
+}
+
+fn Model.open_wishes(self, place: Int) -> List<Wish> {
+  @entries[place].wishes.filter(wish => @shares[place].cuttings.all(c => c.variety != wish.variety))
+}
+
+fn Model.give(edit self, place: Int, variety: Name, partner_of: Name?) {
+  spares = @spares(variety, place)
+  donor = spares.find_where(sticks => sticks == spares.max()) else panic("there are entries")
+  @shares[place].cuttings.push(Cutting { variety, donor, partner_of })
+}
+
+fn Model.take_turn(edit self, place: Int) {
+  wishes = @open_wishes(place)
+  wish = wishes.first_where(each_wish => @obstacle(place, each_wish) is none) else {
+    // The reasons are those of the member's first empty turn.
+    if @shares[place].missed.is_empty() {
+      @shares[place].missed = wishes.map(missed => Miss {
+        variety: missed.variety,
+        reason: @obstacle(place, missed) else panic("none can be granted"),
+      })
+    }
+
+    return
+  }
+
+  partner = if @needs_partner(place, wish) { @partner(place, wish.variety) } else { none }
+  @give(place, wish.variety, none)
+  if partner is some(name) { @give(place, name, wish.variety) }
+}
+
+// Nobody drops out here: everyone has a turn in every round.
+fn plain_deal(catalog: Catalog, entries: [Entry]) -> List<Share> {
+  var model = Model { catalog, entries, shares: List.filled(entries.size, Share {}) }
+  for round in 0..=names.size {
+    for turn in 0..entries.size {
+      model.take_turn(if round % 2 == 0 { turn } else { entries.size - 1 - turn })
+    }
+  }
+
+  model.shares
+}
+
+// ## Small, crowded worlds
+
+// The last of these is never in the tables.
+const names: List<Name> = ["a", "b", "c", "d", "e", "f", "g", "deleted"]
+
+fn draw_species(edit rng: random.Rng) -> Name {
+  if rng.chance(0.75) { "apple" } else { "pear" }
+}
+
+fn draw_variety(edit rng: random.Rng) -> Variety {
+  (species, first_day) = (draw_species(edit rng), rng.between(1, 5))
+  Variety {
+    species,
+    coldest_zone: rng.between(3, 5),
+    grafts_onto: [species, draw_species(edit rng)],
+    blossom: Blossom { first_day, last_day: first_day + rng.below(3) },
+    is_self_fertile: rng.chance(0.15),
+    has_pollen: rng.chance(0.75),
+  }
+}
+
+fn draw_tree(edit rng: random.Rng) -> Tree {
+  if rng.chance(0.5) { :species(draw_species(edit rng)) } else { :variety(names[rng.below(8)]) }
+}
+
+fn draw_entry(edit rng: random.Rng) -> Entry {
+  (offered, wanted) = (rng.sample(names, rng.below(6)), rng.sample(names, rng.below(7)))
+  Entry {
+    ship_to: "the hall",
+    zone: rng.between(4, 6),
+    trees: List.filled_by(rng.below(4), _ => draw_tree(edit rng)),
+    offers: Map.of(offered, name => (name, rng.between(1, 3))),
+    wishes: wanted.map(variety => Wish { variety, waive: Check.all.filter(_ => rng.chance(0.15)) }),
+  }
+}
+
+// Returns the shares of the world that this seed gives.
+fn compare(seed: Int) -> List<Share> {
+  var rng = random.new(seed)
+  catalog = Map.of(names[..7], name => (name, draw_variety(edit rng)))
+  entries = List.filled_by(rng.between(1, 6), _ => draw_entry(edit rng))
+  shares = deal.deal(catalog, entries)
+  expect shares == plain_deal(catalog, entries)
+  shares
+}
+
+test "the deal agrees with the plain version" (seed: Int) { _ = compare(seed) }
+
+test "they agree in 2,000 worlds, which have many partners and every kind of miss" {
+  var partners = 0, reasons = Set<Obstacle>()
+  for seed in 0..2_000 {
+    for share in compare(seed) {
+      partners += share.cuttings.count(cutting => cutting.partner_of is not none)
+      for miss in share.missed { reasons.add(miss.reason) }
+    }
+  }
+
+  expect partners > 500 and reasons.size == Obstacle.all.size
+}
