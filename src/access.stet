@@ -1,7 +1,8 @@
 // Who may see what. Handlers look inside private rows only through these functions.
 import error
 import server/http
-import server/private_rows
+import server/private_rows { Private }
+import ./deal { Share }
 import ./entry { Entry }
 import ./state { State }
 
@@ -10,4 +11,26 @@ pub fn own_entry(state: State, caller: http.SignedIn<Text>, exchange: Str) -> En
 
   stored = error.found(state.entries.get((exchange, caller.id)))
   error.found(stored.read(private_rows.read_as(caller.id)))
+}
+
+pub fn own_share(state: State, caller: http.SignedIn<Text>, exchange: Str) -> Share {
+  claim before private_rows.read_as(owner) { owner == caller.id }
+
+  stored = error.found(state.shares.get((exchange, caller.id)))
+  error.found(stored.read(private_rows.read_as(caller.id)))
+}
+
+// Every entry, by member. main.stet keeps this for the deal alone.
+pub fn sealed_entries(state: State, exchange: Str) -> Map<Text, Entry> {
+  var entries = Map<Text, Entry>()
+  for row in state.entries.all().under(exchange) {
+    (_, member) = row.key()
+    entries[member] = contents(row.value())
+  }
+
+  entries
+}
+
+fn contents<T: Copy>(stored: Private<T>) -> T {
+  stored.read(private_rows.read_as(stored.owner)) else panic("its owner can read a row")
 }

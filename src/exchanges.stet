@@ -4,11 +4,13 @@ import json { Json }
 import server/http { Request, Response, SignedIn, Staff }
 import server/verbs { Verbs }
 import ./catalog { Name }
+import ./closing
 import ./state { database, Exchange, Status }
 
 pub fn add_routes(edit router: http.Router<Text>) {
   router.read("GET /exchanges", list)
   router.write("PUT /exchanges/:exchange", schedule)
+  router.write("POST /exchanges/:exchange/close", close_early)
 }
 
 data ExchangeView is Json { name: Text, closes_at: Moment, status: Status }
@@ -41,5 +43,16 @@ fn schedule(curator: Staff<Text>, request: Request, exchange: Name, wanted: Sche
     scheduled = Exchange { closes_at: wanted.closes_at }
     state.exchanges.put(exchange, scheduled)
     http.json_of(200, view(exchange, scheduled, tx.now))
+  })
+}
+
+// This answers once the entries are sealed. The deal follows in the background.
+fn close_early(curator: Staff<Text>, request: Request, exchange: Name) -> Response {
+  database.write(request, curator, (state, tx) => {
+    state.require_open(exchange, tx.now)
+    closed = Exchange { closes_at: tx.now }
+    state.exchanges.put(exchange, closed)
+    closing.seal(edit state, edit tx, exchange)
+    http.json_of(202, view(exchange, closed, tx.now))
   })
 }

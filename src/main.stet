@@ -12,19 +12,23 @@ import server/private_rows
 import server/saved_state
 import ./access
 import ./accounts
+import ./closing
 import ./entries
 import ./exchanges
+import ./results
 import ./state { curator_role, database }
 import ./varieties
 
-// These are the only ways to look inside an entry, and each has a claim about whose it shows.
-claim never uses private_rows.read_as except [access.own_entry]
+// These are the only ways to look inside an entry or a share.
+claim never uses private_rows.read_as except [access.own_entry, access.own_share, closing.work_out]
 
 fn add_routes(edit router: http.Router<Text>) {
   accounts.add_routes(edit router)
   varieties.add_routes(edit router)
   exchanges.add_routes(edit router)
   entries.add_routes(edit router)
+  results.add_routes(edit router)
+  closing.add_tasks(edit router)
   router.health("/healthz", () => true)
 }
 

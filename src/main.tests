@@ -1,8 +1,12 @@
 // These tests run the real server on a simulated network, disk and clock.
 import json
+import tasks
 import server/access_test { Customer }
 import server/request_search
-import server/scenarios { Reply, TestClient, anonymous, as_user, day, kill, start, wait }
+import server/scenarios {
+  Reply, TestClient, anonymous, as_user, becomes_true, day, kill, move_clock, power_loss, start,
+  wait,
+}
 import server/two_worlds
 import ./samples { apple }
 
@@ -73,8 +77,8 @@ test "the curator can move a closing time until it has passed" with scenarios {
 
     wait(day)
     expect status_of_exchange(ann) == "open"
-    wait(day)
-    expect status_of_exchange(ann) == "closed"
+    wait(day + 1m)
+    expect status_of_exchange(ann) == "dealt"
     expect schedule(curator, "2027-03-09").text_at("error") == "closed"
   })
 }
@@ -94,8 +98,11 @@ fn open_exchange() -> TestClient {
 }
 
 // `fields` is the JSON of the entry's trees, offers and wishes.
-fn enter(member: TestClient, fields: Str) -> Reply {
-  member.put(entry_path, "\{\"ship_to\":\"{member.name} Farm\",\"zone\":6,{fields}}")
+fn enter(member: TestClient, fields: Str, exchange: Str = "winter") -> Reply {
+  member.put(
+    "/exchanges/{exchange}/entry",
+    "\{\"ship_to\":\"{member.name} Farm\",\"zone\":6,{fields}}",
+  )
 }
 
 const offers_both = `"offers":{"cox":1,"discovery":2}`
@@ -155,6 +162,99 @@ test "nobody else can tell that Ann has entered, not even the curator" with scen
   })
 }
 
+// ## Closing
+
+const share_path = "/exchanges/winter/share"
+
+fn close(curator: TestClient) -> Reply { curator.post("/exchanges/winter/close", "") }
+
+fn wait_for_deal(client: TestClient) {
+  expect becomes_true(15m, () => status_of_exchange(client) == "dealt")
+}
+
+// Opens an exchange in which Ann offers two apples and Bo wants one, and returns the curator, Ann
+// and Bo.
+fn small_exchange() -> (TestClient, TestClient, TestClient) {
+  (curator, ann, bo) = (open_exchange(), sign_up("ann"), sign_up("bo"))
+  expect enter(ann, offers_both).status() == 200 and enter(bo, wants_cox).status() == 200
+  (curator, ann, bo)
+}
+
+const cox_with_partner = `[{"variety":"cox","donor":"ann","partner_of":null},{"variety":"discovery","donor":"ann","partner_of":"cox"}]`
+
+test "an exchange is dealt at its closing time, even if the server was down then" with scenarios {
+  with_server(() => {
+    (curator, ann, bo) = small_exchange()
+    expect bo.get(share_path).text_at("error") == "not_dealt"
+
+    kill()
+    wait(2 * day)
+    start([])
+    wait_for_deal(bo)
+    expect bo.get(share_path).json_at("cuttings") == cox_with_partner
+    expect ann.get(share_path).int_at("turn") + bo.get(share_path).int_at("turn") == 1 + 2
+    expect curator.get(share_path).status() == 404
+
+    // Neither a change to the tables nor a clock that's set back alters the result.
+    expect curator.delete("/varieties/cox").status() == 204
+    move_clock(-3 * day)
+    expect enter(bo, `"trees":[]`).text_at("error") == "closed"
+    expect close(curator).text_at("error") == "closed"
+    expect bo.get(share_path).json_at("cuttings") == cox_with_partner
+  })
+}
+
+test "of two members who want the last stick, the one who drew the earlier turn gets it"
+    with scenarios {
+  with_server(() => {
+    ((curator, _, bo), cy) = (small_exchange(), sign_up("cy"))
+    _ = enter(cy, wants_cox)
+    expect close(bo).status() == 403 and close(curator).status() == 202
+    wait_for_deal(bo)
+
+    shares = [bo.get(share_path), cy.get(share_path)].sorted_by(share => share.int_at("turn"))
+    expect shares[0].json_at("cuttings") == cox_with_partner
+    expect shares[1].json_at("missed") == `[{"variety":"cox","reason":"no_wood"}]`
+  })
+}
+
+test "an entry that races with the closing is dealt if it was accepted, and only then"
+    with scenarios {
+  with_server(() => {
+    ((curator, _, _), cy) = (small_exchange(), sign_up("cy"))
+    statuses = simulate(only: [], () => {
+      tasks
+        .map_index(3, i => if i == 0 { enter(cy, wants_cox) } else { close(curator) })
+        .map(reply => reply.status())
+    })
+
+    expect statuses[1..].sorted() == [202, 409]
+    wait_for_deal(cy)
+    expect (statuses[0], cy.get(share_path).status()) is (200, 200) | (409, 404)
+  })
+}
+
+test "whatever fails during the closing, the exchange is dealt whole, and once" with scenarios {
+  with_server(() => {
+    (curator, ann, bo) = small_exchange()
+    reply = simulate(() => {
+      closing = close(curator)
+      wait(1s)
+      closing
+    })
+
+    if reply.end is not :status(202) { _ = close(curator) }
+    wait_for_deal(bo)
+    share = bo.get(share_path)
+    expect share.json_at("cuttings") == cox_with_partner and ann.get(share_path).status() == 200
+
+    power_loss()
+    start([])
+    wait(1m)
+    expect bo.get(share_path).body == share.body
+  })
+}
+
 // ## Accounts
 
 test "an old session needs the password to delete the account" with scenarios {
@@ -173,17 +273,32 @@ test "an old session needs the password to delete the account" with scenarios {
 fn set_up_customer(name: Str) -> Customer {
   (curator, owner, spare) = (open_exchange(), sign_up(name), log_in(name))
   _ = enter(owner, "{offers_both},{wants_both}")
+
+  // An exchange that has been dealt, in which the member sends wood to a neighbor.
+  (past, neighbor) =
+    ("past-{curator.get("/exchanges").int_at("exchanges.size")}", sign_up("{name}2"))
+  _ = curator.put("/exchanges/{past}", `{"closes_at":"2027-03-02T09:00:00Z"}`)
+  _ = (enter(owner, offers_both, past), enter(neighbor, wants_cox, past))
+  _ = curator.post("/exchanges/{past}/close", "")
+  expect becomes_true(1m, () => neighbor.get("/exchanges/{past}/share").status() == 200)
+
   Customer {
-    people: [owner],
+    people: [owner, neighbor],
     staff: [curator],
-    staff_only: ["PUT DELETE /varieties/:name", "PUT /exchanges/:exchange"],
+    staff_only: [
+      "PUT DELETE /varieties/:name",
+      "PUT /exchanges/:exchange",
+      "POST /exchanges/:exchange/close",
+    ],
     leavers: [(spare, spare.new_request("POST", "/logout", ""))],
   }
 }
 
 test "each route keeps members apart" with scenarios {
   set_time_limit(5m)
-  access_test.run(with_server, set_up_customer)
+
+  // Every member may enter any exchange, so its name is no secret.
+  access_test.run(with_server, set_up_customer, [:shared_input("/exchanges/*", "exchange")])
 }
 
 test "no sequence of requests breaks a rule" (seed: request_search.Seed) with scenarios {

@@ -4,25 +4,44 @@ import error
 import server/private_rows { Private }
 import server/saved_state { Tx }
 import server/store
-import ./catalog { Variety }
+import ./catalog { Name, Variety }
+import ./deal { Share }
 import ./entry { Entry }
 
 pub const curator_role = 1
 
-pub data Exchange { closes_at: Moment }
+// A dealt exchange has its members' ids, in the order of the first round.
+pub type Stage = open | sealed | dealt(List<Text>)
 
-pub type Status = open | closed
+pub data Exchange { closes_at: Moment, stage: Stage = :open }
 
+pub type Status = open | closed | dealt
+
+// An exchange is closed from its closing time on, even if the step that seals it runs late.
 pub fn Exchange.status(self, now: Moment) -> Status {
-  if now < @closes_at { :open } else { :closed }
+  match @stage {
+    :open => if now < @closes_at { :open } else { :closed }
+    :sealed => :closed
+    :dealt(_) => :dealt
+  }
+}
+
+pub data ExchangeIndexes { closes: store.Due }
+
+pub ExchangeIndexes is store.Indexes<Text, Exchange> {
+  fn add_keys(edit self, _name: Text, exchange: Exchange) {
+    if exchange.stage is :open { @closes.add(exchange.closes_at) }
+  }
 }
 
 pub type State {
-  pub varieties: store.Table<Text, Variety> = store.Table(),   // by name
-  pub exchanges: store.Table<Text, Exchange> = store.Table(),  // by name
+  // By name.
+  pub varieties: store.Table<Name, Variety> = store.Table(),
+  pub exchanges: store.Table<Text, Exchange, store.InMemory, ExchangeIndexes> = store.Table(),
 
   // By exchange and member. Only access.stet can look inside a private row.
   pub entries: store.Table<(Text, Text), Private<Entry>> = store.Table(),
+  pub shares: store.Table<(Text, Text), Private<Share>> = store.Table(),
 }
 
 pub State is store.Tables
@@ -35,21 +54,32 @@ pub fn State.require_open(self, exchange: Str, now: Moment) {
   }
 }
 
+pub fn State.order_of_turns(self, exchange: Str) -> List<Text> {
+  :dealt(order) = error.found(@exchanges.get(exchange)).stage
+    else fail error.conflict("this exchange hasn't been dealt yet", code: "not_dealt")
+
+  order
+}
+
 // Deletes a removed member's rows. The library calls it as that member.
 pub fn State.remove_member(edit self, edit tx: Tx, _member_id: Str) {
   // A new table won't compile until it's listed here.
-  State { varieties: _, exchanges: _, entries: _ } = self
-  for exchange in @exchanges.all().keys() { @entries.remove((exchange, tx.user_id)) }
+  State { varieties: _, exchanges: _, entries: _, shares: _ } = self
+  for exchange in @exchanges.all().keys() {
+    @entries.remove((exchange, tx.user_id))
+    @shares.remove((exchange, tx.user_id))
+  }
 }
 
 pub State is saved_state.Stored {
   keeps_members = true
+  keeps_jobs = true
 
   // This runs after every change, whichever route or job made it. If a rule is broken, nothing is
   // saved. A rule with a message gets 409 and that text.
   fn rules(before: State, after: State, edit tx: Tx) {
     // A new table won't compile until it's listed here.
-    State { varieties, exchanges, entries } = after
+    State { varieties, exchanges, entries, shares } = after
     is_curator = tx.role >= curator_role
 
     tx.guard_rule(
@@ -65,8 +95,28 @@ pub State is saved_state.Stored {
 
     tx.guard_rule(
       "only the curator sets a closing time, and not once it has passed",
-      exchanges.all_changes(before.exchanges, (_, was, _) => {
-        is_curator and (was?.status(tx.now) else :open) is :open
+      exchanges.all_changes(before.exchanges, (_, was, now) => {
+        was?.closes_at == now?.closes_at
+          or (is_curator and (was?.status(tx.now) else :open) is :open)
+      }),
+    )
+
+    tx.guard_rule(
+      "an exchange is sealed after its closing time, and then dealt once",
+      exchanges.all_changes(before.exchanges, (_, was, now) => match (was?.stage, now?.stage) {
+        (none, some(:open)) | (some(:open), some(:open)) | (some(:sealed), some(:dealt(_))) => true
+        (some(:open), some(:sealed)) => now is some(sealed) and sealed.closes_at <= tx.now
+        else => was == now
+      }),
+    )
+
+    tx.guard_rule(
+      "a share is saved in the deal, and goes only if its member leaves",
+      shares.all_changes(before.shares, ((exchange, member), _, row) => match row {
+        some(share) => share.owner == member
+          and before.exchanges.get(exchange)?.stage is some(:sealed)
+          and exchanges.get(exchange)?.stage is some(:dealt(_))
+        none => tx.members.get(member) is none
       }),
     )
 

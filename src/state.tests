@@ -78,9 +78,41 @@ test "an exchange has at most 500 entries" {
 
 test "a removed member's rows are deleted, and nobody else's are" {
   var state = with_exchange(closed), tx = saved_state.fake_tx("ann", Moment.epoch())
-  for member in ["ann", "bo"] { enter(edit state, member) }
+  for member in ["ann", "bo"] {
+    enter(edit state, member)
+    state.shares.put(("winter", member), Private(member, Share {}))
+  }
+
   expect is_allowed(state, "ann", after => after.remove_member(edit tx, "ann"))
 
   state.remove_member(edit tx, "ann")
   expect state.entries.all().keys() == [("winter", "bo")]
+  expect state.shares.all().keys() == [("winter", "bo")]
+}
+
+const sealed = Exchange { ..closed, stage: :sealed }
+const dealt = Exchange { ..closed, stage: :dealt(["ann"]) }
+
+fn may_become(was: Exchange, now: Exchange) -> Bool {
+  is_allowed(with_exchange(was), "", state => state.exchanges.put("winter", now))
+}
+
+test "an exchange is sealed after its closing time, and then dealt once" {
+  expect may_become(closed, sealed) and may_become(sealed, dealt)
+  expect not may_become(open, Exchange { ..open, stage: :sealed })
+  expect not may_become(closed, dealt) and not may_become(sealed, closed)
+  expect not may_become(dealt, sealed)
+  expect not may_become(dealt, Exchange { ..dealt, stage: :dealt(["bo"]) })
+  expect not is_allowed(with_exchange(open), "curator", state => state.exchanges.remove("winter"))
+}
+
+fn deal_to_ann(edit state: State, owner: Str = "ann") {
+  state.exchanges.put("winter", dealt)
+  state.shares.put(("winter", "ann"), Private(owner, Share {}))
+}
+
+test "a share is saved only in the deal, and for its own member" {
+  expect is_allowed(with_exchange(sealed), "", state => deal_to_ann(edit state))
+  expect not is_allowed(with_exchange(sealed), "", state => deal_to_ann(edit state, "bo"))
+  expect not is_allowed(with_exchange(dealt), "", state => deal_to_ann(edit state))
 }

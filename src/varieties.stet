@@ -3,7 +3,7 @@ import error
 import json { Json }
 import server/http { Request, Response, SignedIn, Staff }
 import server/verbs { Verbs }
-import ./catalog { Name, Variety }
+import ./catalog { Catalog, Name, Variety }
 import ./state { database }
 
 pub fn add_routes(edit router: http.Router<Text>) {
@@ -14,7 +14,7 @@ pub fn add_routes(edit router: http.Router<Text>) {
   router.write("DELETE /varieties/:name", delete)
 }
 
-data VarietyList is Json { varieties: Map<Text, Variety> }
+data VarietyList is Json { varieties: Catalog }
 
 fn list(_: SignedIn<Text>, request: Request) -> VarietyList {
   database.read(request, state => VarietyList { varieties: state.varieties.all().to_map() })

@@ -1,0 +1,67 @@
+// Closes an exchange and deals it. That takes two changes, one to seal the entries and one to save
+// every share, so that a long deal holds up no other writer and a crash leaves no half of one.
+import cores
+import error
+import random
+import tasks
+import server/http
+import server/jobs
+import server/private_rows { Private }
+import server/saved_state { Tx }
+import ./access
+import ./catalog { Catalog }
+import ./deal { Share }
+import ./state { database, State }
+
+// Each job holds the name of a sealed exchange.
+data Deals {}
+Deals is jobs.Queue { name = "deals" }
+
+// Nobody could restart a deal that was given up, so it's tried until it's saved.
+const options = jobs.Options {
+  give_up: :not_ever,
+  try_timeout: 10m,
+  limits: tasks.Limits { cpu: :total(5m) },
+}
+
+pub fn add_tasks(edit router: http.Router<Text>) {
+  router.background(() => jobs.when_due(database, s => s.exchanges.times(it => it.closes), seal))
+  router.background(() => Deals {}.run(database, :one_peer, work_out, save, options))
+}
+
+pub fn seal(edit state: State, edit tx: Tx, exchange: Str) {
+  var closing = state.exchanges.get(exchange) else panic("an exchange is never removed")
+  closing.stage = :sealed
+  state.exchanges.put(exchange, closing)
+  Deals {}.add(edit tx, exchange, exchange)
+}
+
+// The members' ids in the order of the first round, and the share of each.
+data Outcome { order: List<Text>, shares: List<Share> }
+
+pub fn work_out(job: jobs.Job<Text>) -> Outcome {
+  state = database.state()
+  seed = Random.bytes(8).load_le64(0)
+  cores.compute(() => draw_and_deal(state, job.value, seed))
+    else fail error.unavailable("the deal was interrupted")
+}
+
+fn draw_and_deal(state: State, exchange: Str, seed: u64) -> Outcome {
+  entries = access.sealed_entries(state, exchange)
+  var order = entries.keys(), rng = random.new(seed)
+  rng.shuffle(edit order)
+  catalog: Catalog = state.varieties.all().to_map()
+  Outcome { order, shares: deal.deal(catalog, order.map(member => entries[member])) }
+}
+
+fn save(edit state: State, edit _tx: Tx, exchange: Str, outcome: Outcome) {
+  for place, member in outcome.order {
+    // Their wood can't be counted on now. Failing makes the job deal again without them.
+    if not state.entries.has((exchange, member)) { fail error.other("a member left in the deal") }
+    state.shares.insert((exchange, member), Private(member, outcome.shares[place]))
+  }
+
+  var dealt = state.exchanges.get(exchange) else panic("an exchange is never removed")
+  dealt.stage = :dealt(outcome.order)
+  state.exchanges.put(exchange, dealt)
+}
