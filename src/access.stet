@@ -2,6 +2,7 @@
 import error
 import server/http
 import server/private_rows { Private }
+import ./catalog { Name }
 import ./deal { Share }
 import ./entry { Entry }
 import ./state { State }
@@ -18,6 +19,26 @@ pub fn own_share(state: State, caller: http.SignedIn<Text>, exchange: Str) -> Sh
 
   stored = error.found(state.shares.get((exchange, caller.id)))
   error.found(stored.read(private_rows.read_as(caller.id)))
+}
+
+// All that a donor learns of another member's entry and share.
+pub data Parcel { recipient_id: Text, ship_to: Text, varieties: List<Name> }
+
+// A packing list is read from the recipients' shares, so the two can't disagree.
+pub fn own_parcels(state: State, caller: http.SignedIn<Text>, exchange: Str) -> List<Parcel> {
+  order = state.order_of_turns(exchange)
+  donor = error.found(order.find_where(id => id == caller.id))
+  var parcels = List<Parcel>()
+  for row in state.shares.all().under(exchange) {
+    varieties = contents(row.value()).varieties_from(donor)
+    if varieties.is_empty() { continue }
+
+    (_, recipient_id) = row.key()
+    entry = state.entries.get(row.key()) else panic("a share is removed along with its entry")
+    parcels.push(Parcel { recipient_id, ship_to: contents(entry).ship_to, varieties })
+  }
+
+  parcels
 }
 
 // Every entry, by member. main.stet keeps this for the deal alone.

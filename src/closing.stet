@@ -6,6 +6,7 @@ import random
 import tasks
 import server/http
 import server/jobs
+import server/members { Members }
 import server/private_rows { Private }
 import server/saved_state { Tx }
 import ./access
@@ -40,24 +41,27 @@ pub fn seal(edit state: State, edit tx: Tx, exchange: Str) {
 data Outcome { order: List<Text>, shares: List<Share> }
 
 pub fn work_out(job: jobs.Job<Text>) -> Outcome {
-  state = database.state()
+  (state, accounts) = (database.state(), database.members())
   seed = Random.bytes(8).load_le64(0)
-  cores.compute(() => draw_and_deal(state, job.value, seed))
+  cores.compute(() => draw_and_deal(state, accounts, job.value, seed))
     else fail error.unavailable("the deal was interrupted")
 }
 
-fn draw_and_deal(state: State, exchange: Str, seed: u64) -> Outcome {
+fn draw_and_deal(state: State, accounts: Members, exchange: Str, seed: u64) -> Outcome {
   entries = access.sealed_entries(state, exchange)
-  var order = entries.keys(), rng = random.new(seed)
+
+  // A member's entry outlasts their account by a moment.
+  var order = entries.keys().filter(member => accounts.get(member) is not none)
+  var rng = random.new(seed)
   rng.shuffle(edit order)
   catalog: Catalog = state.varieties.all().to_map()
   Outcome { order, shares: deal.deal(catalog, order.map(member => entries[member])) }
 }
 
-fn save(edit state: State, edit _tx: Tx, exchange: Str, outcome: Outcome) {
+fn save(edit state: State, edit tx: Tx, exchange: Str, outcome: Outcome) {
   for place, member in outcome.order {
     // Their wood can't be counted on now. Failing makes the job deal again without them.
-    if not state.entries.has((exchange, member)) { fail error.other("a member left in the deal") }
+    if tx.members.get(member) is none { fail error.other("a member left in the deal") }
     state.shares.insert((exchange, member), Private(member, outcome.shares[place]))
   }
 

@@ -1,30 +1,34 @@
 import ./entry { Entry }
 import ./state { Exchange }
 
-fn sealed_exchange(members: [Str]) -> State {
-  var state = State {}
+// A sealed exchange that this many members have entered, and a Tx that knows their accounts.
+fn sealed_exchange(count: Int) -> (State, Tx) {
+  var state = State {}, tx = saved_state.fake_tx("", Moment.epoch())
   state.exchanges.put("winter", Exchange { closes_at: Moment.epoch(), stage: :sealed })
-  for member in members {
-    state.entries.put(("winter", member), Private(member, Entry { ship_to: "the hall", zone: 6 }))
+  for i in 0..count {
+    id = members.add_account(edit tx, "member{i}", members.no_password(), database).id
+    state.entries.put(("winter", id), Private(id, Entry { ship_to: "the hall", zone: 6 }))
   }
 
-  state
+  (state, tx)
 }
 
 test "the draw can give any order of turns" {
-  state = sealed_exchange(["ann", "bo", "cy"])
-  orders = List.filled_by(100, seed => draw_and_deal(state, "winter", u64(seed)).order)
+  (state, tx) = sealed_exchange(3)
+  orders = List.filled_by(100, seed => draw_and_deal(state, tx.members, "winter", u64(seed)).order)
   expect Set.of(orders).size == 6
 }
 
-test "a deal isn't saved if one of its members has left meanwhile" {
-  outcome = draw_and_deal(sealed_exchange(["ann", "bo"]), "winter", 0)
-  var state = sealed_exchange(["ann"]), tx = saved_state.fake_tx("", Moment.epoch())
+test "if a member leaves during the deal, it's done again without them" {
+  var (state, tx) = sealed_exchange(2)
+  outcome = draw_and_deal(state, tx.members, "winter", 0)
+  members.remove_account(edit tx, outcome.order[0], members.allowed_by_app(), database)
   expect save(edit state, edit tx, "winter", outcome) fails error.Error { .. }
+  expect draw_and_deal(state, tx.members, "winter", 0).order == [outcome.order[1]]
 }
 
 test "an exchange that nobody entered is dealt too" {
-  var state = sealed_exchange([]), tx = saved_state.fake_tx("", Moment.epoch())
-  save(edit state, edit tx, "winter", draw_and_deal(state, "winter", 0))
+  var (state, tx) = sealed_exchange(0)
+  save(edit state, edit tx, "winter", draw_and_deal(state, tx.members, "winter", 0))
   expect state.order_of_turns("winter") == []
 }

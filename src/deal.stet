@@ -13,6 +13,11 @@ pub data Miss { variety: Name, reason: Obstacle }
 // What one member comes away with: their cuttings in the order dealt, and the wishes that remain.
 pub data Share { cuttings: List<Cutting> = [], missed: List<Miss> = [] }
 
+// What one donor has to pack for this share.
+pub fn Share.varieties_from(self, donor: Place) -> List<Name> {
+  @cuttings.filter(cutting => cutting.donor == donor).map(cutting => cutting.variety)
+}
+
 // `entries` are in the order of the first round, and the result has a share for each.
 pub fn deal(catalog: Catalog, entries: [Entry]) -> List<Share> {
   var stock = Stock(catalog, entries), orchards = entries.map(entry => Orchard(catalog, entry))

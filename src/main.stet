@@ -20,7 +20,12 @@ import ./state { curator_role, database }
 import ./varieties
 
 // These are the only ways to look inside an entry or a share.
-claim never uses private_rows.read_as except [access.own_entry, access.own_share, closing.work_out]
+claim never uses private_rows.read_as except [
+  access.own_entry,
+  access.own_share,
+  access.own_parcels,
+  closing.work_out,
+]
 
 fn add_routes(edit router: http.Router<Text>) {
   accounts.add_routes(edit router)

@@ -255,7 +255,63 @@ test "whatever fails during the closing, the exchange is dealt whole, and once" 
   })
 }
 
+// ## Packing lists
+
+const packing_path = "/exchanges/winter/packing-list"
+const nothing_to_pack = `{"sticks":{},"parcels":[]}`
+
+test "a donor is told what to cut and where it goes, and nobody else gets the addresses"
+    with scenarios {
+  with_server(() => {
+    ((curator, ann, bo), al, dee) = (small_exchange(), sign_up("al"), sign_up("dee"))
+    _ = enter(al, `"trees":[{"variety":"cox"}],"wishes":[{"variety":"discovery"}]`)
+    _ = enter(dee, `"wishes":[{"variety":"cox"}]`)
+    expect ann.get(packing_path).text_at("error") == "not_dealt"
+    _ = close(curator)
+    wait_for_deal(ann)
+
+    list = ann.get(packing_path)
+    expect list.int_at("sticks.cox") == 1 and list.int_at("sticks.discovery") == 2
+    expect list.int_at("parcels.size") == 2
+    expect list.json_at("parcels.0")
+      == `{"recipient":"al","ship_to":"al Farm","varieties":["discovery"]}`
+    expect list.json_at("parcels.1")
+      == `{"recipient":"bo","ship_to":"bo Farm","varieties":["cox","discovery"]}`
+
+    for other in [al, bo, dee] { expect other.get(packing_path).body == nothing_to_pack }
+    expect not bo.get(share_path).contains("Farm")
+    expect curator.get(packing_path).status() == 404
+  })
+}
+
 // ## Accounts
+
+test "a member who leaves after the deal drops out of the others' lists" with scenarios {
+  with_server(() => {
+    (curator, ann, bo) = small_exchange()
+    _ = close(curator)
+    wait_for_deal(ann)
+
+    has_donor_left = each(true, false)
+    expect (if has_donor_left { ann } else { bo }).delete("/me").status() == 204
+    wait(1m)
+    if has_donor_left {
+      expect bo.get(share_path).json_at("cuttings") == cox_with_partner.replace(`"ann"`, "null")
+    } else {
+      expect ann.get(packing_path).body == nothing_to_pack
+    }
+  })
+}
+
+test "the wood of a member who left before closing isn't dealt" with scenarios {
+  with_server(() => {
+    (curator, ann, bo) = small_exchange()
+    expect ann.delete("/me").status() == 204
+    _ = close(curator)
+    wait_for_deal(bo)
+    expect bo.get(share_path).text_at("missed.0.reason") == "no_wood"
+  })
+}
 
 test "an old session needs the password to delete the account" with scenarios {
   with_server(() => {

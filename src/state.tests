@@ -1,5 +1,6 @@
 // These tests break each rule in `State.rules` on purpose. The routes never do, so nothing else
 // would notice if a rule were weakened or removed.
+import server/members
 import ./samples { apple }
 
 // Returns whether the rules let `user_id` make this edit to `before`.
@@ -65,6 +66,24 @@ test "a member changes only their own entry" {
 test "nobody enters an exchange that's closed or doesn't exist" {
   expect not is_allowed(with_exchange(closed), "ann", state => enter(edit state, "ann"))
   expect not is_allowed(State {}, "ann", state => enter(edit state, "ann"))
+}
+
+test "a member who stays can't remove their entry or their share after closing" {
+  var tx = saved_state.fake_tx("", Moment.epoch()), before = with_exchange(dealt)
+  ann = members.add_account(edit tx, "ann", members.no_password(), database).id
+  enter(edit before, ann)
+  before.shares.put(("winter", ann), Private(ann, Share {}))
+
+  var after = copy before, as_ann = saved_state.fake_tx(ann, Moment.epoch())
+  as_ann.members = tx.members
+  if each(true, false) {
+    after.entries.remove(("winter", ann))
+  } else {
+    after.shares.remove(("winter", ann))
+  }
+
+  saved_state.run_rules(before, after, edit as_ann)
+  expect as_ann.broken_rule is not none
 }
 
 test "an exchange has at most 500 entries" {
