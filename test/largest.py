@@ -1,0 +1,144 @@
+#!/usr/bin/env python3
+"""Runs two exchanges at every limit through the built server, and checks what it sends back."""
+import json
+import os
+import random
+import subprocess
+import time
+import urllib.request
+from collections import Counter
+from concurrent.futures import ThreadPoolExecutor
+
+VARIETIES, MEMBERS, TREES, OFFERS, WISHES = 2000, 500, 200, 200, 50
+PASSWORD = "a long password"
+NAMES = [f"{i:04}".ljust(48, "x") for i in range(VARIETIES)]
+rng = random.Random(1)
+opener = urllib.request.build_opener(urllib.request.ProxyHandler({}))
+
+
+def call(token, method, path, body=None):
+    headers = {"Content-Type": "application/json"}
+    if token:
+        headers["Authorization"] = f"Bearer {token}"
+    data = None if body is None else json.dumps(body).encode()
+    request = urllib.request.Request(os.environ["URL"] + path, data, headers, method=method)
+    with opener.open(request, timeout=120) as reply:
+        return json.load(reply)
+
+
+def for_each(items, work):
+    with ThreadPoolExecutor(4) as pool:
+        return dict(zip(items, pool.map(work, items)))
+
+
+def variety(species, first_day, zone=1, is_self_fertile=False, has_pollen=True):
+    return {
+        "species": species,
+        "coldest_zone": zone,
+        "grafts_onto": [species] + [f"stock-{i}" for i in range(7)],
+        "blossom": {"first_day": first_day, "last_day": first_day + 4},
+        "is_self_fertile": is_self_fertile,
+        "has_pollen": has_pollen,
+    }
+
+
+def entry(zone, trees, offered, sticks, wishes):
+    return {
+        "ship_to": "x" * 500,
+        "zone": zone,
+        "trees": [{"variety": name} for name in trees],
+        "offers": {name: sticks for name in offered},
+        "wishes": [{"variety": name} for name in wishes],
+    }
+
+
+def mixed_exchange(members):
+    """Wood is scarce, and many wishes need a partner."""
+    tables = {
+        name: variety(f"species-{rng.randrange(40)}", rng.randrange(100, 140), rng.randint(3, 7),
+                      rng.random() < 0.1, rng.random() < 0.9)
+        for name in NAMES
+    }
+    return tables, {
+        member: entry(rng.randint(5, 8), rng.sample(NAMES, TREES), rng.sample(NAMES, OFFERS), 1,
+                      rng.sample(NAMES[:400], WISHES))
+        for member in members
+    }
+
+
+def slowest_exchange(members):
+    """At each of 25 turns, every member searches all the tables in vain for 25 partners."""
+    triploids, plums = NAMES[:25], NAMES[25:50]
+    tables = {name: variety("apple", 100) for name in NAMES}
+    tables.update({name: variety("apple", 100, has_pollen=False) for name in triploids})
+    tables.update({name: variety("plum", 100, is_self_fertile=True) for name in plums})
+    trees = (triploids + plums) * 4
+    return tables, {m: entry(6, trees, NAMES[:OFFERS], 1000, triploids + plums) for m in members}
+
+
+def pollinates(source, target):
+    a, b = source["blossom"], target["blossom"]
+    overlap = max(a["first_day"], b["first_day"]) <= min(a["last_day"], b["last_day"])
+    return source["has_pollen"] and source["species"] == target["species"] and overlap
+
+
+def check(tables, entries, shares, packing_lists):
+    for member, share in shares.items():
+        trees = [tree["variety"] for tree in entries[member]["trees"]]
+        stocks = {tables[name]["species"] for name in trees}
+        received = [cutting["variety"] for cutting in share["cuttings"]]
+        for name in received:
+            wood = tables[name]
+            assert wood["coldest_zone"] <= entries[member]["zone"]
+            assert stocks & set(wood["grafts_onto"])
+            assert wood["is_self_fertile"] or any(
+                other != name and pollinates(tables[other], wood) for other in trees + received)
+
+    for donor, packing_list in packing_lists.items():
+        packed = Counter(name for parcel in packing_list["parcels"] for name in parcel["varieties"])
+        assert packed == packing_list["sticks"]
+        assert all(sticks <= entries[donor]["offers"][name] for name, sticks in packed.items())
+
+    promised = [(c["donor"], member, c["variety"]) for member, share in shares.items()
+                for c in share["cuttings"]]
+    sent = [(donor, parcel["recipient"], name) for donor, packing_list in packing_lists.items()
+            for parcel in packing_list["parcels"] for name in parcel["varieties"]]
+    assert sorted(promised) == sorted(sent) and len(sent) >= 10_000
+
+
+def run_exchange(name, curator, tokens, tables, entries):
+    path = f"/exchanges/{name}"
+    for_each(NAMES, lambda row: call(curator, "PUT", f"/varieties/{row}", tables[row]))
+    assert call(curator, "GET", "/varieties")["varieties"] == tables
+    call(curator, "PUT", path, {"closes_at": "2999-01-01T00:00:00Z"})
+    for_each(tokens, lambda member: call(tokens[member], "PUT", f"{path}/entry", entries[member]))
+
+    began = time.monotonic()
+    call(curator, "POST", f"{path}/close")
+    while any(e["status"] != "dealt" for e in call(curator, "GET", "/exchanges")["exchanges"]):
+        assert time.monotonic() - began < 300, "the deal didn't finish"
+        time.sleep(0.1)
+    dealt = time.monotonic()
+
+    shares = for_each(tokens, lambda member: call(tokens[member], "GET", f"{path}/share"))
+    lists = for_each(tokens, lambda member: call(tokens[member], "GET", f"{path}/packing-list"))
+    print(f"{name}: dealt in {dealt - began:.1f} s, all read in {time.monotonic() - dealt:.1f} s")
+    check(tables, entries, shares, lists)
+
+
+def token_for(path, name):
+    return call(None, "POST", path, {"name": name, "password": PASSWORD})["token"]
+
+
+settings = {**os.environ, "CURATOR_NAME": "curator", "CURATOR_PASSWORD": PASSWORD}
+with open("server.log", "w") as log:
+    server = subprocess.Popen([os.environ["PROGRAM"]], env=settings, stdout=subprocess.PIPE, stderr=log)
+try:
+    assert server.stdout.readline(), "the server didn't start"
+    curator = token_for("/login", "curator")
+    tokens = for_each([f"member{i}" for i in range(MEMBERS)], lambda name: token_for("/join", name))
+    run_exchange("mixed", curator, tokens, *mixed_exchange(tokens))
+    run_exchange("slowest", curator, tokens, *slowest_exchange(tokens))
+finally:
+    server.kill()
+    server.wait()
