@@ -2,6 +2,7 @@
 import ./catalog { Catalog, Name }
 import ./entry { Entry, Wish }
 import ./orchard { Orchard }
+import ./promises { is_wished_or_paired, passes_checks, sticks_asked, sticks_offered }
 import ./stock { Place, Stock }
 
 // One stick. If it came to pollinate a wish, `partner_of` is that wish's variety.
@@ -15,20 +16,51 @@ pub data Share { cuttings: List<Cutting> = [], missed: List<Miss> = [] }
 
 // What one donor has to pack for this share.
 pub fn Share.varieties_from(self, donor: Place) -> List<Name> {
+  claim every name: Name {
+    result.count_of(name) == sticks_asked(@cuttings, donor, name)
+  }
+
   @cuttings.filter(cutting => cutting.donor == donor).map(cutting => cutting.variety)
 }
 
 // `entries` are in the order of the first round, and the result has a share for each.
 pub fn deal(catalog: Catalog, entries: [Entry]) -> List<Share> {
+  claim result.size == entries.size
+  claim every place, share in result { passes_checks(catalog, entries[place], share.cuttings) }
+  claim every place, share in result {
+    is_wished_or_paired(catalog, entries[place], share.cuttings)
+  }
+
+  claim every donor: Place, name: Name {
+    result.sum(share => sticks_asked(share.cuttings, donor, name))
+      <= sticks_offered(entries, donor, name)
+  }
+
   var stock = Stock(catalog, entries), orchards = entries.map(entry => Orchard(catalog, entry))
   var shares = List.filled(entries.size, Share {})
   var playing = List<Place>.filled_by(entries.size, place => place)
   while not playing.is_empty() {
+    invariant shares.size == entries.size and orchards.size == entries.size
+    invariant every i, share in shares { is_sound(catalog, entries[i], orchards[i], share) }
+    invariant every donor: Place, name: Name {
+      shares.sum(share => sticks_asked(share.cuttings, donor, name))
+          + stock.left(catalog, donor, name)
+        <= sticks_offered(entries, donor, name)
+    }
+
     // A member who gets nothing drops out, since their orchard is as it was and no wood is added.
     var served = List<Place>()
     for place in playing {
-      wishes = entries[place].wishes
-      if take_turn(catalog, edit stock, place, wishes, edit orchards[place], edit shares[place]) {
+      invariant shares.size == entries.size and orchards.size == entries.size
+      invariant every i, share in shares { is_sound(catalog, entries[i], orchards[i], share) }
+      invariant every donor: Place, name: Name {
+        shares.sum(share => sticks_asked(share.cuttings, donor, name))
+            + stock.left(catalog, donor, name)
+          <= sticks_offered(entries, donor, name)
+      }
+
+      entry = entries[place]
+      if take_turn(catalog, edit stock, place, entry, edit orchards[place], edit shares[place]) {
         served.push(place)
       }
     }
@@ -39,20 +71,33 @@ pub fn deal(catalog: Catalog, entries: [Entry]) -> List<Share> {
   shares
 }
 
+spec fn is_sound(catalog: Catalog, entry: Entry, orchard: Orchard, share: Share) -> Bool {
+  orchard.is_right(catalog, entry, share.cuttings)
+    and passes_checks(catalog, entry, share.cuttings)
+    and is_wished_or_paired(catalog, entry, share.cuttings)
+}
+
 // Grants the highest wish that can be granted now. If there's none, it notes why and returns false.
 // A wish that was passed over is tried again, since a later cutting may be its pollinator.
 fn take_turn(
   catalog: Catalog,
   edit stock: Stock,
   place: Place,
-  wishes: [Wish],
+  entry: Entry,
   edit orchard: Orchard,
   edit share: Share,
 ) -> Bool {
+  proved require is_sound(catalog, entry, orchard, share)
+  claim is_sound(catalog, entry, orchard, share)
+  claim every donor: Place, name: Name {
+    sticks_asked(share.cuttings, donor, name) + stock.left(catalog, donor, name)
+      == sticks_asked(old share.cuttings, donor, name) + (old stock).left(catalog, donor, name)
+  }
+
   var missed = List<Miss>()
-  for wish in wishes {
+  for wish in entry.wishes {
     if share.cuttings.any(cutting => cutting.variety == wish.variety) { continue }
-    match consider(catalog, stock, place, wishes, orchard, wish) {
+    match consider(catalog, stock, place, entry.wishes, orchard, wish) {
       :blocked(reason) => missed.push(Miss { variety: wish.variety, reason })
       :granted(row, partner) => {
         share.cuttings.push(Cutting { variety: wish.variety, donor: stock.take_stick(row, place) })
@@ -106,6 +151,10 @@ fn find_partner(
   orchard: Orchard,
   wanted: Int,
 ) -> Int? {
+  claim if result is some(row) {
+    0 <= row < catalog.size and orchard.suits_as_partner(catalog, row, wanted)
+  }
+
   for wish in wishes {
     row = catalog.position(wish.variety) else continue
     if orchard.suits_as_partner(catalog, row, wanted) and stock.sticks_for(row, place) > 0 {

@@ -2,7 +2,12 @@
 // pollinated. The deal asks about every variety at each search for a partner, so the answers are
 // kept in lists, by row of the catalog.
 import ./catalog { Catalog, Name }
+import ./deal { Cutting }
 import ./entry { Entry }
+import ./promises {
+  can_pollinate, grows_species, has_compatible_tree, has_pollinator, is_pollinated_already,
+  survives_winter, thrives,
+}
 
 pub type Orchard {
   pub readonly is_hardy: List<Bool>,
@@ -10,10 +15,31 @@ pub type Orchard {
   pub readonly is_pollinated: List<Bool>,
 }
 
+// Whatever these lists say is true of this member, once they have these cuttings.
+pub spec fn Orchard.is_right(self, catalog: Catalog, entry: Entry, cuttings: [Cutting]) -> Bool {
+  @is_hardy.size == catalog.size
+    and @is_graftable.size == catalog.size
+    and @is_pollinated.size == catalog.size
+    and every row in 0..catalog.size {
+      name = catalog.key_at(row)
+      (if @is_hardy[row] { survives_winter(catalog, entry, name) })
+        and (if @is_graftable[row] { has_compatible_tree(catalog, entry, name) })
+        and (if @is_pollinated[row] { has_pollinator(catalog, entry, cuttings, name) })
+    }
+}
+
 // A tree whose variety the curator has since deleted counts for nothing.
 pub fn Orchard.new(catalog: Catalog, entry: Entry) -> Orchard {
+  claim result.is_right(catalog, entry, [])
+
   var stocks = Set<Name>(), is_pollinated = catalog.map((_, variety) => variety.is_self_fertile)
   for tree in entry.trees {
+    invariant every species in stocks { grows_species(catalog, entry, species) }
+    invariant is_pollinated.size == catalog.size
+    invariant every row in 0..catalog.size {
+      if is_pollinated[row] { is_pollinated_already(catalog, entry, catalog.key_at(row)) }
+    }
+
     match tree {
       :species(species) => stocks.add(species)
       :variety(name) => if catalog.position(name) is some(row) {
@@ -31,6 +57,13 @@ pub fn Orchard.new(catalog: Catalog, entry: Entry) -> Orchard {
 }
 
 fn spread_pollen(edit is_pollinated: [Bool], catalog: Catalog, source: Int) {
+  require is_pollinated.size == catalog.size
+  claim every row in 0..catalog.size {
+    is_pollinated[row]
+      == ((old is_pollinated)[row]
+        or can_pollinate(catalog, catalog.key_at(source), catalog.key_at(row)))
+  }
+
   variety = catalog.value_at(source)
   for row in 0..catalog.size {
     if not is_pollinated[row] and row != source and variety.pollinates(catalog.value_at(row)) {

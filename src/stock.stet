@@ -1,6 +1,7 @@
 // The wood that's still on offer during the deal.
-import ./catalog { Catalog }
+import ./catalog { Catalog, Name }
 import ./entry { Entry }
+import ./promises { sticks_offered }
 
 // A member's position in the order of turns, from 0.
 pub type Place = Size
@@ -10,11 +11,27 @@ type Pile { sticks: Map<Place, Size> = Map(), total: Size = 0 }
 
 pub type Stock { piles: List<Pile> }  // by row of the catalog
 
+pub spec fn Stock.left_in_row(self, row: Int, donor: Place) -> Int {
+  if 0 <= row < @piles.size { @piles[row].sticks.get(donor) else 0 } else { 0 }
+}
+
+pub spec fn Stock.left(self, catalog: Catalog, donor: Place, name: Name) -> Int {
+  if catalog.position(name) is some(row) { @left_in_row(row, donor) } else { 0 }
+}
+
 pub fn Stock.new(catalog: Catalog, entries: [Entry]) -> Stock {
+  claim every donor: Place, name: Name {
+    result.left(catalog, donor, name) <= sticks_offered(entries, donor, name)
+  }
+
   Stock { piles: catalog.map((name, _) => pile_of(name, entries)) }
 }
 
-fn pile_of(name: Str, entries: [Entry]) -> Pile {
+fn pile_of(name: Name, entries: [Entry]) -> Pile {
+  claim every donor: Place {
+    (result.sticks.get(donor) else 0) <= sticks_offered(entries, donor, name)
+  }
+
   var pile = Pile {}
   for donor, entry in entries {
     sticks = entry.offers.get(name) else continue
@@ -33,6 +50,12 @@ pub fn Stock.sticks_for(self, row: Int, recipient: Place) -> Int {
 
 // Takes a stick from whoever has the most left, or the earliest of those, and returns that donor.
 pub fn Stock.take_stick(edit self, row: Int, recipient: Place) -> Place {
+  claim result != recipient
+  claim every other_row: Int, donor: Place {
+    taken = if other_row == row and donor == result { 1 } else { 0 }
+    @left_in_row(other_row, donor) == (old self).left_in_row(other_row, donor) - taken
+  }
+
   edit pile = @piles[row]
   var chosen: Place? = none, most = 0
   for donor, sticks in pile.sticks {
@@ -42,8 +65,8 @@ pub fn Stock.take_stick(edit self, row: Int, recipient: Place) -> Place {
     }
   }
 
-  donor = chosen else panic("the caller has found that there's a stick for this member")
-  pile.sticks[donor] -= 1
+  giver = chosen else panic("the caller has found that there's a stick for this member")
+  pile.sticks[giver] -= 1
   pile.total -= 1
-  donor
+  giver
 }

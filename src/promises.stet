@@ -1,0 +1,89 @@
+// What the deal promises each member, in terms of the curator's tables and that member's entry.
+// These definitions are only for claims, and share no code with the deal that they judge.
+import ./catalog { Catalog, Name }
+import ./deal { Cutting }
+import ./entry { Check, Entry, Tree }
+
+pub spec fn has_waived(entry: Entry, name: Name, check: Check) -> Bool {
+  any wish in entry.wishes { wish.variety == name and wish.waive.has(check) }
+}
+
+pub spec fn survives_winter(catalog: Catalog, entry: Entry, name: Name) -> Bool {
+  catalog.get(name) is some(variety) and variety.coldest_zone <= entry.zone
+}
+
+pub spec fn is_of_species(catalog: Catalog, tree: Tree, species: Name) -> Bool {
+  match tree {
+    :species(own) => own == species
+    :variety(name) => catalog.get(name) is some(variety) and variety.species == species
+  }
+}
+
+pub spec fn grows_species(catalog: Catalog, entry: Entry, species: Name) -> Bool {
+  any tree in entry.trees { is_of_species(catalog, tree, species) }
+}
+
+pub spec fn has_compatible_tree(catalog: Catalog, entry: Entry, name: Name) -> Bool {
+  catalog.get(name) is some(variety)
+    and any species in variety.grafts_onto { grows_species(catalog, entry, species) }
+}
+
+pub spec fn thrives(catalog: Catalog, entry: Entry, name: Name) -> Bool {
+  survives_winter(catalog, entry, name) and has_compatible_tree(catalog, entry, name)
+}
+
+pub spec fn can_pollinate(catalog: Catalog, source: Name, target: Name) -> Bool {
+  source != target
+    and catalog.get(source) is some(a)
+    and catalog.get(target) is some(b)
+    and a.has_pollen
+    and a.species == b.species
+    and max(a.blossom.first_day, b.blossom.first_day) <= min(a.blossom.last_day, b.blossom.last_day)
+}
+
+pub spec fn is_pollinated_already(catalog: Catalog, entry: Entry, name: Name) -> Bool {
+  (catalog.get(name) is some(variety) and variety.is_self_fertile) or any tree in entry.trees {
+    tree is :variety(grown) and can_pollinate(catalog, grown, name)
+  }
+}
+
+pub spec fn has_pollinator(
+  catalog: Catalog,
+  entry: Entry,
+  cuttings: [Cutting],
+  name: Name,
+) -> Bool {
+  is_pollinated_already(catalog, entry, name) or any other in cuttings {
+    thrives(catalog, entry, other.variety) and can_pollinate(catalog, other.variety, name)
+  }
+}
+
+// Every cutting passes each check that the member didn't waive for that variety.
+pub spec fn passes_checks(catalog: Catalog, entry: Entry, cuttings: [Cutting]) -> Bool {
+  every cutting in cuttings {
+    name = cutting.variety
+    (survives_winter(catalog, entry, name) or has_waived(entry, name, :hardiness))
+      and (has_compatible_tree(catalog, entry, name) or has_waived(entry, name, :graft))
+      and (has_pollinator(catalog, entry, cuttings, name) or has_waived(entry, name, :pollinator))
+  }
+}
+
+// Every cutting was wished for, or comes right after the one that it's there to pollinate.
+pub spec fn is_wished_or_paired(catalog: Catalog, entry: Entry, cuttings: [Cutting]) -> Bool {
+  every i, cutting in cuttings {
+    match cutting.partner_of {
+      none => any wish in entry.wishes { wish.variety == cutting.variety }
+      some(wanted) => i > 0
+        and cuttings[i - 1].variety == wanted
+        and can_pollinate(catalog, cutting.variety, wanted)
+    }
+  }
+}
+
+pub spec fn sticks_offered(entries: [Entry], donor: Int, name: Name) -> Int {
+  if 0 <= donor < entries.size { entries[donor].offers.get(name) else 0 } else { 0 }
+}
+
+pub spec fn sticks_asked(cuttings: [Cutting], donor: Int, name: Name) -> Int {
+  cuttings.count(cutting => cutting.donor == donor and cutting.variety == name)
+}
