@@ -2,7 +2,7 @@
 import ./catalog { Catalog, Name }
 import ./entry { Entry, Wish }
 import ./orchard { Orchard }
-import ./promises { is_wished_or_paired, passes_checks, sticks_asked, sticks_offered }
+import ./promises { is_owed, is_wished_or_paired, passes_checks, sticks_asked, sticks_offered }
 import ./stock { Place, Stock }
 
 // One stick. If it came to pollinate a wish, `partner_of` is that wish's variety.
@@ -36,27 +36,48 @@ pub fn deal(catalog: Catalog, entries: [Entry]) -> List<Share> {
       <= sticks_offered(entries, donor, name)
   }
 
+  // No wood is left over that another member wished for and could have had by itself.
+  claim every place, share in result {
+    every wish in entries[place].wishes {
+      if is_owed(catalog, entries[place], share.cuttings, wish) {
+        every donor: Place {
+          donor == place
+            or result.sum(other => sticks_asked(other.cuttings, donor, wish.variety))
+              == sticks_offered(entries, donor, wish.variety)
+        }
+      }
+    }
+  }
+
   var stock = Stock(catalog, entries), orchards = entries.map(entry => Orchard(catalog, entry))
   var shares = List.filled(entries.size, Share {})
   var playing = List<Place>.filled_by(entries.size, place => place)
   while not playing.is_empty() {
+    invariant every i, share in shares {
+      playing.has(i) or is_done(catalog, stock, i, entries[i], share)
+    }
+
     invariant shares.size == entries.size and orchards.size == entries.size
     invariant every i, share in shares { is_sound(catalog, entries[i], orchards[i], share) }
     invariant every donor: Place, name: Name {
       shares.sum(share => sticks_asked(share.cuttings, donor, name))
           + stock.left(catalog, donor, name)
-        <= sticks_offered(entries, donor, name)
+        == if catalog.has(name) { sticks_offered(entries, donor, name) } else { 0 }
     }
 
     // A member who gets nothing drops out, since their orchard is as it was and no wood is added.
     var served = List<Place>()
-    for place in playing {
+    for turn, place in playing {
+      invariant every i, share in shares {
+        served.has(i) or playing[turn..].has(i) or is_done(catalog, stock, i, entries[i], share)
+      }
+
       invariant shares.size == entries.size and orchards.size == entries.size
       invariant every i, share in shares { is_sound(catalog, entries[i], orchards[i], share) }
       invariant every donor: Place, name: Name {
         shares.sum(share => sticks_asked(share.cuttings, donor, name))
             + stock.left(catalog, donor, name)
-          <= sticks_offered(entries, donor, name)
+          == if catalog.has(name) { sticks_offered(entries, donor, name) } else { 0 }
       }
 
       entry = entries[place]
@@ -77,6 +98,16 @@ spec fn is_sound(catalog: Catalog, entry: Entry, orchard: Orchard, share: Share)
     and is_wished_or_paired(catalog, entry, share.cuttings)
 }
 
+spec fn is_done(catalog: Catalog, stock: Stock, place: Int, entry: Entry, share: Share) -> Bool {
+  every wish in entry.wishes {
+    if is_owed(catalog, entry, share.cuttings, wish) {
+      every donor: Place {
+        donor == place or stock.left(catalog, donor, wish.variety) == 0
+      }
+    }
+  }
+}
+
 // Grants the highest wish that can be granted now. If there's none, it notes why and returns false.
 // A wish that was passed over is tried again, since a later cutting may be its pollinator.
 fn take_turn(
@@ -93,6 +124,12 @@ fn take_turn(
     sticks_asked(share.cuttings, donor, name) + stock.left(catalog, donor, name)
       == sticks_asked(old share.cuttings, donor, name) + (old stock).left(catalog, donor, name)
   }
+
+  claim every donor: Place, name: Name {
+    stock.left(catalog, donor, name) <= (old stock).left(catalog, donor, name)
+  }
+
+  claim result or is_done(catalog, stock, place, entry, share)
 
   var missed = List<Miss>()
   for wish in entry.wishes {

@@ -15,16 +15,16 @@ pub type Orchard {
   pub readonly is_pollinated: List<Bool>,
 }
 
-// Whatever these lists say is true of this member, once they have these cuttings.
+// These lists say just what is true of this member, once they have these cuttings.
 pub spec fn Orchard.is_right(self, catalog: Catalog, entry: Entry, cuttings: [Cutting]) -> Bool {
   @is_hardy.size == catalog.size
     and @is_graftable.size == catalog.size
     and @is_pollinated.size == catalog.size
     and every row in 0..catalog.size {
       name = catalog.key_at(row)
-      (if @is_hardy[row] { survives_winter(catalog, entry, name) })
-        and (if @is_graftable[row] { has_compatible_tree(catalog, entry, name) })
-        and (if @is_pollinated[row] { has_pollinator(catalog, entry, cuttings, name) })
+      @is_hardy[row] == survives_winter(catalog, entry, name)
+        and @is_graftable[row] == has_compatible_tree(catalog, entry, name)
+        and @is_pollinated[row] == has_pollinator(catalog, entry, cuttings, name)
     }
 }
 
@@ -33,11 +33,14 @@ pub fn Orchard.new(catalog: Catalog, entry: Entry) -> Orchard {
   claim result.is_right(catalog, entry, [])
 
   var stocks = Set<Name>(), is_pollinated = catalog.map((_, variety) => variety.is_self_fertile)
-  for tree in entry.trees {
-    invariant every species in stocks { grows_species(catalog, entry, species) }
+  for at, tree in entry.trees {
+    invariant every species: Name {
+      stocks.has(species) == grows_species(catalog, entry.trees[..at], species)
+    }
+
     invariant is_pollinated.size == catalog.size
     invariant every row in 0..catalog.size {
-      if is_pollinated[row] { is_pollinated_already(catalog, entry, catalog.key_at(row)) }
+      is_pollinated[row] == is_pollinated_already(catalog, entry.trees[..at], catalog.key_at(row))
     }
 
     match tree {

@@ -2,7 +2,7 @@
 // These definitions are only for claims, and share no code with the deal that they judge.
 import ./catalog { Catalog, Name }
 import ./deal { Cutting }
-import ./entry { Check, Entry, Tree }
+import ./entry { Check, Entry, Tree, Wish }
 
 pub spec fn has_waived(entry: Entry, name: Name, check: Check) -> Bool {
   any wish in entry.wishes { wish.variety == name and wish.waive.has(check) }
@@ -19,13 +19,13 @@ pub spec fn is_of_species(catalog: Catalog, tree: Tree, species: Name) -> Bool {
   }
 }
 
-pub spec fn grows_species(catalog: Catalog, entry: Entry, species: Name) -> Bool {
-  any tree in entry.trees { is_of_species(catalog, tree, species) }
+pub spec fn grows_species(catalog: Catalog, trees: [Tree], species: Name) -> Bool {
+  any tree in trees { is_of_species(catalog, tree, species) }
 }
 
 pub spec fn has_compatible_tree(catalog: Catalog, entry: Entry, name: Name) -> Bool {
   catalog.get(name) is some(variety)
-    and any species in variety.grafts_onto { grows_species(catalog, entry, species) }
+    and any species in variety.grafts_onto { grows_species(catalog, entry.trees, species) }
 }
 
 pub spec fn thrives(catalog: Catalog, entry: Entry, name: Name) -> Bool {
@@ -41,8 +41,8 @@ pub spec fn can_pollinate(catalog: Catalog, source: Name, target: Name) -> Bool 
     and max(a.blossom.first_day, b.blossom.first_day) <= min(a.blossom.last_day, b.blossom.last_day)
 }
 
-pub spec fn is_pollinated_already(catalog: Catalog, entry: Entry, name: Name) -> Bool {
-  (catalog.get(name) is some(variety) and variety.is_self_fertile) or any tree in entry.trees {
+pub spec fn is_pollinated_already(catalog: Catalog, trees: [Tree], name: Name) -> Bool {
+  (catalog.get(name) is some(variety) and variety.is_self_fertile) or any tree in trees {
     tree is :variety(grown) and can_pollinate(catalog, grown, name)
   }
 }
@@ -53,7 +53,7 @@ pub spec fn has_pollinator(
   cuttings: [Cutting],
   name: Name,
 ) -> Bool {
-  is_pollinated_already(catalog, entry, name) or any other in cuttings {
+  is_pollinated_already(catalog, entry.trees, name) or any other in cuttings {
     thrives(catalog, entry, other.variety) and can_pollinate(catalog, other.variety, name)
   }
 }
@@ -78,6 +78,16 @@ pub spec fn is_wished_or_paired(catalog: Catalog, entry: Entry, cuttings: [Cutti
         and can_pollinate(catalog, cutting.variety, wanted)
     }
   }
+}
+
+// The member lacks this wish, though it passes their checks with no partner needed.
+pub spec fn is_owed(catalog: Catalog, entry: Entry, cuttings: [Cutting], wish: Wish) -> Bool {
+  name = wish.variety
+  catalog.has(name)
+    and not (any cutting in cuttings { cutting.variety == name })
+    and (survives_winter(catalog, entry, name) or wish.waive.has(:hardiness))
+    and (has_compatible_tree(catalog, entry, name) or wish.waive.has(:graft))
+    and (has_pollinator(catalog, entry, cuttings, name) or wish.waive.has(:pollinator))
 }
 
 pub spec fn sticks_offered(entries: [Entry], donor: Int, name: Name) -> Int {

@@ -8,6 +8,7 @@ pub type Place = Size
 
 // The sticks of one variety that each donor has left, and their sum.
 type Pile { sticks: Map<Place, Size> = Map(), total: Size = 0 }
+  claim @total == @sticks.values().sum()
 
 pub type Stock { piles: List<Pile> }  // by row of the catalog
 
@@ -21,7 +22,8 @@ pub spec fn Stock.left(self, catalog: Catalog, donor: Place, name: Name) -> Int 
 
 pub fn Stock.new(catalog: Catalog, entries: [Entry]) -> Stock {
   claim every donor: Place, name: Name {
-    result.left(catalog, donor, name) <= sticks_offered(entries, donor, name)
+    result.left(catalog, donor, name)
+      == if catalog.has(name) { sticks_offered(entries, donor, name) } else { 0 }
   }
 
   Stock { piles: catalog.map((name, _) => pile_of(name, entries)) }
@@ -29,7 +31,7 @@ pub fn Stock.new(catalog: Catalog, entries: [Entry]) -> Stock {
 
 fn pile_of(name: Name, entries: [Entry]) -> Pile {
   claim every donor: Place {
-    (result.sticks.get(donor) else 0) <= sticks_offered(entries, donor, name)
+    (result.sticks.get(donor) else 0) == sticks_offered(entries, donor, name)
   }
 
   var pile = Pile {}
@@ -44,6 +46,10 @@ fn pile_of(name: Name, entries: [Entry]) -> Pile {
 
 // How many sticks could go to this member. Nobody is sent their own wood.
 pub fn Stock.sticks_for(self, row: Int, recipient: Place) -> Int {
+  claim if result <= 0 {
+    every donor: Place { donor == recipient or @left_in_row(row, donor) == 0 }
+  }
+
   pile = @piles[row]
   pile.total - (pile.sticks.get(recipient) else 0)
 }
