@@ -2,7 +2,10 @@
 import ./catalog { Catalog, Name }
 import ./entry { Entry, Wish }
 import ./orchard { Orchard }
-import ./promises { is_owed, is_wished_or_paired, passes_checks, sticks_asked, sticks_offered }
+import ./promises {
+  is_owed, is_wished_or_paired, keeps_within_offers, passes_checks, sticks_asked, sticks_offered,
+  total_asked, wastes_no_wood,
+}
 import ./stock { Place, Stock }
 
 // One stick. If it came to pollinate a wish, `partner_of` is that wish's variety.
@@ -26,58 +29,26 @@ pub fn Share.varieties_from(self, donor: Place) -> List<Name> {
 // `entries` are in the order of the first round, and the result has a share for each.
 pub fn deal(catalog: Catalog, entries: [Entry]) -> List<Share> {
   claim result.size == entries.size
-  claim every place, share in result { passes_checks(catalog, entries[place], share.cuttings) }
-  claim every place, share in result {
-    is_wished_or_paired(catalog, entries[place], share.cuttings)
-  }
-
-  claim every donor: Place, name: Name {
-    result.sum(share => sticks_asked(share.cuttings, donor, name))
-      <= sticks_offered(entries, donor, name)
-  }
-
-  // No wood is left over that another member wished for and could have had by itself.
-  claim every place, share in result {
-    every wish in entries[place].wishes {
-      if is_owed(catalog, entries[place], share.cuttings, wish) {
-        every donor: Place {
-          donor == place
-            or result.sum(other => sticks_asked(other.cuttings, donor, wish.variety))
-              == sticks_offered(entries, donor, wish.variety)
-        }
-      }
-    }
-  }
+  claim every i, share in result { passes_checks(catalog, entries[i], share.cuttings) }
+  claim every i, share in result { is_wished_or_paired(catalog, entries[i], share.cuttings) }
+  claim keeps_within_offers(entries, result)
+  claim wastes_no_wood(catalog, entries, result)
 
   var stock = Stock(catalog, entries), orchards = entries.map(entry => Orchard(catalog, entry))
   var shares = List.filled(entries.size, Share {})
   var playing = List<Place>.filled_by(entries.size, place => place)
   while not playing.is_empty() {
+    invariant is_consistent(catalog, entries, stock, orchards, shares)
     invariant every i, share in shares {
       playing.has(i) or is_done(catalog, stock, i, entries[i], share)
-    }
-
-    invariant shares.size == entries.size and orchards.size == entries.size
-    invariant every i, share in shares { is_sound(catalog, entries[i], orchards[i], share) }
-    invariant every donor: Place, name: Name {
-      shares.sum(share => sticks_asked(share.cuttings, donor, name))
-          + stock.left(catalog, donor, name)
-        == if catalog.has(name) { sticks_offered(entries, donor, name) } else { 0 }
     }
 
     // A member who gets nothing drops out, since their orchard is as it was and no wood is added.
     var served = List<Place>()
     for turn, place in playing {
+      invariant is_consistent(catalog, entries, stock, orchards, shares)
       invariant every i, share in shares {
         served.has(i) or playing[turn..].has(i) or is_done(catalog, stock, i, entries[i], share)
-      }
-
-      invariant shares.size == entries.size and orchards.size == entries.size
-      invariant every i, share in shares { is_sound(catalog, entries[i], orchards[i], share) }
-      invariant every donor: Place, name: Name {
-        shares.sum(share => sticks_asked(share.cuttings, donor, name))
-            + stock.left(catalog, donor, name)
-          == if catalog.has(name) { sticks_offered(entries, donor, name) } else { 0 }
       }
 
       entry = entries[place]
@@ -90,22 +61,6 @@ pub fn deal(catalog: Catalog, entries: [Entry]) -> List<Share> {
   }
 
   shares
-}
-
-spec fn is_sound(catalog: Catalog, entry: Entry, orchard: Orchard, share: Share) -> Bool {
-  orchard.is_right(catalog, entry, share.cuttings)
-    and passes_checks(catalog, entry, share.cuttings)
-    and is_wished_or_paired(catalog, entry, share.cuttings)
-}
-
-spec fn is_done(catalog: Catalog, stock: Stock, place: Int, entry: Entry, share: Share) -> Bool {
-  every wish in entry.wishes {
-    if is_owed(catalog, entry, share.cuttings, wish) {
-      every donor: Place {
-        donor == place or stock.left(catalog, donor, wish.variety) == 0
-      }
-    }
-  }
 }
 
 // Grants the highest wish that can be granted now. If there's none, it notes why and returns false.
@@ -210,4 +165,40 @@ fn find_partner(
   }
 
   best
+}
+
+// ## What holds between turns
+
+// Each share keeps the promises so far, and every stick is either in a share or still in stock.
+spec fn is_consistent(
+  catalog: Catalog,
+  entries: [Entry],
+  stock: Stock,
+  orchards: [Orchard],
+  shares: [Share],
+) -> Bool {
+  shares.size == entries.size
+    and orchards.size == entries.size
+    and (every i, share in shares { is_sound(catalog, entries[i], orchards[i], share) })
+    and every donor: Place, name: Name {
+      offered = if catalog.has(name) { sticks_offered(entries, donor, name) } else { 0 }
+      total_asked(shares, donor, name) + stock.left(catalog, donor, name) == offered
+    }
+}
+
+spec fn is_sound(catalog: Catalog, entry: Entry, orchard: Orchard, share: Share) -> Bool {
+  orchard.is_right(catalog, entry, share.cuttings)
+    and passes_checks(catalog, entry, share.cuttings)
+    and is_wished_or_paired(catalog, entry, share.cuttings)
+}
+
+// Nobody else has any wood left of the wishes that this member is owed.
+spec fn is_done(catalog: Catalog, stock: Stock, place: Int, entry: Entry, share: Share) -> Bool {
+  every wish in entry.wishes {
+    if is_owed(catalog, entry, share.cuttings, wish) {
+      every donor: Place {
+        donor == place or stock.left(catalog, donor, wish.variety) == 0
+      }
+    }
+  }
 }

@@ -6,7 +6,7 @@ import ./deal { Cutting }
 import ./entry { Entry }
 import ./promises {
   can_pollinate, grows_species, has_compatible_tree, has_pollinator, is_pollinated_already,
-  survives_winter, thrives,
+  survives_winter,
 }
 
 pub type Orchard {

@@ -1,8 +1,9 @@
 // What the deal promises each member, in terms of the curator's tables and that member's entry.
 // These definitions are only for claims, and share no code with the deal that they judge.
 import ./catalog { Catalog, Name }
-import ./deal { Cutting }
+import ./deal { Cutting, Share }
 import ./entry { Check, Entry, Tree, Wish }
+import ./stock { Place }
 
 pub spec fn has_waived(entry: Entry, name: Name, check: Check) -> Bool {
   any wish in entry.wishes { wish.variety == name and wish.waive.has(check) }
@@ -96,4 +97,30 @@ pub spec fn sticks_offered(entries: [Entry], donor: Int, name: Name) -> Int {
 
 pub spec fn sticks_asked(cuttings: [Cutting], donor: Int, name: Name) -> Int {
   cuttings.count(cutting => cutting.donor == donor and cutting.variety == name)
+}
+
+pub spec fn total_asked(shares: [Share], donor: Int, name: Name) -> Int {
+  shares.sum(share => sticks_asked(share.cuttings, donor, name))
+}
+
+// No donor is asked for more sticks of a variety than they offered.
+pub spec fn keeps_within_offers(entries: [Entry], shares: [Share]) -> Bool {
+  every donor: Place, name: Name {
+    total_asked(shares, donor, name) <= sticks_offered(entries, donor, name)
+  }
+}
+
+// If a member is still owed a wish, everyone else's sticks of it have been dealt.
+pub spec fn wastes_no_wood(catalog: Catalog, entries: [Entry], shares: [Share]) -> Bool {
+  shares.size == entries.size and every place, share in shares {
+    every wish in entries[place].wishes {
+      if is_owed(catalog, entries[place], share.cuttings, wish) {
+        every donor: Place {
+          donor == place
+            or total_asked(shares, donor, wish.variety)
+              == sticks_offered(entries, donor, wish.variety)
+        }
+      }
+    }
+  }
 }
