@@ -21,3 +21,27 @@ SPEC.md is a short brief, so these were decided without the owner.
 6. Nobody else, not even the curator, can read or change my entry. Only those who send me wood get
    my address.
 7. An exchange is dealt once. After closing, nobody can change an entry or the result.
+
+## Other rules
+- A cutting is one stick, and a member gets at most one of each variety. Nobody is sent their own
+  wood.
+- A member needn't offer wood to receive some, and one tree can take any number of grafts.
+- A partner doesn't cost a turn. It has to pass all three checks itself, whatever was waived, and
+  only one is added. So a triploid's partner has to be self-fertile or already pollinated.
+- The partner is the member's highest suitable wish, or else the suitable variety with the most
+  sticks left, and then the first by name.
+- A wish whose pollinator check is waived gets no partner.
+- A cutting that fails the hardiness or graft check isn't counted on as a pollinator, even though it
+  was waived. Nor is a tree that's listed only by its species.
+- A wish that was passed over is tried again at each of the member's later turns. The reason for a
+  miss is the one at their last turn.
+- Each stick comes from the donor with the most of that variety left, and then the earliest in the
+  order of turns.
+- An entry may only use names that are in the tables, and the deal uses the tables as they are when
+  it runs. If a variety was deleted meanwhile, its trees and offers count for nothing, and a wish
+  for it is missed as `unlisted`.
+- A closing time has to be in the future, and a closed exchange can't be reopened or deleted.
+- A donor sees the name and address of each member they pack for. A recipient sees only a donor's
+  name.
+- A member who deletes their account before the deal is left out of it. After the deal nothing is
+  dealt again: their parcels drop off the donors' lists, and cuttings from them show no donor.

@@ -2,3 +2,98 @@
 
 An HTTP service that shares out fruit tree cuttings from sealed wish lists, making sure that each
 new variety will have a pollinator where it's going.
+
+A curator keeps the tables of varieties and opens an exchange. Each member hands in a sealed entry:
+their winter cold, their trees, the wood they can spare and their ranked wishes. At closing the
+members are drawn into a random order, and take turns forward and then back. Each turn grants the
+highest wish that can be granted, with a pollinating partner if it needs one. Then each member can
+read their share and their packing list.
+
+## Running it
+
+    stet build
+    CURATOR_NAME=curator CURATOR_PASSWORD='a long password' tmp/main
+
+It listens on `HOST` (127.0.0.1) and `PORT` (8080), and keeps its data in the folder `DATA` (data).
+When it's deployed, `HOSTS` lists the names that it answers to. The curator's account is made at the
+first start. To add another curator, start it with a new name.
+
+In another shell, here's a whole exchange:
+
+```sh
+token() {
+  curl -s 127.0.0.1:8080/$1 --json '{"name": "'$2'", "password": "a long password"}' |
+    sed 's/.*"token":"\([^"]*\)".*/\1/'
+}
+as() { curl -s -w '\n' -H "Authorization: Bearer $1" -X $2 127.0.0.1:8080$3 --json "$4"; }
+curator=$(token login curator) ann=$(token join ann) bo=$(token join bo)
+
+for name in cox fiesta; do
+  as $curator PUT /varieties/$name '{"species": "apple", "coldest_zone": 5, "grafts_onto": ["apple"],
+    "blossom": {"first_day": 120, "last_day": 130}, "is_self_fertile": false, "has_pollen": true}'
+done
+as $curator PUT /exchanges/winter '{"closes_at": "2099-02-01T00:00:00Z"}'
+
+as $ann PUT /exchanges/winter/entry '{"ship_to": "1 Pippin Lane", "zone": 7,
+  "offers": {"cox": 3, "fiesta": 2}}'
+as $bo PUT /exchanges/winter/entry '{"ship_to": "2 Russet Road", "zone": 6,
+  "trees": [{"species": "apple"}], "wishes": [{"variety": "cox"}]}'
+
+as $curator POST /exchanges/winter/close; sleep 1
+as $bo GET /exchanges/winter/share          # cox, and fiesta to pollinate it
+as $ann GET /exchanges/winter/packing-list  # one stick of each, for 2 Russet Road
+```
+
+## Routes
+
+| Route | Who | What it does |
+|-|-|-|
+| `POST /join`, `POST /login` | anyone | Takes a `name` and `password`, and returns a bearer `token` |
+| `POST /logout`, `DELETE /me` | member | Ends the session, or deletes the account and its entries |
+| `GET /varieties` | member | The curator's tables |
+| `PUT`, `DELETE /varieties/:name` | curator | Saves or deletes a variety |
+| `GET /exchanges` | member | Each exchange, and whether it's `open`, `closed` or `dealt` |
+| `PUT /exchanges/:name` | curator | Opens an exchange, or moves its `closes_at` |
+| `POST /exchanges/:name/close` | curator | Closes it now, ahead of its time |
+| `GET`, `PUT`, `DELETE /exchanges/:name/entry` | member | Their own entry |
+| `GET /exchanges/:name/share` | member | Their `turn`, their `cuttings`, and why each other wish was `missed` |
+| `GET /exchanges/:name/packing-list` | member | The `sticks` to cut, and the `parcels` to send |
+| `GET /healthz` | anyone | Whether the server is up |
+
+- **Names** of varieties, species and exchanges are lower-case letters, digits and hyphens.
+- **Cold** is a USDA zone, from 1 (coldest) to 13. **Blossom** is in days of the year, at any one
+  reference orchard. `has_pollen` is false for a triploid.
+- **A tree** is `{"variety": "cox"}`, or `{"species": "quince"}` for a rootstock or an unnamed tree.
+- **A wish** may waive checks for itself, as in
+  `{"variety": "cox", "waive": ["hardiness", "graft", "pollinator"]}`.
+- **A miss** is `unlisted`, `too_cold`, `incompatible`, `no_wood` or `no_pollinator`.
+- **An error** is `{"error": CODE, "message": …}`, with a `field` if it's about one.
+
+The tables hold 2,000 varieties, and an exchange 500 entries. An entry may have 200 trees, 50 wishes,
+and 200 offers of up to 1,000 sticks. At those limits a deal takes about two seconds.
+
+## How sure it is
+
+**Proved** of the deal, for any tables and entries (src/promises.stet has the exact words):
+- Each cutting survives its recipient's winter, grafts onto one of their trees and has a pollinator
+  there, unless they waived that check for that variety. So a cutting that needs a partner never
+  comes without one.
+- Each cutting was wished for, or comes along with the one that it pollinates.
+- No donor is asked for more sticks of a variety than they offered.
+- No stick is left over that another member wished for and could have had without a partner.
+
+The compiler also checks that only the deal and three functions in src/access.stet can look inside
+an entry or a share.
+
+**Checked at every change,** which is refused otherwise: only the curator changes the tables and
+closing times, members change only their own entries and only until closing, and an exchange is
+dealt once.
+
+**Only tested:**
+- The order of turns, that the highest wish comes first, that a partner is found when there is one,
+  the choice of partner and donor, and the reasons for misses. These are compared with a slow, plain
+  version of the deal.
+- That the deal is given the right entries, and that shares and packing lists show its result to the
+  right members.
+- That nobody can tell what's in another's entry before closing.
+- Crashes, full disks and races during a closing, and the largest exchanges.
