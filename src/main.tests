@@ -313,6 +313,15 @@ test "the wood of a member who left before closing isn't dealt" with scenarios {
   })
 }
 
+test "a session that has logged out can't read its member's entry" with scenarios {
+  with_server(() => {
+    (_, ann, _) = small_exchange()
+    expect ann.post("/logout", "").status() == 204
+    expect ann.get(entry_path).status() == 401
+    expect log_in("ann").get(entry_path).text_at("ship_to") == "ann Farm"
+  })
+}
+
 test "an old session needs the password to delete the account" with scenarios {
   with_server(() => {
     ann = sign_up("ann")
