@@ -3,8 +3,8 @@ import ./catalog { Catalog, Name }
 import ./entry { Entry, Wish }
 import ./orchard { Orchard }
 import ./promises {
-  is_owed, is_wished_or_paired, keeps_within_offers, passes_checks, sticks_asked, sticks_offered,
-  total_asked, wastes_no_wood,
+  has_each_variety_once, has_no_own_wood, is_owed, is_wished_or_paired, keeps_within_offers,
+  passes_checks, sticks_asked, sticks_offered, total_asked, wastes_no_wood,
 }
 import ./stock { Place, Stock }
 
@@ -31,6 +31,8 @@ pub fn deal(catalog: Catalog, entries: [Entry]) -> List<Share> {
   claim result.size == entries.size
   claim every i, share in result { passes_checks(catalog, entries[i], share.cuttings) }
   claim every i, share in result { is_wished_or_paired(catalog, entries[i], share.cuttings) }
+  claim every share in result { has_each_variety_once(share.cuttings) }
+  claim every i, share in result { has_no_own_wood(i, share.cuttings) }
   claim keeps_within_offers(entries, result)
   claim wastes_no_wood(catalog, entries, result)
 
@@ -73,8 +75,8 @@ fn take_turn(
   edit orchard: Orchard,
   edit share: Share,
 ) -> Bool {
-  proved require is_sound(catalog, entry, orchard, share)
-  claim is_sound(catalog, entry, orchard, share)
+  proved require is_sound(catalog, place, entry, orchard, share)
+  claim is_sound(catalog, place, entry, orchard, share)
   claim every donor: Place, name: Name {
     sticks_asked(share.cuttings, donor, name) + stock.left(catalog, donor, name)
       == sticks_asked(old share.cuttings, donor, name) + (old stock).left(catalog, donor, name)
@@ -179,17 +181,25 @@ spec fn is_consistent(
 ) -> Bool {
   shares.size == entries.size
     and orchards.size == entries.size
-    and (every i, share in shares { is_sound(catalog, entries[i], orchards[i], share) })
+    and (every i, share in shares { is_sound(catalog, i, entries[i], orchards[i], share) })
     and every donor: Place, name: Name {
       offered = if catalog.has(name) { sticks_offered(entries, donor, name) } else { 0 }
       total_asked(shares, donor, name) + stock.left(catalog, donor, name) == offered
     }
 }
 
-spec fn is_sound(catalog: Catalog, entry: Entry, orchard: Orchard, share: Share) -> Bool {
+spec fn is_sound(
+  catalog: Catalog,
+  place: Int,
+  entry: Entry,
+  orchard: Orchard,
+  share: Share,
+) -> Bool {
   orchard.is_right(catalog, entry, share.cuttings)
     and passes_checks(catalog, entry, share.cuttings)
     and is_wished_or_paired(catalog, entry, share.cuttings)
+    and has_each_variety_once(share.cuttings)
+    and has_no_own_wood(place, share.cuttings)
 }
 
 // Nobody else has any wood left of the wishes that this member is owed.

@@ -81,6 +81,16 @@ pub spec fn is_wished_or_paired(catalog: Catalog, entry: Entry, cuttings: [Cutti
   }
 }
 
+pub spec fn has_each_variety_once(cuttings: [Cutting]) -> Bool {
+  every i, cutting in cuttings {
+    every earlier in 0..i { cuttings[earlier].variety != cutting.variety }
+  }
+}
+
+pub spec fn has_no_own_wood(place: Int, cuttings: [Cutting]) -> Bool {
+  every cutting in cuttings { cutting.donor != place }
+}
+
 // The member lacks this wish, though it passes their checks with no partner needed.
 pub spec fn is_owed(catalog: Catalog, entry: Entry, cuttings: [Cutting], wish: Wish) -> Bool {
   name = wish.variety
