@@ -3,8 +3,8 @@ import ./catalog { Catalog, Name }
 import ./entry { Entry, Wish }
 import ./orchard { Orchard }
 import ./promises {
-  has_each_variety_once, has_no_own_wood, is_owed, is_wished_or_paired, keeps_within_offers,
-  passes_checks, sticks_asked, sticks_offered, total_asked, wastes_no_wood,
+  has_each_variety_once, has_no_own_wood, has_only_needed_partners, is_owed, is_wished_or_paired,
+  keeps_within_offers, passes_checks, sticks_asked, sticks_offered, total_asked, wastes_no_wood,
 }
 import ./stock { Place, Stock }
 
@@ -31,6 +31,10 @@ pub fn deal(catalog: Catalog, entries: [Entry]) -> List<Share> {
   claim result.size == entries.size
   claim every i, share in result { passes_checks(catalog, entries[i], share.cuttings) }
   claim every i, share in result { is_wished_or_paired(catalog, entries[i], share.cuttings) }
+  claim every i, share in result {
+    has_only_needed_partners(catalog, entries[i], share.cuttings)
+  }
+
   claim every share in result { has_each_variety_once(share.cuttings) }
   claim every i, share in result { has_no_own_wood(i, share.cuttings) }
   claim keeps_within_offers(entries, result)
@@ -198,6 +202,7 @@ spec fn is_sound(
   orchard.is_right(catalog, entry, share.cuttings)
     and passes_checks(catalog, entry, share.cuttings)
     and is_wished_or_paired(catalog, entry, share.cuttings)
+    and has_only_needed_partners(catalog, entry, share.cuttings)
     and has_each_variety_once(share.cuttings)
     and has_no_own_wood(place, share.cuttings)
 }

@@ -81,6 +81,39 @@ pub spec fn is_wished_or_paired(catalog: Catalog, entry: Entry, cuttings: [Cutti
   }
 }
 
+// Whether `partner` would pollinate `wanted` beside these cuttings, and pass every check itself.
+pub spec fn is_partner_for(
+  catalog: Catalog,
+  entry: Entry,
+  cuttings: [Cutting],
+  partner: Name,
+  wanted: Name,
+) -> Bool {
+  can_pollinate(catalog, partner, wanted)
+    and thrives(catalog, entry, partner)
+    and (has_pollinator(catalog, entry, cuttings, partner)
+      or (thrives(catalog, entry, wanted) and can_pollinate(catalog, wanted, partner)))
+}
+
+pub spec fn needs_partner(catalog: Catalog, entry: Entry, cuttings: [Cutting], wish: Wish) -> Bool {
+  not wish.waive.has(:pollinator) and not has_pollinator(catalog, entry, cuttings, wish.variety)
+}
+
+// A partner follows a wish that needed one, given the cuttings before it, and never another
+// partner.
+pub spec fn has_only_needed_partners(catalog: Catalog, entry: Entry, cuttings: [Cutting]) -> Bool {
+  every i, cutting in cuttings {
+    if cutting.partner_of is some(wanted) {
+      i > 0
+        and cuttings[i - 1].partner_of is none
+        and is_partner_for(catalog, entry, cuttings[..i - 1], cutting.variety, wanted)
+        and any wish in entry.wishes {
+          wish.variety == wanted and needs_partner(catalog, entry, cuttings[..i - 1], wish)
+        }
+    }
+  }
+}
+
 pub spec fn has_each_variety_once(cuttings: [Cutting]) -> Bool {
   every i, cutting in cuttings {
     every earlier in 0..i { cuttings[earlier].variety != cutting.variety }
