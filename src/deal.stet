@@ -3,8 +3,9 @@ import ./catalog { Catalog, Name }
 import ./entry { Entry, Wish }
 import ./orchard { Orchard }
 import ./promises {
-  has_each_variety_once, has_no_own_wood, has_only_needed_partners, is_owed, is_wished_or_paired,
-  keeps_within_offers, passes_checks, sticks_asked, sticks_offered, total_asked, wastes_no_wood,
+  has_each_variety_once, has_no_own_wood, has_only_needed_partners, is_owed, is_partner_for,
+  needs_partner, is_wished_or_paired, keeps_within_offers, passes_checks, sticks_asked,
+  sticks_offered, total_asked, wastes_no_wood,
 }
 import ./stock { Place, Stock }
 
@@ -153,6 +154,12 @@ fn find_partner(
     0 <= row < catalog.size and orchard.suits_as_partner(catalog, row, wanted)
   }
 
+  claim if result is none {
+    every row in 0..catalog.size {
+      if orchard.suits_as_partner(catalog, row, wanted) { stock.is_out_of_row(row, place) }
+    }
+  }
+
   for wish in wishes {
     row = catalog.position(wish.variety) else continue
     if orchard.suits_as_partner(catalog, row, wanted) and stock.sticks_for(row, place) > 0 {
@@ -207,13 +214,27 @@ spec fn is_sound(
     and has_no_own_wood(place, share.cuttings)
 }
 
-// Nobody else has any wood left of the wishes that this member is owed.
+// None of this member's wishes can be granted.
 spec fn is_done(catalog: Catalog, stock: Stock, place: Int, entry: Entry, share: Share) -> Bool {
   every wish in entry.wishes {
-    if is_owed(catalog, entry, share.cuttings, wish) {
-      every donor: Place {
-        donor == place or stock.left(catalog, donor, wish.variety) == 0
-      }
-    }
+    is_blocked(catalog, stock, place, entry, share.cuttings, wish)
   }
+}
+
+// This is `is_out_of_reach`, for the wood that's in stock.
+spec fn is_blocked(
+  catalog: Catalog,
+  stock: Stock,
+  place: Int,
+  entry: Entry,
+  cuttings: [Cutting],
+  wish: Wish,
+) -> Bool {
+  not is_owed(catalog, entry, cuttings, wish)
+    or stock.is_out_of(catalog, wish.variety, place)
+    or (needs_partner(catalog, entry, cuttings, wish) and every partner: Name {
+      if is_partner_for(catalog, entry, cuttings, partner, wish.variety) {
+        stock.is_out_of(catalog, partner, place)
+      }
+    })
 }

@@ -124,14 +124,17 @@ pub spec fn has_no_own_wood(place: Int, cuttings: [Cutting]) -> Bool {
   every cutting in cuttings { cutting.donor != place }
 }
 
-// The member lacks this wish, though it passes their checks with no partner needed.
+pub spec fn has_received(cuttings: [Cutting], name: Name) -> Bool {
+  any cutting in cuttings { cutting.variety == name }
+}
+
+// The member lacks this wish, though it passes their checks for hardiness and grafting.
 pub spec fn is_owed(catalog: Catalog, entry: Entry, cuttings: [Cutting], wish: Wish) -> Bool {
   name = wish.variety
   catalog.has(name)
-    and not (any cutting in cuttings { cutting.variety == name })
+    and not has_received(cuttings, name)
     and (survives_winter(catalog, entry, name) or wish.waive.has(:hardiness))
     and (has_compatible_tree(catalog, entry, name) or wish.waive.has(:graft))
-    and (has_pollinator(catalog, entry, cuttings, name) or wish.waive.has(:pollinator))
 }
 
 pub spec fn sticks_offered(entries: [Entry], donor: Int, name: Name) -> Int {
@@ -153,17 +156,38 @@ pub spec fn keeps_within_offers(entries: [Entry], shares: [Share]) -> Bool {
   }
 }
 
-// If a member is still owed a wish, everyone else's sticks of it have been dealt.
+// Every stick of this variety that the other members offered has been dealt.
+pub spec fn is_all_dealt(entries: [Entry], shares: [Share], place: Int, name: Name) -> Bool {
+  every donor: Place {
+    donor == place or total_asked(shares, donor, name) == sticks_offered(entries, donor, name)
+  }
+}
+
+// A member who has these cuttings can't be granted this wish from the wood that `shares` leave
+// over. If they're owed it, it has run out, or else it needs a partner and each one that suits has.
+pub spec fn is_out_of_reach(
+  catalog: Catalog,
+  entries: [Entry],
+  shares: [Share],
+  place: Int,
+  cuttings: [Cutting],
+  wish: Wish,
+) -> Bool {
+  entry = entries.get(place) else return false
+  not is_owed(catalog, entry, cuttings, wish)
+    or is_all_dealt(entries, shares, place, wish.variety)
+    or (needs_partner(catalog, entry, cuttings, wish) and every partner: Name {
+      if is_partner_for(catalog, entry, cuttings, partner, wish.variety) {
+        is_all_dealt(entries, shares, place, partner)
+      }
+    })
+}
+
+// No wish could still be granted from the wood that's left over, with a partner or without.
 pub spec fn wastes_no_wood(catalog: Catalog, entries: [Entry], shares: [Share]) -> Bool {
   shares.size == entries.size and every place, share in shares {
     every wish in entries[place].wishes {
-      if is_owed(catalog, entries[place], share.cuttings, wish) {
-        every donor: Place {
-          donor == place
-            or total_asked(shares, donor, wish.variety)
-              == sticks_offered(entries, donor, wish.variety)
-        }
-      }
+      is_out_of_reach(catalog, entries, shares, place, share.cuttings, wish)
     }
   }
 }

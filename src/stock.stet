@@ -20,6 +20,15 @@ pub spec fn Stock.left(self, catalog: Catalog, donor: Place, name: Name) -> Int 
   if catalog.position(name) is some(row) { @left_in_row(row, donor) } else { 0 }
 }
 
+// Nobody but this member has a stick of it left.
+pub spec fn Stock.is_out_of_row(self, row: Int, recipient: Int) -> Bool {
+  every donor: Place { donor == recipient or @left_in_row(row, donor) == 0 }
+}
+
+pub spec fn Stock.is_out_of(self, catalog: Catalog, name: Name, recipient: Int) -> Bool {
+  every donor: Place { donor == recipient or @left(catalog, donor, name) == 0 }
+}
+
 pub fn Stock.new(catalog: Catalog, entries: [Entry]) -> Stock {
   claim every donor: Place, name: Name {
     result.left(catalog, donor, name)
@@ -46,9 +55,7 @@ fn pile_of(name: Name, entries: [Entry]) -> Pile {
 
 // How many sticks could go to this member. Nobody is sent their own wood.
 pub fn Stock.sticks_for(self, row: Int, recipient: Place) -> Int {
-  claim if result <= 0 {
-    every donor: Place { donor == recipient or @left_in_row(row, donor) == 0 }
-  }
+  claim if result <= 0 { @is_out_of_row(row, recipient) }
 
   pile = @piles[row]
   pile.total - (pile.sticks.get(recipient) else 0)
