@@ -3,9 +3,9 @@ import ./catalog { Catalog, Name }
 import ./entry { Entry, Wish }
 import ./orchard { Orchard }
 import ./promises {
-  has_each_variety_once, has_no_own_wood, has_only_needed_partners, is_owed, is_partner_for,
-  needs_partner, is_wished_or_paired, keeps_within_offers, passes_checks, sticks_asked,
-  sticks_offered, total_asked, wastes_no_wood,
+  has_each_variety_once, has_no_own_wood, has_only_needed_partners, is_owed, grants_highest_first,
+  ranks_above, is_partner_for, needs_partner, is_wished_or_paired, keeps_within_offers,
+  passes_checks, sticks_asked, sticks_offered, total_asked, wastes_no_wood,
 }
 import ./stock { Place, Stock }
 
@@ -40,6 +40,7 @@ pub fn deal(catalog: Catalog, entries: [Entry]) -> List<Share> {
   claim every i, share in result { has_no_own_wood(i, share.cuttings) }
   claim keeps_within_offers(entries, result)
   claim wastes_no_wood(catalog, entries, result)
+  claim grants_highest_first(catalog, entries, result)
 
   var stock = Stock(catalog, entries), orchards = entries.map(entry => Orchard(catalog, entry))
   var shares = List.filled(entries.size, Share {})
@@ -91,10 +92,18 @@ fn take_turn(
     stock.left(catalog, donor, name) <= (old stock).left(catalog, donor, name)
   }
 
+  claim if is_by_rank(catalog, old stock, place, entry, old share) {
+    is_by_rank(catalog, stock, place, entry, share)
+  }
+
   claim result or is_done(catalog, stock, place, entry, share)
 
   var missed = List<Miss>()
-  for wish in entry.wishes {
+  for rank, wish in entry.wishes {
+    invariant every higher in entry.wishes[..rank] {
+      is_blocked(catalog, stock, place, entry, share.cuttings, higher)
+    }
+
     if share.cuttings.any(cutting => cutting.variety == wish.variety) { continue }
     match consider(catalog, stock, place, entry.wishes, orchard, wish) {
       :blocked(reason) => missed.push(Miss { variety: wish.variety, reason })
@@ -109,6 +118,15 @@ fn take_turn(
           })
 
           orchard.graft(catalog, partner_row)
+        }
+
+        // Every higher wish was blocked, and taking wood can't unblock one.
+        prove every name: Name {
+          if (old stock).is_out_of(catalog, name, place) { stock.is_out_of(catalog, name, place) }
+        }
+
+        prove every higher in entry.wishes[..rank] {
+          is_blocked(catalog, stock, place, entry, old share.cuttings, higher)
         }
 
         return true
@@ -193,6 +211,7 @@ spec fn is_consistent(
   shares.size == entries.size
     and orchards.size == entries.size
     and (every i, share in shares { is_sound(catalog, i, entries[i], orchards[i], share) })
+    and (every i, share in shares { is_by_rank(catalog, stock, i, entries[i], share) })
     and every donor: Place, name: Name {
       offered = if catalog.has(name) { sticks_offered(entries, donor, name) } else { 0 }
       total_asked(shares, donor, name) + stock.left(catalog, donor, name) == offered
@@ -218,6 +237,17 @@ spec fn is_sound(
 spec fn is_done(catalog: Catalog, stock: Stock, place: Int, entry: Entry, share: Share) -> Bool {
   every wish in entry.wishes {
     is_blocked(catalog, stock, place, entry, share.cuttings, wish)
+  }
+}
+
+// Each wish that this member was granted was the highest that could be.
+spec fn is_by_rank(catalog: Catalog, stock: Stock, place: Int, entry: Entry, share: Share) -> Bool {
+  every i, cutting in share.cuttings {
+    every rank, wish in entry.wishes {
+      if cutting.partner_of is none and ranks_above(entry, rank, cutting.variety) {
+        is_blocked(catalog, stock, place, entry, share.cuttings[..i], wish)
+      }
+    }
   }
 }
 

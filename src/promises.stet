@@ -191,3 +191,21 @@ pub spec fn wastes_no_wood(catalog: Catalog, entries: [Entry], shares: [Share]) 
     }
   }
 }
+
+// Whether the member ranks their wish at `rank` above this variety.
+pub spec fn ranks_above(entry: Entry, rank: Int, name: Name) -> Bool {
+  every at, wish in entry.wishes { at > rank or wish.variety != name }
+}
+
+// When a wish was granted, no higher one could have been from the wood that's left over.
+pub spec fn grants_highest_first(catalog: Catalog, entries: [Entry], shares: [Share]) -> Bool {
+  shares.size == entries.size and every place, share in shares {
+    every i, cutting in share.cuttings {
+      every rank, wish in entries[place].wishes {
+        if cutting.partner_of is none and ranks_above(entries[place], rank, cutting.variety) {
+          is_out_of_reach(catalog, entries, shares, place, share.cuttings[..i], wish)
+        }
+      }
+    }
+  }
+}
