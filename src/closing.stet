@@ -32,6 +32,10 @@ pub fn add_tasks(edit router: http.Router<Text>) {
 
 pub fn seal(edit state: State, edit tx: Tx, exchange: Str) {
   var closing = state.exchanges.get(exchange) else panic("an exchange is never removed")
+  if closing.stage is not :open or tx.now < closing.closes_at {
+    fail error.other("this exchange isn't due to be sealed")
+  }
+
   closing.stage = :sealed
   state.exchanges.put(exchange, closing)
   Deals {}.add(edit tx, exchange, exchange)
@@ -59,13 +63,15 @@ fn draw_and_deal(state: State, accounts: Members, exchange: Str, seed: u64) -> O
 }
 
 fn save(edit state: State, edit tx: Tx, exchange: Str, outcome: Outcome) {
+  var dealt = state.exchanges.get(exchange) else panic("an exchange is never removed")
+  if dealt.stage is not :sealed { panic("a job's result is saved once") }
+
   for place, member in outcome.order {
     // Their wood can't be counted on now. Failing makes the job deal again without them.
     if tx.members.get(member) is none { fail error.other("a member left in the deal") }
     state.shares.insert((exchange, member), Private(member, outcome.shares[place]))
   }
 
-  var dealt = state.exchanges.get(exchange) else panic("an exchange is never removed")
   dealt.stage = :dealt(outcome.order)
   state.exchanges.put(exchange, dealt)
 }

@@ -13,6 +13,18 @@ fn sealed_exchange(count: Int) -> (State, Tx) {
   (state, tx)
 }
 
+test "an exchange isn't sealed early, or twice" {
+  var (state, tx) = sealed_exchange(0)
+  expect seal(edit state, edit tx, "winter") fails error.Error { .. }
+
+  state.exchanges.put("winter", Exchange { closes_at: tx.now + 1ms })
+  expect seal(edit state, edit tx, "winter") fails error.Error { .. }
+
+  state.exchanges.put("winter", Exchange { closes_at: tx.now })
+  seal(edit state, edit tx, "winter")
+  expect state.exchanges.get("winter")?.stage is some(:sealed)
+}
+
 test "the draw can give any order of turns" {
   (state, tx) = sealed_exchange(3)
   orders = List.filled_by(100, seed => draw_and_deal(state, tx.members, "winter", u64(seed)).order)

@@ -83,6 +83,17 @@ test "the curator can move a closing time until it has passed" with scenarios {
   })
 }
 
+test "an exchange closes on time, even if that's between two milliseconds" with scenarios {
+  with_server(() => {
+    curator = log_in("curator")
+    _ = curator.put("/exchanges/winter", `{"closes_at":"2027-03-01T09:10:00.0009Z"}`)
+    wait(9m)
+    expect status_of_exchange(curator) == "open"
+    wait(62s)
+    expect status_of_exchange(curator) == "dealt"
+  })
+}
+
 // ## Entries
 
 const entry_path = "/exchanges/winter/entry"

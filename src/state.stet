@@ -63,6 +63,8 @@ pub fn State.order_of_turns(self, exchange: Str) -> List<Text> {
 
 // Deletes a removed member's rows. The library calls it as that member.
 pub fn State.remove_member(edit self, edit tx: Tx, _member_id: Str) {
+  if tx.members.get(tx.user_id) is not none { panic("their account has been removed") }
+
   // A new table won't compile until it's listed here.
   State { varieties: _, exchanges: _, entries: _, shares: _ } = self
   for exchange in @exchanges.all().keys() {
@@ -76,16 +78,18 @@ pub State is saved_state.Stored {
   keeps_jobs = true
 
   // This runs after every change, whichever route or job made it. If a rule is broken, nothing is
-  // saved. A rule with a message gets 409 and that text.
+  // saved. It's proved that no route or job breaks one, apart from the two limits, which an honest
+  // request can meet. That gets 409 and the rule's message.
   fn rules(before: State, after: State, edit tx: Tx) {
     // A new table won't compile until it's listed here.
     State { varieties, exchanges, entries, shares } = after
     is_curator = tx.role >= curator_role
 
-    tx.guard_rule(
+    kept_tables = tx.keeps_rule(
       "only the curator changes the tables",
       varieties.all_changes(before.varieties, (_, _, _) => is_curator),
     )
+    proved require kept_tables
 
     tx.guard_rule(
       "the tables have a limited size",
@@ -93,15 +97,16 @@ pub State is saved_state.Stored {
       message: "The tables are full.",
     )
 
-    tx.guard_rule(
+    kept_closing_time = tx.keeps_rule(
       "only the curator sets a closing time, and not once it has passed",
       exchanges.all_changes(before.exchanges, (_, was, now) => {
         was?.closes_at == now?.closes_at
           or (is_curator and (was?.status(tx.now) else :open) is :open)
       }),
     )
+    proved require kept_closing_time
 
-    tx.guard_rule(
+    kept_stages = tx.keeps_rule(
       "an exchange is sealed after its closing time, and then dealt once",
       exchanges.all_changes(before.exchanges, (_, was, now) => match (was?.stage, now?.stage) {
         (none, some(:open)) | (some(:open), some(:open)) | (some(:sealed), some(:dealt(_))) => true
@@ -109,8 +114,9 @@ pub State is saved_state.Stored {
         else => was == now
       }),
     )
+    proved require kept_stages
 
-    tx.guard_rule(
+    kept_shares = tx.keeps_rule(
       "a share is saved in the deal, and goes only if its member leaves",
       shares.all_changes(before.shares, ((exchange, member), _, row) => match row {
         some(share) => share.owner == member
@@ -119,21 +125,24 @@ pub State is saved_state.Stored {
         none => tx.members.get(member) is none
       }),
     )
+    proved require kept_shares
 
-    tx.guard_rule(
+    kept_own_entry = tx.keeps_rule(
       "a member changes only their own entry",
       entries.all_changes(before.entries, ((_, member), _, row) => {
         member == tx.user_id and (row?.owner else member) == member
       }),
     )
+    proved require kept_own_entry
 
-    tx.guard_rule(
+    kept_seal = tx.keeps_rule(
       "an entry is sealed at closing, and goes only if its member leaves",
       entries.all_changes(before.entries, ((exchange, member), _, row) => {
         before.exchanges.get(exchange)?.status(tx.now) == :open
           or (row is none and tx.members.get(member) is none)
       }),
     )
+    proved require kept_seal
 
     tx.guard_rule(
       "an exchange has a limited size",
