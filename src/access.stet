@@ -41,15 +41,9 @@ pub fn own_parcels(state: State, caller: http.SignedIn<Text>, exchange: Str) -> 
   parcels
 }
 
-// Every entry, by member. main.stet keeps this for the deal alone.
-pub fn sealed_entries(state: State, exchange: Str) -> Map<Text, Entry> {
-  var entries = Map<Text, Entry>()
-  for row in state.entries.all().under(exchange) {
-    (_, member) = row.key()
-    entries[member] = contents(row.value())
-  }
-
-  entries
+// Anyone's entry. main.stet keeps this for the deal alone.
+pub fn sealed_entry(state: State, exchange: Str, member: Str) -> Entry {
+  contents(state.entries.get((exchange, member)) else panic("this member has entered"))
 }
 
 fn contents<T: Copy>(stored: Private<T>) -> T {

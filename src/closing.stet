@@ -12,6 +12,8 @@ import server/saved_state { Tx }
 import ./access
 import ./catalog { Catalog }
 import ./deal { Share }
+import ./entry { Entry }
+import ./saved_promises { saved_entry }
 import ./state { database, State }
 
 // Each job holds the name of a sealed exchange.
@@ -41,8 +43,8 @@ pub fn seal(edit state: State, edit tx: Tx, exchange: Str) {
   Deals {}.add(edit tx, exchange, exchange)
 }
 
-// The members' ids in the order of the first round, and the share of each.
-data Outcome { order: List<Text>, shares: List<Share> }
+// The members' ids in the order of the first round, and the entry and share of each.
+data Outcome { order: List<Text>, entries: List<Entry>, shares: List<Share> }
 
 pub fn work_out(job: jobs.Job<Text>) -> Outcome {
   (state, accounts) = (database.state(), database.members())
@@ -52,14 +54,44 @@ pub fn work_out(job: jobs.Job<Text>) -> Outcome {
 }
 
 fn draw_and_deal(state: State, accounts: Members, exchange: Str, seed: u64) -> Outcome {
-  entries = access.sealed_entries(state, exchange)
+  // Everyone who has an entry and an account gets one place, and nobody else does.
+  claim every member: Text {
+    is_playing =
+      saved_entry(state, exchange, member) is not none and accounts.get(member) is not none
+    result.order.count_of(member) == if is_playing { 1 } else { 0 }
+  }
+
+  // Each place is dealt by its own member's entry, and the curator's tables.
+  claim result.entries.size == result.order.size and every place, member in result.order {
+    saved_entry(state, exchange, member) is some(entry) and identical(entry, result.entries[place])
+  }
+
+  claim result.shares == deal.deal(state.varieties.all().to_map(), result.entries)
+
+  entrants = state.entries.all().under(exchange).keys().map(((_, member)) => member)
+  prove every member: Text {
+    entrants.has(member) == (saved_entry(state, exchange, member) is not none)
+  }
+
+  prove every i in 0..entrants.size {
+    every j in 0..i { entrants[i] != entrants[j] }
+  }
+
+  prove every member: Text { entrants.count_of(member) <= 1 }
 
   // A member's entry outlasts their account by a moment.
-  var order = entries.keys().filter(member => accounts.get(member) is not none)
+  var order = entrants.filter(member => accounts.get(member) is not none)
+  prove every member: Text {
+    order.count_of(member)
+      == if entrants.has(member) and accounts.get(member) is not none { 1 } else { 0 }
+  }
+
   var rng = random.new(seed)
   rng.shuffle(edit order)
   catalog: Catalog = state.varieties.all().to_map()
-  Outcome { order, shares: deal.deal(catalog, order.map(member => entries[member])) }
+  entries = order.map(member => access.sealed_entry(state, exchange, member))
+  shares = deal.deal(catalog, entries)
+  Outcome { order, entries, shares }
 }
 
 fn save(edit state: State, edit tx: Tx, exchange: Str, outcome: Outcome) {
