@@ -10,10 +10,13 @@ import server/members { Members }
 import server/private_rows { Private }
 import server/saved_state { Tx }
 import ./access
-import ./catalog { Catalog }
+import ./catalog { Catalog, Name }
 import ./deal { Share }
 import ./entry { Entry }
-import ./saved_promises { saved_entry }
+import ./promises { keeps_within_offers, sticks_asked, total_asked }
+import ./saved_promises {
+  is_valid, is_within_saved_offers, sticks_due, total_due, saved_entry, saved_order, saved_share,
+}
 import ./state { database, State }
 
 // Each job holds the name of a sealed exchange.
@@ -44,7 +47,9 @@ pub fn seal(edit state: State, edit tx: Tx, exchange: Str) {
 }
 
 // The members' ids in the order of the first round, and the entry and share of each.
-data Outcome { order: List<Text>, entries: List<Entry>, shares: List<Share> }
+type Outcome { order: List<Text>, entries: List<Entry>, shares: List<Share> }
+  claim @entries.size == @order.size and @shares.size == @order.size
+  claim keeps_within_offers(@entries, @shares)
 
 pub fn work_out(job: jobs.Job<Text>) -> Outcome {
   (state, accounts) = (database.state(), database.members())
@@ -62,7 +67,7 @@ fn draw_and_deal(state: State, accounts: Members, exchange: Str, seed: u64) -> O
   }
 
   // Each place is dealt by its own member's entry, and the curator's tables.
-  claim result.entries.size == result.order.size and every place, member in result.order {
+  claim every place, member in result.order {
     saved_entry(state, exchange, member) is some(entry) and identical(entry, result.entries[place])
   }
 
@@ -95,15 +100,56 @@ fn draw_and_deal(state: State, accounts: Members, exchange: Str, seed: u64) -> O
 }
 
 fn save(edit state: State, edit tx: Tx, exchange: Str, outcome: Outcome) {
+  claim if succeeds { saved_order(state, exchange) == outcome.order }
+  claim if succeeds {
+    every place, member in outcome.order {
+      saved_share(state, exchange, member) == outcome.shares[place]
+    }
+  }
+
+  claim if succeeds and is_valid(old state) { is_valid(state) }
+
   var dealt = state.exchanges.get(exchange) else panic("an exchange is never removed")
   if dealt.stage is not :sealed { panic("a job's result is saved once") }
 
   for place, member in outcome.order {
+    invariant identical(state.entries, old state.entries)
+    invariant identical(state.exchanges, old state.exchanges)
+    invariant every key: (Text, Text) {
+      key.0 == exchange or identical(state.shares.row(key), (old state).shares.row(key))
+    }
+
+    invariant every i in 0..place {
+      saved_share(state, exchange, outcome.order[i]) == outcome.shares[i]
+    }
+
+    invariant every i in 0..place {
+      saved_entry(state, exchange, outcome.order[i]) == outcome.entries[i]
+    }
+
     // Their wood can't be counted on now. Failing makes the job deal again without them.
     if tx.members.get(member) is none { fail error.other("a member left in the deal") }
+    if state.entries.get((exchange, member)) != Private(member, outcome.entries[place]) {
+      panic("an entry doesn't change once it's sealed")
+    }
+
     state.shares.insert((exchange, member), Private(member, outcome.shares[place]))
   }
 
   dealt.stage = :dealt(outcome.order)
   state.exchanges.put(exchange, dealt)
+
+  prove every place: Int, name: Name {
+    total_due(state, exchange, place, name) == total_asked(outcome.shares, place, name)
+  } by {
+    prove outcome.order.map(member => sticks_due(state, exchange, member, place, name))
+      == outcome.shares.map(share => sticks_asked(share.cuttings, place, name))
+  }
+
+  prove is_within_saved_offers(state, exchange)
+  prove every other: Text, place: Int, name: Name {
+    if other != exchange {
+      total_due(state, other, place, name) == total_due(old state, other, place, name)
+    }
+  }
 }

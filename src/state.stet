@@ -7,6 +7,7 @@ import server/store
 import ./catalog { Name, Variety }
 import ./deal { Share }
 import ./entry { Entry }
+import ./saved_promises { is_valid }
 
 pub const curator_role = 1
 
@@ -151,5 +152,10 @@ pub State is saved_state.Stored {
       }),
       message: "This exchange is full.",
     )
+
+    // This one never runs, and is only proved.
+    if not tx.skips_proof {
+      proved require if is_valid(before) { is_valid(after) }
+    }
   }
 }
