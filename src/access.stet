@@ -1,11 +1,15 @@
 // Who may see what. Handlers look inside private rows only through these functions.
 import error
+import json { Json }
 import server/http
+import server/members { Members }
 import server/private_rows { Private }
 import ./catalog { Name }
 import ./deal { Share }
 import ./entry { Entry }
+import ./saved_promises { is_parcel_for, saved_order, sticks_packed, sticks_to_send }
 import ./state { State }
+import ./stock { Place }
 
 pub fn own_entry(state: State, caller: http.SignedIn<Text>, exchange: Str) -> Entry {
   claim before private_rows.read_as(owner) { owner == caller.id }
@@ -22,23 +26,93 @@ pub fn own_share(state: State, caller: http.SignedIn<Text>, exchange: Str) -> Sh
 }
 
 // All that a donor learns of another member's entry and share.
-pub data Parcel { recipient_id: Text, ship_to: Text, varieties: List<Name> }
+pub data Parcel { recipient: Text, ship_to: Text, varieties: List<Name> }
 
-// A packing list is read from the recipients' shares, so the two can't disagree.
-pub fn own_parcels(state: State, caller: http.SignedIn<Text>, exchange: Str) -> List<Parcel> {
-  order = state.order_of_turns(exchange)
-  donor = error.found(order.find_where(id => id == caller.id))
-  var parcels = List<Parcel>()
-  for row in state.shares.all().under(exchange) {
-    varieties = contents(row.value()).varieties_from(donor)
-    if varieties.is_empty() { continue }
+pub Parcel is Json
 
-    (_, recipient_id) = row.key()
-    entry = state.entries.get(row.key()) else panic("a share is removed along with its entry")
-    parcels.push(Parcel { recipient_id, ship_to: contents(entry).ship_to, varieties })
+// The parcels that the caller has to send, by recipient. They're read from the recipients' shares.
+pub fn own_parcels(
+  state: State,
+  members: Members,
+  caller: http.SignedIn<Text>,
+  exchange: Str,
+) -> List<Parcel> {
+  spec dealt_in = saved_order(state, exchange)
+  spec place = dealt_in.find_where(id => id == caller.id) else -1
+  claim succeeds == (place >= 0)
+
+  // There's a parcel for each member who is due some of the caller's wood, and for nobody else.
+  claim if succeeds {
+    every member in dealt_in {
+      every name: Name {
+        if sticks_to_send(state, members, exchange, member, place, name) > 0 {
+          any parcel in result {
+            is_parcel_for(state, members, exchange, member, place, parcel)
+          }
+        }
+      }
+    }
   }
 
-  parcels
+  claim if succeeds {
+    every parcel in result {
+      any member in dealt_in {
+        is_parcel_for(state, members, exchange, member, place, parcel)
+      }
+    }
+  }
+
+  // No parcel comes twice.
+  claim if succeeds {
+    every name: Name {
+      sticks_packed(result, name)
+        == dealt_in.sum(member => sticks_to_send(state, members, exchange, member, place, name))
+    }
+  }
+
+  order = state.order_of_turns(exchange)
+  donor = error.found(order.find_where(id => id == caller.id))
+  by_place = order.map(member => parcel_for(state, members, exchange, member, donor))
+  parcels = by_place.filter_map(parcel => parcel)
+  prove every i in 0..order.size {
+    if by_place[i] is some(parcel) { parcels.has(parcel) }
+  }
+
+  prove every name: Name {
+    sticks_packed(parcels, name)
+      == order.sum(member => sticks_to_send(state, members, exchange, member, donor, name))
+  } by {
+    packs_each_once(by_place, name)
+    prove by_place.map(parcel => parcel?.varieties.count_of(name) else 0)
+      == order.map(member => sticks_to_send(state, members, exchange, member, donor, name))
+  }
+
+  parcels.sorted_by(parcel => parcel.recipient[..])
+}
+
+proof fn packs_each_once(parcels: [Parcel?], name: Name) {
+  claim sticks_packed(parcels.filter_map(parcel => parcel), name)
+    == parcels.sum(parcel => parcel?.varieties.count_of(name) else 0)
+}
+
+fn parcel_for(state: State, members: Members, exchange: Str, member: Str, donor: Place) -> Parcel? {
+  claim if result is some(parcel) {
+    is_parcel_for(state, members, exchange, member, donor, parcel)
+  }
+
+  claim every name: Name {
+    (result?.varieties.count_of(name) else 0)
+      == sticks_to_send(state, members, exchange, member, donor, name)
+  }
+
+  // A member's rows are deleted a moment after their account is.
+  recipient = try members.get(member)?.name
+  varieties = contents(try state.shares.get((exchange, member))).varieties_from(donor)
+  if varieties.is_empty() { return none }
+
+  entry =
+    state.entries.get((exchange, member)) else panic("a share is removed along with its entry")
+  Parcel { recipient, ship_to: contents(entry).ship_to, varieties }
 }
 
 // Anyone's entry. main.stet keeps this for the deal alone.

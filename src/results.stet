@@ -1,11 +1,13 @@
 // The routes that tell a member how an exchange came out for them.
 import json { Json }
 import server/http { Request, SignedIn }
+import server/members { Members }
 import server/verbs { Verbs }
-import ./access
+import ./access { Parcel }
 import ./catalog { Name }
 import ./deal { Miss }
-import ./state { database }
+import ./saved_promises { is_valid, saved_entry, saved_order, sticks_packed, total_due }
+import ./state { database, State }
 
 pub fn add_routes(edit router: http.Router<Text>) {
   router.read("GET /exchanges/:exchange/share", show_share)
@@ -34,22 +36,54 @@ fn show_share(caller: SignedIn<Text>, request: Request, exchange: Name) -> Share
   })
 }
 
-data ParcelView { recipient: Text, ship_to: Text, varieties: List<Name> }
-
 // `sticks` is how many of each variety to cut, for all of the parcels together.
-data PackingList is Json { sticks: Map<Name, Int>, parcels: List<ParcelView> }
+data PackingList is Json { sticks: Map<Name, Int>, parcels: List<Parcel> }
 
 fn show_packing_list(caller: SignedIn<Text>, request: Request, exchange: Name) -> PackingList {
   members = database.members()
-  database.read(request, state => {
-    var sticks = Map<Name, Int>(), parcels = List<ParcelView>()
-    for parcel in access.own_parcels(state, caller, exchange) {
-      // A member's rows are deleted a moment after their account is.
-      recipient = members.get(parcel.recipient_id)?.name else continue
-      for variety in parcel.varieties { sticks.increment(variety) }
-      parcels.push(ParcelView { recipient, ship_to: parcel.ship_to, varieties: parcel.varieties })
-    }
+  database.read(request, state => packing_list(state, members, caller, exchange))
+}
 
-    PackingList { sticks, parcels: parcels.sorted_by(parcel => parcel.recipient[..]) }
-  })
+fn packing_list(
+  state: State,
+  members: Members,
+  caller: SignedIn<Text>,
+  exchange: Str,
+) -> PackingList {
+  claim succeeds == saved_order(state, exchange).has(caller.id)
+  claim if succeeds {
+    result.parcels == access.own_parcels(state, members, caller, exchange)
+  }
+
+  claim if succeeds {
+    every name: Name {
+      (result.sticks.get(name) else 0) == sticks_packed(result.parcels, name)
+    }
+  }
+
+  // A donor is never told to cut more than their own entry offers.
+  claim if succeeds and is_valid(state) and saved_entry(state, exchange, caller.id) is some(entry) {
+    every name: Name {
+      (result.sticks.get(name) else 0) <= (entry.offers.get(name) else 0)
+    }
+  }
+
+  parcels = access.own_parcels(state, members, caller, exchange)
+  spec place = saved_order(state, exchange).find_where(id => id == caller.id) else -1
+  prove every name: Name {
+    sticks_packed(parcels, name) <= total_due(state, exchange, place, name)
+  }
+
+  PackingList { sticks: sticks_in(parcels), parcels }
+}
+
+fn sticks_in(parcels: [Parcel]) -> Map<Name, Int> {
+  claim every name: Name { (result.get(name) else 0) == sticks_packed(parcels, name) }
+
+  var sticks = Map<Name, Int>()
+  for parcel in parcels {
+    for variety in parcel.varieties { sticks.get_or_insert(variety, 0) += 1 }
+  }
+
+  sticks
 }

@@ -1,6 +1,8 @@
 // What the saved rows promise each member. The deal knows a member by their place in the order of
 // turns, and these know them by their id, as the routes do. They're only for claims.
+import server/members { Members }
 import server/private_rows { Private }
+import ./access { Parcel }
 import ./catalog { Name }
 import ./deal { Share }
 import ./entry { Entry }
@@ -51,3 +53,42 @@ pub spec fn is_valid(state: State) -> Bool {
 }
 
 pub proof fn new_state_is_valid() { claim is_valid(State {}) }
+
+// ## Packing lists
+
+// Nothing is sent to a member who has left.
+pub spec fn sticks_to_send(
+  state: State,
+  members: Members,
+  exchange: Str,
+  recipient: Str,
+  place: Int,
+  name: Name,
+) -> Int {
+  if members.get(recipient) is none {
+    0
+  } else {
+    sticks_due(state, exchange, recipient, place, name)
+  }
+}
+
+// It has this member's name and address, and just the wood that they're due from this place.
+pub spec fn is_parcel_for(
+  state: State,
+  members: Members,
+  exchange: Str,
+  recipient: Str,
+  place: Int,
+  parcel: Parcel,
+) -> Bool {
+  members.get(recipient)?.name == parcel.recipient
+    and saved_entry(state, exchange, recipient)?.ship_to == parcel.ship_to
+    and not parcel.varieties.is_empty()
+    and every name: Name {
+      parcel.varieties.count_of(name) == sticks_due(state, exchange, recipient, place, name)
+    }
+}
+
+pub spec fn sticks_packed(parcels: [Parcel], name: Name) -> Int {
+  parcels.sum(parcel => parcel.varieties.count_of(name))
+}
