@@ -6,7 +6,9 @@ import server/verbs { Verbs }
 import ./access { Parcel }
 import ./catalog { Name }
 import ./deal { Miss }
-import ./saved_promises { is_valid, saved_entry, saved_order, sticks_packed, total_due }
+import ./saved_promises {
+  is_valid, saved_entry, saved_order, saved_share, sticks_packed, total_due,
+}
 import ./state { database, State }
 
 pub fn add_routes(edit router: http.Router<Text>) {
@@ -22,18 +24,37 @@ data ShareView is Json { turn: Int, cuttings: List<CuttingView>, missed: List<Mi
 
 fn show_share(caller: SignedIn<Text>, request: Request, exchange: Name) -> ShareView {
   members = database.members()
-  database.read(request, state => {
-    order = state.order_of_turns(exchange)
-    share = access.own_share(state, caller, exchange)
-    place = order.find_where(id => id == caller.id) else panic("whoever has a share had a turn")
-    cuttings = share.cuttings.map(cutting => CuttingView {
-      variety: cutting.variety,
-      donor: members.get(order[cutting.donor])?.name,
-      partner_of: cutting.partner_of,
-    })
+  database.read(request, state => share_view(state, members, caller, exchange))
+}
 
-    ShareView { turn: place + 1, cuttings, missed: share.missed }
+fn share_view(state: State, members: Members, caller: SignedIn<Text>, exchange: Str) -> ShareView {
+  spec dealt_in = saved_order(state, exchange)
+  claim if succeeds { dealt_in.get(result.turn - 1) == caller.id }
+
+  // It's the caller's own share, and each donor is the member whose packing list has that stick.
+  claim if succeeds {
+    saved_share(state, exchange, caller.id) is some(saved)
+      and result.missed == saved.missed
+      and result.cuttings.size == saved.cuttings.size
+      and every i, shown in result.cuttings {
+        cutting = saved.cuttings[i]
+        shown.variety == cutting.variety
+          and shown.partner_of == cutting.partner_of
+          and dealt_in.get(cutting.donor) is some(donor)
+          and shown.donor == members.get(donor)?.name
+      }
+  }
+
+  order = state.order_of_turns(exchange)
+  share = access.own_share(state, caller, exchange)
+  place = order.find_where(id => id == caller.id) else panic("whoever has a share had a turn")
+  cuttings = share.cuttings.map(cutting => CuttingView {
+    variety: cutting.variety,
+    donor: members.get(order[cutting.donor])?.name,
+    partner_of: cutting.partner_of,
   })
+
+  ShareView { turn: place + 1, cuttings, missed: share.missed }
 }
 
 // `sticks` is how many of each variety to cut, for all of the parcels together.
