@@ -159,20 +159,6 @@ test "a mistake in an entry is refused, and its field is named" with scenarios {
   })
 }
 
-// This runs in two worlds, and Ann enters in only one. Then the others try every route, and the
-// test fails if they're sent anything different.
-test "nobody else can tell that Ann has entered, not even the curator" with scenarios {
-  two_worlds.run(with_server, worlds => {
-    (curator, ann, bo) = (open_exchange(), sign_up("ann"), sign_up("bo"))
-    _ = enter(bo, wants_cox)
-    _ = worlds.secretly(
-      owner: ann,
-      outsiders: [bo, curator, anonymous()],
-      () => enter(ann, offers_both),
-    )
-  })
-}
-
 // ## Closing
 
 const share_path = "/exchanges/winter/share"
@@ -292,6 +278,75 @@ test "a donor is told what to cut and where it goes, and nobody else gets the ad
     for other in [al, bo, dee] { expect other.get(packing_path).body == nothing_to_pack }
     expect not bo.get(share_path).contains("Farm")
     expect curator.get(packing_path).status() == 404
+  })
+}
+
+// ## Secrets
+// Each of these runs in two worlds, which differ only in one member's entry. Then the others try
+// every route, and the test fails if they're sent anything different.
+
+test "nobody else can tell that Ann has entered, not even the curator" with scenarios {
+  fields = each(offers_both, wants_cox)
+  two_worlds.run(with_server, worlds => {
+    (curator, ann, bo) = (open_exchange(), sign_up("ann"), sign_up("bo"))
+    _ = enter(bo, wants_cox)
+    _ = worlds.secretly(owner: ann, outsiders: [bo, curator, anonymous()], () => enter(ann, fields))
+  })
+}
+
+// Bo is dealt Ann's cox and discovery by either of these. They differ in all but his address: his
+// zone, trees, offers and waivers, the rank of his wishes, and whether he misses one.
+const plain_entry = `{"ship_to":"bo Farm","zone":6,"trees":[{"species":"apple"}],"offers":{"late":1},"wishes":[{"variety":"cox"}]}`
+const other_entry = `{"ship_to":"bo Farm","zone":9,"trees":[{"variety":"cox"}],"offers":{"late":5,"rare":2},"wishes":[{"variety":"rare"},{"variety":"discovery"},{"variety":"cox","waive":["hardiness"]}]}`
+
+// Ann sends wood to Bo, who sends some to Cy. Returns the curator, Ann, Bo and Cy, before Bo
+// enters.
+fn chain_of_donors() -> (TestClient, TestClient, TestClient, TestClient) {
+  (curator, ann, bo, cy) = (open_exchange(), sign_up("ann"), sign_up("bo"), sign_up("cy"))
+  for name in ["late", "rare"] {
+    _ = curator.put("/varieties/{name}", json.encode(apple(150, 160)))
+  }
+
+  _ = enter(ann, offers_both)
+  _ = enter(cy, `"trees":[{"variety":"rare"}],"wishes":[{"variety":"late"}]`)
+  (curator, ann, bo, cy)
+}
+
+test "a donor learns nothing of Bo's entry but his address and what to send him" with scenarios {
+  is_dealt = each(false, true)
+  two_worlds.run(with_server, worlds => {
+    (curator, ann, bo, cy) = chain_of_donors()
+    _ = worlds.secretly_either(
+      owner: bo,
+      outsiders: [ann, cy, curator, anonymous()],
+      () => bo.put(entry_path, plain_entry),
+      () => bo.put(entry_path, other_entry),
+    )
+
+    if is_dealt {
+      _ = close(curator)
+      wait_for_deal(curator)
+      expect ann.get(packing_path).int_at("parcels.0.varieties.size") == 2
+      for outsider in [ann, cy, curator] { expect outsider.delete(entry_path).status() == 409 }
+    }
+  })
+}
+
+test "after the deal, those who send Bo nothing can't tell his address or what he got"
+    with scenarios {
+  two_worlds.run(with_server, worlds => {
+    (curator, _, bo, cy) = chain_of_donors()
+    _ = worlds.secretly_either(
+      owner: bo,
+      outsiders: [cy, curator, anonymous()],
+      () => bo.put(entry_path, other_entry),
+      () => bo.put(entry_path, `{"ship_to":"The Old Mill","zone":3,"offers":{"late":1}}`),
+    )
+
+    _ = close(curator)
+    wait_for_deal(curator)
+    expect cy.get(share_path).text_at("cuttings.0.donor") == "bo"
+    for outsider in [cy, curator] { expect outsider.delete(entry_path).status() == 409 }
   })
 }
 
