@@ -7,7 +7,9 @@ import server/private_rows { Private }
 import ./catalog { Name }
 import ./deal { Share }
 import ./entry { Entry }
-import ./saved_promises { is_parcel_for, saved_order, sticks_packed, sticks_to_send }
+import ./saved_promises {
+  is_parcel_for, parcel_due, parcels_due, saved_order, sticks_packed, sticks_to_send,
+}
 import ./state { State }
 import ./stock { Place }
 
@@ -70,9 +72,16 @@ pub fn own_parcels(
     }
   }
 
+  // Nothing else shows, even in their order.
+  claim if succeeds {
+    result
+      == by_recipient(parcels_due(state, members, exchange, place).filter_map(parcel => parcel))
+  }
+
   order = state.order_of_turns(exchange)
   donor = error.found(order.find_where(id => id == caller.id))
   by_place = order.map(member => parcel_for(state, members, exchange, member, donor))
+  prove by_place == parcels_due(state, members, exchange, donor)
   parcels = by_place.filter_map(parcel => parcel)
   prove every i in 0..order.size {
     if by_place[i] is some(parcel) { parcels.has(parcel) }
@@ -87,6 +96,10 @@ pub fn own_parcels(
       == order.map(member => sticks_to_send(state, members, exchange, member, donor, name))
   }
 
+  by_recipient(parcels)
+}
+
+fn by_recipient(parcels: [Parcel]) -> List<Parcel> {
   parcels.sorted_by(parcel => parcel.recipient[..])
 }
 
@@ -96,6 +109,7 @@ proof fn packs_each_once(parcels: [Parcel?], name: Name) {
 }
 
 fn parcel_for(state: State, members: Members, exchange: Str, member: Str, donor: Place) -> Parcel? {
+  claim result == parcel_due(state, members, exchange, member, donor)
   claim if result is some(parcel) {
     is_parcel_for(state, members, exchange, member, donor, parcel)
   }

@@ -15,6 +15,7 @@ import ./accounts
 import ./closing
 import ./entries
 import ./exchanges
+import ./privacy
 import ./results
 import ./state { curator_role, database }
 import ./varieties

@@ -17,17 +17,22 @@ pub fn add_routes(edit router: http.Router<Text>) {
 }
 
 // `donor` is null if they've since deleted their account.
-data CuttingView { variety: Name, donor: Text?, partner_of: Name? }
+pub data CuttingView { variety: Name, donor: Text?, partner_of: Name? }
 CuttingView is Json { writes_null = true }
 
-data ShareView is Json { turn: Int, cuttings: List<CuttingView>, missed: List<Miss> }
+pub data ShareView is Json { turn: Int, cuttings: List<CuttingView>, missed: List<Miss> }
 
 fn show_share(caller: SignedIn<Text>, request: Request, exchange: Name) -> ShareView {
   members = database.members()
   database.read(request, state => share_view(state, members, caller, exchange))
 }
 
-fn share_view(state: State, members: Members, caller: SignedIn<Text>, exchange: Str) -> ShareView {
+pub fn share_view(
+  state: State,
+  members: Members,
+  caller: SignedIn<Text>,
+  exchange: Str,
+) -> ShareView {
   spec dealt_in = saved_order(state, exchange)
   claim if succeeds { dealt_in.get(result.turn - 1) == caller.id }
 
@@ -58,14 +63,14 @@ fn share_view(state: State, members: Members, caller: SignedIn<Text>, exchange: 
 }
 
 // `sticks` is how many of each variety to cut, for all of the parcels together.
-data PackingList is Json { sticks: Map<Name, Int>, parcels: List<Parcel> }
+pub data PackingList is Json { sticks: Map<Name, Int>, parcels: List<Parcel> }
 
 fn show_packing_list(caller: SignedIn<Text>, request: Request, exchange: Name) -> PackingList {
   members = database.members()
   database.read(request, state => packing_list(state, members, caller, exchange))
 }
 
-fn packing_list(
+pub fn packing_list(
   state: State,
   members: Members,
   caller: SignedIn<Text>,

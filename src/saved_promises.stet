@@ -92,3 +92,29 @@ pub spec fn is_parcel_for(
 pub spec fn sticks_packed(parcels: [Parcel], name: Name) -> Int {
   parcels.sum(parcel => parcel.varieties.count_of(name))
 }
+
+// The parcel itself, which is all that a packing list may depend on for this recipient.
+pub spec fn parcel_due(
+  state: State,
+  members: Members,
+  exchange: Str,
+  recipient: Str,
+  place: Int,
+) -> Parcel? {
+  varieties = varieties_due(state, exchange, recipient, place)
+  if varieties.is_empty() { return none }
+  Parcel {
+    recipient: try members.get(recipient)?.name,
+    ship_to: try saved_entry(state, exchange, recipient)?.ship_to,
+    varieties,
+  }
+}
+
+pub spec fn varieties_due(state: State, exchange: Str, recipient: Str, place: Int) -> [Name] {
+  share = saved_share(state, exchange, recipient) else return []
+  share.cuttings.filter(cutting => cutting.donor == place).map(cutting => cutting.variety).sorted()
+}
+
+pub spec fn parcels_due(state: State, members: Members, exchange: Str, place: Int) -> [Parcel?] {
+  saved_order(state, exchange).map(member => parcel_due(state, members, exchange, member, place))
+}

@@ -1,0 +1,98 @@
+// Proves that what a member reads gives away no more of anyone else's entry or share than they need
+// to post the wood. Nothing calls this code.
+import error
+import server/http { SignedIn }
+import server/members { Members }
+import server/private_rows { Private }
+import ./access { Parcel }
+import ./catalog { Name }
+import ./deal { Share }
+import ./entry { Entry }
+import ./results { PackingList, ShareView }
+import ./saved_promises { saved_entry, saved_order, parcels_due, varieties_due }
+import ./state { State }
+
+// Each GET route that reads entries or shares. Add a case for each new one.
+pub type Page = entry | share | packing_list
+
+pub data Visit { caller: SignedIn<Text>, exchange: Text, page: Page }
+
+type Reply = entry(Entry) | share(ShareView) | packing_list(PackingList) | refused(error.Error)
+
+fn reply_to(state: State, members: Members, visit: Visit) -> Reply {
+  Visit { caller, exchange, page } = visit
+  {
+    match page {
+      :entry => :entry(access.own_entry(state, caller, exchange))
+      :share => :share(results.share_view(state, members, caller, exchange))
+      :packing_list => :packing_list(results.packing_list(state, members, caller, exchange))
+    }
+  } catch refusal {
+    :refused(refusal)
+  }
+}
+
+spec fn place_of(state: State, exchange: Str, member: Str) -> Int {
+  saved_order(state, exchange).find_where(id => id == member) else -1
+}
+
+// The varieties that one member has to send another, by name.
+spec fn wood_between(state: State, exchange: Str, donor: Str, recipient: Str) -> [Name] {
+  varieties_due(state, exchange, recipient, place_of(state, exchange, donor))
+}
+
+spec fn parcels_for(state: State, members: Members, visit: Visit) -> [Parcel?] {
+  parcels_due(state, members, visit.exchange, place_of(state, visit.exchange, visit.caller.id))
+}
+
+// Adding, changing or removing a member's entry makes no difference to anyone else's reply, unless
+// they send that member wood and the address has changed.
+pub fn entry_is_hidden(
+  edit state: State,
+  members: Members,
+  visit: Visit,
+  exchange: Str,
+  member: Str,
+  other: Entry?,
+) -> ProofOnly<Bool> fails nothing {
+  claim result
+
+  if visit.caller.id == member { return proof_only(true) }
+  spec is_donor = not wood_between(state, exchange, visit.caller.id, member).is_empty()
+  spec has_moved = saved_entry(state, exchange, member)?.ship_to != other?.ship_to
+
+  before = reply_to(state, members, visit)
+  match other {
+    some(entry) => state.entries.put((exchange, member), Private(member, entry))
+    none => state.entries.remove((exchange, member))
+  }
+
+  after = reply_to(state, members, visit)
+  prove (is_donor and has_moved)
+    or parcels_for(state, members, visit) == parcels_for(old state, members, visit)
+  proof_only((is_donor and has_moved) or identical(before, after))
+}
+
+// Nor does changing a member's share, which shows their wishes, unless the reader then has other
+// wood to send them.
+pub fn share_is_hidden(
+  edit state: State,
+  members: Members,
+  visit: Visit,
+  exchange: Str,
+  member: Str,
+  other: Share,
+) -> ProofOnly<Bool> fails nothing {
+  claim result
+
+  if visit.caller.id == member { return proof_only(true) }
+  before = reply_to(state, members, visit)
+  state.shares.put((exchange, member), Private(member, other))
+  after = reply_to(state, members, visit)
+
+  spec sends_other_wood = wood_between(state, exchange, visit.caller.id, member)
+    != wood_between(old state, exchange, visit.caller.id, member)
+  prove sends_other_wood
+    or parcels_for(state, members, visit) == parcels_for(old state, members, visit)
+  proof_only(sends_other_wood or identical(before, after))
+}
