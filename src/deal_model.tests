@@ -106,7 +106,7 @@ fn Model.take_turn(edit self, place: Int) {
 }
 
 // Nobody drops out here: everyone has a turn in every round.
-fn plain_deal(catalog: Catalog, entries: [Entry]) -> List<Share> {
+pub fn plain_deal(catalog: Catalog, entries: [Entry]) -> List<Share> {
   var model = Model { catalog, entries, shares: List.filled(entries.size, Share {}) }
   for round in 0..=names.size {
     for turn in 0..entries.size {
@@ -120,13 +120,13 @@ fn plain_deal(catalog: Catalog, entries: [Entry]) -> List<Share> {
 // ## Small, crowded worlds
 
 // The last of these is never in the tables.
-const names: List<Name> = ["a", "b", "c", "d", "e", "f", "g", "deleted"]
+pub const names: List<Name> = ["a", "b", "c", "d", "e", "f", "g", "deleted"]
 
 fn draw_species(edit rng: random.Rng) -> Name {
   if rng.chance(0.75) { "apple" } else { "pear" }
 }
 
-fn draw_variety(edit rng: random.Rng) -> Variety {
+pub fn draw_variety(edit rng: random.Rng) -> Variety {
   (species, first_day) = (draw_species(edit rng), rng.between(1, 5))
   Variety {
     species,
@@ -142,7 +142,7 @@ fn draw_tree(edit rng: random.Rng) -> Tree {
   if rng.chance(0.5) { :species(draw_species(edit rng)) } else { :variety(names[rng.below(8)]) }
 }
 
-fn draw_entry(edit rng: random.Rng) -> Entry {
+pub fn draw_entry(edit rng: random.Rng) -> Entry {
   (offered, wanted) = (rng.sample(names, rng.below(6)), rng.sample(names, rng.below(7)))
   Entry {
     ship_to: "the hall",

@@ -1,5 +1,6 @@
 // These tests run the real server on a simulated network, disk and clock.
-import json
+import json { Json }
+import random
 import tasks
 import server/access_test { Customer }
 import server/request_search
@@ -8,6 +9,10 @@ import server/scenarios {
   wait,
 }
 import server/two_worlds
+import ./catalog { Catalog, Name, Variety }
+import ./deal { Miss, Share }
+import ./deal_model { draw_entry, draw_variety, names, plain_deal }
+import ./entry { Entry }
 import ./samples { apple }
 
 fn with_server(scenario: fn()) {
@@ -279,6 +284,120 @@ test "a donor is told what to cut and where it goes, and nobody else gets the ad
     expect not bo.get(share_path).contains("Farm")
     expect curator.get(packing_path).status() == 404
   })
+}
+
+// ## Whole exchanges
+// These compare what each member reads with the plain deal of what the members sent. They know a
+// member only by their name and the turn that their share shows.
+
+data Player { client: TestClient, entry: Entry }
+
+data SeenCutting { variety: Name, donor: Text?, partner_of: Name? }
+data SeenShare is Json { turn: Int, cuttings: List<SeenCutting>, missed: List<Miss> }
+data SeenParcel { recipient: Text, ship_to: Text, varieties: List<Name> }
+data SeenList is Json { sticks: Map<Name, Int>, parcels: List<SeenParcel> }
+
+// `players` are in the order of turns, and `gone` is the name of one who has left since the deal.
+fn expect_plain_results(path: Str, catalog: Catalog, players: [Player], gone: Text?) {
+  shares = plain_deal(catalog, players.map(player => player.entry))
+  for place, player in players {
+    if player.client.name == gone { continue }
+
+    cuttings = shares[place].cuttings.map(cutting => {
+      donor = players[cutting.donor].client.name
+      SeenCutting {
+        variety: cutting.variety,
+        donor: if donor == gone { none } else { donor },
+        partner_of: cutting.partner_of,
+      }
+    })
+
+    expect json.decode_strict<SeenShare>(player.client.get("{path}/share").body)
+      == SeenShare { turn: place + 1, cuttings, missed: shares[place].missed }
+
+    list = json.decode_strict<SeenList>(player.client.get("{path}/packing-list").body)
+    expect list == plain_packing_list(players, shares, place, gone)
+    expect list.sticks.all((name, sticks) => sticks <= (player.entry.offers.get(name) else 0))
+  }
+}
+
+fn plain_packing_list(players: [Player], shares: [Share], donor: Int, gone: Text?) -> SeenList {
+  var list = SeenList { sticks: Map(), parcels: [] }
+  for place, player in players {
+    varieties =
+      names.filter(name => shares[place].cuttings.any(c => c.variety == name and c.donor == donor))
+    if varieties.is_empty() or player.client.name == gone { continue }
+
+    for name in varieties { list.sticks.increment(name) }
+    list.parcels.push(SeenParcel {
+      recipient: player.client.name,
+      ship_to: player.entry.ship_to,
+      varieties,
+    })
+  }
+
+  list.parcels.sort_by(parcel => parcel.recipient[..])
+  list
+}
+
+// Opens an exchange, and has most of the members enter it at the same time.
+fn enter_at_random(
+  edit rng: random.Rng,
+  curator: TestClient,
+  path: Str,
+  clients: [TestClient],
+) -> List<Player> {
+  expect curator.put(path, `{"closes_at":"2027-03-02T09:00:00Z"}`).status() == 200
+  players = clients.filter(_ => rng.chance(0.85)).map(client => Player {
+    client,
+    entry: Entry { ..draw_entry(edit rng), ship_to: "{client.name} at {path}" },
+  })
+
+  replies =
+    tasks.map(players, player => player.client.put("{path}/entry", json.encode(player.entry)))
+  expect replies.all(reply => reply.status() == 200)
+  players
+}
+
+// Two exchanges close together. One member leaves before that, and another after a power failure.
+fn play_two_exchanges(seed: Int) {
+  var rng = random.new(seed)
+  curator = log_in("curator")
+  catalog: Catalog = Map.of(names[..7], name => (name, draw_variety(edit rng)))
+  for name, variety in catalog { _ = curator.put("/varieties/{name}", json.encode(variety)) }
+
+  // This makes every name and species that an entry may draw acceptable, until it's deleted.
+  _ = curator.put("/varieties/deleted", json.encode(Variety {
+    ..apple(1, 9),
+    grafts_onto: ["pear"],
+  }))
+
+  clients = rng.sample(["ann", "bo", "cy", "dee", "ed", "flo"], 6).map(name => sign_up(name))
+  paths = ["/exchanges/winter", "/exchanges/winter-2"]
+  entrants = paths.map(path => enter_at_random(edit rng, curator, path, clients))
+  expect curator.delete("/varieties/deleted").status() == 204
+
+  (early, late) = (clients[1], clients[3])
+  expect early.delete("/me").status() == 204
+  _ = tasks.map(paths, path => curator.post("{path}/close", ""))
+  expect becomes_true(1m, () => curator.get("/exchanges").body.count("dealt") == 2)
+
+  by_turn = List.filled_by(2, i => {
+    entrants[i]
+      .filter(player => player.client.name != early.name)
+      .sorted_by(player => player.client.get("{paths[i]}/share").int_at("turn"))
+  })
+
+  for i, path in paths { expect_plain_results(path, catalog, by_turn[i], none) }
+
+  power_loss()
+  start([])
+  expect late.delete("/me").status() == 204
+  for i, path in paths { expect_plain_results(path, catalog, by_turn[i], late.name) }
+}
+
+test "shares and packing lists agree with the plain deal" (seed: Int) with scenarios {
+  with_server(() => play_two_exchanges(seed))
 }
 
 // ## Secrets
