@@ -220,6 +220,23 @@ test "of two members who want the last stick, the one who drew the earlier turn 
   })
 }
 
+test "each exchange has a draw of its own, so the same member isn't always first" with scenarios {
+  with_server(() => {
+    (curator, ann, bo) = (open_exchange(), sign_up("ann"), sign_up("bo"))
+    turns = List.filled_by(24, year => {
+      exchange = "winter-{year}"
+      path = "/exchanges/{exchange}"
+      _ = curator.put(path, `{"closes_at":"2027-03-02T09:00:00Z"}`)
+      _ = (enter(ann, offers_both, exchange), enter(bo, wants_cox, exchange))
+      _ = curator.post("{path}/close", "")
+      expect becomes_true(1m, () => ann.get("{path}/share").status() == 200)
+      ann.get("{path}/share").int_at("turn")
+    })
+
+    expect turns.has(1) and turns.has(2)
+  })
+}
+
 test "an entry that races with the closing is dealt if it was accepted, and only then"
     with scenarios {
   with_server(() => {

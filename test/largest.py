@@ -5,6 +5,7 @@ import os
 import random
 import subprocess
 import time
+import urllib.error
 import urllib.request
 from collections import Counter
 from concurrent.futures import ThreadPoolExecutor
@@ -24,6 +25,13 @@ def call(token, method, path, body=None):
     request = urllib.request.Request(os.environ["URL"] + path, data, headers, method=method)
     with opener.open(request, timeout=120) as reply:
         return json.load(reply)
+
+
+def refusal(token, method, path, body):
+    try:
+        call(token, method, path, body)
+    except urllib.error.HTTPError as error:
+        return error.code, json.load(error)["message"]
 
 
 def for_each(items, work):
@@ -87,6 +95,8 @@ def check(tables, entries, shares, packing_lists):
         trees = [tree["variety"] for tree in entries[member]["trees"]]
         stocks = {tables[name]["species"] for name in trees}
         received = [cutting["variety"] for cutting in share["cuttings"]]
+        assert len(set(received)) == len(received)
+        assert all(cutting["donor"] != member for cutting in share["cuttings"])
         for name in received:
             wood = tables[name]
             assert wood["coldest_zone"] <= entries[member]["zone"]
@@ -112,6 +122,12 @@ def run_exchange(name, curator, tokens, tables, entries):
     assert call(curator, "GET", "/varieties")["varieties"] == tables
     call(curator, "PUT", path, {"closes_at": "2999-01-01T00:00:00Z"})
     for_each(tokens, lambda member: call(tokens[member], "PUT", f"{path}/entry", entries[member]))
+
+    # One more of either is refused, but a member can still replace their entry.
+    assert refusal(curator, "PUT", "/varieties/extra", tables[NAMES[0]]) == (409, "The tables are full.")
+    first = entries["member0"]
+    assert refusal(curator, "PUT", f"{path}/entry", first) == (409, "This exchange is full.")
+    call(tokens["member0"], "PUT", f"{path}/entry", first)
 
     began = time.monotonic()
     call(curator, "POST", f"{path}/close")
