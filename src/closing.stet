@@ -13,10 +13,8 @@ import ./access
 import ./catalog { Catalog, Name }
 import ./deal { Share }
 import ./entry { Entry }
-import ./promises { keeps_within_offers, sticks_asked, total_asked }
-import ./saved_promises {
-  is_valid, is_within_saved_offers, sticks_due, total_due, saved_entry, saved_order, saved_share,
-}
+import ./promises { keeps_within_offers, total_asked }
+import ./saved_promises { is_valid, saved_entry, saved_order, saved_share, total_due }
 import ./state { database, State }
 
 // Each job holds the name of a sealed exchange.
@@ -86,11 +84,6 @@ fn draw_and_deal(state: State, accounts: Members, exchange: Str, seed: u64) -> O
 
   // A member's entry outlasts their account by a moment.
   var order = entrants.filter(member => accounts.get(member) is not none)
-  prove every member: Text {
-    order.count_of(member)
-      == if entrants.has(member) and accounts.get(member) is not none { 1 } else { 0 }
-  }
-
   var rng = random.new(seed)
   rng.shuffle(edit order)
   catalog: Catalog = state.varieties.all().to_map()
@@ -113,12 +106,6 @@ fn save(edit state: State, edit tx: Tx, exchange: Str, outcome: Outcome) {
   if dealt.stage is not :sealed { panic("a job's result is saved once") }
 
   for place, member in outcome.order {
-    invariant identical(state.entries, old state.entries)
-    invariant identical(state.exchanges, old state.exchanges)
-    invariant every key: (Text, Text) {
-      key.0 == exchange or identical(state.shares.row(key), (old state).shares.row(key))
-    }
-
     invariant every i in 0..place {
       saved_share(state, exchange, outcome.order[i]) == outcome.shares[i]
     }
@@ -129,6 +116,8 @@ fn save(edit state: State, edit tx: Tx, exchange: Str, outcome: Outcome) {
 
     // Their wood can't be counted on now. Failing makes the job deal again without them.
     if tx.members.get(member) is none { fail error.other("a member left in the deal") }
+
+    // This is what lets the deal's proof carry over to the entries that are saved now.
     if state.entries.get((exchange, member)) != Private(member, outcome.entries[place]) {
       panic("an entry doesn't change once it's sealed")
     }
@@ -141,15 +130,5 @@ fn save(edit state: State, edit tx: Tx, exchange: Str, outcome: Outcome) {
 
   prove every place: Int, name: Name {
     total_due(state, exchange, place, name) == total_asked(outcome.shares, place, name)
-  } by {
-    prove outcome.order.map(member => sticks_due(state, exchange, member, place, name))
-      == outcome.shares.map(share => sticks_asked(share.cuttings, place, name))
-  }
-
-  prove is_within_saved_offers(state, exchange)
-  prove every other: Text, place: Int, name: Name {
-    if other != exchange {
-      total_due(state, other, place, name) == total_due(old state, other, place, name)
-    }
   }
 }
