@@ -10,6 +10,9 @@ SPEC.md is a short brief, so these were decided without the owner.
   cherries, or a variety and its sport, can't be recorded.
 - **May an added partner take wood that someone else wished for?** Yes, since it comes with a wish
   whose turn it is. The most plentiful partner is chosen, to make that rare.
+- **How much may a result tell?** A miss for `no_wood` or `no_pollinator` says something about what
+  the others offered and wished for, and in a very small exchange that can point to one member. The
+  reasons are shown anyway, since they're what a member needs for next year's list.
 
 ## What must always hold
 1. I never get a variety that won't graft onto my trees or survive my winter, unless I waived that
@@ -19,7 +22,7 @@ SPEC.md is a short brief, so these were decided without the owner.
 4. I'm never asked for more sticks of a variety than I offered.
 5. Turns go back and forth, and on mine I get the highest wish that can be granted.
 6. Nobody else, not even the curator, can read or change my entry. Only those who send me wood get
-   my address.
+   my address, and they learn nothing else of it but which varieties to send.
 7. An exchange is dealt once. After closing, nobody can change an entry or the result.
 
 ## Other rules

@@ -74,26 +74,60 @@ and 200 offers of up to 1,000 sticks. At those limits a deal takes about two sec
 
 ## How sure it is
 
-**Proved** of the deal, for any tables and entries (src/promises.stet has the exact words):
+The proofs are about calls that return, and take the store and the other libraries at their word.
+
+**Proved of the deal,** for any tables and entries (src/promises.stet has the exact words):
 - Each cutting survives its recipient's winter, grafts onto one of their trees and has a pollinator
   there, unless they waived that check for that variety. So a cutting that needs a partner never
   comes without one.
 - Each cutting was wished for, or comes along with the one that it pollinates.
+- A partner is added only for a wish that had no pollinator yet and didn't waive that check. There's
+  just one, and it passes all three checks itself.
+- Nobody gets two sticks of a variety, or their own wood.
 - No donor is asked for more sticks of a variety than they offered.
-- No stick is left over that another member wished for and could have had without a partner.
+- No missed wish could be granted from the wood that's left over, with a partner or without. Nor
+  could that wood have granted a higher wish in place of one that was chosen.
 
-The compiler also checks that only the deal and three functions in src/access.stet can look inside
-an entry or a share.
+**Proved of what's saved and shown** (src/saved_promises.stet, and the claims that use it):
+- Everyone who has an entry and an account is dealt in once, by their own entry. Saving a deal
+  stores its order of turns, and each share under its own member.
+- A member is shown their own share, with the name of each stick's donor.
+- A packing list has a parcel for each remaining member whose share has that donor's wood, with just
+  that wood and that member's address. Its `sticks` are the sum of its parcels.
+- Those `sticks` are never more than the donor's own entry offers, whatever changes follow the deal.
+  This rests on a check, as each deal is saved, that the entries are still the ones that were dealt.
+  It holds of a store that began empty. Nothing rechecks rows that an earlier version saved.
 
-**Checked at every change,** which is refused otherwise: only the curator changes the tables and
-closing times, members change only their own entries and only until closing, and an exchange is
-dealt once.
+**Proved of every route and job** (`State.rules` in src/state.stet), and checked at each change too:
+- Only the curator changes the tables and closing times, and a closing time that has passed stays.
+- A member changes only their own entry, and only until closing.
+- An exchange is sealed no earlier than its closing time, and dealt once.
+- After that, an entry or a share never changes, and goes only when its member leaves.
+
+Sealing, saving a deal and deleting a leaver's rows keep these by checking that they're due, and
+giving up if they aren't.
+
+**Proved of privacy** (src/privacy.stet):
+- Nothing in another member's saved entry or share makes a difference to the entry, share or packing
+  list that I'm sent, or to a refusal of one. The exception is that if I send them wood, I get their
+  address and the varieties that I send.
+- The compiler checks that only the deal and three functions in src/access.stet can look inside an
+  entry or a share.
+
+That doesn't cover timing, the other routes or the deal itself. A share depends on everyone's
+entries, so `no_wood` does tell a member that a variety ran out or was never offered.
+
+**Checked at every change,** but not proved: the limits of 2,000 varieties and 500 entries.
 
 **Only tested:**
-- The order of turns, that the highest wish comes first, that a partner is found when there is one,
-  the choice of partner and donor, and the reasons for misses. These are compared with a slow, plain
-  version of the deal.
-- That the deal is given the right entries, and that shares and packing lists show its result to the
-  right members.
-- That nobody can tell what's in another's entry before closing.
+- That turns go back and forth, that each exchange has its own draw, which partner and donor are
+  chosen, and the reasons for misses. So is that a wish never loses to a lower one while its wood is
+  still there, if that wood runs out later. All but the draw are compared with a slow, plain version
+  of the deal.
+- The steps between the proved parts: that a request is accepted and saved as it was sent, that a
+  route passes on its real caller and sends the answer, and that the deal runs, ends and is handed
+  over to be saved. Generated exchanges go through the whole server, with members who leave, and
+  each share and packing list is compared with the plain deal's.
+- That no route at all gives away an entry's address, zone, trees, offers, wishes or waivers, before
+  or after the deal, beyond what a donor needs. Scenes are run in two worlds to compare the replies.
 - Crashes, full disks and races during a closing, and the largest exchanges.
