@@ -121,9 +121,8 @@ entries, so `no_wood` does tell a member that a variety ran out or was never off
 
 **Only tested:**
 - That turns go back and forth, that each exchange has its own draw, which partner and donor are
-  chosen, and the reasons for misses. So is that a wish never loses to a lower one while its wood is
-  still there, if that wood runs out later. All but the draw are compared with a slow, plain version
-  of the deal.
+  chosen, and the reasons for misses. Also that a wish beats lower ones even if its wood runs out
+  later in the deal. All but the draw are compared with a slow, plain version of the deal.
 - The steps between the proved parts: that a request is accepted and saved as it was sent, that a
   route passes on its real caller and sends the answer, and that the deal runs, ends and is handed
   over to be saved. Generated exchanges go through the whole server, with members who leave, and
