@@ -5,8 +5,8 @@ import tasks
 import server/access_test { Customer }
 import server/request_search
 import server/scenarios {
-  Reply, TestClient, anonymous, as_user, becomes_true, day, kill, move_clock, power_loss, start,
-  wait,
+  Reply, TestClient, anonymous, as_user, becomes_true, day, kill, move_clock, power_loss,
+  set_disk_fault, start, wait,
 }
 import server/two_worlds
 import ./catalog { Catalog, Name, Variety }
@@ -513,6 +513,29 @@ test "the wood of a member who left before closing isn't dealt" with scenarios {
     wait_for_deal(bo)
     expect bo.get(share_path).text_at("missed.0.reason") == "no_wood"
   })
+}
+
+// Closes the exchange while members leave, each after their pause. The disk is slow, so that they
+// leave between a deal and its saving. It has to be dealt soon after the last has gone.
+fn close_amid_leavers(pauses: [Duration]) {
+  (curator, _, bo) = small_exchange()
+  leavers = List.filled_by(pauses.size, i => sign_up("leaver{i}"))
+  for leaver in leavers { expect enter(leaver, `"trees":[]`).status() == 200 }
+
+  set_disk_fault(:slow(500ms))
+  _ = tasks.map_index(pauses.size + 1, i => {
+    if i == 0 { return close(curator) }
+    _ = tasks.sleep(pauses[..i].sum())
+    leavers[i - 1].delete("/me")
+  })
+
+  set_disk_fault(:ok)
+  expect becomes_true(3s, () => status_of_exchange(bo) == "dealt")
+  expect bo.get(share_path).json_at("cuttings") == cox_with_partner
+}
+
+test "members who leave one after another don't put the deal off once they've gone" with scenarios {
+  with_server(() => close_amid_leavers(List.filled(30, 400ms)))
 }
 
 test "a session that has logged out can't read its member's entry" with scenarios {
