@@ -538,6 +538,13 @@ test "members who leave one after another don't put the deal off once they've go
   with_server(() => close_amid_leavers(List.filled(30, 400ms)))
 }
 
+// The pauses are shorter than a save, since a gap would let the deal through.
+test "however many leave, the deal follows soon after the last" (seed: Int) with scenarios {
+  var rng = random.new(seed)
+  pauses = List.filled_by(rng.between(1, 60), _ => rng.between(300, 450) * 1ms)
+  with_server(() => close_amid_leavers(pauses))
+}
+
 test "a session that has logged out can't read its member's entry" with scenarios {
   with_server(() => {
     (_, ann, _) = small_exchange()
