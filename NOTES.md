@@ -46,5 +46,6 @@ SPEC.md is a short brief, so these were decided without the owner.
 - A closing time has to be in the future, and a closed exchange can't be reopened or deleted.
 - A donor sees the name and address of each member they pack for. A recipient sees only a donor's
   name. A parcel lists its varieties by name, so it doesn't show how they were ranked.
-- A member who deletes their account before the deal is left out of it. After the deal nothing is
-  dealt again: their parcels drop off the donors' lists, and cuttings from them show no donor.
+- A member who deletes their account before the deal is left out of it, and if it's under way it
+  starts again at once. After the deal nothing is dealt again: their parcels drop off the donors'
+  lists, and cuttings from them show no donor.

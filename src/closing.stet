@@ -116,8 +116,9 @@ fn save(edit state: State, edit tx: Tx, exchange: Str, outcome: Outcome) {
       saved_entry(state, exchange, outcome.order[i]) == outcome.entries[i]
     }
 
-    // Their wood can't be counted on now. Failing makes the job deal again without them.
-    if tx.members.get(member) is none { fail error.other("a member left in the deal") }
+    // Their wood can't be counted on now, so the job deals again without them. Any other failure
+    // would make it wait longer each time.
+    if tx.members.get(member) is none { fail jobs.again_in(0s) }
 
     // This is what lets the deal's proof carry over to the entries that are saved now.
     if state.entries.get((exchange, member)) != Private(member, outcome.entries[place]) {
