@@ -6,7 +6,7 @@ import server/access_test { Customer }
 import server/request_search
 import server/scenarios {
   Reply, TestClient, anonymous, as_user, becomes_true, day, kill, move_clock, power_loss,
-  set_disk_fault, start, wait,
+  set_disk_fault, start, stored_rows, wait,
 }
 import server/two_worlds
 import ./catalog { Catalog, Name, Variety }
@@ -560,6 +560,20 @@ test "an old session needs the password to delete the account" with scenarios {
     wait(day)
     expect ann.delete("/me").status() == 403
     expect ann.call("DELETE", "/me", `{"password":"ann password"}`).status() == 204
+  })
+}
+
+// ## What a member can store
+
+test "saving an entry again takes no more room, even under a new idempotency key" with scenarios {
+  with_server(() => {
+    (_, ann, _) = small_exchange()
+    rows = stored_rows().size
+    for i in 0..20 {
+      expect enter(ann.with_header("idempotency-key", "key-{i}"), offers_both).status() == 200
+    }
+
+    expect stored_rows().size == rows
   })
 }
 
