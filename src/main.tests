@@ -577,6 +577,51 @@ test "saving an entry again takes no more room, even under a new idempotency key
   })
 }
 
+// Each write that a member can make.
+type Errand = enter | withdraw | log_in_and_out | join_and_leave
+
+// Every request has an idempotency key that hasn't been used before.
+fn run_errand(member: TestClient, errand: Errand, key: Str) {
+  keyed = member.with_header("idempotency-key", key)
+  match errand {
+    :enter => expect enter(keyed, wants_cox).status() == 200
+    :withdraw => expect keyed.delete(entry_path).status() is 204 | 404
+    :log_in_and_out | :join_and_leave => {
+      (path, name) = if errand is :log_in_and_out {
+        ("/login", member.name)
+      } else {
+        ("/join", key)
+      }
+
+      login = anonymous()
+        .with_header("idempotency-key", "{key}-in")
+        .post(path, "name={name}&password={name}+password", :form)
+      visitor = as_user(name).with_login(login).with_header("idempotency-key", "{key}-out")
+      gone = if errand is :log_in_and_out {
+        visitor.post("/logout", "")
+      } else {
+        visitor.delete("/me")
+      }
+
+      expect gone.status() == 204
+    }
+  }
+}
+
+test "the store grows only by accounts, sessions and entries that are still there" (
+  errands: List<Errand>,
+) with scenarios {
+  with_server(() => {
+    (_, ann, _) = small_exchange()
+    tables = stored_rows().map(row => row.table).sorted()
+    for i, errand in errands { run_errand(ann, errand, "errand{i}") }
+
+    expect enter(ann, offers_both).status() == 200
+    wait(1m)
+    expect stored_rows().map(row => row.table).sorted() == tables
+  })
+}
+
 // ## Every route
 // These tests find each route by themselves. If one can't make a request work, send that route one
 // in the set-up.
