@@ -49,3 +49,5 @@ SPEC.md is a short brief, so these were decided without the owner.
 - A member who deletes their account before the deal is left out of it, and if it's under way it
   starts again at once. After the deal nothing is dealt again: their parcels drop off the donors'
   lists, and cuttings from them show no donor.
+- An `idempotency-key` header is ignored, and a repeated request runs again. So a retry of one that
+  had worked may get 404 or 409, as for a withdrawal or a closing.

@@ -42,6 +42,10 @@ fn sign_in(request: http.SignInRequest) -> auth.SignIn<Text> {
   members.identify_caller(request, database.members())
 }
 
+// Idempotency keys are ignored. Every write here is safe to repeat, and each key would keep a copy
+// of its reply in memory, which would let one member use up the room that the deal needs.
+const store_options = saved_state.Options { idempotency_key_ttl: 0s }
+
 // HOSTS lists the names that the server answers to, and DATA is the folder for its data.
 fn main() {
   system.private_file_modes()  // so that this machine's other users can't read what it saves
@@ -56,7 +60,7 @@ fn main() {
 
   // Check the settings first, since opening the data may upgrade it, and that can't be undone.
   http_config.validate(host)
-  with saved_state.Store = database.open() {
+  with saved_state.Store = database.open(store_options) {
     members.add_admin_from_env("CURATOR_NAME", "CURATOR_PASSWORD", database, role: curator_role)
 
     // Up to four cores serve requests. They share what's provided above, and each has its own
