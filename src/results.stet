@@ -34,6 +34,8 @@ pub fn share_view(
   exchange: Str,
 ) -> ShareView {
   spec dealt_in = saved_order(state, exchange)
+  spec share_owner = state.shares.row((exchange, caller.id))?.owner
+  claim if dealt_in.has(caller.id) and share_owner == caller.id { succeeds }
   claim if succeeds { dealt_in.get(result.turn - 1) == caller.id }
 
   // It's the caller's own share, and each donor is the member whose packing list has that stick.
