@@ -3,11 +3,25 @@
 ## Open questions
 SPEC.md is a short brief, so these were decided without the owner.
 
-- **Who may join?** Anyone who can reach the server. One person with several accounts gets several
-  turns, so a club that doesn't trust its network will want invitations.
+- **What if a donor leaves after the deal?** Nothing is dealt again, since the service can't tell
+  what has been posted. So if their stick was a partner or a pollinator, the cutting that needed it
+  is still sent, and its recipient only sees that the other has no donor. That falls short of
+  SPEC.md, and of rules 2 and 3 below. The alternatives are to refuse a donor's leaving until their
+  parcels are marked as sent, or to take the dependent cutting off its packing list.
+- **Who may join?** Anyone who can reach the server, and the curator can't remove an account or an
+  entry. One person with several accounts gets several turns, and can take all 500 places in a
+  second. A club that doesn't trust its network will want invitations.
+- **Are offers taken on trust?** Yes, and the largest is drawn on first. So a member or a curator
+  who claims 1,000 sticks of the popular varieties takes those orders from the real donors, and sees
+  each recipient's address and what they were granted. Approving donors would stop that.
+- **Can a curator be replaced?** A new one can be added, but the old one keeps their rights, and
+  nobody can change a password. The last curator may delete their account, and anyone can then join
+  under that name, as an ordinary member.
+- **Should the tables be frozen at closing?** They aren't, so an edit in the seconds between closing
+  and the deal can still change the result, despite rule 7.
 - **Is a shared blossom time enough?** A pollinator is another variety of the same species that has
   pollen and shares a day of blossom. Pairs that reject each other's pollen, such as some sweet
-  cherries, or a variety and its sport, can't be recorded.
+  cherries, or a variety and its sport, can't be recorded. Nor can blossom that runs over New Year.
 - **May an added partner take wood that someone else wished for?** Yes, since it comes with a wish
   whose turn it is. The most plentiful partner is chosen, to make that rare.
 - **How much may a result tell?** A miss for `no_wood` or `no_pollinator` says something about what
@@ -22,8 +36,10 @@ SPEC.md is a short brief, so these were decided without the owner.
 4. I'm never asked for more sticks of a variety than I offered.
 5. Turns go back and forth, and on mine I get the highest wish that can be granted.
 6. Nobody else, not even the curator, can read or change my entry. Only those who send me wood get
-   my address, and they learn nothing else of it but which varieties to send.
+   my address, and they learn nothing else of it but which varieties to send. Those who get my wood
+   learn that I offered it.
 7. An exchange is dealt once. After closing, nobody can change an entry or the result.
+8. The room that I take in the store doesn't grow with the number of requests that I send.
 
 ## Other rules
 - A cutting is one stick, and a member gets at most one of each variety. Nobody is sent their own

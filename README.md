@@ -70,7 +70,8 @@ as $ann GET /exchanges/winter/packing-list  # one stick of each, for 2 Russet Ro
 - **An error** is `{"error": CODE, "message": …}`, with a `field` if it's about one.
 
 The tables hold 2,000 varieties, and an exchange 500 entries. An entry may have 200 trees, 50 wishes,
-and 200 offers of up to 1,000 sticks. At those limits a deal takes about two seconds.
+and 200 offers of up to 1,000 sticks. At those limits a deal takes several seconds, and one
+exchange fits in 256 MB of memory. With too little it stays `closed`, and the log says why.
 
 ## How sure it is
 
@@ -78,8 +79,8 @@ The proofs are about calls that return, and take the store and the other librari
 
 **Proved of the deal,** for any tables and entries (src/promises.stet has the exact words):
 - Each cutting survives its recipient's winter, grafts onto one of their trees and has a pollinator
-  there, unless they waived that check for that variety. So a cutting that needs a partner never
-  comes without one.
+  there, unless they waived that check for that variety. So a cutting that needs a partner is never
+  dealt without one. It can still arrive alone, if the partner's donor leaves after the deal.
 - Each cutting was wished for, or comes along with the one that it pollinates.
 - A partner is added only for a wish that had no pollinator yet and didn't waive that check. There's
   just one, and it passes all three checks itself.
@@ -112,7 +113,7 @@ giving up if they aren't.
   list that I'm sent, or to a refusal of one. The exception is that if I send them wood, I get their
   address and the varieties that I send.
 - The compiler checks that only the deal and three functions in src/access.stet can look inside an
-  entry or a share.
+  entry or a share. Other code can still test an exact guess at a whole one, as saving a deal does.
 
 That doesn't cover timing, the other routes or the deal itself. A share depends on everyone's
 entries, so `no_wood` does tell a member that a variety ran out or was never offered.
@@ -128,5 +129,8 @@ entries, so `no_wood` does tell a member that a variety ran out or was never off
   over to be saved. Generated exchanges go through the whole server, with members who leave, and
   each share and packing list is compared with the plain deal's.
 - That no route at all gives away an entry's address, zone, trees, offers, wishes or waivers, before
-  or after the deal, beyond what a donor needs. Scenes are run in two worlds to compare the replies.
+  or after the deal, beyond what a donor needs and what a member's own share shows. Scenes are run
+  in two worlds to compare the replies.
+- That the deal follows soon after members stop leaving, and that repeated requests don't make the
+  store grow.
 - Crashes, full disks and races during a closing, and the largest exchanges.
