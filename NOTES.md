@@ -8,25 +8,8 @@ SPEC.md is a short brief, so these were decided without the owner.
   is still sent, and its recipient only sees that the other has no donor. That falls short of
   SPEC.md, and of rules 2 and 3 below. The alternatives are to refuse a donor's leaving until their
   parcels are marked as sent, or to take the dependent cutting off its packing list.
-- **Who may join?** Anyone who can reach the server, and the curator can't remove an account or an
-  entry. One person with several accounts gets several turns, and can take all 500 places in a
-  second. A club that doesn't trust its network will want invitations.
-- **Are offers taken on trust?** Yes, and the largest is drawn on first. So a member or a curator
-  who claims 1,000 sticks of the popular varieties takes those orders from the real donors, and sees
-  each recipient's address and what they were granted. Approving donors would stop that.
-- **Can a curator be replaced?** A new one can be added, but the old one keeps their rights, and
-  nobody can change a password. The last curator may delete their account, and anyone can then join
-  under that name, as an ordinary member.
 - **Should the tables be frozen at closing?** They aren't, so an edit in the seconds between closing
   and the deal can still change the result, despite rule 7.
-- **Is a shared blossom time enough?** A pollinator is another variety of the same species that has
-  pollen and shares a day of blossom. Pairs that reject each other's pollen, such as some sweet
-  cherries, or a variety and its sport, can't be recorded. Nor can blossom that runs over New Year.
-- **May an added partner take wood that someone else wished for?** Yes, since it comes with a wish
-  whose turn it is. The most plentiful partner is chosen, to make that rare.
-- **How much may a result tell?** A miss for `no_wood` or `no_pollinator` says something about what
-  the others offered and wished for, and in a very small exchange that can point to one member. The
-  reasons are shown anyway, since they're what a member needs for next year's list.
 
 ## What must always hold
 1. I never get a variety that won't graft onto my trees or survive my winter, unless I waived that
@@ -40,20 +23,25 @@ SPEC.md is a short brief, so these were decided without the owner.
    learn that I offered it.
 7. An exchange is dealt once. After closing, nobody can change an entry or the result.
 8. The room that I take in the store doesn't grow with the number of requests that I send.
+9. A variety never counts as the pollinator of another in its own pollen group.
+10. If the server has a join code, nobody joins without it, and no reply or log shows it.
 
 ## Other rules
 - A cutting is one stick, and a member gets at most one of each variety. Nobody is sent their own
   wood.
 - A member needn't offer wood to receive some, and one tree can take any number of grafts.
+- A pollinator is another variety of the same species that has pollen, shares a day of blossom and
+  isn't in the same pollen group. A self-fertile variety needs none, whatever its group.
 - A partner doesn't cost a turn. It has to pass all three checks itself, whatever was waived, and
   only one is added. So a triploid's partner has to be self-fertile or already pollinated.
 - The partner is the member's highest suitable wish, or else the suitable variety with the most
-  sticks left, and then the first by name.
+  sticks left, and then the first by name. It may take wood that another member wished for.
 - A wish whose pollinator check is waived gets no partner.
 - A cutting that fails the hardiness or graft check isn't counted on as a pollinator, even though it
   was waived. Nor is a tree that's listed only by its species.
 - A wish that was passed over is tried again at each of the member's later turns. The reason for a
-  miss is the one at their last turn.
+  miss is the one at their last turn. It's always shown, though `no_wood` or `no_pollinator` says
+  something of the others' entries, and in a very small exchange that can point to one member.
 - Each stick comes from the donor with the most of that variety left, and then the earliest in the
   order of turns.
 - An entry may only use names that are in the tables, and the deal uses the tables as they are when
@@ -67,3 +55,10 @@ SPEC.md is a short brief, so these were decided without the owner.
   lists, and cuttings from them show no donor.
 - An `idempotency-key` header is ignored, and a repeated request runs again. So a retry of one that
   had worked may get 404 or 409, as for a withdrawal or a closing.
+- Offers are taken on trust. A member or a curator who claims 1,000 sticks of a variety takes those
+  orders from the real donors, and sees each recipient's address and what to send them.
+- Without a join code anyone may join. With or without one, a person may have several accounts, and
+  the curator can't remove an account or an entry.
+- No password can be changed, and no curator revoked. The last curator may delete their account, and
+  that name is then free for an ordinary member.
+- Blossom that runs over New Year can't be recorded.
