@@ -274,6 +274,41 @@ test "whatever fails during the closing, the exchange is dealt whole, and once" 
   })
 }
 
+// ## The tables during a closing
+
+// Closes the exchange, by the curator or by the clock, and takes a step before it can be dealt.
+fn while_closed(curator: TestClient, is_by_clock: Bool, step: fn()) {
+  set_disk_fault(:slow(500ms))
+  _ = tasks.all(
+    () => if is_by_clock { move_clock(day) } else { _ = close(curator) },
+    () => {
+      wait(100ms)
+      step()
+    },
+  )
+
+  set_disk_fault(:ok)
+}
+
+test "the tables can't be edited from an exchange's closing until its deal" with scenarios {
+  (is_by_clock, method) = (each(false, true), each("PUT", "DELETE"))
+  with_server(() => {
+    (curator, _, bo) = small_exchange()
+    tables = curator.get("/varieties").body
+    body = if method == "PUT" { json.encode(apple(1, 9)) } else { "" }
+    while_closed(curator, is_by_clock, () => {
+      refusal = curator.call(method, "/varieties/cox", body)
+      expect refusal.status() == 409 and refusal.text_at("error") == "dealing"
+    })
+
+    wait_for_deal(bo)
+    expect curator.get("/varieties").body == tables
+    expect bo.get(share_path).json_at("cuttings") == cox_with_partner
+    expect curator.call(method, "/varieties/cox", body).status()
+      == if method == "PUT" { 200 } else { 204 }
+  })
+}
+
 // ## Packing lists
 
 const packing_path = "/exchanges/winter/packing-list"
