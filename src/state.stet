@@ -92,6 +92,14 @@ pub State is saved_state.Stored {
     )
     proved require kept_tables
 
+    kept_tables_still = tx.keeps_rule(
+      "the tables don't change between an exchange's closing and its deal",
+      varieties.all_changes(before.varieties, (_, _, _) => {
+        before.exchanges.all().values().all(exchange => exchange.status(tx.now) is not :closed)
+      }),
+    )
+    proved require kept_tables_still
+
     tx.guard_rule(
       "the tables have a limited size",
       varieties.size() <= catalog.max_varieties,

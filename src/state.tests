@@ -112,6 +112,17 @@ test "a removed member's rows are deleted, and nobody else's are" {
 const sealed = Exchange { ..closed, stage: :sealed }
 const dealt = Exchange { ..closed, stage: :dealt(["ann"]) }
 
+test "the tables don't change while any exchange is closed and not yet dealt" {
+  for (exchange, may_edit) in [(open, true), (closed, false), (sealed, false), (dealt, true)] {
+    var before = with_exchange(exchange)
+    before.exchanges.put("autumn", dealt)
+    before.exchanges.put("year-after", open)
+    before.varieties.put("cox", apple(120, 130))
+    expect is_allowed(before, "curator", state => add_varieties(edit state, 1)) == may_edit
+    expect is_allowed(before, "curator", state => state.varieties.remove("cox")) == may_edit
+  }
+}
+
 fn may_become(was: Exchange, now: Exchange) -> Bool {
   is_allowed(with_exchange(was), "", state => state.exchanges.put("winter", now))
 }
