@@ -8,8 +8,6 @@ SPEC.md is a short brief, so these were decided without the owner.
   is still sent, and its recipient only sees that the other has no donor. That falls short of
   SPEC.md, and of rules 2 and 3 below. The alternatives are to refuse a donor's leaving until their
   parcels are marked as sent, or to take the dependent cutting off its packing list.
-- **Should the tables be frozen at closing?** They aren't, so an edit in the seconds between closing
-  and the deal can still change the result, despite rule 7.
 
 ## What must always hold
 1. I never get a variety that won't graft onto my trees or survive my winter, unless I waived that
@@ -21,7 +19,8 @@ SPEC.md is a short brief, so these were decided without the owner.
 6. Nobody else, not even the curator, can read or change my entry. Only those who send me wood get
    my address, and they learn nothing else of it but which varieties to send. Those who get my wood
    learn that I offered it.
-7. An exchange is dealt once. After closing, nobody can change an entry or the result.
+7. An exchange is dealt once. After closing, nobody can change an entry, and no edit to the tables
+   changes my share or my packing list.
 8. The room that I take in the store doesn't grow with the number of requests that I send.
 9. A variety never counts as the pollinator of another in its own pollen group.
 10. If the server has a join code, nobody joins without it, and no reply or log shows it.
@@ -44,8 +43,8 @@ SPEC.md is a short brief, so these were decided without the owner.
   something of the others' entries, and in a very small exchange that can point to one member.
 - Each stick comes from the donor with the most of that variety left, and then the earliest in the
   order of turns.
-- An entry may only use names that are in the tables, and the deal uses the tables as they are when
-  it runs. If a variety was deleted meanwhile, its trees and offers count for nothing, and a wish
+- An entry may only use names that are in the tables, and the deal uses the tables as they are at
+  closing. If a variety was deleted before then, its trees and offers count for nothing, and a wish
   for it is missed as `unlisted`.
 - A closing time has to be in the future, and a closed exchange can't be reopened or deleted.
 - A donor sees the name and address of each member they pack for. A recipient sees only a donor's

@@ -51,7 +51,7 @@ as $ann GET /exchanges/winter/packing-list  # one stick of each, for 2 Russet Ro
 | `POST /join`, `POST /login` | anyone | Takes a `name` and `password`, and returns a bearer `token` |
 | `POST /logout`, `DELETE /me` | member | Ends the session, or deletes the account and its entries |
 | `GET /varieties` | member | The curator's tables |
-| `PUT`, `DELETE /varieties/:name` | curator | Saves or deletes a variety |
+| `PUT`, `DELETE /varieties/:name` | curator | Saves or deletes a variety. While any exchange is `closed`, it gets 409 `dealing` |
 | `GET /exchanges` | member | Each exchange, and whether it's `open`, `closed` or `dealt` |
 | `PUT /exchanges/:name` | curator | Opens an exchange, or moves its `closes_at` |
 | `POST /exchanges/:name/close` | curator | Closes it now, ahead of its time |
@@ -71,7 +71,8 @@ as $ann GET /exchanges/winter/packing-list  # one stick of each, for 2 Russet Ro
 
 The tables hold 2,000 varieties, and an exchange 500 entries. An entry may have 200 trees, 50 wishes,
 and 200 offers of up to 1,000 sticks. At those limits a deal takes several seconds, and one
-exchange fits in 256 MB of memory. With too little it stays `closed`, and the log says why.
+exchange fits in 256 MB of memory. With too little it stays `closed`, so the tables can't be
+edited, and the log says why.
 
 ## How sure it is
 
@@ -101,6 +102,7 @@ The proofs are about calls that return, and take the store and the other librari
 
 **Proved of every route and job** (`State.rules` in src/state.stet), and checked at each change too:
 - Only the curator changes the tables and closing times, and a closing time that has passed stays.
+- The tables don't change from any exchange's closing time until it's dealt.
 - A member changes only their own entry, and only until closing.
 - An exchange is sealed no earlier than its closing time, and dealt once.
 - After that, an entry or a share never changes, and goes only when its member leaves.

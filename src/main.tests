@@ -278,7 +278,8 @@ test "whatever fails during the closing, the exchange is dealt whole, and once" 
 
 // Closes the exchange, by the curator or by the clock, and takes a step before it can be dealt.
 fn while_closed(curator: TestClient, is_by_clock: Bool, step: fn()) {
-  set_disk_fault(:slow(500ms))
+  // The job that watches the clock may not write anything until the step is over.
+  set_disk_fault(:slow(500ms), optional: is_by_clock)
   _ = tasks.all(
     () => if is_by_clock { move_clock(day) } else { _ = close(curator) },
     () => {

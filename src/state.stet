@@ -55,6 +55,13 @@ pub fn State.require_open(self, exchange: Str, now: Moment) {
   }
 }
 
+// A deal reads the tables each time that it's tried, so they have to stay as they were at closing.
+pub fn State.require_not_dealing(self, now: Moment) {
+  if @exchanges.all().values().any(exchange => exchange.status(now) is :closed) {
+    fail error.conflict("the tables can't change while an exchange is being dealt", code: "dealing")
+  }
+}
+
 pub fn State.order_of_turns(self, exchange: Str) -> List<Text> {
   :dealt(order) = error.found(@exchanges.get(exchange)).stage
     else fail error.conflict("this exchange hasn't been dealt yet", code: "not_dealt")

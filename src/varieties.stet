@@ -21,14 +21,16 @@ fn list(_: SignedIn<Text>, request: Request) -> VarietyList {
 }
 
 fn save(curator: Staff<Text>, request: Request, name: Name, variety: Variety) -> Response {
-  database.write(request, curator, (state, _) => {
+  database.write(request, curator, (state, tx) => {
+    state.require_not_dealing(tx.now)
     state.varieties.put(name, variety)
     http.json_of(200, variety)
   })
 }
 
 fn delete(curator: Staff<Text>, request: Request, name: Name) -> Response {
-  database.write(request, curator, (state, _) => {
+  database.write(request, curator, (state, tx) => {
+    state.require_not_dealing(tx.now)
     if not state.varieties.has(name) { fail error.not_found() }
     state.varieties.remove(name)
     http.empty(204)
