@@ -164,6 +164,22 @@ test "a mistake in an entry is refused, and its field is named" with scenarios {
   })
 }
 
+fn enter_from(member: TestClient, ship_to: Str) -> Reply {
+  member.put(entry_path, json.object().put("ship_to", ship_to).put("zone", 6).finish())
+}
+
+test "an address may have line breaks, but not an escape character" with scenarios {
+  with_server(() => {
+    _ = open_exchange()
+    ann = sign_up("ann")
+    expect enter_from(ann, "1 Lane\r\nTown").status() == 200
+
+    refusal = enter_from(ann, "1 Lane\u{1b}[2J")
+    expect refusal.status() == 400 and refusal.text_at("field") == "ship_to"
+    expect ann.get(entry_path).text_at("ship_to") == "1 Lane\r\nTown"
+  })
+}
+
 // ## Closing
 
 const share_path = "/exchanges/winter/share"
