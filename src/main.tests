@@ -2,6 +2,7 @@
 import json { Json }
 import random
 import tasks
+import unicode
 import server/access_test { Customer }
 import server/request_search
 import server/scenarios {
@@ -178,6 +179,37 @@ test "an address may have line breaks, but not an escape character" with scenari
     expect refusal.status() == 400 and refusal.text_at("field") == "ship_to"
     expect ann.get(entry_path).text_at("ship_to") == "1 Lane\r\nTown"
   })
+}
+
+// A name and an address are the only free text that one member sends to another. Neither may hold a
+// control character, but for an address's line breaks, and an address may hold anything else.
+fn try_in_free_text(chars: [Char]) {
+  _ = open_exchange()
+  ann = sign_up("ann")
+  for char in chars {
+    is_control = unicode.category(char).label == "Cc"
+    for text in ["{char}lane", "la{char}ne", "lane{char}"] {
+      reply = enter_from(ann, text)
+      if is_control and char is not '\n' | '\r' {
+        expect reply.status() == 400 and reply.text_at("field") == "ship_to"
+      } else {
+        expect reply.text_at("ship_to") == text
+      }
+    }
+
+    if is_control {
+      login = json.object().put("name", "b{char}o").put("password", "bo password").finish()
+      expect anonymous().post("/join", login).status() == 400
+    }
+  }
+}
+
+test "every control character is kept out of what other members see" with scenarios {
+  with_server(() => try_in_free_text(List.filled_by(256, code => Char(u8(code)))))
+}
+
+test "an address is refused only for a control character" (chars: List<Char>) with scenarios {
+  with_server(() => try_in_free_text(chars))
 }
 
 // ## Closing
