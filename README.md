@@ -63,6 +63,8 @@ as $ann GET /exchanges/winter/packing-list  # one stick of each, for 2 Russet Ro
 - **Names** of varieties, species and exchanges are lower-case letters, digits and hyphens.
 - **Cold** is a USDA zone, from 1 (coldest) to 13. **Blossom** is in days of the year, at any one
   reference orchard. `has_pollen` is false for a triploid.
+- **An address** (`ship_to`) may have line feeds and carriage returns, but no other control
+  characters. One that an earlier version saved is still sent as it is.
 - **A tree** is `{"variety": "cox"}`, or `{"species": "quince"}` for a rootstock or an unnamed tree.
 - **A wish** may waive checks for itself, as in
   `{"variety": "cox", "waive": ["hardiness", "graft", "pollinator"]}`.

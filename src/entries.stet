@@ -1,5 +1,6 @@
 // The routes for a member's own entry, which can be changed until the exchange closes.
 import error
+import unicode
 import server/http { Request, Response, SignedIn }
 import server/private_rows { Private }
 import server/verbs { Verbs }
@@ -21,6 +22,7 @@ fn show(caller: SignedIn<Text>, request: Request, exchange: Name) -> Entry {
 }
 
 fn save(caller: SignedIn<Text>, request: Request, exchange: Name, entry: Entry) -> Response {
+  require_printable(entry.ship_to)
   database.write(request, caller, (state, tx) => {
     state.require_open(exchange, tx.now)
     require_listed_names(state, entry)
@@ -36,6 +38,15 @@ fn withdraw(caller: SignedIn<Text>, request: Request, exchange: Name) -> Respons
     state.entries.remove((exchange, tx.user_id))
     http.empty(204)
   })
+}
+
+// An address goes to a donor's screen. This isn't part of its type, since older entries that break
+// it still have to be read.
+fn require_printable(ship_to: Str) {
+  if ship_to.chars.any(char => unicode.category(char) is :control and char is not '\n' | '\r') {
+    refusal = error.bad_request("can't have control characters other than line breaks")
+    fail error.with_field(refusal, "ship_to")
+  }
 }
 
 // Catches a misspelled name now, while the member can still correct it.
