@@ -64,10 +64,12 @@ test "a variety that makes no sense is refused" with scenarios {
 
 // ## Exchanges
 
-// A scene begins on 1 March 2027, just after 09:00.
-fn schedule(client: TestClient, date: Str) -> Reply {
-  client.put("/exchanges/winter", json.object().put("closes_at", "{date}T09:00:00Z").finish())
+fn schedule_at(client: TestClient, closes_at: Str) -> Reply {
+  client.put("/exchanges/winter", json.object().put("closes_at", closes_at).finish())
 }
+
+// A scene begins on 1 March 2027, just after 09:00.
+fn schedule(client: TestClient, date: Str) -> Reply { schedule_at(client, "{date}T09:00:00Z") }
 
 fn status_of_exchange(client: TestClient) -> Text {
   client.get("/exchanges").text_at("exchanges.0.status")
@@ -97,6 +99,15 @@ test "an exchange closes on time, even if that's between two milliseconds" with 
     expect status_of_exchange(curator) == "open"
     wait(62s)
     expect status_of_exchange(curator) == "dealt"
+  })
+}
+
+test "a closing time can't be after the year 9999 in UTC" with scenarios {
+  with_server(() => {
+    curator = log_in("curator")
+    refusal = schedule_at(curator, "9999-12-31T23:00:00-05:00")
+    expect refusal.status() == 400 and refusal.text_at("field") == "closes_at"
+    expect schedule_at(curator, "9999-12-31T23:00:00Z").status() == 200
   })
 }
 
