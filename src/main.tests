@@ -2,6 +2,7 @@
 import json { Json }
 import random
 import tasks
+import time
 import unicode
 import server/access_test { Customer }
 import server/request_search
@@ -108,6 +109,30 @@ test "a closing time can't be after the year 9999 in UTC" with scenarios {
     refusal = schedule_at(curator, "9999-12-31T23:00:00-05:00")
     expect refusal.status() == 400 and refusal.text_at("field") == "closes_at"
     expect schedule_at(curator, "9999-12-31T23:00:00Z").status() == 200
+  })
+}
+
+// These are on the last day that can be written, at any offset from UTC.
+test "a closing time is accepted just if it can be shown as RFC 3339" (seed: Int) with scenarios {
+  var rng = random.new(seed)
+  with_server(() => {
+    curator = log_in("curator")
+    for _ in 0..20 {
+      (hour, hours_off) = (rng.between(18, 23), rng.between(0, 6))
+      clock = "{hour}:{["00:00", "59:59", "59:59.999999"][rng.below(3)]}"
+      sign = if rng.chance(0.75) { "-" } else { "+" }
+      closes_at = "9999-12-31T{clock}{sign}{hours_off.zero_pad(2)}:00"
+
+      reply = schedule_at(curator, closes_at)
+      if sign == "-" and hour + hours_off >= 24 {
+        expect reply.status() == 400 and reply.text_at("field") == "closes_at"
+      } else {
+        shown = curator.get("/exchanges").text_at("exchanges.0.closes_at")
+        expect reply.status() == 200
+          and time.parse(shown) is some(moment)
+          and moment == time.parse(closes_at)
+      }
+    }
   })
 }
 
