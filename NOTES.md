@@ -46,7 +46,8 @@ SPEC.md is a short brief, so these were decided without the owner.
 - An entry may only use names that are in the tables, and the deal uses the tables as they are at
   closing. If a variety was deleted before then, its trees and offers count for nothing, and a wish
   for it is missed as `unlisted`.
-- A closing time has to be in the future, and a closed exchange can't be reopened or deleted.
+- A closing time has to be in the future, and no later than the year 9999 in UTC. A closed exchange
+  can't be reopened or deleted.
 - A donor sees the name and address of each member they pack for. A recipient sees only a donor's
   name. A parcel lists its varieties by name, so it doesn't show how they were ranked.
 - A member who deletes their account before the deal is left out of it, and if it's under way it

@@ -28,7 +28,12 @@ fn list(_: SignedIn<Text>, request: Request) -> ExchangeList {
   })
 }
 
-data Schedule is Json { closes_at: Moment }
+// RFC 3339 has four digits for a year, and times are shown in UTC.
+const start_of_year_10000 = Moment.from_seconds(253_402_300_800)
+
+type ClosingTime = Moment where it < start_of_year_10000, "can't be after the year 9999 in UTC"
+
+data Schedule is Json { closes_at: ClosingTime }
 
 // Opens an exchange, or moves the closing time of one that's still open.
 fn schedule(curator: Staff<Text>, request: Request, exchange: Name, wanted: Schedule) -> Response {
