@@ -60,9 +60,11 @@ as $ann GET /exchanges/winter/packing-list  # one stick of each, for 2 Russet Ro
 | `GET /exchanges/:name/packing-list` | member | The `sticks` to cut, and the `parcels` to send |
 | `GET /healthz` | anyone | Whether the server is up |
 
-- **Names** of varieties, species and exchanges are lower-case letters, digits and hyphens.
+- **Names** of varieties, species, pollen groups and exchanges are lower-case letters, digits and hyphens.
 - **Cold** is a USDA zone, from 1 (coldest) to 13. **Blossom** is in days of the year, at any one
   reference orchard. `has_pollen` is false for a triploid.
+- **A `pollen_group`,** such as `s3-s4`, is optional. Two varieties in the same group never
+  pollinate each other.
 - **An address** (`ship_to`) may have line feeds and carriage returns, but no other control
   characters. One that an earlier version saved is still sent as it is.
 - **A tree** is `{"variety": "cox"}`, or `{"species": "quince"}` for a rootstock or an unnamed tree.
@@ -84,6 +86,8 @@ The proofs are about calls that return, and take the store and the other librari
 - Each cutting survives its recipient's winter, grafts onto one of their trees and has a pollinator
   there, unless they waived that check for that variety. So a cutting that needs a partner is never
   dealt without one. It can still arrive alone, if the partner's donor leaves after the deal.
+- A tree, a cutting or a partner never counts as the pollinator of another variety in its own pollen
+  group.
 - Each cutting was wished for, or comes along with the one that it pollinates.
 - A partner is added only for a wish that had no pollinator yet and didn't waive that check. There's
   just one, and it passes all three checks itself.

@@ -26,6 +26,7 @@ pub data Variety {
   blossom: Blossom,
   is_self_fertile: Bool,
   has_pollen: Bool,  // This is false for a triploid, which can't pollinate other varieties.
+  pollen_group: Name? = none,  // The varieties in a group reject each other's pollen.
 }
 
 pub Variety is Json
@@ -41,4 +42,5 @@ pub fn Variety.pollinates(self, other: Variety) -> Bool {
     and @blossom.first_day <= other.blossom.last_day
     and other.blossom.first_day <= @blossom.last_day
     and @species == other.species
+    and (@pollen_group is none or @pollen_group != other.pollen_group)
 }

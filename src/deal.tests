@@ -1,5 +1,6 @@
+import ./catalog { Variety }
 import ./entry { Check, Sticks, Tree }
-import ./samples { sample_catalog }
+import ./samples { cherry, sample_catalog }
 
 fn donor(offers: List<(Name, Sticks)>) -> Entry {
   Entry { ship_to: "the hall", zone: 6, offers: Map.of_pairs(offers) }
@@ -16,7 +17,11 @@ fn member(tree: Tree, wishes: [Name], waive: List<Check> = []) -> Entry {
 
 // Deals, and describes each share but the donor's. A "+" marks a partner.
 fn dealt(offers: List<(Name, Sticks)>, members: [Entry]) -> List<Text> {
-  shares = deal(sample_catalog(), members + [donor(offers)])
+  dealt_by(sample_catalog(), offers, members)
+}
+
+fn dealt_by(catalog: Catalog, offers: List<(Name, Sticks)>, members: [Entry]) -> List<Text> {
+  shares = deal(catalog, members + [donor(offers)])
   shares[..members.size].map(share => {
     cuttings = share.cuttings.map(cutting => {
       if cutting.partner_of is none { "{cutting.variety}" } else { "+{cutting.variety}" }
@@ -104,4 +109,27 @@ test "a cutting that may not survive isn't counted on as a pollinator" {
   }
 
   expect dealt([("tender", 1), ("cox", 1)], [hopeful]) == ["tender cox:no_pollinator"]
+}
+
+fn cherries() -> Catalog {
+  Map.of_pairs([
+    ("bing", cherry("s3-s4")),
+    ("lambert", cherry("s3-s4")),
+    ("stella", Variety { ..cherry("s3-s4"), is_self_fertile: true }),
+    ("van", cherry("s1-s3")),
+    ("wild", cherry(none)),
+  ])
+}
+
+test "neither a tree nor a partner pollinates a variety of its own pollen group" {
+  bo = member(each(Tree.species("cherry"), Tree.variety("lambert")), ["bing"])
+  offers: List<(Name, Sticks)> = [("bing", 1), ("lambert", 5)]
+  expect dealt_by(cherries(), offers + [("van", 1)], [bo]) == ["bing +van"]
+  expect dealt_by(cherries(), offers + [("wild", 1)], [bo]) == ["bing +wild"]
+  expect dealt_by(cherries(), offers, [bo]) == ["bing:no_pollinator"]
+}
+
+test "a self-fertile cutting needs no pollinator, and isn't one for the rest of its group" {
+  bo = member(:species("cherry"), ["stella", "bing"])
+  expect dealt_by(cherries(), [("bing", 1), ("stella", 1)], [bo]) == ["stella bing:no_pollinator"]
 }

@@ -25,6 +25,8 @@ fn Model.thrives(self, place: Int, name: Name) -> Bool {
 
 fn Model.pollinates(self, source: Name, target: Name) -> Bool {
   (a, b) = (@catalog.get(source) else return false, @catalog[target])
+  if a.pollen_group is some(group) and b.pollen_group == group { return false }
+
   shared_days =
     min(a.blossom.last_day, b.blossom.last_day) - max(a.blossom.first_day, b.blossom.first_day) + 1
   source != target and a.species == b.species and a.has_pollen and shared_days >= 1
@@ -122,6 +124,8 @@ pub fn plain_deal(catalog: Catalog, entries: [Entry]) -> List<Share> {
 // The last of these is never in the tables.
 pub const names: List<Name> = ["a", "b", "c", "d", "e", "f", "g", "deleted"]
 
+const pollen_groups: List<Name> = ["s1", "s2"]
+
 fn draw_species(edit rng: random.Rng) -> Name {
   if rng.chance(0.75) { "apple" } else { "pear" }
 }
@@ -135,6 +139,7 @@ pub fn draw_variety(edit rng: random.Rng) -> Variety {
     blossom: Blossom { first_day, last_day: first_day + rng.below(3) },
     is_self_fertile: rng.chance(0.15),
     has_pollen: rng.chance(0.75),
+    pollen_group: if rng.chance(0.4) { pollen_groups[rng.below(2)] } else { none },
   }
 }
 

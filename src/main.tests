@@ -15,7 +15,7 @@ import ./catalog { Catalog, Name, Variety }
 import ./deal { Miss, Share }
 import ./deal_model { draw_entry, draw_variety, names, plain_deal }
 import ./entry { Entry }
-import ./samples { apple }
+import ./samples { apple, cherry }
 
 fn with_server(scenario: fn()) {
   settings = ["CURATOR_NAME=curator", "CURATOR_PASSWORD=curator password"]
@@ -60,6 +60,22 @@ test "a variety that makes no sense is refused" with scenarios {
     expect curator.put("/varieties/cox", cox.replace("130", "119")).status() == 400
     expect curator.put("/varieties/cox", cox.replace(`:4,`, `:14,`)).status() == 400
     expect curator.put("/varieties/cox", cox.replace(`["apple"]`, "[]")).status() == 400
+  })
+}
+
+test "a pollen group is spelled like other names, and shown only if there is one" with scenarios {
+  with_server(() => {
+    curator = log_in("curator")
+    bing = json.encode(cherry("s3-s4"))
+    expect curator.put("/varieties/bing", bing.replace("s3-s4", "S3 S4")).text_at("field")
+      == "pollen_group"
+    expect curator.put("/varieties/wild", json.encode(cherry(none))).status() == 200
+    expect not curator.get("/varieties").contains("pollen_group")
+    expect curator.put("/varieties/bing", bing).status() == 200
+
+    kill()
+    start([])
+    expect curator.get("/varieties").text_at("varieties.bing.pollen_group") == "s3-s4"
   })
 }
 

@@ -33,8 +33,13 @@ pub spec fn thrives(catalog: Catalog, entry: Entry, name: Name) -> Bool {
   survives_winter(catalog, entry, name) and has_compatible_tree(catalog, entry, name)
 }
 
+pub spec fn share_a_pollen_group(catalog: Catalog, one: Name, other: Name) -> Bool {
+  catalog.get(one)?.pollen_group is some(group) and catalog.get(other)?.pollen_group == group
+}
+
 pub spec fn can_pollinate(catalog: Catalog, source: Name, target: Name) -> Bool {
   source != target
+    and not share_a_pollen_group(catalog, source, target)
     and catalog.get(source) is some(a)
     and catalog.get(target) is some(b)
     and a.has_pollen

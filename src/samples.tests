@@ -1,5 +1,5 @@
 // Sample data that the tests share.
-import ./catalog { Blossom, Catalog, Day, Variety }
+import ./catalog { Blossom, Catalog, Day, Name, Variety }
 
 // An ordinary apple, which needs a pollinator and can be one.
 pub fn apple(first_day: Day, last_day: Day) -> Variety {
@@ -11,6 +11,10 @@ pub fn apple(first_day: Day, last_day: Day) -> Variety {
     is_self_fertile: false,
     has_pollen: true,
   }
+}
+
+pub fn cherry(pollen_group: Name?) -> Variety {
+  Variety { ..apple(120, 130), species: "cherry", grafts_onto: ["cherry"], pollen_group }
 }
 
 pub fn sample_catalog() -> Catalog {
