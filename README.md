@@ -111,7 +111,8 @@ The proofs are about calls that return, and take the store and the other librari
 - The tables don't change from any exchange's closing time until it's dealt.
 - A member changes only their own entry, and only until closing.
 - An exchange is sealed no earlier than its closing time, and dealt once.
-- After that, an entry or a share never changes, and goes only when its member leaves.
+- After that, an entry or a share never changes, and goes only when its member leaves. The deal
+  saves a copy of the tables, which never changes either.
 
 Sealing, saving a deal and deleting a leaver's rows keep these by checking that they're due, and
 giving up if they aren't.

@@ -46,8 +46,8 @@ pub fn seal(edit state: State, edit tx: Tx, exchange: Str) {
   Deals {}.add(edit tx, exchange, exchange)
 }
 
-// The members' ids in the order of the first round, and the entry and share of each.
-type Outcome { order: List<Text>, entries: List<Entry>, shares: List<Share> }
+// The tables, the members' ids in the order of the first round, and the entry and share of each.
+type Outcome { catalog: Catalog, order: List<Text>, entries: List<Entry>, shares: List<Share> }
   claim @entries.size == @order.size and @shares.size == @order.size
   claim keeps_within_offers(@entries, @shares)
 
@@ -71,7 +71,8 @@ fn draw_and_deal(state: State, accounts: Members, exchange: Str, seed: u64) -> O
     saved_entry(state, exchange, member) is some(entry) and identical(entry, result.entries[place])
   }
 
-  claim result.shares == deal.deal(state.varieties.all().to_map(), result.entries)
+  claim identical(result.catalog, state.varieties.all().to_map())
+  claim result.shares == deal.deal(result.catalog, result.entries)
 
   entrants = state.entries.all().under(exchange).keys().map(((_, member)) => member)
   prove every member: Text {
@@ -91,11 +92,16 @@ fn draw_and_deal(state: State, accounts: Members, exchange: Str, seed: u64) -> O
   catalog: Catalog = state.varieties.all().to_map()
   entries = order.map(member => access.sealed_entry(state, exchange, member))
   shares = deal.deal(catalog, entries)
-  Outcome { order, entries, shares }
+  Outcome { catalog, order, entries, shares }
 }
 
 fn save(edit state: State, edit tx: Tx, exchange: Str, outcome: Outcome) {
   claim if succeeds { saved_order(state, exchange) == outcome.order }
+  claim if succeeds {
+    state.dealt_tables.row(exchange) is some(tables)
+      and identical(tables, Frozen.of(outcome.catalog))
+  }
+
   claim if succeeds {
     every place, member in outcome.order {
       saved_share(state, exchange, member) == outcome.shares[place]
@@ -130,6 +136,7 @@ fn save(edit state: State, edit tx: Tx, exchange: Str, outcome: Outcome) {
 
   dealt.stage = :dealt(outcome.order)
   state.exchanges.put(exchange, dealt)
+  state.dealt_tables.insert(exchange, Frozen.of(outcome.catalog))
 
   prove every place: Int, name: Name {
     total_due(state, exchange, place, name) == total_asked(outcome.shares, place, name)

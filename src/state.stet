@@ -4,7 +4,7 @@ import error
 import server/private_rows { Private }
 import server/saved_state { Tx }
 import server/store
-import ./catalog { Name, Variety }
+import ./catalog { Catalog, Name, Variety }
 import ./deal { Share }
 import ./entry { Entry }
 import ./saved_promises { is_valid }
@@ -40,6 +40,9 @@ pub type State {
   pub varieties: store.Table<Name, Variety> = store.Table(),
   pub exchanges: store.Table<Text, Exchange, store.InMemory, ExchangeIndexes> = store.Table(),
 
+  // By exchange: the tables that it was dealt by. Earlier versions didn't keep them.
+  pub dealt_tables: store.Table<Text, Frozen<Catalog>> = store.Table(),
+
   // By exchange and member. Only access.stet can look inside a private row.
   pub entries: store.Table<(Text, Text), Private<Entry>> = store.Table(),
   pub shares: store.Table<(Text, Text), Private<Share>> = store.Table(),
@@ -74,7 +77,7 @@ pub fn State.remove_member(edit self, edit tx: Tx, _member_id: Str) {
   if tx.members.get(tx.user_id) is not none { panic("their account has been removed") }
 
   // A new table won't compile until it's listed here.
-  State { varieties: _, exchanges: _, entries: _, shares: _ } = self
+  State { varieties: _, exchanges: _, dealt_tables: _, entries: _, shares: _ } = self
   for exchange in @exchanges.all().keys() {
     @entries.remove((exchange, tx.user_id))
     @shares.remove((exchange, tx.user_id))
@@ -90,7 +93,7 @@ pub State is saved_state.Stored {
   // request can meet. That gets 409 and the rule's message.
   fn rules(before: State, after: State, edit tx: Tx) {
     // A new table won't compile until it's listed here.
-    State { varieties, exchanges, entries, shares } = after
+    State { varieties, exchanges, dealt_tables, entries, shares } = after
     is_curator = tx.role >= curator_role
 
     kept_tables = tx.keeps_rule(
@@ -131,6 +134,18 @@ pub State is saved_state.Stored {
       }),
     )
     proved require kept_stages
+
+    kept_dealt_tables = tx.keeps_rule(
+      "a deal saves the tables that it used, and they never change",
+      exchanges.all_changes(before.exchanges, (exchange, _, now) => {
+        now?.stage is not some(:dealt(_)) or dealt_tables.has(exchange)
+      })
+        and dealt_tables.all_changes(before.dealt_tables, (exchange, _, _) => {
+          before.exchanges.get(exchange)?.stage is some(:sealed)
+            and exchanges.get(exchange)?.stage is some(:dealt(_))
+        }),
+    )
+    proved require kept_dealt_tables
 
     kept_shares = tx.keeps_rule(
       "a share is saved in the deal, and goes only if its member leaves",

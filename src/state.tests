@@ -1,7 +1,7 @@
 // These tests break each rule in `State.rules` on purpose. The routes never do, so nothing else
 // would notice if a rule were weakened or removed.
 import server/members
-import ./samples { apple }
+import ./samples { apple, sample_catalog }
 
 // Returns whether the rules let `user_id` make this edit to `before`.
 fn is_allowed(before: State, user_id: Str, make_edit: fn(edit State)) -> Bool {
@@ -123,8 +123,15 @@ test "the tables don't change while any exchange is closed and not yet dealt" {
   }
 }
 
+fn keep_tables(edit state: State) {
+  state.dealt_tables.put("winter", Frozen.of(sample_catalog()))
+}
+
 fn may_become(was: Exchange, now: Exchange) -> Bool {
-  is_allowed(with_exchange(was), "", state => state.exchanges.put("winter", now))
+  is_allowed(with_exchange(was), "", state => {
+    state.exchanges.put("winter", now)
+    if was.stage is not :dealt(_) and now.stage is :dealt(_) { keep_tables(edit state) }
+  })
 }
 
 test "an exchange is sealed after its closing time, and then dealt once" {
@@ -132,17 +139,34 @@ test "an exchange is sealed after its closing time, and then dealt once" {
   expect not may_become(open, Exchange { ..open, stage: :sealed })
   expect not may_become(closed, dealt) and not may_become(sealed, closed)
   expect not may_become(dealt, sealed)
-  expect not may_become(dealt, Exchange { ..dealt, stage: :dealt(["bo"]) })
+  expect not is_allowed(dealt_by(Map()), "", state => {
+    state.exchanges.put("winter", Exchange { ..dealt, stage: :dealt(["bo"]) })
+  })
+
   expect not is_allowed(with_exchange(open), "curator", state => state.exchanges.remove("winter"))
+}
+
+fn dealt_by(tables: Catalog) -> State {
+  var state = with_exchange(dealt)
+  state.dealt_tables.put("winter", Frozen.of(tables))
+  state
 }
 
 fn deal_to_ann(edit state: State, owner: Str = "ann") {
   state.exchanges.put("winter", dealt)
   state.shares.put(("winter", "ann"), Private(owner, Share {}))
+  if not state.dealt_tables.has("winter") { keep_tables(edit state) }
 }
 
 test "a share is saved only in the deal, and for its own member" {
   expect is_allowed(with_exchange(sealed), "", state => deal_to_ann(edit state))
   expect not is_allowed(with_exchange(sealed), "", state => deal_to_ann(edit state, "bo"))
-  expect not is_allowed(with_exchange(dealt), "", state => deal_to_ann(edit state))
+  expect not is_allowed(dealt_by(sample_catalog()), "", state => deal_to_ann(edit state))
+}
+
+test "a deal saves the tables that it used, and they never change" {
+  expect not is_allowed(with_exchange(sealed), "", state => state.exchanges.put("winter", dealt))
+  expect not is_allowed(with_exchange(sealed), "", keep_tables)
+  expect not is_allowed(dealt_by(Map()), "curator", keep_tables)
+  expect not is_allowed(dealt_by(Map()), "curator", state => state.dealt_tables.remove("winter"))
 }
