@@ -14,7 +14,7 @@ import server/two_worlds
 import ./catalog { Catalog, Name, Variety }
 import ./deal { Miss, Share }
 import ./deal_model { draw_entry, draw_variety, names, plain_deal }
-import ./entry { Entry }
+import ./entry { Entry, Tree, Wish }
 import ./samples { apple, cherry }
 
 fn with_server(scenario: fn()) {
@@ -436,6 +436,52 @@ test "a donor is told what to cut and where it goes, and nobody else gets the ad
     for other in [al, bo, dee] { expect other.get(packing_path).body == nothing_to_pack }
     expect not bo.get(share_path).contains("Farm")
     expect curator.get(packing_path).status() == 404
+  })
+}
+
+// ## Donors who leave after the deal
+
+const rootstock: Tree = :species("apple")
+
+// Deals an exchange of apples that all blossom together, of which only bramley has no pollen. Each
+// donor is a name and the varieties that they offer a stick of. Returns the curator and Bo.
+fn deal_to_bo(tree: Tree, wishes: [Wish], donors: [(Str, Str)]) -> (TestClient, TestClient) {
+  (curator, bo) = (log_in("curator"), sign_up("bo"))
+  for name in ["bramley", "cox", "discovery", "fiesta", "gala"] {
+    variety = Variety { ..apple(120, 130), has_pollen: name != "bramley" }
+    _ = curator.put("/varieties/{name}", json.encode(variety))
+  }
+
+  _ = schedule(curator, "2027-03-02")
+  entry = Entry { ship_to: "bo Farm", zone: 7, trees: [tree], wishes }
+  expect bo.put(entry_path, json.encode(entry)).status() == 200
+  for (name, varieties) in donors {
+    offers = varieties.words().map(variety => "\"{variety}\":1").join(",")
+    expect enter(sign_up(name), "\"offers\":\{{offers}}").status() == 200
+  }
+
+  _ = close(curator)
+  wait_for_deal(bo)
+  (curator, bo)
+}
+
+fn wishes_for(wanted: [Name]) -> List<Wish> { wanted.map(variety => Wish { variety }) }
+
+fn leave(name: Str) { expect log_in(name).delete("/me").status() == 204 }
+
+fn packing_list_of(name: Str) -> Text { log_in(name).get(packing_path).body }
+
+test "a wish and its partner are sent together or not at all, also after a restart" with scenarios {
+  (leaver, other) = each(("cy", "ann"), ("ann", "cy"))
+  with_server(() => {
+    _ = deal_to_bo(rootstock, wishes_for(["cox"]), [("ann", "cox"), ("cy", "fiesta")])
+    expect packing_list_of(other) != nothing_to_pack
+
+    leave(leaver)
+    expect packing_list_of(other) == nothing_to_pack
+    kill()
+    start([])
+    expect packing_list_of(other) == nothing_to_pack
   })
 }
 
