@@ -119,6 +119,35 @@ pub fn plain_deal(catalog: Catalog, entries: [Entry]) -> List<Share> {
   model.shares
 }
 
+// ## After donors have left
+
+// Whether the member could be sent just `parcel`, out of all the cuttings that they were `dealt`.
+fn is_safe_to_send(catalog: Catalog, entry: Entry, dealt: [Cutting], parcel: [Cutting]) -> Bool {
+  model = Model { catalog, entries: [entry], shares: [Share { cuttings: parcel }] }
+  sent = parcel.map(cutting => cutting.variety)
+  dealt.all(c => if c.partner_of is some(wish) {
+    sent.has(wish) == sent.has(c.variety)
+  } else {
+    true
+  })
+    and sent.all(name => {
+      model.is_pollinated(0, name)
+        or entry.wishes.any(wish => wish.variety == name and wish.waive.has(:pollinator))
+    })
+}
+
+// Tries every choice of the cuttings whose donors are still there, and returns the largest that's
+// safe. `gone` has the places of those who have left.
+pub fn plain_due(catalog: Catalog, entry: Entry, dealt: [Cutting], gone: [Int]) -> List<Cutting> {
+  var choices: List<List<Cutting>> = [[]]
+  for cutting in dealt {
+    if not gone.has(cutting.donor) { choices += choices.map(choice => choice + [cutting]) }
+  }
+
+  safe = choices.filter(choice => is_safe_to_send(catalog, entry, dealt, choice))
+  safe.max_by(choice => choice.size) else panic("it's safe to send nothing")
+}
+
 // ## Small, crowded worlds
 
 // The last of these is never in the tables.

@@ -12,8 +12,8 @@ import server/scenarios {
 }
 import server/two_worlds
 import ./catalog { Catalog, Name, Variety }
-import ./deal { Miss, Share }
-import ./deal_model { draw_entry, draw_variety, names, plain_deal }
+import ./deal { Cutting, Miss }
+import ./deal_model { draw_entry, draw_variety, names, plain_deal, plain_due }
 import ./entry { Entry, Tree, Wish }
 import ./samples { apple, cherry }
 
@@ -496,17 +496,22 @@ data SeenShare is Json { turn: Int, cuttings: List<SeenCutting>, missed: List<Mi
 data SeenParcel { recipient: Text, ship_to: Text, varieties: List<Name> }
 data SeenList is Json { sticks: Map<Name, Int>, parcels: List<SeenParcel> }
 
-// `players` are in the order of turns, and `gone` is the name of one who has left since the deal.
-fn expect_plain_results(path: Str, catalog: Catalog, players: [Player], gone: Text?) {
+// `players` are in the order of turns, and `leavers` names those who have left since the deal.
+fn expect_plain_results(path: Str, catalog: Catalog, players: [Player], leavers: [Text]) {
   shares = plain_deal(catalog, players.map(player => player.entry))
+  gone = leavers.filter_map(name => players.find_where(player => player.client.name == name))
+  due = List.filled_by(players.size, place => {
+    plain_due(catalog, players[place].entry, shares[place].cuttings, gone)
+  })
+
   for place, player in players {
-    if player.client.name == gone { continue }
+    if gone.has(place) { continue }
 
     cuttings = shares[place].cuttings.map(cutting => {
       donor = players[cutting.donor].client.name
       SeenCutting {
         variety: cutting.variety,
-        donor: if donor == gone { none } else { donor },
+        donor: if leavers.has(donor) { none } else { donor },
         partner_of: cutting.partner_of,
       }
     })
@@ -515,17 +520,21 @@ fn expect_plain_results(path: Str, catalog: Catalog, players: [Player], gone: Te
       == SeenShare { turn: place + 1, cuttings, missed: shares[place].missed }
 
     list = json.decode_strict<SeenList>(player.client.get("{path}/packing-list").body)
-    expect list == plain_packing_list(players, shares, place, gone)
+    expect list == plain_packing_list(players, due, place, gone)
     expect list.sticks.all((name, sticks) => sticks <= (player.entry.offers.get(name) else 0))
   }
 }
 
-fn plain_packing_list(players: [Player], shares: [Share], donor: Int, gone: Text?) -> SeenList {
+fn plain_packing_list(
+  players: [Player],
+  due: [List<Cutting>],
+  donor: Int,
+  gone: [Int],
+) -> SeenList {
   var list = SeenList { sticks: Map(), parcels: [] }
   for place, player in players {
-    varieties =
-      names.filter(name => shares[place].cuttings.any(c => c.variety == name and c.donor == donor))
-    if varieties.is_empty() or player.client.name == gone { continue }
+    varieties = names.filter(name => due[place].any(c => c.variety == name and c.donor == donor))
+    if varieties.is_empty() or gone.has(place) { continue }
 
     for name in varieties { list.sticks.increment(name) }
     list.parcels.push(SeenParcel {
@@ -558,7 +567,8 @@ fn enter_at_random(
   players
 }
 
-// Two exchanges close together. One member leaves before that, and another after a power failure.
+// Two exchanges close together. One member leaves before that. After the deal the curator draws new
+// tables, the power fails, and two more leave in turn.
 fn play_two_exchanges(seed: Int) {
   var rng = random.new(seed)
   curator = log_in("curator")
@@ -576,7 +586,7 @@ fn play_two_exchanges(seed: Int) {
   entrants = paths.map(path => enter_at_random(edit rng, curator, path, clients))
   expect curator.delete("/varieties/deleted").status() == 204
 
-  (early, late) = (clients[1], clients[3])
+  early = clients[1]
   expect early.delete("/me").status() == 204
   _ = tasks.map(paths, path => curator.post("{path}/close", ""))
   expect becomes_true(1m, () => curator.get("/exchanges").body.count("dealt") == 2)
@@ -587,15 +597,24 @@ fn play_two_exchanges(seed: Int) {
       .sorted_by(player => player.client.get("{paths[i]}/share").int_at("turn"))
   })
 
-  for i, path in paths { expect_plain_results(path, catalog, by_turn[i], none) }
+  for i, path in paths { expect_plain_results(path, catalog, by_turn[i], []) }
+
+  for name, _ in catalog {
+    expect curator.put("/varieties/{name}", json.encode(draw_variety(edit rng))).status() == 200
+  }
 
   power_loss()
   start([])
-  expect late.delete("/me").status() == 204
-  for i, path in paths { expect_plain_results(path, catalog, by_turn[i], late.name) }
+  var leavers = List<Text>()
+  for late in clients[3..5] {
+    expect late.delete("/me").status() == 204
+    leavers.push(late.name)
+    for i, path in paths { expect_plain_results(path, catalog, by_turn[i], leavers) }
+  }
 }
 
 test "shares and packing lists agree with the plain deal" (seed: Int) with scenarios {
+  set_time_limit(120s)
   with_server(() => play_two_exchanges(seed))
 }
 
