@@ -1,24 +1,19 @@
 # Notes
 
 ## Open questions
-SPEC.md is a short brief, so these were decided without the owner.
-
-- **What if a donor leaves after the deal?** Nothing is dealt again, since the service can't tell
-  what has been posted. So if their stick was a partner or a pollinator, the cutting that needed it
-  is still sent, and its recipient only sees that the other has no donor. That falls short of
-  SPEC.md, and of rules 2 and 3 below. The alternatives are to refuse a donor's leaving until their
-  parcels are marked as sent, or to take the dependent cutting off its packing list.
+There are none.
 
 ## What must always hold
 1. I never get a variety that won't graft onto my trees or survive my winter, unless I waived that
    check for it.
 2. I never get a variety that has nothing to pollinate it, unless I waived that check for it.
-3. If my wish needs a partner, I get both cuttings or neither.
+3. If my wish needs a partner, I get both cuttings or neither. Whoever leaves, no packing list sends
+   me a cutting without its pair, or one that would have no pollinator, unless I waived that check.
 4. I'm never asked for more sticks of a variety than I offered.
 5. Turns go back and forth, and on mine I get the highest wish that can be granted.
 6. Nobody else, not even the curator, can read or change my entry. Only those who send me wood get
-   my address, and they learn nothing else of it but which varieties to send. Those who get my wood
-   learn that I offered it.
+   my address, and they learn nothing else of it but which varieties to send. They may see one drop
+   off, but aren't told why. Those who get my wood learn that I offered it.
 7. An exchange is dealt once. After closing, nobody can change an entry, and no edit to the tables
    changes my share or my packing list.
 8. The room that I take in the store doesn't grow with the number of requests that I send.
@@ -52,7 +47,13 @@ SPEC.md is a short brief, so these were decided without the owner.
   name. A parcel lists its varieties by name, so it doesn't show how they were ranked.
 - A member who deletes their account before the deal is left out of it, and if it's under way it
   starts again at once. After the deal nothing is dealt again: their parcels drop off the donors'
-  lists, and cuttings from them show no donor.
+  lists, and cuttings from them are `lost`.
+- No more is withheld than is needed, so cuttings that pollinate each other stay `due`. Pollinators
+  count as in the deal, by the tables as they were then.
+- A waiver of the pollinator check goes with its variety, even if that came as a partner. It doesn't
+  keep a cutting `due` without its pair.
+- An exchange that was dealt before tables were kept with each deal goes by today's, so there an
+  edit can change what's withheld, despite rule 7. It affects only a share that has a `lost` cutting.
 - An `idempotency-key` header is ignored, and a repeated request runs again. So a retry of one that
   had worked may get 404 or 409, as for a withdrawal or a closing.
 - Offers are taken on trust. A member or a curator who claims 1,000 sticks of a variety takes those

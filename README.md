@@ -57,7 +57,7 @@ as $ann GET /exchanges/winter/packing-list  # one stick of each, for 2 Russet Ro
 | `POST /exchanges/:name/close` | curator | Closes it now, ahead of its time |
 | `GET`, `PUT`, `DELETE /exchanges/:name/entry` | member | Their own entry |
 | `GET /exchanges/:name/share` | member | Their `turn`, their `cuttings`, and why each other wish was `missed` |
-| `GET /exchanges/:name/packing-list` | member | The `sticks` to cut, and the `parcels` to send |
+| `GET /exchanges/:name/packing-list` | member | The `sticks` to cut, and the `parcels` to send, of cuttings that are `due` |
 | `GET /healthz` | anyone | Whether the server is up |
 
 - **Names** of varieties, species, pollen groups and exchanges are lower-case letters, digits and hyphens.
@@ -70,8 +70,15 @@ as $ann GET /exchanges/winter/packing-list  # one stick of each, for 2 Russet Ro
 - **A tree** is `{"variety": "cox"}`, or `{"species": "quince"}` for a rootstock or an unnamed tree.
 - **A wish** may waive checks for itself, as in
   `{"variety": "cox", "waive": ["hardiness", "graft", "pollinator"]}`.
+- **A cutting's `status`** is `lost` if its donor has left, and its `donor` is then null. It's
+  `withheld` if the wish or partner that it was paired with is no longer `due`, or if it has no
+  pollinator left and that check wasn't waived. Otherwise it's `due`.
 - **A miss** is `unlisted`, `too_cold`, `incompatible`, `no_wood` or `no_pollinator`.
 - **An error** is `{"error": CODE, "message": …}`, with a `field` if it's about one.
+
+The service can't tell what has been posted already. A cutting that's shown as `lost` or `withheld`
+may be on its way, and one that was posted before a donor left can still arrive without its
+pollinator. So donors should read their packing list just before they post.
 
 The tables hold 2,000 varieties, and an exchange 500 entries. An entry may have 200 trees, 50 wishes,
 and 200 offers of up to 1,000 sticks. At those limits a deal takes several seconds, and one
@@ -85,7 +92,7 @@ The proofs are about calls that return, and take the store and the other librari
 **Proved of the deal,** for any tables and entries (src/promises.stet has the exact words):
 - Each cutting survives its recipient's winter, grafts onto one of their trees and has a pollinator
   there, unless they waived that check for that variety. So a cutting that needs a partner is never
-  dealt without one. It can still arrive alone, if the partner's donor leaves after the deal.
+  dealt without one.
 - A tree, a cutting or a partner never counts as the pollinator of another variety in its own pollen
   group.
 - Each cutting was wished for, or comes along with the one that it pollinates.

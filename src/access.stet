@@ -4,7 +4,7 @@ import json { Json }
 import server/http
 import server/members { Members }
 import server/private_rows { Private }
-import ./catalog { Name }
+import ./catalog { Catalog, Name }
 import ./deal { Share }
 import ./entry { Entry }
 import ./saved_promises {
@@ -12,6 +12,7 @@ import ./saved_promises {
 }
 import ./state { State }
 import ./stock { Place }
+import ./withholding
 
 pub fn own_entry(state: State, caller: http.SignedIn<Text>, exchange: Str) -> Entry {
   claim before private_rows.read_as(owner) { owner == caller.id }
@@ -80,7 +81,9 @@ pub fn own_parcels(
 
   order = state.order_of_turns(exchange)
   donor = error.found(order.find_where(id => id == caller.id))
-  by_place = order.map(member => parcel_for(state, members, exchange, member, donor))
+  (tables, has_left) = (state.tables_of(exchange), who_has_left(members, order))
+  by_place =
+    order.map(member => parcel_for(state, members, exchange, tables, has_left, member, donor))
   prove by_place == parcels_due(state, members, exchange, donor)
   parcels = by_place.filter_map(parcel => parcel)
   prove every i in 0..order.size {
@@ -99,6 +102,10 @@ pub fn own_parcels(
   by_recipient(parcels)
 }
 
+pub fn who_has_left(members: Members, order: [Text]) -> List<Bool> {
+  order.map(member => members.get(member) is none)
+}
+
 fn by_recipient(parcels: [Parcel]) -> List<Parcel> {
   parcels.sorted_by(parcel => parcel.recipient[..])
 }
@@ -108,7 +115,15 @@ proof fn packs_each_once(parcels: [Parcel?], name: Name) {
     == parcels.sum(parcel => parcel?.varieties.count_of(name) else 0)
 }
 
-fn parcel_for(state: State, members: Members, exchange: Str, member: Str, donor: Place) -> Parcel? {
+fn parcel_for(
+  state: State,
+  members: Members,
+  exchange: Str,
+  tables: Catalog,
+  has_left: [Bool],
+  member: Str,
+  donor: Place,
+) -> Parcel? {
   claim result == parcel_due(state, members, exchange, member, donor)
   claim if result is some(parcel) {
     is_parcel_for(state, members, exchange, member, donor, parcel)
@@ -121,12 +136,17 @@ fn parcel_for(state: State, members: Members, exchange: Str, member: Str, donor:
 
   // A member's rows are deleted a moment after their account is.
   recipient = try members.get(member)?.name
-  varieties = contents(try state.shares.get((exchange, member))).varieties_from(donor)
-  if varieties.is_empty() { return none }
+  share = contents(try state.shares.get((exchange, member)))
+  if share.cuttings.all(cutting => cutting.donor != donor) { return none }
 
-  entry =
+  entry = contents(
     state.entries.get((exchange, member)) else panic("a share is removed along with its entry")
-  Parcel { recipient, ship_to: contents(entry).ship_to, varieties }
+  )
+
+  due = withholding.still_due(tables, entry, share.cuttings, has_left)
+  varieties = deal.varieties_from(due, donor)
+  if varieties.is_empty() { return none }
+  Parcel { recipient, ship_to: entry.ship_to, varieties }
 }
 
 // Anyone's entry. main.stet keeps this for the deal alone.

@@ -18,15 +18,13 @@ pub data Miss { variety: Name, reason: Obstacle }
 // What one member comes away with: their cuttings in the order dealt, and the wishes that remain.
 pub data Share { cuttings: List<Cutting> = [], missed: List<Miss> = [] }
 
-// What one donor has to pack for this share. It's by name, since the order dealt would tell them
-// how the member ranked their wishes.
-pub fn Share.varieties_from(self, donor: Place) -> List<Name> {
+// What one donor has to pack of a member's cuttings. It's by name, since the order dealt would tell
+// them how the member ranked their wishes.
+pub fn varieties_from(cuttings: [Cutting], donor: Place) -> List<Name> {
   claim result.is_sorted()
-  claim every name: Name {
-    result.count_of(name) == sticks_asked(@cuttings, donor, name)
-  }
+  claim every name: Name { result.count_of(name) == sticks_asked(cuttings, donor, name) }
 
-  @cuttings.filter(cutting => cutting.donor == donor).map(cutting => cutting.variety).sorted()
+  cuttings.filter(cutting => cutting.donor == donor).map(cutting => cutting.variety).sorted()
 }
 
 // `entries` are in the order of the first round, and the result has a share for each.

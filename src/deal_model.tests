@@ -4,6 +4,7 @@ import random
 import ./catalog { Blossom, Catalog, Name, Variety }
 import ./deal { Cutting, Miss, Obstacle, Share }
 import ./entry { Check, Entry, Tree, Wish }
+import ./withholding
 
 type Model { catalog: Catalog, entries: List<Entry>, shares: List<Share> }
 
@@ -187,11 +188,15 @@ pub fn draw_entry(edit rng: random.Rng) -> Entry {
   }
 }
 
+fn draw_world(edit rng: random.Rng) -> (Catalog, List<Entry>) {
+  catalog = Map.of(names[..7], name => (name, draw_variety(edit rng)))
+  (catalog, List.filled_by(rng.between(1, 6), _ => draw_entry(edit rng)))
+}
+
 // Returns the shares of the world that this seed gives.
 fn compare(seed: Int) -> List<Share> {
   var rng = random.new(seed)
-  catalog = Map.of(names[..7], name => (name, draw_variety(edit rng)))
-  entries = List.filled_by(rng.between(1, 6), _ => draw_entry(edit rng))
+  (catalog, entries) = draw_world(edit rng)
   shares = deal.deal(catalog, entries)
   expect shares == plain_deal(catalog, entries)
   shares
@@ -209,4 +214,26 @@ test "they agree in 2,000 worlds, which have many partners and every kind of mis
   }
 
   expect partners > 500 and reasons.size == Obstacle.all.size
+}
+
+test "they agree on what's still due in 10,000 worlds that donors have left" {
+  var withheld = 0, unpaired = 0
+  for seed in 0..10_000 {
+    var rng = random.new(seed)
+    (catalog, entries) = draw_world(edit rng)
+    gone = List.filled_by(entries.size, place => place).filter(_ => rng.chance(0.3))
+    has_left = List.filled_by(entries.size, place => gone.has(place))
+    for place, share in deal.deal(catalog, entries) {
+      due = withholding.still_due(catalog, entries[place], share.cuttings, has_left)
+      expect due == plain_due(catalog, entries[place], share.cuttings, gone)
+
+      for cutting in share.cuttings.filter(c => not gone.has(c.donor) and not due.has(c)) {
+        withheld += 1
+        is_paired = share.cuttings.any(other => other.partner_of == cutting.variety)
+        if not is_paired and cutting.partner_of is none { unpaired += 1 }
+      }
+    }
+  }
+
+  expect withheld > 1_000 and unpaired > 200
 }

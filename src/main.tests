@@ -282,7 +282,7 @@ fn small_exchange() -> (TestClient, TestClient, TestClient) {
   (curator, ann, bo)
 }
 
-const cox_with_partner = `[{"variety":"cox","donor":"ann","partner_of":null},{"variety":"discovery","donor":"ann","partner_of":"cox"}]`
+const cox_with_partner = `[{"variety":"cox","donor":"ann","partner_of":null,"status":"due"},{"variety":"discovery","donor":"ann","partner_of":"cox","status":"due"}]`
 
 test "an exchange is dealt at its closing time, even if the server was down then" with scenarios {
   with_server(() => {
@@ -471,17 +471,82 @@ fn leave(name: Str) { expect log_in(name).delete("/me").status() == 204 }
 
 fn packing_list_of(name: Str) -> Text { log_in(name).get(packing_path).body }
 
+// Each of a member's cuttings and its status, in the order dealt.
+fn statuses_for(member: TestClient) -> Text {
+  share = json.decode_strict<SeenShare>(member.get(share_path).body)
+  share.cuttings.map(cutting => "{cutting.variety}:{cutting.status}").join(" ")
+}
+
+fn only_for_bo(name: Str) -> Text {
+  "\{\"sticks\":\{\"{name}\":1},\"parcels\":[\{\"recipient\":\"bo\",\"ship_to\":\"bo Farm\",\"varieties\":[\"{name}\"]}]}"
+}
+
+const ann_and_cy: List<(Str, Str)> = [("ann", "cox"), ("cy", "fiesta")]
+
 test "a wish and its partner are sent together or not at all, also after a restart" with scenarios {
-  (leaver, other) = each(("cy", "ann"), ("ann", "cy"))
+  (leaver, other, expected) =
+    each(("cy", "ann", "cox:withheld fiesta:lost"), ("ann", "cy", "cox:lost fiesta:withheld"))
   with_server(() => {
-    _ = deal_to_bo(rootstock, wishes_for(["cox"]), [("ann", "cox"), ("cy", "fiesta")])
-    expect packing_list_of(other) != nothing_to_pack
+    (_, bo) = deal_to_bo(rootstock, wishes_for(["cox"]), ann_and_cy)
+    expect statuses_for(bo) == "cox:due fiesta:due" and packing_list_of(other) != nothing_to_pack
 
     leave(leaver)
-    expect packing_list_of(other) == nothing_to_pack
+    expect statuses_for(bo) == expected and packing_list_of(other) == nothing_to_pack
+    expect bo.get(share_path).json_at("cuttings.{if leaver == "cy" { 1 } else { 0 }}.donor")
+      == "null"
     kill()
     start([])
-    expect packing_list_of(other) == nothing_to_pack
+    expect statuses_for(bo) == expected and packing_list_of(other) == nothing_to_pack
+  })
+}
+
+test "one withholding causes another, unless the pollinator check was waived" with scenarios {
+  is_waived = each(false, true)
+  with_server(() => {
+    bramley = Wish { variety: "bramley", waive: if is_waived { [:pollinator] } else { [] } }
+    (_, bo) =
+      deal_to_bo(rootstock, wishes_for(["cox"]) + [bramley], ann_and_cy + [("di", "bramley")])
+    leave("cy")
+    expect statuses_for(bo)
+      == "cox:withheld fiesta:lost bramley:{if is_waived { "due" } else { "withheld" }}"
+    expect packing_list_of("ann") == nothing_to_pack
+    expect packing_list_of("di") == if is_waived { only_for_bo("bramley") } else { nothing_to_pack }
+  })
+}
+
+test "losing a cutting that nothing needs withholds nothing" with scenarios {
+  with_server(() => {
+    (_, bo) =
+      deal_to_bo(rootstock, wishes_for(["cox", "bramley"]), ann_and_cy + [("di", "bramley")])
+    leave("di")
+    expect statuses_for(bo) == "cox:due fiesta:due bramley:lost"
+    expect packing_list_of("ann") == only_for_bo("cox")
+  })
+}
+
+test "cuttings that pollinate each other stay due, but don't save one that lost its partner"
+    with scenarios {
+  (from_di, expected) =
+    each(("gala", "gala:withheld"), ("gala discovery", "gala:due discovery:due"))
+  with_server(() => {
+    wishes = wishes_for(["cox", "fiesta", "gala", "discovery"])
+    (_, bo) =
+      deal_to_bo(rootstock, wishes[..2 + from_di.words().count()], ann_and_cy + [("di", from_di)])
+    leave("cy")
+    expect statuses_for(bo) == "cox:withheld fiesta:lost {expected}"
+  })
+}
+
+test "what's withheld goes by the tables as they were at the deal" with scenarios {
+  with_server(() => {
+    (curator, bo) = deal_to_bo(:variety("cox"), wishes_for(["gala", "fiesta"]), [
+      ("ann", "gala"),
+      ("cy", "fiesta"),
+    ])
+    expect curator.delete("/varieties/cox").status() == 204
+    leave("cy")
+    expect statuses_for(bo) == "gala:due fiesta:lost"
+    expect packing_list_of("ann") == only_for_bo("gala")
   })
 }
 
@@ -491,7 +556,7 @@ test "a wish and its partner are sent together or not at all, also after a resta
 
 data Player { client: TestClient, entry: Entry }
 
-data SeenCutting { variety: Name, donor: Text?, partner_of: Name? }
+data SeenCutting { variety: Name, donor: Text?, partner_of: Name?, status: Text }
 data SeenShare is Json { turn: Int, cuttings: List<SeenCutting>, missed: List<Miss> }
 data SeenParcel { recipient: Text, ship_to: Text, varieties: List<Name> }
 data SeenList is Json { sticks: Map<Name, Int>, parcels: List<SeenParcel> }
@@ -513,6 +578,13 @@ fn expect_plain_results(path: Str, catalog: Catalog, players: [Player], leavers:
         variety: cutting.variety,
         donor: if leavers.has(donor) { none } else { donor },
         partner_of: cutting.partner_of,
+        status: if due[place].has(cutting) {
+          "due"
+        } else if leavers.has(donor) {
+          "lost"
+        } else {
+          "withheld"
+        },
       }
     })
 
@@ -699,7 +771,8 @@ test "a member who leaves after the deal drops out of the others' lists" with sc
     expect (if has_donor_left { ann } else { bo }).delete("/me").status() == 204
     wait(1m)
     if has_donor_left {
-      expect bo.get(share_path).json_at("cuttings") == cox_with_partner.replace(`"ann"`, "null")
+      expect bo.get(share_path).json_at("cuttings")
+        == cox_with_partner.replace(`"ann"`, "null").replace("due", "lost")
     } else {
       expect ann.get(packing_path).body == nothing_to_pack
     }

@@ -10,14 +10,18 @@ import ./saved_promises {
   is_valid, saved_entry, saved_order, saved_share, sticks_packed, total_due,
 }
 import ./state { database, State }
+import ./withholding
 
 pub fn add_routes(edit router: http.Router<Text>) {
   router.read("GET /exchanges/:exchange/share", show_share)
   router.read("GET /exchanges/:exchange/packing-list", show_packing_list)
 }
 
+// A cutting is lost if its donor has left, and withheld if it needs one that isn't coming.
+pub type CuttingStatus = due | withheld | lost
+
 // `donor` is null if they've since deleted their account.
-pub data CuttingView { variety: Name, donor: Text?, partner_of: Name? }
+pub data CuttingView { variety: Name, donor: Text?, partner_of: Name?, status: CuttingStatus }
 CuttingView is Json { writes_null = true }
 
 pub data ShareView is Json { turn: Int, cuttings: List<CuttingView>, missed: List<Miss> }
@@ -55,10 +59,23 @@ pub fn share_view(
   order = state.order_of_turns(exchange)
   share = access.own_share(state, caller, exchange)
   place = order.find_where(id => id == caller.id) else panic("whoever has a share had a turn")
+  entry = access.own_entry(state, caller, exchange) catch _ {
+    panic("a share is removed along with its entry")
+  }
+
+  has_left = access.who_has_left(members, order)
+  due = withholding.still_due(state.tables_of(exchange), entry, share.cuttings, has_left)
   cuttings = share.cuttings.map(cutting => CuttingView {
     variety: cutting.variety,
     donor: members.get(order[cutting.donor])?.name,
     partner_of: cutting.partner_of,
+    status: if has_left[cutting.donor] {
+      :lost
+    } else if due.has(cutting) {
+      :due
+    } else {
+      :withheld
+    },
   })
 
   ShareView { turn: place + 1, cuttings, missed: share.missed }

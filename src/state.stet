@@ -72,6 +72,11 @@ pub fn State.order_of_turns(self, exchange: Str) -> List<Text> {
   order
 }
 
+// An exchange that an earlier version dealt has no tables of its own, so it goes by today's.
+pub fn State.tables_of(self, exchange: Str) -> Frozen<Catalog> {
+  @dealt_tables.get(exchange) else Frozen.of(@varieties.all().to_map())
+}
+
 // Deletes a removed member's rows. The library calls it as that member.
 pub fn State.remove_member(edit self, edit tx: Tx, _member_id: Str) {
   if tx.members.get(tx.user_id) is not none { panic("their account has been removed") }

@@ -1,0 +1,14 @@
+import ./samples { sample_catalog }
+
+// These may be today's tables, for an exchange that an earlier version dealt.
+test "if the tables have lost a variety, it's withheld only once one of the member's donors leaves" {
+  entry = Entry { ship_to: "the hall", zone: 6, trees: [:variety("cox")] }
+  dealt = [
+    Cutting { variety: "deleted", donor: 0 },
+    Cutting { variety: "fiesta", donor: 0 },
+    Cutting { variety: "discovery", donor: 1 },
+  ]
+
+  expect still_due(sample_catalog(), entry, dealt, [false, false, true]) == dealt
+  expect still_due(sample_catalog(), entry, dealt, [false, true, false]) == dealt[1..2]
+}
