@@ -1,5 +1,5 @@
 #!/usr/bin/env python3
-"""Runs two exchanges at every limit through the built server, and checks what it sends back."""
+"""Runs three exchanges at every limit through the built server, and checks what it sends back."""
 import json
 import os
 import random
@@ -24,7 +24,7 @@ def call(token, method, path, body=None):
     data = None if body is None else json.dumps(body).encode()
     request = urllib.request.Request(os.environ["URL"] + path, data, headers, method=method)
     with opener.open(request, timeout=120) as reply:
-        return json.load(reply)
+        return None if reply.status == 204 else json.load(reply)
 
 
 def refusal(token, method, path, body):
@@ -84,7 +84,20 @@ def slowest_exchange(members):
     return tables, {m: entry(6, trees, NAMES[:OFFERS], 1000, triploids + plums) for m in members}
 
 
+def widest_exchange(members):
+    """One donor sends everyone 50 wishes, and two others their partners. No tree pollinates any."""
+    wishes, partners, trees = NAMES[:50], NAMES[50:100], NAMES[100:100 + TREES]
+    species = [f"{i:02}".rjust(48, "x") for i in range(50)]
+    tables = {name: variety(species[i % 50], 100) for i, name in enumerate(NAMES)}
+    for name in wishes + trees:
+        tables[name]["pollen_group"] = "x" * 48
+    offers = {"member0": wishes, "member1": partners[:1], "member2": partners[1:]}
+    return tables, {m: entry(6, trees, offers.get(m, []), 1000, wishes) for m in members}
+
+
 def pollinates(source, target):
+    if "pollen_group" in source and source["pollen_group"] == target.get("pollen_group"):
+        return False
     a, b = source["blossom"], target["blossom"]
     overlap = max(a["first_day"], b["first_day"]) <= min(a["last_day"], b["last_day"])
     return source["has_pollen"] and source["species"] == target["species"] and overlap
@@ -94,7 +107,11 @@ def check(tables, entries, shares, packing_lists):
     for member, share in shares.items():
         trees = [tree["variety"] for tree in entries[member]["trees"]]
         stocks = {tables[name]["species"] for name in trees}
-        received = [cutting["variety"] for cutting in share["cuttings"]]
+        received = [cutting["variety"] for cutting in share["cuttings"] if cutting["status"] == "due"]
+        for cutting in share["cuttings"]:
+            assert (cutting["status"] == "lost") == (cutting["donor"] not in shares)
+            if cutting["partner_of"]:
+                assert (cutting["partner_of"] in received) == (cutting["variety"] in received)
         assert len(set(received)) == len(received)
         assert all(cutting["donor"] != member for cutting in share["cuttings"])
         for name in received:
@@ -110,7 +127,7 @@ def check(tables, entries, shares, packing_lists):
         assert all(sticks <= entries[donor]["offers"][name] for name, sticks in packed.items())
 
     promised = [(c["donor"], member, c["variety"]) for member, share in shares.items()
-                for c in share["cuttings"]]
+                for c in share["cuttings"] if c["status"] == "due"]
     sent = [(donor, parcel["recipient"], name) for donor, packing_list in packing_lists.items()
             for parcel in packing_list["parcels"] for name in parcel["varieties"]]
     assert sorted(promised) == sorted(sent) and len(sent) >= 10_000
@@ -134,12 +151,19 @@ def run_exchange(name, curator, tokens, tables, entries):
     while any(e["status"] != "dealt" for e in call(curator, "GET", "/exchanges")["exchanges"]):
         assert time.monotonic() - began < 300, "the deal didn't finish"
         time.sleep(0.1)
-    dealt = time.monotonic()
+    print(f"{name}: dealt in {time.monotonic() - began:.1f} s")
+    assert read_results(name, tokens, tables, entries).keys() == {"due"}
 
+
+def read_results(name, tokens, tables, entries):
+    """Checks every share and packing list, and returns how many cuttings have each status."""
+    path, began = f"/exchanges/{name}", time.monotonic()
     shares = for_each(tokens, lambda member: call(tokens[member], "GET", f"{path}/share"))
     lists = for_each(tokens, lambda member: call(tokens[member], "GET", f"{path}/packing-list"))
-    print(f"{name}: dealt in {dealt - began:.1f} s, all read in {time.monotonic() - dealt:.1f} s")
+    statuses = Counter(c["status"] for share in shares.values() for c in share["cuttings"])
+    print(f"{name}: all read in {time.monotonic() - began:.1f} s, {dict(statuses)}")
     check(tables, entries, shares, lists)
+    return statuses
 
 
 def token_for(path, name):
@@ -153,8 +177,16 @@ try:
     assert server.stdout.readline(), "the server didn't start"
     curator = token_for("/login", "curator")
     tokens = for_each([f"member{i}" for i in range(MEMBERS)], lambda name: token_for("/join", name))
-    run_exchange("mixed", curator, tokens, *mixed_exchange(tokens))
+    mixed, widest = mixed_exchange(tokens), widest_exchange(tokens)
+    run_exchange("mixed", curator, tokens, *mixed)
+    run_exchange("widest", curator, tokens, *widest)
     run_exchange("slowest", curator, tokens, *slowest_exchange(tokens))
+
+    # The tables have been replaced since the first two were dealt.
+    for leaver in ["member1"] + [f"member{i}" for i in range(480, MEMBERS)]:
+        call(tokens.pop(leaver), "DELETE", "/me", {"password": PASSWORD})
+    assert read_results("mixed", tokens, *mixed)["withheld"] > 0
+    assert read_results("widest", tokens, *widest)["withheld"] == len(tokens) - 1
 finally:
     server.kill()
     server.wait()
