@@ -214,3 +214,57 @@ pub spec fn grants_highest_first(catalog: Catalog, entries: [Entry], shares: [Sh
     }
   }
 }
+
+// ## After donors have left
+// `dealt` is all of one member's cuttings, and `has_left` says which places' members have gone.
+
+pub spec fn is_lost(has_left: [Bool], cutting: Cutting) -> Bool {
+  has_left.get(cutting.donor) == true
+}
+
+pub spec fn are_a_pair(one: Cutting, other: Cutting) -> Bool {
+  one.partner_of == other.variety or other.partner_of == one.variety
+}
+
+// Among those that are `sent`, this cutting has its pair, and a pollinator unless that was waived.
+pub spec fn has_all_it_needs(
+  catalog: Catalog,
+  entry: Entry,
+  dealt: [Cutting],
+  sent: [Cutting],
+  cutting: Cutting,
+) -> Bool {
+  (every other in dealt {
+    if are_a_pair(cutting, other) { sent.has(other) }
+  })
+    and (has_pollinator(catalog, entry, sent, cutting.variety)
+      or has_waived(entry, cutting.variety, :pollinator))
+}
+
+pub spec fn is_safe_to_send(
+  catalog: Catalog,
+  entry: Entry,
+  dealt: [Cutting],
+  has_left: [Bool],
+  sent: [Cutting],
+) -> Bool {
+  every cutting in sent {
+    dealt.has(cutting)
+      and not is_lost(has_left, cutting)
+      and has_all_it_needs(catalog, entry, dealt, sent, cutting)
+  }
+}
+
+// A share that has lost nothing is sent whole. Otherwise a cutting is sent if there's any safe way.
+pub spec fn is_due(
+  catalog: Catalog,
+  entry: Entry,
+  dealt: [Cutting],
+  has_left: [Bool],
+  cutting: Cutting,
+) -> Bool {
+  opaque
+  (every other in dealt { not is_lost(has_left, other) }) or any sent: List<Cutting> {
+    sent.has(cutting) and is_safe_to_send(catalog, entry, dealt, has_left, sent)
+  }
+}

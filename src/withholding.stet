@@ -3,6 +3,10 @@
 import ./catalog { Catalog, Name }
 import ./deal { Cutting }
 import ./entry { Entry }
+import ./promises {
+  are_a_pair, can_pollinate, grows_species, has_all_it_needs, has_pollinator, has_waived, is_due,
+  is_lost, is_safe_to_send, passes_checks, thrives,
+}
 
 // `has_left` says, for each place in the order of turns, whether that member has gone.
 pub fn still_due(
@@ -11,6 +15,14 @@ pub fn still_due(
   dealt: [Cutting],
   has_left: [Bool],
 ) -> List<Cutting> {
+  claim result == dealt.filter(cutting => is_due(catalog, entry, dealt, has_left, cutting))
+
+  // Nothing is sent without its pair or a pollinator, or by a donor who has left.
+  claim if passes_checks(catalog, entry, dealt)
+      or any cutting in dealt { is_lost(has_left, cutting) } {
+    is_safe_to_send(catalog, entry, dealt, has_left, result)
+  }
+
   var due = dealt.filter(cutting => not has_left[cutting.donor])
 
   // The deal has checked a whole share, and by the right tables even if they weren't kept.
@@ -18,19 +30,67 @@ pub fn still_due(
 
   // One withholding may cause another, so this goes on until a pass finds none.
   loop {
-    sources = pollen_sources(catalog, entry, due)
-    kept = due.filter(cutting => {
-      has_its_pair(dealt, due, cutting)
-        and (waives_pollinator(entry, cutting.variety)
-          or is_pollinated_by(catalog, sources, cutting.variety))
-    })
+    invariant due == dealt.filter(cutting => due.has(cutting))
+    invariant every cutting in due { not is_lost(has_left, cutting) }
+    invariant every sent: List<Cutting> {
+      if is_safe_to_send(catalog, entry, dealt, has_left, sent) {
+        every cutting in sent { due.has(cutting) }
+      }
+    }
 
-    if kept.size == due.size { return due }
+    kept = without_stranded(catalog, entry, dealt, due)
+    if kept.size == due.size {
+      prove is_safe_to_send(catalog, entry, dealt, has_left, due)
+      prove every cutting in dealt {
+        due.has(cutting) == is_due(catalog, entry, dealt, has_left, cutting)
+      } by {
+        unfold is_due(catalog, entry, dealt, has_left, cutting)
+      }
+
+      return due
+    }
+
+    prove kept == due.filter(cutting => kept.has(cutting))
+    proof filters_twice(dealt, due, kept)
     due = kept
   }
 }
 
+proof fn filters_twice(all: [Cutting], some_of: [Cutting], fewer: [Cutting]) {
+  require every cutting in fewer { some_of.has(cutting) }
+  claim all.filter(cutting => some_of.has(cutting)).filter(cutting => fewer.has(cutting))
+    == all.filter(cutting => fewer.has(cutting))
+}
+
+fn without_stranded(
+  catalog: Catalog,
+  entry: Entry,
+  dealt: [Cutting],
+  due: [Cutting],
+) -> List<Cutting> {
+  claim result == due.filter(cutting => has_all_it_needs(catalog, entry, dealt, due, cutting))
+
+  sources = pollen_sources(catalog, entry, due)
+  prove every name: Name {
+    if has_pollinator(catalog, entry, due, name) { is_pollinated_by(catalog, sources, name) }
+  }
+
+  prove every name: Name {
+    if is_pollinated_by(catalog, sources, name) { has_pollinator(catalog, entry, due, name) }
+  }
+
+  due.filter(cutting => {
+    has_its_pair(dealt, due, cutting)
+      and (waives_pollinator(entry, cutting.variety)
+        or is_pollinated_by(catalog, sources, cutting.variety))
+  })
+}
+
 fn has_its_pair(dealt: [Cutting], due: [Cutting], cutting: Cutting) -> Bool {
+  claim result == every other in dealt {
+    if are_a_pair(cutting, other) { due.has(other) }
+  }
+
   dealt.all(other => {
     is_pair = other.partner_of == cutting.variety or cutting.partner_of == other.variety
     not is_pair or due.has(other)
@@ -38,14 +98,33 @@ fn has_its_pair(dealt: [Cutting], due: [Cutting], cutting: Cutting) -> Bool {
 }
 
 fn waives_pollinator(entry: Entry, name: Name) -> Bool {
+  claim result == has_waived(entry, name, :pollinator)
+
   entry.wishes.any(wish => wish.waive.has(:pollinator) and wish.variety == name)
 }
 
 // The catalog's rows for the member's named trees, and for those cuttings that would thrive. An
 // Orchard works out every variety in the tables, which is too slow for each parcel of a list.
 fn pollen_sources(catalog: Catalog, entry: Entry, cuttings: [Cutting]) -> List<Int> {
+  claim every row in result { 0 <= row < catalog.size }
+  claim every row in 0..catalog.size {
+    name = catalog.key_at(row)
+    result.has(row)
+      == (entry.trees.has(:variety(name))
+        or (thrives(catalog, entry, name) and any cutting in cuttings { cutting.variety == name }))
+  }
+
   var stocks = Set<Name>(), sources = List<Int>()
-  for tree in entry.trees {
+  for at, tree in entry.trees {
+    invariant every species: Name {
+      stocks.has(species) == grows_species(catalog, entry.trees[..at], species)
+    }
+
+    invariant every row in sources { 0 <= row < catalog.size }
+    invariant every row in 0..catalog.size {
+      sources.has(row) == entry.trees[..at].has(:variety(catalog.key_at(row)))
+    }
+
     match tree {
       :species(species) => stocks.add(species)
       :variety(name) => if catalog.position(name) is some(row) {
@@ -55,7 +134,16 @@ fn pollen_sources(catalog: Catalog, entry: Entry, cuttings: [Cutting]) -> List<I
     }
   }
 
-  for cutting in cuttings {
+  for at, cutting in cuttings {
+    invariant every row in sources { 0 <= row < catalog.size }
+    invariant every row in 0..catalog.size {
+      name = catalog.key_at(row)
+      sources.has(row)
+        == (entry.trees.has(:variety(name))
+          or (thrives(catalog, entry, name)
+            and any earlier in cuttings[..at] { earlier.variety == name }))
+    }
+
     row = catalog.position(cutting.variety) else continue
     variety = catalog.value_at(row)
     if variety.coldest_zone <= entry.zone and variety.grafts_onto.any(stock => stocks.has(stock)) {
@@ -67,6 +155,11 @@ fn pollen_sources(catalog: Catalog, entry: Entry, cuttings: [Cutting]) -> List<I
 }
 
 fn is_pollinated_by(catalog: Catalog, sources: [Int], name: Name) -> Bool {
+  proved require every source in sources { 0 <= source < catalog.size }
+  claim result
+    == ((catalog.get(name) is some(own) and own.is_self_fertile)
+      or any source in sources { can_pollinate(catalog, catalog.key_at(source), name) })
+
   row = catalog.position(name) else return false
   variety = catalog.value_at(row)
   variety.is_self_fertile
