@@ -8,7 +8,8 @@ import ./catalog { Catalog, Name }
 import ./deal { Share }
 import ./entry { Entry }
 import ./saved_promises {
-  is_parcel_for, parcel_due, parcels_due, saved_order, sticks_packed, sticks_to_send,
+  cuttings_due, places_left, saved_tables, is_parcel_for, parcel_due, parcels_due, saved_order,
+  sticks_packed, sticks_to_send,
 }
 import ./state { State }
 import ./stock { Place }
@@ -124,6 +125,8 @@ fn parcel_for(
   member: Str,
   donor: Place,
 ) -> Parcel? {
+  proved require identical(tables, saved_tables(state, exchange))
+  proved require has_left == places_left(state, members, exchange)
   claim result == parcel_due(state, members, exchange, member, donor)
   claim if result is some(parcel) {
     is_parcel_for(state, members, exchange, member, donor, parcel)
@@ -144,6 +147,7 @@ fn parcel_for(
   )
 
   due = withholding.still_due(tables, entry, share.cuttings, has_left)
+  prove due == cuttings_due(state, members, exchange, member)
   varieties = deal.varieties_from(due, donor)
   if varieties.is_empty() { return none }
   Parcel { recipient, ship_to: entry.ship_to, varieties }

@@ -15,7 +15,7 @@ import ./deal { Share }
 import ./entry { Entry }
 import ./promises { keeps_within_offers, total_asked }
 import ./saved_promises {
-  is_valid, is_within_saved_offers, saved_entry, saved_order, saved_share, total_due,
+  is_valid, is_within_saved_offers, saved_entry, saved_order, saved_share, total_dealt,
 }
 import ./state { database, State }
 
@@ -139,14 +139,14 @@ fn save(edit state: State, edit tx: Tx, exchange: Str, outcome: Outcome) {
   state.dealt_tables.insert(exchange, Frozen.of(outcome.catalog))
 
   prove every place: Int, name: Name {
-    total_due(state, exchange, place, name) == total_asked(outcome.shares, place, name)
+    total_dealt(state, exchange, place, name) == total_asked(outcome.shares, place, name)
   }
 
   // So this exchange is within its offers, and the others are as they were.
   prove is_within_saved_offers(state, exchange)
   prove every other: Text, place: Int, name: Name {
     if other != exchange {
-      total_due(state, other, place, name) == total_due(old state, other, place, name)
+      total_dealt(state, other, place, name) == total_dealt(old state, other, place, name)
     }
   }
 }

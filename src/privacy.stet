@@ -9,7 +9,10 @@ import ./catalog { Name }
 import ./deal { Share }
 import ./entry { Entry }
 import ./results { PackingList, ShareView }
-import ./saved_promises { saved_entry, saved_order, parcels_due, varieties_due }
+import ./saved_promises {
+  cuttings_due, has_lost_a_cutting, parcel_due, parcels_due, saved_entry, saved_order,
+  varieties_due, whole_share_is_due,
+}
 import ./state { State }
 
 // Each GET route that reads entries or shares. Add a case for each new one.
@@ -37,16 +40,33 @@ spec fn place_of(state: State, exchange: Str, member: Str) -> Int {
 }
 
 // The varieties that one member has to send another, by name.
-spec fn wood_between(state: State, exchange: Str, donor: Str, recipient: Str) -> [Name] {
-  varieties_due(state, exchange, recipient, place_of(state, exchange, donor))
+spec fn wood_between(
+  state: State,
+  members: Members,
+  exchange: Str,
+  donor: Str,
+  recipient: Str,
+) -> [Name] {
+  varieties_due(state, members, exchange, recipient, place_of(state, exchange, donor))
 }
 
 spec fn parcels_for(state: State, members: Members, visit: Visit) -> [Parcel?] {
   parcels_due(state, members, visit.exchange, place_of(state, visit.exchange, visit.caller.id))
 }
 
+proof fn same_parcels(one: State, other: State, members: Members, exchange: Str, place: Int) {
+  require saved_order(one, exchange) == saved_order(other, exchange)
+  require every recipient: Text {
+    parcel_due(one, members, exchange, recipient, place)
+      == parcel_due(other, members, exchange, recipient, place)
+  }
+
+  claim parcels_due(one, members, exchange, place) == parcels_due(other, members, exchange, place)
+}
+
 // Adding, changing or removing a member's entry makes no difference to anyone else's reply, unless
-// they send that member wood and the address has changed.
+// they send that member wood and the address has changed. If one of that member's donors has left,
+// it may also change which wood the reader still has to send them.
 pub fn entry_is_hidden(
   edit state: State,
   members: Members,
@@ -58,8 +78,9 @@ pub fn entry_is_hidden(
   claim result
 
   if visit.caller.id == member { return proof_only(true) }
-  spec is_donor = not wood_between(state, exchange, visit.caller.id, member).is_empty()
+  spec is_donor = not wood_between(state, members, exchange, visit.caller.id, member).is_empty()
   spec has_moved = saved_entry(state, exchange, member)?.ship_to != other?.ship_to
+  spec has_lost_wood = has_lost_a_cutting(state, members, exchange, member)
 
   before = reply_to(state, members, visit)
   match other {
@@ -68,9 +89,30 @@ pub fn entry_is_hidden(
   }
 
   after = reply_to(state, members, visit)
-  prove (is_donor and has_moved)
-    or parcels_for(state, members, visit) == parcels_for(old state, members, visit)
-  proof_only((is_donor and has_moved) or identical(before, after))
+  spec sends_other_wood = wood_between(state, members, exchange, visit.caller.id, member)
+    != wood_between(old state, members, exchange, visit.caller.id, member)
+  proof whole_share_is_due(state, members, exchange, member)
+  proof whole_share_is_due(old state, members, exchange, member)
+  prove has_lost_wood == has_lost_a_cutting(state, members, exchange, member)
+  prove has_lost_wood or not sends_other_wood
+  prove every recipient: Text {
+    if visit.exchange != exchange or recipient != member {
+      cuttings_due(state, members, visit.exchange, recipient)
+        == cuttings_due(old state, members, visit.exchange, recipient)
+    }
+  }
+
+  spec place = place_of(state, visit.exchange, visit.caller.id)
+  prove place == place_of(old state, visit.exchange, visit.caller.id)
+  prove if not (is_donor and has_moved) and not sends_other_wood {
+    parcels_for(state, members, visit) == parcels_for(old state, members, visit)
+  } by {
+    same_parcels(state, old state, members, visit.exchange, place)
+  }
+
+  proof_only(
+    (is_donor and has_moved) or (has_lost_wood and sends_other_wood) or identical(before, after)
+  )
 }
 
 // Nor does changing a member's share, which shows their wishes, unless the reader then has other
@@ -90,8 +132,8 @@ pub fn share_is_hidden(
   state.shares.put((exchange, member), Private(member, other))
   after = reply_to(state, members, visit)
 
-  spec sends_other_wood = wood_between(state, exchange, visit.caller.id, member)
-    != wood_between(old state, exchange, visit.caller.id, member)
+  spec sends_other_wood = wood_between(state, members, exchange, visit.caller.id, member)
+    != wood_between(old state, members, exchange, visit.caller.id, member)
   prove sends_other_wood
     or parcels_for(state, members, visit) == parcels_for(old state, members, visit)
   proof_only(sends_other_wood or identical(before, after))

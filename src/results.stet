@@ -7,7 +7,8 @@ import ./access { Parcel }
 import ./catalog { Name }
 import ./deal { Miss }
 import ./saved_promises {
-  is_valid, saved_entry, saved_order, saved_share, sticks_packed, total_due,
+  cuttings_due, sticks_to_send, sticks_dealt, sends_no_more_than_dealt, is_valid, saved_entry,
+  saved_order, saved_share, sticks_packed, total_dealt,
 }
 import ./state { database, State }
 import ./withholding
@@ -42,7 +43,8 @@ pub fn share_view(
   claim if dealt_in.has(caller.id) and share_owner == caller.id { succeeds }
   claim if succeeds { dealt_in.get(result.turn - 1) == caller.id }
 
-  // It's the caller's own share, and each donor is the member whose packing list has that stick.
+  // It's the caller's own share, and each donor is the member whose packing list has that stick
+  // while it's due.
   claim if succeeds {
     saved_share(state, exchange, caller.id) is some(saved)
       and result.missed == saved.missed
@@ -53,6 +55,9 @@ pub fn share_view(
           and shown.partner_of == cutting.partner_of
           and dealt_in.get(cutting.donor) is some(donor)
           and shown.donor == members.get(donor)?.name
+          and (shown.status is :lost) == (shown.donor is none)
+          and (shown.status is :due)
+            == cuttings_due(state, members, exchange, caller.id).has(cutting)
       }
   }
 
@@ -65,6 +70,7 @@ pub fn share_view(
 
   has_left = access.who_has_left(members, order)
   due = withholding.still_due(state.tables_of(exchange), entry, share.cuttings, has_left)
+  prove due == cuttings_due(state, members, exchange, caller.id)
   cuttings = share.cuttings.map(cutting => CuttingView {
     variety: cutting.variety,
     donor: members.get(order[cutting.donor])?.name,
@@ -115,8 +121,15 @@ pub fn packing_list(
 
   parcels = access.own_parcels(state, members, caller, exchange)
   spec place = saved_order(state, exchange).find_where(id => id == caller.id) else -1
+  prove every member: Text, name: Name {
+    sticks_to_send(state, members, exchange, member, place, name)
+      <= sticks_dealt(state, exchange, member, place, name)
+  } by {
+    sends_no_more_than_dealt(state, members, exchange, member, place, name)
+  }
+
   prove every name: Name {
-    sticks_packed(parcels, name) <= total_due(state, exchange, place, name)
+    sticks_packed(parcels, name) <= total_dealt(state, exchange, place, name)
   }
 
   PackingList { sticks: sticks_in(parcels), parcels }

@@ -3,10 +3,10 @@
 import server/members { Members }
 import server/private_rows { Private }
 import ./access { Parcel }
-import ./catalog { Name }
-import ./deal { Share }
+import ./catalog { Catalog, Name }
+import ./deal { Cutting, Share }
 import ./entry { Entry }
-import ./promises { sticks_asked }
+import ./promises { is_due, is_lost, sticks_asked }
 import ./state { State }
 
 spec fn inside<T: Copy>(row: Private<T>?) -> T? {
@@ -27,13 +27,19 @@ pub spec fn saved_order(state: State, exchange: Str) -> [Text] {
 }
 
 // How many sticks of a variety this recipient's share has from the donor at this place.
-pub spec fn sticks_due(state: State, exchange: Str, recipient: Str, place: Int, name: Name) -> Int {
+pub spec fn sticks_dealt(
+  state: State,
+  exchange: Str,
+  recipient: Str,
+  place: Int,
+  name: Name,
+) -> Int {
   share = saved_share(state, exchange, recipient) else return 0
   sticks_asked(share.cuttings, place, name)
 }
 
-pub spec fn total_due(state: State, exchange: Str, place: Int, name: Name) -> Int {
-  saved_order(state, exchange).sum(member => sticks_due(state, exchange, member, place, name))
+pub spec fn total_dealt(state: State, exchange: Str, place: Int, name: Name) -> Int {
+  saved_order(state, exchange).sum(member => sticks_dealt(state, exchange, member, place, name))
 }
 
 // The saved shares ask no member for more than their own saved entry offers.
@@ -41,7 +47,7 @@ pub spec fn is_within_saved_offers(state: State, exchange: Str) -> Bool {
   every place, donor in saved_order(state, exchange) {
     if saved_entry(state, exchange, donor) is some(entry) {
       every name: Name {
-        total_due(state, exchange, place, name) <= (entry.offers.get(name) else 0)
+        total_dealt(state, exchange, place, name) <= (entry.offers.get(name) else 0)
       }
     }
   }
@@ -53,6 +59,51 @@ pub spec fn is_valid(state: State) -> Bool {
 }
 
 pub proof fn new_state_is_valid() { claim is_valid(State {}) }
+
+// ## What's still due
+
+// An exchange that an earlier version dealt goes by today's tables.
+pub spec fn saved_tables(state: State, exchange: Str) -> Catalog {
+  if state.dealt_tables.row(exchange) is some(tables) {
+    tables
+  } else {
+    state.varieties.all().to_map()
+  }
+}
+
+pub spec fn places_left(state: State, members: Members, exchange: Str) -> [Bool] {
+  saved_order(state, exchange).map(member => members.get(member) is none)
+}
+
+pub spec fn cuttings_due(
+  state: State,
+  members: Members,
+  exchange: Str,
+  recipient: Str,
+) -> [Cutting] {
+  share = saved_share(state, exchange, recipient) else return []
+  entry = saved_entry(state, exchange, recipient) else return share.cuttings
+  (tables, has_left) = (saved_tables(state, exchange), places_left(state, members, exchange))
+  share.cuttings.filter(cutting => is_due(tables, entry, share.cuttings, has_left, cutting))
+}
+
+pub spec fn has_lost_a_cutting(
+  state: State,
+  members: Members,
+  exchange: Str,
+  recipient: Str,
+) -> Bool {
+  saved_share(state, exchange, recipient) is some(share)
+    and any cutting in share.cuttings { is_lost(places_left(state, members, exchange), cutting) }
+}
+
+// Nothing is withheld from a member whose donors are all still there.
+pub proof fn whole_share_is_due(state: State, members: Members, exchange: Str, recipient: Str) {
+  claim if not has_lost_a_cutting(state, members, exchange, recipient)
+      and saved_share(state, exchange, recipient) is some(share) {
+    cuttings_due(state, members, exchange, recipient) == share.cuttings
+  }
+}
 
 // ## Packing lists
 
@@ -68,8 +119,20 @@ pub spec fn sticks_to_send(
   if members.get(recipient) is none {
     0
   } else {
-    sticks_due(state, exchange, recipient, place, name)
+    sticks_asked(cuttings_due(state, members, exchange, recipient), place, name)
   }
+}
+
+pub proof fn sends_no_more_than_dealt(
+  state: State,
+  members: Members,
+  exchange: Str,
+  recipient: Str,
+  place: Int,
+  name: Name,
+) {
+  claim sticks_to_send(state, members, exchange, recipient, place, name)
+    <= sticks_dealt(state, exchange, recipient, place, name)
 }
 
 // It has this member's name and address, and just the wood that they're due from this place.
@@ -85,7 +148,8 @@ pub spec fn is_parcel_for(
     and saved_entry(state, exchange, recipient)?.ship_to == parcel.ship_to
     and not parcel.varieties.is_empty()
     and every name: Name {
-      parcel.varieties.count_of(name) == sticks_due(state, exchange, recipient, place, name)
+      parcel.varieties.count_of(name)
+        == sticks_asked(cuttings_due(state, members, exchange, recipient), place, name)
     }
 }
 
@@ -101,7 +165,7 @@ pub spec fn parcel_due(
   recipient: Str,
   place: Int,
 ) -> Parcel? {
-  varieties = varieties_due(state, exchange, recipient, place)
+  varieties = varieties_due(state, members, exchange, recipient, place)
   if varieties.is_empty() { return none }
   Parcel {
     recipient: try members.get(recipient)?.name,
@@ -110,9 +174,17 @@ pub spec fn parcel_due(
   }
 }
 
-pub spec fn varieties_due(state: State, exchange: Str, recipient: Str, place: Int) -> [Name] {
-  share = saved_share(state, exchange, recipient) else return []
-  share.cuttings.filter(cutting => cutting.donor == place).map(cutting => cutting.variety).sorted()
+pub spec fn varieties_due(
+  state: State,
+  members: Members,
+  exchange: Str,
+  recipient: Str,
+  place: Int,
+) -> [Name] {
+  cuttings_due(state, members, exchange, recipient)
+    .filter(cutting => cutting.donor == place)
+    .map(cutting => cutting.variety)
+    .sorted()
 }
 
 pub spec fn parcels_due(state: State, members: Members, exchange: Str, place: Int) -> [Parcel?] {

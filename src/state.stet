@@ -7,7 +7,7 @@ import server/store
 import ./catalog { Catalog, Name, Variety }
 import ./deal { Share }
 import ./entry { Entry }
-import ./saved_promises { is_valid }
+import ./saved_promises { is_valid, saved_tables }
 
 pub const curator_role = 1
 
@@ -74,6 +74,8 @@ pub fn State.order_of_turns(self, exchange: Str) -> List<Text> {
 
 // An exchange that an earlier version dealt has no tables of its own, so it goes by today's.
 pub fn State.tables_of(self, exchange: Str) -> Frozen<Catalog> {
+  claim identical(result, Frozen.of(saved_tables(self, exchange)))
+
   @dealt_tables.get(exchange) else Frozen.of(@varieties.all().to_map())
 }
 
