@@ -105,13 +105,21 @@ The proofs are about calls that return, and take the store and the other librari
 
 **Proved of what's saved and shown** (src/saved_promises.stet, and the claims that use it):
 - Everyone who has an entry and an account is dealt in once, by their own entry. Saving a deal
-  stores its order of turns, and each share under its own member.
-- A member is shown their own share, with the name of each stick's donor.
-- A packing list has a parcel for each remaining member whose share has that donor's wood, with just
-  that wood and that member's address. Its `sticks` are the sum of its parcels.
+  stores its order of turns, the tables that it used, and each share under its own member.
+- A member is shown their own share, with the name of each stick's donor. A cutting is `lost` just
+  if its donor has left.
+- A share that has lost nothing is all `due`. In any other, a cutting is `due` just if some choice of
+  the remaining cuttings has it, keeps pairs whole and leaves each with a pollinator or a waiver.
+- A packing list has a parcel for each remaining member who is due that donor's wood, with just that
+  wood and that member's address. Its `sticks` are the sum of its parcels.
 - Those `sticks` are never more than the donor's own entry offers, whatever changes follow the deal.
-  This rests on a check, as each deal is saved, that the entries are still the ones that were dealt.
-  It holds of a store that began empty. Nothing rechecks rows that an earlier version saved.
+- Whoever leaves, no cutting is due without its pair, or without a pollinator among its recipient's
+  trees and due cuttings, unless they waived that check.
+- No edit to the tables after the deal changes a share or a packing list (src/privacy.stet).
+
+The promises about offers and pollinators rest on a check, as each deal is saved, that the entries
+are still the ones that were dealt. Nothing rechecks rows that an earlier version saved. An exchange
+that was dealt before tables were saved with it goes by today's, so the last promise leaves it out.
 
 **Proved of every route and job** (`State.rules` in src/state.stet), and checked at each change too:
 - Only the curator changes the tables and closing times, and a closing time that has passed stays.
@@ -127,7 +135,8 @@ giving up if they aren't.
 **Proved of privacy** (src/privacy.stet):
 - Nothing in another member's saved entry or share makes a difference to the entry, share or packing
   list that I'm sent, or to a refusal of one. The exception is that if I send them wood, I get their
-  address and the varieties that I send.
+  address and the varieties that I send. Once one of their donors has left, which those are can also
+  depend on their entry, so a cutting that stays or drops off says a little about it.
 - The compiler checks that only the deal and three functions in src/access.stet can look inside an
   entry or a share. Other code can still test an exact guess at a whole one, as saving a deal does.
 

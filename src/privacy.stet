@@ -1,11 +1,11 @@
 // Proves that what a member reads gives away no more of anyone else's entry or share than they need
-// to post the wood. Nothing calls this code.
+// to post the wood, and doesn't depend on today's tables. Nothing calls this code.
 import error
 import server/http { SignedIn }
 import server/members { Members }
 import server/private_rows { Private }
 import ./access { Parcel }
-import ./catalog { Name }
+import ./catalog { Name, Variety }
 import ./deal { Share }
 import ./entry { Entry }
 import ./results { PackingList, ShareView }
@@ -137,4 +137,26 @@ pub fn share_is_hidden(
   prove sends_other_wood
     or parcels_for(state, members, visit) == parcels_for(old state, members, visit)
   proof_only(sends_other_wood or identical(before, after))
+}
+
+// No edit to the tables makes a difference to a reply about an exchange that has its own.
+pub fn later_tables_are_ignored(
+  edit state: State,
+  members: Members,
+  visit: Visit,
+  name: Name,
+  other: Variety?,
+) -> ProofOnly<Bool> fails nothing {
+  claim result
+
+  if not state.dealt_tables.has(visit.exchange) { return proof_only(true) }
+  before = reply_to(state, members, visit)
+  match other {
+    some(variety) => state.varieties.put(name, variety)
+    none => state.varieties.remove(name)
+  }
+
+  after = reply_to(state, members, visit)
+  prove parcels_for(state, members, visit) == parcels_for(old state, members, visit)
+  proof_only(identical(before, after))
 }

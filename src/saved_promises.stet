@@ -6,7 +6,9 @@ import ./access { Parcel }
 import ./catalog { Catalog, Name }
 import ./deal { Cutting, Share }
 import ./entry { Entry }
-import ./promises { is_due, is_lost, sticks_asked }
+import ./promises {
+  has_all_it_needs, is_due, is_lost, is_safe_to_send, passes_checks, sticks_asked,
+}
 import ./state { State }
 
 spec fn inside<T: Copy>(row: Private<T>?) -> T? {
@@ -53,9 +55,22 @@ pub spec fn is_within_saved_offers(state: State, exchange: Str) -> Bool {
   }
 }
 
+// Each share passes its member's checks by the tables that were saved with it, if any were.
+pub spec fn has_checked_shares(state: State, exchange: Str) -> Bool {
+  every member in saved_order(state, exchange) {
+    if state.dealt_tables.row(exchange) is some(tables)
+        and saved_share(state, exchange, member) is some(share)
+        and saved_entry(state, exchange, member) is some(entry) {
+      passes_checks(tables, entry, share.cuttings)
+    }
+  }
+}
+
 // This is proved of a new store, and `State.rules` has it proved of every change.
 pub spec fn is_valid(state: State) -> Bool {
-  every exchange: Text { is_within_saved_offers(state, exchange) }
+  every exchange: Text {
+    is_within_saved_offers(state, exchange) and has_checked_shares(state, exchange)
+  }
 }
 
 pub proof fn new_state_is_valid() { claim is_valid(State {}) }
@@ -102,6 +117,71 @@ pub proof fn whole_share_is_due(state: State, members: Members, exchange: Str, r
   claim if not has_lost_a_cutting(state, members, exchange, recipient)
       and saved_share(state, exchange, recipient) is some(share) {
     cuttings_due(state, members, exchange, recipient) == share.cuttings
+  }
+}
+
+// Whoever has left, no cutting is due without its pair, or with no pollinator and no waiver.
+pub proof fn due_cuttings_are_safe(state: State, members: Members, exchange: Str, recipient: Str) {
+  require is_valid(state), saved_order(state, exchange).has(recipient)
+  require state.dealt_tables.row(exchange) is not none
+    or has_lost_a_cutting(state, members, exchange, recipient)
+  claim if saved_share(state, exchange, recipient) is some(share)
+      and saved_entry(state, exchange, recipient) is some(entry) {
+    is_safe_to_send(
+      saved_tables(state, exchange),
+      entry,
+      share.cuttings,
+      places_left(state, members, exchange),
+      cuttings_due(state, members, exchange, recipient),
+    )
+  }
+
+  if saved_share(state, exchange, recipient) is some(share)
+      and saved_entry(state, exchange, recipient) is some(entry) {
+    all_that_is_due_is_safe(
+      saved_tables(state, exchange),
+      entry,
+      share.cuttings,
+      places_left(state, members, exchange),
+      cuttings_due(state, members, exchange, recipient),
+    )
+  }
+}
+
+proof fn all_that_is_due_is_safe(
+  catalog: Catalog,
+  entry: Entry,
+  dealt: [Cutting],
+  has_left: [Bool],
+  due: [Cutting],
+) {
+  require passes_checks(catalog, entry, dealt)
+    or any cutting in dealt { is_lost(has_left, cutting) }
+  require due == dealt.filter(cutting => is_due(catalog, entry, dealt, has_left, cutting))
+  claim is_safe_to_send(catalog, entry, dealt, has_left, due)
+
+  if any cutting in dealt { is_lost(has_left, cutting) } {
+    prove every sent: List<Cutting> {
+      if is_safe_to_send(catalog, entry, dealt, has_left, sent) {
+        every cutting in sent {
+          is_due(catalog, entry, dealt, has_left, cutting) and due.has(cutting)
+        }
+      }
+    }
+
+    prove every sent: List<Cutting>, cutting: Cutting {
+      if is_safe_to_send(catalog, entry, dealt, has_left, sent) and sent.has(cutting) {
+        not is_lost(has_left, cutting) and has_all_it_needs(catalog, entry, dealt, due, cutting)
+      }
+    }
+
+    prove every cutting in due {
+      not is_lost(has_left, cutting) and has_all_it_needs(catalog, entry, dealt, due, cutting)
+    } by {
+      unfold is_due(catalog, entry, dealt, has_left, cutting)
+    }
+  } else {
+    prove due == dealt
   }
 }
 
