@@ -58,6 +58,8 @@ There are none.
   had worked may get 404 or 409, as for a withdrawal or a closing.
 - Offers are taken on trust. A member or a curator who claims 1,000 sticks of a variety takes those
   orders from the real donors, and sees each recipient's address and what to send them.
+- Each network address gets 30 wrong join codes, and one more every two minutes. Past that it gets
+  429, even with the right code. A request with no code isn't counted, and a restart resets the count.
 - Without a join code anyone may join. With or without one, a person may have several accounts, and
   the curator can't remove an account or an entry.
 - No password can be changed, and no curator revoked. The last curator may delete their account, and

@@ -18,6 +18,9 @@ It listens on `HOST` (127.0.0.1) and `PORT` (8080), and keeps its data in the fo
 When it's deployed, `HOSTS` lists the names that it answers to. The curator's account is made at the
 first start. To add another curator, start it with a new name.
 
+To keep strangers out, also set `JOIN_CODE`, and give it to the members. Guesses are limited for each
+network address, so choose a long one. The server won't start if it's empty.
+
 In another shell, here's a whole exchange:
 
 ```sh
@@ -48,7 +51,7 @@ as $ann GET /exchanges/winter/packing-list  # one stick of each, for 2 Russet Ro
 
 | Route | Who | What it does |
 |-|-|-|
-| `POST /join`, `POST /login` | anyone | Takes a `name` and `password`, and returns a bearer `token` |
+| `POST /join`, `POST /login` | anyone | Takes a `name` and `password`, and returns a bearer `token`. If there's a `JOIN_CODE`, joining needs it as `code`, or gets 403 `bad_code` |
 | `POST /logout`, `DELETE /me` | member | Ends the session, or deletes the account and its entries |
 | `GET /varieties` | member | The curator's tables |
 | `PUT`, `DELETE /varieties/:name` | curator | Saves or deletes a variety. While any exchange is `closed`, it gets 409 `dealing` |
@@ -158,4 +161,7 @@ entries, so `no_wood` does tell a member that a variety ran out or was never off
   in two worlds to compare the replies.
 - That the deal follows soon after members stop leaving, and that repeated requests don't make the
   store grow.
+- That addresses and closing times are checked, and what the join code's check accepts, limits and
+  keeps out of replies and logs. It's proved only that `POST /join` makes no account until that check
+  has passed.
 - Crashes, full disks and races during a closing, and the largest exchanges.

@@ -15,6 +15,7 @@ import ./accounts
 import ./closing
 import ./entries
 import ./exchanges
+import ./join_code { JoinCode }
 import ./privacy
 import ./results
 import ./state { curator_role, database }
@@ -60,7 +61,8 @@ fn main() {
 
   // Check the settings first, since opening the data may upgrade it, and that can't be undone.
   http_config.validate(host)
-  with saved_state.Store = database.open(store_options) {
+  code = JoinCode.from_env()
+  with settings.Given = settings.give(code), saved_state.Store = database.open(store_options) {
     members.add_admin_from_env("CURATOR_NAME", "CURATOR_PASSWORD", database, role: curator_role)
 
     // Up to four cores serve requests. They share what's provided above, and each has its own

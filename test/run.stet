@@ -17,7 +17,23 @@ fn start() -> exec.Child {
   server
 }
 
+// A scene can't set a variable to nothing.
+fn check_empty_join_code() {
+  program = settings.program("PROGRAM") else panic("PROGRAM isn't set")
+  options = exec.Start {
+    settings: [exec.EnvVar { name: "JOIN_CODE", value: "" }],
+    overrides: exec.any_environment(),
+  }
+
+  ended = exec.run(program, options, timeout: 30s)
+  if ended.status is not :exited(2) or not ended.error.contains("JOIN_CODE") {
+    panic("an empty JOIN_CODE didn't stop the server")
+  }
+}
+
 fn main() {
+  check_empty_join_code()
+
   url = settings.url("URL") else panic("URL isn't set")
   var api = web.Client { site: web.site(url) }, server = start()
   login = Login { name: "ann", password: "a long password" }
