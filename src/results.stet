@@ -7,8 +7,8 @@ import ./access { Parcel }
 import ./catalog { Name }
 import ./deal { Miss }
 import ./saved_promises {
-  cuttings_due, sticks_to_send, sticks_dealt, sends_no_more_than_dealt, is_valid, saved_entry,
-  saved_order, saved_share, sticks_packed, total_dealt,
+  cuttings_due, sticks_to_send, sticks_dealt, is_valid, saved_entry, saved_order, saved_share,
+  sticks_packed, total_dealt,
 }
 import ./state { database, State }
 import ./withholding
@@ -124,8 +124,6 @@ pub fn packing_list(
   prove every member: Text, name: Name {
     sticks_to_send(state, members, exchange, member, place, name)
       <= sticks_dealt(state, exchange, member, place, name)
-  } by {
-    sends_no_more_than_dealt(state, members, exchange, member, place, name)
   }
 
   prove every name: Name {

@@ -203,18 +203,6 @@ pub spec fn sticks_to_send(
   }
 }
 
-pub proof fn sends_no_more_than_dealt(
-  state: State,
-  members: Members,
-  exchange: Str,
-  recipient: Str,
-  place: Int,
-  name: Name,
-) {
-  claim sticks_to_send(state, members, exchange, recipient, place, name)
-    <= sticks_dealt(state, exchange, recipient, place, name)
-}
-
 // It has this member's name and address, and just the wood that they're due from this place.
 pub spec fn is_parcel_for(
   state: State,

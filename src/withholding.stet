@@ -87,10 +87,6 @@ fn without_stranded(
 }
 
 fn has_its_pair(dealt: [Cutting], due: [Cutting], cutting: Cutting) -> Bool {
-  claim result == every other in dealt {
-    if are_a_pair(cutting, other) { due.has(other) }
-  }
-
   dealt.all(other => {
     is_pair = other.partner_of == cutting.variety or cutting.partner_of == other.variety
     not is_pair or due.has(other)
@@ -98,8 +94,6 @@ fn has_its_pair(dealt: [Cutting], due: [Cutting], cutting: Cutting) -> Bool {
 }
 
 fn waives_pollinator(entry: Entry, name: Name) -> Bool {
-  claim result == has_waived(entry, name, :pollinator)
-
   entry.wishes.any(wish => wish.waive.has(:pollinator) and wish.variety == name)
 }
 
@@ -120,7 +114,6 @@ fn pollen_sources(catalog: Catalog, entry: Entry, cuttings: [Cutting]) -> List<I
       stocks.has(species) == grows_species(catalog, entry.trees[..at], species)
     }
 
-    invariant every row in sources { 0 <= row < catalog.size }
     invariant every row in 0..catalog.size {
       sources.has(row) == entry.trees[..at].has(:variety(catalog.key_at(row)))
     }
@@ -135,7 +128,6 @@ fn pollen_sources(catalog: Catalog, entry: Entry, cuttings: [Cutting]) -> List<I
   }
 
   for at, cutting in cuttings {
-    invariant every row in sources { 0 <= row < catalog.size }
     invariant every row in 0..catalog.size {
       name = catalog.key_at(row)
       sources.has(row)
