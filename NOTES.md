@@ -53,13 +53,15 @@ There are none.
 - A waiver of the pollinator check goes with its variety, even if that came as a partner. It doesn't
   keep a cutting `due` without its pair.
 - An exchange that was dealt before tables were kept with each deal goes by today's, so there an
-  edit can change what's withheld, despite rule 7. It affects only a share that has a `lost` cutting.
+  edit can change what's withheld, despite rule 7. It affects only a share that has a `lost`
+  cutting.
 - An `idempotency-key` header is ignored, and a repeated request runs again. So a retry of one that
   had worked may get 404 or 409, as for a withdrawal or a closing.
 - Offers are taken on trust. A member or a curator who claims 1,000 sticks of a variety takes those
   orders from the real donors, and sees each recipient's address and what to send them.
 - Each network address gets 30 wrong join codes, and one more every two minutes. Past that it gets
-  429, even with the right code. A request with no code isn't counted, and a restart resets the count.
+  429, even with the right code. A request with no code isn't counted, and a restart resets the
+  count.
 - Without a join code anyone may join. With or without one, a person may have several accounts, and
   the curator can't remove an account or an entry.
 - No password can be changed, and no curator revoked. The last curator may delete their account, and

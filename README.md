@@ -18,8 +18,8 @@ It listens on `HOST` (127.0.0.1) and `PORT` (8080), and keeps its data in the fo
 When it's deployed, `HOSTS` lists the names that it answers to. The curator's account is made at the
 first start. To add another curator, start it with a new name.
 
-To keep strangers out, also set `JOIN_CODE`, and give it to the members. Guesses are limited for each
-network address, so choose a long one. The server won't start if it's empty.
+To keep strangers out, also set `JOIN_CODE`, and give it to the members. Guesses are limited for
+each network address, so choose a long one. The server won't start if it's empty.
 
 In another shell, here's a whole exchange:
 
@@ -63,7 +63,8 @@ as $ann GET /exchanges/winter/packing-list  # one stick of each, for 2 Russet Ro
 | `GET /exchanges/:name/packing-list` | member | The `sticks` to cut, and the `parcels` to send, of cuttings that are `due` |
 | `GET /healthz` | anyone | Whether the server is up |
 
-- **Names** of varieties, species, pollen groups and exchanges are lower-case letters, digits and hyphens.
+- **Names** of varieties, species, pollen groups and exchanges are lower-case letters, digits and
+  hyphens.
 - **Cold** is a USDA zone, from 1 (coldest) to 13. **Blossom** is in days of the year, at any one
   reference orchard. `has_pollen` is false for a triploid.
 - **A `pollen_group`,** such as `s3-s4`, is optional. Two varieties in the same group never
@@ -86,7 +87,8 @@ pollinator. So donors should read their packing list just before they post.
 The tables hold 2,000 varieties, and an exchange 500 entries. An entry may have 200 trees, 50 wishes,
 and 200 offers of up to 1,000 sticks. At those limits a deal takes several seconds, and one
 exchange fits in 256 MB of memory. With too little it stays `closed`, so the tables can't be
-edited, and the log says why.
+edited, and the log says why. After a donor leaves, the longest packing list takes about a quarter
+of a second.
 
 ## How sure it is
 
@@ -111,8 +113,8 @@ The proofs are about calls that return, and take the store and the other librari
   stores its order of turns, the tables that it used, and each share under its own member.
 - A member is shown their own share, with the name of each stick's donor. A cutting is `lost` just
   if its donor has left.
-- A share that has lost nothing is all `due`. In any other, a cutting is `due` just if some choice of
-  the remaining cuttings has it, keeps pairs whole and leaves each with a pollinator or a waiver.
+- A share that has lost nothing is all `due`. In any other, a cutting is `due` just if some choice
+  of the remaining cuttings has it, keeps pairs whole and leaves each with a pollinator or a waiver.
 - A packing list has a parcel for each remaining member who is due that donor's wood, with just that
   wood and that member's address. Its `sticks` are the sum of its parcels.
 - Those `sticks` are never more than the donor's own entry offers, whatever changes follow the deal.
@@ -121,8 +123,9 @@ The proofs are about calls that return, and take the store and the other librari
 - No edit to the tables after the deal changes a share or a packing list (src/privacy.stet).
 
 The promises about offers and pollinators rest on a check, as each deal is saved, that the entries
-are still the ones that were dealt. Nothing rechecks rows that an earlier version saved. An exchange
-that was dealt before tables were saved with it goes by today's, so the last promise leaves it out.
+are still the ones that were dealt. They hold of a store that began empty, and nothing rechecks rows
+that an earlier version saved. An exchange that such a version dealt has no saved tables, so once a
+share there has lost a cutting, today's tables decide what's withheld, and an edit can change that.
 
 **Proved of every route and job** (`State.rules` in src/state.stet), and checked at each change too:
 - Only the curator changes the tables and closing times, and a closing time that has passed stays.
@@ -154,14 +157,14 @@ entries, so `no_wood` does tell a member that a variety ran out or was never off
   later in the deal. All but the draw are compared with a slow, plain version of the deal.
 - The steps between the proved parts: that a request is accepted and saved as it was sent, that a
   route passes on its real caller and sends the answer, and that the deal runs, ends and is handed
-  over to be saved. Generated exchanges go through the whole server, with members who leave, and
-  each share and packing list is compared with the plain deal's.
+  over to be saved. Generated exchanges go through the whole server, with members who leave and
+  tables that change, and each share and packing list is compared with the plain version's.
 - That no route at all gives away an entry's address, zone, trees, offers, wishes or waivers, before
   or after the deal, beyond what a donor needs and what a member's own share shows. Scenes are run
   in two worlds to compare the replies.
 - That the deal follows soon after members stop leaving, and that repeated requests don't make the
   store grow.
 - That addresses and closing times are checked, and what the join code's check accepts, limits and
-  keeps out of replies and logs. It's proved only that `POST /join` makes no account until that check
-  has passed.
+  keeps out of replies and logs. It's proved only that `POST /join` makes no account until that
+  check has passed.
 - Crashes, full disks and races during a closing, and the largest exchanges.
