@@ -1,15 +1,22 @@
 # Notes
 
 ## Open questions
-There are none.
+- When a replacement would be withheld at once, should the next choice be tried? For now it is. A
+  partner that would have no pollinator from a new donor is swapped instead, and a swap doesn't
+  count on pollen from a cutting that's about to be withheld.
+- Should a partner that was also a wish go into `missed` when it's swapped out? For now it doesn't,
+  so only `replaces` shows it, and only if it was the one first dealt.
 
 ## What must always hold
 1. I never get a variety that won't graft onto my trees or survive my winter, unless I waived that
    check for it.
-2. I never get a variety that has nothing to pollinate it, unless I waived that check for it.
-3. If my wish needs a partner, I get both cuttings or neither. Whoever leaves, no packing list sends
-   me a cutting without its pair, or one that would have no pollinator, unless I waived that check.
-4. I'm never asked for more sticks of a variety than I offered.
+2. I never get a variety that has nothing to pollinate it, unless I waived that check for it, or it
+   was posted before its pollinator fell through. Then my share says that it's `stranded`.
+3. If my wish needs a partner, I'm dealt both cuttings or neither. Whoever leaves or runs short, no
+   packing list sends me a cutting without its pair, or one that would have no pollinator, unless I
+   waived that check. Posted cuttings count for both.
+4. What I've posted and what I'm still asked for never add up to more than my supply, whoever
+   leaves, and my supply is never more than I offered.
 5. Turns go back and forth, and on mine I get the highest wish that can be granted.
 6. Nobody else, not even the curator, can read or change my entry. Only those who send me wood get
    my address, and they learn nothing else of it but which varieties to send. They may see one drop
@@ -19,6 +26,11 @@ There are none.
 8. The room that I take in the store doesn't grow with the number of requests that I send.
 9. A variety never counts as the pollinator of another in its own pollen group.
 10. If the server has a join code, nobody joins without it, and no reply or log shows it.
+11. A posted cutting stays posted, and nobody is asked to send it again.
+12. A replacement keeps every promise about hardiness, grafting, pollinators and pairs that a dealt
+    cutting does, and never takes wood that's due to someone else.
+13. My share's varieties and donors change only when a cutting that fell through is replaced. Once
+    it's mended, its `lost` and `withheld` cuttings never come back.
 
 ## Other rules
 - A cutting is one stick, and a member gets at most one of each variety. Nobody is sent their own
@@ -46,19 +58,25 @@ There are none.
 - A donor sees the name and address of each member they pack for. A recipient sees only a donor's
   name. A parcel lists its varieties by name, so it doesn't show how they were ranked.
 - A member who deletes their account before the deal is left out of it, and if it's under way it
-  starts again at once. After the deal nothing is dealt again: their parcels drop off the donors'
-  lists, and cuttings from them are `lost`.
+  starts again at once. After the deal their parcels drop off the donors' lists, posted or not. Wood
+  that was due to them is spare again, and wood that was posted to them stays spent.
+- The cuttings that are due from a leaver fall through. For the moment until their shares are
+  mended, they show as `lost`, and those that need them as `withheld`, which can't be posted.
+- A `withheld` cutting's wood is spare. If its donor leaves, it shows as `lost`, and isn't replaced.
+- Where several of a share's partners are swapped, they go in the order dealt. A variety that was
+  swapped out can come back in a later swap, and may then name itself in `replaces`.
+- The 60 days run from `closes_at` to the mending, and not to when the donor left.
 - No more is withheld than is needed, so cuttings that pollinate each other stay `due`. Pollinators
   count as in the deal, by the tables as they were then.
 - A waiver of the pollinator check goes with its variety, even if that came as a partner. It doesn't
   keep a cutting `due` without its pair.
 - An exchange that was dealt before tables were kept with each deal goes by today's, so there an
-  edit can change what's withheld, despite rule 7. It affects only a share that has a `lost`
-  cutting.
+  edit can change what's withheld, swapped in or `stranded`, despite rule 7. It affects only a share
+  in which a cutting has been lost or swapped.
 - An `idempotency-key` header is ignored, and a repeated request runs again. So a retry of one that
   had worked may get 404 or 409, as for a withdrawal or a closing.
-- Offers are taken on trust. A member or a curator who claims 1,000 sticks of a variety takes those
-  orders from the real donors, and sees each recipient's address and what to send them.
+- Offers and postings are taken on trust. A member or a curator who claims 1,000 sticks of a variety
+  takes those orders from the real donors, and sees each recipient's address and what to send them.
 - Each network address gets 30 wrong join codes, and one more every two minutes. Past that it gets
   429, even with the right code. A request with no code isn't counted, and a restart resets the
   count.
