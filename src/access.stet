@@ -5,10 +5,10 @@ import server/http
 import server/members { Members }
 import server/private_rows { Private }
 import ./catalog { Catalog, Name }
-import ./deal { Share }
+import ./deal { Cutting, Share }
 import ./entry { Entry }
 import ./saved_promises {
-  cuttings_due, places_left, saved_tables, is_parcel_for, parcel_due, parcels_due, saved_order,
+  cuttings_coming, places_left, saved_tables, is_parcel_for, parcel_due, parcels_due, saved_order,
   sticks_packed, sticks_to_send,
 }
 import ./state { State }
@@ -146,16 +146,65 @@ fn parcel_for(
     state.entries.get((exchange, member)) else panic("a share is removed along with its entry")
   )
 
-  due = withholding.still_due(tables, entry, share.cuttings, has_left)
-  prove due == cuttings_due(state, members, exchange, member)
-  varieties = deal.varieties_from(due, donor)
+  due = withholding.still_coming(tables, entry, share.cuttings, has_left)
+  prove due == cuttings_coming(state, members, exchange, member)
+  varieties = deal.varieties_from(due, donor, :due)
   if varieties.is_empty() { return none }
   Parcel { recipient, ship_to: entry.ship_to, varieties }
 }
 
-// Anyone's entry. main.stet keeps this for the deal alone.
+// A parcel that's on its way. The donor has no more need of the address.
+pub data PostedParcel { recipient: Text, varieties: List<Name> }
+
+pub PostedParcel is Json
+
+// What the caller has posted to the members who remain, by recipient.
+pub fn own_posted(
+  state: State,
+  members: Members,
+  caller: http.SignedIn<Text>,
+  exchange: Str,
+) -> List<PostedParcel> {
+  order = state.order_of_turns(exchange)
+  donor = error.found(order.find_where(id => id == caller.id))
+  order
+    .map(member => posted_to(state, members, exchange, member, donor))
+    .filter_map(parcel => parcel)
+    .sorted_by(parcel => parcel.recipient[..])
+}
+
+fn posted_to(
+  state: State,
+  members: Members,
+  exchange: Str,
+  member: Str,
+  donor: Place,
+) -> PostedParcel? {
+  recipient = try members.get(member)?.name
+  share = contents(try state.shares.get((exchange, member)))
+  varieties = deal.varieties_from(share.cuttings, donor, :posted)
+  if varieties.is_empty() { return none }
+  PostedParcel { recipient, varieties }
+}
+
+// For `State.rules`: whether a change that's made for `user` may turn one saved share into another.
+pub fn is_fair_change(was: Private<Share>, now: Private<Share>, order: [Text], user: Str) -> Bool {
+  (before, after) = (contents(was).cuttings, contents(now).cuttings)
+  before.size == after.size and every i, cutting in before {
+    after[i] == cutting
+      or (cutting.status is :due
+        and after[i] == Cutting { ..cutting, status: :posted }
+        and order.get(cutting.donor) == user)
+  }
+}
+
+// Anyone's entry and share. main.stet keeps these for the deal and the changes that follow it.
 pub fn sealed_entry(state: State, exchange: Str, member: Str) -> Entry {
   contents(state.entries.get((exchange, member)) else panic("this member has entered"))
+}
+
+pub fn dealt_share(state: State, exchange: Str, member: Str) -> Share {
+  contents(state.shares.get((exchange, member)) else panic("this member was dealt in"))
 }
 
 fn contents<T: Copy>(stored: Private<T>) -> T {

@@ -5,12 +5,21 @@ import ./orchard { Orchard }
 import ./promises {
   has_each_variety_once, has_no_own_wood, has_only_needed_partners, is_owed, grants_highest_first,
   ranks_above, is_partner_for, needs_partner, is_wished_or_paired, keeps_within_offers,
-  passes_checks, sticks_asked, sticks_offered, total_asked, wastes_no_wood,
+  passes_checks, sticks_asked, sticks_offered, sticks_with, total_asked, wastes_no_wood,
 }
 import ./stock { Place, Stock }
 
+// A cutting is dealt as `due`, and any other status is final. It's lost if it fell through, and
+// withheld if it needs one that isn't coming.
+pub type CuttingStatus = due | posted | withheld | lost
+
 // One stick. If it came to pollinate a wish, `partner_of` is that wish's variety.
-pub data Cutting { variety: Name, donor: Place, partner_of: Name? = none }
+pub data Cutting {
+  variety: Name,
+  donor: Place,
+  partner_of: Name? = none,
+  status: CuttingStatus = :due,
+}
 
 pub type Obstacle = unlisted | too_cold | incompatible | no_wood | no_pollinator
 pub data Miss { variety: Name, reason: Obstacle }
@@ -18,13 +27,18 @@ pub data Miss { variety: Name, reason: Obstacle }
 // What one member comes away with: their cuttings in the order dealt, and the wishes that remain.
 pub data Share { cuttings: List<Cutting> = [], missed: List<Miss> = [] }
 
-// What one donor has to pack of a member's cuttings. It's by name, since the order dealt would tell
-// them how the member ranked their wishes.
-pub fn varieties_from(cuttings: [Cutting], donor: Place) -> List<Name> {
+// What one donor has to pack of a member's cuttings, or has posted. It's by name, since the order
+// dealt would tell them how the member ranked their wishes.
+pub fn varieties_from(cuttings: [Cutting], donor: Place, status: CuttingStatus) -> List<Name> {
   claim result.is_sorted()
-  claim every name: Name { result.count_of(name) == sticks_asked(cuttings, donor, name) }
+  claim every name: Name {
+    result.count_of(name) == sticks_with(status, cuttings, donor, name)
+  }
 
-  cuttings.filter(cutting => cutting.donor == donor).map(cutting => cutting.variety).sorted()
+  cuttings
+    .filter(cutting => cutting.donor == donor and cutting.status == status)
+    .map(cutting => cutting.variety)
+    .sorted()
 }
 
 // `entries` are in the order of the first round, and the result has a share for each.

@@ -16,6 +16,7 @@ import ./closing
 import ./entries
 import ./exchanges
 import ./join_code { JoinCode }
+import ./posting
 import ./privacy
 import ./results
 import ./state { curator_role, database }
@@ -26,7 +27,10 @@ claim never uses private_rows.read_as except [
   access.own_entry,
   access.own_share,
   access.own_parcels,
+  access.own_posted,
+  access.is_fair_change,
   closing.work_out,
+  posting.mark_posted,
 ]
 
 fn add_routes(edit router: http.Router<Text>) {
@@ -35,6 +39,7 @@ fn add_routes(edit router: http.Router<Text>) {
   exchanges.add_routes(edit router)
   entries.add_routes(edit router)
   results.add_routes(edit router)
+  posting.add_routes(edit router)
   closing.add_tasks(edit router)
   router.health("/healthz", () => true)
 }

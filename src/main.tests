@@ -14,7 +14,7 @@ import server/two_worlds
 import ./catalog { Catalog, Name, Variety }
 import ./deal { Cutting, Miss }
 import ./deal_model { draw_entry, draw_variety, names, plain_deal, plain_due }
-import ./entry { Entry, Tree, Wish }
+import ./entry { Entry, Sticks, Tree, Wish }
 import ./samples { apple, cherry }
 
 fn with_server(scenario: fn()) {
@@ -413,7 +413,7 @@ test "the tables can't be edited from an exchange's closing until its deal" with
 // ## Packing lists
 
 const packing_path = "/exchanges/winter/packing-list"
-const nothing_to_pack = `{"sticks":{},"parcels":[]}`
+const nothing_to_pack = `{"sticks":{},"parcels":[],"posted":[]}`
 
 test "a donor is told what to cut and where it goes, and nobody else gets the addresses"
     with scenarios {
@@ -478,7 +478,7 @@ fn statuses_for(member: TestClient) -> Text {
 }
 
 fn only_for_bo(name: Str) -> Text {
-  "\{\"sticks\":\{\"{name}\":1},\"parcels\":[\{\"recipient\":\"bo\",\"ship_to\":\"bo Farm\",\"varieties\":[\"{name}\"]}]}"
+  "\{\"sticks\":\{\"{name}\":1},\"parcels\":[\{\"recipient\":\"bo\",\"ship_to\":\"bo Farm\",\"varieties\":[\"{name}\"]}],\"posted\":[]}"
 }
 
 const ann_and_cy: List<(Str, Str)> = [("ann", "cox"), ("cy", "fiesta")]
@@ -550,6 +550,129 @@ test "what's withheld goes by the tables as they were at the deal" with scenario
   })
 }
 
+// ## Posting
+
+fn offers(name: Str, sticks: List<(Name, Sticks)>) -> (Text, Entry) {
+  (name, Entry { ship_to: "{name} Farm", zone: 7, offers: Map.of_pairs(sticks) })
+}
+
+fn wants(name: Str, wanted: [Name], sticks: List<(Name, Sticks)> = []) -> (Text, Entry) {
+  (name, Entry { ..offers(name, sticks).1, trees: [rootstock], wishes: wishes_for(wanted) })
+}
+
+// Opens an exchange of apples that all blossom together, and has these members enter it. Bramley
+// has no pollen, and falstaff is self-fertile.
+fn open_with(entries: [(Text, Entry)]) {
+  curator = log_in("curator")
+  for name in ["bramley", "cox", "discovery", "falstaff", "fiesta", "gala"] {
+    variety = Variety {
+      ..apple(120, 130),
+      coldest_zone: 5,
+      has_pollen: name != "bramley",
+      is_self_fertile: name == "falstaff",
+    }
+
+    _ = curator.put("/varieties/{name}", json.encode(variety))
+  }
+
+  _ = schedule(curator, "2027-03-02")
+  for (name, entry) in entries {
+    expect sign_up(name).put(entry_path, json.encode(entry)).status() == 200
+  }
+}
+
+fn close_and_deal() {
+  curator = log_in("curator")
+  _ = close(curator)
+  wait_for_deal(curator)
+}
+
+fn after_deal(entries: [(Text, Entry)], scenario: fn()) {
+  with_server(() => {
+    open_with(entries)
+    close_and_deal()
+    scenario()
+  })
+}
+
+fn posting(recipient: Str, varieties: List<Name>) -> Text {
+  json.encode(SeenPosted { recipient, varieties })
+}
+
+fn post(donor: Str, recipient: Str, varieties: List<Name>) -> Reply {
+  log_in(donor).post("/exchanges/winter/posted", posting(recipient, varieties))
+}
+
+// Each of a member's cuttings, as in "cox:due:ann". A "+" marks a partner.
+fn share_of(name: Str) -> Text {
+  share = json.decode_strict<SeenShare>(log_in(name).get(share_path).body)
+  share.cuttings
+    .map(cutting => {
+      mark = if cutting.partner_of is none { "" } else { "+" }
+      "{mark}{cutting.variety}:{cutting.status}:{cutting.donor else "null"}"
+    })
+    .join(" ")
+}
+
+fn cox_and_fiesta() -> List<(Text, Entry)> {
+  [offers("ann", [("cox", 1)]), offers("cy", [("fiesta", 1)]), wants("bo", ["cox"])]
+}
+
+const cox_posted = `{"sticks":{},"parcels":[],"posted":[{"recipient":"bo","varieties":["cox"]}]}`
+
+test "a posted cutting stays posted when its donor leaves, and keeps its pair due" with scenarios {
+  after_deal(cox_and_fiesta(), () => {
+    for _ in 0..2 {
+      reply = post("ann", "bo", ["cox"])
+      expect reply.status() == 200 and reply.body == cox_posted
+    }
+
+    expect packing_list_of("ann") == cox_posted
+    leave("ann")
+    for _ in 0..2 {
+      expect share_of("bo") == "cox:posted:null +fiesta:due:cy"
+      expect packing_list_of("cy") == only_for_bo("fiesta")
+      kill()
+      start([])
+    }
+  })
+}
+
+test "only what's due from the caller can be posted, and each refusal is the same" with scenarios {
+  with_server(() => {
+    open_with(cox_and_fiesta())
+    early = post("ann", "bo", ["cox"])
+    expect early.status() == 409 and early.text_at("error") == "not_dealt"
+    close_and_deal()
+
+    refusal = post("ann", "bo", ["cox", "fiesta"])
+    expect refusal.status() == 409 and refusal.text_at("error") == "not_due"
+    expect share_of("bo") == "cox:due:ann +fiesta:due:cy"
+    for name in ["cy", "zed", "ann", "curator", ""] {
+      reply = post("ann", name, ["cox"])
+      expect reply.status() == 409 and reply.body == refusal.body
+    }
+
+    expect post("ann", "bo", []).status() == 400
+    expect post("curator", "bo", ["cox"]).status() == 404
+
+    // Nor can it be once it's withheld, or its recipient has gone.
+    leave(each("cy", "bo"))
+    expect post("ann", "bo", ["cox"]).body == refusal.body
+  })
+}
+
+test "part of a parcel can be posted, to a member of any name" with scenarios {
+  bo = each("bo", "Bo", "bo@example.com")
+  after_deal([offers("ann", [("cox", 1), ("fiesta", 1)]), wants(bo, ["cox"])], () => {
+    list = post("ann", bo, ["fiesta", "fiesta"])
+    expect list.json_at("sticks") == `{"cox":1}`
+      and list.json_at("parcels.0.varieties") == `["cox"]`
+    expect list.json_at("posted.0") == posting(bo, ["fiesta"])
+    expect post("ann", bo, ["fiesta", "cox"]).json_at("posted.0") == posting(bo, ["cox", "fiesta"])
+  })
+}
+
 // ## Whole exchanges
 // These compare what each member reads with the plain deal of what the members sent. They know a
 // member only by their name and the turn that their share shows.
@@ -559,7 +682,13 @@ data Player { client: TestClient, entry: Entry }
 data SeenCutting { variety: Name, donor: Text?, partner_of: Name?, status: Text }
 data SeenShare is Json { turn: Int, cuttings: List<SeenCutting>, missed: List<Miss> }
 data SeenParcel { recipient: Text, ship_to: Text, varieties: List<Name> }
-data SeenList is Json { sticks: Map<Name, Int>, parcels: List<SeenParcel> }
+data SeenPosted is Json { recipient: Text, varieties: List<Name> }
+
+data SeenList is Json {
+  sticks: Map<Name, Int>,
+  parcels: List<SeenParcel>,
+  posted: List<SeenPosted>,
+}
 
 // `players` are in the order of turns, and `leavers` names those who have left since the deal.
 fn expect_plain_results(path: Str, catalog: Catalog, players: [Player], leavers: [Text]) {
@@ -603,7 +732,7 @@ fn plain_packing_list(
   donor: Int,
   gone: [Int],
 ) -> SeenList {
-  var list = SeenList { sticks: Map(), parcels: [] }
+  var list = SeenList { sticks: Map(), parcels: [], posted: [] }
   for place, player in players {
     varieties = names.filter(name => due[place].any(c => c.variety == name and c.donor == donor))
     if varieties.is_empty() or gone.has(place) { continue }
@@ -694,12 +823,22 @@ test "shares and packing lists agree with the plain deal" (seed: Int) with scena
 // Each of these runs in two worlds, which differ only in one member's entry. Then the others try
 // every route, and the test fails if they're sent anything different.
 
+// The search can't make up these requests by itself.
+fn ask_about(name: Str, outsiders: [TestClient]) {
+  for outsider in outsiders {
+    for variety in ["rare", "cox"] {
+      _ = outsider.post("/exchanges/winter/posted", posting(name, [variety]))
+    }
+  }
+}
+
 test "nobody else can tell that Ann has entered, not even the curator" with scenarios {
   fields = each(offers_both, wants_cox)
   two_worlds.run(with_server, worlds => {
     (curator, ann, bo) = (open_exchange(), sign_up("ann"), sign_up("bo"))
     _ = enter(bo, wants_cox)
     _ = worlds.secretly(owner: ann, outsiders: [bo, curator, anonymous()], () => enter(ann, fields))
+    ask_about("ann", [bo, curator])
   })
 }
 
@@ -738,6 +877,8 @@ test "a donor learns nothing of Bo's entry but his address and what to send him"
       expect ann.get(packing_path).int_at("parcels.0.varieties.size") == 2
       for outsider in [ann, cy, curator] { expect outsider.delete(entry_path).status() == 409 }
     }
+
+    ask_about("bo", [ann, cy, curator])
   })
 }
 
@@ -756,6 +897,7 @@ test "after the deal, those who send Bo nothing can't tell his address or what h
     wait_for_deal(curator)
     expect cy.get(share_path).text_at("cuttings.0.donor") == "bo"
     for outsider in [cy, curator] { expect outsider.delete(entry_path).status() == 409 }
+    ask_about("bo", [cy, curator])
   })
 }
 
@@ -991,6 +1133,7 @@ fn set_up_customer(name: Str) -> Customer {
   _ = (enter(owner, offers_both, past), enter(neighbor, wants_cox, past))
   _ = curator.post("/exchanges/{past}/close", "")
   expect becomes_true(1m, () => neighbor.get("/exchanges/{past}/share").status() == 200)
+  expect owner.post("/exchanges/{past}/posted", posting(neighbor.name, ["cox"])).status() == 200
 
   Customer {
     people: [owner, neighbor],

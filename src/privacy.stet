@@ -10,7 +10,7 @@ import ./deal { Share }
 import ./entry { Entry }
 import ./results { PackingList, ShareView }
 import ./saved_promises {
-  cuttings_due, has_lost_a_cutting, parcel_due, parcels_due, saved_entry, saved_order,
+  cuttings_coming, has_lost_a_cutting, parcel_due, parcels_due, saved_entry, saved_order,
   varieties_due, whole_share_is_due,
 }
 import ./state { State }
@@ -97,8 +97,8 @@ pub fn entry_is_hidden(
   prove has_lost_wood or not sends_other_wood
   prove every recipient: Text {
     if visit.exchange != exchange or recipient != member {
-      cuttings_due(state, members, visit.exchange, recipient)
-        == cuttings_due(old state, members, visit.exchange, recipient)
+      cuttings_coming(state, members, visit.exchange, recipient)
+        == cuttings_coming(old state, members, visit.exchange, recipient)
     }
   }
 

@@ -1,7 +1,7 @@
 // What the deal promises each member, in terms of the curator's tables and that member's entry.
 // These definitions are only for claims, and share no code with the deal that they judge.
 import ./catalog { Catalog, Name }
-import ./deal { Cutting, Share }
+import ./deal { Cutting, CuttingStatus, Share }
 import ./entry { Check, Entry, Tree, Wish }
 import ./stock { Place }
 
@@ -146,8 +146,14 @@ pub spec fn sticks_offered(entries: [Entry], donor: Int, name: Name) -> Int {
   if 0 <= donor < entries.size { entries[donor].offers.get(name) else 0 } else { 0 }
 }
 
+pub spec fn sticks_with(status: CuttingStatus, cuttings: [Cutting], donor: Int, name: Name) -> Int {
+  cuttings.count(cutting => {
+    cutting.status == status and cutting.donor == donor and cutting.variety == name
+  })
+}
+
 pub spec fn sticks_asked(cuttings: [Cutting], donor: Int, name: Name) -> Int {
-  cuttings.count(cutting => cutting.donor == donor and cutting.variety == name)
+  sticks_with(:due, cuttings, donor, name)
 }
 
 pub spec fn total_asked(shares: [Share], donor: Int, name: Name) -> Int {
@@ -219,7 +225,7 @@ pub spec fn grants_highest_first(catalog: Catalog, entries: [Entry], shares: [Sh
 // `dealt` is all of one member's cuttings, and `has_left` says which places' members have gone.
 
 pub spec fn is_lost(has_left: [Bool], cutting: Cutting) -> Bool {
-  has_left.get(cutting.donor) == true
+  cutting.status is :due and has_left.get(cutting.donor) == true
 }
 
 pub spec fn are_a_pair(one: Cutting, other: Cutting) -> Bool {
@@ -251,12 +257,12 @@ pub spec fn is_safe_to_send(
   every cutting in sent {
     dealt.has(cutting)
       and not is_lost(has_left, cutting)
-      and has_all_it_needs(catalog, entry, dealt, sent, cutting)
+      and (cutting.status is :posted or has_all_it_needs(catalog, entry, dealt, sent, cutting))
   }
 }
 
 // A share that has lost nothing is sent whole. Otherwise a cutting is sent if there's any safe way.
-pub spec fn is_due(
+pub spec fn is_sent(
   catalog: Catalog,
   entry: Entry,
   dealt: [Cutting],

@@ -3,11 +3,11 @@ import json { Json }
 import server/http { Request, SignedIn }
 import server/members { Members }
 import server/verbs { Verbs }
-import ./access { Parcel }
+import ./access { Parcel, PostedParcel }
 import ./catalog { Name }
-import ./deal { Miss }
+import ./deal { CuttingStatus, Miss }
 import ./saved_promises {
-  cuttings_due, sticks_to_send, sticks_dealt, is_valid, saved_entry, saved_order, saved_share,
+  cuttings_coming, sticks_to_send, sticks_dealt, is_valid, saved_entry, saved_order, saved_share,
   sticks_packed, total_dealt,
 }
 import ./state { database, State }
@@ -17,9 +17,6 @@ pub fn add_routes(edit router: http.Router<Text>) {
   router.read("GET /exchanges/:exchange/share", show_share)
   router.read("GET /exchanges/:exchange/packing-list", show_packing_list)
 }
-
-// A cutting is lost if its donor has left, and withheld if it needs one that isn't coming.
-pub type CuttingStatus = due | withheld | lost
 
 // `donor` is null if they've since deleted their account.
 pub data CuttingView { variety: Name, donor: Text?, partner_of: Name?, status: CuttingStatus }
@@ -57,7 +54,7 @@ pub fn share_view(
           and shown.donor == members.get(donor)?.name
           and (shown.status is :lost) == (shown.donor is none)
           and (shown.status is :due)
-            == cuttings_due(state, members, exchange, caller.id).has(cutting)
+            == cuttings_coming(state, members, exchange, caller.id).has(cutting)
       }
   }
 
@@ -69,13 +66,15 @@ pub fn share_view(
   }
 
   has_left = access.who_has_left(members, order)
-  due = withholding.still_due(state.tables_of(exchange), entry, share.cuttings, has_left)
-  prove due == cuttings_due(state, members, exchange, caller.id)
+  due = withholding.still_coming(state.tables_of(exchange), entry, share.cuttings, has_left)
+  prove due == cuttings_coming(state, members, exchange, caller.id)
   cuttings = share.cuttings.map(cutting => CuttingView {
     variety: cutting.variety,
     donor: members.get(order[cutting.donor])?.name,
     partner_of: cutting.partner_of,
-    status: if has_left[cutting.donor] {
+    status: if cutting.status is :posted {
+      :posted
+    } else if has_left[cutting.donor] {
       :lost
     } else if due.has(cutting) {
       :due
@@ -88,7 +87,9 @@ pub fn share_view(
 }
 
 // `sticks` is how many of each variety to cut, for all of the parcels together.
-pub data PackingList is Json { sticks: Map<Name, Int>, parcels: List<Parcel> }
+pub data PackingList { sticks: Map<Name, Int>, parcels: List<Parcel>, posted: List<PostedParcel> }
+
+pub PackingList is Json
 
 fn show_packing_list(caller: SignedIn<Text>, request: Request, exchange: Name) -> PackingList {
   members = database.members()
@@ -130,7 +131,8 @@ pub fn packing_list(
     sticks_packed(parcels, name) <= total_dealt(state, exchange, place, name)
   }
 
-  PackingList { sticks: sticks_in(parcels), parcels }
+  posted = access.own_posted(state, members, caller, exchange)
+  PackingList { sticks: sticks_in(parcels), parcels, posted }
 }
 
 fn sticks_in(parcels: [Parcel]) -> Map<Name, Int> {

@@ -7,7 +7,7 @@ import ./catalog { Catalog, Name }
 import ./deal { Cutting, Share }
 import ./entry { Entry }
 import ./promises {
-  has_all_it_needs, is_due, is_lost, is_safe_to_send, passes_checks, sticks_asked,
+  has_all_it_needs, is_sent, is_lost, is_safe_to_send, passes_checks, sticks_asked,
 }
 import ./state { State }
 
@@ -90,7 +90,7 @@ pub spec fn places_left(state: State, members: Members, exchange: Str) -> [Bool]
   saved_order(state, exchange).map(member => members.get(member) is none)
 }
 
-pub spec fn cuttings_due(
+pub spec fn cuttings_coming(
   state: State,
   members: Members,
   exchange: Str,
@@ -99,7 +99,7 @@ pub spec fn cuttings_due(
   share = saved_share(state, exchange, recipient) else return []
   entry = saved_entry(state, exchange, recipient) else return share.cuttings
   (tables, has_left) = (saved_tables(state, exchange), places_left(state, members, exchange))
-  share.cuttings.filter(cutting => is_due(tables, entry, share.cuttings, has_left, cutting))
+  share.cuttings.filter(cutting => is_sent(tables, entry, share.cuttings, has_left, cutting))
 }
 
 pub spec fn has_lost_a_cutting(
@@ -116,7 +116,7 @@ pub spec fn has_lost_a_cutting(
 pub proof fn whole_share_is_due(state: State, members: Members, exchange: Str, recipient: Str) {
   claim if not has_lost_a_cutting(state, members, exchange, recipient)
       and saved_share(state, exchange, recipient) is some(share) {
-    cuttings_due(state, members, exchange, recipient) == share.cuttings
+    cuttings_coming(state, members, exchange, recipient) == share.cuttings
   }
 }
 
@@ -132,7 +132,7 @@ pub proof fn due_cuttings_are_safe(state: State, members: Members, exchange: Str
       entry,
       share.cuttings,
       places_left(state, members, exchange),
-      cuttings_due(state, members, exchange, recipient),
+      cuttings_coming(state, members, exchange, recipient),
     )
   }
 
@@ -143,7 +143,7 @@ pub proof fn due_cuttings_are_safe(state: State, members: Members, exchange: Str
       entry,
       share.cuttings,
       places_left(state, members, exchange),
-      cuttings_due(state, members, exchange, recipient),
+      cuttings_coming(state, members, exchange, recipient),
     )
   }
 }
@@ -157,14 +157,14 @@ proof fn all_that_is_due_is_safe(
 ) {
   require passes_checks(catalog, entry, dealt)
     or any cutting in dealt { is_lost(has_left, cutting) }
-  require due == dealt.filter(cutting => is_due(catalog, entry, dealt, has_left, cutting))
+  require due == dealt.filter(cutting => is_sent(catalog, entry, dealt, has_left, cutting))
   claim is_safe_to_send(catalog, entry, dealt, has_left, due)
 
   if any cutting in dealt { is_lost(has_left, cutting) } {
     prove every sent: List<Cutting> {
       if is_safe_to_send(catalog, entry, dealt, has_left, sent) {
         every cutting in sent {
-          is_due(catalog, entry, dealt, has_left, cutting) and due.has(cutting)
+          is_sent(catalog, entry, dealt, has_left, cutting) and due.has(cutting)
         }
       }
     }
@@ -178,7 +178,7 @@ proof fn all_that_is_due_is_safe(
     prove every cutting in due {
       not is_lost(has_left, cutting) and has_all_it_needs(catalog, entry, dealt, due, cutting)
     } by {
-      unfold is_due(catalog, entry, dealt, has_left, cutting)
+      unfold is_sent(catalog, entry, dealt, has_left, cutting)
     }
   } else {
     prove due == dealt
@@ -199,7 +199,7 @@ pub spec fn sticks_to_send(
   if members.get(recipient) is none {
     0
   } else {
-    sticks_asked(cuttings_due(state, members, exchange, recipient), place, name)
+    sticks_asked(cuttings_coming(state, members, exchange, recipient), place, name)
   }
 }
 
@@ -217,7 +217,7 @@ pub spec fn is_parcel_for(
     and not parcel.varieties.is_empty()
     and every name: Name {
       parcel.varieties.count_of(name)
-        == sticks_asked(cuttings_due(state, members, exchange, recipient), place, name)
+        == sticks_asked(cuttings_coming(state, members, exchange, recipient), place, name)
     }
 }
 
@@ -249,8 +249,8 @@ pub spec fn varieties_due(
   recipient: Str,
   place: Int,
 ) -> [Name] {
-  cuttings_due(state, members, exchange, recipient)
-    .filter(cutting => cutting.donor == place)
+  cuttings_coming(state, members, exchange, recipient)
+    .filter(cutting => cutting.donor == place and cutting.status is :due)
     .map(cutting => cutting.variety)
     .sorted()
 }

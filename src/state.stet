@@ -4,6 +4,7 @@ import error
 import server/private_rows { Private }
 import server/saved_state { Tx }
 import server/store
+import ./access
 import ./catalog { Catalog, Name, Variety }
 import ./deal { Share }
 import ./entry { Entry }
@@ -156,14 +157,26 @@ pub State is saved_state.Stored {
 
     kept_shares = tx.keeps_rule(
       "a share is saved in the deal, and goes only if its member leaves",
-      shares.all_changes(before.shares, ((exchange, member), _, row) => match row {
+      shares.all_changes(before.shares, ((exchange, member), was, row) => match row {
         some(share) => share.owner == member
-          and before.exchanges.get(exchange)?.stage is some(:sealed)
+          and (was is not none or before.exchanges.get(exchange)?.stage is some(:sealed))
           and exchanges.get(exchange)?.stage is some(:dealt(_))
         none => tx.members.get(member) is none
       }),
     )
     proved require kept_shares
+
+    kept_cuttings = tx.keeps_rule(
+      "only a cutting that's due changes, and only its donor posts it",
+      shares.all_changes(before.shares, ((exchange, _), was, now) => {
+        match (before.exchanges.get(exchange)?.stage, was, now) {
+          (some(:dealt(order)), some(one), some(other)) =>
+            access.is_fair_change(one, other, order, tx.user_id)
+          else => true
+        }
+      }),
+    )
+    proved require kept_cuttings
 
     kept_own_entry = tx.keeps_rule(
       "a member changes only their own entry",

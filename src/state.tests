@@ -1,6 +1,7 @@
 // These tests break each rule in `State.rules` on purpose. The routes never do, so nothing else
 // would notice if a rule were weakened or removed.
 import server/members
+import ./deal { Cutting, CuttingStatus }
 import ./samples { apple, sample_catalog }
 
 // Returns whether the rules let `user_id` make this edit to `before`.
@@ -162,6 +163,30 @@ test "a share is saved only in the deal, and for its own member" {
   expect is_allowed(with_exchange(sealed), "", state => deal_to_ann(edit state))
   expect not is_allowed(with_exchange(sealed), "", state => deal_to_ann(edit state, "bo"))
   expect not is_allowed(dealt_by(sample_catalog()), "", state => deal_to_ann(edit state))
+}
+
+// Ann has the only place in `dealt`, so this is her wood.
+const cox = Cutting { variety: "cox", donor: 0 }
+
+fn give_bo(edit state: State, cuttings: [Cutting]) {
+  state.shares.put(("winter", "bo"), Private("bo", Share { cuttings }))
+}
+
+fn may_change(user_id: Str, was: [Cutting], now: [Cutting]) -> Bool {
+  var before = with_exchange(dealt)
+  give_bo(edit before, was)
+  is_allowed(before, user_id, state => give_bo(edit state, now))
+}
+
+test "only a cutting that's due changes, and only its donor posts it" {
+  posted = Cutting { ..cox, status: :posted }
+  expect may_change("ann", [cox], [posted]) and not may_change("bo", [cox], [posted])
+  expect not may_change("ann", [cox], []) and not may_change("ann", [cox], [cox, cox])
+  expect not may_change("ann", [cox], [Cutting { ..posted, variety: "fiesta" }])
+
+  (was, now) = (each(CuttingStatus.all[1..]), each(CuttingStatus.all))
+  expect may_change("ann", [Cutting { ..cox, status: was }], [Cutting { ..cox, status: now }])
+    == (was == now)
 }
 
 test "a deal saves the tables that it used, and they never change" {

@@ -4,18 +4,19 @@ import ./catalog { Catalog, Name }
 import ./deal { Cutting }
 import ./entry { Entry }
 import ./promises {
-  are_a_pair, can_pollinate, grows_species, has_all_it_needs, has_pollinator, has_waived, is_due,
+  are_a_pair, can_pollinate, grows_species, has_all_it_needs, has_pollinator, has_waived, is_sent,
   is_lost, is_safe_to_send, passes_checks, thrives,
 }
 
-// `has_left` says, for each place in the order of turns, whether that member has gone.
-pub fn still_due(
+// The cuttings that are posted, or still due. `has_left` says, for each place in the order of
+// turns, whether that member has gone.
+pub fn still_coming(
   catalog: Catalog,
   entry: Entry,
   dealt: [Cutting],
   has_left: [Bool],
 ) -> List<Cutting> {
-  claim result == dealt.filter(cutting => is_due(catalog, entry, dealt, has_left, cutting))
+  claim result == dealt.filter(cutting => is_sent(catalog, entry, dealt, has_left, cutting))
 
   // Nothing is sent without its pair or a pollinator, or by a donor who has left.
   claim if passes_checks(catalog, entry, dealt)
@@ -23,7 +24,7 @@ pub fn still_due(
     is_safe_to_send(catalog, entry, dealt, has_left, result)
   }
 
-  var due = dealt.filter(cutting => not has_left[cutting.donor])
+  var due = dealt.filter(cutting => cutting.status is :posted or not has_left[cutting.donor])
 
   // The deal has checked a whole share, and by the right tables even if they weren't kept.
   if due.size == dealt.size { return due }
@@ -42,9 +43,9 @@ pub fn still_due(
     if kept.size == due.size {
       prove is_safe_to_send(catalog, entry, dealt, has_left, due)
       prove every cutting in dealt {
-        due.has(cutting) == is_due(catalog, entry, dealt, has_left, cutting)
+        due.has(cutting) == is_sent(catalog, entry, dealt, has_left, cutting)
       } by {
-        unfold is_due(catalog, entry, dealt, has_left, cutting)
+        unfold is_sent(catalog, entry, dealt, has_left, cutting)
       }
 
       return due
@@ -68,7 +69,9 @@ fn without_stranded(
   dealt: [Cutting],
   due: [Cutting],
 ) -> List<Cutting> {
-  claim result == due.filter(cutting => has_all_it_needs(catalog, entry, dealt, due, cutting))
+  claim result == due.filter(cutting => {
+    cutting.status is :posted or has_all_it_needs(catalog, entry, dealt, due, cutting)
+  })
 
   sources = pollen_sources(catalog, entry, due)
   prove every name: Name {
@@ -80,9 +83,10 @@ fn without_stranded(
   }
 
   due.filter(cutting => {
-    has_its_pair(dealt, due, cutting)
-      and (waives_pollinator(entry, cutting.variety)
-        or is_pollinated_by(catalog, sources, cutting.variety))
+    cutting.status is :posted
+      or (has_its_pair(dealt, due, cutting)
+        and (waives_pollinator(entry, cutting.variety)
+          or is_pollinated_by(catalog, sources, cutting.variety)))
   })
 }
 

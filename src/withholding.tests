@@ -9,6 +9,6 @@ test "if the tables have lost a variety, it's withheld only once one of the memb
     Cutting { variety: "discovery", donor: 1 },
   ]
 
-  expect still_due(sample_catalog(), entry, dealt, [false, false, true]) == dealt
-  expect still_due(sample_catalog(), entry, dealt, [false, true, false]) == dealt[1..2]
+  expect still_coming(sample_catalog(), entry, dealt, [false, false, true]) == dealt
+  expect still_coming(sample_catalog(), entry, dealt, [false, true, false]) == dealt[1..2]
 }
