@@ -282,7 +282,7 @@ fn small_exchange() -> (TestClient, TestClient, TestClient) {
   (curator, ann, bo)
 }
 
-const cox_with_partner = `[{"variety":"cox","donor":"ann","partner_of":null,"status":"due"},{"variety":"discovery","donor":"ann","partner_of":"cox","status":"due"}]`
+const cox_with_partner = `[{"variety":"cox","donor":"ann","partner_of":null,"status":"due","stranded":false},{"variety":"discovery","donor":"ann","partner_of":"cox","status":"due","stranded":false}]`
 
 test "an exchange is dealt at its closing time, even if the server was down then" with scenarios {
   with_server(() => {
@@ -610,6 +610,7 @@ fn share_of(name: Str) -> Text {
     .map(cutting => {
       mark = if cutting.partner_of is none { "" } else { "+" }
       "{mark}{cutting.variety}:{cutting.status}:{cutting.donor else "null"}"
+        + if cutting.stranded { ":stranded" } else { "" }
     })
     .join(" ")
 }
@@ -635,6 +636,29 @@ test "a posted cutting stays posted when its donor leaves, and keeps its pair du
       kill()
       start([])
     }
+  })
+}
+
+test "a posted cutting is stranded if its pollinator is lost" with scenarios {
+  after_deal(cox_and_fiesta(), () => {
+    _ = post("ann", "bo", ["cox"])
+    leave("cy")
+    expect share_of("bo") == "cox:posted:ann:stranded +fiesta:lost:null"
+  })
+}
+
+test "a posted cutting that has lost its pair still pollinates others, and needs them"
+    with scenarios {
+  bo = wants("bo", ["cox", "fiesta", "gala", "bramley"])
+  after_deal(cox_and_fiesta()[..2] + [offers("di", [("gala", 1), ("bramley", 1)]), bo], () => {
+    _ = post("ann", "bo", ["cox"])
+    leave("cy")
+    expect share_of("bo") == "cox:posted:ann +fiesta:lost:null gala:due:di bramley:due:di"
+
+    _ = post("di", "bo", ["bramley"])
+    leave("di")
+    expect share_of("bo")
+      == "cox:posted:ann:stranded +fiesta:lost:null gala:lost:null bramley:posted:null"
   })
 }
 
@@ -679,7 +703,7 @@ test "part of a parcel can be posted, to a member of any name" with scenarios {
 
 data Player { client: TestClient, entry: Entry }
 
-data SeenCutting { variety: Name, donor: Text?, partner_of: Name?, status: Text }
+data SeenCutting { variety: Name, donor: Text?, partner_of: Name?, status: Text, stranded: Bool }
 data SeenShare is Json { turn: Int, cuttings: List<SeenCutting>, missed: List<Miss> }
 data SeenParcel { recipient: Text, ship_to: Text, varieties: List<Name> }
 data SeenPosted is Json { recipient: Text, varieties: List<Name> }
@@ -714,6 +738,7 @@ fn expect_plain_results(path: Str, catalog: Catalog, players: [Player], leavers:
         } else {
           "withheld"
         },
+        stranded: false,
       }
     })
 

@@ -247,6 +247,13 @@ pub spec fn has_all_it_needs(
       or has_waived(entry, cutting.variety, :pollinator))
 }
 
+// It's on its way, though nothing that's `sent` or growing there will pollinate it.
+pub spec fn is_stranded(catalog: Catalog, entry: Entry, sent: [Cutting], cutting: Cutting) -> Bool {
+  cutting.status is :posted
+    and not has_pollinator(catalog, entry, sent, cutting.variety)
+    and not has_waived(entry, cutting.variety, :pollinator)
+}
+
 pub spec fn is_safe_to_send(
   catalog: Catalog,
   entry: Entry,

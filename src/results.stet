@@ -19,7 +19,14 @@ pub fn add_routes(edit router: http.Router<Text>) {
 }
 
 // `donor` is null if they've since deleted their account.
-pub data CuttingView { variety: Name, donor: Text?, partner_of: Name?, status: CuttingStatus }
+pub data CuttingView {
+  variety: Name,
+  donor: Text?,
+  partner_of: Name?,
+  status: CuttingStatus,
+  stranded: Bool,
+}
+
 CuttingView is Json { writes_null = true }
 
 pub data ShareView is Json { turn: Int, cuttings: List<CuttingView>, missed: List<Miss> }
@@ -65,9 +72,13 @@ pub fn share_view(
     panic("a share is removed along with its entry")
   }
 
-  has_left = access.who_has_left(members, order)
-  due = withholding.still_coming(state.tables_of(exchange), entry, share.cuttings, has_left)
-  prove due == cuttings_coming(state, members, exchange, caller.id)
+  (tables, has_left) = (state.tables_of(exchange), access.who_has_left(members, order))
+  coming = withholding.still_coming(tables, entry, share.cuttings, has_left)
+  prove coming == cuttings_coming(state, members, exchange, caller.id)
+
+  // The deal checked a whole share by the right tables, so today's don't overrule it.
+  is_vouched_for = not state.dealt_tables.has(exchange) and coming.size == share.cuttings.size
+  stranded = withholding.stranded(tables, entry, coming)
   cuttings = share.cuttings.map(cutting => CuttingView {
     variety: cutting.variety,
     donor: members.get(order[cutting.donor])?.name,
@@ -76,11 +87,12 @@ pub fn share_view(
       :posted
     } else if has_left[cutting.donor] {
       :lost
-    } else if due.has(cutting) {
+    } else if coming.has(cutting) {
       :due
     } else {
       :withheld
     },
+    stranded: stranded.has(cutting) and not is_vouched_for,
   })
 
   ShareView { turn: place + 1, cuttings, missed: share.missed }

@@ -5,7 +5,7 @@ import ./deal { Cutting }
 import ./entry { Entry }
 import ./promises {
   are_a_pair, can_pollinate, grows_species, has_all_it_needs, has_pollinator, has_waived, is_sent,
-  is_lost, is_safe_to_send, passes_checks, thrives,
+  is_lost, is_safe_to_send, is_stranded, passes_checks, thrives,
 }
 
 // The cuttings that are posted, or still due. `has_left` says, for each place in the order of
@@ -39,7 +39,7 @@ pub fn still_coming(
       }
     }
 
-    kept = without_stranded(catalog, entry, dealt, due)
+    kept = without_needy(catalog, entry, dealt, due)
     if kept.size == due.size {
       prove is_safe_to_send(catalog, entry, dealt, has_left, due)
       prove every cutting in dealt {
@@ -63,7 +63,7 @@ proof fn filters_twice(all: [Cutting], some_of: [Cutting], fewer: [Cutting]) {
     == all.filter(cutting => fewer.has(cutting))
 }
 
-fn without_stranded(
+fn without_needy(
   catalog: Catalog,
   entry: Entry,
   dealt: [Cutting],
@@ -87,6 +87,18 @@ fn without_stranded(
       or (has_its_pair(dealt, due, cutting)
         and (waives_pollinator(entry, cutting.variety)
           or is_pollinated_by(catalog, sources, cutting.variety)))
+  })
+}
+
+// The posted cuttings that would have been withheld for want of a pollinator.
+pub fn stranded(catalog: Catalog, entry: Entry, coming: [Cutting]) -> List<Cutting> {
+  claim result == coming.filter(cutting => is_stranded(catalog, entry, coming, cutting))
+
+  sources = pollen_sources(catalog, entry, coming)
+  coming.filter(cutting => {
+    cutting.status is :posted
+      and not waives_pollinator(entry, cutting.variety)
+      and not is_pollinated_by(catalog, sources, cutting.variety)
   })
 }
 
