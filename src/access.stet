@@ -13,6 +13,7 @@ import ./saved_promises {
 }
 import ./state { State }
 import ./stock { Place }
+import ./supply { Supply }
 import ./withholding
 
 pub fn own_entry(state: State, caller: http.SignedIn<Text>, exchange: Str) -> Entry {
@@ -191,20 +192,26 @@ fn posted_to(
 pub fn is_fair_change(was: Private<Share>, now: Private<Share>, order: [Text], user: Str) -> Bool {
   (before, after) = (contents(was).cuttings, contents(now).cuttings)
   before.size == after.size and every i, cutting in before {
-    after[i] == cutting
-      or (cutting.status is :due
-        and after[i] == Cutting { ..cutting, status: :posted }
-        and order.get(cutting.donor) == user)
+    match (cutting.status, after[i].status) {
+      (:due, :posted) =>
+        after[i] == Cutting { ..cutting, status: :posted } and order.get(cutting.donor) == user
+      (:due, status) => after[i] == Cutting { ..cutting, status }
+      else => after[i] == cutting
+    }
   }
 }
 
-// Anyone's entry and share. main.stet keeps these for the deal and the changes that follow it.
+// Anyone's entry, share and supply. main.stet keeps these for the deal and the changes after it.
 pub fn sealed_entry(state: State, exchange: Str, member: Str) -> Entry {
   contents(state.entries.get((exchange, member)) else panic("this member has entered"))
 }
 
 pub fn dealt_share(state: State, exchange: Str, member: Str) -> Share {
   contents(state.shares.get((exchange, member)) else panic("this member was dealt in"))
+}
+
+pub fn supply_of(state: State, exchange: Str, member: Str) -> Supply {
+  contents(state.supplies.get((exchange, member)) else return Supply {})
 }
 
 fn contents<T: Copy>(stored: Private<T>) -> T {

@@ -21,6 +21,12 @@ pub data Cutting {
   status: CuttingStatus = :due,
 }
 
+pub fn Cutting.is_coming(self) -> Bool { @status is :due | :posted }
+
+pub fn Cutting.is_paired_with(self, other: Cutting) -> Bool {
+  @partner_of == other.variety or other.partner_of == @variety
+}
+
 pub type Obstacle = unlisted | too_cold | incompatible | no_wood | no_pollinator
 pub data Miss { variety: Name, reason: Obstacle }
 

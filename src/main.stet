@@ -18,11 +18,12 @@ import ./exchanges
 import ./join_code { JoinCode }
 import ./posting
 import ./privacy
+import ./repairs
 import ./results
 import ./state { curator_role, database }
 import ./varieties
 
-// These are the only ways to look inside an entry or a share.
+// These are the only ways to look inside an entry, a share or a supply.
 claim never uses private_rows.read_as except [
   access.own_entry,
   access.own_share,
@@ -31,6 +32,7 @@ claim never uses private_rows.read_as except [
   access.is_fair_change,
   closing.work_out,
   posting.mark_posted,
+  repairs.set_supply,
 ]
 
 fn add_routes(edit router: http.Router<Text>) {
@@ -40,6 +42,7 @@ fn add_routes(edit router: http.Router<Text>) {
   entries.add_routes(edit router)
   results.add_routes(edit router)
   posting.add_routes(edit router)
+  repairs.add_routes(edit router)
   closing.add_tasks(edit router)
   router.health("/healthz", () => true)
 }

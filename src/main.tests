@@ -697,6 +697,68 @@ test "part of a parcel can be posted, to a member of any name" with scenarios {
   })
 }
 
+// ## Short wood
+
+fn supply_path(variety: Str, exchange: Str = "winter") -> Text {
+  "/exchanges/{exchange}/supply/{variety}"
+}
+
+fn sticks_of(count: Int) -> Text { json.object().put("sticks", count).finish() }
+
+fn supply(donor: Str, variety: Str, count: Int) -> Reply {
+  log_in(donor).put(supply_path(variety), sticks_of(count))
+}
+
+fn is_bad_count(reply: Reply) -> Bool {
+  reply.status() == 400 and reply.text_at("field") == "sticks"
+}
+
+test "a supply is from the number posted up to the number offered" with scenarios {
+  with_server(() => {
+    open_with(cox_and_fiesta())
+    early = supply("ann", "cox", 1)
+    expect early.status() == 409 and early.text_at("error") == "not_dealt"
+    close_and_deal()
+
+    expect is_bad_count(supply("ann", "cox", 2)) and is_bad_count(supply("ann", "cox", -1))
+    expect supply("ann", "fiesta", 0).status() == 404
+      and supply("curator", "cox", 0).status() == 404
+    expect supply("ann", "cox", 1).body == only_for_bo("cox")
+
+    _ = post("ann", "bo", ["cox"])
+    expect is_bad_count(supply("ann", "cox", 0)) and supply("ann", "cox", 1).body == cox_posted
+
+    // Wood that was posted to a member stays spent when they leave.
+    leave("bo")
+    wait(1m)
+    expect is_bad_count(supply("ann", "cox", 0)) and supply("ann", "cox", 1).body == nothing_to_pack
+  })
+}
+
+fn in_order_of_turn(members: [Str]) -> List<Text> {
+  turns = members.map(name => (log_in(name).get(share_path).int_at("turn"), copy name))
+  turns.sorted().map(((_, name)) => name)
+}
+
+test "the latest turn falls through first, unless its pair is posted" with scenarios {
+  is_pair_posted = each(false, true)
+  donors = [offers("ann", [("cox", 2)]), offers("cy", [("fiesta", 2)])]
+  after_deal(donors + [wants("bo", ["cox"]), wants("eve", ["cox"])], () => {
+    [earlier, later] = in_order_of_turn(["bo", "eve"]) else panic("there are two")
+    if is_pair_posted { _ = post("cy", later, ["fiesta"]) }
+    (keeper, loser) = if is_pair_posted { (later, earlier) } else { (earlier, later) }
+
+    // The loss stays, even if the wood turns up again.
+    for count in [1, 2] {
+      list = supply("ann", "cox", count)
+      expect list.json_at("sticks") == `{"cox":1}` and list.text_at("parcels.0.recipient") == keeper
+      expect share_of(loser) == "cox:lost:ann +fiesta:withheld:cy"
+      expect share_of(keeper)
+        == "cox:due:ann +fiesta:{if is_pair_posted { "posted" } else { "due" }}:cy"
+    }
+  })
+}
+
 // ## Whole exchanges
 // These compare what each member reads with the plain deal of what the members sent. They know a
 // member only by their name and the turn that their share shows.
@@ -853,6 +915,7 @@ fn ask_about(name: Str, outsiders: [TestClient]) {
   for outsider in outsiders {
     for variety in ["rare", "cox"] {
       _ = outsider.post("/exchanges/winter/posted", posting(name, [variety]))
+      _ = outsider.put(supply_path(variety), sticks_of(1))
     }
   }
 }
@@ -1159,6 +1222,7 @@ fn set_up_customer(name: Str) -> Customer {
   _ = curator.post("/exchanges/{past}/close", "")
   expect becomes_true(1m, () => neighbor.get("/exchanges/{past}/share").status() == 200)
   expect owner.post("/exchanges/{past}/posted", posting(neighbor.name, ["cox"])).status() == 200
+  expect owner.put(supply_path("discovery", past), sticks_of(1)).status() == 200
 
   Customer {
     people: [owner, neighbor],
@@ -1175,8 +1239,13 @@ fn set_up_customer(name: Str) -> Customer {
 test "each route keeps members apart" with scenarios {
   set_time_limit(5m)
 
-  // Every member may enter any exchange, so its name is no secret.
-  access_test.run(with_server, set_up_customer, [:shared_input("/exchanges/*", "exchange")])
+  access_test.run(with_server, set_up_customer, [
+    // Every member may enter any exchange, so its name is no secret.
+    :shared_input("/exchanges/*", "exchange"),
+
+    // This is a count, which the test would take for an id, since two members offer as many.
+    :shared_input("PUT /exchanges/:exchange/supply/:variety", "sticks"),
+  ])
 }
 
 test "no sequence of requests breaks a rule" (seed: request_search.Seed) with scenarios {

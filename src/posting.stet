@@ -7,7 +7,6 @@ import server/private_rows { Private }
 import server/verbs { Verbs }
 import ./access
 import ./catalog { Name }
-import ./deal { Cutting }
 import ./results
 import ./state { database, State }
 import ./withholding
@@ -48,16 +47,17 @@ pub fn mark_posted(
     fail not_due()
   }
 
-  share.cuttings = share.cuttings.map(cutting => {
+  var supply = access.supply_of(state, exchange, donor)
+  for edit cutting in share.cuttings {
     if cutting.status is :due
         and cutting.donor == place
         and posting.varieties.has(cutting.variety) {
-      Cutting { ..cutting, status: :posted }
-    } else {
-      cutting
+      cutting.status = :posted
+      supply.posted.get_or_insert(cutting.variety, 0) += 1
     }
-  })
+  }
 
+  state.supplies.put((exchange, donor), Private(donor, supply))
   state.shares.put((exchange, recipient), Private(recipient, share))
 }
 

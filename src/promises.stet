@@ -224,6 +224,9 @@ pub spec fn grants_highest_first(catalog: Catalog, entries: [Entry], shares: [Sh
 // ## After donors have left
 // `dealt` is all of one member's cuttings, and `has_left` says which places' members have gone.
 
+// It was posted or due when its share was saved.
+pub spec fn is_live(cutting: Cutting) -> Bool { cutting.status is not :withheld | :lost }
+
 pub spec fn is_lost(has_left: [Bool], cutting: Cutting) -> Bool {
   cutting.status is :due and has_left.get(cutting.donor) == true
 }
@@ -263,6 +266,7 @@ pub spec fn is_safe_to_send(
 ) -> Bool {
   every cutting in sent {
     dealt.has(cutting)
+      and is_live(cutting)
       and not is_lost(has_left, cutting)
       and (cutting.status is :posted or has_all_it_needs(catalog, entry, dealt, sent, cutting))
   }
@@ -277,7 +281,8 @@ pub spec fn is_sent(
   cutting: Cutting,
 ) -> Bool {
   opaque
-  (every other in dealt { not is_lost(has_left, other) }) or any sent: List<Cutting> {
-    sent.has(cutting) and is_safe_to_send(catalog, entry, dealt, has_left, sent)
-  }
+  (is_live(cutting) and every other in dealt { not is_lost(has_left, other) })
+    or any sent: List<Cutting> {
+      sent.has(cutting) and is_safe_to_send(catalog, entry, dealt, has_left, sent)
+    }
 }

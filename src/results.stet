@@ -83,12 +83,10 @@ pub fn share_view(
     variety: cutting.variety,
     donor: members.get(order[cutting.donor])?.name,
     partner_of: cutting.partner_of,
-    status: if cutting.status is :posted {
-      :posted
-    } else if has_left[cutting.donor] {
+    status: if coming.has(cutting) {
+      cutting.status
+    } else if cutting.status is :lost or has_left[cutting.donor] {
       :lost
-    } else if coming.has(cutting) {
-      :due
     } else {
       :withheld
     },

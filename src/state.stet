@@ -9,6 +9,7 @@ import ./catalog { Catalog, Name, Variety }
 import ./deal { Share }
 import ./entry { Entry }
 import ./saved_promises { is_valid, saved_tables }
+import ./supply { Supply }
 
 pub const curator_role = 1
 
@@ -47,6 +48,7 @@ pub type State {
   // By exchange and member. Only access.stet can look inside a private row.
   pub entries: store.Table<(Text, Text), Private<Entry>> = store.Table(),
   pub shares: store.Table<(Text, Text), Private<Share>> = store.Table(),
+  pub supplies: store.Table<(Text, Text), Private<Supply>> = store.Table(),
 }
 
 pub State is store.Tables
@@ -85,10 +87,11 @@ pub fn State.remove_member(edit self, edit tx: Tx, _member_id: Str) {
   if tx.members.get(tx.user_id) is not none { panic("their account has been removed") }
 
   // A new table won't compile until it's listed here.
-  State { varieties: _, exchanges: _, dealt_tables: _, entries: _, shares: _ } = self
+  State { varieties: _, exchanges: _, dealt_tables: _, entries: _, shares: _, supplies: _ } = self
   for exchange in @exchanges.all().keys() {
     @entries.remove((exchange, tx.user_id))
     @shares.remove((exchange, tx.user_id))
+    @supplies.remove((exchange, tx.user_id))
   }
 }
 
@@ -101,7 +104,7 @@ pub State is saved_state.Stored {
   // request can meet. That gets 409 and the rule's message.
   fn rules(before: State, after: State, edit tx: Tx) {
     // A new table won't compile until it's listed here.
-    State { varieties, exchanges, dealt_tables, entries, shares } = after
+    State { varieties, exchanges, dealt_tables, entries, shares, supplies } = after
     is_curator = tx.role >= curator_role
 
     kept_tables = tx.keeps_rule(
@@ -177,6 +180,17 @@ pub State is saved_state.Stored {
       }),
     )
     proved require kept_cuttings
+
+    kept_supplies = tx.keeps_rule(
+      "a donor changes only their own supply, after the deal, and it goes only if they leave",
+      supplies.all_changes(before.supplies, ((exchange, member), _, row) => match row {
+        some(supply) => member == tx.user_id
+          and supply.owner == member
+          and before.exchanges.get(exchange)?.stage is some(:dealt(_))
+        none => tx.members.get(member) is none
+      }),
+    )
+    proved require kept_supplies
 
     kept_own_entry = tx.keeps_rule(
       "a member changes only their own entry",

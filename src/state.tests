@@ -69,18 +69,19 @@ test "nobody enters an exchange that's closed or doesn't exist" {
   expect not is_allowed(State {}, "ann", state => enter(edit state, "ann"))
 }
 
-test "a member who stays can't remove their entry or their share after closing" {
+test "a member who stays can't remove their entry, share or supply after closing" {
   var tx = saved_state.fake_tx("", Moment.epoch()), before = with_exchange(dealt)
   ann = members.add_account(edit tx, "ann", members.no_password(), database).id
   enter(edit before, ann)
   before.shares.put(("winter", ann), Private(ann, Share {}))
+  give_supply(edit before, ann)
 
   var after = copy before, as_ann = saved_state.fake_tx(ann, Moment.epoch())
   as_ann.members = tx.members
-  if each(true, false) {
-    after.entries.remove(("winter", ann))
-  } else {
-    after.shares.remove(("winter", ann))
+  match each(0..3) {
+    0 => after.entries.remove(("winter", ann))
+    1 => after.shares.remove(("winter", ann))
+    else => after.supplies.remove(("winter", ann))
   }
 
   saved_state.run_rules(before, after, edit as_ann)
@@ -101,6 +102,7 @@ test "a removed member's rows are deleted, and nobody else's are" {
   for member in ["ann", "bo"] {
     enter(edit state, member)
     state.shares.put(("winter", member), Private(member, Share {}))
+    give_supply(edit state, member)
   }
 
   expect is_allowed(state, "ann", after => after.remove_member(edit tx, "ann"))
@@ -108,6 +110,7 @@ test "a removed member's rows are deleted, and nobody else's are" {
   state.remove_member(edit tx, "ann")
   expect state.entries.all().keys() == [("winter", "bo")]
   expect state.shares.all().keys() == [("winter", "bo")]
+  expect state.supplies.all().keys() == [("winter", "bo")]
 }
 
 const sealed = Exchange { ..closed, stage: :sealed }
@@ -187,6 +190,19 @@ test "only a cutting that's due changes, and only its donor posts it" {
   (was, now) = (each(CuttingStatus.all[1..]), each(CuttingStatus.all))
   expect may_change("ann", [Cutting { ..cox, status: was }], [Cutting { ..cox, status: now }])
     == (was == now)
+}
+
+fn give_supply(edit state: State, member: Str) {
+  state.supplies.put(("winter", member), Private(member, Supply {}))
+}
+
+test "a donor changes only their own supply, and only after the deal" {
+  expect is_allowed(with_exchange(dealt), "ann", state => give_supply(edit state, "ann"))
+  expect not is_allowed(with_exchange(dealt), "bo", state => give_supply(edit state, "ann"))
+  expect not is_allowed(with_exchange(sealed), "ann", state => give_supply(edit state, "ann"))
+  expect not is_allowed(with_exchange(dealt), "ann", state => {
+    state.supplies.put(("winter", "ann"), Private("bo", Supply {}))
+  })
 }
 
 test "a deal saves the tables that it used, and they never change" {

@@ -1,5 +1,6 @@
-// The wood that's still on offer during the deal.
+// The wood that's still on offer during the deal, and what's spare after it.
 import ./catalog { Catalog, Name }
+import ./deal { Cutting }
 import ./entry { Entry }
 import ./promises { sticks_offered }
 
@@ -82,4 +83,48 @@ pub fn Stock.take_stick(edit self, row: Int, recipient: Place) -> Place {
   pile.sticks[giver] -= 1
   pile.total -= 1
   giver
+}
+
+// This goes by name, since an older exchange may have dealt a variety that today's tables lack.
+pub type Spare { piles: Map<Name, Pile> }
+
+// `wood` has each donor's sticks, in the order of turns.
+pub fn Spare.new(wood: [Map<Name, Size>]) -> Spare {
+  var spare = Spare { piles: Map() }
+  for donor, own in wood {
+    for name, sticks in own { spare.add(donor, name, sticks) }
+  }
+
+  spare
+}
+
+fn Spare.add(edit self, donor: Place, name: Name, sticks: Size) {
+  edit pile = @piles.get_or_insert(name, Pile {})
+  pile.sticks.get_or_insert(donor, 0) += sticks
+  pile.total += sticks
+}
+
+// Returns false if this donor has none.
+pub fn Spare.take_stick(edit self, donor: Place, name: Name) -> Bool {
+  edit pile = @piles.get(name) else return false
+  if (pile.sticks.get(donor) else 0) == 0 { return false }
+  pile.sticks[donor] -= 1
+  pile.total -= 1
+  true
+}
+
+// Takes a stick for each of these that's due.
+pub fn Spare.reserve(edit self, cuttings: [Cutting]) {
+  for cutting in cuttings {
+    if cutting.status is :due and not @take_stick(cutting.donor, cutting.variety) {
+      panic("the caller has found a stick for each")
+    }
+  }
+}
+
+// Puts back the stick of each of these that's due.
+pub fn Spare.release(edit self, cuttings: [Cutting]) {
+  for cutting in cuttings {
+    if cutting.status is :due { @add(cutting.donor, cutting.variety, 1) }
+  }
 }

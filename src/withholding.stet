@@ -1,5 +1,5 @@
-// Decides which of a member's cuttings are still sent once donors have left. Like the deal, it's a
-// pure function of the tables and the member's entry.
+// Decides which of a member's cuttings are still sent once others have fallen through. Like the
+// deal, it's a pure function of the tables and the member's entry.
 import ./catalog { Catalog, Name }
 import ./deal { Cutting }
 import ./entry { Entry }
@@ -24,10 +24,48 @@ pub fn still_coming(
     is_safe_to_send(catalog, entry, dealt, has_left, result)
   }
 
-  var due = dealt.filter(cutting => cutting.status is :posted or not has_left[cutting.donor])
+  // The deal or the last mending has checked the share as it's saved, and by the right tables even
+  // if they weren't kept.
+  if not dealt.any(cutting => has_lost_donor(has_left, cutting)) {
+    return dealt.filter(cutting => cutting.is_coming())
+  }
 
-  // The deal has checked a whole share, and by the right tables even if they weren't kept.
-  if due.size == dealt.size { return due }
+  safe_to_send(catalog, entry, dealt, has_left)
+}
+
+// The cuttings, with the statuses that they have now that these members have left.
+pub fn as_they_stand(
+  catalog: Catalog,
+  entry: Entry,
+  dealt: [Cutting],
+  has_left: [Bool],
+) -> List<Cutting> {
+  with_statuses(dealt, has_left, still_coming(catalog, entry, dealt, has_left))
+}
+
+// The cuttings, with those withheld that need one that isn't coming.
+pub fn withhold(catalog: Catalog, entry: Entry, cuttings: [Cutting]) -> List<Cutting> {
+  with_statuses(cuttings, [], safe_to_send(catalog, entry, cuttings, []))
+}
+
+fn with_statuses(dealt: [Cutting], has_left: [Bool], coming: [Cutting]) -> List<Cutting> {
+  dealt.map(cutting => {
+    if cutting.status is not :due or coming.has(cutting) { return cutting }
+    Cutting { ..cutting, status: if has_lost_donor(has_left, cutting) { :lost } else { :withheld } }
+  })
+}
+
+fn has_lost_donor(has_left: [Bool], cutting: Cutting) -> Bool {
+  cutting.status is :due and has_left.get(cutting.donor) == true
+}
+
+fn safe_to_send(
+  catalog: Catalog,
+  entry: Entry,
+  dealt: [Cutting],
+  has_left: [Bool],
+) -> List<Cutting> {
+  var due = dealt.filter(cutting => cutting.is_coming() and not has_lost_donor(has_left, cutting))
 
   // One withholding may cause another, so this goes on until a pass finds none.
   loop {
@@ -103,10 +141,7 @@ pub fn stranded(catalog: Catalog, entry: Entry, coming: [Cutting]) -> List<Cutti
 }
 
 fn has_its_pair(dealt: [Cutting], due: [Cutting], cutting: Cutting) -> Bool {
-  dealt.all(other => {
-    is_pair = other.partner_of == cutting.variety or cutting.partner_of == other.variety
-    not is_pair or due.has(other)
-  })
+  dealt.all(other => not other.is_paired_with(cutting) or due.has(other))
 }
 
 fn waives_pollinator(entry: Entry, name: Name) -> Bool {
