@@ -6,7 +6,7 @@ import ./deal { Cutting, Miss, Obstacle, Share }
 import ./entry { Check, Entry, Tree, Wish }
 import ./withholding
 
-type Model { catalog: Catalog, entries: List<Entry>, shares: List<Share> }
+pub data Model { catalog: Catalog, entries: List<Entry>, shares: List<Share> }
 
 fn Model.is_hardy(self, place: Int, name: Name) -> Bool {
   @entries[place].zone >= @catalog[name].coldest_zone
@@ -34,7 +34,7 @@ fn Model.pollinates(self, source: Name, target: Name) -> Bool {
 }
 
 // Whether `name` would be pollinated if the member also got `extra`.
-fn Model.is_pollinated(self, place: Int, name: Name, extra: List<Name> = []) -> Bool {
+pub fn Model.is_pollinated(self, place: Int, name: Name, extra: List<Name> = []) -> Bool {
   cuttings = @shares[place].cuttings.map(cutting => cutting.variety) + extra
   @catalog[name].is_self_fertile
     or @entries[place].trees.any(tree => tree is :variety(grown) and @pollinates(grown, name))
@@ -126,23 +126,26 @@ pub fn plain_deal(catalog: Catalog, entries: [Entry]) -> List<Share> {
 fn is_safe_to_send(catalog: Catalog, entry: Entry, dealt: [Cutting], parcel: [Cutting]) -> Bool {
   model = Model { catalog, entries: [entry], shares: [Share { cuttings: parcel }] }
   sent = parcel.map(cutting => cutting.variety)
-  dealt.all(c => if c.partner_of is some(wish) {
+  unposted = parcel.filter(cutting => cutting.status is :due).map(cutting => cutting.variety)
+  dealt.all(c => if c.partner_of is some(wish) and (unposted.has(wish) or unposted.has(c.variety)) {
     sent.has(wish) == sent.has(c.variety)
   } else {
     true
   })
-    and sent.all(name => {
+    and unposted.all(name => {
       model.is_pollinated(0, name)
         or entry.wishes.any(wish => wish.variety == name and wish.waive.has(:pollinator))
     })
 }
 
-// Tries every choice of the cuttings whose donors are still there, and returns the largest that's
+// Tries every choice of the cuttings that could still come, and returns the largest that's
 // safe. `gone` has the places of those who have left.
 pub fn plain_due(catalog: Catalog, entry: Entry, dealt: [Cutting], gone: [Int]) -> List<Cutting> {
   var choices: List<List<Cutting>> = [[]]
   for cutting in dealt {
-    if not gone.has(cutting.donor) { choices += choices.map(choice => choice + [cutting]) }
+    if cutting.status is :posted or (cutting.status is :due and not gone.has(cutting.donor)) {
+      choices += choices.map(choice => choice + [cutting])
+    }
   }
 
   safe = choices.filter(choice => is_safe_to_send(catalog, entry, dealt, choice))
@@ -188,7 +191,7 @@ pub fn draw_entry(edit rng: random.Rng) -> Entry {
   }
 }
 
-fn draw_world(edit rng: random.Rng) -> (Catalog, List<Entry>) {
+pub fn draw_world(edit rng: random.Rng) -> (Catalog, List<Entry>) {
   catalog = Map.of(names[..7], name => (name, draw_variety(edit rng)))
   (catalog, List.filled_by(rng.between(1, 6), _ => draw_entry(edit rng)))
 }

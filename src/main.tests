@@ -12,9 +12,10 @@ import server/scenarios {
 }
 import server/two_worlds
 import ./catalog { Catalog, Name, Variety }
-import ./deal { Cutting, Miss }
-import ./deal_model { draw_entry, draw_variety, names, plain_deal, plain_due }
+import ./deal { Cutting, CuttingStatus, Miss }
+import ./deal_model { draw_entry, draw_variety, names }
 import ./entry { Entry, Sticks, Tree, Wish }
+import ./mending_model { Club, Step }
 import ./samples { apple, cherry }
 
 fn with_server(scenario: fn()) {
@@ -760,8 +761,8 @@ test "the latest turn falls through first, unless its pair is posted" with scena
 }
 
 // ## Whole exchanges
-// These compare what each member reads with the plain deal of what the members sent. They know a
-// member only by their name and the turn that their share shows.
+// These compare what each member reads with the plain version, given what the members sent. They
+// know a member only by their name and the turn that their share shows.
 
 data Player { client: TestClient, entry: Entry }
 
@@ -776,64 +777,70 @@ data SeenList is Json {
   posted: List<SeenPosted>,
 }
 
-// `players` are in the order of turns, and `leavers` names those who have left since the deal.
-fn expect_plain_results(path: Str, catalog: Catalog, players: [Player], leavers: [Text]) {
-  shares = plain_deal(catalog, players.map(player => player.entry))
-  gone = leavers.filter_map(name => players.find_where(player => player.client.name == name))
-  due = List.filled_by(players.size, place => {
-    plain_due(catalog, players[place].entry, shares[place].cuttings, gone)
-  })
-
-  for place, player in players {
-    if gone.has(place) { continue }
-
-    cuttings = shares[place].cuttings.map(cutting => {
-      donor = players[cutting.donor].client.name
+// `players` are in the order of turns.
+fn expect_plain_results(path: Str, players: [Player], club: Club) {
+  for place in club.present() {
+    (player, share) = (players[place], club.shares[place])
+    cuttings = share.cuttings.map(cutting => {
+      has_left = club.gone.has(cutting.donor)
       SeenCutting {
         variety: cutting.variety,
-        donor: if leavers.has(donor) { none } else { donor },
+        donor: if has_left { none } else { players[cutting.donor].client.name },
         partner_of: cutting.partner_of,
-        status: if due[place].has(cutting) {
-          "due"
-        } else if leavers.has(donor) {
-          "lost"
-        } else {
-          "withheld"
-        },
-        stranded: false,
+        status: if has_left and cutting.status is :withheld { "lost" } else { cutting.status.name },
+        stranded: club.is_stranded(place, cutting),
       }
     })
 
     expect json.decode_strict<SeenShare>(player.client.get("{path}/share").body)
-      == SeenShare { turn: place + 1, cuttings, missed: shares[place].missed }
+      == SeenShare { turn: place + 1, cuttings, missed: share.missed }
 
     list = json.decode_strict<SeenList>(player.client.get("{path}/packing-list").body)
-    expect list == plain_packing_list(players, due, place, gone)
+    expect list == plain_packing_list(players, club, place)
     expect list.sticks.all((name, sticks) => sticks <= (player.entry.offers.get(name) else 0))
   }
 }
 
-fn plain_packing_list(
-  players: [Player],
-  due: [List<Cutting>],
-  donor: Int,
-  gone: [Int],
-) -> SeenList {
-  var list = SeenList { sticks: Map(), parcels: [], posted: [] }
-  for place, player in players {
-    varieties = names.filter(name => due[place].any(c => c.variety == name and c.donor == donor))
-    if varieties.is_empty() or gone.has(place) { continue }
+fn wood_in(cuttings: [Cutting], donor: Int, status: CuttingStatus) -> List<Name> {
+  names.filter(name => cuttings.any(c => (c.variety, c.donor, c.status) == (name, donor, status)))
+}
 
-    for name in varieties { list.sticks.increment(name) }
-    list.parcels.push(SeenParcel {
-      recipient: player.client.name,
-      ship_to: player.entry.ship_to,
-      varieties,
-    })
+fn plain_packing_list(players: [Player], club: Club, donor: Int) -> SeenList {
+  var list = SeenList { sticks: Map(), parcels: [], posted: [] }
+  for place in club.present().sorted_by(place => players[place].client.name[..]) {
+    (recipient, ship_to) = (players[place].client.name, players[place].entry.ship_to)
+    due = wood_in(club.shares[place].cuttings, donor, :due)
+    posted = wood_in(club.shares[place].cuttings, donor, :posted)
+    for name in due { list.sticks.increment(name) }
+    if not due.is_empty() {
+      list.parcels.push(SeenParcel { recipient, ship_to, varieties: due })
+    }
+
+    if not posted.is_empty() {
+      list.posted.push(SeenPosted { recipient, varieties: posted })
+    }
   }
 
-  list.parcels.sort_by(parcel => parcel.recipient[..])
   list
+}
+
+// Has a few donors post wood or set their supply.
+fn carry_on(edit rng: random.Rng, path: Str, players: [Player], edit club: Club) {
+  if club.present().is_empty() { return }
+  for _ in 0..4 {
+    step = club.draw_step(edit rng)
+    reply = match step {
+      :post(donor, to, varieties) =>
+        players[donor].client.post("{path}/posted", posting(players[to].client.name, varieties))
+      :supply(donor, variety, sticks) =>
+        players[donor].client.put("{path}/supply/{variety}", sticks_of(sticks))
+      :leave(_) => continue
+    }
+
+    expect reply.status() == club.take_step(step)
+  }
+
+  expect_plain_results(path, players, club)
 }
 
 // Opens an exchange, and has most of the members enter it at the same time.
@@ -856,7 +863,7 @@ fn enter_at_random(
 }
 
 // Two exchanges close together. One member leaves before that. After the deal the curator draws new
-// tables, the power fails, and two more leave in turn.
+// tables, the power fails, and two more leave in turn, while donors post and run short.
 fn play_two_exchanges(seed: Int) {
   var rng = random.new(seed)
   curator = log_in("curator")
@@ -885,7 +892,11 @@ fn play_two_exchanges(seed: Int) {
       .sorted_by(player => player.client.get("{paths[i]}/share").int_at("turn"))
   })
 
-  for i, path in paths { expect_plain_results(path, catalog, by_turn[i], []) }
+  var clubs = by_turn.map(players => Club(catalog, players.map(player => player.entry)))
+  for i, path in paths {
+    expect_plain_results(path, by_turn[i], clubs[i])
+    carry_on(edit rng, path, by_turn[i], edit clubs[i])
+  }
 
   for name, _ in catalog {
     expect curator.put("/varieties/{name}", json.encode(draw_variety(edit rng))).status() == 200
@@ -893,15 +904,21 @@ fn play_two_exchanges(seed: Int) {
 
   power_loss()
   start([])
-  var leavers = List<Text>()
   for late in clients[3..5] {
     expect late.delete("/me").status() == 204
-    leavers.push(late.name)
-    for i, path in paths { expect_plain_results(path, catalog, by_turn[i], leavers) }
+    wait(1s)
+    for i, path in paths {
+      if by_turn[i].find_where(player => player.client.name == late.name) is some(place) {
+        _ = clubs[i].take_step(:leave(place))
+      }
+
+      expect_plain_results(path, by_turn[i], clubs[i])
+      carry_on(edit rng, path, by_turn[i], edit clubs[i])
+    }
   }
 }
 
-test "shares and packing lists agree with the plain deal" (seed: Int) with scenarios {
+test "shares and packing lists agree with the plain version" (seed: Int) with scenarios {
   set_time_limit(120s)
   with_server(() => play_two_exchanges(seed))
 }

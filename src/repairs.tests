@@ -1,0 +1,96 @@
+// These make each change to a State directly, so that they can try many worlds.
+import random
+import server/members
+import server/saved_state
+import ./deal { Cutting, CuttingStatus }
+import ./deal_model { draw_world }
+import ./mending_model { Club, Step }
+import ./posting { Posting }
+import ./state { Exchange }
+
+type Store { state: State, members: Members, order: List<Text> }
+
+// An exchange that closed at the epoch, and was dealt these shares.
+fn Store.new(club: Club) -> Store {
+  var state = State {}, tx = saved_state.fake_tx("", Moment.epoch()), order = List<Text>()
+  for place, entry in club.entries {
+    id = members.add_account(edit tx, "member{place}", members.no_password(), database).id
+    state.entries.put(("winter", id), Private(id, entry))
+    state.shares.put(("winter", id), Private(id, club.shares[place]))
+    order.push(id)
+  }
+
+  state.exchanges.put("winter", Exchange { closes_at: Moment.epoch(), stage: :dealt(order) })
+  state.dealt_tables.put("winter", Frozen.of(club.catalog))
+  Store { state, members: tx.members, order }
+}
+
+// Makes a change for one member, and checks it against the rules.
+fn Store.change(edit self, place: Int, make_edit: fn(edit State, edit Tx) fails error.Error) {
+  var tx = saved_state.fake_tx(@order[place], Moment.epoch()), after = copy @state
+  tx.members = copy @members
+  make_edit(edit after, edit tx)
+  saved_state.run_rules(@state, after, edit tx)
+  expect tx.broken_rule is none
+  (@state, @members) = (after, tx.members)
+}
+
+fn Store.delete_account(edit self, place: Int) {
+  @change(place, (_, tx) => {
+    members.remove_account(edit tx, copy tx.user_id, members.allowed_by_app(), database)
+  })
+}
+
+fn Store.take_step(edit self, step: Step) -> Int {
+  {
+    match step {
+      :post(donor, recipient, varieties) => @change(donor, (state, tx) => {
+        request = Posting { recipient: "member{recipient}", varieties }
+        posting.mark_posted(edit state, tx.members, "winter", tx.user_id, request)
+      })
+      :supply(donor, variety, sticks) =>
+        @change(donor, (state, tx) => set_supply(edit state, tx, "winter", variety, sticks))
+      :leave(place) => {
+        @delete_account(place)
+        @change(place, (state, tx) => {
+          mend_shares(edit state, tx, "winter")
+          state.remove_member(edit tx, "")
+        })
+
+        return 204
+      }
+    }
+  } catch refusal {
+    return Int(refusal.status)
+  }
+
+  200
+}
+
+fn Store.share(self, place: Int) -> Share { access.dealt_share(@state, "winter", @order[place]) }
+
+// Takes random steps in the world that this seed gives, and returns the cuttings at the end.
+fn compare(seed: Int) -> List<Cutting> {
+  var rng = random.new(seed)
+  (catalog, entries) = draw_world(edit rng)
+  var club = Club(catalog, entries), store = Store(club)
+  for _ in 0..8 {
+    if club.present().is_empty() { break }
+    step = club.draw_step(edit rng)
+    expect store.take_step(step) == club.take_step(step)
+    for place in club.present() {
+      expect store.share(place) == club.shares[place]
+      expect entries[place].offers.all((name, _) => club.spare(place, name) >= 0)
+    }
+  }
+
+  club.shares.flat_map(share => share.cuttings)
+}
+
+test "the saved shares agree with the plain version" (seed: Int) { _ = compare(seed) }
+
+test "they agree in 5,000 worlds, which have cuttings of every kind" {
+  set_time_limit(120s)
+  cuttings = List.filled_by(5_000, seed => seed).flat_map(seed => compare(seed))
+  for status in CuttingStatus.all { expect cuttings.count(it => it.status == status) > 300 }
+}
