@@ -195,7 +195,7 @@ pub fn is_fair_change(was: Private<Share>, now: Private<Share>, order: [Text], u
     match (cutting.status, after[i].status) {
       (:due, :posted) =>
         after[i] == Cutting { ..cutting, status: :posted } and order.get(cutting.donor) == user
-      (:due, status) => after[i] == Cutting { ..cutting, status }
+      (:due, status) => after[i] == Cutting { ..cutting, status, donor: after[i].donor }
       else => after[i] == cutting
     }
   }

@@ -33,6 +33,7 @@ claim never uses private_rows.read_as except [
   closing.work_out,
   posting.mark_posted,
   repairs.set_supply,
+  repairs.leave_one_exchange,
 ]
 
 fn add_routes(edit router: http.Router<Text>) {

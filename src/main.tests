@@ -760,6 +760,96 @@ test "the latest turn falls through first, unless its pair is posted" with scena
   })
 }
 
+// ## Replacements
+
+fn leave_and_wait(name: Str) {
+  leave(name)
+  wait(1s)
+}
+
+fn with_more_cox() -> List<(Text, Entry)> {
+  [offers("ann", [("cox", 3)]), offers("di", [("cox", 2)])] + cox_and_fiesta()[1..]
+}
+
+test "a cutting that falls through passes to another donor" with scenarios {
+  does_ann_leave = each(false, true)
+  after_deal(with_more_cox(), () => {
+    expect supply("ann", "cox", 1).body == only_for_bo("cox")
+    expect share_of("bo") == "cox:due:ann +fiesta:due:cy"
+    if does_ann_leave {
+      leave_and_wait("ann")
+    } else {
+      expect supply("ann", "cox", 0).body == nothing_to_pack
+      expect log_in("ann").get(entry_path).int_at("offers.cox") == 3
+    }
+
+    expect share_of("bo") == "cox:due:di +fiesta:due:cy"
+    expect packing_list_of("di") == only_for_bo("cox")
+  })
+}
+
+test "nothing is replaced from 60 days after closing" with scenarios {
+  is_late = each(false, true)
+  after_deal(with_more_cox(), () => {
+    move_clock(60 * day - if is_late { 0s } else { 1m })
+    _ = supply("ann", "cox", 0)
+    expect share_of("bo")
+      == if is_late { "cox:lost:ann +fiesta:withheld:cy" } else { "cox:due:di +fiesta:due:cy" }
+  })
+}
+
+test "a replacement isn't the member's own wood" with scenarios {
+  donors = [offers("ann", [("cox", 3)]), offers("cy", [("fiesta", 1)])]
+  after_deal(donors + [wants("bo", ["cox"], [("cox", 2)])], () => {
+    _ = supply("ann", "cox", 0)
+    expect share_of("bo") == "cox:lost:ann +fiesta:withheld:cy"
+  })
+}
+
+fn falstaff_for_two(from_ann: Sticks) -> List<(Text, Entry)> {
+  [
+    offers("ann", [("falstaff", from_ann)]),
+    offers("di", [("falstaff", 1)]),
+    wants("bo", ["falstaff"]),
+    wants("eve", ["falstaff"]),
+  ]
+}
+
+test "a leaver's wood is spare again, unless it was posted to them" with scenarios {
+  is_posted = each(false, true)
+  after_deal(falstaff_for_two(1), () => {
+    [for_bo, for_eve] = ["bo", "eve"].map(name => {
+      log_in(name).get(share_path).text_at("cuttings.0.donor")
+    }) else panic("there are two")
+
+    if is_posted { expect post(for_eve, "eve", ["falstaff"]).status() == 200 }
+    leave("eve")
+    leave_and_wait(for_bo)
+    expect share_of("bo") == if is_posted { "falstaff:lost:null" } else { "falstaff:due:{for_eve}" }
+    expect packing_list_of(for_eve)
+      == if is_posted { nothing_to_pack } else { only_for_bo("falstaff") }
+  })
+}
+
+test "a replacement that would be withheld at once isn't made" with scenarios {
+  donors = [offers("ann", [("cox", 2), ("fiesta", 1)]), offers("di", [("cox", 1)])]
+  after_deal(donors + [wants("bo", ["cox"])], () => {
+    expect share_of("bo") == "cox:due:ann +fiesta:due:ann"
+    leave_and_wait("ann")
+    expect share_of("bo") == "cox:lost:null +fiesta:lost:null"
+    expect packing_list_of("di") == nothing_to_pack
+  })
+}
+
+test "the last spare stick goes to the earlier turn" with scenarios {
+  after_deal(falstaff_for_two(3), () => {
+    members = in_order_of_turn(["bo", "eve"])
+    expect members.all(name => share_of(name) == "falstaff:due:ann")
+    leave_and_wait("ann")
+    expect members.map(name => share_of(name)) == ["falstaff:due:di", "falstaff:lost:null"]
+  })
+}
+
 // ## Whole exchanges
 // These compare what each member reads with the plain version, given what the members sent. They
 // know a member only by their name and the turn that their share shows.

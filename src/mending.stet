@@ -2,6 +2,7 @@
 import ./catalog { Catalog, Name }
 import ./deal { Cutting, Share }
 import ./entry { Entry }
+import ./replacements
 import ./stock { Place, Spare }
 import ./withholding
 
@@ -12,6 +13,7 @@ pub fn mend(
   entries: [Entry?],
   unposted: [Map<Name, Size>],
   shares: [Share],
+  is_wood_fresh: Bool,
 ) -> List<Share> {
   // Each due cutting has to get its stick afresh, and those that don't have fallen through. So
   // those whose pair is posted come first, and then the earliest turns.
@@ -25,7 +27,7 @@ pub fn mend(
   for place, share in shares {
     if mended[place] == share { continue }
     entry = entries[place] else panic("a member who has cuttings has an entry")
-    mend_share(catalog, edit spare, entry, edit mended[place])
+    mend_share(catalog, edit spare, place, entry, share, is_wood_fresh, edit mended[place])
   }
 
   mended
@@ -52,8 +54,21 @@ fn reserve(edit spare: Spare, before: [Cutting], is_pair_posted: Bool, edit cutt
 }
 
 // The wood of a cutting that's withheld is spare for the shares that follow.
-fn mend_share(catalog: Catalog, edit spare: Spare, entry: Entry, edit share: Share) {
-  cuttings = withholding.withhold(catalog, entry, share.cuttings)
+fn mend_share(
+  catalog: Catalog,
+  edit spare: Spare,
+  place: Place,
+  entry: Entry,
+  before: Share,
+  is_wood_fresh: Bool,
+  edit share: Share,
+) {
+  cuttings = if is_wood_fresh {
+    replacements.replace_fallen(catalog, spare, place, entry, before.cuttings, share.cuttings)
+  } else {
+    withholding.withhold(catalog, entry, share.cuttings)
+  }
+
   spare.release(share.cuttings)
   spare.reserve(cuttings)
   share.cuttings = cuttings

@@ -13,6 +13,7 @@ pub data Club {
   shares: List<Share>,
   supplies: Map<(Int, Name), Int> = Map(),
   gone: List<Int> = [],
+  is_wood_stale: Bool = false,
 }
 
 pub fn Club.new(catalog: Catalog, entries: [Entry]) -> Club {
@@ -115,9 +116,42 @@ fn Club.set_supply(edit self, donor: Int, name: Name, sticks: Int) -> Int {
 fn Club.mend(edit self, fallen: [(Int, Int)]) {
   for (place, at) in fallen { @shares[place].cuttings[at].status = :lost }
   for place in 0..@shares.size {
-    if fallen.all(((other, _)) => other != place) { continue }
-    @shares[place].cuttings = @withheld(place, @shares[place].cuttings)
+    positions = fallen.filter(((other, _)) => other == place).map(((_, at)) => at).sorted()
+    if positions.is_empty() { continue }
+    @shares[place].cuttings = @withheld(place, @best_replacements(place, positions))
   }
+}
+
+// Tries every choice of replacements, from the best down, until none of them would be withheld.
+fn Club.best_replacements(self, place: Int, fallen: [Int]) -> List<Cutting> {
+  lost = @shares[place].cuttings
+  if @is_wood_stale { return lost }
+
+  var choices = List.filled(1, lost)
+  for at in fallen {
+    options = @from_spare_wood(place, lost[at]) + [lost[at]]
+    choices = choices.flat_map(choice => options.map(option => {
+      choice[..at] + [option] + choice[at + 1..]
+    }))
+  }
+
+  choices.first_where(choice => {
+    mended = @withheld(place, choice)
+    fallen.all(at => mended[at] == choice[at])
+  }) else panic("the last choice replaces nothing")
+}
+
+fn Club.spares(self, place: Int, name: Name) -> List<Int> {
+  List.filled_by(@entries.size, donor => {
+    if donor == place or @gone.has(donor) { 0 } else { @spare(donor, name) }
+  })
+}
+
+// This cutting from the donor who has the most spare, if anyone has any.
+fn Club.from_spare_wood(self, place: Int, cutting: Cutting) -> List<Cutting> {
+  spares = @spares(place, cutting.variety)
+  donor = spares.find_where(sticks => sticks > 0 and sticks == spares.max()) else return []
+  [Cutting { ..cutting, donor, status: :due }]
 }
 
 fn Club.withheld(self, place: Int, cuttings: [Cutting]) -> List<Cutting> {

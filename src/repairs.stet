@@ -1,4 +1,4 @@
-// Mends the saved shares when a donor runs short.
+// Mends the saved shares when a donor runs short or leaves.
 import error
 import json { Json }
 import server/http { Request, Response, SignedIn }
@@ -17,7 +17,13 @@ import ./withholding
 
 pub fn add_routes(edit router: http.Router<Text>) {
   router.write("PUT /exchanges/:exchange/supply/:variety", put_supply)
+  database.background(edit router, operator => {
+    members.clean_up_removed(operator, database, leave_one_exchange)
+  })
 }
+
+// From this long after closing, nothing is replaced.
+const wood_keeps_for = 60 * 24h
 
 data Count is Json { sticks: Int }
 
@@ -35,8 +41,8 @@ fn put_supply(
 }
 
 pub fn set_supply(edit state: State, tx: Tx, exchange: Str, variety: Name, sticks: Int) {
-  donor = tx.user_id
-  if not state.order_of_turns(exchange).has(donor) { fail error.not_found() }
+  (donor, order) = (tx.user_id, state.order_of_turns(exchange))
+  if not order.has(donor) { fail error.not_found() }
 
   offered = error.found(access.sealed_entry(state, exchange, donor).offers.get(variety))
   var supply = access.supply_of(state, exchange, donor)
@@ -46,9 +52,27 @@ pub fn set_supply(edit state: State, tx: Tx, exchange: Str, variety: Name, stick
     fail error.with_field(refusal, "sticks")
   }
 
+  // Which cuttings are due may depend on a mending that hasn't followed a leaver yet.
+  if order.any(id => tx.members.get(id) is none and state.entries.has((exchange, id))) {
+    mend_shares(edit state, tx, exchange)
+  }
+
   supply.sticks[variety] = sticks
   state.supplies.put((exchange, donor), Private(donor, supply))
   mend_shares(edit state, tx, exchange)
+}
+
+// The library calls this as a removed member, even after a crash, until it returns false. Mending a
+// large exchange takes a while, so each has a change of its own.
+pub fn leave_one_exchange(edit state: State, edit tx: Tx, _member_id: Str) -> Bool {
+  exchanges = state.exchanges.all().keys()
+  exchange = exchanges.first_where(name => state.entries.has((name, tx.user_id))) else return false
+  if state.exchanges.get(exchange)?.stage is some(:dealt(_)) {
+    mend_shares(edit state, tx, exchange)
+  }
+
+  state.remove_member(tx, exchange)
+  true
 }
 
 fn mend_shares(edit state: State, tx: Tx, exchange: Str) {
@@ -59,7 +83,7 @@ fn mend_shares(edit state: State, tx: Tx, exchange: Str) {
     none => Map()
   })
 
-  // Earlier versions deleted a leaver's rows without saving what that did to the others' shares.
+  // Earlier versions deleted a leaver's rows without mending the others' shares. Those losses stay.
   is_long_gone = order.map(member => not state.entries.has((exchange, member)))
   shares = List.filled_by(order.size, place => match entries[place] {
     some(entry) =>
@@ -67,7 +91,8 @@ fn mend_shares(edit state: State, tx: Tx, exchange: Str) {
     none => Share {}
   })
 
-  for place, share in mending.mend(tables, entries, unposted, shares) {
+  is_wood_fresh = tx.now < error.found(state.exchanges.get(exchange)).closes_at + wood_keeps_for
+  for place, share in mending.mend(tables, entries, unposted, shares, is_wood_fresh) {
     (member, row) = (order[place], Private(order[place], share))
     if entries[place] is none {
       // What was due to them may just have gone to someone else.

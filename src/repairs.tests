@@ -8,7 +8,7 @@ import ./mending_model { Club, Step }
 import ./posting { Posting }
 import ./state { Exchange }
 
-type Store { state: State, members: Members, order: List<Text> }
+type Store { state: State, members: Members, order: List<Text>, now: Moment = Moment.epoch() }
 
 // An exchange that closed at the epoch, and was dealt these shares.
 fn Store.new(club: Club) -> Store {
@@ -27,7 +27,7 @@ fn Store.new(club: Club) -> Store {
 
 // Makes a change for one member, and checks it against the rules.
 fn Store.change(edit self, place: Int, make_edit: fn(edit State, edit Tx) fails error.Error) {
-  var tx = saved_state.fake_tx(@order[place], Moment.epoch()), after = copy @state
+  var tx = saved_state.fake_tx(@order[place], @now), after = copy @state
   tx.members = copy @members
   make_edit(edit after, edit tx)
   saved_state.run_rules(@state, after, edit tx)
@@ -41,6 +41,11 @@ fn Store.delete_account(edit self, place: Int) {
   })
 }
 
+fn Store.clean_up(edit self, place: Int) {
+  @change(place, (state, tx) => expect leave_one_exchange(edit state, edit tx, ""))
+  @change(place, (state, tx) => expect not leave_one_exchange(edit state, edit tx, ""))
+}
+
 fn Store.take_step(edit self, step: Step) -> Int {
   {
     match step {
@@ -52,11 +57,7 @@ fn Store.take_step(edit self, step: Step) -> Int {
         @change(donor, (state, tx) => set_supply(edit state, tx, "winter", variety, sticks))
       :leave(place) => {
         @delete_account(place)
-        @change(place, (state, tx) => {
-          mend_shares(edit state, tx, "winter")
-          state.remove_member(edit tx, "")
-        })
-
+        @clean_up(place)
         return 204
       }
     }
@@ -76,6 +77,10 @@ fn compare(seed: Int) -> List<Cutting> {
   var club = Club(catalog, entries), store = Store(club)
   for _ in 0..8 {
     if club.present().is_empty() { break }
+    if rng.chance(0.03) {
+      (club.is_wood_stale, store.now) = (true, Moment.epoch() + 60 * 24h)
+    }
+
     step = club.draw_step(edit rng)
     expect store.take_step(step) == club.take_step(step)
     for place in club.present() {

@@ -82,17 +82,15 @@ pub fn State.tables_of(self, exchange: Str) -> Frozen<Catalog> {
   @dealt_tables.get(exchange) else Frozen.of(@varieties.all().to_map())
 }
 
-// Deletes a removed member's rows. The library calls it as that member.
-pub fn State.remove_member(edit self, edit tx: Tx, _member_id: Str) {
+// Deletes a removed member's rows in one exchange, in a change that's made for that member.
+pub fn State.remove_member(edit self, tx: Tx, exchange: Str) {
   if tx.members.get(tx.user_id) is not none { panic("their account has been removed") }
 
   // A new table won't compile until it's listed here.
   State { varieties: _, exchanges: _, dealt_tables: _, entries: _, shares: _, supplies: _ } = self
-  for exchange in @exchanges.all().keys() {
-    @entries.remove((exchange, tx.user_id))
-    @shares.remove((exchange, tx.user_id))
-    @supplies.remove((exchange, tx.user_id))
-  }
+  @entries.remove((exchange, tx.user_id))
+  @shares.remove((exchange, tx.user_id))
+  @supplies.remove((exchange, tx.user_id))
 }
 
 pub State is saved_state.Stored {

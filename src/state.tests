@@ -105,9 +105,9 @@ test "a removed member's rows are deleted, and nobody else's are" {
     give_supply(edit state, member)
   }
 
-  expect is_allowed(state, "ann", after => after.remove_member(edit tx, "ann"))
+  expect is_allowed(state, "ann", after => after.remove_member(tx, "winter"))
 
-  state.remove_member(edit tx, "ann")
+  state.remove_member(tx, "winter")
   expect state.entries.all().keys() == [("winter", "bo")]
   expect state.shares.all().keys() == [("winter", "bo")]
   expect state.supplies.all().keys() == [("winter", "bo")]

@@ -11,6 +11,22 @@ pub type Place = Size
 type Pile { sticks: Map<Place, Size> = Map(), total: Size = 0 }
   claim @total == @sticks.values().sum()
 
+// Nobody is sent their own wood.
+fn Pile.sticks_for(self, recipient: Place) -> Int { @total - (@sticks.get(recipient) else 0) }
+
+// Whoever else has the most left, or the earliest of those.
+fn Pile.best_donor(self, recipient: Place) -> Place? {
+  var chosen: Place? = none, most = 0
+  for donor, sticks in @sticks {
+    if donor != recipient and sticks > most {
+      chosen = donor
+      most = sticks
+    }
+  }
+
+  chosen
+}
+
 pub type Stock { piles: List<Pile> }  // by row of the catalog
 
 pub spec fn Stock.left_in_row(self, row: Int, donor: Place) -> Int {
@@ -54,15 +70,14 @@ fn pile_of(name: Name, entries: [Entry]) -> Pile {
   pile
 }
 
-// How many sticks could go to this member. Nobody is sent their own wood.
+// How many sticks could go to this member.
 pub fn Stock.sticks_for(self, row: Int, recipient: Place) -> Int {
   claim if result <= 0 { @is_out_of_row(row, recipient) }
 
-  pile = @piles[row]
-  pile.total - (pile.sticks.get(recipient) else 0)
+  @piles[row].sticks_for(recipient)
 }
 
-// Takes a stick from whoever has the most left, or the earliest of those, and returns that donor.
+// Takes a stick for this member, and returns its donor.
 pub fn Stock.take_stick(edit self, row: Int, recipient: Place) -> Place {
   claim result != recipient
   claim every other_row: Int, donor: Place {
@@ -71,15 +86,7 @@ pub fn Stock.take_stick(edit self, row: Int, recipient: Place) -> Place {
   }
 
   edit pile = @piles[row]
-  var chosen: Place? = none, most = 0
-  for donor, sticks in pile.sticks {
-    if donor != recipient and sticks > most {
-      chosen = donor
-      most = sticks
-    }
-  }
-
-  giver = chosen else panic("the caller has found that there's a stick for this member")
+  giver = pile.best_donor(recipient) else panic("the caller has found a stick for this member")
   pile.sticks[giver] -= 1
   pile.total -= 1
   giver
@@ -102,6 +109,10 @@ fn Spare.add(edit self, donor: Place, name: Name, sticks: Size) {
   edit pile = @piles.get_or_insert(name, Pile {})
   pile.sticks.get_or_insert(donor, 0) += sticks
   pile.total += sticks
+}
+
+pub fn Spare.best_donor(self, name: Name, recipient: Place) -> Place? {
+  (try @piles.get(name)).best_donor(recipient)
 }
 
 // Returns false if this donor has none.

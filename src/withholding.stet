@@ -59,7 +59,8 @@ fn has_lost_donor(has_left: [Bool], cutting: Cutting) -> Bool {
   cutting.status is :due and has_left.get(cutting.donor) == true
 }
 
-fn safe_to_send(
+// The most of these cuttings that can be sent, with their pairs and their pollinators.
+pub fn safe_to_send(
   catalog: Catalog,
   entry: Entry,
   dealt: [Cutting],
