@@ -195,7 +195,8 @@ pub fn is_fair_change(was: Private<Share>, now: Private<Share>, order: [Text], u
     match (cutting.status, after[i].status) {
       (:due, :posted) =>
         after[i] == Cutting { ..cutting, status: :posted } and order.get(cutting.donor) == user
-      (:due, status) => after[i] == Cutting { ..cutting, status, donor: after[i].donor }
+      (:due, _) => after[i].partner_of == cutting.partner_of
+        and (after[i].variety == cutting.variety or cutting.partner_of is not none)
       else => after[i] == cutting
     }
   }

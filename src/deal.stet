@@ -13,12 +13,14 @@ import ./stock { Place, Stock }
 // withheld if it needs one that isn't coming.
 pub type CuttingStatus = due | posted | withheld | lost
 
-// One stick. If it came to pollinate a wish, `partner_of` is that wish's variety.
+// One stick. If it came to pollinate a wish, `partner_of` is that wish's variety. If it has been
+// swapped in since the deal, `replaces` is the variety first dealt.
 pub data Cutting {
   variety: Name,
   donor: Place,
   partner_of: Name? = none,
   status: CuttingStatus = :due,
+  replaces: Name? = none,
 }
 
 pub fn Cutting.is_coming(self) -> Bool { @status is :due | :posted }
@@ -174,19 +176,18 @@ fn consider(
   if stock.sticks_for(row, place) <= 0 { return :blocked(:no_wood) }
   if orchard.is_pollinated[row] or wish.waive.has(:pollinator) { return :granted(row, none) }
 
-  partner = find_partner(catalog, stock, place, wishes, orchard, row)
+  partner = find_partner(catalog, wishes, orchard, row, other => stock.sticks_for(other, place))
   if partner is none { :blocked(:no_pollinator) } else { :granted(row, partner) }
 }
 
 // Prefers the member's own wishes, in their order. Failing that it takes the most plentiful
 // variety, which is the least likely to be missed by someone else.
-fn find_partner(
+pub fn find_partner(
   catalog: Catalog,
-  stock: Stock,
-  place: Place,
   wishes: [Wish],
   orchard: Orchard,
   wanted: Int,
+  sticks_in_row: fn(Int) -> Int,
 ) -> Int? {
   claim if result is some(row) {
     0 <= row < catalog.size and orchard.suits_as_partner(catalog, row, wanted)
@@ -194,21 +195,19 @@ fn find_partner(
 
   claim if result is none {
     every row in 0..catalog.size {
-      if orchard.suits_as_partner(catalog, row, wanted) { stock.is_out_of_row(row, place) }
+      if orchard.suits_as_partner(catalog, row, wanted) { sticks_in_row(row) <= 0 }
     }
   }
 
   for wish in wishes {
     row = catalog.position(wish.variety) else continue
-    if orchard.suits_as_partner(catalog, row, wanted) and stock.sticks_for(row, place) > 0 {
-      return row
-    }
+    if orchard.suits_as_partner(catalog, row, wanted) and sticks_in_row(row) > 0 { return row }
   }
 
   var best: Int? = none, most = 0
   for row in 0..catalog.size {
     if not orchard.suits_as_partner(catalog, row, wanted) { continue }
-    sticks = stock.sticks_for(row, place)
+    sticks = sticks_in_row(row)
     if sticks > most {
       best = row
       most = sticks

@@ -20,11 +20,11 @@ fn Model.is_graftable(self, place: Int, name: Name) -> Bool {
   })
 }
 
-fn Model.thrives(self, place: Int, name: Name) -> Bool {
+pub fn Model.thrives(self, place: Int, name: Name) -> Bool {
   @is_hardy(place, name) and @is_graftable(place, name)
 }
 
-fn Model.pollinates(self, source: Name, target: Name) -> Bool {
+pub fn Model.pollinates(self, source: Name, target: Name) -> Bool {
   (a, b) = (@catalog.get(source) else return false, @catalog[target])
   if a.pollen_group is some(group) and b.pollen_group == group { return false }
 

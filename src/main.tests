@@ -283,7 +283,7 @@ fn small_exchange() -> (TestClient, TestClient, TestClient) {
   (curator, ann, bo)
 }
 
-const cox_with_partner = `[{"variety":"cox","donor":"ann","partner_of":null,"status":"due","stranded":false},{"variety":"discovery","donor":"ann","partner_of":"cox","status":"due","stranded":false}]`
+const cox_with_partner = `[{"variety":"cox","donor":"ann","partner_of":null,"replaces":null,"status":"due","stranded":false},{"variety":"discovery","donor":"ann","partner_of":"cox","replaces":null,"status":"due","stranded":false}]`
 
 test "an exchange is dealt at its closing time, even if the server was down then" with scenarios {
   with_server(() => {
@@ -604,13 +604,15 @@ fn post(donor: Str, recipient: Str, varieties: List<Name>) -> Reply {
   log_in(donor).post("/exchanges/winter/posted", posting(recipient, varieties))
 }
 
-// Each of a member's cuttings, as in "cox:due:ann". A "+" marks a partner.
+// Each of a member's cuttings, as in "cox:due:ann". A "+" marks a partner, and what it replaces
+// follows a "/".
 fn share_of(name: Str) -> Text {
   share = json.decode_strict<SeenShare>(log_in(name).get(share_path).body)
   share.cuttings
     .map(cutting => {
       mark = if cutting.partner_of is none { "" } else { "+" }
-      "{mark}{cutting.variety}:{cutting.status}:{cutting.donor else "null"}"
+      replaced = if cutting.replaces is some(first) { "/{first}" } else { "" }
+      "{mark}{cutting.variety}{replaced}:{cutting.status}:{cutting.donor else "null"}"
         + if cutting.stranded { ":stranded" } else { "" }
     })
     .join(" ")
@@ -850,13 +852,44 @@ test "the last spare stick goes to the earlier turn" with scenarios {
   })
 }
 
+test "a partner that can't be passed on is swapped for another variety" with scenarios {
+  donors = [
+    offers("ann", [("cox", 1)]),
+    offers("cy", [("fiesta", 3)]),
+    offers("di", [("bramley", 5), ("gala", 2), ("discovery", 1)]),
+  ]
+
+  after_deal(donors + [wants("bo", ["cox"])], () => {
+    expect share_of("bo") == "cox:due:ann +fiesta:due:cy"
+    leave_and_wait("cy")
+    expect share_of("bo") == "cox:due:ann +gala/fiesta:due:di"
+    expect log_in("bo").get(share_path).text_at("cuttings.1.partner_of") == "cox"
+    expect packing_list_of("di") == only_for_bo("gala")
+
+    expect supply("di", "gala", 0).body == only_for_bo("discovery")
+    expect share_of("bo") == "cox:due:ann +discovery/fiesta:due:di"
+    for (variety, count) in [("discovery", 0), ("gala", 2)] {
+      expect supply("di", variety, count).body == nothing_to_pack
+      expect share_of("bo") == "cox:withheld:ann +discovery/fiesta:lost:di"
+    }
+  })
+}
+
 // ## Whole exchanges
 // These compare what each member reads with the plain version, given what the members sent. They
 // know a member only by their name and the turn that their share shows.
 
 data Player { client: TestClient, entry: Entry }
 
-data SeenCutting { variety: Name, donor: Text?, partner_of: Name?, status: Text, stranded: Bool }
+data SeenCutting {
+  variety: Name,
+  donor: Text?,
+  partner_of: Name?,
+  replaces: Name?,
+  status: Text,
+  stranded: Bool,
+}
+
 data SeenShare is Json { turn: Int, cuttings: List<SeenCutting>, missed: List<Miss> }
 data SeenParcel { recipient: Text, ship_to: Text, varieties: List<Name> }
 data SeenPosted is Json { recipient: Text, varieties: List<Name> }
@@ -877,6 +910,7 @@ fn expect_plain_results(path: Str, players: [Player], club: Club) {
         variety: cutting.variety,
         donor: if has_left { none } else { players[cutting.donor].client.name },
         partner_of: cutting.partner_of,
+        replaces: cutting.replaces,
         status: if has_left and cutting.status is :withheld { "lost" } else { cutting.status.name },
         stranded: club.is_stranded(place, cutting),
       }

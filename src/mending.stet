@@ -71,5 +71,6 @@ fn mend_share(
 
   spare.release(share.cuttings)
   spare.reserve(cuttings)
+  share.missed.retain(miss => cuttings.all(cutting => cutting.variety != miss.variety))
   share.cuttings = cuttings
 }

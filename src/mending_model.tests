@@ -49,15 +49,16 @@ pub fn Club.spare(self, donor: Int, name: Name) -> Int {
   supply - @sticks(:posted, donor, name).size - @sticks(:due, donor, name).size
 }
 
-fn Club.is_pollinated(self, place: Int, cuttings: [Cutting], name: Name) -> Bool {
+// One member's orchard, with those of these cuttings that are coming.
+fn Club.orchard(self, place: Int, cuttings: [Cutting]) -> Model {
   coming = Share { cuttings: cuttings.filter(cutting => cutting.status is :due | :posted) }
-  Model { catalog: @catalog, entries: [@entries[place]], shares: [coming] }.is_pollinated(0, name)
+  Model { catalog: @catalog, entries: [@entries[place]], shares: [coming] }
 }
 
 pub fn Club.is_stranded(self, place: Int, cutting: Cutting) -> Bool {
   name = cutting.variety
   cutting.status is :posted
-    and not @is_pollinated(place, @shares[place].cuttings, name)
+    and not @orchard(place, @shares[place].cuttings).is_pollinated(0, name)
     and not @entries[place].wishes.any(wish => wish.variety == name and wish.waive.has(:pollinator))
 }
 
@@ -118,27 +119,57 @@ fn Club.mend(edit self, fallen: [(Int, Int)]) {
   for place in 0..@shares.size {
     positions = fallen.filter(((other, _)) => other == place).map(((_, at)) => at).sorted()
     if positions.is_empty() { continue }
-    @shares[place].cuttings = @withheld(place, @best_replacements(place, positions))
+    cuttings = @withheld(place, @replaced(place, positions))
+    missed =
+      @shares[place].missed.filter(miss => not cuttings.any(it => it.variety == miss.variety))
+    @shares[place] = Share { cuttings, missed }
   }
 }
 
-// Tries every choice of replacements, from the best down, until none of them would be withheld.
-fn Club.best_replacements(self, place: Int, fallen: [Int]) -> List<Cutting> {
+// Follows the ticket's steps. If a replacement would be withheld, it starts again without that one.
+fn Club.replaced(self, place: Int, fallen: [Int]) -> List<Cutting> {
   lost = @shares[place].cuttings
   if @is_wood_stale { return lost }
 
-  var choices = List.filled(1, lost)
-  for at in fallen {
-    options = @from_spare_wood(place, lost[at]) + [lost[at]]
-    choices = choices.flat_map(choice => options.map(option => {
-      choice[..at] + [option] + choice[at + 1..]
-    }))
-  }
+  var refused = List<Cutting>()
+  loop {
+    var cuttings = copy lost
+    for at in fallen {
+      cuttings[at] =
+        @from_spare_wood(place, lost[at]).first_where(it => not refused.has(it)) else continue
+    }
 
-  choices.first_where(choice => {
-    mended = @withheld(place, choice)
-    fallen.all(at => mended[at] == choice[at])
-  }) else panic("the last choice replaces nothing")
+    for at in fallen {
+      orchard = @orchard(place, cuttings)
+      has_wish = orchard.shares[0].cuttings.any(wish => lost[at].partner_of == wish.variety)
+      if cuttings[at].status is :due or not has_wish { continue }
+      cuttings[at] = @swaps(place, lost[at]).first_where(swap => {
+        orchard.is_pollinated(0, swap.variety)
+          and (lost + cuttings).all(other => other.variety != swap.variety)
+          and not refused.has(swap)
+      }) else continue
+    }
+
+    // A wish may stand once its partner has been chosen again.
+    mended = @withheld(place, cuttings)
+    failures = fallen.filter(at => mended[at] != cuttings[at]).map(at => cuttings[at])
+    refused.push(failures.min_by(cutting => cutting.partner_of is none) else return cuttings)
+  }
+}
+
+// What could take this cutting's place if it's a partner, in the deal's order of preference.
+fn Club.swaps(self, place: Int, old_one: Cutting) -> List<Cutting> {
+  wish = old_one.partner_of else return []
+  (orchard, wishes) = (@orchard(place, []), @entries[place].wishes)
+  @catalog.keys()
+    .filter(name => orchard.thrives(0, name) and orchard.pollinates(name, wish))
+    .sorted_by(name => {
+      (wishes.find_where(it => it.variety == name) else wishes.size, -@spares(place, name).sum())
+    })
+    .flat_map(variety => {
+      replaces = old_one.replaces else old_one.variety
+      @from_spare_wood(place, Cutting { ..old_one, variety, replaces })
+    })
 }
 
 fn Club.spares(self, place: Int, name: Name) -> List<Int> {

@@ -2,8 +2,10 @@
 import random
 import server/members
 import server/saved_state
+import ./catalog { Variety }
 import ./deal { Cutting, CuttingStatus }
-import ./deal_model { draw_world }
+import ./deal_model { draw_entry, draw_variety, draw_world, names }
+import ./entry { Wish }
 import ./mending_model { Club, Step }
 import ./posting { Posting }
 import ./state { Exchange }
@@ -70,10 +72,37 @@ fn Store.take_step(edit self, step: Step) -> Int {
 
 fn Store.share(self, place: Int) -> Share { access.dealt_share(@state, "winter", @order[place]) }
 
+// Every variety thrives here and no tree has pollen, so a share may need several partners. Most of
+// them come from one donor.
+fn draw_needy_world(edit rng: random.Rng) -> (Catalog, List<Entry>) {
+  catalog: Catalog = Map.of(names, name => {
+    (name, Variety { ..draw_variety(edit rng), species: "apple", grafts_onto: ["apple"] })
+  })
+
+  wanted = rng.sample(names, rng.between(2, 4))
+  wishes = wanted.map(variety => Wish { variety })
+  plain = Entry { ship_to: "the hall", zone: 6, trees: [:species("apple")] }
+  (
+    catalog,
+    [
+      Entry { ..plain, wishes },
+      Entry { ..plain, wishes: wishes.reversed(), offers: draw_entry(edit rng).offers },
+      Entry { ..plain, offers: Map.of(wanted, name => (name, 2)) },
+      Entry { ..plain, offers: Map.of(rng.sample(names, 4), name => (name, 9)) },
+      Entry { ..plain, offers: Map.of(rng.sample(names, 5), name => (name, rng.between(1, 2))) },
+    ],
+  )
+}
+
 // Takes random steps in the world that this seed gives, and returns the cuttings at the end.
 fn compare(seed: Int) -> List<Cutting> {
   var rng = random.new(seed)
-  (catalog, entries) = draw_world(edit rng)
+  (catalog, entries) = if rng.chance(0.5) {
+    draw_world(edit rng)
+  } else {
+    draw_needy_world(edit rng)
+  }
+
   var club = Club(catalog, entries), store = Store(club)
   for _ in 0..8 {
     if club.present().is_empty() { break }
@@ -98,4 +127,5 @@ test "they agree in 5,000 worlds, which have cuttings of every kind" {
   set_time_limit(120s)
   cuttings = List.filled_by(5_000, seed => seed).flat_map(seed => compare(seed))
   for status in CuttingStatus.all { expect cuttings.count(it => it.status == status) > 300 }
+  expect cuttings.count(cutting => cutting.replaces is not none) > 300
 }

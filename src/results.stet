@@ -23,6 +23,7 @@ pub data CuttingView {
   variety: Name,
   donor: Text?,
   partner_of: Name?,
+  replaces: Name?,
   status: CuttingStatus,
   stranded: Bool,
 }
@@ -77,12 +78,14 @@ pub fn share_view(
   prove coming == cuttings_coming(state, members, exchange, caller.id)
 
   // The deal checked a whole share by the right tables, so today's don't overrule it.
-  is_vouched_for = not state.dealt_tables.has(exchange) and coming.size == share.cuttings.size
+  is_whole = coming.size == share.cuttings.size and coming.all(cutting => cutting.replaces is none)
+  is_vouched_for = is_whole and not state.dealt_tables.has(exchange)
   stranded = withholding.stranded(tables, entry, coming)
   cuttings = share.cuttings.map(cutting => CuttingView {
     variety: cutting.variety,
     donor: members.get(order[cutting.donor])?.name,
     partner_of: cutting.partner_of,
+    replaces: cutting.replaces,
     status: if coming.has(cutting) {
       cutting.status
     } else if cutting.status is :lost or has_left[cutting.donor] {

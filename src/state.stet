@@ -168,7 +168,7 @@ pub State is saved_state.Stored {
     proved require kept_shares
 
     kept_cuttings = tx.keeps_rule(
-      "only a cutting that's due changes, and only its donor posts it",
+      "only a cutting that's due changes, only its donor posts it, and only a partner is swapped",
       shares.all_changes(before.shares, ((exchange, _), was, now) => {
         match (before.exchanges.get(exchange)?.stage, was, now) {
           (some(:dealt(order)), some(one), some(other)) =>

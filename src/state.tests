@@ -192,6 +192,13 @@ test "only a cutting that's due changes, and only its donor posts it" {
     == (was == now)
 }
 
+test "only a partner is swapped, and it stays in its pair" {
+  partner = Cutting { ..cox, partner_of: "gala" }
+  expect may_change("cy", [partner], [Cutting { ..partner, variety: "fiesta", donor: 1 }])
+  expect not may_change("cy", [cox], [Cutting { ..cox, variety: "fiesta" }])
+  expect not may_change("cy", [partner], [cox])
+}
+
 fn give_supply(edit state: State, member: Str) {
   state.supplies.put(("winter", member), Private(member, Supply {}))
 }

@@ -111,6 +111,10 @@ fn Spare.add(edit self, donor: Place, name: Name, sticks: Size) {
   pile.total += sticks
 }
 
+pub fn Spare.sticks_for(self, name: Name, recipient: Place) -> Int {
+  (@piles.get(name) else return 0).sticks_for(recipient)
+}
+
 pub fn Spare.best_donor(self, name: Name, recipient: Place) -> Place? {
   (try @piles.get(name)).best_donor(recipient)
 }

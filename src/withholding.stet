@@ -145,7 +145,7 @@ fn has_its_pair(dealt: [Cutting], due: [Cutting], cutting: Cutting) -> Bool {
   dealt.all(other => not other.is_paired_with(cutting) or due.has(other))
 }
 
-fn waives_pollinator(entry: Entry, name: Name) -> Bool {
+pub fn waives_pollinator(entry: Entry, name: Name) -> Bool {
   entry.wishes.any(wish => wish.waive.has(:pollinator) and wish.variety == name)
 }
 

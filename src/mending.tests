@@ -1,0 +1,98 @@
+import ./catalog { Variety }
+import ./deal { Miss }
+import ./entry { Wish }
+import ./samples { apple }
+
+fn apples() -> Catalog {
+  Map.of_pairs([
+    ("bramley", Variety { ..apple(120, 130), has_pollen: false }),
+    ("cox", apple(120, 130)),
+    ("early", apple(110, 120)),
+    ("falstaff", Variety { ..apple(120, 130), is_self_fertile: true }),
+    ("gala", apple(120, 130)),
+    ("late", apple(130, 140)),
+    ("scrumptious", Variety { ..apple(125, 140), is_self_fertile: true }),
+    ("tender", Variety { ..apple(120, 130), coldest_zone: 7 }),
+  ])
+}
+
+// The share is at place 0, and the spare wood at place 3. These two donors have none to spare.
+const stays = 1
+const leaves = 2
+
+fn dealt(variety: Name, donor: Place, partner_of: Name? = none) -> Cutting {
+  Cutting { variety, donor, partner_of }
+}
+
+fn mend_one(share: Share, spare: List<(Name, Size)>, wishes: [Wish] = []) -> Share {
+  entry = Entry { ship_to: "the hall", zone: 6, trees: [:species("apple")], wishes }
+  kept = share.cuttings.filter(cutting => cutting.donor == stays)
+  wood: List<Map<Name, Size>> = [
+    Map(),
+    Map.of(kept, cutting => (cutting.variety, 1)),
+    Map(),
+    Map.of_pairs(spare),
+  ]
+  shares = [share] + List.filled(3, Share {})
+  mend(apples(), [entry, entry, none, entry], wood, shares, true)[0]
+}
+
+fn statuses(cuttings: [Cutting], spare: List<(Name, Size)>) -> Text {
+  mended = mend_one(Share { cuttings }, spare).cuttings
+  mended.map(cutting => "{cutting.variety}:{cutting.status.name}").join(" ")
+}
+
+test "a swap is the highest wish that passes every check, and that's no longer missed" {
+  missed = ["tender", "late"].map(variety => Miss { variety, reason: :no_wood })
+  share = Share { cuttings: [dealt("cox", stays), dealt("early", leaves, "cox")], missed }
+  wishes = [Wish { variety: "tender", waive: [:hardiness] }, Wish { variety: "late" }]
+  mended = mend_one(share, [("tender", 9), ("gala", 5), ("late", 1)], wishes)
+  expect mended.cuttings[1] == Cutting { ..dealt("late", 3, "cox"), replaces: "early" }
+  expect mended.missed == missed[..1]
+}
+
+test "a swap isn't one of the share's cuttings, even a lost one" {
+  lost = Cutting { ..dealt("gala", leaves), status: :lost }
+  expect statuses([dealt("cox", stays), dealt("early", leaves, "cox"), lost], [("gala", 5)])
+    == "cox:withheld early:lost gala:lost"
+}
+
+test "a posted wish gets a new partner, and a partner whose wish is lost isn't swapped" {
+  posted = Cutting { ..dealt("cox", leaves), status: :posted }
+  partner = dealt("early", leaves, "cox")
+  expect statuses([posted, partner], [("gala", 5)]) == "cox:posted gala:due"
+  expect statuses([dealt("cox", leaves), partner], [("gala", 5)]) == "cox:lost early:lost"
+}
+
+test "a swap withholds what only the old partner pollinated" {
+  cuttings = [dealt("bramley", stays), dealt("falstaff", leaves, "bramley"), dealt("early", stays)]
+  expect statuses(cuttings, [("scrumptious", 1)]) == "bramley:due scrumptious:due early:withheld"
+}
+
+test "a triploid's new partner may count on a cutting that it pollinates in turn" {
+  cuttings = [dealt("bramley", stays), dealt("falstaff", leaves, "bramley"), dealt("cox", stays)]
+  expect statuses(cuttings, [("gala", 1)]) == "bramley:due gala:due cox:due"
+}
+
+test "a partner that would be withheld gives way to the next choice" {
+  cuttings = [
+    dealt("cox", leaves),
+    dealt("early", stays, "cox"),
+    dealt("bramley", stays),
+    dealt("late", leaves, "bramley"),
+  ]
+
+  spare: List<(Name, Size)> = each([("gala", 9), ("falstaff", 1)], [("late", 9), ("falstaff", 1)])
+  expect statuses(cuttings, spare) == "cox:lost early:withheld bramley:due falstaff:due"
+}
+
+test "a swap that would be withheld leaves its variety for the next partner" {
+  cuttings = [
+    dealt("bramley", stays),
+    dealt("falstaff", leaves, "bramley"),
+    dealt("cox", stays),
+    dealt("early", leaves, "cox"),
+  ]
+
+  expect statuses(cuttings, [("gala", 1)]) == "bramley:withheld falstaff:lost cox:due gala:due"
+}
