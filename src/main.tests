@@ -875,6 +875,75 @@ test "a partner that can't be passed on is swapped for another variety" with sce
   })
 }
 
+// ## Crashes and races after the deal
+
+test "whatever fails as a donor leaves, their cutting is replaced" with scenarios {
+  after_deal(with_more_cox(), () => {
+    ann = log_in("ann")
+    simulate(() => {
+      _ = ann.delete("/me")
+      wait(1s)
+    })
+
+    wait(2m)
+    donor = if ann.get("/exchanges").status() == 401 { "di" } else { "ann" }
+    expect share_of("bo") == "cox:due:{donor} +fiesta:due:cy"
+    expect packing_list_of(donor) == only_for_bo("cox")
+  })
+}
+
+test "until a leaver's cutting is replaced, its pair isn't sent" with scenarios {
+  after_deal(with_more_cox(), () => {
+    (ann, bo, cy) = (log_in("ann"), log_in("bo"), log_in("cy"))
+    set_disk_fault(:slow(500ms))
+    expect ann.delete("/me").status() == 204
+    expect statuses_for(bo) == "cox:lost fiesta:withheld"
+    expect cy.get(packing_path).body == nothing_to_pack
+
+    power_loss()
+    start([])
+    wait(1m)
+    expect share_of("bo") == "cox:due:di +fiesta:due:cy"
+  })
+}
+
+test "a cutting that's posted as its donor runs short is sent once" with scenarios {
+  after_deal(with_more_cox(), () => {
+    ann = log_in("ann")
+    (posted, counted) = simulate(
+      only: [],
+      () => tasks.all(
+        () => ann.post("/exchanges/winter/posted", posting("bo", ["cox"])).status(),
+        () => ann.put(supply_path("cox"), sticks_of(0)).status(),
+      ),
+    )
+
+    expect (posted, counted, share_of("bo"), packing_list_of("di"))
+      == if posted == 200 {
+        (200, 400, "cox:posted:ann +fiesta:due:cy", nothing_to_pack)
+      } else {
+        (409, 200, "cox:due:di +fiesta:due:cy", only_for_bo("cox"))
+      }
+  })
+}
+
+test "when two donors drop out at once, the last spare stick goes to one member" with scenarios {
+  after_deal(falstaff_for_two(1) + [offers("cy", [("falstaff", 1)])], () => {
+    donors = ["ann", "cy", "di"].sorted_by(name => packing_list_of(name) == nothing_to_pack)
+    (short, leaver) = (log_in(donors[0]), log_in(donors[1]))
+    simulate(only: [], () => {
+      _ = tasks.all(
+        () => short.put(supply_path("falstaff"), sticks_of(0)),
+        () => leaver.delete("/me"),
+      )
+      wait(1s)
+    })
+
+    expect [share_of("bo"), share_of("eve")].count(share => share.contains("due")) == 1
+    expect log_in(donors[2]).get(packing_path).json_at("sticks") == `{"falstaff":1}`
+  })
+}
+
 // ## Whole exchanges
 // These compare what each member reads with the plain version, given what the members sent. They
 // know a member only by their name and the turn that their share shows.
@@ -1130,6 +1199,27 @@ test "after the deal, those who send Bo nothing can't tell his address or what h
   })
 }
 
+test "a new donor learns no more than another, not even whether they send a partner"
+    with scenarios {
+  two_worlds.run(with_server, worlds => {
+    (curator, ann, bo, di) = (open_exchange(), sign_up("ann"), sign_up("bo"), sign_up("di"))
+    _ = (enter(ann, `"offers":{"cox":1,"discovery":2}`), enter(di, `"offers":{"discovery":1}`))
+    _ = worlds.secretly_either(
+      owner: bo,
+      outsiders: [di, curator, anonymous()],
+      () => enter(bo, wants_cox),
+      () => enter(bo, `"trees":[{"variety":"cox"}],"wishes":[{"variety":"discovery"}]`),
+    )
+
+    _ = close(curator)
+    wait_for_deal(curator)
+    _ = ann.put(supply_path("discovery"), sticks_of(0))
+    expect di.get(packing_path).body == only_for_bo("discovery")
+    for outsider in [di, curator] { expect outsider.delete(entry_path).status() == 409 }
+    ask_about("bo", [di, curator])
+  })
+}
+
 // ## Accounts
 
 test "a member who leaves after the deal drops out of the others' lists" with scenarios {
@@ -1302,7 +1392,21 @@ test "saving an entry again takes no more room, even under a new idempotency key
   })
 }
 
-// Each write that a member can make.
+test "posting again or setting a supply again takes no more room" with scenarios {
+  after_deal(with_more_cox(), () => {
+    ann = log_in("ann")
+    _ = ann.put(supply_path("cox"), sticks_of(3))
+    rows = stored_rows().size
+    for i in 0..20 {
+      expect ann.post("/exchanges/winter/posted", posting("bo", ["cox"])).status() == 200
+      expect ann.put(supply_path("cox"), sticks_of(1 + i % 3)).status() == 200
+    }
+
+    expect stored_rows().size == rows
+  })
+}
+
+// Each write that a member can make before the deal.
 type Errand = enter | withdraw | log_in_and_out | join_and_leave
 
 // Every request has an idempotency key that hasn't been used before.

@@ -5,9 +5,10 @@ import server/saved_state
 import ./catalog { Variety }
 import ./deal { Cutting, CuttingStatus }
 import ./deal_model { draw_entry, draw_variety, draw_world, names }
-import ./entry { Wish }
+import ./entry { Sticks, Wish }
 import ./mending_model { Club, Step }
 import ./posting { Posting }
+import ./samples { sample_catalog }
 import ./state { Exchange }
 
 type Store { state: State, members: Members, order: List<Text>, now: Moment = Moment.epoch() }
@@ -128,4 +129,61 @@ test "they agree in 5,000 worlds, which have cuttings of every kind" {
   cuttings = List.filled_by(5_000, seed => seed).flat_map(seed => compare(seed))
   for status in CuttingStatus.all { expect cuttings.count(it => it.status == status) > 300 }
   expect cuttings.count(cutting => cutting.replaces is not none) > 300
+}
+
+// ## Losses that haven't been saved
+
+// The members at places 0 and 1 each wish for cox, and these donors follow them.
+fn store_with(donors: [List<(Name, Sticks)>]) -> Store {
+  plain = Entry { ship_to: "the hall", zone: 6, trees: [:species("apple")] }
+  wishers = List.filled(2, Entry { ..plain, wishes: [Wish { variety: "cox" }] })
+  entries = wishers + donors.map(offers => Entry { ..plain, offers: Map.of_pairs(offers) })
+  Store(Club(sample_catalog(), entries))
+}
+
+fn Store.cuttings(self, place: Int) -> Text {
+  @share(place).cuttings.map(it => "{it.variety}:{it.status.name}:{it.donor}").join(" ")
+}
+
+test "what an earlier version lost stays lost, and what it withheld is spare" {
+  var store = store_with([[("cox", 1)], [("cox", 1)], [("fiesta", 2)], [("fiesta", 1)]])
+  store.state.shares.put(("winter", store.order[0]), Private(store.order[0], Share {
+    cuttings: [
+      Cutting { variety: "cox", donor: 2 },
+      Cutting { variety: "fiesta", donor: 5, partner_of: "cox" },
+    ],
+  }))
+
+  store.delete_account(5)
+  store.change(5, (state, tx) => state.remove_member(tx, "winter"))
+  expect store.take_step(:post(2, 0, ["cox"])) == 409
+
+  _ = store.take_step(each(Step.leave(3), Step.supply(3, "cox", 0)))
+  expect store.cuttings(0) == "cox:withheld:2 fiesta:lost:5"
+  expect store.cuttings(1) == "cox:due:2 fiesta:due:4"
+}
+
+test "without its own tables, a cutting passes on even if today's lack it" {
+  var store = store_with([[("cox", 4)], [("cox", 2)], [("fiesta", 2)]])
+  store.state.dealt_tables.remove("winter")
+  _ = store.take_step(:leave(2))
+  expect store.cuttings(0) == "cox:due:3 fiesta:due:4"
+}
+
+test "a leaver's shares are mended before a supply that follows is counted" {
+  var store = store_with([[("cox", 4)], [("cox", 2)], [("fiesta", 2)]])
+  store.delete_account(2)
+  _ = store.take_step(:supply(3, "cox", 1))
+  store.clean_up(2)
+  expect store.cuttings(0) == "cox:due:3 fiesta:due:4"
+  expect store.cuttings(1) == "cox:lost:3 fiesta:withheld:4"
+}
+
+test "a leaver neither gets wood nor gives it while their rows remain" {
+  var store = store_with([[("cox", 1)], [("cox", 1)], [("fiesta", 2)]])
+  leaver = each(0, 2)
+  for place in [leaver, 3] { store.delete_account(place) }
+  for place in [3, leaver] { store.clean_up(place) }
+  expect store.cuttings(1)
+    == if leaver == 0 { "cox:due:2 fiesta:due:4" } else { "cox:lost:3 fiesta:withheld:4" }
 }

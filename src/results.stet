@@ -5,7 +5,8 @@ import server/members { Members }
 import server/verbs { Verbs }
 import ./access { Parcel, PostedParcel }
 import ./catalog { Name }
-import ./deal { CuttingStatus, Miss }
+import ./deal { Cutting, CuttingStatus, Miss }
+import ./entry { Entry }
 import ./saved_promises {
   cuttings_coming, sticks_to_send, sticks_dealt, is_valid, saved_entry, saved_order, saved_share,
   sticks_packed, total_dealt,
@@ -73,14 +74,10 @@ pub fn share_view(
     panic("a share is removed along with its entry")
   }
 
-  (tables, has_left) = (state.tables_of(exchange), access.who_has_left(members, order))
-  coming = withholding.still_coming(tables, entry, share.cuttings, has_left)
+  has_left = access.who_has_left(members, order)
+  coming = withholding.still_coming(state.tables_of(exchange), entry, share.cuttings, has_left)
   prove coming == cuttings_coming(state, members, exchange, caller.id)
-
-  // The deal checked a whole share by the right tables, so today's don't overrule it.
-  is_whole = coming.size == share.cuttings.size and coming.all(cutting => cutting.replaces is none)
-  is_vouched_for = is_whole and not state.dealt_tables.has(exchange)
-  stranded = withholding.stranded(tables, entry, coming)
+  stranded = stranded_in(state, exchange, entry, share.cuttings, coming)
   cuttings = share.cuttings.map(cutting => CuttingView {
     variety: cutting.variety,
     donor: members.get(order[cutting.donor])?.name,
@@ -93,10 +90,23 @@ pub fn share_view(
     } else {
       :withheld
     },
-    stranded: stranded.has(cutting) and not is_vouched_for,
+    stranded: stranded.has(cutting),
   })
 
   ShareView { turn: place + 1, cuttings, missed: share.missed }
+}
+
+fn stranded_in(
+  state: State,
+  exchange: Str,
+  entry: Entry,
+  cuttings: [Cutting],
+  coming: [Cutting],
+) -> List<Cutting> {
+  // The deal checked a whole share by the right tables, so today's don't overrule it.
+  is_whole = coming.size == cuttings.size and coming.all(cutting => cutting.replaces is none)
+  if is_whole and not state.dealt_tables.has(exchange) { return [] }
+  withholding.stranded(state.tables_of(exchange), entry, coming)
 }
 
 // `sticks` is how many of each variety to cut, for all of the parcels together.
