@@ -16,7 +16,11 @@ import ./state { database, State }
 import ./withholding
 
 pub fn add_routes(edit router: http.Router<Text>) {
-  router.write("PUT /exchanges/:exchange/supply/:variety", put_supply)
+  // At the limits, mending can take longer than a change is usually given.
+  router.with(http.Options { cpu: 30s }, group => {
+    group.write("PUT /exchanges/:exchange/supply/:variety", put_supply)
+  })
+
   database.background(edit router, operator => {
     members.clean_up_removed(operator, database, leave_one_exchange)
   })

@@ -58,11 +58,16 @@ fn with_swaps(
 ) -> List<Cutting> {
   if partners.is_empty() { return passed }
 
+  // This is by row of the catalog, and has none of the varieties that the share has already.
+  var choice = catalog.map((name, _) => spare.sticks_for(name, place))
+  for cutting in passed {
+    if catalog.position(cutting.variety) is some(row) { choice[row] = 0 }
+  }
+
   trees = Orchard(catalog, entry)
   var counted_on = passed.filter(cutting => cutting.is_coming())
   loop {
-    var orchard = copy trees, offered = copy passed
-    var taken = Set.of(passed.filter_map(cutting => catalog.position(cutting.variety)))
+    var orchard = copy trees, sticks = copy choice, offered = copy passed
     for cutting in counted_on {
       if catalog.position(cutting.variety) is some(row) { orchard.graft(catalog, row) }
     }
@@ -70,9 +75,8 @@ fn with_swaps(
     for at in partners {
       if counted_on.has(passed[at]) { continue }
       wanted = catalog.position(passed[at].partner_of else continue) else continue
-      row = deal.find_partner(catalog, entry.wishes, orchard, wanted, other => {
-        if taken.has(other) { 0 } else { spare.sticks_for(catalog.key_at(other), place) }
-      }) else continue
+      row = deal.find_partner(catalog, entry.wishes, orchard, wanted, other => sticks[other])
+        else continue
 
       variety = catalog.key_at(row)
       offered[at] = Cutting {
@@ -84,7 +88,7 @@ fn with_swaps(
       }
 
       orchard.graft(catalog, row)
-      taken.add(row)
+      sticks[row] = 0
     }
 
     reliable = counted_on.filter(cutting => {

@@ -85,14 +85,22 @@ def slowest_exchange(members):
 
 
 def widest_exchange(members):
-    """One donor sends everyone 50 wishes, and two others their partners. No tree pollinates any."""
+    """One donor sends everyone 50 wishes, and two others their partners. No tree pollinates any.
+
+    Two more have spare wood for all but the first partner, of other varieties.
+    """
     wishes, partners, trees = NAMES[:50], NAMES[50:100], NAMES[100:100 + TREES]
     species = [f"{i:02}".rjust(48, "x") for i in range(50)]
     tables = {name: variety(species[i % 50], 100) for i, name in enumerate(NAMES)}
     for name in wishes + trees:
         tables[name]["pollen_group"] = "x" * 48
     offers = {"member0": wishes, "member1": partners[:1], "member2": partners[1:]}
-    return tables, {m: entry(6, trees, offers.get(m, []), 1000, wishes) for m in members}
+    entries = {m: entry(6, trees, offers.get(m, []), 1000, wishes) for m in members}
+    entries["member3"]["offers"] = {name: 500 for name in NAMES[301:350]}
+    entries["member4"]["offers"] = {NAMES[351]: 1}
+    for wisher in ["member0", "member1", "member2", "member3", "member4"]:
+        entries[wisher]["wishes"] = []
+    return tables, entries
 
 
 def pollinates(source, target):
@@ -103,13 +111,15 @@ def pollinates(source, target):
     return source["has_pollen"] and source["species"] == target["species"] and overlap
 
 
-def check(tables, entries, shares, packing_lists):
+def check(tables, entries, shares, packing_lists, short):
     for member, share in shares.items():
         trees = [tree["variety"] for tree in entries[member]["trees"]]
         stocks = {tables[name]["species"] for name in trees}
-        received = [cutting["variety"] for cutting in share["cuttings"] if cutting["status"] == "due"]
+        received = [c["variety"] for c in share["cuttings"] if c["status"] in ["due", "posted"]]
         for cutting in share["cuttings"]:
-            assert (cutting["status"] == "lost") == (cutting["donor"] not in shares)
+            has_left = cutting["donor"] not in shares
+            is_short = (cutting["donor"], cutting["variety"]) in short
+            assert (cutting["status"] == "lost") == (has_left or is_short) and not cutting["stranded"]
             if cutting["partner_of"]:
                 assert (cutting["partner_of"] in received) == (cutting["variety"] in received)
         assert len(set(received)) == len(received)
@@ -124,13 +134,16 @@ def check(tables, entries, shares, packing_lists):
     for donor, packing_list in packing_lists.items():
         packed = Counter(name for parcel in packing_list["parcels"] for name in parcel["varieties"])
         assert packed == packing_list["sticks"]
+        packed.update(name for parcel in packing_list["posted"] for name in parcel["varieties"])
         assert all(sticks <= entries[donor]["offers"][name] for name, sticks in packed.items())
 
-    promised = [(c["donor"], member, c["variety"]) for member, share in shares.items()
-                for c in share["cuttings"] if c["status"] == "due"]
-    sent = [(donor, parcel["recipient"], name) for donor, packing_list in packing_lists.items()
-            for parcel in packing_list["parcels"] for name in parcel["varieties"]]
-    assert sorted(promised) == sorted(sent) and len(sent) >= 10_000
+    for status, field in [("posted", "posted"), ("due", "parcels")]:
+        promised = [(c["donor"], member, c["variety"]) for member, share in shares.items()
+                    for c in share["cuttings"] if c["status"] == status]
+        sent = [(donor, parcel["recipient"], name) for donor, packing_list in packing_lists.items()
+                for parcel in packing_list[field] for name in parcel["varieties"]]
+        assert sorted(promised) == sorted(sent)
+    assert len(sent) >= 10_000
 
 
 def run_exchange(name, curator, tokens, tables, entries):
@@ -155,15 +168,29 @@ def run_exchange(name, curator, tokens, tables, entries):
     assert read_results(name, tokens, tables, entries).keys() == {"due"}
 
 
-def read_results(name, tokens, tables, entries):
+def read_results(name, tokens, tables, entries, short=()):
     """Checks every share and packing list, and returns how many cuttings have each status."""
     path, began = f"/exchanges/{name}", time.monotonic()
     shares = for_each(tokens, lambda member: call(tokens[member], "GET", f"{path}/share"))
     lists = for_each(tokens, lambda member: call(tokens[member], "GET", f"{path}/packing-list"))
     statuses = Counter(c["status"] for share in shares.values() for c in share["cuttings"])
     print(f"{name}: all read in {time.monotonic() - began:.1f} s, {dict(statuses)}")
-    check(tables, entries, shares, lists)
+    check(tables, entries, shares, lists, short)
     return statuses
+
+
+def timed(what, work):
+    began = time.monotonic()
+    result = work()
+    print(f"{what} in {time.monotonic() - began:.2f} s")
+    return result
+
+
+def wait_for_swaps(token):
+    deadline = time.monotonic() + 300
+    while not any(c["replaces"] for c in call(token, "GET", "/exchanges/widest/share")["cuttings"]):
+        assert time.monotonic() < deadline, "the shares weren't mended"
+        time.sleep(0.05)
 
 
 def token_for(path, name):
@@ -183,10 +210,25 @@ try:
     run_exchange("slowest", curator, tokens, *slowest_exchange(tokens))
 
     # The tables have been replaced since the first two were dealt.
+    call(tokens.pop("member2"), "DELETE", "/me", {"password": PASSWORD})
+    timed("widest: swapped 49 partners in every share", lambda: wait_for_swaps(tokens["member5"]))
     for leaver in ["member1"] + [f"member{i}" for i in range(480, MEMBERS)]:
         call(tokens.pop(leaver), "DELETE", "/me", {"password": PASSWORD})
+
+    # Setting a supply first finishes any mending that leavers have caused.
+    offered = next(iter(mixed[1]["member0"]["offers"]))
+    call(tokens["member0"], "PUT", f"/exchanges/mixed/supply/{offered}", {"sticks": 1})
     assert read_results("mixed", tokens, *mixed)["withheld"] > 0
-    assert read_results("widest", tokens, *widest)["withheld"] == len(tokens) - 1
+
+    # Everyone loses the first partner, and all but one of them lose the second.
+    timed("widest: ran short for every share", lambda: call(
+        tokens["member3"], "PUT", f"/exchanges/widest/supply/{NAMES[301]}", {"sticks": 0}))
+    timed("widest: posted a parcel", lambda: call(
+        tokens["member0"], "POST", "/exchanges/widest/posted",
+        {"recipient": "member5", "varieties": NAMES[2:50]}))
+    statuses = read_results("widest", tokens, *widest, short=[("member3", NAMES[301])])
+    wishers = len(tokens) - 3
+    assert statuses["withheld"] == statuses["lost"] == 2 * wishers - 1 and statuses["posted"] == 48
 finally:
     server.kill()
     server.wait()
