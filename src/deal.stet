@@ -3,9 +3,10 @@ import ./catalog { Catalog, Name }
 import ./entry { Entry, Wish }
 import ./orchard { Orchard }
 import ./promises {
-  has_each_variety_once, has_no_own_wood, has_only_needed_partners, is_owed, grants_highest_first,
-  ranks_above, is_partner_for, needs_partner, is_wished_or_paired, keeps_within_offers,
-  passes_checks, sticks_asked, sticks_offered, sticks_with, total_asked, wastes_no_wood,
+  has_each_variety_once, has_no_own_wood, has_only_needed_partners, is_all_due, is_owed,
+  grants_highest_first, ranks_above, is_partner_for, needs_partner, is_wished_or_paired,
+  keeps_within_offers, passes_checks, sticks_asked, sticks_offered, sticks_with, total_asked,
+  wastes_no_wood,
 }
 import ./stock { Place, Stock }
 
@@ -60,6 +61,7 @@ pub fn deal(catalog: Catalog, entries: [Entry]) -> List<Share> {
 
   claim every share in result { has_each_variety_once(share.cuttings) }
   claim every i, share in result { has_no_own_wood(i, share.cuttings) }
+  claim every share in result { is_all_due(share.cuttings) }
   claim keeps_within_offers(entries, result)
   claim wastes_no_wood(catalog, entries, result)
   claim grants_highest_first(catalog, entries, result)
@@ -190,7 +192,9 @@ pub fn find_partner(
   sticks_in_row: fn(Int) -> Int,
 ) -> Int? {
   claim if result is some(row) {
-    0 <= row < catalog.size and orchard.suits_as_partner(catalog, row, wanted)
+    0 <= row < catalog.size
+      and orchard.suits_as_partner(catalog, row, wanted)
+      and sticks_in_row(row) > 0
   }
 
   claim if result is none {
@@ -206,6 +210,17 @@ pub fn find_partner(
 
   var best: Int? = none, most = 0
   for row in 0..catalog.size {
+    invariant most >= 0 and (best is not none or most == 0)
+    invariant if best is some(chosen) {
+      0 <= chosen < row
+        and orchard.suits_as_partner(catalog, chosen, wanted)
+        and sticks_in_row(chosen) > 0
+    }
+
+    invariant best is not none or every earlier in 0..row {
+      if orchard.suits_as_partner(catalog, earlier, wanted) { sticks_in_row(earlier) <= 0 }
+    }
+
     if not orchard.suits_as_partner(catalog, row, wanted) { continue }
     sticks = sticks_in_row(row)
     if sticks > most {
@@ -250,6 +265,7 @@ spec fn is_sound(
     and has_only_needed_partners(catalog, entry, share.cuttings)
     and has_each_variety_once(share.cuttings)
     and has_no_own_wood(place, share.cuttings)
+    and is_all_due(share.cuttings)
 }
 
 // None of this member's wishes can be granted.

@@ -2,6 +2,10 @@
 import ./catalog { Catalog, Name }
 import ./deal { Cutting, Share }
 import ./entry { Entry }
+import ./promises {
+  has_fit_swaps, is_mended_from, is_short_of, keeps_promises, only_drops, spares_the_rest,
+  sticks_asked, sticks_in, total_asked,
+}
 import ./replacements
 import ./stock { Place, Spare }
 import ./withholding
@@ -15,17 +19,46 @@ pub fn mend(
   shares: [Share],
   is_wood_fresh: Bool,
 ) -> List<Share> {
-  // Each due cutting has to get its stick afresh, and those that don't have fallen through. So
-  // those whose pair is posted come first, and then the earliest turns.
-  var spare = Spare(unposted), mended = shares.map(share => with_nothing_due(share))
-  for is_pair_posted in [true, false] {
-    for place, share in shares {
-      reserve(edit spare, share.cuttings, is_pair_posted, edit mended[place].cuttings)
+  require entries.size == shares.size
+  claim result.size == shares.size
+  claim every donor: Place, name: Name {
+    total_asked(result, donor, name) <= sticks_in(unposted, donor, name)
+  }
+
+  claim every place, share in shares {
+    is_well_mended(catalog, place, entries[place], share, result[place])
+  }
+
+  // No wood is taken from one member for another.
+  claim every place, share in shares {
+    spares_the_rest(unposted, shares, share.cuttings, result[place].cuttings)
+  }
+
+  var spare = Spare(unposted)
+  fallen = fall_through(edit spare, shares)
+  prove every place, share in shares {
+    every i, cutting in share.cuttings {
+      fallen[place].cuttings[i] == cutting or is_short_of(unposted, shares, cutting)
     }
   }
 
+  var mended = copy fallen
   for place, share in shares {
-    if mended[place] == share { continue }
+    invariant mended.size == shares.size
+    invariant every donor: Place, name: Name {
+      total_asked(mended, donor, name) + spare.left(donor, name) == sticks_in(unposted, donor, name)
+    }
+
+    invariant every later in place..shares.size { mended[later] == fallen[later] }
+    invariant every done in 0..place {
+      is_well_mended(catalog, done, entries[done], shares[done], mended[done])
+    }
+
+    invariant every done in 0..place {
+      spares_the_rest(unposted, shares, shares[done].cuttings, mended[done].cuttings)
+    }
+
+    if fallen[place].cuttings == share.cuttings { continue }
     entry = entries[place] else panic("a member who has cuttings has an entry")
     mend_share(catalog, edit spare, place, entry, share, is_wood_fresh, edit mended[place])
   }
@@ -33,7 +66,106 @@ pub fn mend(
   mended
 }
 
+pub spec fn is_well_mended(
+  catalog: Catalog,
+  place: Int,
+  entry: Entry?,
+  before: Share,
+  after: Share,
+) -> Bool {
+  is_mended_from(before.cuttings, after.cuttings)
+    and if entry is some(own) {
+      has_fit_swaps(catalog, own, before.cuttings, after.cuttings)
+        and if keeps_promises(catalog, place, own, before.cuttings) {
+          keeps_promises(catalog, place, own, after.cuttings)
+        }
+    }
+}
+
+// Each due cutting has to get its stick afresh, and those that don't are lost. So those whose pair
+// is posted ask first, and then the earliest turns.
+fn fall_through(edit spare: Spare, shares: [Share]) -> List<Share> {
+  claim result.size == shares.size
+  claim every place, share in shares { only_drops(share.cuttings, result[place].cuttings) }
+  claim every donor: Place, name: Name {
+    total_asked(result, donor, name) + spare.left(donor, name) == (old spare).left(donor, name)
+  }
+
+  claim every place, share in shares {
+    every i, cutting in share.cuttings {
+      (donor, name) = (cutting.donor, cutting.variety)
+      result[place].cuttings[i] == cutting
+        or total_asked(shares, donor, name) > (old spare).left(donor, name)
+    }
+  }
+
+  var fallen = shares.map(share => with_nothing_due(share))
+  for place, share in shares {
+    invariant fallen.size == shares.size
+    invariant every i, each_share in shares { only_drops(each_share.cuttings, fallen[i].cuttings) }
+    invariant every donor: Place, name: Name {
+      total_asked(fallen, donor, name) + spare.left(donor, name) == (old spare).left(donor, name)
+    }
+
+    reserve(edit spare, share.cuttings, edit fallen[place], needs_posted_pair: true)
+  }
+
+  for place, share in shares {
+    invariant fallen.size == shares.size
+    invariant every i, each_share in shares { only_drops(each_share.cuttings, fallen[i].cuttings) }
+    invariant every donor: Place, name: Name {
+      total_asked(fallen, donor, name) + spare.left(donor, name) == (old spare).left(donor, name)
+    }
+
+    invariant every done in 0..place {
+      has_all_there_is(spare, shares[done].cuttings, fallen[done].cuttings)
+    }
+
+    reserve(edit spare, share.cuttings, edit fallen[place], needs_posted_pair: false)
+  }
+
+  prove every place, share in shares {
+    every i, cutting in share.cuttings {
+      if fallen[place].cuttings[i] != cutting {
+        total_asked(fallen, cutting.donor, cutting.variety)
+          < total_asked(shares, cutting.donor, cutting.variety)
+      }
+    }
+  } by {
+    a_loss_shows_in_the_total(shares, fallen, place, i)
+  }
+
+  fallen
+}
+
+spec fn has_all_there_is(spare: Spare, before: [Cutting], after: [Cutting]) -> Bool {
+  before.size == after.size and every i, cutting in before {
+    after[i] == cutting or spare.left(cutting.donor, cutting.variety) == 0
+  }
+}
+
+proof fn a_loss_shows_in_the_total(before: [Share], after: [Share], place: Int, at: Int) {
+  require before.size == after.size
+  require every i, share in before { only_drops(share.cuttings, after[i].cuttings) }
+  require 0 <= place < before.size, 0 <= at < before[place].cuttings.size
+  require after[place].cuttings[at] != before[place].cuttings[at]
+
+  spec lost = before[place].cuttings[at]
+  claim total_asked(after, lost.donor, lost.variety) < total_asked(before, lost.donor, lost.variety)
+
+  prove every i, share in before {
+    sticks_asked(after[i].cuttings, lost.donor, lost.variety)
+      <= sticks_asked(share.cuttings, lost.donor, lost.variety)
+  }
+
+  prove sticks_asked(after[place].cuttings, lost.donor, lost.variety)
+    < sticks_asked(before[place].cuttings, lost.donor, lost.variety)
+}
+
 fn with_nothing_due(share: Share) -> Share {
+  claim only_drops(share.cuttings, result.cuttings)
+  claim every donor: Place, name: Name { sticks_asked(result.cuttings, donor, name) == 0 }
+
   cuttings = share.cuttings.map(cutting => {
     if cutting.status is :due { Cutting { ..cutting, status: :lost } } else { cutting }
   })
@@ -41,16 +173,40 @@ fn with_nothing_due(share: Share) -> Share {
   Share { ..share, cuttings }
 }
 
-// Makes cuttings due again as they were `before`, if their donors have the wood.
-fn reserve(edit spare: Spare, before: [Cutting], is_pair_posted: Bool, edit cuttings: [Cutting]) {
-  for at, cutting in before {
-    if cutting.status is :due
-        and before.any(other => other.status is :posted and other.is_paired_with(cutting))
-          == is_pair_posted
-        and spare.take_stick(cutting.donor, cutting.variety) {
-      cuttings[at].status = :due
-    }
+// Makes a share's cuttings due again as they were `before`, if their donors have the wood.
+fn reserve(edit spare: Spare, before: [Cutting], edit share: Share, needs_posted_pair: Bool) {
+  proved require only_drops(before, share.cuttings)
+  claim only_drops(before, share.cuttings)
+  claim needs_posted_pair or has_all_there_is(spare, before, share.cuttings)
+  claim every donor: Place, name: Name { spare.left(donor, name) <= (old spare).left(donor, name) }
+  claim every donor: Place, name: Name {
+    sticks_asked(share.cuttings, donor, name) + spare.left(donor, name)
+      == sticks_asked(old share.cuttings, donor, name) + (old spare).left(donor, name)
   }
+
+  for at, cutting in before {
+    invariant only_drops(before, share.cuttings)
+    invariant needs_posted_pair or every i in 0..at {
+      share.cuttings[i] == before[i] or spare.left(before[i].donor, before[i].variety) == 0
+    }
+
+    invariant every donor: Place, name: Name {
+      spare.left(donor, name) <= (old spare).left(donor, name)
+    }
+
+    invariant every donor: Place, name: Name {
+      sticks_asked(share.cuttings, donor, name) + spare.left(donor, name)
+        == sticks_asked(old share.cuttings, donor, name) + (old spare).left(donor, name)
+    }
+
+    if share.cuttings[at].status == cutting.status { continue }
+    if needs_posted_pair and not has_posted_pair(before, cutting) { continue }
+    if spare.take_stick(cutting.donor, cutting.variety) { share.cuttings[at].status = :due }
+  }
+}
+
+fn has_posted_pair(cuttings: [Cutting], cutting: Cutting) -> Bool {
+  cuttings.any(other => other.status is :posted and other.is_paired_with(cutting))
 }
 
 // The wood of a cutting that's withheld is spare for the shares that follow.
@@ -63,6 +219,19 @@ fn mend_share(
   is_wood_fresh: Bool,
   edit share: Share,
 ) {
+  proved require only_drops(before.cuttings, share.cuttings)
+  claim is_well_mended(catalog, place, entry, before, share)
+  claim every i, was in before.cuttings {
+    if (old share).cuttings[i] == was {
+      share.cuttings[i] == was or share.cuttings[i] == Cutting { ..was, status: :withheld }
+    }
+  }
+
+  claim every donor: Place, name: Name {
+    sticks_asked(share.cuttings, donor, name) + spare.left(donor, name)
+      == sticks_asked(old share.cuttings, donor, name) + (old spare).left(donor, name)
+  }
+
   cuttings = if is_wood_fresh {
     replacements.replace_fallen(catalog, spare, place, entry, before.cuttings, share.cuttings)
   } else {

@@ -129,6 +129,10 @@ pub spec fn has_no_own_wood(place: Int, cuttings: [Cutting]) -> Bool {
   every cutting in cuttings { cutting.donor != place }
 }
 
+pub spec fn is_all_due(cuttings: [Cutting]) -> Bool {
+  every cutting in cuttings { cutting.status is :due }
+}
+
 pub spec fn has_received(cuttings: [Cutting], name: Name) -> Bool {
   any cutting in cuttings { cutting.variety == name }
 }
@@ -221,7 +225,7 @@ pub spec fn grants_highest_first(catalog: Catalog, entries: [Entry], shares: [Sh
   }
 }
 
-// ## After donors have left
+// ## After the deal
 // `dealt` is all of one member's cuttings, and `has_left` says which places' members have gone.
 
 // It was posted or due when its share was saved.
@@ -272,7 +276,8 @@ pub spec fn is_safe_to_send(
   }
 }
 
-// A share that has lost nothing is sent whole. Otherwise a cutting is sent if there's any safe way.
+// A share is sent as it was saved, unless a donor has left since. Then a cutting is sent if there's
+// any safe way.
 pub spec fn is_sent(
   catalog: Catalog,
   entry: Entry,
@@ -285,4 +290,118 @@ pub spec fn is_sent(
     or any sent: List<Cutting> {
       sent.has(cutting) and is_safe_to_send(catalog, entry, dealt, has_left, sent)
     }
+}
+
+// Each cutting that's saved as due has its pair, and a pollinator unless that was waived.
+pub spec fn is_safe_as_saved(catalog: Catalog, entry: Entry, cuttings: [Cutting]) -> Bool {
+  every cutting in cuttings {
+    if cutting.status is :due {
+      (every other in cuttings {
+        if are_a_pair(cutting, other) { is_live(other) }
+      })
+        and (has_waived(entry, cutting.variety, :pollinator)
+          or is_pollinated_already(catalog, entry.trees, cutting.variety)
+          or any other in cuttings {
+            is_live(other)
+              and thrives(catalog, entry, other.variety)
+              and can_pollinate(catalog, other.variety, cutting.variety)
+          })
+    }
+  }
+}
+
+pub spec fn may_be_grown(catalog: Catalog, entry: Entry, cuttings: [Cutting]) -> Bool {
+  every cutting in cuttings {
+    name = cutting.variety
+    (survives_winter(catalog, entry, name) or has_waived(entry, name, :hardiness))
+      and (has_compatible_tree(catalog, entry, name) or has_waived(entry, name, :graft))
+  }
+}
+
+// What holds of a share from the deal on, whatever is posted, lost or replaced.
+pub spec fn keeps_promises(
+  catalog: Catalog,
+  place: Int,
+  entry: Entry,
+  cuttings: [Cutting],
+) -> Bool {
+  may_be_grown(catalog, entry, cuttings)
+    and is_safe_as_saved(catalog, entry, cuttings)
+    and has_each_variety_once(cuttings)
+    and has_no_own_wood(place, cuttings)
+}
+
+// ## Mending
+// These compare one member's cuttings `before` and `after` it.
+
+pub spec fn sticks_in(wood: [Map<Name, Size>], donor: Int, name: Name) -> Int {
+  if 0 <= donor < wood.size { wood[donor].get(name) else 0 } else { 0 }
+}
+
+// These shares ask this cutting's donor for more of its variety than they have.
+pub spec fn is_short_of(wood: [Map<Name, Size>], shares: [Share], cutting: Cutting) -> Bool {
+  total_asked(shares, cutting.donor, cutting.variety)
+    > sticks_in(wood, cutting.donor, cutting.variety)
+}
+
+// A cutting whose donor has enough isn't lost or replaced. It may be withheld, but only if another
+// in the same share has a donor who's short.
+pub spec fn spares_the_rest(
+  wood: [Map<Name, Size>],
+  shares: [Share],
+  before: [Cutting],
+  after: [Cutting],
+) -> Bool {
+  before.size == after.size and every i, was in before {
+    after[i] == was
+      or is_short_of(wood, shares, was)
+      or (after[i] == Cutting { ..was, status: :withheld }
+        and any other in before { other.status is :due and is_short_of(wood, shares, other) })
+  }
+}
+
+// Some that were due may be lost or withheld, and nothing else has changed.
+pub spec fn only_drops(before: [Cutting], after: [Cutting]) -> Bool {
+  before.size == after.size and every i, was in before {
+    after[i] == was
+      or (was.status is :due
+        and not is_live(after[i])
+        and after[i] == Cutting { ..was, status: after[i].status })
+  }
+}
+
+// Only due cuttings have changed, none was posted, and only partners were swapped.
+pub spec fn is_mended_from(before: [Cutting], after: [Cutting]) -> Bool {
+  before.size == after.size and every i, was in before {
+    now = after[i]
+    now == was
+      or (was.status is :due
+        and now.status is not :posted
+        and now.partner_of == was.partner_of
+        and (now.variety == was.variety or was.partner_of is not none))
+  }
+}
+
+// A new variety pollinates its wish, thrives whatever was waived, and names the one first dealt.
+pub spec fn is_fit_swap(catalog: Catalog, entry: Entry, was: Cutting, now: Cutting) -> Bool {
+  was.partner_of is some(wish)
+    and now.partner_of == wish
+    and can_pollinate(catalog, now.variety, wish)
+    and thrives(catalog, entry, now.variety)
+    and now.replaces == (was.replaces else was.variety)
+}
+
+pub spec fn has_fit_swaps(
+  catalog: Catalog,
+  entry: Entry,
+  before: [Cutting],
+  after: [Cutting],
+) -> Bool {
+  before.size == after.size and every i, was in before {
+    if after[i].variety == was.variety {
+      after[i].replaces == was.replaces
+    } else {
+      is_fit_swap(catalog, entry, was, after[i]) and not has_received(before, after[i].variety)
+    }
+  }
 }

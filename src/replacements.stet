@@ -3,6 +3,10 @@ import ./catalog { Catalog, Name }
 import ./deal { Cutting }
 import ./entry { Entry }
 import ./orchard { Orchard }
+import ./promises {
+  has_each_variety_once, has_fit_swaps, has_no_own_wood, has_received, is_fit_swap, is_mended_from,
+  is_safe_as_saved, is_live, keeps_promises, may_be_grown, only_drops, thrives,
+}
 import ./stock { Place, Spare }
 import ./withholding
 
@@ -16,12 +20,33 @@ pub fn replace_fallen(
   before: [Cutting],
   cuttings: [Cutting],
 ) -> List<Cutting> {
+  proved require only_drops(before, cuttings)
+  claim is_mended_from(before, result) and has_fit_swaps(catalog, entry, before, result)
+  claim if keeps_promises(catalog, place, entry, before) {
+    keeps_promises(catalog, place, entry, result)
+  }
+
+  claim every i, was in before {
+    if cuttings[i] == was {
+      result[i] == was or result[i] == Cutting { ..was, status: :withheld }
+    }
+  }
+
   passed = List.filled_by(cuttings.size, at => {
     cutting = cuttings[at]
     if cutting == before[at] { return cutting }
     donor = spare.best_donor(cutting.variety, place) else return cutting
     Cutting { ..cutting, donor, status: :due }
   })
+
+  prove every i, was in before {
+    passed[i] == was
+      or (cuttings[i] != was
+        and was.status is :due
+        and passed[i].status is not :posted
+        and passed[i] == Cutting { ..was, status: passed[i].status, donor: passed[i].donor }
+        and (passed[i].donor == was.donor or passed[i].donor != place))
+  }
 
   // The same varieties are coming, so today's tables mustn't overrule an older deal's.
   if every at, cutting in passed { cutting.status == before[at].status } { return passed }
@@ -40,6 +65,12 @@ pub fn replace_fallen(
     if coming.has(offered[at]) { offered[at] } else { cuttings[at] }
   })
 
+  prove every i, was in before { cuttings[i] != was or made[i] == was }
+  prove is_mended_from(before, made)
+  prove has_fit_swaps(catalog, entry, before, made)
+  prove if has_each_variety_once(before) { has_each_variety_once(made) }
+  prove if has_no_own_wood(place, before) { has_no_own_wood(place, made) }
+  prove if may_be_grown(catalog, entry, before) { may_be_grown(catalog, entry, made) }
   withholding.withhold(catalog, entry, made)
 }
 
@@ -56,12 +87,18 @@ fn with_swaps(
   passed: [Cutting],
   partners: [Int],
 ) -> List<Cutting> {
+  claim has_swaps_at(catalog, place, entry, passed, partners, result)
+
   if partners.is_empty() { return passed }
 
   // This is by row of the catalog, and has none of the varieties that the share has already.
   var choice = catalog.map((name, _) => spare.sticks_for(name, place))
   for cutting in passed {
     if catalog.position(cutting.variety) is some(row) { choice[row] = 0 }
+  }
+
+  prove every row in 0..catalog.size {
+    if choice[row] > 0 { not has_received(passed, catalog.key_at(row)) }
   }
 
   trees = Orchard(catalog, entry)
@@ -73,6 +110,15 @@ fn with_swaps(
     }
 
     for at in partners {
+      invariant has_swaps_at(catalog, place, entry, passed, partners, offered)
+      invariant orchard.is_hardy == trees.is_hardy and orchard.is_graftable == trees.is_graftable
+      invariant sticks.size == catalog.size and every row in 0..catalog.size {
+        name = catalog.key_at(row)
+        if sticks[row] > 0 {
+          not has_received(passed, name) and not has_received(offered, name)
+        }
+      }
+
       if counted_on.has(passed[at]) { continue }
       wanted = catalog.position(passed[at].partner_of else continue) else continue
       row = deal.find_partner(catalog, entry.wishes, orchard, wanted, other => sticks[other])
@@ -100,6 +146,26 @@ fn with_swaps(
 
     if reliable.size == counted_on.size { return offered }
     counted_on = reliable
+  }
+}
+
+// Only the cuttings at these positions have changed, each to a fit variety that no other has.
+spec fn has_swaps_at(
+  catalog: Catalog,
+  place: Int,
+  entry: Entry,
+  before: [Cutting],
+  positions: [Int],
+  after: [Cutting],
+) -> Bool {
+  before.size == after.size and every i, now in after {
+    now == before[i]
+      or (positions.has(i)
+        and now.status is :due
+        and now.donor != place
+        and is_fit_swap(catalog, entry, before[i], now)
+        and not has_received(before, now.variety)
+        and every j, other in after { j == i or other.variety != now.variety })
   }
 }
 

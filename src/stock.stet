@@ -2,7 +2,7 @@
 import ./catalog { Catalog, Name }
 import ./deal { Cutting }
 import ./entry { Entry }
-import ./promises { sticks_offered }
+import ./promises { sticks_asked, sticks_in, sticks_offered }
 
 // A member's position in the order of turns, from 0.
 pub type Place = Size
@@ -16,6 +16,8 @@ fn Pile.sticks_for(self, recipient: Place) -> Int { @total - (@sticks.get(recipi
 
 // Whoever else has the most left, or the earliest of those.
 fn Pile.best_donor(self, recipient: Place) -> Place? {
+  claim result != recipient
+
   var chosen: Place? = none, most = 0
   for donor, sticks in @sticks {
     if donor != recipient and sticks > most {
@@ -95,17 +97,43 @@ pub fn Stock.take_stick(edit self, row: Int, recipient: Place) -> Place {
 // This goes by name, since an older exchange may have dealt a variety that today's tables lack.
 pub type Spare { piles: Map<Name, Pile> }
 
+pub spec fn Spare.left(self, donor: Place, name: Name) -> Int {
+  if @piles.get(name) is some(pile) { pile.sticks.get(donor) else 0 } else { 0 }
+}
+
 // `wood` has each donor's sticks, in the order of turns.
 pub fn Spare.new(wood: [Map<Name, Size>]) -> Spare {
+  claim every donor: Place, name: Name { result.left(donor, name) == sticks_in(wood, donor, name) }
+
   var spare = Spare { piles: Map() }
   for donor, own in wood {
-    for name, sticks in own { spare.add(donor, name, sticks) }
+    invariant every other: Place, name: Name {
+      spare.left(other, name) == sticks_in(wood[..donor], other, name)
+    }
+
+    for variety, sticks in own {
+      invariant every other: Place, name: Name {
+        spare.left(other, name)
+          == if other == donor and _rest.has(name) {
+            0
+          } else {
+            sticks_in(wood[..donor + 1], other, name)
+          }
+      }
+
+      spare.add(donor, variety, sticks)
+    }
   }
 
   spare
 }
 
 fn Spare.add(edit self, donor: Place, name: Name, sticks: Size) {
+  claim every other: Place, variety: Name {
+    added = if other == donor and variety == name { sticks } else { 0 }
+    @left(other, variety) == (old self).left(other, variety) + added
+  }
+
   edit pile = @piles.get_or_insert(name, Pile {})
   pile.sticks.get_or_insert(donor, 0) += sticks
   pile.total += sticks
@@ -116,11 +144,19 @@ pub fn Spare.sticks_for(self, name: Name, recipient: Place) -> Int {
 }
 
 pub fn Spare.best_donor(self, name: Name, recipient: Place) -> Place? {
+  claim result != recipient
+
   (try @piles.get(name)).best_donor(recipient)
 }
 
 // Returns false if this donor has none.
 pub fn Spare.take_stick(edit self, donor: Place, name: Name) -> Bool {
+  claim result == ((old self).left(donor, name) > 0)
+  claim every other: Place, variety: Name {
+    taken = if result and other == donor and variety == name { 1 } else { 0 }
+    @left(other, variety) == (old self).left(other, variety) - taken
+  }
+
   edit pile = @piles.get(name) else return false
   if (pile.sticks.get(donor) else 0) == 0 { return false }
   pile.sticks[donor] -= 1
@@ -130,6 +166,10 @@ pub fn Spare.take_stick(edit self, donor: Place, name: Name) -> Bool {
 
 // Takes a stick for each of these that's due.
 pub fn Spare.reserve(edit self, cuttings: [Cutting]) {
+  claim every donor: Place, name: Name {
+    @left(donor, name) == (old self).left(donor, name) - sticks_asked(cuttings, donor, name)
+  }
+
   for cutting in cuttings {
     if cutting.status is :due and not @take_stick(cutting.donor, cutting.variety) {
       panic("the caller has found a stick for each")
@@ -139,6 +179,10 @@ pub fn Spare.reserve(edit self, cuttings: [Cutting]) {
 
 // Puts back the stick of each of these that's due.
 pub fn Spare.release(edit self, cuttings: [Cutting]) {
+  claim every donor: Place, name: Name {
+    @left(donor, name) == (old self).left(donor, name) + sticks_asked(cuttings, donor, name)
+  }
+
   for cutting in cuttings {
     if cutting.status is :due { @add(cutting.donor, cutting.variety, 1) }
   }

@@ -5,7 +5,7 @@ import ./deal { Cutting }
 import ./entry { Entry }
 import ./promises {
   are_a_pair, can_pollinate, grows_species, has_all_it_needs, has_pollinator, has_waived, is_sent,
-  is_lost, is_safe_to_send, is_stranded, passes_checks, thrives,
+  is_lost, is_safe_to_send, is_safe_as_saved, is_live, is_stranded, only_drops, thrives,
 }
 
 // The cuttings that are posted, or still due. `has_left` says, for each place in the order of
@@ -19,7 +19,7 @@ pub fn still_coming(
   claim result == dealt.filter(cutting => is_sent(catalog, entry, dealt, has_left, cutting))
 
   // Nothing is sent without its pair or a pollinator, or by a donor who has left.
-  claim if passes_checks(catalog, entry, dealt)
+  claim if is_safe_as_saved(catalog, entry, dealt)
       or any cutting in dealt { is_lost(has_left, cutting) } {
     is_safe_to_send(catalog, entry, dealt, has_left, result)
   }
@@ -30,7 +30,14 @@ pub fn still_coming(
     return dealt.filter(cutting => cutting.is_coming())
   }
 
-  safe_to_send(catalog, entry, dealt, has_left)
+  coming = safe_to_send(catalog, entry, dealt, has_left)
+  prove every cutting in dealt {
+    coming.has(cutting) == is_sent(catalog, entry, dealt, has_left, cutting)
+  } by {
+    unfold is_sent(catalog, entry, dealt, has_left, cutting)
+  }
+
+  coming
 }
 
 // The cuttings, with the statuses that they have now that these members have left.
@@ -40,15 +47,45 @@ pub fn as_they_stand(
   dealt: [Cutting],
   has_left: [Bool],
 ) -> List<Cutting> {
+  claim only_drops(dealt, result)
+  claim if is_safe_as_saved(catalog, entry, dealt) { is_safe_as_saved(catalog, entry, result) }
+
   with_statuses(dealt, has_left, still_coming(catalog, entry, dealt, has_left))
 }
 
 // The cuttings, with those withheld that need one that isn't coming.
 pub fn withhold(catalog: Catalog, entry: Entry, cuttings: [Cutting]) -> List<Cutting> {
+  claim only_drops(cuttings, result) and is_safe_as_saved(catalog, entry, result)
+  claim every i, was in cuttings { result[i] == was or result[i].status is :withheld }
+
+  // No more is withheld than is needed.
+  claim every sent: List<Cutting> {
+    if is_safe_to_send(catalog, entry, cuttings, [], sent) {
+      every i, cutting in cuttings {
+        if sent.has(cutting) { result[i] == cutting }
+      }
+    }
+  }
+
   with_statuses(cuttings, [], safe_to_send(catalog, entry, cuttings, []))
 }
 
 fn with_statuses(dealt: [Cutting], has_left: [Bool], coming: [Cutting]) -> List<Cutting> {
+  claim only_drops(dealt, result)
+  claim every i, cutting in dealt {
+    (result[i] == cutting) == (cutting.status is not :due or coming.has(cutting))
+  }
+
+  claim every i, was in dealt {
+    result[i] == was or (result[i].status is :lost) == is_lost(has_left, was)
+  }
+
+  claim every catalog: Catalog, entry: Entry {
+    if is_safe_to_send(catalog, entry, dealt, has_left, coming) {
+      is_safe_as_saved(catalog, entry, result)
+    }
+  }
+
   dealt.map(cutting => {
     if cutting.status is not :due or coming.has(cutting) { return cutting }
     Cutting { ..cutting, status: if has_lost_donor(has_left, cutting) { :lost } else { :withheld } }
@@ -66,12 +103,20 @@ pub fn safe_to_send(
   dealt: [Cutting],
   has_left: [Bool],
 ) -> List<Cutting> {
+  claim result == dealt.filter(cutting => result.has(cutting))
+  claim is_safe_to_send(catalog, entry, dealt, has_left, result)
+  claim every sent: List<Cutting> {
+    if is_safe_to_send(catalog, entry, dealt, has_left, sent) {
+      every cutting in sent { result.has(cutting) }
+    }
+  }
+
   var due = dealt.filter(cutting => cutting.is_coming() and not has_lost_donor(has_left, cutting))
 
   // One withholding may cause another, so this goes on until a pass finds none.
   loop {
     invariant due == dealt.filter(cutting => due.has(cutting))
-    invariant every cutting in due { not is_lost(has_left, cutting) }
+    invariant every cutting in due { is_live(cutting) and not is_lost(has_left, cutting) }
     invariant every sent: List<Cutting> {
       if is_safe_to_send(catalog, entry, dealt, has_left, sent) {
         every cutting in sent { due.has(cutting) }
@@ -79,16 +124,7 @@ pub fn safe_to_send(
     }
 
     kept = without_needy(catalog, entry, dealt, due)
-    if kept.size == due.size {
-      prove is_safe_to_send(catalog, entry, dealt, has_left, due)
-      prove every cutting in dealt {
-        due.has(cutting) == is_sent(catalog, entry, dealt, has_left, cutting)
-      } by {
-        unfold is_sent(catalog, entry, dealt, has_left, cutting)
-      }
-
-      return due
-    }
+    if kept.size == due.size { return due }
 
     prove kept == due.filter(cutting => kept.has(cutting))
     proof filters_twice(dealt, due, kept)
@@ -134,6 +170,14 @@ pub fn stranded(catalog: Catalog, entry: Entry, coming: [Cutting]) -> List<Cutti
   claim result == coming.filter(cutting => is_stranded(catalog, entry, coming, cutting))
 
   sources = pollen_sources(catalog, entry, coming)
+  prove every name: Name {
+    if has_pollinator(catalog, entry, coming, name) { is_pollinated_by(catalog, sources, name) }
+  }
+
+  prove every name: Name {
+    if is_pollinated_by(catalog, sources, name) { has_pollinator(catalog, entry, coming, name) }
+  }
+
   coming.filter(cutting => {
     cutting.status is :posted
       and not waives_pollinator(entry, cutting.variety)
