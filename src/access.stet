@@ -8,8 +8,8 @@ import ./catalog { Catalog, Name }
 import ./deal { Cutting, Share }
 import ./entry { Entry }
 import ./saved_promises {
-  cuttings_coming, places_left, saved_tables, is_parcel_for, parcel_due, parcels_due, saved_order,
-  sticks_packed, sticks_to_send,
+  cuttings_coming, places_left, saved_tables, is_parcel_for, parcel_due, parcels_due, parcel_posted,
+  parcels_posted, saved_order, sticks_packed, sticks_to_send,
 }
 import ./state { State }
 import ./stock { Place }
@@ -101,7 +101,9 @@ pub fn own_parcels(
       == order.map(member => sticks_to_send(state, members, exchange, member, donor, name))
   }
 
-  by_recipient(parcels)
+  sorted = by_recipient(parcels)
+  prove every name: Name { sticks_packed(sorted, name) == sticks_packed(parcels, name) }
+  sorted
 }
 
 pub fn who_has_left(members: Members, order: [Text]) -> List<Bool> {
@@ -166,12 +168,21 @@ pub fn own_posted(
   caller: http.SignedIn<Text>,
   exchange: Str,
 ) -> List<PostedParcel> {
+  spec place = saved_order(state, exchange).find_where(id => id == caller.id) else -1
+  claim succeeds == (place >= 0)
+  claim if succeeds {
+    result == in_name_order(parcels_posted(state, members, exchange, place).filter_map(it => it))
+  }
+
   order = state.order_of_turns(exchange)
   donor = error.found(order.find_where(id => id == caller.id))
-  order
-    .map(member => posted_to(state, members, exchange, member, donor))
-    .filter_map(parcel => parcel)
-    .sorted_by(parcel => parcel.recipient[..])
+  by_place = order.map(member => posted_to(state, members, exchange, member, donor))
+  prove by_place == parcels_posted(state, members, exchange, donor)
+  in_name_order(by_place.filter_map(parcel => parcel))
+}
+
+fn in_name_order(parcels: [PostedParcel]) -> List<PostedParcel> {
+  parcels.sorted_by(parcel => parcel.recipient[..])
 }
 
 fn posted_to(
@@ -181,6 +192,8 @@ fn posted_to(
   member: Str,
   donor: Place,
 ) -> PostedParcel? {
+  claim result == parcel_posted(state, members, exchange, member, donor)
+
   recipient = try members.get(member)?.name
   share = contents(try state.shares.get((exchange, member)))
   varieties = deal.varieties_from(share.cuttings, donor, :posted)

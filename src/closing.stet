@@ -13,10 +13,10 @@ import ./access
 import ./catalog { Catalog, Name }
 import ./deal { Share }
 import ./entry { Entry }
-import ./promises { keeps_within_offers, passes_checks, total_asked }
+import ./promises { is_all_due, keeps_promises, keeps_within_offers, total_asked }
 import ./saved_promises {
-  has_checked_shares, is_valid, is_within_saved_offers, saved_entry, saved_order, saved_share,
-  total_dealt,
+  has_checked_shares, has_each_once, has_true_supplies, others_stay_valid, total_posted, is_valid,
+  is_within_supplies, saved_entry, saved_order, saved_share, total_dealt,
 }
 import ./state { database, State }
 
@@ -51,7 +51,10 @@ pub fn seal(edit state: State, edit tx: Tx, exchange: Str) {
 type Outcome { catalog: Catalog, order: List<Text>, entries: List<Entry>, shares: List<Share> }
   claim @entries.size == @order.size and @shares.size == @order.size
   claim keeps_within_offers(@entries, @shares)
-  claim every place, share in @shares { passes_checks(@catalog, @entries[place], share.cuttings) }
+  claim has_each_once(@order)
+  claim every place, share in @shares {
+    keeps_promises(@catalog, place, @entries[place], share.cuttings) and is_all_due(share.cuttings)
+  }
 
 pub fn work_out(job: jobs.Job<Text>) -> Outcome {
   (state, accounts) = (database.state(), database.members())
@@ -144,24 +147,11 @@ fn save(edit state: State, edit tx: Tx, exchange: Str, outcome: Outcome) {
     total_dealt(state, exchange, place, name) == total_asked(outcome.shares, place, name)
   }
 
+  prove every place: Int, name: Name { total_posted(state, exchange, place, name) == 0 }
+
   // So this exchange is within its offers, and the others are as they were.
-  prove is_within_saved_offers(state, exchange)
+  prove if is_valid(old state) { is_within_supplies(state, exchange) }
+  prove if is_valid(old state) { has_true_supplies(state, exchange) }
   prove has_checked_shares(state, exchange)
-  prove every other: Text, place: Int, name: Name {
-    if other != exchange {
-      total_dealt(state, other, place, name) == total_dealt(old state, other, place, name)
-    }
-  }
-
-  prove every other: Text {
-    if other != exchange and has_checked_shares(old state, other) {
-      has_checked_shares(state, other)
-    }
-  }
-
-  prove every other: Text {
-    if other != exchange and is_within_saved_offers(old state, other) {
-      is_within_saved_offers(state, other)
-    }
-  }
+  proof others_stay_valid(old state, state, exchange)
 }

@@ -4,16 +4,17 @@ import error
 import server/http { SignedIn }
 import server/members { Members }
 import server/private_rows { Private }
-import ./access { Parcel }
+import ./access { Parcel, PostedParcel }
 import ./catalog { Name, Variety }
 import ./deal { Share }
 import ./entry { Entry }
 import ./results { PackingList, ShareView }
 import ./saved_promises {
-  cuttings_coming, has_lost_a_cutting, parcel_due, parcels_due, saved_entry, saved_order,
-  varieties_due, whole_share_is_due,
+  cuttings_coming, has_lost_a_cutting, parcel_due, parcels_due, parcels_posted, varieties_posted,
+  saved_entry, saved_order, varieties_due, whole_share_is_due,
 }
 import ./state { State }
+import ./supply { Supply }
 
 // Each GET route that reads entries or shares. Add a case for each new one.
 pub type Page = entry | share | packing_list
@@ -52,6 +53,10 @@ spec fn wood_between(
 
 spec fn parcels_for(state: State, members: Members, visit: Visit) -> [Parcel?] {
   parcels_due(state, members, visit.exchange, place_of(state, visit.exchange, visit.caller.id))
+}
+
+spec fn posted_for(state: State, members: Members, visit: Visit) -> [PostedParcel?] {
+  parcels_posted(state, members, visit.exchange, place_of(state, visit.exchange, visit.caller.id))
 }
 
 proof fn same_parcels(one: State, other: State, members: Members, exchange: Str, place: Int) {
@@ -110,13 +115,14 @@ pub fn entry_is_hidden(
     same_parcels(state, old state, members, visit.exchange, place)
   }
 
+  prove posted_for(state, members, visit) == posted_for(old state, members, visit)
   proof_only(
     (is_donor and has_moved) or (has_lost_wood and sends_other_wood) or identical(before, after)
   )
 }
 
 // Nor does changing a member's share, which shows their wishes, unless the reader then has other
-// wood to send them.
+// wood to send them, or has posted them other wood.
 pub fn share_is_hidden(
   edit state: State,
   members: Members,
@@ -136,7 +142,32 @@ pub fn share_is_hidden(
     != wood_between(old state, members, exchange, visit.caller.id, member)
   prove sends_other_wood
     or parcels_for(state, members, visit) == parcels_for(old state, members, visit)
-  proof_only(sends_other_wood or identical(before, after))
+
+  spec place = place_of(state, exchange, visit.caller.id)
+  spec sent_other_wood = varieties_posted(state, exchange, member, place)
+    != varieties_posted(old state, exchange, member, place)
+  prove sent_other_wood
+    or posted_for(state, members, visit) == posted_for(old state, members, visit)
+  proof_only(sends_other_wood or sent_other_wood or identical(before, after))
+}
+
+// Nor does what a member has said of their supply.
+pub fn supply_is_hidden(
+  edit state: State,
+  members: Members,
+  visit: Visit,
+  exchange: Str,
+  member: Str,
+  other: Supply,
+) -> ProofOnly<Bool> fails nothing {
+  claim result
+
+  before = reply_to(state, members, visit)
+  state.supplies.put((exchange, member), Private(member, other))
+  after = reply_to(state, members, visit)
+  prove parcels_for(state, members, visit) == parcels_for(old state, members, visit)
+  prove posted_for(state, members, visit) == posted_for(old state, members, visit)
+  proof_only(identical(before, after))
 }
 
 // No edit to the tables makes a difference to a reply about an exchange that has its own.
@@ -158,5 +189,6 @@ pub fn later_tables_are_ignored(
 
   after = reply_to(state, members, visit)
   prove parcels_for(state, members, visit) == parcels_for(old state, members, visit)
+  prove posted_for(state, members, visit) == posted_for(old state, members, visit)
   proof_only(identical(before, after))
 }

@@ -11,7 +11,16 @@ import ./catalog { Catalog, Name }
 import ./deal { Share }
 import ./entry { Entry }
 import ./mending
+import ./promises {
+  is_mended_from, keeps_promises, only_drops, sticks_asked, sticks_in, sticks_with, total_asked,
+}
 import ./results
+import ./saved_promises {
+  forgets_no_posting, has_checked_shares, has_each_once, has_true_supplies, is_valid,
+  is_valid_exchange, is_within_supplies, others_stay_valid, saved_entry, saved_order, saved_share,
+  saved_tables, sticks_dealt, sticks_in_entry, sticks_in_supply, sticks_posted, sticks_spent,
+  total_dealt, total_posted,
+}
 import ./state { database, State }
 import ./withholding
 
@@ -45,6 +54,20 @@ fn put_supply(
 }
 
 pub fn set_supply(edit state: State, tx: Tx, exchange: Str, variety: Name, sticks: Int) {
+  claim if succeeds and is_valid(old state) { is_valid(state) }
+  claim if succeeds {
+    sticks_in_supply(state, exchange, tx.user_id, variety) == sticks
+  }
+
+  // Nothing else changes but the shares, which are mended.
+  claim if succeeds {
+    is_only_mended(State { ..old state, supplies: state.supplies }, state, tx.members, exchange)
+      and state.exchanges.row(exchange)?.stage is some(:dealt(_))
+      and state.supplies.differs_only_at((old state).supplies, (exchange, tx.user_id))
+      and state.supplies.row((exchange, tx.user_id))?.owner == tx.user_id
+      and forgets_no_posting(old state, state)
+  }
+
   (donor, order) = (tx.user_id, state.order_of_turns(exchange))
   if not order.has(donor) { fail error.not_found() }
 
@@ -61,56 +84,192 @@ pub fn set_supply(edit state: State, tx: Tx, exchange: Str, variety: Name, stick
     mend_shares(edit state, tx, exchange)
   }
 
+  spec caught_up = state
+  prove if is_valid(old state) { is_mendable(state, exchange) }
   supply.sticks[variety] = sticks
   state.supplies.put((exchange, donor), Private(donor, supply))
+  prove every place: Int, name: Name {
+    total_posted(state, exchange, place, name) == total_posted(caught_up, exchange, place, name)
+  }
+
+  prove if is_valid(old state) { is_mendable(state, exchange) }
   mend_shares(edit state, tx, exchange)
+  proof others_stay_valid(old state, state, exchange)
 }
 
 // The library calls this as a removed member, even after a crash, until it returns false. Mending a
 // large exchange takes a while, so each has a change of its own.
 pub fn leave_one_exchange(edit state: State, edit tx: Tx, _member_id: Str) -> Bool {
+  claim if succeeds and is_valid(old state) { is_valid(state) }
+
   exchanges = state.exchanges.all().keys()
   exchange = exchanges.first_where(name => state.entries.has((name, tx.user_id))) else return false
   if state.exchanges.get(exchange)?.stage is some(:dealt(_)) {
     mend_shares(edit state, tx, exchange)
   }
 
+  proof others_stay_valid(old state, state, exchange)
   state.remove_member(tx, exchange)
   true
 }
 
+// This is a valid exchange, except that a donor may be asked for more than they have.
+spec fn is_mendable(state: State, exchange: Str) -> Bool {
+  has_each_once(saved_order(state, exchange))
+    and has_true_supplies(state, exchange)
+    and has_checked_shares(state, exchange)
+}
+
+// Only this exchange's shares differ. Each has been mended, or has gone with its member.
+spec fn is_only_mended(before: State, after: State, members: Members, exchange: Str) -> Bool {
+  identical(after, State { ..before, shares: after.shares }) and every other: Text, member: Text {
+    key = (other, member)
+    identical(after.shares.row(key), before.shares.row(key))
+      or (other == exchange
+        and match (saved_share(before, other, member), saved_share(after, other, member)) {
+          (some(was), some(now)) =>
+            after.shares.row(key)?.owner == member and is_mended_from(was.cuttings, now.cuttings)
+          else => after.shares.row(key) is none and members.get(member) is none
+        })
+  }
+}
+
 fn mend_shares(edit state: State, tx: Tx, exchange: Str) {
+  claim is_only_mended(old state, state, tx.members, exchange)
+  claim if succeeds { state.exchanges.row(exchange)?.stage is some(:dealt(_)) }
+  claim if succeeds and is_mendable(old state, exchange) { is_valid_exchange(state, exchange) }
+
   (order, tables) = (state.order_of_turns(exchange), state.tables_of(exchange))
+  is_wood_fresh = tx.now < error.found(state.exchanges.get(exchange)).closes_at + wood_keeps_for
   entries = order.map(member => entry_if_present(state, tx.members, exchange, member))
-  unposted = List.filled_by(order.size, place => match entries[place] {
-    some(entry) => access.supply_of(state, exchange, order[place]).unposted(entry)
-    none => Map()
+  unposted = List.filled_by(order.size, place => {
+    unposted_wood(state, exchange, order[place], entries[place])
   })
 
   // Earlier versions deleted a leaver's rows without mending the others' shares. Those losses stay.
   is_long_gone = order.map(member => not state.entries.has((exchange, member)))
-  shares = List.filled_by(order.size, place => match entries[place] {
-    some(entry) =>
-      settled(tables, entry, access.dealt_share(state, exchange, order[place]), is_long_gone)
-    none => Share {}
+  shares = List.filled_by(order.size, place => {
+    standing_share(state, exchange, tables, is_long_gone, order[place], entries[place])
   })
 
-  is_wood_fresh = tx.now < error.found(state.exchanges.get(exchange)).closes_at + wood_keeps_for
-  for place, share in mending.mend(tables, entries, unposted, shares, is_wood_fresh) {
-    (member, row) = (order[place], Private(order[place], share))
-    if entries[place] is none {
+  mended = mending.mend(tables, entries, unposted, shares, is_wood_fresh)
+  prove every place, member in order {
+    if tx.members.get(member) is not none {
+      saved_share(state, exchange, member) is some(was)
+        and is_mended_from(was.cuttings, mended[place].cuttings)
+    }
+  }
+
+  save_shares(edit state, tx.members, exchange, order, mended)
+
+  prove if is_mendable(old state, exchange) { is_valid_exchange(state, exchange) } by {
+    prove every place, member in order {
+      every donor: Int, name: Name {
+        sticks_dealt(state, exchange, member, donor, name)
+          <= sticks_asked(mended[place].cuttings, donor, name)
+      }
+    }
+
+    prove every donor: Int, name: Name {
+      total_dealt(state, exchange, donor, name) <= total_asked(mended, donor, name)
+    }
+
+    prove every member: Text, donor: Int, name: Name {
+      sticks_posted(state, exchange, member, donor, name)
+        <= sticks_posted(old state, exchange, member, donor, name)
+    }
+
+    prove every donor: Int, name: Name {
+      total_posted(state, exchange, donor, name) <= total_posted(old state, exchange, donor, name)
+    }
+
+    prove every place, donor in order {
+      saved_entry(state, exchange, donor) is none or every name: Name {
+        sticks_in(unposted, place, name) + sticks_spent(state, exchange, donor, name)
+          <= sticks_in_supply(state, exchange, donor, name)
+      }
+    }
+
+    prove is_within_supplies(state, exchange)
+    prove has_true_supplies(state, exchange)
+    prove has_checked_shares(state, exchange)
+  }
+}
+
+fn entry_if_present(state: State, members: Members, exchange: Str, member: Str) -> Entry? {
+  claim (result is none) == (members.get(member) is none)
+  claim result is none or identical(result, saved_entry(state, exchange, member))
+
+  if members.get(member) is none { none } else { access.sealed_entry(state, exchange, member) }
+}
+
+fn unposted_wood(state: State, exchange: Str, donor: Str, entry: Entry?) -> Map<Name, Size> {
+  claim if entry is none or identical(entry, saved_entry(state, exchange, donor)) {
+    every name: Name {
+      (result.get(name) else 0) <= max(
+        sticks_in_supply(state, exchange, donor, name) - sticks_spent(state, exchange, donor, name),
+        0,
+      )
+    }
+  }
+
+  access.supply_of(state, exchange, donor).unposted(entry else return Map())
+}
+
+fn standing_share(
+  state: State,
+  exchange: Str,
+  tables: Catalog,
+  has_left: [Bool],
+  member: Str,
+  entry: Entry?,
+) -> Share {
+  claim if entry is some(own) {
+    saved_share(state, exchange, member) is some(saved)
+      and only_drops(saved.cuttings, result.cuttings)
+      and every place: Int {
+        if keeps_promises(tables, place, own, saved.cuttings) {
+          keeps_promises(tables, place, own, result.cuttings)
+        }
+      }
+  }
+
+  own = entry else return Share {}
+  share = access.dealt_share(state, exchange, member)
+  Share { ..share, cuttings: withholding.as_they_stand(tables, own, share.cuttings, has_left) }
+}
+
+fn save_shares(edit state: State, members: Members, exchange: Str, order: [Text], shares: [Share]) {
+  require shares.size == order.size
+  proved require every place, member in order {
+    members.get(member) is none
+      or (saved_share(state, exchange, member) is some(was)
+        and is_mended_from(was.cuttings, shares[place].cuttings))
+  }
+
+  claim is_only_mended(old state, state, members, exchange)
+  claim if has_each_once(order) {
+    every place, member in order {
+      saved_share(state, exchange, member)
+        == if members.get(member) is none { none } else { some(shares[place]) }
+    }
+  }
+
+  for place, member in order {
+    invariant is_only_mended(old state, state, members, exchange)
+    invariant if has_each_once(order) {
+      every done in 0..place {
+        saved_share(state, exchange, order[done])
+          == if members.get(order[done]) is none { none } else { some(shares[done]) }
+      }
+    }
+
+    row = Private(member, shares[place])
+    if members.get(member) is none {
       // What was due to them may just have gone to someone else.
       state.shares.remove((exchange, member))
     } else if state.shares.get((exchange, member)) != row {
       state.shares.put((exchange, member), row)
     }
   }
-}
-
-fn entry_if_present(state: State, members: Members, exchange: Str, member: Str) -> Entry? {
-  if members.get(member) is none { none } else { access.sealed_entry(state, exchange, member) }
-}
-
-fn settled(tables: Catalog, entry: Entry, share: Share, has_left: [Bool]) -> Share {
-  Share { ..share, cuttings: withholding.as_they_stand(tables, entry, share.cuttings, has_left) }
 }

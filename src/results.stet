@@ -7,9 +7,10 @@ import ./access { Parcel, PostedParcel }
 import ./catalog { Name }
 import ./deal { Cutting, CuttingStatus, Miss }
 import ./entry { Entry }
+import ./promises { is_stranded }
 import ./saved_promises {
   cuttings_coming, sticks_to_send, sticks_dealt, is_valid, saved_entry, saved_order, saved_share,
-  sticks_packed, total_dealt,
+  saved_tables, sticks_in_supply, sticks_packed, sticks_spent, total_dealt,
 }
 import ./state { database, State }
 import ./withholding
@@ -45,6 +46,7 @@ pub fn share_view(
   exchange: Str,
 ) -> ShareView {
   spec dealt_in = saved_order(state, exchange)
+  spec on_its_way = cuttings_coming(state, members, exchange, caller.id)
   spec share_owner = state.shares.row((exchange, caller.id))?.owner
   claim if dealt_in.has(caller.id) and share_owner == caller.id { succeeds }
   claim if succeeds { dealt_in.get(result.turn - 1) == caller.id }
@@ -61,10 +63,21 @@ pub fn share_view(
           and shown.partner_of == cutting.partner_of
           and dealt_in.get(cutting.donor) is some(donor)
           and shown.donor == members.get(donor)?.name
-          and (shown.status is :lost) == (shown.donor is none)
-          and (shown.status is :due)
-            == cuttings_coming(state, members, exchange, caller.id).has(cutting)
+          and shown.replaces == cutting.replaces
+          and (shown.status is :posted) == (cutting.status is :posted)
+          and (shown.status is :lost)
+            == (cutting.status is :lost or (shown.donor is none and cutting.status is not :posted))
+          and (shown.status is :due | :posted) == on_its_way.has(cutting)
       }
+  }
+
+  claim if succeeds
+      and state.dealt_tables.row(exchange) is some(tables)
+      and saved_share(state, exchange, caller.id) is some(saved)
+      and saved_entry(state, exchange, caller.id) is some(entry) {
+    result.cuttings.size == saved.cuttings.size and every i, shown in result.cuttings {
+      shown.stranded == is_stranded(tables, entry, on_its_way, saved.cuttings[i])
+    }
   }
 
   order = state.order_of_turns(exchange)
@@ -128,6 +141,7 @@ pub fn packing_list(
   claim succeeds == saved_order(state, exchange).has(caller.id)
   claim if succeeds {
     result.parcels == access.own_parcels(state, members, caller, exchange)
+      and result.posted == access.own_posted(state, members, caller, exchange)
   }
 
   claim if succeeds {
@@ -136,10 +150,12 @@ pub fn packing_list(
     }
   }
 
-  // A donor is never told to cut more than their own entry offers.
+  // A donor is never told to cut more than is left of their supply, or than their entry offers.
   claim if succeeds and is_valid(state) and saved_entry(state, exchange, caller.id) is some(entry) {
     every name: Name {
-      (result.sticks.get(name) else 0) <= (entry.offers.get(name) else 0)
+      (result.sticks.get(name) else 0) + sticks_spent(state, exchange, caller.id, name)
+        <= sticks_in_supply(state, exchange, caller.id, name)
+        <= (entry.offers.get(name) else 0)
     }
   }
 

@@ -2,14 +2,16 @@
 // turns, and these know them by their id, as the routes do. They're only for claims.
 import server/members { Members }
 import server/private_rows { Private }
-import ./access { Parcel }
+import ./access { Parcel, PostedParcel }
 import ./catalog { Catalog, Name }
 import ./deal { Cutting, Share }
 import ./entry { Entry }
 import ./promises {
-  has_all_it_needs, is_sent, is_lost, is_safe_to_send, passes_checks, sticks_asked,
+  has_all_it_needs, is_sent, is_lost, is_live, is_safe_as_saved, is_safe_to_send, keeps_promises,
+  sticks_asked, sticks_with,
 }
 import ./state { State }
+import ./supply { Supply }
 
 spec fn inside<T: Copy>(row: Private<T>?) -> T? {
   stored = try row
@@ -24,11 +26,15 @@ pub spec fn saved_share(state: State, exchange: Str, member: Str) -> Share? {
   inside(state.shares.row((exchange, member)))
 }
 
+pub spec fn saved_supply(state: State, exchange: Str, member: Str) -> Supply? {
+  inside(state.supplies.row((exchange, member)))
+}
+
 pub spec fn saved_order(state: State, exchange: Str) -> [Text] {
   if state.exchanges.row(exchange)?.stage is some(:dealt(order)) { order } else { [] }
 }
 
-// How many sticks of a variety this recipient's share has from the donor at this place.
+// How many sticks of a variety this recipient's share has due from the donor at this place.
 pub spec fn sticks_dealt(
   state: State,
   exchange: Str,
@@ -44,32 +50,158 @@ pub spec fn total_dealt(state: State, exchange: Str, place: Int, name: Name) -> 
   saved_order(state, exchange).sum(member => sticks_dealt(state, exchange, member, place, name))
 }
 
-// The saved shares ask no member for more than their own saved entry offers.
-pub spec fn is_within_saved_offers(state: State, exchange: Str) -> Bool {
+pub spec fn sticks_posted(
+  state: State,
+  exchange: Str,
+  recipient: Str,
+  place: Int,
+  name: Name,
+) -> Int {
+  share = saved_share(state, exchange, recipient) else return 0
+  sticks_with(:posted, share.cuttings, place, name)
+}
+
+pub spec fn total_posted(state: State, exchange: Str, place: Int, name: Name) -> Int {
+  saved_order(state, exchange).sum(member => sticks_posted(state, exchange, member, place, name))
+}
+
+// How many this donor has posted, even to members who have left since.
+pub spec fn sticks_spent(state: State, exchange: Str, donor: Str, name: Name) -> Int {
+  supply = saved_supply(state, exchange, donor) else return 0
+  supply.posted.get(name) else 0
+}
+
+pub spec fn sticks_in_entry(state: State, exchange: Str, donor: Str, name: Name) -> Int {
+  entry = saved_entry(state, exchange, donor) else return 0
+  entry.offers.get(name) else 0
+}
+
+pub spec fn sticks_in_supply(state: State, exchange: Str, donor: Str, name: Name) -> Int {
+  if saved_supply(state, exchange, donor) is some(supply)
+      and supply.sticks.get(name) is some(sticks) {
+    sticks
+  } else {
+    sticks_in_entry(state, exchange, donor, name)
+  }
+}
+
+// What a member has posted and what the saved shares ask of them add up to no more than their
+// supply.
+pub spec fn is_within_supplies(state: State, exchange: Str) -> Bool {
   every place, donor in saved_order(state, exchange) {
-    if saved_entry(state, exchange, donor) is some(entry) {
-      every name: Name {
-        total_dealt(state, exchange, place, name) <= (entry.offers.get(name) else 0)
-      }
+    saved_entry(state, exchange, donor) is none or every name: Name {
+      total_dealt(state, exchange, place, name) + sticks_spent(state, exchange, donor, name)
+        <= sticks_in_supply(state, exchange, donor, name)
     }
   }
 }
 
-// Each share passes its member's checks by the tables that were saved with it, if any were.
+// Every posted cutting is counted against its donor's supply, which is no more than their offer.
+pub spec fn has_true_supplies(state: State, exchange: Str) -> Bool {
+  every place, donor in saved_order(state, exchange) {
+    saved_entry(state, exchange, donor) is none or every name: Name {
+      total_posted(state, exchange, place, name)
+        <= sticks_spent(state, exchange, donor, name)
+        <= sticks_in_supply(state, exchange, donor, name)
+        <= sticks_in_entry(state, exchange, donor, name)
+    }
+  }
+}
+
+// Each share keeps the promises to its member by the tables that were saved with it, if any were.
 pub spec fn has_checked_shares(state: State, exchange: Str) -> Bool {
-  every member in saved_order(state, exchange) {
+  every place, member in saved_order(state, exchange) {
     if state.dealt_tables.row(exchange) is some(tables)
         and saved_share(state, exchange, member) is some(share)
         and saved_entry(state, exchange, member) is some(entry) {
-      passes_checks(tables, entry, share.cuttings)
+      keeps_promises(tables, place, entry, share.cuttings)
     }
   }
+}
+
+pub spec fn has_each_once(order: [Text]) -> Bool {
+  every i in 0..order.size {
+    every j in 0..i { order[i] != order[j] }
+  }
+}
+
+pub spec fn is_valid_exchange(state: State, exchange: Str) -> Bool {
+  has_each_once(saved_order(state, exchange))
+    and is_within_supplies(state, exchange)
+    and has_true_supplies(state, exchange)
+    and has_checked_shares(state, exchange)
+    and (state.exchanges.row(exchange)?.stage is some(:dealt(_))
+      or every member: Text { state.supplies.row((exchange, member)) is none })
 }
 
 // This is proved of a new store, and `State.rules` has it proved of every change.
 pub spec fn is_valid(state: State) -> Bool {
-  every exchange: Text {
-    is_within_saved_offers(state, exchange) and has_checked_shares(state, exchange)
+  every exchange: Text { is_valid_exchange(state, exchange) }
+}
+
+// So is this: whoever else leaves, what a member has posted stays spent.
+pub spec fn forgets_no_posting(before: State, after: State) -> Bool {
+  every exchange: Text, donor: Text, name: Name {
+    sticks_spent(after, exchange, donor, name) >= sticks_spent(before, exchange, donor, name)
+      or saved_entry(after, exchange, donor) is none
+  }
+}
+
+pub spec fn is_same_in(exchange: Str, before: State, after: State) -> Bool {
+  identical(before.exchanges.row(exchange), after.exchanges.row(exchange))
+    and identical(before.dealt_tables.row(exchange), after.dealt_tables.row(exchange))
+    and every member: Text {
+      key = (exchange, member)
+      identical(before.entries.row(key), after.entries.row(key))
+        and identical(before.shares.row(key), after.shares.row(key))
+        and identical(before.supplies.row(key), after.supplies.row(key))
+    }
+}
+
+// A change to one exchange's rows has only that exchange to answer for.
+pub proof fn others_stay_valid(before: State, after: State, exchange: Str) {
+  require every other: Text { other == exchange or is_same_in(other, before, after) }
+  claim if is_valid(before) and is_valid_exchange(after, exchange) { is_valid(after) }
+
+  prove every other: Text {
+    if other != exchange and is_valid_exchange(before, other) { is_valid_exchange(after, other) }
+  } by {
+    same_rows_stay_valid(before, after, other)
+  }
+}
+
+proof fn same_rows_stay_valid(before: State, after: State, exchange: Str) {
+  require is_same_in(exchange, before, after), is_valid_exchange(before, exchange)
+  claim is_valid_exchange(after, exchange)
+
+  prove every place: Int, name: Name {
+    total_dealt(after, exchange, place, name) == total_dealt(before, exchange, place, name)
+  }
+
+  prove every place: Int, name: Name {
+    total_posted(after, exchange, place, name) == total_posted(before, exchange, place, name)
+  }
+}
+
+// If just one member's share changes, the totals move with it.
+pub proof fn one_share_changes(before: State, after: State, exchange: Str, member: Str) {
+  spec order = saved_order(before, exchange)
+
+  require saved_order(after, exchange) == order, has_each_once(order), order.has(member)
+  require every other: Text {
+    other == member or saved_share(after, exchange, other) == saved_share(before, exchange, other)
+  }
+
+  claim every place: Int, name: Name {
+    total_dealt(after, exchange, place, name) - total_dealt(before, exchange, place, name)
+      == sticks_dealt(after, exchange, member, place, name)
+        - sticks_dealt(before, exchange, member, place, name)
+  }
+
+  claim every place: Int, name: Name {
+    total_posted(after, exchange, place, name) - total_posted(before, exchange, place, name)
+      == sticks_posted(after, exchange, member, place, name)
+        - sticks_posted(before, exchange, member, place, name)
   }
 }
 
@@ -97,7 +229,8 @@ pub spec fn cuttings_coming(
   recipient: Str,
 ) -> [Cutting] {
   share = saved_share(state, exchange, recipient) else return []
-  entry = saved_entry(state, exchange, recipient) else return share.cuttings
+  entry =
+    saved_entry(state, exchange, recipient) else return share.cuttings.filter(it => is_live(it))
   (tables, has_left) = (saved_tables(state, exchange), places_left(state, members, exchange))
   share.cuttings.filter(cutting => is_sent(tables, entry, share.cuttings, has_left, cutting))
 }
@@ -112,15 +245,16 @@ pub spec fn has_lost_a_cutting(
     and any cutting in share.cuttings { is_lost(places_left(state, members, exchange), cutting) }
 }
 
-// Nothing is withheld from a member whose donors are all still there.
+// Nothing more is withheld from a member whose donors are all still there.
 pub proof fn whole_share_is_due(state: State, members: Members, exchange: Str, recipient: Str) {
   claim if not has_lost_a_cutting(state, members, exchange, recipient)
       and saved_share(state, exchange, recipient) is some(share) {
-    cuttings_coming(state, members, exchange, recipient) == share.cuttings
+    cuttings_coming(state, members, exchange, recipient) == share.cuttings.filter(it => is_live(it))
   }
 }
 
-// Whoever has left, no cutting is due without its pair, or with no pollinator and no waiver.
+// Whoever has left or run short, no cutting is due without its pair, or with no pollinator and no
+// waiver.
 pub proof fn due_cuttings_are_safe(state: State, members: Members, exchange: Str, recipient: Str) {
   require is_valid(state), saved_order(state, exchange).has(recipient)
   require state.dealt_tables.row(exchange) is not none
@@ -155,7 +289,7 @@ proof fn all_that_is_due_is_safe(
   has_left: [Bool],
   due: [Cutting],
 ) {
-  require passes_checks(catalog, entry, dealt)
+  require is_safe_as_saved(catalog, entry, dealt)
     or any cutting in dealt { is_lost(has_left, cutting) }
   require due == dealt.filter(cutting => is_sent(catalog, entry, dealt, has_left, cutting))
   claim is_safe_to_send(catalog, entry, dealt, has_left, due)
@@ -171,17 +305,21 @@ proof fn all_that_is_due_is_safe(
 
     prove every sent: List<Cutting>, cutting: Cutting {
       if is_safe_to_send(catalog, entry, dealt, has_left, sent) and sent.has(cutting) {
-        not is_lost(has_left, cutting) and has_all_it_needs(catalog, entry, dealt, due, cutting)
+        is_live(cutting)
+          and not is_lost(has_left, cutting)
+          and (cutting.status is :posted or has_all_it_needs(catalog, entry, dealt, due, cutting))
       }
     }
 
     prove every cutting in due {
-      not is_lost(has_left, cutting) and has_all_it_needs(catalog, entry, dealt, due, cutting)
+      is_live(cutting)
+        and not is_lost(has_left, cutting)
+        and (cutting.status is :posted or has_all_it_needs(catalog, entry, dealt, due, cutting))
     } by {
       unfold is_sent(catalog, entry, dealt, has_left, cutting)
     }
   } else {
-    prove due == dealt
+    prove due == dealt.filter(cutting => is_live(cutting))
   }
 }
 
@@ -257,4 +395,51 @@ pub spec fn varieties_due(
 
 pub spec fn parcels_due(state: State, members: Members, exchange: Str, place: Int) -> [Parcel?] {
   saved_order(state, exchange).map(member => parcel_due(state, members, exchange, member, place))
+}
+
+// What this place has posted to this member, which is all else that the list may depend on.
+pub spec fn varieties_posted(state: State, exchange: Str, recipient: Str, place: Int) -> [Name] {
+  share = saved_share(state, exchange, recipient) else return []
+  share.cuttings
+    .filter(cutting => cutting.donor == place and cutting.status is :posted)
+    .map(cutting => cutting.variety)
+    .sorted()
+}
+
+pub spec fn parcel_posted(
+  state: State,
+  members: Members,
+  exchange: Str,
+  recipient: Str,
+  place: Int,
+) -> PostedParcel? {
+  varieties = varieties_posted(state, exchange, recipient, place)
+  if varieties.is_empty() { return none }
+  PostedParcel { recipient: try members.get(recipient)?.name, varieties }
+}
+
+pub spec fn parcels_posted(
+  state: State,
+  members: Members,
+  exchange: Str,
+  place: Int,
+) -> [PostedParcel?] {
+  saved_order(state, exchange).map(member => parcel_posted(state, members, exchange, member, place))
+}
+
+// Nobody is asked to send a member a variety that has been posted to them.
+pub proof fn posted_is_not_sent_again(
+  state: State,
+  members: Members,
+  exchange: Str,
+  recipient: Str,
+  posted: Cutting,
+  place: Int,
+) {
+  require is_valid(state), saved_order(state, exchange).has(recipient)
+  require state.dealt_tables.row(exchange) is not none
+  require saved_entry(state, exchange, recipient) is not none
+  require saved_share(state, exchange, recipient) is some(share) and share.cuttings.has(posted)
+  require posted.status is :posted
+  claim sticks_to_send(state, members, exchange, recipient, place, posted.variety) == 0
 }

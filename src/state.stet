@@ -8,7 +8,9 @@ import ./access
 import ./catalog { Catalog, Name, Variety }
 import ./deal { Share }
 import ./entry { Entry }
-import ./saved_promises { is_valid, saved_tables }
+import ./saved_promises {
+  forgets_no_posting, is_valid, others_stay_valid, saved_tables, total_dealt, total_posted,
+}
 import ./supply { Supply }
 
 pub const curator_role = 1
@@ -84,6 +86,8 @@ pub fn State.tables_of(self, exchange: Str) -> Frozen<Catalog> {
 
 // Deletes a removed member's rows in one exchange, in a change that's made for that member.
 pub fn State.remove_member(edit self, tx: Tx, exchange: Str) {
+  claim if is_valid(old self) { is_valid(self) }
+
   if tx.members.get(tx.user_id) is not none { panic("their account has been removed") }
 
   // A new table won't compile until it's listed here.
@@ -91,6 +95,16 @@ pub fn State.remove_member(edit self, tx: Tx, exchange: Str) {
   @entries.remove((exchange, tx.user_id))
   @shares.remove((exchange, tx.user_id))
   @supplies.remove((exchange, tx.user_id))
+
+  prove every place: Int, name: Name {
+    total_dealt(self, exchange, place, name) <= total_dealt(old self, exchange, place, name)
+  }
+
+  prove every place: Int, name: Name {
+    total_posted(self, exchange, place, name) <= total_posted(old self, exchange, place, name)
+  }
+
+  proof others_stay_valid(old self, self, exchange)
 }
 
 pub State is saved_state.Stored {
@@ -215,9 +229,10 @@ pub State is saved_state.Stored {
       message: "This exchange is full.",
     )
 
-    // This one never runs, and is only proved.
+    // These never run, and are only proved.
     if not tx.skips_proof {
       proved require if is_valid(before) { is_valid(after) }
+      proved require forgets_no_posting(before, after)
     }
   }
 }

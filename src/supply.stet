@@ -12,6 +12,15 @@ pub data Supply {
 
 // The most that can be due from this donor, of each variety that they offered.
 pub fn Supply.unposted(self, entry: Entry) -> Map<Name, Size> {
+  claim every name: Name {
+    if entry.offers.get(name) is some(offered) {
+      result.get(name) is some(sticks)
+        and sticks == (@sticks.get(name) else offered) - (@posted.get(name) else 0)
+    } else {
+      not result.has(name)
+    }
+  }
+
   var unposted = Map<Name, Size>()
   for name, offered in entry.offers {
     unposted[name] = (@sticks.get(name) else offered) - (@posted.get(name) else 0)

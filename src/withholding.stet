@@ -18,6 +18,8 @@ pub fn still_coming(
 ) -> List<Cutting> {
   claim result == dealt.filter(cutting => is_sent(catalog, entry, dealt, has_left, cutting))
 
+  claim every cutting in dealt { cutting.status is not :posted or result.has(cutting) }
+
   // Nothing is sent without its pair or a pollinator, or by a donor who has left.
   claim if is_safe_as_saved(catalog, entry, dealt)
       or any cutting in dealt { is_lost(has_left, cutting) } {
@@ -105,6 +107,7 @@ pub fn safe_to_send(
 ) -> List<Cutting> {
   claim result == dealt.filter(cutting => result.has(cutting))
   claim is_safe_to_send(catalog, entry, dealt, has_left, result)
+  claim every cutting in dealt { cutting.status is not :posted or result.has(cutting) }
   claim every sent: List<Cutting> {
     if is_safe_to_send(catalog, entry, dealt, has_left, sent) {
       every cutting in sent { result.has(cutting) }
@@ -117,6 +120,7 @@ pub fn safe_to_send(
   loop {
     invariant due == dealt.filter(cutting => due.has(cutting))
     invariant every cutting in due { is_live(cutting) and not is_lost(has_left, cutting) }
+    invariant every cutting in dealt { cutting.status is not :posted or due.has(cutting) }
     invariant every sent: List<Cutting> {
       if is_safe_to_send(catalog, entry, dealt, has_left, sent) {
         every cutting in sent { due.has(cutting) }
