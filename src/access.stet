@@ -8,8 +8,8 @@ import ./catalog { Catalog, Name }
 import ./deal { Cutting, Share }
 import ./entry { Entry }
 import ./saved_promises {
-  cuttings_coming, places_left, saved_tables, is_parcel_for, parcel_due, parcels_due, parcel_posted,
-  parcels_posted, saved_order, sticks_packed, sticks_to_send,
+  cuttings_coming, is_parcel_for, parcel_due, parcel_posted, parcels_due, parcels_posted,
+  places_left, saved_order, saved_tables, sticks_packed, sticks_to_send,
 }
 import ./state { State }
 import ./stock { Place }
@@ -101,7 +101,9 @@ pub fn own_parcels(
       == order.map(member => sticks_to_send(state, members, exchange, member, donor, name))
   }
 
+  // Sorting changes only their order.
   sorted = by_recipient(parcels)
+  prove every parcel in sorted { parcels.has(parcel) }
   prove every name: Name { sticks_packed(sorted, name) == sticks_packed(parcels, name) }
   sorted
 }

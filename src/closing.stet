@@ -15,8 +15,8 @@ import ./deal { Share }
 import ./entry { Entry }
 import ./promises { is_all_due, keeps_promises, keeps_within_offers, total_asked }
 import ./saved_promises {
-  has_checked_shares, has_each_once, has_true_supplies, others_stay_valid, total_posted, is_valid,
-  is_within_supplies, saved_entry, saved_order, saved_share, total_dealt,
+  has_checked_shares, has_each_once, has_true_supplies, is_valid, is_within_supplies,
+  others_stay_valid, saved_entry, saved_order, saved_share, total_dealt, total_posted,
 }
 import ./state { database, State }
 

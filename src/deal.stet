@@ -3,9 +3,9 @@ import ./catalog { Catalog, Name }
 import ./entry { Entry, Wish }
 import ./orchard { Orchard }
 import ./promises {
-  has_each_variety_once, has_no_own_wood, has_only_needed_partners, is_all_due, is_owed,
-  grants_highest_first, ranks_above, is_partner_for, needs_partner, is_wished_or_paired,
-  keeps_within_offers, passes_checks, sticks_asked, sticks_offered, sticks_with, total_asked,
+  grants_highest_first, has_each_variety_once, has_no_own_wood, has_only_needed_partners,
+  is_all_due, is_owed, is_partner_for, is_wished_or_paired, keeps_within_offers, needs_partner,
+  passes_checks, ranks_above, sticks_asked, sticks_offered, sticks_with, total_asked,
   wastes_no_wood,
 }
 import ./stock { Place, Stock }
@@ -211,11 +211,6 @@ pub fn find_partner(
   var best: Int? = none, most = 0
   for row in 0..catalog.size {
     invariant most >= 0 and (best is not none or most == 0)
-    invariant if best is some(chosen) {
-      0 <= chosen < row
-        and orchard.suits_as_partner(catalog, chosen, wanted)
-        and sticks_in_row(chosen) > 0
-    }
 
     invariant best is not none or every earlier in 0..row {
       if orchard.suits_as_partner(catalog, earlier, wanted) { sticks_in_row(earlier) <= 0 }

@@ -3,8 +3,8 @@ import ./catalog { Catalog, Name }
 import ./deal { Cutting, Share }
 import ./entry { Entry }
 import ./promises {
-  has_fit_swaps, is_mended_from, is_short_of, keeps_promises, only_drops, spares_the_rest,
-  sticks_asked, sticks_in, total_asked,
+  has_fit_swaps, is_mended_from, keeps_promises, only_drops, spares_the_rest, sticks_asked,
+  sticks_in, total_asked,
 }
 import ./replacements
 import ./stock { Place, Spare }
@@ -36,26 +36,12 @@ pub fn mend(
 
   var spare = Spare(unposted)
   fallen = fall_through(edit spare, shares)
-  prove every place, share in shares {
-    every i, cutting in share.cuttings {
-      fallen[place].cuttings[i] == cutting or is_short_of(unposted, shares, cutting)
-    }
-  }
 
   var mended = copy fallen
   for place, share in shares {
-    invariant mended.size == shares.size
+    // Every stick is either due to someone or spare.
     invariant every donor: Place, name: Name {
       total_asked(mended, donor, name) + spare.left(donor, name) == sticks_in(unposted, donor, name)
-    }
-
-    invariant every later in place..shares.size { mended[later] == fallen[later] }
-    invariant every done in 0..place {
-      is_well_mended(catalog, done, entries[done], shares[done], mended[done])
-    }
-
-    invariant every done in 0..place {
-      spares_the_rest(unposted, shares, shares[done].cuttings, mended[done].cuttings)
     }
 
     if fallen[place].cuttings == share.cuttings { continue }
@@ -102,20 +88,12 @@ fn fall_through(edit spare: Spare, shares: [Share]) -> List<Share> {
   var fallen = shares.map(share => with_nothing_due(share))
   for place, share in shares {
     invariant fallen.size == shares.size
-    invariant every i, each_share in shares { only_drops(each_share.cuttings, fallen[i].cuttings) }
-    invariant every donor: Place, name: Name {
-      total_asked(fallen, donor, name) + spare.left(donor, name) == (old spare).left(donor, name)
-    }
 
     reserve(edit spare, share.cuttings, edit fallen[place], needs_posted_pair: true)
   }
 
   for place, share in shares {
-    invariant fallen.size == shares.size
     invariant every i, each_share in shares { only_drops(each_share.cuttings, fallen[i].cuttings) }
-    invariant every donor: Place, name: Name {
-      total_asked(fallen, donor, name) + spare.left(donor, name) == (old spare).left(donor, name)
-    }
 
     invariant every done in 0..place {
       has_all_there_is(spare, shares[done].cuttings, fallen[done].cuttings)
@@ -188,15 +166,6 @@ fn reserve(edit spare: Spare, before: [Cutting], edit share: Share, needs_posted
     invariant only_drops(before, share.cuttings)
     invariant needs_posted_pair or every i in 0..at {
       share.cuttings[i] == before[i] or spare.left(before[i].donor, before[i].variety) == 0
-    }
-
-    invariant every donor: Place, name: Name {
-      spare.left(donor, name) <= (old spare).left(donor, name)
-    }
-
-    invariant every donor: Place, name: Name {
-      sticks_asked(share.cuttings, donor, name) + spare.left(donor, name)
-        == sticks_asked(old share.cuttings, donor, name) + (old spare).left(donor, name)
     }
 
     if share.cuttings[at].status == cutting.status { continue }

@@ -12,9 +12,9 @@ import ./entry { Entry }
 import ./promises { keeps_promises, sticks_asked, sticks_with }
 import ./results
 import ./saved_promises {
-  cuttings_coming, has_checked_shares, has_true_supplies, is_valid, is_within_supplies,
-  is_valid_exchange, saved_supply, sticks_dealt, sticks_posted, sticks_in_supply, one_share_changes,
-  others_stay_valid, saved_order, saved_share, sticks_spent, total_dealt, total_posted,
+  has_checked_shares, has_true_supplies, is_valid, is_valid_exchange, is_within_supplies,
+  one_share_changes, others_stay_valid, saved_order, saved_share, saved_supply, sticks_dealt,
+  sticks_in_supply, sticks_posted, sticks_spent, total_dealt,
 }
 import ./state { database, State }
 import ./stock { Place }

@@ -10,8 +10,8 @@ import ./deal { Share }
 import ./entry { Entry }
 import ./results { PackingList, ShareView }
 import ./saved_promises {
-  cuttings_coming, has_lost_a_cutting, parcel_due, parcels_due, parcels_posted, varieties_posted,
-  saved_entry, saved_order, varieties_due, whole_share_is_due,
+  cuttings_coming, has_lost_a_cutting, parcel_due, parcels_due, parcels_posted, saved_entry,
+  saved_order, varieties_due, varieties_posted, whole_share_is_due,
 }
 import ./state { State }
 import ./supply { Supply }
@@ -165,8 +165,6 @@ pub fn supply_is_hidden(
   before = reply_to(state, members, visit)
   state.supplies.put((exchange, member), Private(member, other))
   after = reply_to(state, members, visit)
-  prove parcels_for(state, members, visit) == parcels_for(old state, members, visit)
-  prove posted_for(state, members, visit) == posted_for(old state, members, visit)
   proof_only(identical(before, after))
 }
 

@@ -12,14 +12,13 @@ import ./deal { Share }
 import ./entry { Entry }
 import ./mending
 import ./promises {
-  is_mended_from, keeps_promises, only_drops, sticks_asked, sticks_in, sticks_with, total_asked,
+  is_mended_from, keeps_promises, only_drops, sticks_asked, sticks_in, total_asked,
 }
 import ./results
 import ./saved_promises {
   forgets_no_posting, has_checked_shares, has_each_once, has_true_supplies, is_valid,
   is_valid_exchange, is_within_supplies, others_stay_valid, saved_entry, saved_order, saved_share,
-  saved_tables, sticks_dealt, sticks_in_entry, sticks_in_supply, sticks_posted, sticks_spent,
-  total_dealt, total_posted,
+  sticks_dealt, sticks_in_supply, sticks_posted, sticks_spent, total_dealt, total_posted,
 }
 import ./state { database, State }
 import ./withholding

@@ -5,7 +5,7 @@ import ./entry { Entry }
 import ./orchard { Orchard }
 import ./promises {
   has_each_variety_once, has_fit_swaps, has_no_own_wood, has_received, is_fit_swap, is_mended_from,
-  is_safe_as_saved, is_live, keeps_promises, may_be_grown, only_drops, thrives,
+  keeps_promises, only_drops,
 }
 import ./stock { Place, Spare }
 import ./withholding
@@ -70,7 +70,6 @@ pub fn replace_fallen(
   prove has_fit_swaps(catalog, entry, before, made)
   prove if has_each_variety_once(before) { has_each_variety_once(made) }
   prove if has_no_own_wood(place, before) { has_no_own_wood(place, made) }
-  prove if may_be_grown(catalog, entry, before) { may_be_grown(catalog, entry, made) }
   withholding.withhold(catalog, entry, made)
 }
 
@@ -110,8 +109,6 @@ fn with_swaps(
     }
 
     for at in partners {
-      invariant has_swaps_at(catalog, place, entry, passed, partners, offered)
-      invariant orchard.is_hardy == trees.is_hardy and orchard.is_graftable == trees.is_graftable
       invariant sticks.size == catalog.size and every row in 0..catalog.size {
         name = catalog.key_at(row)
         if sticks[row] > 0 {

@@ -9,8 +9,8 @@ import ./deal { Cutting, CuttingStatus, Miss }
 import ./entry { Entry }
 import ./promises { is_stranded }
 import ./saved_promises {
-  cuttings_coming, sticks_to_send, sticks_dealt, is_valid, saved_entry, saved_order, saved_share,
-  saved_tables, sticks_in_supply, sticks_packed, sticks_spent, total_dealt,
+  cuttings_coming, is_valid, saved_entry, saved_order, saved_share, sticks_dealt, sticks_in_supply,
+  sticks_packed, sticks_spent, sticks_to_send, total_dealt,
 }
 import ./state { database, State }
 import ./withholding

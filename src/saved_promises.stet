@@ -7,7 +7,7 @@ import ./catalog { Catalog, Name }
 import ./deal { Cutting, Share }
 import ./entry { Entry }
 import ./promises {
-  has_all_it_needs, is_sent, is_lost, is_live, is_safe_as_saved, is_safe_to_send, keeps_promises,
+  has_all_it_needs, is_live, is_lost, is_safe_as_saved, is_safe_to_send, is_sent, keeps_promises,
   sticks_asked, sticks_with,
 }
 import ./state { State }
@@ -295,14 +295,6 @@ proof fn all_that_is_due_is_safe(
   claim is_safe_to_send(catalog, entry, dealt, has_left, due)
 
   if any cutting in dealt { is_lost(has_left, cutting) } {
-    prove every sent: List<Cutting> {
-      if is_safe_to_send(catalog, entry, dealt, has_left, sent) {
-        every cutting in sent {
-          is_sent(catalog, entry, dealt, has_left, cutting) and due.has(cutting)
-        }
-      }
-    }
-
     prove every sent: List<Cutting>, cutting: Cutting {
       if is_safe_to_send(catalog, entry, dealt, has_left, sent) and sent.has(cutting) {
         is_live(cutting)

@@ -4,8 +4,8 @@ import ./catalog { Catalog, Name }
 import ./deal { Cutting }
 import ./entry { Entry }
 import ./promises {
-  are_a_pair, can_pollinate, grows_species, has_all_it_needs, has_pollinator, has_waived, is_sent,
-  is_lost, is_safe_to_send, is_safe_as_saved, is_live, is_stranded, only_drops, thrives,
+  can_pollinate, grows_species, has_all_it_needs, has_pollinator, is_lost, is_safe_as_saved,
+  is_safe_to_send, is_sent, is_stranded, only_drops, thrives,
 }
 
 // The cuttings that are posted, or still due. `has_left` says, for each place in the order of
@@ -35,8 +35,6 @@ pub fn still_coming(
   coming = safe_to_send(catalog, entry, dealt, has_left)
   prove every cutting in dealt {
     coming.has(cutting) == is_sent(catalog, entry, dealt, has_left, cutting)
-  } by {
-    unfold is_sent(catalog, entry, dealt, has_left, cutting)
   }
 
   coming
@@ -119,8 +117,6 @@ pub fn safe_to_send(
   // One withholding may cause another, so this goes on until a pass finds none.
   loop {
     invariant due == dealt.filter(cutting => due.has(cutting))
-    invariant every cutting in due { is_live(cutting) and not is_lost(has_left, cutting) }
-    invariant every cutting in dealt { cutting.status is not :posted or due.has(cutting) }
     invariant every sent: List<Cutting> {
       if is_safe_to_send(catalog, entry, dealt, has_left, sent) {
         every cutting in sent { due.has(cutting) }
@@ -174,12 +170,14 @@ pub fn stranded(catalog: Catalog, entry: Entry, coming: [Cutting]) -> List<Cutti
   claim result == coming.filter(cutting => is_stranded(catalog, entry, coming, cutting))
 
   sources = pollen_sources(catalog, entry, coming)
+
+  // The sources say just what the promise does.
   prove every name: Name {
-    if has_pollinator(catalog, entry, coming, name) { is_pollinated_by(catalog, sources, name) }
+    if is_pollinated_by(catalog, sources, name) { has_pollinator(catalog, entry, coming, name) }
   }
 
   prove every name: Name {
-    if is_pollinated_by(catalog, sources, name) { has_pollinator(catalog, entry, coming, name) }
+    if has_pollinator(catalog, entry, coming, name) { is_pollinated_by(catalog, sources, name) }
   }
 
   coming.filter(cutting => {
