@@ -7,7 +7,8 @@ A curator keeps the tables of varieties and opens an exchange. Each member hands
 their winter cold, their trees, the wood they can spare and their ranked wishes. At closing the
 members are drawn into a random order, and take turns forward and then back. Each turn grants the
 highest wish that can be granted, with a pollinating partner if it needs one. Then each member can
-read their share and their packing list.
+read their share and their packing list. Donors say what they post, and if one runs short or leaves,
+the shares are mended from spare wood.
 
 ## Running it
 
@@ -45,6 +46,10 @@ as $bo PUT /exchanges/winter/entry '{"ship_to": "2 Russet Road", "zone": 6,
 as $curator POST /exchanges/winter/close; sleep 1
 as $bo GET /exchanges/winter/share          # cox, and fiesta to pollinate it
 as $ann GET /exchanges/winter/packing-list  # one stick of each, for 2 Russet Road
+
+as $ann POST /exchanges/winter/posted '{"recipient": "bo", "varieties": ["cox"]}'
+as $ann PUT /exchanges/winter/supply/fiesta '{"sticks": 0}'
+as $bo GET /exchanges/winter/share          # fiesta is lost, so cox is posted but stranded
 ```
 
 ## Routes
@@ -60,7 +65,9 @@ as $ann GET /exchanges/winter/packing-list  # one stick of each, for 2 Russet Ro
 | `POST /exchanges/:name/close` | curator | Closes it now, ahead of its time |
 | `GET`, `PUT`, `DELETE /exchanges/:name/entry` | member | Their own entry |
 | `GET /exchanges/:name/share` | member | Their `turn`, their `cuttings`, and why each other wish was `missed` |
-| `GET /exchanges/:name/packing-list` | member | The `sticks` to cut, and the `parcels` to send, of cuttings that are `due` |
+| `GET /exchanges/:name/packing-list` | member | The `sticks` to cut, and the `parcels` to send, of cuttings that are `due`. `posted` is like `parcels`, without addresses |
+| `POST /exchanges/:name/posted` | member | Marks `varieties` as posted to a `recipient`, who's named as on the packing list, and returns that list. Unless each is due from the caller or posted already, it gets 409 `not_due` |
+| `PUT /exchanges/:name/supply/:variety` | member | Says how many `sticks` they really have, from the number posted up to their offer, and returns the packing list |
 | `GET /healthz` | anyone | Whether the server is up |
 
 - **Names** of varieties, species, pollen groups and exchanges are lower-case letters, digits and
@@ -74,21 +81,38 @@ as $ann GET /exchanges/winter/packing-list  # one stick of each, for 2 Russet Ro
 - **A tree** is `{"variety": "cox"}`, or `{"species": "quince"}` for a rootstock or an unnamed tree.
 - **A wish** may waive checks for itself, as in
   `{"variety": "cox", "waive": ["hardiness", "graft", "pollinator"]}`.
-- **A cutting's `status`** is `lost` if its donor has left, and its `donor` is then null. It's
-  `withheld` if the wish or partner that it was paired with is no longer `due`, or if it has no
-  pollinator left and that check wasn't waived. Otherwise it's `due`.
+- **A cutting's `status`** is `posted` for good once its donor says so. It's `lost` if it fell
+  through and wasn't replaced. It's `withheld` if the wish or partner that it was paired with is no
+  longer `due` or `posted`, or if it has no pollinator left and that check wasn't waived. Otherwise
+  it's `due`. Its `donor` is null if they've left.
+- **A cutting is `stranded`** if it's posted, and has no pollinator and no waiver of that check.
 - **A miss** is `unlisted`, `too_cold`, `incompatible`, `no_wood` or `no_pollinator`.
 - **An error** is `{"error": CODE, "message": …}`, with a `field` if it's about one.
 
-The service can't tell what has been posted already. A cutting that's shown as `lost` or `withheld`
-may be on its way, and one that was posted before a donor left can still arrive without its
-pollinator. So donors should read their packing list just before they post.
+A due cutting falls through if its donor leaves, or has too few. Then the latest turn goes first,
+except that those whose pair is posted go last. Those shares are mended in order of turn, from wood
+that's neither posted nor due:
+1. The cutting passes to the donor with the most of it spare, and then the earliest turn.
+2. Failing that, a partner whose wish is still coming is swapped for another variety, chosen as in
+   the deal. Its `replaces` names the variety first dealt.
+3. The rest are `lost`. A replacement that would be withheld at once isn't made, and none is made
+   from 60 days after closing.
+
+Exchanges that an earlier version dealt are mended too, but their earlier losses stay. That version
+won't start on data that this one has changed, so back up before upgrading.
+
+There are two limits to this:
+- **Nobody is notified of a change.** A donor may be given a new parcel at any time, so they should
+  check their packing list now and then, and just before they post.
+- **Wood that was posted without saying so counts as unposted.** It may be shown as `lost` or
+  `withheld`, or be replaced, while it's on its way.
 
 The tables hold 2,000 varieties, and an exchange 500 entries. An entry may have 200 trees, 50 wishes,
 and 200 offers of up to 1,000 sticks. At those limits a deal takes several seconds, and one
 exchange fits in 256 MB of memory. With too little it stays `closed`, so the tables can't be
-edited, and the log says why. After a donor leaves, the longest packing list takes about a quarter
-of a second.
+edited, and the log says why. Setting a supply or leaving then holds up other changes for about a
+tenth of a second, or a second or two if every share needs new partners. Until a leaver's losses are
+mended, the longest packing list takes about a quarter of a second.
 
 ## How sure it is
 
@@ -108,46 +132,70 @@ The proofs are about calls that return, and take the store and the other librari
 - No missed wish could be granted from the wood that's left over, with a partner or without. Nor
   could that wood have granted a higher wish in place of one that was chosen.
 
+**Proved of mending,** for any tables, shares and supplies (src/mending.stet):
+- No donor is left with more due than they have unposted.
+- A cutting whose donor has enough is never lost, swapped or passed on. It's withheld only if
+  another in its share has a donor who's short.
+- A swapped partner pollinates its wish, survives the winter and grafts, whatever was waived. It
+  wasn't in the share already, and names the variety first dealt.
+
+These would also hold if nothing were ever replaced. That replacements are made is only tested.
+
 **Proved of what's saved and shown** (src/saved_promises.stet, and the claims that use it):
 - Everyone who has an entry and an account is dealt in once, by their own entry. Saving a deal
   stores its order of turns, the tables that it used, and each share under its own member.
 - A member is shown their own share, with the name of each stick's donor. A cutting is `lost` just
-  if its donor has left.
-- A share that has lost nothing is all `due`. In any other, a cutting is `due` just if some choice
-  of the remaining cuttings has it, keeps pairs whole and leaves each with a pollinator or a waiver.
+  if it was saved as that, or its donor has left without posting it. It's `stranded` just if it's
+  posted, with no pollinator and no waiver.
+- A cutting is `due` just if it was saved as that, unless one of its share's donors has left and the
+  share isn't mended yet. Then it stays `due` just if some choice of the remaining cuttings has it,
+  and leaves each unposted one with its pair, and a pollinator or a waiver.
 - A packing list has a parcel for each remaining member who is due that donor's wood, with just that
-  wood and that member's address. Its `sticks` are the sum of its parcels.
-- Those `sticks` are never more than the donor's own entry offers, whatever changes follow the deal.
-- Whoever leaves, no cutting is due without its pair, or without a pollinator among its recipient's
-  trees and due cuttings, unless they waived that check.
-- No edit to the tables after the deal changes a share or a packing list (src/privacy.stet).
+  wood and that member's address. Its `sticks` are the sum of its parcels, and `posted` has just
+  what that donor has posted to each remaining member.
+- Those `sticks` and the donor's count of what they've posted never add up to more than their
+  supply, which is never more than their offer. Each posting adds to that count, and it never goes
+  down, whoever else leaves.
+- Nobody is asked to send a member a variety that has been posted to them.
+- Whoever leaves or runs short, no cutting is due without its pair, or without a pollinator among
+  its recipient's trees and due or posted cuttings, unless they waived that check.
+- Whatever is replaced, each cutting survives the winter and grafts unless that was waived, and
+  nobody has a variety twice or their own wood.
+- No edit to the tables after the deal changes a share or a packing list as it's read
+  (src/privacy.stet). That swaps go by the deal's tables is only tested.
 
-The promises about offers and pollinators rest on a check, as each deal is saved, that the entries
-are still the ones that were dealt. They hold of a store that began empty, and nothing rechecks rows
-that an earlier version saved. An exchange that such a version dealt has no saved tables, so once a
-share there has lost a cutting, today's tables decide what's withheld, and an edit can change that.
+The promises about supplies and pollinators rest on a check, as each deal is saved, that the entries
+are still the ones that were dealt, and on another, as each replacement is made, that its donor has
+the stick. They hold of a store that began empty, and nothing rechecks rows that an earlier version
+saved. An exchange that was dealt before tables were kept has none of its own, so once a share there
+has lost a cutting, today's tables decide what's withheld, swapped in or stranded.
 
 **Proved of every route and job** (`State.rules` in src/state.stet), and checked at each change too:
 - Only the curator changes the tables and closing times, and a closing time that has passed stays.
 - The tables don't change from any exchange's closing time until it's dealt.
 - A member changes only their own entry, and only until closing.
 - An exchange is sealed no earlier than its closing time, and dealt once.
-- After that, an entry or a share never changes, and goes only when its member leaves. The deal
-  saves a copy of the tables, which never changes either.
+- After that, an entry never changes, and an entry, a share or a supply goes only when its member
+  leaves. The deal saves a copy of the tables, which never changes either.
+- A cutting that's saved as posted, lost or withheld never changes. Only its donor posts one, and
+  only a partner changes its variety.
+- A member changes only their own supply, and only after the deal.
 
 Sealing, saving a deal and deleting a leaver's rows keep these by checking that they're due, and
 giving up if they aren't.
 
 **Proved of privacy** (src/privacy.stet):
-- Nothing in another member's saved entry or share makes a difference to the entry, share or packing
-  list that I'm sent, or to a refusal of one. The exception is that if I send them wood, I get their
-  address and the varieties that I send. Once one of their donors has left, which those are can also
-  depend on their entry, so a cutting that stays or drops off says a little about it.
-- The compiler checks that only the deal and three functions in src/access.stet can look inside an
-  entry or a share. Other code can still test an exact guess at a whole one, as saving a deal does.
+- Nothing in another member's saved entry, share or supply makes a difference to the entry, share or
+  packing list that I read, or to a refusal of one. The exception is that if I send them wood, I get
+  their address and the varieties that I send or have posted. While one of their donors has left and
+  their share isn't mended, which those are can also depend on their entry.
+- The compiler checks that only the functions that src/main.stet lists can look inside an entry, a
+  share or a supply. Other code can still test an exact guess at a whole one, as saving does.
 
-That doesn't cover timing, the other routes or the deal itself. A share depends on everyone's
-entries, so `no_wood` does tell a member that a variety ran out or was never offered.
+That doesn't cover timing, the other routes, the deal or mending. A share depends on everyone's
+entries, so `no_wood` does tell a member that a variety ran out or was never offered. In the same
+way, a cutting that stays on a packing list, drops off it or joins it says a little about its
+recipient's entry and turn.
 
 **Checked at every change,** but not proved: the limits of 2,000 varieties and 500 entries.
 
@@ -155,10 +203,15 @@ entries, so `no_wood` does tell a member that a variety ran out or was never off
 - That turns go back and forth, that each exchange has its own draw, which partner and donor are
   chosen, and the reasons for misses. Also that a wish beats lower ones even if its wood runs out
   later in the deal. All but the draw are compared with a slow, plain version of the deal.
+- Which cuttings fall through and which replace them, that mending withholds no more than it has to,
+  the 60 days, and when a posting or a supply is refused. These are compared with a plain version
+  too, in thousands of small exchanges.
+- That a leaver's cuttings are mended even after a crash, and that an earlier version's losses stay.
 - The steps between the proved parts: that a request is accepted and saved as it was sent, that a
   route passes on its real caller and sends the answer, and that the deal runs, ends and is handed
-  over to be saved. Generated exchanges go through the whole server, with members who leave and
-  tables that change, and each share and packing list is compared with the plain version's.
+  over to be saved. Also that mending is given all of each donor's unposted wood. Generated
+  exchanges go through the whole server, with members who post, run short and leave and tables that
+  change, and each share and packing list is compared with the plain version's.
 - That no route at all gives away an entry's address, zone, trees, offers, wishes or waivers, before
   or after the deal, beyond what a donor needs and what a member's own share shows. Scenes are run
   in two worlds to compare the replies.
@@ -167,4 +220,4 @@ entries, so `no_wood` does tell a member that a variety ran out or was never off
 - That addresses and closing times are checked, and what the join code's check accepts, limits and
   keeps out of replies and logs. It's proved only that `POST /join` makes no account until that
   check has passed.
-- Crashes, full disks and races during a closing, and the largest exchanges.
+- Crashes, full disks and races during a closing or a mending, and the largest exchanges.
