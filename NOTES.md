@@ -1,11 +1,10 @@
 # Notes
 
 ## Open questions
-- When a replacement would be withheld at once, should the next choice be tried? For now it is. A
-  partner that would have no pollinator from a new donor is swapped instead, and a swap doesn't
-  count on pollen from a cutting that's about to be withheld.
-- Should a partner that was also a wish go into `missed` when it's swapped out? For now it doesn't,
-  so only `replaces` shows it, and only if it was the one first dealt.
+- What should happen to a wish that needs a partner, when its member has room for just one more
+  cutting? Dealing both would break rule 14, and dealing one would break rule 3. For now it's passed
+  over, and the turn goes to the next wish that fits. It's missed as `no_room`, even if the member
+  ends one short of their `max_cuttings`. So a limit of 1 rules out every such wish.
 
 ## What must always hold
 1. I never get a variety that won't graft onto my trees or survive my winter, unless I waived that
@@ -17,7 +16,8 @@
    waived that check. Posted cuttings count for both.
 4. What I've posted and what I'm still asked for never add up to more than my supply, whoever
    leaves, and my supply is never more than I offered.
-5. Turns go back and forth, and on mine I get the highest wish that can be granted.
+5. Turns go back and forth, and on mine I get the highest wish that can be granted and that I have
+   room for.
 6. Nobody else, not even the curator, can read or change my entry. Only those who send me wood get
    my address, and they learn nothing else of it but which varieties to send. They may see one drop
    off, but aren't told why. Those who get my wood learn that I offered it.
@@ -31,6 +31,9 @@
     cutting does, and never takes wood that's due to someone else.
 13. My share's varieties and donors change only when a cutting that fell through is replaced. Once
     it's mended, its `lost` and `withheld` cuttings never come back.
+14. My share never has more cuttings than my `max_cuttings`. Partners count, and so do cuttings that
+    are `lost` or `withheld`.
+15. An exchange in which nobody sets `max_cuttings` is dealt as it was before there were limits.
 
 ## Other rules
 - A cutting is one stick, and a member gets at most one of each variety. Nobody is sent their own
@@ -48,6 +51,8 @@
 - A wish that was passed over is tried again at each of the member's later turns. The reason for a
   miss is the one at their last turn. It's always shown, though `no_wood` or `no_pollinator` says
   something of the others' entries, and in a very small exchange that can point to one member.
+- A member who ends one short of their `max_cuttings` isn't full. A wish of theirs is `no_room` only
+  if it and a partner both had wood, and is otherwise `no_wood` or `no_pollinator` as usual.
 - Each stick comes from the donor with the most of that variety left, and then the earliest in the
   order of turns.
 - An entry may only use names that are in the tables, and the deal uses the tables as they are at
@@ -63,6 +68,13 @@
 - The cuttings that are due from a leaver fall through. For the moment until their shares are
   mended, they show as `lost`, and those that need them as `withheld`, which can't be posted.
 - A `withheld` cutting's wood is spare. If its donor leaves, it shows as `lost`, and isn't replaced.
+- When a replacement would be withheld at once, the next choice is tried. A partner that would have
+  no pollinator from a new donor is swapped instead, and a swap doesn't count on pollen from a
+  cutting that's about to be withheld.
+- A partner that was also a wish doesn't go into `missed` when it's swapped out. Only `replaces`
+  shows it, and only if it was the one first dealt.
+- A swap takes the old partner's room. It may be a wish that was missed, even as `no_room`, which
+  then leaves `missed`.
 - Where several of a share's partners are swapped, they go in the order dealt. A variety that was
   swapped out can come back in a later swap, and may then name itself in `replaces`.
 - The 60 days run from `closes_at` to the mending, and not to when the donor left.
