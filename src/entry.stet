@@ -12,6 +12,7 @@ pub type Waivers = List<Check> where it.size <= 3, "can list at most 3 checks"
 pub data Wish { variety: Name, waive: Waivers = [] }
 
 pub type Sticks = Int where 1 <= it <= 1_000
+pub type MaxCuttings = Int where 1 <= it <= 100
 pub type Address = Text where not it.is_blank() and it.size <= 500, "must be 1 to 500 bytes of text"
 pub type Trees = List<Tree> where it.size <= 200, "can list at most 200 trees"
 pub type Offers = Map<Name, Sticks> where it.size <= 200, "can list at most 200 varieties"
@@ -28,7 +29,8 @@ pub data Entry {
   zone: Zone,
   trees: Trees = [],
   offers: Offers = Map(),
-  wishes: Wishes = [],  // The most wanted comes first.
+  wishes: Wishes = [],                // The most wanted comes first.
+  max_cuttings: MaxCuttings? = none,  // Partners count too.
 }
 
 pub Entry is Json

@@ -218,6 +218,43 @@ test "a mistake in an entry is refused, and its field is named" with scenarios {
   })
 }
 
+fn with_max_cuttings(value: Str) -> Text { "{wants_cox},\"max_cuttings\":{value}" }
+
+test "an entry shows its max_cuttings just if it has one, also after a restart" with scenarios {
+  value = each("1", "2", "100", "null")
+  with_server(() => {
+    _ = open_exchange()
+    bo = sign_up("bo")
+    plain = enter(bo, wants_cox).body
+    expect not plain.contains("max_cuttings")
+
+    _ = enter(bo, with_max_cuttings("7"))
+    saved = enter(bo, with_max_cuttings(value))
+    expect if value == "null" {
+      saved.body == plain
+    } else {
+      saved.json_at("max_cuttings") == value
+    }
+
+    kill()
+    start([])
+    expect bo.get(entry_path).body == saved.body
+  })
+}
+
+test "max_cuttings is a whole number from 1 to 100" with scenarios {
+  with_server(() => {
+    _ = open_exchange()
+    bo = sign_up("bo")
+    _ = enter(bo, with_max_cuttings("2"))
+    for value in ["0", "101", "-1", "1.5", `"2"`, `""`, "true", "[2]", `{}`, "9".repeat(30)] {
+      refusal = enter(bo, with_max_cuttings(value))
+      expect refusal.status() == 400 and refusal.text_at("field") == "max_cuttings"
+      expect bo.get(entry_path).int_at("max_cuttings") == 2
+    }
+  })
+}
+
 fn enter_from(member: TestClient, ship_to: Str) -> Reply {
   member.put(entry_path, json.object().put("ship_to", ship_to).put("zone", 6).finish())
 }
@@ -1141,9 +1178,9 @@ test "nobody else can tell that Ann has entered, not even the curator" with scen
 }
 
 // Bo is dealt Ann's cox and discovery by either of these. They differ in all but his address: his
-// zone, trees, offers and waivers, the rank of his wishes, and whether he misses one.
+// zone, trees, offers, waivers and room, the rank of his wishes, and whether he misses one.
 const plain_entry = `{"ship_to":"bo Farm","zone":6,"trees":[{"species":"apple"}],"offers":{"late":1},"wishes":[{"variety":"cox"}]}`
-const other_entry = `{"ship_to":"bo Farm","zone":9,"trees":[{"variety":"cox"}],"offers":{"late":5,"rare":2},"wishes":[{"variety":"rare"},{"variety":"discovery"},{"variety":"cox","waive":["hardiness"]}]}`
+const other_entry = `{"ship_to":"bo Farm","zone":9,"trees":[{"variety":"cox"}],"offers":{"late":5,"rare":2},"wishes":[{"variety":"rare"},{"variety":"discovery"},{"variety":"cox","waive":["hardiness"]}],"max_cuttings":2}`
 
 // Ann sends wood to Bo, who sends some to Cy. Returns the curator, Ann, Bo and Cy, before Bo
 // enters.
