@@ -30,7 +30,7 @@ pub fn Cutting.is_paired_with(self, other: Cutting) -> Bool {
   @partner_of == other.variety or other.partner_of == @variety
 }
 
-pub type Obstacle = unlisted | too_cold | incompatible | no_wood | no_pollinator
+pub type Obstacle = unlisted | too_cold | incompatible | no_wood | no_pollinator | no_room
 pub data Miss { variety: Name, reason: Obstacle }
 
 // What one member comes away with: their cuttings in the order dealt, and the wishes that remain.
@@ -129,7 +129,7 @@ fn take_turn(
     }
 
     if share.cuttings.any(cutting => cutting.variety == wish.variety) { continue }
-    match consider(catalog, stock, place, entry.wishes, orchard, wish) {
+    match consider(catalog, stock, place, entry, orchard, share.cuttings.size, wish) {
       :blocked(reason) => missed.push(Miss { variety: wish.variety, reason })
       :granted(row, partner) => {
         share.cuttings.push(Cutting { variety: wish.variety, donor: stock.take_stick(row, place) })
@@ -164,22 +164,29 @@ fn take_turn(
 
 type Verdict = granted(row: Int, partner: Int?) | blocked(Obstacle)
 
+// `held` is how many cuttings the member has so far.
 fn consider(
   catalog: Catalog,
   stock: Stock,
   place: Place,
-  wishes: [Wish],
+  entry: Entry,
   orchard: Orchard,
+  held: Size,
   wish: Wish,
 ) -> Verdict {
   row = catalog.position(wish.variety) else return :blocked(:unlisted)
   if not orchard.is_hardy[row] and not wish.waive.has(:hardiness) { return :blocked(:too_cold) }
   if not orchard.is_graftable[row] and not wish.waive.has(:graft) { return :blocked(:incompatible) }
+  if not entry.has_room_for(held + 1) { return :blocked(:no_room) }
   if stock.sticks_for(row, place) <= 0 { return :blocked(:no_wood) }
   if orchard.is_pollinated[row] or wish.waive.has(:pollinator) { return :granted(row, none) }
 
-  partner = find_partner(catalog, wishes, orchard, row, other => stock.sticks_for(other, place))
-  if partner is none { :blocked(:no_pollinator) } else { :granted(row, partner) }
+  partner =
+    find_partner(catalog, entry.wishes, orchard, row, other => stock.sticks_for(other, place))
+  if partner is none { return :blocked(:no_pollinator) }
+
+  // A pair is never split, so it needs room for both.
+  if entry.has_room_for(held + 2) { :granted(row, partner) } else { :blocked(:no_room) }
 }
 
 // Prefers the member's own wishes, in their order. Failing that it takes the most plentiful

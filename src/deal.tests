@@ -1,5 +1,5 @@
 import ./catalog { Variety }
-import ./entry { Check, Sticks, Tree }
+import ./entry { Check, MaxCuttings, Sticks, Tree }
 import ./samples { cherry, sample_catalog }
 
 fn donor(offers: List<(Name, Sticks)>) -> Entry {
@@ -109,6 +109,43 @@ test "a cutting that may not survive isn't counted on as a pollinator" {
   }
 
   expect dealt([("tender", 1), ("cox", 1)], [hopeful]) == ["tender cox:no_pollinator"]
+}
+
+fn with_room(max_cuttings: MaxCuttings, entry: Entry) -> Entry { Entry { ..entry, max_cuttings } }
+
+test "once a member is full, the others carry on in the same order" {
+  names: List<Name> = ["bramley", "comice", "cox", "discovery", "fiesta", "late", "tender"]
+  anyone = member(rootstock, names, every_check)
+  shares = dealt(names.map(name => (name, 1)), [anyone, with_room(1, anyone), anyone])
+  expect shares[0].starts_with("bramley fiesta late comice:no_wood")
+  expect shares[1].starts_with("comice bramley:no_room cox:no_room")
+  expect shares[2].starts_with("cox discovery tender bramley:no_wood")
+}
+
+test "a full member misses a wish for want of room, unless it could never have been granted" {
+  picky = member(:variety("cox"), ["deleted", "tender", "comice", "late", "bramley", "fiesta"])
+  expect dealt([("late", 1), ("fiesta", 1)], [with_room(1, picky)])
+    == ["fiesta deleted:unlisted tender:too_cold comice:incompatible late:no_room bramley:no_room"]
+}
+
+test "a pair that doesn't fit is passed over, and its wood stays for someone else" {
+  offers: List<(Name, Sticks)> = [("cox", 1), ("fiesta", 1), ("victoria", 1)]
+  bo = Entry { ..member(rootstock, ["cox", "victoria"]), trees: [rootstock, :species("plum")] }
+  eve = member(rootstock, ["cox"])
+  expect dealt(offers, [with_room(1, bo), eve]) == ["victoria cox:no_room", "cox +fiesta"]
+  expect dealt(offers, [with_room(2, bo), eve]) == ["cox +fiesta victoria:no_room", "cox:no_wood"]
+  expect dealt(offers, [with_room(3, bo), eve]) == ["cox +fiesta victoria", "cox:no_wood"]
+}
+
+test "with room for one more, only a wish that could have come with a partner is no_room" {
+  bo = with_room(1, member(rootstock, ["cox", "late", "discovery"]))
+  expect dealt([("cox", 1), ("fiesta", 1), ("late", 1)], [bo])
+    == ["cox:no_room late:no_pollinator discovery:no_wood"]
+}
+
+test "a wish that waives the pollinator check needs room only for itself" {
+  bo = with_room(1, member(rootstock, ["cox", "fiesta"], [:pollinator]))
+  expect dealt([("cox", 1), ("fiesta", 1)], [bo]) == ["cox fiesta:no_room"]
 }
 
 fn cherries() -> Catalog {

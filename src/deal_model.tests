@@ -74,8 +74,12 @@ fn Model.obstacle(self, place: Int, wish: Wish) -> Obstacle? {
   if not @catalog.has(name) { return :unlisted }
   if not (@is_hardy(place, name) or wish.waive.has(:hardiness)) { return :too_cold }
   if not (@is_graftable(place, name) or wish.waive.has(:graft)) { return :incompatible }
+  if @entries[place].max_cuttings == @shares[place].cuttings.size { return :no_room }
   if @spares(name, place).sum() == 0 { return :no_wood }
   if @needs_partner(place, wish) and @partner(place, name) is none { return :no_pollinator }
+
+  is_last_cutting = @entries[place].max_cuttings == @shares[place].cuttings.size + 1
+  if is_last_cutting and @needs_partner(place, wish) { return :no_room }
   none
 }
 
@@ -196,27 +200,48 @@ pub fn draw_world(edit rng: random.Rng) -> (Catalog, List<Entry>) {
   (catalog, List.filled_by(rng.between(1, 6), _ => draw_entry(edit rng)))
 }
 
+// Gives about half of the entries a limit that's low enough to reach.
+pub fn maybe_limited(edit rng: random.Rng, entry: Entry) -> Entry {
+  if rng.chance(0.5) { entry } else { Entry { ..entry, max_cuttings: rng.between(1, 4) } }
+}
+
 // Returns the shares of the world that this seed gives.
-fn compare(seed: Int) -> List<Share> {
+fn compare(seed: Int, has_limits: Bool) -> List<Share> {
   var rng = random.new(seed)
-  (catalog, entries) = draw_world(edit rng)
+  (catalog, drawn) = draw_world(edit rng)
+  entries = if has_limits { drawn.map(entry => maybe_limited(edit rng, entry)) } else { drawn }
   shares = deal.deal(catalog, entries)
   expect shares == plain_deal(catalog, entries)
   shares
 }
 
-test "the deal agrees with the plain version" (seed: Int) { _ = compare(seed) }
+test "the deal agrees with the plain version" (seed: Int) { _ = compare(seed, each(false, true)) }
 
 test "they agree in 2,000 worlds, which have many partners and every kind of miss" {
+  has_limits = each(false, true)
   var partners = 0, reasons = Set<Obstacle>()
   for seed in 0..2_000 {
-    for share in compare(seed) {
+    for share in compare(seed, has_limits) {
       partners += share.cuttings.count(cutting => cutting.partner_of is not none)
       for miss in share.missed { reasons.add(miss.reason) }
     }
   }
 
-  expect partners > 500 and reasons.size == Obstacle.all.size
+  expect partners > 500
+  expect reasons == Set.of(Obstacle.all.filter(reason => has_limits or reason is not :no_room))
+}
+
+test "a limit that leaves room for just what a member would get changes no cutting" {
+  for seed in 0..2_000 {
+    var rng = random.new(seed)
+    (catalog, entries) = draw_world(edit rng)
+    unlimited = deal.deal(catalog, entries).map(share => share.cuttings)
+    snug = List.filled_by(entries.size, place => {
+      Entry { ..entries[place], max_cuttings: max(unlimited[place].size, 1) }
+    })
+
+    expect deal.deal(catalog, snug).map(share => share.cuttings) == unlimited
+  }
 }
 
 test "they agree on what's still due in 10,000 worlds that donors have left" {

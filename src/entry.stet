@@ -35,4 +35,8 @@ pub data Entry {
 
 pub Entry is Json
 
+pub fn Entry.has_room_for(self, cuttings: Int) -> Bool {
+  cuttings <= (@max_cuttings else return true)
+}
+
 pub const max_entries = 500  // in one exchange
