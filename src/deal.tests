@@ -122,6 +122,13 @@ test "once a member is full, the others carry on in the same order" {
   expect shares[2].starts_with("cox discovery tender bramley:no_wood")
 }
 
+test "the wood that a full member leaves goes to another, whichever has the earlier turn" {
+  offers: List<(Name, Sticks)> = [("cox", 2), ("fiesta", 1)]
+  eve = member(rootstock, ["cox", "fiesta"], [:pollinator])
+  expect dealt(offers, [with_room(1, eve), eve]) == ["cox fiesta:no_room", "cox fiesta"]
+  expect dealt(offers, [eve, with_room(1, eve)]) == ["cox fiesta", "cox fiesta:no_room"]
+}
+
 test "a full member misses a wish for want of room, unless it could never have been granted" {
   picky = member(:variety("cox"), ["deleted", "tender", "comice", "late", "bramley", "fiesta"])
   expect dealt([("late", 1), ("fiesta", 1)], [with_room(1, picky)])

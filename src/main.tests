@@ -13,8 +13,8 @@ import server/scenarios {
 import server/two_worlds
 import ./catalog { Catalog, Name, Variety }
 import ./deal { Cutting, CuttingStatus, Miss }
-import ./deal_model { draw_entry, draw_variety, names }
-import ./entry { Entry, Sticks, Tree, Wish }
+import ./deal_model { draw_entry, draw_variety, maybe_limited, names }
+import ./entry { Entry, MaxCuttings, Sticks, Tree, Wish }
 import ./mending_model { Club, Step }
 import ./samples { apple, cherry }
 
@@ -613,6 +613,10 @@ fn open_with(entries: [(Text, Entry)]) {
     _ = curator.put("/varieties/{name}", json.encode(variety))
   }
 
+  open_and_enter(curator, entries)
+}
+
+fn open_and_enter(curator: TestClient, entries: [(Text, Entry)]) {
   _ = schedule(curator, "2027-03-02")
   for (name, entry) in entries {
     expect sign_up(name).put(entry_path, json.encode(entry)).status() == 200
@@ -912,6 +916,121 @@ test "a partner that can't be passed on is swapped for another variety" with sce
   })
 }
 
+// ## Room
+
+// Deals among apples, and one pear. Three are self-fertile, and blossom after the others.
+fn after_deal_for_room(entries: [(Text, Entry)], scenario: fn()) {
+  early = Variety { ..apple(120, 130), coldest_zone: 5 }
+  late = Variety { ..apple(140, 150), coldest_zone: 5, is_self_fertile: true }
+  with_server(() => {
+    curator = log_in("curator")
+    for (varieties, variety) in [
+      ("cox fiesta gala", early),
+      ("falstaff greensleeves scrumptious", late),
+      ("sundowner", Variety { ..early, coldest_zone: 8 }),
+      ("comice", Variety { ..early, species: "pear", grafts_onto: ["pear"] }),
+    ] {
+      for name in varieties.words() { _ = curator.put("/varieties/{name}", json.encode(variety)) }
+    }
+
+    open_and_enter(curator, entries)
+    close_and_deal()
+    scenario()
+  })
+}
+
+fn bo_wants(wanted: [Name], max_cuttings: MaxCuttings?) -> (Text, Entry) {
+  ("bo", Entry { ..wants("bo", wanted).1, max_cuttings })
+}
+
+fn one_each_from_ann(offered: [Name]) -> (Text, Entry) {
+  offers("ann", offered.map(name => (name, 1)))
+}
+
+fn misses_of(name: Str) -> Text {
+  share = json.decode_strict<SeenShare>(log_in(name).get(share_path).body)
+  share.missed.map(miss => "{miss.variety}:{miss.reason.name}").join(" ")
+}
+
+test "a member is dealt no more than they have room for" with scenarios {
+  limit: MaxCuttings? = each(some(2), some(3), some(100), none)
+  wanted: List<Name> = ["scrumptious", "falstaff", "greensleeves"]
+  after_deal_for_room([one_each_from_ann(wanted), bo_wants(wanted, limit)], () => {
+    kill()
+    start([])
+    sticks = log_in("ann").get(packing_path).json_at("sticks")
+    if limit == 2 {
+      expect share_of("bo") == "scrumptious:due:ann falstaff:due:ann"
+      expect log_in("bo").get(share_path).json_at("missed")
+        == `[{"variety":"greensleeves","reason":"no_room"}]`
+      expect sticks == `{"falstaff":1,"scrumptious":1}`
+    } else {
+      expect share_of("bo") == "scrumptious:due:ann falstaff:due:ann greensleeves:due:ann"
+      expect misses_of("bo") == ""
+      expect sticks == `{"falstaff":1,"greensleeves":1,"scrumptious":1}`
+    }
+  })
+}
+
+// deal.tests tries both orders of turns.
+test "the wood that a full member leaves goes to another" with scenarios {
+  wanted: List<Name> = ["falstaff", "greensleeves"]
+  ann = offers("ann", [("falstaff", 2), ("greensleeves", 1)])
+  after_deal_for_room([ann, bo_wants(wanted, 1), wants("eve", wanted)], () => {
+    expect share_of("eve") == "falstaff:due:ann greensleeves:due:ann" and misses_of("eve") == ""
+    expect share_of("bo") == "falstaff:due:ann" and misses_of("bo") == "greensleeves:no_room"
+  })
+}
+
+test "a miss keeps its reason if more room wouldn't have helped" with scenarios {
+  limit: MaxCuttings = each(1, 5)
+  ann = one_each_from_ann(["falstaff", "greensleeves", "sundowner", "comice"])
+  bo = bo_wants(["sundowner", "scrumptious", "falstaff", "comice", "greensleeves"], limit)
+  after_deal_for_room([ann, bo], () => {
+    if limit == 1 {
+      expect share_of("bo") == "falstaff:due:ann"
+      expect misses_of("bo")
+        == "sundowner:too_cold scrumptious:no_room comice:incompatible greensleeves:no_room"
+    } else {
+      expect share_of("bo") == "falstaff:due:ann greensleeves:due:ann"
+      expect misses_of("bo") == "sundowner:too_cold scrumptious:no_wood comice:incompatible"
+    }
+  })
+}
+
+test "a partner takes up room, and a full member's partner is still swapped" with scenarios {
+  donors = [
+    one_each_from_ann(["cox", "falstaff"]),
+    offers("cy", [("fiesta", 3)]),
+    offers("di", [("gala", 1)]),
+  ]
+
+  after_deal_for_room(donors + [bo_wants(["cox", "falstaff"], 2)], () => {
+    expect share_of("bo") == "cox:due:ann +fiesta:due:cy" and misses_of("bo") == "falstaff:no_room"
+    leave_and_wait("cy")
+    expect share_of("bo") == "cox:due:ann +gala/fiesta:due:di"
+    expect misses_of("bo") == "falstaff:no_room"
+  })
+}
+
+test "a swap may be a wish that there was no room for" with scenarios {
+  donors = [one_each_from_ann(["cox", "gala"]), offers("cy", [("fiesta", 1)])]
+  after_deal_for_room(donors + [bo_wants(["cox", "fiesta", "gala"], 2)], () => {
+    expect share_of("bo") == "cox:due:ann +fiesta:due:cy" and misses_of("bo") == "gala:no_room"
+    leave_and_wait("cy")
+    expect share_of("bo") == "cox:due:ann +gala/fiesta:due:ann" and misses_of("bo") == ""
+  })
+}
+
+test "a lost cutting doesn't make room for a missed wish" with scenarios {
+  wanted: List<Name> = ["falstaff", "greensleeves"]
+  after_deal_for_room([one_each_from_ann(wanted), bo_wants(wanted, 1)], () => {
+    expect share_of("bo") == "falstaff:due:ann"
+    expect supply("ann", "falstaff", 0).body == nothing_to_pack
+    expect share_of("bo") == "falstaff:lost:ann" and misses_of("bo") == "greensleeves:no_room"
+  })
+}
+
 // ## Crashes and races after the deal
 
 test "whatever fails as a donor leaves, their cutting is replaced" with scenarios {
@@ -1083,7 +1202,10 @@ fn enter_at_random(
   expect curator.put(path, `{"closes_at":"2027-03-02T09:00:00Z"}`).status() == 200
   players = clients.filter(_ => rng.chance(0.85)).map(client => Player {
     client,
-    entry: Entry { ..draw_entry(edit rng), ship_to: "{client.name} at {path}" },
+    entry: maybe_limited(edit rng, Entry {
+      ..draw_entry(edit rng),
+      ship_to: "{client.name} at {path}",
+    }),
   })
 
   replies =

@@ -4,7 +4,7 @@ import server/members
 import server/saved_state
 import ./catalog { Variety }
 import ./deal { Cutting, CuttingStatus }
-import ./deal_model { draw_entry, draw_variety, draw_world, names }
+import ./deal_model { draw_entry, draw_variety, draw_world, maybe_limited, names }
 import ./entry { Sticks, Wish }
 import ./mending_model { Club, Step }
 import ./posting { Posting }
@@ -96,14 +96,11 @@ fn draw_needy_world(edit rng: random.Rng) -> (Catalog, List<Entry>) {
 }
 
 // Takes random steps in the world that this seed gives, and returns the cuttings at the end.
-fn compare(seed: Int) -> List<Cutting> {
+fn compare(seed: Int, has_limits: Bool) -> List<Cutting> {
   var rng = random.new(seed)
-  (catalog, entries) = if rng.chance(0.5) {
-    draw_world(edit rng)
-  } else {
-    draw_needy_world(edit rng)
-  }
+  (catalog, drawn) = if rng.chance(0.5) { draw_world(edit rng) } else { draw_needy_world(edit rng) }
 
+  entries = if has_limits { drawn.map(entry => maybe_limited(edit rng, entry)) } else { drawn }
   var club = Club(catalog, entries), store = Store(club)
   for _ in 0..8 {
     if club.present().is_empty() { break }
@@ -122,11 +119,14 @@ fn compare(seed: Int) -> List<Cutting> {
   club.shares.flat_map(share => share.cuttings)
 }
 
-test "the saved shares agree with the plain version" (seed: Int) { _ = compare(seed) }
+test "the saved shares agree with the plain version" (seed: Int) {
+  _ = compare(seed, each(false, true))
+}
 
 test "they agree in 5,000 worlds, which have cuttings of every kind" {
   set_time_limit(120s)
-  cuttings = List.filled_by(5_000, seed => seed).flat_map(seed => compare(seed))
+  has_limits = each(false, true)
+  cuttings = List.filled_by(5_000, seed => seed).flat_map(seed => compare(seed, has_limits))
   for status in CuttingStatus.all { expect cuttings.count(it => it.status == status) > 300 }
   expect cuttings.count(cutting => cutting.replaces is not none) > 300
 }
