@@ -1,6 +1,7 @@
 #!/usr/bin/env python3
 """Runs three exchanges at every limit through the built server, and checks what it sends back."""
 import json
+import math
 import os
 import random
 import subprocess
@@ -61,17 +62,20 @@ def entry(zone, trees, offered, sticks, wishes):
 
 
 def mixed_exchange(members):
-    """Wood is scarce, and many wishes need a partner."""
+    """Wood is scarce, many wishes need a partner, and every fifth member has limited room."""
     tables = {
         name: variety(f"species-{rng.randrange(40)}", rng.randrange(100, 140), rng.randint(3, 7),
                       rng.random() < 0.1, rng.random() < 0.9)
         for name in NAMES
     }
-    return tables, {
+    entries = {
         member: entry(rng.randint(5, 8), rng.sample(NAMES, TREES), rng.sample(NAMES, OFFERS), 1,
                       rng.sample(NAMES[:400], WISHES))
         for member in members
     }
+    for i, member in enumerate(list(members)[::5]):
+        entries[member]["max_cuttings"] = 1 + i % 25
+    return tables, entries
 
 
 def slowest_exchange(members):
@@ -87,7 +91,8 @@ def slowest_exchange(members):
 def widest_exchange(members):
     """One donor sends everyone 50 wishes, and two others their partners. No tree pollinates any.
 
-    Two more have spare wood for all but the first partner, of other varieties.
+    Two more have spare wood for all but the first partner, of other varieties. Everyone has the
+    highest limit, which is just enough.
     """
     wishes, partners, trees = NAMES[:50], NAMES[50:100], NAMES[100:100 + TREES]
     species = [f"{i:02}".rjust(48, "x") for i in range(50)]
@@ -95,7 +100,8 @@ def widest_exchange(members):
     for name in wishes + trees:
         tables[name]["pollen_group"] = "x" * 48
     offers = {"member0": wishes, "member1": partners[:1], "member2": partners[1:]}
-    entries = {m: entry(6, trees, offers.get(m, []), 1000, wishes) for m in members}
+    entries = {m: {**entry(6, trees, offers.get(m, []), 1000, wishes), "max_cuttings": 100}
+               for m in members}
     entries["member3"]["offers"] = {name: 500 for name in NAMES[301:350]}
     entries["member4"]["offers"] = {NAMES[351]: 1}
     for wisher in ["member0", "member1", "member2", "member3", "member4"]:
@@ -123,6 +129,11 @@ def check(tables, entries, shares, packing_lists, short):
             if cutting["partner_of"]:
                 assert (cutting["partner_of"] in received) == (cutting["variety"] in received)
         assert len(set(received)) == len(received)
+        room = entries[member].get("max_cuttings", math.inf) - len(share["cuttings"])
+        reasons = {miss["reason"] for miss in share["missed"]}
+        assert room >= 0
+        assert room > 0 or not reasons & {"no_wood", "no_pollinator"}
+        assert room < 2 or "no_room" not in reasons
         assert all(cutting["donor"] != member for cutting in share["cuttings"])
         for name in received:
             wood = tables[name]
