@@ -3,10 +3,10 @@ import ./catalog { Catalog, Name }
 import ./entry { Entry, Wish }
 import ./orchard { Orchard }
 import ./promises {
-  grants_highest_first, has_each_variety_once, has_no_own_wood, has_only_needed_partners,
-  is_all_due, is_owed, is_partner_for, is_wished_or_paired, keeps_within_offers, needs_partner,
-  passes_checks, ranks_above, sticks_asked, sticks_offered, sticks_with, total_asked,
-  wastes_no_wood,
+  blames_room_fairly, grants_highest_first, is_within_room, lacks_room, has_each_variety_once,
+  has_no_own_wood, has_only_needed_partners, is_all_due, is_owed, is_partner_for,
+  is_wished_or_paired, keeps_within_offers, needs_partner, passes_checks, ranks_above, sticks_asked,
+  sticks_offered, sticks_with, total_asked, wastes_no_wood,
 }
 import ./stock { Place, Stock }
 
@@ -62,6 +62,8 @@ pub fn deal(catalog: Catalog, entries: [Entry]) -> List<Share> {
   claim every share in result { has_each_variety_once(share.cuttings) }
   claim every i, share in result { has_no_own_wood(i, share.cuttings) }
   claim every share in result { is_all_due(share.cuttings) }
+  claim every i, share in result { is_within_room(entries[i], share.cuttings) }
+  claim every i, share in result { blames_room_fairly(entries[i], share) }
   claim keeps_within_offers(entries, result)
   claim wastes_no_wood(catalog, entries, result)
   claim grants_highest_first(catalog, entries, result)
@@ -268,6 +270,8 @@ spec fn is_sound(
     and has_each_variety_once(share.cuttings)
     and has_no_own_wood(place, share.cuttings)
     and is_all_due(share.cuttings)
+    and is_within_room(entry, share.cuttings)
+    and blames_room_fairly(entry, share)
 }
 
 // None of this member's wishes can be granted.
@@ -298,6 +302,7 @@ spec fn is_blocked(
   wish: Wish,
 ) -> Bool {
   not is_owed(catalog, entry, cuttings, wish)
+    or lacks_room(catalog, entry, cuttings, wish)
     or stock.is_out_of(catalog, wish.variety, place)
     or (needs_partner(catalog, entry, cuttings, wish) and every partner: Name {
       if is_partner_for(catalog, entry, cuttings, partner, wish.variety) {

@@ -133,6 +133,26 @@ pub spec fn is_all_due(cuttings: [Cutting]) -> Bool {
   every cutting in cuttings { cutting.status is :due }
 }
 
+// Every cutting counts, whatever its status.
+pub spec fn is_within_room(entry: Entry, cuttings: [Cutting]) -> Bool {
+  if entry.max_cuttings is some(limit) { cuttings.size <= limit }
+}
+
+// This wish, with its partner if it needs one, would take the member past their limit.
+pub spec fn lacks_room(catalog: Catalog, entry: Entry, cuttings: [Cutting], wish: Wish) -> Bool {
+  needed = if needs_partner(catalog, entry, cuttings, wish) { 2 } else { 1 }
+  entry.max_cuttings is some(limit) and cuttings.size + needed > limit
+}
+
+// Nobody is told that they had no room unless they set a limit, and a pair wouldn't fit.
+pub spec fn blames_room_fairly(entry: Entry, share: Share) -> Bool {
+  every miss in share.missed {
+    if miss.reason is :no_room {
+      entry.max_cuttings is some(limit) and share.cuttings.size >= limit - 1
+    }
+  }
+}
+
 pub spec fn has_received(cuttings: [Cutting], name: Name) -> Bool {
   any cutting in cuttings { cutting.variety == name }
 }
@@ -179,7 +199,8 @@ pub spec fn is_all_dealt(entries: [Entry], shares: [Share], place: Int, name: Na
 }
 
 // A member who has these cuttings can't be granted this wish from the wood that `shares` leave
-// over. If they're owed it, it has run out, or else it needs a partner and each one that suits has.
+// over. If they're owed it and have room, it has run out, or else it needs a partner and each one
+// that suits has.
 pub spec fn is_out_of_reach(
   catalog: Catalog,
   entries: [Entry],
@@ -190,6 +211,7 @@ pub spec fn is_out_of_reach(
 ) -> Bool {
   entry = entries.get(place) else return false
   not is_owed(catalog, entry, cuttings, wish)
+    or lacks_room(catalog, entry, cuttings, wish)
     or is_all_dealt(entries, shares, place, wish.variety)
     or (needs_partner(catalog, entry, cuttings, wish) and every partner: Name {
       if is_partner_for(catalog, entry, cuttings, partner, wish.variety) {
@@ -329,6 +351,7 @@ pub spec fn keeps_promises(
     and is_safe_as_saved(catalog, entry, cuttings)
     and has_each_variety_once(cuttings)
     and has_no_own_wood(place, cuttings)
+    and is_within_room(entry, cuttings)
 }
 
 // ## Mending

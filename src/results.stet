@@ -80,6 +80,14 @@ pub fn share_view(
     }
   }
 
+  // A member is never shown more cuttings than they have room for.
+  claim if succeeds
+      and is_valid(state)
+      and state.dealt_tables.row(exchange) is not none
+      and saved_entry(state, exchange, caller.id)?.max_cuttings is some(limit) {
+    result.cuttings.size <= limit
+  }
+
   order = state.order_of_turns(exchange)
   share = access.own_share(state, caller, exchange)
   place = order.find_where(id => id == caller.id) else panic("whoever has a share had a turn")
