@@ -52,7 +52,7 @@
   miss is the one at their last turn. It's always shown, though `no_wood` or `no_pollinator` says
   something of the others' entries, and in a very small exchange that can point to one member.
 - A member who ends one short of their `max_cuttings` isn't full. A wish of theirs is `no_room` only
-  if it and a partner both had wood, and is otherwise `no_wood` or `no_pollinator` as usual.
+  if it and a partner both had wood, and otherwise has its usual reason.
 - Each stick comes from the donor with the most of that variety left, and then the earliest in the
   order of turns.
 - An entry may only use names that are in the tables, and the deal uses the tables as they are at

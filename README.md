@@ -4,11 +4,11 @@ An HTTP service that shares out fruit tree cuttings from sealed wish lists, maki
 new variety will have a pollinator where it's going.
 
 A curator keeps the tables of varieties and opens an exchange. Each member hands in a sealed entry:
-their winter cold, their trees, the wood they can spare and their ranked wishes. At closing the
-members are drawn into a random order, and take turns forward and then back. Each turn grants the
-highest wish that can be granted, with a pollinating partner if it needs one. Then each member can
-read their share and their packing list. Donors say what they post, and if one runs short or leaves,
-the shares are mended from spare wood.
+their winter cold, their trees, the wood they can spare, their ranked wishes and, if they like, how
+many cuttings they have room for. At closing the members are drawn into a random order, and take
+turns forward and then back. Each turn grants the highest wish that can be granted, with a
+pollinating partner if it needs one. Then each member can read their share and their packing list.
+Donors say what they post, and if one runs short or leaves, the shares are mended from spare wood.
 
 ## Running it
 
@@ -81,12 +81,17 @@ as $bo GET /exchanges/winter/share          # fiesta is lost, so cox is posted b
 - **A tree** is `{"variety": "cox"}`, or `{"species": "quince"}` for a rootstock or an unnamed tree.
 - **A wish** may waive checks for itself, as in
   `{"variety": "cox", "waive": ["hardiness", "graft", "pollinator"]}`.
+- **An entry's `max_cuttings`,** from 1 to 100, is the most that its share may have. Left out or
+  null, there's no limit. A partner counts, so a wish that needs one is passed over unless both fit.
+  A cutting that's later lost or withheld makes no room.
 - **A cutting's `status`** is `posted` for good once its donor says so. It's `lost` if it fell
   through and wasn't replaced. It's `withheld` if the wish or partner that it was paired with is no
   longer `due` or `posted`, or if it has no pollinator left and that check wasn't waived. Otherwise
   it's `due`. Its `donor` is null if they've left.
 - **A cutting is `stranded`** if it's posted, and has no pollinator and no waiver of that check.
-- **A miss** is `unlisted`, `too_cold`, `incompatible`, `no_wood` or `no_pollinator`.
+- **A miss** is `unlisted`, `too_cold`, `incompatible`, `no_wood`, `no_pollinator` or `no_room`.
+  Once a member is full, each miss that isn't one of the first three is `no_room`. So is a wish that
+  would have come with a partner, had there been room for both.
 - **An error** is `{"error": CODE, "message": …}`, with a `field` if it's about one.
 
 A due cutting falls through if its donor leaves, or has too few. Then the latest turn goes first,
@@ -98,8 +103,8 @@ that's neither posted nor due:
 3. The rest are `lost`. A replacement that would be withheld at once isn't made, and none is made
    from 60 days after closing.
 
-Exchanges that an earlier version dealt are mended too, but their earlier losses stay. That version
-won't start on data that this one has changed, so back up before upgrading.
+Exchanges that an earlier version dealt are mended too, but their earlier losses stay. An earlier
+version won't start on data that this one has changed, so back up before upgrading.
 
 There are two limits to this:
 - **Nobody is notified of a change.** A donor may be given a new parcel at any time, so they should
@@ -129,8 +134,11 @@ The proofs are about calls that return, and take the store and the other librari
   just one, and it passes all three checks itself.
 - Nobody gets two sticks of a variety, or their own wood.
 - No donor is asked for more sticks of a variety than they offered.
-- No missed wish could be granted from the wood that's left over, with a partner or without. Nor
-  could that wood have granted a higher wish in place of one that was chosen.
+- Nobody gets more cuttings than their `max_cuttings`. Nobody misses a wish as `no_room` unless they
+  set a limit, and end at it or one short of it.
+- No missed wish that there's room for could be granted from the wood that's left over, with a
+  partner or without. Nor could that wood have granted a higher wish that fitted, in place of one
+  that was chosen.
 
 **Proved of mending,** for any tables, shares and supplies (src/mending.stet):
 - No donor is left with more due than they have unposted.
@@ -161,14 +169,16 @@ These would also hold if nothing were ever replaced. That replacements are made 
   its recipient's trees and due or posted cuttings, unless they waived that check.
 - Whatever is replaced, each cutting survives the winter and grafts unless that was waived, and
   nobody has a variety twice or their own wood.
+- No share, as it's saved or shown, has more cuttings than its member's `max_cuttings`.
 - No edit to the tables after the deal changes a share or a packing list as it's read
   (src/privacy.stet). That swaps go by the deal's tables is only tested.
 
-The promises about supplies and pollinators rest on a check, as each deal is saved, that the entries
-are still the ones that were dealt, and on another, as each replacement is made, that its donor has
-the stick. They hold of a store that began empty, and nothing rechecks rows that an earlier version
-saved. An exchange that was dealt before tables were kept has none of its own, so once a share there
-has lost a cutting, today's tables decide what's withheld, swapped in or stranded.
+The promises about supplies, pollinators and room rest on a check, as each deal is saved, that the
+entries are still the ones that were dealt, and on another, as each replacement is made, that its
+donor has the stick. They hold of a store that began empty, and nothing rechecks rows that an
+earlier version saved. An exchange that was dealt before tables were kept has none of its own, so
+once a share there has lost a cutting, today's tables decide what's withheld, swapped in or
+stranded.
 
 **Proved of every route and job** (`State.rules` in src/state.stet), and checked at each change too:
 - Only the curator changes the tables and closing times, and a closing time that has passed stays.
@@ -202,7 +212,8 @@ recipient's entry and turn.
 **Only tested:**
 - That turns go back and forth, that each exchange has its own draw, which partner and donor are
   chosen, and the reasons for misses. Also that a wish beats lower ones even if its wood runs out
-  later in the deal. All but the draw are compared with a slow, plain version of the deal.
+  later in the deal. All but the draw are compared with a slow, plain version of the deal, in
+  exchanges with limits and without. That's also the check that those without are dealt as before.
 - Which cuttings fall through and which replace them, that mending withholds no more than it has to,
   the 60 days, and when a posting or a supply is refused. These are compared with a plain version
   too, in thousands of small exchanges.
@@ -212,12 +223,12 @@ recipient's entry and turn.
   over to be saved. Also that mending is given all of each donor's unposted wood. Generated
   exchanges go through the whole server, with members who post, run short and leave and tables that
   change, and each share and packing list is compared with the plain version's.
-- That no route at all gives away an entry's address, zone, trees, offers, wishes or waivers, before
-  or after the deal, beyond what a donor needs and what a member's own share shows. Scenes are run
-  in two worlds to compare the replies.
+- That no route at all gives away an entry's address, zone, trees, offers, wishes, waivers or
+  `max_cuttings`, before or after the deal, beyond what a donor needs and what a member's own share
+  shows. Scenes are run in two worlds to compare the replies.
 - That the deal follows soon after members stop leaving, and that repeated requests don't make the
   store grow.
-- That addresses and closing times are checked, and what the join code's check accepts, limits and
-  keeps out of replies and logs. It's proved only that `POST /join` makes no account until that
-  check has passed.
+- That addresses, `max_cuttings` and closing times are checked, and what the join code's check
+  accepts, limits and keeps out of replies and logs. It's proved only that `POST /join` makes no
+  account until that check has passed.
 - Crashes, full disks and races during a closing or a mending, and the largest exchanges.
