@@ -134,11 +134,11 @@ The proofs are about calls that return, and take the store and the other librari
   just one, and it passes all three checks itself.
 - Nobody gets two sticks of a variety, or their own wood.
 - No donor is asked for more sticks of a variety than they offered.
-- Nobody gets more cuttings than their `max_cuttings`. Nobody misses a wish as `no_room` unless they
-  set a limit, and end at it or one short of it.
-- No missed wish that there's room for could be granted from the wood that's left over, with a
-  partner or without. Nor could that wood have granted a higher wish that fitted, in place of one
-  that was chosen.
+- Nobody gets more cuttings than their `max_cuttings`.
+- Nobody misses a wish as `no_room` unless they set a limit, and end at it or one short of it.
+- The wood that's left over couldn't grant anyone another wish that they have room for, with its
+  partner if it needs one.
+- Nobody is granted a wish while a higher one that fits could be granted from that leftover wood.
 
 **Proved of mending,** for any tables, shares and supplies (src/mending.stet):
 - No donor is left with more due than they have unposted.
@@ -147,7 +147,8 @@ The proofs are about calls that return, and take the store and the other librari
 - A swapped partner pollinates its wish, survives the winter and grafts, whatever was waived. It
   wasn't in the share already, and names the variety first dealt.
 
-These would also hold if nothing were ever replaced. That replacements are made is only tested.
+These would also hold if nothing were ever replaced. That replacements are made is only tested. So
+is that the server gives mending all of each donor's unposted wood, and saves just what it decides.
 
 **Proved of what's saved and shown** (src/saved_promises.stet, and the claims that use it):
 - Everyone who has an entry and an account is dealt in once, by their own entry. Saving a deal
@@ -155,15 +156,14 @@ These would also hold if nothing were ever replaced. That replacements are made 
 - A member is shown their own share, with the name of each stick's donor. A cutting is `lost` just
   if it was saved as that, or its donor has left without posting it. It's `stranded` just if it's
   posted, with no pollinator and no waiver.
-- A cutting is `due` just if it was saved as that, unless one of its share's donors has left and the
-  share isn't mended yet. Then it stays `due` just if some choice of the remaining cuttings has it,
-  and leaves each unposted one with its pair, and a pollinator or a waiver.
+- A cutting is `due` just if it was saved as that, except between a donor's leaving and the mending.
+  Then each of their recipients is still due as many cuttings as can be sent with their pairs, and
+  with a pollinator or a waiver.
 - A packing list has a parcel for each remaining member who is due that donor's wood, with just that
   wood and that member's address. Its `sticks` are the sum of its parcels, and `posted` has just
   what that donor has posted to each remaining member.
-- Those `sticks` and the donor's count of what they've posted never add up to more than their
-  supply, which is never more than their offer. Each posting adds to that count, and it never goes
-  down, whoever else leaves.
+- What a donor is asked to cut and what they've posted never add up to more than their supply, which
+  is never more than their offer. A posted stick still counts if its recipient leaves.
 - Nobody is asked to send a member a variety that has been posted to them.
 - Whoever leaves or runs short, no cutting is due without its pair, or without a pollinator among
   its recipient's trees and due or posted cuttings, unless they waived that check.
@@ -173,12 +173,14 @@ These would also hold if nothing were ever replaced. That replacements are made 
 - No edit to the tables after the deal changes a share or a packing list as it's read
   (src/privacy.stet). That swaps go by the deal's tables is only tested.
 
-The promises about supplies, pollinators and room rest on a check, as each deal is saved, that the
-entries are still the ones that were dealt, and on another, as each replacement is made, that its
-donor has the stick. They hold of a store that began empty, and nothing rechecks rows that an
-earlier version saved. An exchange that was dealt before tables were kept has none of its own, so
-once a share there has lost a cutting, today's tables decide what's withheld, swapped in or
-stranded.
+These promises have three limits:
+- Those about supplies, pollinators and room rest on two checks that run every time. A deal is saved
+  only if the entries are still the ones that were dealt, and a mending only if each new donor has
+  the stick.
+- They're proved of a store that began empty. Nothing rechecks rows that an earlier version saved.
+- Those that depend on the tables leave out an exchange that was dealt before tables were kept. Once
+  a share there has lost a cutting, today's tables decide what's withheld, swapped in or stranded.
+  So an edit can withhold a cutting for good.
 
 **Proved of every route and job** (`State.rules` in src/state.stet), and checked at each change too:
 - Only the curator changes the tables and closing times, and a closing time that has passed stays.
@@ -211,18 +213,19 @@ recipient's entry and turn.
 
 **Only tested:**
 - That turns go back and forth, that each exchange has its own draw, which partner and donor are
-  chosen, and the reasons for misses. Also that a wish beats lower ones even if its wood runs out
-  later in the deal. All but the draw are compared with a slow, plain version of the deal, in
-  exchanges with limits and without. That's also the check that those without are dealt as before.
+  chosen, and which wishes are listed in `missed`, and why. Also that a wish beats lower ones even
+  if its wood runs out later in the deal. All but the draw are compared with a slow, plain version
+  of the deal.
+- That an exchange in which nobody sets `max_cuttings` is dealt as before, by the same comparison.
 - Which cuttings fall through and which replace them, that mending withholds no more than it has to,
   the 60 days, and when a posting or a supply is refused. These are compared with a plain version
   too, in thousands of small exchanges.
 - That a leaver's cuttings are mended even after a crash, and that an earlier version's losses stay.
 - The steps between the proved parts: that a request is accepted and saved as it was sent, that a
   route passes on its real caller and sends the answer, and that the deal runs, ends and is handed
-  over to be saved. Also that mending is given all of each donor's unposted wood. Generated
-  exchanges go through the whole server, with members who post, run short and leave and tables that
-  change, and each share and packing list is compared with the plain version's.
+  over to be saved. Generated exchanges go through the whole server, with members who post, run
+  short and leave and tables that change, and each share and packing list is compared with the plain
+  version's.
 - That no route at all gives away an entry's address, zone, trees, offers, wishes, waivers or
   `max_cuttings`, before or after the deal, beyond what a donor needs and what a member's own share
   shows. Scenes are run in two worlds to compare the replies.
