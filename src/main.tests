@@ -779,6 +779,26 @@ test "a supply is from the number posted up to the number offered" with scenario
   })
 }
 
+test "a supply that would drop a cutting has to be confirmed, and then the loss stays"
+    with scenarios {
+  after_deal([offers("ann", [("cox", 5), ("fiesta", 5)]), wants("bo", ["cox"])], () => {
+    (ann, path) = (log_in("ann"), supply_path("cox"))
+    for body in [`{"sticks":0}`, `{"sticks":0,"confirm":false}`] {
+      refusal = ann.put(path, body)
+      expect refusal.status() == 409 and refusal.text_at("error") == "would_drop"
+      expect refusal.text_at("message").starts_with("1 ")
+      expect share_of("bo") == "cox:due:ann +fiesta:due:ann"
+    }
+
+    expect is_bad_count(ann.put(path, `{"sticks":6}`))
+    expect ann.put(path, `{"sticks":1}`).status() == 200
+    for body in [`{"sticks":0,"confirm":true}`, `{"sticks":5}`] {
+      expect ann.put(path, body).status() == 200
+      expect share_of("bo") == "cox:lost:ann +fiesta:withheld:ann"
+    }
+  })
+}
+
 fn in_order_of_turn(members: [Str]) -> List<Text> {
   turns = members.map(name => (log_in(name).get(share_path).int_at("turn"), copy name))
   turns.sorted().map(((_, name)) => name)
