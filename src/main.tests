@@ -749,6 +749,10 @@ fn supply_path(variety: Str, exchange: Str = "winter") -> Text {
 
 fn sticks_of(count: Int) -> Text { json.object().put("sticks", count).finish() }
 
+fn confirmed(count: Int) -> Text {
+  json.object().put("sticks", count).put("confirm", true).finish()
+}
+
 fn supply(donor: Str, variety: Str, count: Int) -> Reply {
   log_in(donor).put(supply_path(variety), sticks_of(count))
 }
@@ -1201,8 +1205,10 @@ fn carry_on(edit rng: random.Rng, path: Str, players: [Player], edit club: Club)
     reply = match step {
       :post(donor, to, varieties) =>
         players[donor].client.post("{path}/posted", posting(players[to].client.name, varieties))
-      :supply(donor, variety, sticks) =>
-        players[donor].client.put("{path}/supply/{variety}", sticks_of(sticks))
+      :supply(donor, variety, sticks, is_confirmed) => {
+        body = if is_confirmed { confirmed(sticks) } else { sticks_of(sticks) }
+        players[donor].client.put("{path}/supply/{variety}", body)
+      }
       :leave(_) => continue
     }
 

@@ -66,14 +66,15 @@ pub fn Club.is_stranded(self, place: Int, cutting: Cutting) -> Bool {
 
 pub type Step =
   | post(donor: Int, recipient: Int, varieties: List<Name>)
-  | supply(donor: Int, variety: Name, sticks: Int)
+  | supply(donor: Int, variety: Name, sticks: Int, is_confirmed: Bool)
   | leave(place: Int)
 
 // Returns the status of the reply.
 pub fn Club.take_step(edit self, step: Step) -> Int {
   match step {
     :post(donor, recipient, varieties) => @post(donor, recipient, varieties)
-    :supply(donor, variety, sticks) => @set_supply(donor, variety, sticks)
+    :supply(donor, variety, sticks, is_confirmed) =>
+      @set_supply(donor, variety, sticks, is_confirmed)
     :leave(place) => {
       @gone.push(place)
       @mend(@find((other, it) => it.status is :due and it.donor == place and not @gone.has(other)))
@@ -95,9 +96,11 @@ fn Club.post(edit self, donor: Int, recipient: Int, varieties: [Name]) -> Int {
   200
 }
 
-fn Club.set_supply(edit self, donor: Int, name: Name, sticks: Int) -> Int {
+fn Club.set_supply(edit self, donor: Int, name: Name, sticks: Int, is_confirmed: Bool) -> Int {
   offered = @entries[donor].offers.get(name) else return 404
-  if sticks < @sticks(:posted, donor, name).size or sticks > offered { return 400 }
+  (posted, due) = (@sticks(:posted, donor, name).size, @sticks(:due, donor, name).size)
+  if sticks < posted or sticks > offered { return 400 }
+  if sticks < posted + due and not is_confirmed { return 409 }
 
   @supplies[(donor, name)] = sticks
   first_to_fall = @sticks(:due, donor, name).sorted_by(((place, at)) => {
@@ -209,6 +212,9 @@ pub fn Club.draw_step(self, edit rng: random.Rng) -> Step {
   match rng.below(10) {
     0..=1 => :leave(someone)
     2..=4 => :post(cutting.donor, recipient, [cutting.variety, any_name][..rng.between(1, 2)])
-    else => :supply(cutting.donor, cutting.variety, [0, 0, 0, 1, 1, 2, 3][rng.below(7)])
+    else => {
+      sticks = [0, 0, 0, 1, 1, 2, 3][rng.below(7)]
+      :supply(cutting.donor, cutting.variety, sticks, rng.chance(0.85))
+    }
   }
 }

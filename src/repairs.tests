@@ -56,7 +56,7 @@ fn Store.take_step(edit self, step: Step) -> Int {
         request = Posting { recipient: "member{recipient}", varieties }
         posting.mark_posted(edit state, tx.members, "winter", tx.user_id, request)
       })
-      :supply(donor, variety, sticks) =>
+      :supply(donor, variety, sticks, _) =>
         @change(donor, (state, tx) => set_supply(edit state, tx, "winter", variety, sticks))
       :leave(place) => {
         @delete_account(place)
@@ -95,13 +95,16 @@ fn draw_needy_world(edit rng: random.Rng) -> (Catalog, List<Entry>) {
   )
 }
 
+fn draw_club(edit rng: random.Rng, has_limits: Bool) -> Club {
+  (catalog, drawn) = if rng.chance(0.5) { draw_world(edit rng) } else { draw_needy_world(edit rng) }
+
+  Club(catalog, if has_limits { drawn.map(entry => maybe_limited(edit rng, entry)) } else { drawn })
+}
+
 // Takes random steps in the world that this seed gives, and returns the cuttings at the end.
 fn compare(seed: Int, has_limits: Bool) -> List<Cutting> {
   var rng = random.new(seed)
-  (catalog, drawn) = if rng.chance(0.5) { draw_world(edit rng) } else { draw_needy_world(edit rng) }
-
-  entries = if has_limits { drawn.map(entry => maybe_limited(edit rng, entry)) } else { drawn }
-  var club = Club(catalog, entries), store = Store(club)
+  var club = draw_club(edit rng, has_limits), store = Store(club)
   for _ in 0..8 {
     if club.present().is_empty() { break }
     if rng.chance(0.03) {
@@ -112,7 +115,7 @@ fn compare(seed: Int, has_limits: Bool) -> List<Cutting> {
     expect store.take_step(step) == club.take_step(step)
     for place in club.present() {
       expect store.share(place) == club.shares[place]
-      expect entries[place].offers.all((name, _) => club.spare(place, name) >= 0)
+      expect club.entries[place].offers.all((name, _) => club.spare(place, name) >= 0)
     }
   }
 
@@ -129,6 +132,38 @@ test "they agree in 5,000 worlds, which have cuttings of every kind" {
   cuttings = List.filled_by(5_000, seed => seed).flat_map(seed => compare(seed, has_limits))
   for status in CuttingStatus.all { expect cuttings.count(it => it.status == status) > 300 }
   expect cuttings.count(cutting => cutting.replaces is not none) > 300
+}
+
+// ## Harms
+// These judge what the real code saves, without asking how the plain version would mend it.
+
+// Takes random steps in 2,000 worlds, and shows `judge` each step, with the store before and after.
+fn each_step(judge: fn(Store, Step, Store)) {
+  for seed in 0..2_000 {
+    var rng = random.new(seed)
+    var club = draw_club(edit rng, has_limits: seed % 4 == 0), store = Store(club)
+    for _ in 0..4 {
+      if club.present().is_empty() { break }
+      (before, step) = (copy store, club.draw_step(edit rng))
+      _ = (store.take_step(step), club.take_step(step))
+      judge(before, step, store)
+    }
+  }
+}
+
+test "a supply changes no share unless it's confirmed, and needn't be if it's harmless" {
+  set_time_limit(120s)
+  each_step((before, step, _) => {
+    :supply(donor, variety, sticks, _) = step else return
+    var plain = copy before, confirmed = copy before
+    status = plain.take_step(:supply(donor, variety, sticks, false))
+    confirmed_status = confirmed.take_step(:supply(donor, variety, sticks, true))
+
+    shares = before.state.shares.all().to_list()
+    expect plain.state.shares.all().to_list() == shares
+    expect status
+      == if confirmed.state.shares.all().to_list() == shares { confirmed_status } else { 409 }
+  })
 }
 
 // ## Losses that haven't been saved
@@ -158,7 +193,7 @@ test "what an earlier version lost stays lost, and what it withheld is spare" {
   store.change(5, (state, tx) => state.remove_member(tx, "winter"))
   expect store.take_step(:post(2, 0, ["cox"])) == 409
 
-  _ = store.take_step(each(Step.leave(3), Step.supply(3, "cox", 0)))
+  _ = store.take_step(each(Step.leave(3), Step.supply(3, "cox", 0, true)))
   expect store.cuttings(0) == "cox:withheld:2 fiesta:lost:5"
   expect store.cuttings(1) == "cox:due:2 fiesta:due:4"
 }
@@ -173,7 +208,7 @@ test "without its own tables, a cutting passes on even if today's lack it" {
 test "a leaver's shares are mended before a supply that follows is counted" {
   var store = store_with([[("cox", 4)], [("cox", 2)], [("fiesta", 2)]])
   store.delete_account(2)
-  _ = store.take_step(:supply(3, "cox", 1))
+  _ = store.take_step(:supply(3, "cox", 1, true))
   store.clean_up(2)
   expect store.cuttings(0) == "cox:due:3 fiesta:due:4"
   expect store.cuttings(1) == "cox:lost:3 fiesta:withheld:4"
