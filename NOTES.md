@@ -34,6 +34,7 @@
 14. My share never has more cuttings than my `max_cuttings`. Partners count, and so do cuttings that
     are `lost` or `withheld`.
 15. An exchange in which nobody sets `max_cuttings` is dealt as it was before there were limits.
+16. No supply makes a cutting fall through unless its donor confirms it.
 
 ## Other rules
 - A cutting is one stick, and a member gets at most one of each variety. Nobody is sent their own
@@ -77,6 +78,8 @@
   then leaves `missed`.
 - Where several of a share's partners are swapped, they go in the order dealt. A variety that was
   swapped out can come back in a later swap, and may then name itself in `replaces`.
+- A supply needs confirming even if other donors could replace all that falls through. What's due
+  includes any parcel that a leaver's mending is about to give that donor.
 - The 60 days run from `closes_at` to the mending, and not to when the donor left.
 - No more is withheld than is needed, so cuttings that pollinate each other stay `due`. Pollinators
   count as in the deal, by the tables as they were then.

@@ -48,7 +48,7 @@ as $bo GET /exchanges/winter/share          # cox, and fiesta to pollinate it
 as $ann GET /exchanges/winter/packing-list  # one stick of each, for 2 Russet Road
 
 as $ann POST /exchanges/winter/posted '{"recipient": "bo", "varieties": ["cox"]}'
-as $ann PUT /exchanges/winter/supply/fiesta '{"sticks": 0}'
+as $ann PUT /exchanges/winter/supply/fiesta '{"sticks": 0, "confirm": true}'
 as $bo GET /exchanges/winter/share          # fiesta is lost, so cox is posted but stranded
 ```
 
@@ -67,7 +67,7 @@ as $bo GET /exchanges/winter/share          # fiesta is lost, so cox is posted b
 | `GET /exchanges/:name/share` | member | Their `turn`, their `cuttings`, and why each other wish was `missed` |
 | `GET /exchanges/:name/packing-list` | member | The `sticks` to cut, and the `parcels` to send, of cuttings that are `due`. `posted` is like `parcels`, without addresses |
 | `POST /exchanges/:name/posted` | member | Marks `varieties` as posted to a `recipient`, who's named as on the packing list, and returns that list. Unless each is due from the caller or posted already, it gets 409 `not_due` |
-| `PUT /exchanges/:name/supply/:variety` | member | Says how many `sticks` they really have, from the number posted up to their offer, and returns the packing list |
+| `PUT /exchanges/:name/supply/:variety` | member | Says how many `sticks` they really have, from the number posted up to their offer, and returns the packing list. If that's too few for what's posted and due, it needs `"confirm": true`, or gets 409 `would_drop`, whose message says how many would fall through. **A confirmed loss can't be undone,** even by raising the supply again |
 | `GET /healthz` | anyone | Whether the server is up |
 
 - **Names** of varieties, species, pollen groups and exchanges are lower-case letters, digits and

@@ -754,7 +754,7 @@ fn confirmed(count: Int) -> Text {
 }
 
 fn supply(donor: Str, variety: Str, count: Int) -> Reply {
-  log_in(donor).put(supply_path(variety), sticks_of(count))
+  log_in(donor).put(supply_path(variety), confirmed(count))
 }
 
 fn is_bad_count(reply: Reply) -> Bool {
@@ -800,6 +800,16 @@ test "a supply that would drop a cutting has to be confirmed, and then the loss 
       expect ann.put(path, body).status() == 200
       expect share_of("bo") == "cox:lost:ann +fiesta:withheld:ann"
     }
+  })
+}
+
+test "the warning says how many would fall through, and counts those posted" with scenarios {
+  wishers = ["bo", "cy", "di", "eve"].map(name => wants(name, ["falstaff"]))
+  after_deal([offers("ann", [("falstaff", 9)])] + wishers, () => {
+    _ = post("ann", "bo", ["falstaff"])
+    refusal = log_in("ann").put(supply_path("falstaff"), sticks_of(2))
+    expect refusal.text_at("message")
+      == "2 of the cuttings due from you would fall through, which can't be undone"
   })
 }
 
@@ -1094,7 +1104,7 @@ test "a cutting that's posted as its donor runs short is sent once" with scenari
       only: [],
       () => tasks.all(
         () => ann.post("/exchanges/winter/posted", posting("bo", ["cox"])).status(),
-        () => ann.put(supply_path("cox"), sticks_of(0)).status(),
+        () => ann.put(supply_path("cox"), confirmed(0)).status(),
       ),
     )
 
@@ -1113,7 +1123,7 @@ test "when two donors drop out at once, the last spare stick goes to one member"
     (short, leaver) = (log_in(donors[0]), log_in(donors[1]))
     simulate(only: [], () => {
       _ = tasks.all(
-        () => short.put(supply_path("falstaff"), sticks_of(0)),
+        () => short.put(supply_path("falstaff"), confirmed(0)),
         () => leaver.delete("/me"),
       )
       wait(1s)
@@ -1310,7 +1320,7 @@ fn ask_about(name: Str, outsiders: [TestClient]) {
   for outsider in outsiders {
     for variety in ["rare", "cox"] {
       _ = outsider.post("/exchanges/winter/posted", posting(name, [variety]))
-      _ = outsider.put(supply_path(variety), sticks_of(1))
+      _ = outsider.put(supply_path(variety), confirmed(1))
     }
   }
 }
@@ -1398,7 +1408,7 @@ test "a new donor learns no more than another, not even whether they send a part
 
     _ = close(curator)
     wait_for_deal(curator)
-    _ = ann.put(supply_path("discovery"), sticks_of(0))
+    _ = ann.put(supply_path("discovery"), confirmed(0))
     expect di.get(packing_path).body == only_for_bo("discovery")
     for outsider in [di, curator] { expect outsider.delete(entry_path).status() == 409 }
     ask_about("bo", [di, curator])

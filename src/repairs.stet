@@ -21,6 +21,7 @@ import ./saved_promises {
   sticks_dealt, sticks_in_supply, sticks_posted, sticks_spent, total_dealt, total_posted,
 }
 import ./state { database, State }
+import ./stock { Place }
 import ./withholding
 
 pub fn add_routes(edit router: http.Router<Text>) {
@@ -37,7 +38,7 @@ pub fn add_routes(edit router: http.Router<Text>) {
 // From this long after closing, nothing is replaced.
 const wood_keeps_for = 60 * 24h
 
-data Count is Json { sticks: Int }
+pub data Count is Json { sticks: Int, confirm: Bool = false }
 
 fn put_supply(
   caller: SignedIn<Text>,
@@ -47,15 +48,15 @@ fn put_supply(
   count: Count,
 ) -> Response {
   database.write(request, caller, (state, tx) => {
-    set_supply(edit state, tx, exchange, variety, count.sticks)
+    set_supply(edit state, tx, exchange, variety, count)
     http.json_of(200, results.packing_list(state, tx.members, caller, exchange))
   })
 }
 
-pub fn set_supply(edit state: State, tx: Tx, exchange: Str, variety: Name, sticks: Int) {
+pub fn set_supply(edit state: State, tx: Tx, exchange: Str, variety: Name, count: Count) {
   claim if succeeds and is_valid(old state) { is_valid(state) }
   claim if succeeds {
-    sticks_in_supply(state, exchange, tx.user_id, variety) == sticks
+    sticks_in_supply(state, exchange, tx.user_id, variety) == count.sticks
   }
 
   // Nothing else changes but the shares, which are mended.
@@ -68,12 +69,12 @@ pub fn set_supply(edit state: State, tx: Tx, exchange: Str, variety: Name, stick
   }
 
   (donor, order) = (tx.user_id, state.order_of_turns(exchange))
-  if not order.has(donor) { fail error.not_found() }
+  own_place = error.found(order.find_where(id => id == donor))
 
   offered = error.found(access.sealed_entry(state, exchange, donor).offers.get(variety))
   var supply = access.supply_of(state, exchange, donor)
   posted = supply.posted.get(variety) else 0
-  if not (posted <= sticks <= offered) {
+  if not (posted <= count.sticks <= offered) {
     refusal = error.bad_request("must be from the number posted up to the number offered")
     fail error.with_field(refusal, "sticks")
   }
@@ -83,9 +84,19 @@ pub fn set_supply(edit state: State, tx: Tx, exchange: Str, variety: Name, stick
     mend_shares(edit state, tx, exchange)
   }
 
+  if not count.confirm {
+    excess = posted + sticks_due(state, tx.members, exchange, own_place, variety) - count.sticks
+    if excess > 0 {
+      fail error.conflict(
+        "{excess} of the cuttings due from you would fall through, which can't be undone",
+        code: "would_drop",
+      )
+    }
+  }
+
   spec caught_up = state
   prove if is_valid(old state) { is_mendable(state, exchange) }
-  supply.sticks[variety] = sticks
+  supply.sticks[variety] = count.sticks
   state.supplies.put((exchange, donor), Private(donor, supply))
   prove every place: Int, name: Name {
     total_posted(state, exchange, place, name) == total_posted(caught_up, exchange, place, name)
@@ -94,6 +105,18 @@ pub fn set_supply(edit state: State, tx: Tx, exchange: Str, variety: Name, stick
   prove if is_valid(old state) { is_mendable(state, exchange) }
   mend_shares(edit state, tx, exchange)
   proof others_stay_valid(old state, state, exchange)
+}
+
+// This goes by the shares as they stand, since a cutting that an earlier version withheld is still
+// saved as due.
+fn sticks_due(state: State, members: Members, exchange: Str, donor: Place, variety: Name) -> Int {
+  order = state.order_of_turns(exchange)
+  (tables, has_left) = (state.tables_of(exchange), access.who_has_left(members, order))
+  order.sum(member => {
+    entry = entry_if_present(state, members, exchange, member)
+    share = standing_share(state, exchange, tables, has_left, member, entry)
+    share.cuttings.count(it => it.status is :due and it.donor == donor and it.variety == variety)
+  })
 }
 
 // The library calls this as a removed member, even after a crash, until it returns false. Mending a

@@ -56,8 +56,9 @@ fn Store.take_step(edit self, step: Step) -> Int {
         request = Posting { recipient: "member{recipient}", varieties }
         posting.mark_posted(edit state, tx.members, "winter", tx.user_id, request)
       })
-      :supply(donor, variety, sticks, _) =>
-        @change(donor, (state, tx) => set_supply(edit state, tx, "winter", variety, sticks))
+      :supply(donor, variety, sticks, confirm) => @change(donor, (state, tx) => {
+        set_supply(edit state, tx, "winter", variety, Count { sticks, confirm })
+      })
       :leave(place) => {
         @delete_account(place)
         @clean_up(place)
@@ -193,6 +194,10 @@ test "what an earlier version lost stays lost, and what it withheld is spare" {
   store.change(5, (state, tx) => state.remove_member(tx, "winter"))
   expect store.take_step(:post(2, 0, ["cox"])) == 409
 
+  // Nothing is due from that donor, so they needn't confirm that they have none.
+  var unwarned = copy store
+  expect unwarned.take_step(:supply(2, "cox", 0, false)) == 200
+
   _ = store.take_step(each(Step.leave(3), Step.supply(3, "cox", 0, true)))
   expect store.cuttings(0) == "cox:withheld:2 fiesta:lost:5"
   expect store.cuttings(1) == "cox:due:2 fiesta:due:4"
@@ -208,6 +213,7 @@ test "without its own tables, a cutting passes on even if today's lack it" {
 test "a leaver's shares are mended before a supply that follows is counted" {
   var store = store_with([[("cox", 4)], [("cox", 2)], [("fiesta", 2)]])
   store.delete_account(2)
+  expect store.take_step(:supply(3, "cox", 1, false)) == 409
   _ = store.take_step(:supply(3, "cox", 1, true))
   store.clean_up(2)
   expect store.cuttings(0) == "cox:due:3 fiesta:due:4"

@@ -232,13 +232,15 @@ try:
     assert read_results("mixed", tokens, *mixed)["withheld"] > 0
 
     # Everyone loses the first partner, and all but one of them lose the second.
-    timed("widest: ran short for every share", lambda: call(
-        tokens["member3"], "PUT", f"/exchanges/widest/supply/{NAMES[301]}", {"sticks": 0}))
+    wishers = len(tokens) - 3
+    short = (tokens["member3"], "PUT", f"/exchanges/widest/supply/{NAMES[301]}")
+    status, warning = timed("widest: warned of a loss", lambda: refusal(*short, {"sticks": 0}))
+    assert status == 409 and warning.startswith(f"{wishers} ")
+    timed("widest: ran short for every share", lambda: call(*short, {"sticks": 0, "confirm": True}))
     timed("widest: posted a parcel", lambda: call(
         tokens["member0"], "POST", "/exchanges/widest/posted",
         {"recipient": "member5", "varieties": NAMES[2:50]}))
     statuses = read_results("widest", tokens, *widest, short=[("member3", NAMES[301])])
-    wishers = len(tokens) - 3
     assert statuses["withheld"] == statuses["lost"] == 2 * wishers - 1 and statuses["posted"] == 48
 finally:
     server.kill()
