@@ -950,6 +950,90 @@ test "a partner that can't be passed on is swapped for another variety" with sce
   })
 }
 
+// ## Silent donors
+
+fn release(client: TestClient, donor: Str, exchange: Str = "winter") -> Reply {
+  client.post("/exchanges/{exchange}/release", json.object().put("donor", donor).finish())
+}
+
+fn release_as_curator(donor: Str) {
+  reply = release(log_in("curator"), donor)
+  expect reply.status() == 204 and reply.body == ""
+}
+
+test "a released donor's cutting passes on, and doesn't go back to them" with scenarios {
+  after_deal(with_more_cox(), () => {
+    _ = post("cy", "bo", ["fiesta"])
+    release_as_curator("ann")
+    for _ in 0..2 {
+      expect share_of("bo") == "cox:due:di +fiesta:posted:cy"
+      expect packing_list_of("di") == only_for_bo("cox")
+      expect packing_list_of("ann") == nothing_to_pack
+      kill()
+      start([])
+    }
+
+    expect supply("di", "cox", 0).status() == 200
+    expect share_of("bo") == "cox:lost:di +fiesta:posted:cy:stranded"
+  })
+}
+
+test "a release replaces nothing from 60 days after closing" with scenarios {
+  after_deal(with_more_cox(), () => {
+    _ = post("cy", "bo", ["fiesta"])
+    move_clock(60 * day)
+    release_as_curator("ann")
+    expect share_of("bo") == "cox:lost:ann +fiesta:posted:cy:stranded"
+    expect packing_list_of("di") == nothing_to_pack
+  })
+}
+
+test "a release leaves what's posted" with scenarios {
+  after_deal(with_more_cox(), () => {
+    _ = (post("cy", "bo", ["fiesta"]), post("ann", "bo", ["cox"]))
+    release_as_curator("ann")
+    expect share_of("bo") == "cox:posted:ann +fiesta:posted:cy"
+    expect packing_list_of("ann") == cox_posted
+  })
+}
+
+test "only the curator releases, after the deal, and the answer is the same for anyone"
+    with scenarios {
+  with_server(() => {
+    open_with(with_more_cox())
+    (curator, _) = (log_in("curator"), sign_up("eve"))
+    early = release(curator, "ann")
+    expect early.status() == 409 and early.text_at("error") == "not_dealt"
+    close_and_deal()
+
+    expect release(log_in("bo"), "ann").status() == 403
+    expect release(anonymous(), "ann").status() == 401
+    expect release(curator, "ann", "summer").status() == 404
+    for name in ["bo", "eve", "zed", "curator", ""] { release_as_curator(name) }
+    expect share_of("bo") == "cox:due:ann +fiesta:due:cy"
+
+    for _ in 0..2 {
+      release_as_curator("ann")
+      expect share_of("bo") == "cox:due:di +fiesta:due:cy"
+    }
+  })
+}
+
+test "a released donor keeps their entry and share, and may raise a supply again" with scenarios {
+  ann = each("ann", "ann@example.com")
+  others = [offers("di", [("falstaff", 2)]), wants("bo", ["falstaff"])]
+  after_deal([wants(ann, ["falstaff"], [("falstaff", 3)])] + others, () => {
+    entry = log_in(ann).get(entry_path).body
+    release_as_curator(ann)
+    expect log_in(ann).get(entry_path).body == entry
+    expect share_of(ann) == "falstaff:due:di" and share_of("bo") == "falstaff:due:di"
+
+    expect log_in(ann).put(supply_path("falstaff"), sticks_of(1)).body == nothing_to_pack
+    _ = supply("di", "falstaff", 0)
+    expect share_of("bo") == "falstaff:due:{ann}"
+  })
+}
+
 // ## Room
 
 // Deals among apples, and one pear. Three are self-fertile, and blossom after the others.
