@@ -952,8 +952,10 @@ test "a partner that can't be passed on is swapped for another variety" with sce
 
 // ## Silent donors
 
+fn naming(donor: Str) -> Text { json.object().put("donor", donor).finish() }
+
 fn release(client: TestClient, donor: Str, exchange: Str = "winter") -> Reply {
-  client.post("/exchanges/{exchange}/release", json.object().put("donor", donor).finish())
+  client.post("/exchanges/{exchange}/release", naming(donor))
 }
 
 fn release_as_curator(donor: Str) {
@@ -1291,8 +1293,14 @@ fn plain_packing_list(players: [Player], club: Club, donor: Int) -> SeenList {
   list
 }
 
-// Has a few donors post wood or set their supply.
-fn carry_on(edit rng: random.Rng, path: Str, players: [Player], edit club: Club) {
+// Has a few donors post wood, set their supply or be released.
+fn carry_on(
+  edit rng: random.Rng,
+  curator: TestClient,
+  path: Str,
+  players: [Player],
+  edit club: Club,
+) {
   if club.present().is_empty() { return }
   for _ in 0..4 {
     step = club.draw_step(edit rng)
@@ -1303,6 +1311,7 @@ fn carry_on(edit rng: random.Rng, path: Str, players: [Player], edit club: Club)
         body = if is_confirmed { confirmed(sticks) } else { sticks_of(sticks) }
         players[donor].client.put("{path}/supply/{variety}", body)
       }
+      :release(donor) => curator.post("{path}/release", naming(players[donor].client.name))
       :leave(_) => continue
     }
 
@@ -1367,7 +1376,7 @@ fn play_two_exchanges(seed: Int) {
   var clubs = by_turn.map(players => Club(catalog, players.map(player => player.entry)))
   for i, path in paths {
     expect_plain_results(path, by_turn[i], clubs[i])
-    carry_on(edit rng, path, by_turn[i], edit clubs[i])
+    carry_on(edit rng, curator, path, by_turn[i], edit clubs[i])
   }
 
   for name, _ in catalog {
@@ -1385,7 +1394,7 @@ fn play_two_exchanges(seed: Int) {
       }
 
       expect_plain_results(path, by_turn[i], clubs[i])
-      carry_on(edit rng, path, by_turn[i], edit clubs[i])
+      carry_on(edit rng, curator, path, by_turn[i], edit clubs[i])
     }
   }
 }
@@ -1406,6 +1415,8 @@ fn ask_about(name: Str, outsiders: [TestClient]) {
       _ = outsider.post("/exchanges/winter/posted", posting(name, [variety]))
       _ = outsider.put(supply_path(variety), confirmed(1))
     }
+
+    _ = release(outsider, name)
   }
 }
 
@@ -1416,6 +1427,19 @@ test "nobody else can tell that Ann has entered, not even the curator" with scen
     _ = enter(bo, wants_cox)
     _ = worlds.secretly(owner: ann, outsiders: [bo, curator, anonymous()], () => enter(ann, fields))
     ask_about("ann", [bo, curator])
+  })
+}
+
+test "a release doesn't tell the curator whether Ann entered, or what she offered" with scenarios {
+  fields = each(offers_both, wants_cox)
+  two_worlds.run(with_server, worlds => {
+    (curator, ann, bo) = (open_exchange(), sign_up("ann"), sign_up("bo"))
+    _ = enter(bo, wants_cox)
+    _ = worlds.secretly(owner: ann, outsiders: [curator, anonymous()], () => enter(ann, fields))
+    _ = close(curator)
+    wait_for_deal(curator)
+    expect curator.delete(entry_path).status() == 409
+    ask_about("ann", [curator])
   })
 }
 

@@ -67,6 +67,7 @@ pub fn Club.is_stranded(self, place: Int, cutting: Cutting) -> Bool {
 pub type Step =
   | post(donor: Int, recipient: Int, varieties: List<Name>)
   | supply(donor: Int, variety: Name, sticks: Int, is_confirmed: Bool)
+  | release(donor: Int)
   | leave(place: Int)
 
 // Returns the status of the reply.
@@ -75,12 +76,24 @@ pub fn Club.take_step(edit self, step: Step) -> Int {
     :post(donor, recipient, varieties) => @post(donor, recipient, varieties)
     :supply(donor, variety, sticks, is_confirmed) =>
       @set_supply(donor, variety, sticks, is_confirmed)
+    :release(donor) => {
+      for name in names {
+        @supplies[(donor, name)] = @sticks(:posted, donor, name).size
+      }
+
+      @mend(@due_from(donor))
+      204
+    }
     :leave(place) => {
       @gone.push(place)
-      @mend(@find((other, it) => it.status is :due and it.donor == place and not @gone.has(other)))
+      @mend(@due_from(place))
       204
     }
   }
+}
+
+fn Club.due_from(self, donor: Int) -> List<(Int, Int)> {
+  @find((place, it) => it.status is :due and it.donor == donor and not @gone.has(place))
 }
 
 fn Club.post(edit self, donor: Int, recipient: Int, varieties: [Name]) -> Int {
@@ -209,9 +222,10 @@ pub fn Club.draw_step(self, edit rng: random.Rng) -> Step {
     (place, @shares[place].cuttings[at])
   }
 
-  match rng.below(10) {
+  match rng.below(11) {
     0..=1 => :leave(someone)
     2..=4 => :post(cutting.donor, recipient, [cutting.variety, any_name][..rng.between(1, 2)])
+    5 => :release(rng.below(@entries.size))
     else => {
       sticks = [0, 0, 0, 1, 1, 2, 3][rng.below(7)]
       :supply(cutting.donor, cutting.variety, sticks, rng.chance(0.85))

@@ -59,6 +59,7 @@ fn Store.take_step(edit self, step: Step) -> Int {
       :supply(donor, variety, sticks, confirm) => @change(donor, (state, tx) => {
         set_supply(edit state, tx, "winter", variety, Count { sticks, confirm })
       })
+      :release(_) => return 404
       :leave(place) => {
         @delete_account(place)
         @clean_up(place)
@@ -160,10 +161,32 @@ test "a supply changes no share unless it's confirmed, and needn't be if it's ha
     status = plain.take_step(:supply(donor, variety, sticks, false))
     confirmed_status = confirmed.take_step(:supply(donor, variety, sticks, true))
 
-    shares = before.state.shares.all().to_list()
-    expect plain.state.shares.all().to_list() == shares
-    expect status
-      == if confirmed.state.shares.all().to_list() == shares { confirmed_status } else { 409 }
+    expect plain.shares() == before.shares()
+    expect status == if confirmed.shares() == before.shares() { confirmed_status } else { 409 }
+  })
+}
+
+// The shares of those who haven't left, by their place.
+fn Store.shares(self) -> List<(Int, Share)> {
+  List
+    .filled_by(@order.size, place => place)
+    .filter(place => @members.get(@order[place]) is not none)
+    .map(place => (place, @share(place)))
+}
+
+fn Store.all_cuttings(self) -> List<Cutting> { @shares().flat_map(((_, share)) => share.cuttings) }
+
+test "nobody waits for a released donor, and nothing that's posted changes" {
+  set_time_limit(120s)
+  each_step((before, step, after) => {
+    :release(donor) = step else return
+    expect after.all_cuttings().all(it => it.status is not :due or it.donor != donor)
+    expect after.all_cuttings().filter(it => it.status is :posted)
+      == before.all_cuttings().filter(it => it.status is :posted)
+
+    var twice = copy after
+    _ = twice.take_step(step)
+    expect twice.shares() == after.shares()
   })
 }
 
