@@ -35,6 +35,7 @@
     are `lost` or `withheld`.
 15. An exchange in which nobody sets `max_cuttings` is dealt as it was before there were limits.
 16. No supply makes a cutting fall through unless its donor confirms it.
+17. A release changes nothing that's posted, and tells the curator nothing of my entry.
 
 ## Other rules
 - A cutting is one stick, and a member gets at most one of each variety. Nobody is sent their own
@@ -80,6 +81,8 @@
   swapped out can come back in a later swap, and may then name itself in `replaces`.
 - A supply needs confirming even if other donors could replace all that falls through. What's due
   includes any parcel that a leaver's mending is about to give that donor.
+- A release needs the donor's name just as shares spell it, capitals too. Any other gets the same
+  204 and does nothing. Like a confirmed supply it can't be undone, and the donor isn't told.
 - The 60 days run from `closes_at` to the mending, and not to when the donor left.
 - No more is withheld than is needed, so cuttings that pollinate each other stay `due`. Pollinators
   count as in the deal, by the tables as they were then.

@@ -8,7 +8,8 @@ their winter cold, their trees, the wood they can spare, their ranked wishes and
 many cuttings they have room for. At closing the members are drawn into a random order, and take
 turns forward and then back. Each turn grants the highest wish that can be granted, with a
 pollinating partner if it needs one. Then each member can read their share and their packing list.
-Donors say what they post, and if one runs short or leaves, the shares are mended from spare wood.
+Donors say what they post. If one runs short or leaves, or falls silent and is released by the
+curator, the shares are mended from spare wood.
 
 ## Running it
 
@@ -68,6 +69,7 @@ as $bo GET /exchanges/winter/share          # fiesta is lost, so cox is posted b
 | `GET /exchanges/:name/packing-list` | member | The `sticks` to cut, and the `parcels` to send, of cuttings that are `due`. `posted` is like `parcels`, without addresses |
 | `POST /exchanges/:name/posted` | member | Marks `varieties` as posted to a `recipient`, who's named as on the packing list, and returns that list. Unless each is due from the caller or posted already, it gets 409 `not_due` |
 | `PUT /exchanges/:name/supply/:variety` | member | Says how many `sticks` they really have, from the number posted up to their offer, and returns the packing list. If that's too few for what's posted and due, it needs `"confirm": true`, or gets 409 `would_drop`, whose message says how many would fall through. **A confirmed loss can't be undone,** even by raising the supply again |
+| `POST /exchanges/:name/release` | curator | Cuts each of a `donor`'s supplies down to the number posted, so all that's due from them falls through. They keep their account, entry and share, and may raise a supply again. It's 204 whoever is named, or 409 `not_dealt` before the deal |
 | `GET /healthz` | anyone | Whether the server is up |
 
 - **Names** of varieties, species, pollen groups and exchanges are lower-case letters, digits and
@@ -94,9 +96,9 @@ as $bo GET /exchanges/winter/share          # fiesta is lost, so cox is posted b
   would have come with a partner, had there been room for both.
 - **An error** is `{"error": CODE, "message": …}`, with a `field` if it's about one.
 
-A due cutting falls through if its donor leaves, or has too few. Then the latest turn goes first,
-except that those whose pair is posted go last. Those shares are mended in order of turn, from wood
-that's neither posted nor due:
+A due cutting falls through if its donor leaves, is released or has too few. Then the latest turn
+goes first, except that those whose pair is posted go last. Those shares are mended in order of
+turn, from wood that's neither posted nor due:
 1. The cutting passes to the donor with the most of it spare, and then the earliest turn.
 2. Failing that, a partner whose wish is still coming is swapped for another variety, chosen as in
    the deal. Its `replaces` names the variety first dealt.
@@ -191,7 +193,8 @@ These promises have three limits:
   leaves. The deal saves a copy of the tables, which never changes either.
 - A cutting that's saved as posted, lost or withheld never changes. Only its donor posts one, and
   only a partner changes its variety.
-- A member changes only their own supply, and only after the deal.
+- A supply changes only after the deal. Nobody but its donor changes it, except that the curator may
+  cut it down to the number posted.
 
 Sealing, saving a deal and deleting a leaver's rows keep these by checking that they're due, and
 giving up if they aren't.

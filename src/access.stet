@@ -217,6 +217,15 @@ pub fn is_fair_change(was: Private<Share>, now: Private<Share>, order: [Text], u
   }
 }
 
+// For `State.rules`: whether a supply has only been cut down to what's posted.
+pub fn is_release(was: Private<Supply>?, now: Private<Supply>) -> Bool {
+  before = if was is some(row) { contents(row) } else { Supply {} }
+  after = contents(now)
+  after.posted == before.posted
+    and (every name, _ in before.sticks { after.sticks.has(name) })
+    and every name, sticks in after.sticks { sticks == (before.posted.get(name) else 0) }
+}
+
 // Anyone's entry, share and supply. main.stet keeps these for the deal and the changes after it.
 pub fn sealed_entry(state: State, exchange: Str, member: Str) -> Entry {
   contents(state.entries.get((exchange, member)) else panic("this member has entered"))

@@ -30,9 +30,11 @@ claim never uses private_rows.read_as except [
   access.own_parcels,
   access.own_posted,
   access.is_fair_change,
+  access.is_release,
   closing.work_out,
   posting.mark_posted,
   repairs.set_supply,
+  repairs.release,
   repairs.leave_one_exchange,
 ]
 

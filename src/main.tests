@@ -1021,6 +1021,14 @@ test "only the curator releases, after the deal, and the answer is the same for 
   })
 }
 
+test "on a full disk too, a release gets the same answer for anyone" with scenarios {
+  after_deal(with_more_cox(), () => {
+    curator = log_in("curator")
+    set_disk_fault(:full)
+    expect release(curator, each("ann", "bo", "zed")).status() == 507
+  })
+}
+
 test "a released donor keeps their entry and share, and may raise a supply again" with scenarios {
   ann = each("ann", "ann@example.com")
   others = [offers("di", [("falstaff", 2)]), wants("bo", ["falstaff"])]
@@ -1199,6 +1207,26 @@ test "a cutting that's posted as its donor runs short is sent once" with scenari
         (200, 400, "cox:posted:ann +fiesta:due:cy", nothing_to_pack)
       } else {
         (409, 200, "cox:due:di +fiesta:due:cy", only_for_bo("cox"))
+      }
+  })
+}
+
+test "a cutting that's posted as its donor is released is sent once" with scenarios {
+  after_deal(with_more_cox(), () => {
+    (ann, curator) = (log_in("ann"), log_in("curator"))
+    (posted, released) = simulate(
+      only: [],
+      () => tasks.all(
+        () => ann.post("/exchanges/winter/posted", posting("bo", ["cox"])).status(),
+        () => release(curator, "ann").status(),
+      ),
+    )
+
+    expect (posted, released, share_of("bo"), packing_list_of("di"))
+      == if posted == 200 {
+        (200, 204, "cox:posted:ann +fiesta:due:cy", nothing_to_pack)
+      } else {
+        (409, 204, "cox:due:di +fiesta:due:cy", only_for_bo("cox"))
       }
   })
 }
@@ -1771,6 +1799,7 @@ fn set_up_customer(name: Str) -> Customer {
   expect becomes_true(1m, () => neighbor.get("/exchanges/{past}/share").status() == 200)
   expect owner.post("/exchanges/{past}/posted", posting(neighbor.name, ["cox"])).status() == 200
   expect owner.put(supply_path("discovery", past), sticks_of(1)).status() == 200
+  expect release(curator, neighbor.name, past).status() == 204
 
   Customer {
     people: [owner, neighbor],
@@ -1779,6 +1808,7 @@ fn set_up_customer(name: Str) -> Customer {
       "PUT DELETE /varieties/:name",
       "PUT /exchanges/:exchange",
       "POST /exchanges/:exchange/close",
+      "POST /exchanges/:exchange/release",
     ],
     leavers: [(spare, spare.new_request("POST", "/logout", ""))],
   }

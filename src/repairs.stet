@@ -1,7 +1,7 @@
-// Mends the saved shares when a donor runs short or leaves.
+// Mends the saved shares when a donor runs short, is released or leaves.
 import error
 import json { Json }
-import server/http { Request, Response, SignedIn }
+import server/http { Request, Response, SignedIn, Staff }
 import server/members { Members }
 import server/private_rows { Private }
 import server/saved_state { Tx }
@@ -28,6 +28,7 @@ pub fn add_routes(edit router: http.Router<Text>) {
   // At the limits, mending can take longer than a change is usually given.
   router.with(http.Options { cpu: 30s }, group => {
     group.write("PUT /exchanges/:exchange/supply/:variety", put_supply)
+    group.write("POST /exchanges/:exchange/release", post_release)
   })
 
   database.background(edit router, operator => {
@@ -79,11 +80,7 @@ pub fn set_supply(edit state: State, tx: Tx, exchange: Str, variety: Name, count
     fail error.with_field(refusal, "sticks")
   }
 
-  // Which cuttings are due may depend on a mending that hasn't followed a leaver yet.
-  if order.any(id => tx.members.get(id) is none and state.entries.has((exchange, id))) {
-    mend_shares(edit state, tx, exchange)
-  }
-
+  mend_for_leavers(edit state, tx, exchange)
   if not count.confirm {
     excess = posted + sticks_due(state, tx.members, exchange, own_place, variety) - count.sticks
     if excess > 0 {
@@ -117,6 +114,42 @@ fn sticks_due(state: State, members: Members, exchange: Str, donor: Place, varie
     share = standing_share(state, exchange, tables, has_left, member, entry)
     share.cuttings.count(it => it.status is :due and it.donor == donor and it.variety == variety)
   })
+}
+
+data Release is Json { donor: Text }
+
+// The answer is the same whoever is named, since it would otherwise show who has entered.
+fn post_release(
+  curator: Staff<Text>,
+  request: Request,
+  exchange: Name,
+  wanted: Release,
+) -> Response {
+  database.write(request, curator, (state, tx) => {
+    release(edit state, tx, exchange, wanted.donor)
+    state.releases += 1
+    http.empty(204)
+  })
+}
+
+pub fn release(edit state: State, tx: Tx, exchange: Str, donor_name: Str) {
+  order = state.order_of_turns(exchange)
+  mend_for_leavers(edit state, tx, exchange)
+  if order.first_where(id => tx.members.get(id)?.name == donor_name) is some(donor) {
+    entry = access.sealed_entry(state, exchange, donor)
+    supply = access.supply_of(state, exchange, donor).released(entry)
+    state.supplies.put((exchange, donor), Private(donor, supply))
+  }
+
+  mend_shares(edit state, tx, exchange)
+}
+
+// Which cuttings are due may depend on a mending that hasn't followed a leaver yet.
+fn mend_for_leavers(edit state: State, tx: Tx, exchange: Str) {
+  order = state.order_of_turns(exchange)
+  if order.any(id => tx.members.get(id) is none and state.entries.has((exchange, id))) {
+    mend_shares(edit state, tx, exchange)
+  }
 }
 
 // The library calls this as a removed member, even after a crash, until it returns false. Mending a

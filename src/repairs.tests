@@ -9,7 +9,7 @@ import ./entry { Sticks, Wish }
 import ./mending_model { Club, Step }
 import ./posting { Posting }
 import ./samples { sample_catalog }
-import ./state { Exchange }
+import ./state { curator_role, Exchange }
 
 type Store { state: State, members: Members, order: List<Text>, now: Moment = Moment.epoch() }
 
@@ -30,7 +30,16 @@ fn Store.new(club: Club) -> Store {
 
 // Makes a change for one member, and checks it against the rules.
 fn Store.change(edit self, place: Int, make_edit: fn(edit State, edit Tx) fails error.Error) {
-  var tx = saved_state.fake_tx(@order[place], @now), after = copy @state
+  @change_as(@order[place], 0, make_edit)
+}
+
+fn Store.change_as(
+  edit self,
+  user_id: Str,
+  role: Int,
+  make_edit: fn(edit State, edit Tx) fails error.Error,
+) {
+  var tx = saved_state.fake_tx(user_id, @now, role), after = copy @state
   tx.members = copy @members
   make_edit(edit after, edit tx)
   saved_state.run_rules(@state, after, edit tx)
@@ -59,7 +68,13 @@ fn Store.take_step(edit self, step: Step) -> Int {
       :supply(donor, variety, sticks, confirm) => @change(donor, (state, tx) => {
         set_supply(edit state, tx, "winter", variety, Count { sticks, confirm })
       })
-      :release(_) => return 404
+      :release(donor) => {
+        @change_as("curator", curator_role, (state, tx) => {
+          release(edit state, tx, "winter", "member{donor}")
+        })
+
+        return 204
+      }
       :leave(place) => {
         @delete_account(place)
         @clean_up(place)
@@ -250,4 +265,12 @@ test "a leaver neither gets wood nor gives it while their rows remain" {
   for place in [3, leaver] { store.clean_up(place) }
   expect store.cuttings(1)
     == if leaver == 0 { "cox:due:2 fiesta:due:4" } else { "cox:lost:3 fiesta:withheld:4" }
+}
+
+test "a release that follows a leaver also takes back what their mending gave that donor" {
+  var store = store_with([[("cox", 6)], [("cox", 4)], [("fiesta", 2)], [("cox", 1)]])
+  store.delete_account(2)
+  _ = store.take_step(:release(3))
+  expect store.cuttings(0) == "cox:due:5 fiesta:due:4"
+  expect store.cuttings(1) == "cox:lost:3 fiesta:withheld:4"
 }

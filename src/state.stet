@@ -51,6 +51,10 @@ pub type State {
   pub entries: store.Table<(Text, Text), Private<Entry>> = store.Table(),
   pub shares: store.Table<(Text, Text), Private<Share>> = store.Table(),
   pub supplies: store.Table<(Text, Text), Private<Supply>> = store.Table(),
+
+  // This gives every release something to save. Otherwise a wait for the disk, or a refusal when
+  // it's full, would tell the curator that whoever they named has entered.
+  pub releases: Int = 0,
 }
 
 pub State is store.Tables
@@ -91,7 +95,16 @@ pub fn State.remove_member(edit self, tx: Tx, exchange: Str) {
   if tx.members.get(tx.user_id) is not none { panic("their account has been removed") }
 
   // A new table won't compile until it's listed here.
-  State { varieties: _, exchanges: _, dealt_tables: _, entries: _, shares: _, supplies: _ } = self
+  State {
+    varieties: _,
+    exchanges: _,
+    dealt_tables: _,
+    entries: _,
+    shares: _,
+    supplies: _,
+    releases: _,
+  } = self
+
   @entries.remove((exchange, tx.user_id))
   @shares.remove((exchange, tx.user_id))
   @supplies.remove((exchange, tx.user_id))
@@ -116,7 +129,7 @@ pub State is saved_state.Stored {
   // request can meet. That gets 409 and the rule's message.
   fn rules(before: State, after: State, edit tx: Tx) {
     // A new table won't compile until it's listed here.
-    State { varieties, exchanges, dealt_tables, entries, shares, supplies } = after
+    State { varieties, exchanges, dealt_tables, entries, shares, supplies, releases: _ } = after
     is_curator = tx.role >= curator_role
 
     kept_tables = tx.keeps_rule(
@@ -194,9 +207,9 @@ pub State is saved_state.Stored {
     proved require kept_cuttings
 
     kept_supplies = tx.keeps_rule(
-      "a donor changes only their own supply, after the deal, and it goes only if they leave",
-      supplies.all_changes(before.supplies, ((exchange, member), _, row) => match row {
-        some(supply) => member == tx.user_id
+      "only its donor or a release changes a supply, after the deal, and it goes only if they leave",
+      supplies.all_changes(before.supplies, ((exchange, member), was, row) => match row {
+        some(supply) => (member == tx.user_id or (is_curator and access.is_release(was, supply)))
           and supply.owner == member
           and before.exchanges.get(exchange)?.stage is some(:dealt(_))
         none => tx.members.get(member) is none

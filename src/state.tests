@@ -212,6 +212,22 @@ test "a donor changes only their own supply, and only after the deal" {
   })
 }
 
+fn may_set_anns_cox(user_id: Str, sticks: Size?, posted: Size) -> Bool {
+  var before = with_exchange(dealt)
+  was = Supply { sticks: Map.of_pairs([("cox", 3)]), posted: Map.of_pairs([("cox", 1)]) }
+  before.supplies.put(("winter", "ann"), Private("ann", was))
+
+  var now = Supply { posted: Map.of_pairs([("cox", posted)]) }
+  if sticks is some(count) { now.sticks["cox"] = count }
+  is_allowed(before, user_id, state => state.supplies.put(("winter", "ann"), Private("ann", now)))
+}
+
+test "the curator can only cut another's supply down to what's posted" {
+  expect may_set_anns_cox("curator", 1, posted: 1) and not may_set_anns_cox("bo", 1, posted: 1)
+  expect not may_set_anns_cox("curator", each(some(0), some(2), some(4), none), posted: 1)
+  expect not may_set_anns_cox("curator", each(some(0), some(1)), posted: 0)
+}
+
 test "a deal saves the tables that it used, and they never change" {
   expect not is_allowed(with_exchange(sealed), "", state => state.exchanges.put("winter", dealt))
   expect not is_allowed(with_exchange(sealed), "", keep_tables)

@@ -1,4 +1,4 @@
-// What a donor has said of their wood since the deal.
+// What a donor has said of their wood since the deal, or the curator has by releasing them.
 import ./catalog { Name }
 import ./entry { Entry }
 
@@ -27,4 +27,12 @@ pub fn Supply.unposted(self, entry: Entry) -> Map<Name, Size> {
   }
 
   unposted
+}
+
+// The supply of a donor who will send nothing more.
+pub fn Supply.released(self, entry: Entry) -> Supply {
+  var sticks = Map<Name, Size>()
+  for name, _ in entry.offers { sticks[name] = @posted.get(name) else 0 }
+
+  Supply { ..self, sticks }
 }
