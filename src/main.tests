@@ -1044,6 +1044,64 @@ test "a released donor keeps their entry and share, and may raise a supply again
   })
 }
 
+// ## Deleted varieties
+
+// Bo's one tree is a coxx, which the curator deletes once everyone has entered. Returns the
+// curator.
+fn delete_bos_tree(wanted: [Name], donors: [(Text, Entry)]) -> TestClient {
+  curator = log_in("curator")
+  _ = curator.put("/varieties/coxx", json.encode(apple(120, 130)))
+  open_with(donors + [("bo", Entry { ..wants("bo", wanted).1, trees: [:variety("coxx")] })])
+  expect curator.delete("/varieties/coxx").status() == 204
+  curator
+}
+
+test "a tree whose variety was deleted takes grafts, but nothing else of it counts" with scenarios {
+  with_server(() => {
+    _ = delete_bos_tree(["falstaff", "coxx"], [offers("ann", [("falstaff", 1), ("coxx", 1)])])
+    kill()
+    start([])
+    bo = log_in("bo")
+    refusal = bo.put(entry_path, bo.get(entry_path).body)
+    expect refusal.text_at("error") == "unlisted" and refusal.text_at("field") == "trees[0]"
+
+    close_and_deal()
+    expect share_of("bo") == "falstaff:due:ann" and misses_of("bo") == "coxx:unlisted"
+    expect bo.get(entry_path).json_at("trees") == `[{"variety":"coxx"}]`
+  })
+}
+
+fn gala_and_partners() -> List<(Text, Entry)> {
+  [offers("ann", [("gala", 1)]), offers("cy", [("fiesta", 3)]), offers("di", [("discovery", 1)])]
+}
+
+test "a tree whose variety was deleted pollinates nothing, and takes a swap" with scenarios {
+  is_saved_after_the_deal = each(false, true)
+  with_server(() => {
+    curator = delete_bos_tree(["gala"], gala_and_partners())
+    close_and_deal()
+    expect share_of("bo") == "gala:due:ann +fiesta:due:cy"
+
+    if is_saved_after_the_deal {
+      _ = curator.put("/varieties/coxx", json.encode(cherry(none)))
+    }
+
+    leave_and_wait("cy")
+    expect share_of("bo") == "gala:due:ann +discovery/fiesta:due:di"
+    _ = post("ann", "bo", ["gala"])
+    expect share_of("bo") == "gala:posted:ann +discovery/fiesta:due:di"
+  })
+}
+
+test "a variety that's saved again before closing counts again" with scenarios {
+  with_server(() => {
+    curator = delete_bos_tree(["gala"], gala_and_partners())
+    _ = curator.put("/varieties/coxx", json.encode(apple(120, 130)))
+    close_and_deal()
+    expect share_of("bo") == "gala:due:ann"
+  })
+}
+
 // ## Room
 
 // Deals among apples, and one pear. Three are self-fertile, and blossom after the others.
