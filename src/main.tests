@@ -1102,6 +1102,59 @@ test "a variety that's saved again before closing counts again" with scenarios {
   })
 }
 
+// Two exchanges close in turn, amid the curator's edits. Bo wishes for a self-fertile variety of
+// each species, and has to get those of the species that his trees' varieties last had before
+// closing.
+test "whatever the curator saves or deletes, a tree takes grafts of its last species" (seed: Int)
+    with scenarios {
+  var rng = random.new(seed)
+  species: List<Name> = ["apple", "pear", "plum"]
+  trees: List<Name> = ["a", "b", "c"]
+  of_species = species.map(name => json.encode(Variety {
+    ..apple(120, 130),
+    species: name,
+    grafts_onto: [name],
+    is_self_fertile: true,
+  }))
+
+  with_server(() => {
+    (curator, ann, bo) = (log_in("curator"), sign_up("ann"), sign_up("bo"))
+    var last_had = Map<Name, Name>()
+    for i, tree in trees {
+      _ = curator.put("/varieties/{species[i]}", of_species[i])
+      _ = curator.put("/varieties/{tree}", of_species[i])
+      last_had[tree] = species[i]
+    }
+
+    paths = ["/exchanges/winter", "/exchanges/winter-2"]
+    grown = paths.map(_ => rng.sample(trees, rng.between(1, 2)))
+    for i, path in paths {
+      _ = curator.put(path, `{"closes_at":"2027-03-02T09:00:00Z"}`)
+      _ = ann.put("{path}/entry", json.encode(one_each_from_ann(species).1))
+      entry = Entry { ..wants("bo", species).1, trees: grown[i].map(name => :variety(name)) }
+      expect bo.put("{path}/entry", json.encode(entry)).status() == 200
+    }
+
+    for i, path in paths {
+      for _ in 0..rng.below(8) {
+        (tree, kind) = (trees[rng.below(3)], rng.below(3))
+        if rng.chance(0.6) {
+          _ = curator.delete("/varieties/{tree}")
+        } else {
+          expect curator.put("/varieties/{tree}", of_species[kind]).status() == 200
+          last_had[tree] = species[kind]
+        }
+      }
+
+      _ = curator.post("{path}/close", "")
+      expect becomes_true(1m, () => bo.get("{path}/share").status() == 200)
+      share = json.decode_strict<SeenShare>(bo.get("{path}/share").body)
+      expect share.cuttings.map(cutting => cutting.variety)
+        == species.filter(name => grown[i].any(tree => last_had[tree] == name))
+    }
+  })
+}
+
 // ## Room
 
 // Deals among apples, and one pear. Three are self-fertile, and blossom after the others.
@@ -1459,7 +1512,16 @@ fn play_two_exchanges(seed: Int) {
       .sorted_by(player => player.client.get("{paths[i]}/share").int_at("turn"))
   })
 
-  var clubs = by_turn.map(players => Club(catalog, players.map(player => player.entry)))
+  // The variety that was deleted was an apple.
+  var clubs = by_turn.map(players => Club(catalog, players.map(player => Entry {
+    ..player.entry,
+    trees: player.entry.trees.map(tree => if tree == :variety("deleted") {
+      rootstock
+    } else {
+      tree
+    }),
+  })))
+
   for i, path in paths {
     expect_plain_results(path, by_turn[i], clubs[i])
     carry_on(edit rng, curator, path, by_turn[i], edit clubs[i])
