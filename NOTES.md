@@ -36,6 +36,7 @@
 15. An exchange in which nobody sets `max_cuttings` is dealt as it was before there were limits.
 16. No supply makes a cutting fall through unless its donor confirms it.
 17. A release changes nothing that's posted, and tells the curator nothing of my entry.
+18. Deleting my tree's variety never stops it from taking grafts.
 
 ## Other rules
 - A cutting is one stick, and a member gets at most one of each variety. Nobody is sent their own
@@ -58,8 +59,8 @@
 - Each stick comes from the donor with the most of that variety left, and then the earliest in the
   order of turns.
 - An entry may only use names that are in the tables, and the deal uses the tables as they are at
-  closing. If a variety was deleted before then, its trees and offers count for nothing, and a wish
-  for it is missed as `unlisted`.
+  closing. If a variety was deleted before then, offers of it count for nothing, and a wish for it
+  is missed as `unlisted`. Its trees count for nothing too if an earlier version deleted it.
 - A closing time has to be in the future, and no later than the year 9999 in UTC. A closed exchange
   can't be reopened or deleted.
 - A donor sees the name and address of each member they pack for. A recipient sees only a donor's

@@ -81,6 +81,10 @@ as $bo GET /exchanges/winter/share          # fiesta is lost, so cox is posted b
 - **An address** (`ship_to`) may have line feeds and carriage returns, but no other control
   characters. One that an earlier version saved is still sent as it is.
 - **A tree** is `{"variety": "cox"}`, or `{"species": "quince"}` for a rootstock or an unnamed tree.
+- **A tree whose variety is deleted** before closing counts as an unnamed tree of the species that
+  it last had, unless the name is saved again in time. It takes grafts, and pollinates nothing. The
+  service can't tell a renaming from a deletion, so after one, ask members to send their entries
+  again with the new name. Until then their offers of it and wishes for it count for nothing.
 - **A wish** may waive checks for itself, as in
   `{"variety": "cox", "waive": ["hardiness", "graft", "pollinator"]}`.
 - **An entry's `max_cuttings`,** from 1 to 100, is the most that its share may have. Left out or

@@ -151,11 +151,12 @@ fn parcel_for(
     state.entries.get((exchange, member)) else panic("a share is removed along with its entry")
   )
 
-  due = withholding.still_coming(tables, entry, share.cuttings, has_left)
+  counted = entry.as_counted(tables, state.last_species_in(exchange))
+  due = withholding.still_coming(tables, counted, share.cuttings, has_left)
   prove due == cuttings_coming(state, members, exchange, member)
   varieties = deal.varieties_from(due, donor, :due)
   if varieties.is_empty() { return none }
-  Parcel { recipient, ship_to: entry.ship_to, varieties }
+  Parcel { recipient, ship_to: counted.ship_to, varieties }
 }
 
 // A parcel that's on its way. The donor has no more need of the address.
@@ -224,6 +225,18 @@ pub fn is_release(was: Private<Supply>?, now: Private<Supply>) -> Bool {
   after.posted == before.posted
     and (every name, _ in before.sticks { after.sticks.has(name) })
     and every name, sticks in after.sticks { sticks == (before.posted.get(name) else 0) }
+}
+
+// The varieties that an exchange's entries list as trees. It doesn't say whose they are.
+pub fn varieties_grown(state: State, exchange: Str) -> Set<Name> {
+  var grown = Set<Name>()
+  for row in state.entries.all().under(exchange) {
+    for tree in contents(row.value()).trees {
+      if tree is :variety(name) { grown.add(name) }
+    }
+  }
+
+  grown
 }
 
 // Anyone's entry, share and supply. main.stet keeps these for the deal and the changes after it.

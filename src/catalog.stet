@@ -36,6 +36,9 @@ pub const max_varieties = 2_000
 // The tables as the deal reads them. It refers to a variety by its row, which is its position here.
 pub type Catalog = Map<Name, Variety>
 
+// The species that each of some varieties had when the curator last deleted it.
+pub type LastSpecies = Map<Name, Name>
+
 // Whether one variety can pollinate another. The caller makes sure that they aren't the same one.
 pub fn Variety.pollinates(self, other: Variety) -> Bool {
   @has_pollen

@@ -10,7 +10,7 @@ import server/members { Members }
 import server/private_rows { Private }
 import server/saved_state { Tx }
 import ./access
-import ./catalog { Catalog, Name }
+import ./catalog { Catalog, LastSpecies, Name }
 import ./deal { Share }
 import ./entry { Entry }
 import ./promises { is_all_due, keeps_promises, keeps_within_offers, total_asked }
@@ -48,7 +48,13 @@ pub fn seal(edit state: State, edit tx: Tx, exchange: Str) {
 }
 
 // The tables, the members' ids in the order of the first round, and the entry and share of each.
-type Outcome { catalog: Catalog, order: List<Text>, entries: List<Entry>, shares: List<Share> }
+type Outcome {
+  catalog: Catalog,
+  last_species: Frozen<LastSpecies>,
+  order: List<Text>,
+  entries: List<Entry>,
+  shares: List<Share>,
+}
   claim @entries.size == @order.size and @shares.size == @order.size
   claim keeps_within_offers(@entries, @shares)
   claim has_each_once(@order)
@@ -96,8 +102,9 @@ fn draw_and_deal(state: State, accounts: Members, exchange: Str, seed: u64) -> O
   rng.shuffle(edit order)
   catalog: Catalog = state.varieties.all().to_map()
   entries = order.map(member => access.sealed_entry(state, exchange, member))
-  shares = deal.deal(catalog, entries)
-  Outcome { catalog, order, entries, shares }
+  last_species = state.last_species_in(exchange)
+  shares = deal.deal(catalog, entries.map(entry => entry.as_counted(catalog, last_species)))
+  Outcome { catalog, last_species, order, entries, shares }
 }
 
 fn save(edit state: State, edit tx: Tx, exchange: Str, outcome: Outcome) {
@@ -117,6 +124,9 @@ fn save(edit state: State, edit tx: Tx, exchange: Str, outcome: Outcome) {
 
   var dealt = state.exchanges.get(exchange) else panic("an exchange is never removed")
   if dealt.stage is not :sealed { panic("a job's result is saved once") }
+  if state.last_species_in(exchange) != outcome.last_species {
+    panic("no deletion reaches an exchange once it's sealed")
+  }
 
   for place, member in outcome.order {
     invariant every i in 0..place {

@@ -1,6 +1,6 @@
 // What one member privately hands in for an exchange.
 import json { Json }
-import ./catalog { Name, Zone }
+import ./catalog { Catalog, LastSpecies, Name, Zone }
 
 // A tree that's known only by its species, such as a rootstock, can be grafted onto. It doesn't
 // count as a pollinator, since nobody knows when it blossoms.
@@ -37,6 +37,20 @@ pub Entry is Json
 
 pub fn Entry.has_room_for(self, cuttings: Int) -> Bool {
   cuttings <= (@max_cuttings else return true)
+}
+
+// The entry as the deal and mending go by it. A tree whose variety has been deleted, and not saved
+// again, is known only by its species.
+pub fn Entry.as_counted(take self, catalog: Catalog, last_species: LastSpecies) -> Entry {
+  if last_species.is_empty() { return self }
+
+  trees = @trees.map(tree => {
+    :variety(name) = tree else return tree
+    species = last_species.get(name) else return tree
+    if catalog.has(name) { tree } else { :species(species) }
+  })
+
+  Entry { ..self, trees }
 }
 
 pub const max_entries = 500  // in one exchange

@@ -31,6 +31,7 @@ claim never uses private_rows.read_as except [
   access.own_posted,
   access.is_fair_change,
   access.is_release,
+  access.varieties_grown,
   closing.work_out,
   posting.mark_posted,
   repairs.set_supply,

@@ -1093,6 +1093,23 @@ test "a tree whose variety was deleted pollinates nothing, and takes a swap" wit
   })
 }
 
+test "a tree whose variety was deleted counts even before a leaver's share is mended"
+    with scenarios {
+  with_server(() => {
+    _ = delete_bos_tree(
+      ["gala", "fiesta", "bramley"],
+      [offers("ann", [("gala", 1), ("fiesta", 1)]), offers("cy", [("bramley", 1)])],
+    )
+
+    close_and_deal()
+    (ann, bo, cy) = (log_in("ann"), log_in("bo"), log_in("cy"))
+    set_disk_fault(:slow(500ms))
+    expect cy.delete("/me").status() == 204
+    expect statuses_for(bo) == "gala:due fiesta:due bramley:lost"
+    expect ann.get(packing_path).json_at("sticks") == `{"fiesta":1,"gala":1}`
+  })
+}
+
 test "a variety that's saved again before closing counts again" with scenarios {
   with_server(() => {
     curator = delete_bos_tree(["gala"], gala_and_partners())
@@ -1854,6 +1871,21 @@ test "posting again or setting a supply again takes no more room" with scenarios
     }
 
     expect stored_rows().size == rows
+  })
+}
+
+test "deleting one variety after another takes no more room" with scenarios {
+  with_server(() => {
+    curator = open_exchange()
+    sizes = List.filled_by(20, i => {
+      name = "name-{i.zero_pad(2)}"
+      _ = curator.put("/varieties/{name}", json.encode(apple(120, 130)))
+      if i % 2 == 0 { _ = enter(curator, "\"trees\":[\{\"variety\":\"{name}\"}]") }
+      expect curator.delete("/varieties/{name}").status() == 204
+      (stored_rows().size, stored_rows("last_species").sum(row => row.value.size))
+    })
+
+    expect sizes.all(size => size == sizes[0]) and sizes[0].1 > 0
   })
 }
 

@@ -28,7 +28,7 @@ pub spec fn Orchard.is_right(self, catalog: Catalog, entry: Entry, cuttings: [Cu
     }
 }
 
-// A tree whose variety the curator has since deleted counts for nothing.
+// A tree whose variety isn't in the tables counts for nothing, so see `Entry.as_counted`.
 pub fn Orchard.new(catalog: Catalog, entry: Entry) -> Orchard {
   claim result.is_right(catalog, entry, [])
 

@@ -58,9 +58,11 @@ pub fn mark_posted(
   recipient =
     order.first_where(id => members.get(id)?.name == posting.recipient) else fail not_due()
   var share = access.dealt_share(state, exchange, recipient)
+  tables = state.tables_of(exchange)
   entry = access.sealed_entry(state, exchange, recipient)
+    .as_counted(tables, state.last_species_in(exchange))
   has_left = access.who_has_left(members, order)
-  coming = withholding.still_coming(state.tables_of(exchange), entry, share.cuttings, has_left)
+  coming = withholding.still_coming(tables, entry, share.cuttings, has_left)
   if not posting.varieties.all(name => coming.any(it => it.variety == name and it.donor == place)) {
     fail not_due()
   }

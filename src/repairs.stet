@@ -110,7 +110,7 @@ fn sticks_due(state: State, members: Members, exchange: Str, donor: Place, varie
   order = state.order_of_turns(exchange)
   (tables, has_left) = (state.tables_of(exchange), access.who_has_left(members, order))
   order.sum(member => {
-    entry = entry_if_present(state, members, exchange, member)
+    entry = entry_if_present(state, members, exchange, tables, member)
     share = standing_share(state, exchange, tables, has_left, member, entry)
     share.cuttings.count(it => it.status is :due and it.donor == donor and it.variety == variety)
   })
@@ -196,7 +196,7 @@ fn mend_shares(edit state: State, tx: Tx, exchange: Str) {
 
   (order, tables) = (state.order_of_turns(exchange), state.tables_of(exchange))
   is_wood_fresh = tx.now < error.found(state.exchanges.get(exchange)).closes_at + wood_keeps_for
-  entries = order.map(member => entry_if_present(state, tx.members, exchange, member))
+  entries = order.map(member => entry_if_present(state, tx.members, exchange, tables, member))
   unposted = List.filled_by(order.size, place => {
     unposted_wood(state, exchange, order[place], entries[place])
   })
@@ -251,11 +251,18 @@ fn mend_shares(edit state: State, tx: Tx, exchange: Str) {
   }
 }
 
-fn entry_if_present(state: State, members: Members, exchange: Str, member: Str) -> Entry? {
+fn entry_if_present(
+  state: State,
+  members: Members,
+  exchange: Str,
+  tables: Catalog,
+  member: Str,
+) -> Entry? {
   claim (result is none) == (members.get(member) is none)
   claim result is none or identical(result, saved_entry(state, exchange, member))
 
-  if members.get(member) is none { none } else { access.sealed_entry(state, exchange, member) }
+  if members.get(member) is none { return none }
+  access.sealed_entry(state, exchange, member).as_counted(tables, state.last_species_in(exchange))
 }
 
 fn unposted_wood(state: State, exchange: Str, donor: Str, entry: Entry?) -> Map<Name, Size> {

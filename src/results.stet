@@ -91,12 +91,13 @@ pub fn share_view(
   order = state.order_of_turns(exchange)
   share = access.own_share(state, caller, exchange)
   place = order.find_where(id => id == caller.id) else panic("whoever has a share had a turn")
-  entry = access.own_entry(state, caller, exchange) catch _ {
+  sent = access.own_entry(state, caller, exchange) catch _ {
     panic("a share is removed along with its entry")
   }
 
-  has_left = access.who_has_left(members, order)
-  coming = withholding.still_coming(state.tables_of(exchange), entry, share.cuttings, has_left)
+  (tables, has_left) = (state.tables_of(exchange), access.who_has_left(members, order))
+  entry = sent.as_counted(tables, state.last_species_in(exchange))
+  coming = withholding.still_coming(tables, entry, share.cuttings, has_left)
   prove coming == cuttings_coming(state, members, exchange, caller.id)
   stranded = stranded_in(state, exchange, entry, share.cuttings, coming)
   cuttings = share.cuttings.map(cutting => CuttingView {

@@ -5,7 +5,7 @@ import server/private_rows { Private }
 import server/saved_state { Tx }
 import server/store
 import ./access
-import ./catalog { Catalog, Name, Variety }
+import ./catalog { Catalog, LastSpecies, Name, Variety }
 import ./deal { Share }
 import ./entry { Entry }
 import ./saved_promises {
@@ -46,6 +46,9 @@ pub type State {
 
   // By exchange: the tables that it was dealt by. Earlier versions didn't keep them.
   pub dealt_tables: store.Table<Text, Frozen<Catalog>> = store.Table(),
+
+  // By exchange: the varieties of its entries' trees that were deleted while it was open.
+  pub last_species: store.Table<Text, Frozen<LastSpecies>> = store.Table(),
 
   // By exchange and member. Only access.stet can look inside a private row.
   pub entries: store.Table<(Text, Text), Private<Entry>> = store.Table(),
@@ -88,6 +91,10 @@ pub fn State.tables_of(self, exchange: Str) -> Frozen<Catalog> {
   @dealt_tables.get(exchange) else Frozen.of(@varieties.all().to_map())
 }
 
+pub fn State.last_species_in(self, exchange: Str) -> Frozen<LastSpecies> {
+  @last_species.get(exchange) else Frozen.of(LastSpecies())
+}
+
 // Deletes a removed member's rows in one exchange, in a change that's made for that member.
 pub fn State.remove_member(edit self, tx: Tx, exchange: Str) {
   claim if is_valid(old self) { is_valid(self) }
@@ -99,6 +106,7 @@ pub fn State.remove_member(edit self, tx: Tx, exchange: Str) {
     varieties: _,
     exchanges: _,
     dealt_tables: _,
+    last_species: _,
     entries: _,
     shares: _,
     supplies: _,
@@ -129,7 +137,17 @@ pub State is saved_state.Stored {
   // request can meet. That gets 409 and the rule's message.
   fn rules(before: State, after: State, edit tx: Tx) {
     // A new table won't compile until it's listed here.
-    State { varieties, exchanges, dealt_tables, entries, shares, supplies, releases: _ } = after
+    State {
+      varieties,
+      exchanges,
+      dealt_tables,
+      last_species,
+      entries,
+      shares,
+      supplies,
+      releases: _,
+    } = after
+
     is_curator = tx.role >= curator_role
 
     kept_tables = tx.keeps_rule(
@@ -145,6 +163,14 @@ pub State is saved_state.Stored {
       }),
     )
     proved require kept_tables_still
+
+    kept_last_species = tx.keeps_rule(
+      "only the curator changes what an exchange knows of deleted varieties, and only until closing",
+      last_species.all_changes(before.last_species, (exchange, _, _) => {
+        is_curator and before.exchanges.get(exchange)?.status(tx.now) == :open
+      }),
+    )
+    proved require kept_last_species
 
     tx.guard_rule(
       "the tables have a limited size",

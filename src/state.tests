@@ -127,6 +127,16 @@ test "the tables don't change while any exchange is closed and not yet dealt" {
   }
 }
 
+fn note_deleted_cox(edit state: State) {
+  state.last_species.put("winter", Frozen.of(Map.of_pairs([("cox", "apple")])))
+}
+
+test "a deletion reaches an exchange only from the curator, and only until closing" {
+  expect is_allowed(with_exchange(open), "curator", note_deleted_cox)
+  expect not is_allowed(with_exchange(open), "ann", note_deleted_cox)
+  expect not is_allowed(with_exchange(each(closed, sealed, dealt)), "curator", note_deleted_cox)
+}
+
 fn keep_tables(edit state: State) {
   state.dealt_tables.put("winter", Frozen.of(sample_catalog()))
 }
