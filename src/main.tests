@@ -507,7 +507,9 @@ fn wishes_for(wanted: [Name]) -> List<Wish> { wanted.map(variety => Wish { varie
 
 fn leave(name: Str) { expect log_in(name).delete("/me").status() == 204 }
 
-fn packing_list_of(name: Str) -> Text { log_in(name).get(packing_path).body }
+fn packing_list_of(name: Str, exchange: Str = "winter") -> Text {
+  log_in(name).get("/exchanges/{exchange}/packing-list").body
+}
 
 // Each of a member's cuttings and its status, in the order dealt.
 fn statuses_for(member: TestClient) -> Text {
@@ -647,8 +649,8 @@ fn post(donor: Str, recipient: Str, varieties: List<Name>) -> Reply {
 
 // Each of a member's cuttings, as in "cox:due:ann". A "+" marks a partner, and what it replaces
 // follows a "/".
-fn share_of(name: Str) -> Text {
-  share = json.decode_strict<SeenShare>(log_in(name).get(share_path).body)
+fn share_of(name: Str, exchange: Str = "winter") -> Text {
+  share = json.decode_strict<SeenShare>(log_in(name).get("/exchanges/{exchange}/share").body)
   share.cuttings
     .map(cutting => {
       mark = if cutting.partner_of is none { "" } else { "+" }
@@ -1041,6 +1043,72 @@ test "a released donor keeps their entry and share, and may raise a supply again
     expect log_in(ann).put(supply_path("falstaff"), sticks_of(1)).body == nothing_to_pack
     _ = supply("di", "falstaff", 0)
     expect share_of("bo") == "falstaff:due:{ann}"
+  })
+}
+
+// ## Wood that a mending frees
+
+// Bo, Eve and their donors enter one exchange after another, until Bo draws a turn before Eve's,
+// and Cy before Di's. Returns that exchange.
+fn deal_cys_cox_to(bo: Entry) -> Text {
+  entries = [
+    ("bo", bo),
+    wants("eve", ["cox"]),
+    offers("cy", [("cox", 1), ("fiesta", 1)]),
+    offers("di", [("cox", 1)]),
+    offers("ann", [("sundowner", 1)]),
+  ]
+
+  open_with([])
+  (curator, clients) = (log_in("curator"), entries.map(((name, _)) => sign_up(name)))
+  _ = curator.put("/varieties/sundowner", json.encode(Variety {
+    ..apple(120, 130),
+    coldest_zone: 8,
+  }))
+
+  for draw in 0..100 {
+    path = "/exchanges/draw-{draw}"
+    _ = curator.put(path, `{"closes_at":"2027-03-02T09:00:00Z"}`)
+    for i, client in clients { _ = client.put("{path}/entry", json.encode(entries[i].1)) }
+
+    _ = curator.post("{path}/close", "")
+    expect becomes_true(1m, () => clients[0].get("{path}/share").status() == 200)
+    turns = clients.map(client => client.get("{path}/share").int_at("turn"))
+    if turns[0] < turns[1] and turns[2] < turns[3] { return "draw-{draw}" }
+  }
+
+  panic("one draw in four will do")
+}
+
+test "a lost cutting gets the stick that a later share frees" with scenarios {
+  does_cy_leave = each(true, false)
+  with_server(() => {
+    exchange = deal_cys_cox_to(Entry { ..wants("bo", ["cox"]).1, trees: [:variety("gala")] })
+    expect share_of("bo", exchange) == "cox:due:cy"
+    expect share_of("eve", exchange) == "cox:due:di +fiesta:due:cy"
+
+    if does_cy_leave {
+      leave_and_wait("cy")
+    } else {
+      _ = release(log_in("curator"), "cy", exchange)
+    }
+
+    expect share_of("bo", exchange) == "cox:due:di"
+    expect share_of("eve", exchange)
+      == "cox:withheld:di +fiesta:lost:{if does_cy_leave { "null" } else { "cy" }}"
+    expect packing_list_of("di", exchange) == only_for_bo("cox")
+  })
+}
+
+test "what a mending withheld is due again once it has freed the pair's stick" with scenarios {
+  with_server(() => {
+    exchange = deal_cys_cox_to(Entry { ..wants("bo", ["cox", "sundowner"]).1, zone: 8 })
+    expect share_of("bo", exchange) == "cox:due:cy +sundowner:due:ann"
+
+    leave_and_wait("cy")
+    expect share_of("bo", exchange) == "cox:due:di +sundowner:due:ann"
+    expect packing_list_of("ann", exchange) == only_for_bo("sundowner")
+    expect share_of("eve", exchange) == "cox:withheld:di +fiesta:lost:null"
   })
 }
 
