@@ -131,20 +131,37 @@ fn Club.set_supply(edit self, donor: Int, name: Name, sticks: Int, is_confirmed:
 }
 
 fn Club.mend(edit self, fallen: [(Int, Int)]) {
+  was_due = @find((_, cutting) => cutting.status is :due)
   for (place, at) in fallen { @shares[place].cuttings[at].status = :lost }
-  for place in 0..@shares.size {
-    positions = fallen.filter(((other, _)) => other == place).map(((_, at)) => at).sorted()
-    if positions.is_empty() { continue }
-    cuttings = @withheld(place, @replaced(place, positions))
-    missed =
-      @shares[place].missed.filter(miss => not cuttings.any(it => it.variety == miss.variety))
-    @shares[place] = Share { cuttings, missed }
+  loop {
+    before = copy @shares
+    for place in 0..@shares.size {
+      @mend_share(place, was_due.filter(((other, _)) => other == place).map(((_, at)) => at))
+    }
+
+    if @shares == before { return }
   }
 }
 
+// `was_due` has the positions of the cuttings that were due when this mending began.
+fn Club.mend_share(edit self, place: Int, was_due: [Int]) {
+  var hoped = copy @shares[place].cuttings
+  fallen = was_due.filter(at => hoped[at].status is :lost)
+  if fallen.is_empty() { return }
+
+  for at in was_due {
+    if hoped[at].status is :withheld and @spare(hoped[at].donor, hoped[at].variety) > 0 {
+      hoped[at].status = :due
+    }
+  }
+
+  cuttings = @withheld(place, @replaced(place, hoped, fallen))
+  missed = @shares[place].missed.filter(miss => not cuttings.any(it => it.variety == miss.variety))
+  @shares[place] = Share { cuttings, missed }
+}
+
 // Follows the ticket's steps. If a replacement would be withheld, it starts again without that one.
-fn Club.replaced(self, place: Int, fallen: [Int]) -> List<Cutting> {
-  lost = @shares[place].cuttings
+fn Club.replaced(self, place: Int, lost: List<Cutting>, fallen: [Int]) -> List<Cutting> {
   if @is_wood_stale { return lost }
 
   var refused = List<Cutting>()
@@ -207,6 +224,31 @@ fn Club.withheld(self, place: Int, cuttings: [Cutting]) -> List<Cutting> {
     Cutting { ..it, status: :withheld }
   } else {
     it
+  })
+}
+
+// Whether there's any way to make good a cutting that this share has lost since it was `before`,
+// from the wood that's spare now. Unlike mending, this has no order of preference.
+pub fn Club.could_replace_a_loss(self, place: Int, before: [Cutting]) -> Bool {
+  now = @shares[place].cuttings
+  dropped = List.filled_by(now.size, at => at).filter(at => before[at].status is :due)
+  lost = dropped.filter(at => now[at].status is :lost)
+
+  // More cuttings never leave one with less than it needs, so they're all tried together.
+  var most = copy now
+  for at in dropped {
+    has_own_stick = now[at].status is :withheld and @spare(now[at].donor, now[at].variety) > 0
+    has_any_stick = lost.has(at) and @spares(place, now[at].variety).sum() > 0
+    if has_own_stick or has_any_stick { most[at].status = :due }
+  }
+
+  lost.any(at => {
+    swaps = @swaps(place, now[at]).filter(swap => now.all(it => it.variety != swap.variety))
+    ([most[at]] + swaps).any(choice => {
+      var tried = copy most
+      tried[at] = choice
+      @withheld(place, tried)[at].status is :due
+    })
   })
 }
 

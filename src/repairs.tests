@@ -205,6 +205,45 @@ test "nobody waits for a released donor, and nothing that's posted changes" {
   })
 }
 
+// Most cuttings here need a partner, and there's hardly any wood to spare until some is withheld.
+fn draw_scarce_club(edit rng: random.Rng) -> Club {
+  catalog: Catalog = Map.of(names[..7], name => {
+    (name, Variety { ..draw_variety(edit rng), species: "apple", grafts_onto: ["apple"] })
+  })
+
+  plain = Entry { ship_to: "the hall", zone: 6, trees: [:species("apple")] }
+  wishers = List.filled_by(rng.between(2, 5), _ => {
+    wishes = rng.sample(names[..7], rng.between(1, 3)).map(variety => Wish { variety })
+    Entry { ..plain, zone: rng.between(4, 6), wishes }
+  })
+
+  donors = List.filled_by(3, _ => {
+    Entry { ..plain, offers: Map.of(rng.sample(names[..7], 4), name => (name, rng.between(1, 2))) }
+  })
+
+  Club(catalog, wishers + donors)
+}
+
+test "no mending loses a cutting that the wood it leaves spare could replace" {
+  set_time_limit(120s)
+  for seed in 0..5_000 {
+    var rng = random.new(seed)
+    var club = if seed % 4 == 0 { draw_club(edit rng, false) } else { draw_scarce_club(edit rng) }
+    var store = Store(club)
+    for _ in 0..4 {
+      if club.present().is_empty() { break }
+      (before, step) = (copy club.shares, club.draw_step(edit rng))
+      _ = (store.take_step(step), club.take_step(step))
+
+      // The plain version only counts the spare wood here, by the shares that were really saved.
+      for (place, share) in store.shares() { club.shares[place] = share }
+      for place in club.present() {
+        expect not club.could_replace_a_loss(place, before[place].cuttings)
+      }
+    }
+  }
+}
+
 // ## Losses that haven't been saved
 
 // The members at places 0 and 1 each wish for cox, and these donors follow them.
