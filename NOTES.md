@@ -30,13 +30,15 @@
 12. A replacement keeps every promise about hardiness, grafting, pollinators and pairs that a dealt
     cutting does, and never takes wood that's due to someone else.
 13. My share's varieties and donors change only when a cutting that fell through is replaced. Once
-    it's mended, its `lost` and `withheld` cuttings never come back.
+    a mending is over, what it lost or withheld never comes back.
 14. My share never has more cuttings than my `max_cuttings`. Partners count, and so do cuttings that
     are `lost` or `withheld`.
 15. An exchange in which nobody sets `max_cuttings` is dealt as it was before there were limits.
 16. No supply makes a cutting fall through unless its donor confirms it.
 17. A release changes nothing that's posted, and tells the curator nothing of my entry.
 18. Deleting my tree's variety never stops it from taking grafts.
+19. For 60 days after closing, no mending loses a cutting that the wood it leaves spare could
+    replace.
 
 ## Other rules
 - A cutting is one stick, and a member gets at most one of each variety. Nobody is sent their own
@@ -79,7 +81,10 @@
 - A swap takes the old partner's room. It may be a wish that was missed, even as `no_room`, which
   then leaves `missed`.
 - Where several of a share's partners are swapped, they go in the order dealt. A variety that was
-  swapped out can come back in a later swap, and may then name itself in `replaces`.
+  swapped out can come back in a later swap, even when the same mending tries the share again, and
+  may then name itself in `replaces`.
+- A withheld cutting never passes to another donor. So if another share has taken its stick, its lost
+  pair stays lost, even with spare wood of both.
 - A supply needs confirming even if other donors could replace all that falls through. What's due
   includes any parcel that a leaver's mending is about to give that donor.
 - A release needs the donor's name just as shares spell it, capitals too. Any other gets the same

@@ -109,6 +109,10 @@ turn, from wood that's neither posted nor due:
 3. The rest are `lost`. A replacement that would be withheld at once isn't made, and none is made
    from 60 days after closing.
 
+After the last share, each one that has just lost a cutting is tried again, in order of turn, until
+nothing changes. Replacements stay. A cutting that the same mending withheld is `due` again if what
+it needed is back and its donor still has the stick.
+
 Exchanges that an earlier version dealt are mended too, but their earlier losses stay. An earlier
 version won't start on data that this one has changed, so back up before upgrading.
 

@@ -10,8 +10,8 @@ import ./promises {
 }
 import ./stock { Place, Stock }
 
-// A cutting is dealt as `due`, and any other status is final. It's lost if it fell through, and
-// withheld if it needs one that isn't coming.
+// A cutting is dealt as `due`, and any other status is final once it's saved. It's lost if it fell
+// through, and withheld if it needs one that isn't coming.
 pub type CuttingStatus = due | posted | withheld | lost
 
 // One stick. If it came to pollinate a wish, `partner_of` is that wish's variety. If it has been

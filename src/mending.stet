@@ -35,21 +35,36 @@ pub fn mend(
   }
 
   var spare = Spare(unposted)
-  fallen = fall_through(edit spare, shares)
+  var mended = fall_through(edit spare, shares)
+  var is_waiting = List.filled_by(shares.size, place => has_new_loss(shares[place], mended[place]))
 
-  var mended = copy fallen
-  for place, share in shares {
-    // Every stick is either due to someone or spare.
-    invariant every donor: Place, name: Name {
-      total_asked(mended, donor, name) + spare.left(donor, name) == sticks_in(unposted, donor, name)
+  // A share may free the wood that an earlier one needs, so each that still has a loss is tried
+  // again. A retry only takes wood, so a share drops out once one has changed nothing.
+  var is_retry = false
+  while is_waiting.has(true) {
+    for place, share in shares {
+      // Every stick is either due to someone or spare.
+      invariant every donor: Place, name: Name {
+        total_asked(mended, donor, name) + spare.left(donor, name)
+          == sticks_in(unposted, donor, name)
+      }
+
+      if not is_waiting[place] { continue }
+      entry = entries[place] else panic("a member who has cuttings has an entry")
+      so_far = mended[place]
+      mend_share(catalog, edit spare, place, entry, share, is_wood_fresh, edit mended[place])
+      is_stuck = is_retry and mended[place] == so_far
+      is_waiting[place] = has_new_loss(share, mended[place]) and not is_stuck
     }
 
-    if fallen[place].cuttings == share.cuttings { continue }
-    entry = entries[place] else panic("a member who has cuttings has an entry")
-    mend_share(catalog, edit spare, place, entry, share, is_wood_fresh, edit mended[place])
+    is_retry = true
   }
 
   mended
+}
+
+fn has_new_loss(before: Share, now: Share) -> Bool {
+  any at, was in before.cuttings { was.status is :due and now.cuttings[at].status is :lost }
 }
 
 pub spec fn is_well_mended(
@@ -188,7 +203,6 @@ fn mend_share(
   is_wood_fresh: Bool,
   edit share: Share,
 ) {
-  proved require only_drops(before.cuttings, share.cuttings)
   claim is_well_mended(catalog, place, entry, before, share)
   claim every i, was in before.cuttings {
     if (old share).cuttings[i] == was {

@@ -38,8 +38,11 @@ fn mend_one(share: Share, spare: List<(Name, Size)>, wishes: [Wish] = []) -> Sha
 }
 
 fn statuses(cuttings: [Cutting], spare: List<(Name, Size)>) -> Text {
-  mended = mend_one(Share { cuttings }, spare).cuttings
-  mended.map(cutting => "{cutting.variety}:{cutting.status.name}").join(" ")
+  described(mend_one(Share { cuttings }, spare).cuttings)
+}
+
+fn described(cuttings: [Cutting]) -> Text {
+  cuttings.map(cutting => "{cutting.variety}:{cutting.status.name}").join(" ")
 }
 
 test "a swap is the highest wish that passes every check, and that's no longer missed" {
@@ -95,4 +98,63 @@ test "a swap that would be withheld leaves its variety for the next partner" {
   ]
 
   expect statuses(cuttings, [("gala", 1)]) == "bramley:withheld falstaff:lost cox:due gala:due"
+}
+
+// ## Trying again
+
+// Bo has the first turn and Eve the second. The donors are at places 2 to 4.
+fn mend_two(
+  bo: [Cutting],
+  eve: [Cutting],
+  wood: List<(Name, Size)>,
+  is_wood_fresh: Bool = true,
+) -> List<Text> {
+  entry = Entry { ship_to: "the hall", zone: 6, trees: [:species("apple")] }
+  shares = [Share { cuttings: bo }, Share { cuttings: eve }] + List.filled(3, Share {})
+  kept: Map<Name, Size> =
+    Map.of((bo + eve).filter(cutting => cutting.donor == keeper), it => (it.variety, 1))
+  unposted: List<Map<Name, Size>> = [Map(), Map(), Map(), kept, Map.of_pairs(wood)]
+  mend(apples(), [entry, entry, none, entry, entry], unposted, shares, is_wood_fresh)[..2]
+    .map(share => described(share.cuttings))
+}
+
+// This donor has just one stick of each variety that they were asked for.
+const keeper = 3
+
+test "freed wood replaces nothing once it's stale" {
+  bo = [dealt("cox", leaves), dealt("gala", keeper, "cox")]
+  eve = [dealt("cox", keeper), dealt("late", leaves, "cox")]
+  expect mend_two(bo, eve, [], is_wood_fresh: false)
+    == ["cox:lost gala:withheld", "cox:withheld late:lost"]
+}
+
+test "a withheld cutting doesn't come back once its stick has gone to another" {
+  bo = [dealt("late", leaves), dealt("gala", keeper, "late")]
+  eve = [
+    dealt("cox", leaves),
+    dealt("gala", leaves, "cox"),
+    dealt("bramley", leaves),
+    dealt("late", keeper, "bramley"),
+  ]
+  expect mend_two(bo, eve, [("cox", 1)])
+    == ["late:lost gala:withheld", "cox:due gala:due bramley:lost late:withheld"]
+}
+
+test "what an earlier mending withheld doesn't come back with the rest" {
+  earlier = Cutting { ..dealt("bramley", 4), status: :withheld }
+  bo = [dealt("cox", leaves), dealt("falstaff", keeper, "cox"), earlier]
+  eve = [dealt("early", leaves), dealt("cox", keeper, "early")]
+  expect mend_two(bo, eve, [("bramley", 1)])[0] == "cox:due falstaff:due bramley:withheld"
+}
+
+test "a swap stays when the first partner's wood is freed, which another pair may then have" {
+  bo = [
+    dealt("cox", 4),
+    dealt("gala", leaves, "cox"),
+    dealt("late", keeper),
+    dealt("scrumptious", leaves, "late"),
+  ]
+
+  eve = [dealt("bramley", leaves), dealt("gala", keeper, "bramley")]
+  expect mend_two(bo, eve, [("cox", 1), ("early", 1)])[0] == "cox:due early:due late:due gala:due"
 }

@@ -26,7 +26,7 @@ import ./withholding
 
 pub fn add_routes(edit router: http.Router<Text>) {
   // At the limits, mending can take longer than a change is usually given.
-  router.with(http.Options { cpu: 30s }, group => {
+  router.with(http.Options { cpu: 60s, time_limit: 60s }, group => {
     group.write("PUT /exchanges/:exchange/supply/:variety", put_supply)
     group.write("POST /exchanges/:exchange/release", post_release)
   })

@@ -112,6 +112,25 @@ fn draw_needy_world(edit rng: random.Rng) -> (Catalog, List<Entry>) {
   )
 }
 
+// Most cuttings here need a partner, and there's hardly any wood to spare until some is withheld.
+fn draw_scarce_club(edit rng: random.Rng) -> Club {
+  catalog: Catalog = Map.of(names[..7], name => {
+    (name, Variety { ..draw_variety(edit rng), species: "apple", grafts_onto: ["apple"] })
+  })
+
+  plain = Entry { ship_to: "the hall", zone: 6, trees: [:species("apple")] }
+  wishers = List.filled_by(rng.between(2, 5), _ => {
+    wishes = rng.sample(names[..7], rng.between(1, 3)).map(variety => Wish { variety })
+    Entry { ..plain, zone: rng.between(4, 6), wishes }
+  })
+
+  donors = List.filled_by(3, _ => {
+    Entry { ..plain, offers: Map.of(rng.sample(names[..7], 4), name => (name, rng.between(1, 2))) }
+  })
+
+  Club(catalog, wishers + donors)
+}
+
 fn draw_club(edit rng: random.Rng, has_limits: Bool) -> Club {
   (catalog, drawn) = if rng.chance(0.5) { draw_world(edit rng) } else { draw_needy_world(edit rng) }
 
@@ -121,7 +140,12 @@ fn draw_club(edit rng: random.Rng, has_limits: Bool) -> Club {
 // Takes random steps in the world that this seed gives, and returns the cuttings at the end.
 fn compare(seed: Int, has_limits: Bool) -> List<Cutting> {
   var rng = random.new(seed)
-  var club = draw_club(edit rng, has_limits), store = Store(club)
+  club = draw_club(edit rng, has_limits)
+  compare_from(edit rng, club)
+}
+
+fn compare_from(edit rng: random.Rng, dealt: Club) -> List<Cutting> {
+  var club = copy dealt, store = Store(club)
   for _ in 0..8 {
     if club.present().is_empty() { break }
     if rng.chance(0.03) {
@@ -149,6 +173,15 @@ test "they agree in 5,000 worlds, which have cuttings of every kind" {
   cuttings = List.filled_by(5_000, seed => seed).flat_map(seed => compare(seed, has_limits))
   for status in CuttingStatus.all { expect cuttings.count(it => it.status == status) > 300 }
   expect cuttings.count(cutting => cutting.replaces is not none) > 300
+}
+
+test "they agree in 3,000 worlds where wood is scarce" {
+  set_time_limit(120s)
+  for seed in 0..3_000 {
+    var rng = random.new(seed)
+    club = draw_scarce_club(edit rng)
+    _ = compare_from(edit rng, club)
+  }
 }
 
 // ## Harms
@@ -203,25 +236,6 @@ test "nobody waits for a released donor, and nothing that's posted changes" {
     _ = twice.take_step(step)
     expect twice.shares() == after.shares()
   })
-}
-
-// Most cuttings here need a partner, and there's hardly any wood to spare until some is withheld.
-fn draw_scarce_club(edit rng: random.Rng) -> Club {
-  catalog: Catalog = Map.of(names[..7], name => {
-    (name, Variety { ..draw_variety(edit rng), species: "apple", grafts_onto: ["apple"] })
-  })
-
-  plain = Entry { ship_to: "the hall", zone: 6, trees: [:species("apple")] }
-  wishers = List.filled_by(rng.between(2, 5), _ => {
-    wishes = rng.sample(names[..7], rng.between(1, 3)).map(variety => Wish { variety })
-    Entry { ..plain, zone: rng.between(4, 6), wishes }
-  })
-
-  donors = List.filled_by(3, _ => {
-    Entry { ..plain, offers: Map.of(rng.sample(names[..7], 4), name => (name, rng.between(1, 2))) }
-  })
-
-  Club(catalog, wishers + donors)
 }
 
 test "no mending loses a cutting that the wood it leaves spare could replace" {

@@ -10,8 +10,9 @@ import ./promises {
 import ./stock { Place, Spare }
 import ./withholding
 
-// `cuttings` are as they were `before`, except that some are lost. The result is the mended share.
-// It has each variety once, so no two of its replacements need the same stick.
+// `cuttings` are what this mending has made so far of those `before` it. It replaces those that it
+// has lost, and brings back those that it has withheld, if it can. The result has each variety
+// once, so no two of its replacements need the same stick.
 pub fn replace_fallen(
   catalog: Catalog,
   spare: Spare,
@@ -20,7 +21,6 @@ pub fn replace_fallen(
   before: [Cutting],
   cuttings: [Cutting],
 ) -> List<Cutting> {
-  proved require only_drops(before, cuttings)
   claim is_mended_from(before, result) and has_fit_swaps(catalog, entry, before, result)
   claim if keeps_promises(catalog, place, entry, before) {
     keeps_promises(catalog, place, entry, result)
@@ -34,9 +34,17 @@ pub fn replace_fallen(
 
   passed = List.filled_by(cuttings.size, at => {
     cutting = cuttings[at]
-    if cutting == before[at] { return cutting }
-    donor = spare.best_donor(cutting.variety, place) else return cutting
-    Cutting { ..cutting, donor, status: :due }
+    match (before[at].status, cutting.status) {
+      (:due, :lost) => {
+        donor = spare.best_donor(cutting.variety, place) else return cutting
+        Cutting { ..cutting, donor, status: :due }
+      }
+      (:due, :withheld) if spare.has_stick(cutting.donor, cutting.variety) => Cutting {
+        ..cutting,
+        status: :due,
+      }
+      else => cutting
+    }
   })
 
   prove every i, was in before {
@@ -49,11 +57,16 @@ pub fn replace_fallen(
   }
 
   // The same varieties are coming, so today's tables mustn't overrule an older deal's.
-  if every at, cutting in passed { cutting.status == before[at].status } { return passed }
+  if every at, cutting in passed {
+    cutting.status == before[at].status and cutting.variety == before[at].variety
+  } {
+    return passed
+  }
 
   // These are the partners that fell through, and whose wishes are still coming.
   partners = List.filled_by(passed.size, at => at).filter(at => {
-    cuttings[at] != before[at]
+    before[at].status is :due
+      and cuttings[at].status is :lost
       and passed.any(wish => wish.is_coming() and passed[at].partner_of == wish.variety)
   })
 

@@ -149,6 +149,10 @@ pub fn Spare.best_donor(self, name: Name, recipient: Place) -> Place? {
   (try @piles.get(name)).best_donor(recipient)
 }
 
+pub fn Spare.has_stick(self, donor: Place, name: Name) -> Bool {
+  (@piles.get(name)?.sticks.get(donor) else 0) > 0
+}
+
 // Returns false if this donor has none.
 pub fn Spare.take_stick(edit self, donor: Place, name: Name) -> Bool {
   claim result == ((old self).left(donor, name) > 0)
