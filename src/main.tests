@@ -271,6 +271,26 @@ test "an address may have line breaks, but not an escape character" with scenari
   })
 }
 
+test "an address can't reverse the text on a donor's screen" with scenarios {
+  with_server(() => {
+    _ = open_exchange()
+    ann = sign_up("ann")
+    _ = enter_from(ann, "12 Lane")
+    for mark in ["\u{202e}", "\u{202a}", "\u{2066}", "\u{2069}"] {
+      refusal = enter_from(ann, "12 {mark}enaL")
+      expect refusal.status() == 400 and refusal.text_at("field") == "ship_to"
+      expect ann.get(entry_path).text_at("ship_to") == "12 Lane"
+    }
+  })
+}
+
+test "an address in any script reaches the donor as it was sent" with scenarios {
+  ship_to: Text = each("12 רחוב הגפן\u{200f}", "Østre Allé 1\r\nOslo")
+  after_deal(cox_and_fiesta()[..2] + [("bo", Entry { ..wants("bo", ["cox"]).1, ship_to })], () => {
+    expect log_in("ann").get(packing_path).text_at("parcels.0.ship_to") == ship_to
+  })
+}
+
 // A name and an address are the only free text that one member sends to another. Neither may hold a
 // control character, but for an address's line breaks, and an address may hold anything else.
 fn try_in_free_text(chars: [Char]) {
