@@ -291,6 +291,11 @@ test "an address in any script reaches the donor as it was sent" with scenarios 
   })
 }
 
+// These are Unicode's explicit directional formatting characters (UAX #9), whose effect runs on
+// past the text that they're in. Its three implicit marks have no such effect.
+const embeddings_and_overrides = "\u{202a}\u{202b}\u{202c}\u{202d}\u{202e}"
+const isolates = "\u{2066}\u{2067}\u{2068}\u{2069}"
+
 // A name and an address are the only free text that one member sends to another. Neither may hold a
 // control character, but for an address's line breaks, and an address may hold anything else.
 fn try_in_free_text(chars: [Char]) {
@@ -298,6 +303,7 @@ fn try_in_free_text(chars: [Char]) {
   ann = sign_up("ann")
   for char in chars {
     is_control = unicode.category(char).label == "Cc"
+      or (embeddings_and_overrides + isolates).contains("{char}")
     for text in ["{char}lane", "la{char}ne", "lane{char}"] {
       reply = enter_from(ann, text)
       if is_control and char is not '\n' | '\r' {
@@ -316,6 +322,12 @@ fn try_in_free_text(chars: [Char]) {
 
 test "every control character is kept out of what other members see" with scenarios {
   with_server(() => try_in_free_text(List.filled_by(256, code => Char(u8(code)))))
+}
+
+test "every character that takes over the direction of text is kept out, and no other"
+    with scenarios {
+  chars = List.filled_by(128, i => Char.of(u32(0x2000 + i)) else panic("it's punctuation"))
+  with_server(() => try_in_free_text(chars + ['\u{61c}']))
 }
 
 test "an address is refused only for a control character" (chars: List<Char>) with scenarios {
