@@ -79,7 +79,8 @@ as $bo GET /exchanges/winter/share          # fiesta is lost, so cox is posted b
 - **A `pollen_group`,** such as `s3-s4`, is optional. Two varieties in the same group never
   pollinate each other.
 - **An address** (`ship_to`) may have line feeds and carriage returns, but no other control
-  characters. One that an earlier version saved is still sent as it is.
+  characters, nor those that can reverse text (U+202A to U+202E and U+2066 to U+2069). One that an
+  earlier version saved is still sent as it is.
 - **A tree** is `{"variety": "cox"}`, or `{"species": "quince"}` for a rootstock or an unnamed tree.
 - **A tree whose variety is deleted** before closing counts as an unnamed tree of the species that
   it last had, unless the name is saved again in time. It takes grafts, and pollinates nothing. The

@@ -43,10 +43,15 @@ fn withdraw(caller: SignedIn<Text>, request: Request, exchange: Name) -> Respons
 // An address goes to a donor's screen. This isn't part of its type, since older entries that break
 // it still have to be read.
 fn require_printable(ship_to: Str) {
-  if ship_to.chars.any(char => unicode.category(char) is :control and char is not '\n' | '\r') {
+  if ship_to.chars.any(char => is_control(char) and char is not '\n' | '\r') {
     refusal = error.bad_request("can't have control characters other than line breaks")
     fail error.with_field(refusal, "ship_to")
   }
+}
+
+// Unicode's category leaves out the embeddings, overrides and isolates, which can reverse text.
+fn is_control(char: Char) -> Bool {
+  unicode.category(char) is :control or char is '\u{202a}'..='\u{202e}' | '\u{2066}'..='\u{2069}'
 }
 
 // Catches a misspelled name now, while the member can still correct it.
