@@ -1,10 +1,7 @@
 # Notes
 
 ## Open questions
-- What should happen to a wish that needs a partner, when its member has room for just one more
-  cutting? Dealing both would break rule 14, and dealing one would break rule 3. For now it's passed
-  over, and the turn goes to the next wish that fits. It's missed as `no_room`, even if the member
-  ends one short of their `max_cuttings`. So a limit of 1 rules out every such wish.
+None.
 
 ## What must always hold
 1. I never get a variety that won't graft onto my trees or survive my winter, unless I waived that
@@ -56,6 +53,8 @@
 - A wish that was passed over is tried again at each of the member's later turns. The reason for a
   miss is the one at their last turn. It's always shown, though `no_wood` or `no_pollinator` says
   something of the others' entries, and in a very small exchange that can point to one member.
+- With room for just one more cutting, a wish that needs a partner is passed over, and the turn goes
+  to the next wish that fits. So a limit of 1 rules out every such wish.
 - A member who ends one short of their `max_cuttings` isn't full. A wish of theirs is `no_room` only
   if it and a partner both had wood, and otherwise has its usual reason.
 - Each stick comes from the donor with the most of that variety left, and then the earliest in the
@@ -90,7 +89,8 @@
 - A release needs the donor's name just as shares spell it, capitals too. Any other gets the same
   204 and does nothing. Like a confirmed supply it can't be undone, and the donor isn't told.
 - The 60 days run from `closes_at` to the mending, and not to when the donor left.
-- No more is withheld than is needed, so cuttings that pollinate each other stay `due`. Pollinators
+- A wish is withheld with its partner, even if another cutting could pollinate it. Beyond that no
+  more is withheld than is needed, so cuttings that pollinate each other stay `due`. Pollinators
   count as in the deal, by the tables as they were then.
 - A waiver of the pollinator check goes with its variety, even if that came as a partner. It doesn't
   keep a cutting `due` without its pair.
@@ -101,6 +101,7 @@
   had worked may get 404 or 409, as for a withdrawal or a closing.
 - Offers and postings are taken on trust. A member or a curator who claims 1,000 sticks of a variety
   takes those orders from the real donors, and sees each recipient's address and what to send them.
+  A cutting that's falsely marked as posted is never replaced, even by a release.
 - Each network address gets 30 wrong join codes, and one more every two minutes. Past that it gets
   429, even with the right code. A request with no code isn't counted, and a restart resets the
   count.
