@@ -3,8 +3,8 @@ import ./catalog { Catalog, Name }
 import ./deal { Cutting, Share }
 import ./entry { Entry }
 import ./promises {
-  has_fit_swaps, is_mended_from, keeps_promises, only_drops, spares_the_rest, sticks_asked,
-  sticks_in, total_asked,
+  has_fit_swaps, is_being_mended, is_kept_or_withheld, is_mended_from, is_short_of, keeps_promises,
+  only_drops, spares_the_rest, sticks_asked, sticks_in, total_asked,
 }
 import ./replacements
 import ./stock { Place, Spare }
@@ -36,18 +36,19 @@ pub fn mend(
 
   var spare = Spare(unposted)
   var mended = fall_through(edit spare, shares)
-  var is_waiting = List.filled_by(shares.size, place => has_new_loss(shares[place], mended[place]))
+  var is_waiting =
+    List.filled_by(shares.size, place => mended[place].cuttings != shares[place].cuttings)
 
   // A share may free the wood that an earlier one needs, so each that still has a loss is tried
   // again. A retry only takes wood, so a share drops out once one has changed nothing.
   var is_retry = false
   while is_waiting.has(true) {
+    invariant is_accounted_for(unposted, mended, spare)
+    invariant is_on_track(catalog, entries, unposted, shares, mended, is_waiting)
+
     for place, share in shares {
-      // Every stick is either due to someone or spare.
-      invariant every donor: Place, name: Name {
-        total_asked(mended, donor, name) + spare.left(donor, name)
-          == sticks_in(unposted, donor, name)
-      }
+      invariant is_accounted_for(unposted, mended, spare)
+      invariant is_on_track(catalog, entries, unposted, shares, mended, is_waiting)
 
       if not is_waiting[place] { continue }
       entry = entries[place] else panic("a member who has cuttings has an entry")
@@ -65,6 +66,41 @@ pub fn mend(
 
 fn has_new_loss(before: Share, now: Share) -> Bool {
   any at, was in before.cuttings { was.status is :due and now.cuttings[at].status is :lost }
+}
+
+// Every stick is either due to someone or spare.
+spec fn is_accounted_for(unposted: [Map<Name, Size>], shares: [Share], spare: Spare) -> Bool {
+  every donor: Place, name: Name {
+    total_asked(shares, donor, name) + spare.left(donor, name) == sticks_in(unposted, donor, name)
+  }
+}
+
+// Each share is well mended, unless a donor of its was short and it's waiting for another try.
+spec fn is_on_track(
+  catalog: Catalog,
+  entries: [Entry?],
+  unposted: [Map<Name, Size>],
+  shares: [Share],
+  mended: [Share],
+  is_waiting: [Bool],
+) -> Bool {
+  entries.size == shares.size
+    and mended.size == shares.size
+    and is_waiting.size == shares.size
+    and every place, share in shares {
+      (before, now) = (share.cuttings, mended[place].cuttings)
+      spares_the_rest(unposted, shares, before, now)
+        and if is_waiting[place] {
+          (any cutting in before {
+            cutting.status is :due and is_short_of(unposted, shares, cutting)
+          })
+            and if entries[place] is some(entry) {
+              is_being_mended(catalog, place, entry, before, now)
+            }
+        } else {
+          is_well_mended(catalog, place, entries[place], share, mended[place])
+        }
+    }
 }
 
 pub spec fn is_well_mended(
@@ -203,10 +239,12 @@ fn mend_share(
   is_wood_fresh: Bool,
   edit share: Share,
 ) {
+  proved require is_being_mended(catalog, place, entry, before.cuttings, share.cuttings)
+  claim is_being_mended(catalog, place, entry, before.cuttings, share.cuttings)
   claim is_well_mended(catalog, place, entry, before, share)
   claim every i, was in before.cuttings {
-    if (old share).cuttings[i] == was {
-      share.cuttings[i] == was or share.cuttings[i] == Cutting { ..was, status: :withheld }
+    if is_kept_or_withheld(was, (old share).cuttings[i]) {
+      is_kept_or_withheld(was, share.cuttings[i])
     }
   }
 

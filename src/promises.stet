@@ -424,7 +424,29 @@ pub spec fn has_fit_swaps(
     if after[i].variety == was.variety {
       after[i].replaces == was.replaces
     } else {
-      is_fit_swap(catalog, entry, was, after[i]) and not has_received(before, after[i].variety)
+      is_fit_swap(catalog, entry, was, after[i])
+        and every j, other in after { j == i or other.variety != after[i].variety }
     }
   }
+}
+
+// What holds from when cuttings fall through, however often their share is tried.
+pub spec fn is_being_mended(
+  catalog: Catalog,
+  place: Int,
+  entry: Entry,
+  before: [Cutting],
+  now: [Cutting],
+) -> Bool {
+  is_mended_from(before, now)
+    and has_fit_swaps(catalog, entry, before, now)
+    and every i, was in before {
+      (now[i].status is not :lost or now[i].variety == was.variety)
+        and (now[i].donor == was.donor or now[i].donor != place)
+    }
+}
+
+// It hasn't fallen through, though it may have been withheld.
+pub spec fn is_kept_or_withheld(was: Cutting, now: Cutting) -> Bool {
+  now == was or now == Cutting { ..was, status: :withheld }
 }

@@ -5,7 +5,7 @@ import ./entry { Entry }
 import ./orchard { Orchard }
 import ./promises {
   has_each_variety_once, has_fit_swaps, has_no_own_wood, has_received, is_fit_swap, is_mended_from,
-  keeps_promises, only_drops,
+  keeps_promises, is_being_mended, is_kept_or_withheld,
 }
 import ./stock { Place, Spare }
 import ./withholding
@@ -21,15 +21,14 @@ pub fn replace_fallen(
   before: [Cutting],
   cuttings: [Cutting],
 ) -> List<Cutting> {
-  claim is_mended_from(before, result) and has_fit_swaps(catalog, entry, before, result)
+  proved require is_being_mended(catalog, place, entry, before, cuttings)
+  claim is_being_mended(catalog, place, entry, before, result)
   claim if keeps_promises(catalog, place, entry, before) {
     keeps_promises(catalog, place, entry, result)
   }
 
   claim every i, was in before {
-    if cuttings[i] == was {
-      result[i] == was or result[i] == Cutting { ..was, status: :withheld }
-    }
+    if is_kept_or_withheld(was, cuttings[i]) { is_kept_or_withheld(was, result[i]) }
   }
 
   passed = List.filled_by(cuttings.size, at => {
@@ -47,14 +46,14 @@ pub fn replace_fallen(
     }
   })
 
-  prove every i, was in before {
+  prove every i, was in cuttings {
     passed[i] == was
-      or (cuttings[i] != was
-        and was.status is :due
-        and passed[i].status is not :posted
-        and passed[i] == Cutting { ..was, status: passed[i].status, donor: passed[i].donor }
-        and (passed[i].donor == was.donor or passed[i].donor != place))
+      or (before[i].status is :due
+        and passed[i] == Cutting { ..was, status: :due, donor: passed[i].donor }
+        and (passed[i].donor == was.donor or (was.status is :lost and passed[i].donor != place)))
   }
+
+  prove is_being_mended(catalog, place, entry, before, passed)
 
   // The same varieties are coming, so today's tables mustn't overrule an older deal's.
   if every at, cutting in passed {
@@ -78,9 +77,13 @@ pub fn replace_fallen(
     if coming.has(offered[at]) { offered[at] } else { cuttings[at] }
   })
 
-  prove every i, was in before { cuttings[i] != was or made[i] == was }
+  prove every i, was in before {
+    if is_kept_or_withheld(was, cuttings[i]) { is_kept_or_withheld(was, made[i]) }
+  }
+
   prove is_mended_from(before, made)
   prove has_fit_swaps(catalog, entry, before, made)
+  prove is_being_mended(catalog, place, entry, before, made)
   prove if has_each_variety_once(before) { has_each_variety_once(made) }
   prove if has_no_own_wood(place, before) { has_no_own_wood(place, made) }
   withholding.withhold(catalog, entry, made)
