@@ -8,7 +8,7 @@ import ./catalog { Catalog, Name }
 import ./deal { Cutting, Share }
 import ./entry { Entry }
 import ./saved_promises {
-  cuttings_coming, is_parcel_for, parcel_due, parcel_posted, parcels_due, parcels_posted,
+  cuttings_coming, has_tree, is_parcel_for, parcel_due, parcel_posted, parcels_due, parcels_posted,
   places_left, saved_order, saved_tables, sticks_packed, sticks_to_send,
 }
 import ./state { State }
@@ -151,7 +151,7 @@ fn parcel_for(
     state.entries.get((exchange, member)) else panic("a share is removed along with its entry")
   )
 
-  counted = entry.as_counted(tables, state.last_species_in(exchange))
+  counted = entry.as_counted(tables, state.last_species.get(exchange))
   due = withholding.still_coming(tables, counted, share.cuttings, has_left)
   prove due == cuttings_coming(state, members, exchange, member)
   varieties = deal.varieties_from(due, donor, :due)
@@ -219,19 +219,36 @@ pub fn is_fair_change(was: Private<Share>, now: Private<Share>, order: [Text], u
 }
 
 // For `State.rules`: whether a supply has only been cut down to what's posted.
-pub fn is_release(was: Private<Supply>?, now: Private<Supply>) -> Bool {
+pub fn is_release(entry: Private<Entry>?, was: Private<Supply>?, now: Private<Supply>) -> Bool {
+  offers = contents(entry else return false).offers
   before = if was is some(row) { contents(row) } else { Supply {} }
   after = contents(now)
   after.posted == before.posted
-    and (every name, _ in before.sticks { after.sticks.has(name) })
-    and every name, sticks in after.sticks { sticks == (before.posted.get(name) else 0) }
+    and every name, _ in offers { after.sticks.get(name) == (before.posted.get(name) else 0) }
 }
 
 // The varieties that an exchange's entries list as trees. It doesn't say whose they are.
 pub fn varieties_grown(state: State, exchange: Str) -> Set<Name> {
+  claim every member: Text, name: Name {
+    if has_tree(state, exchange, member, name) { result.has(name) }
+  }
+
+  keys = state.entries.all().under(exchange).keys()
   var grown = Set<Name>()
-  for row in state.entries.all().under(exchange) {
-    for tree in contents(row.value()).trees {
+  for done, (_, member) in keys {
+    invariant every i in 0..done {
+      every name: Name {
+        if has_tree(state, exchange, keys[i].1, name) { grown.has(name) }
+      }
+    }
+
+    spec so_far = grown
+    trees = sealed_entry(state, exchange, member).trees
+    for at, tree in trees {
+      invariant every name: Name {
+        grown.has(name) == (so_far.has(name) or trees[..at].has(:variety(name)))
+      }
+
       if tree is :variety(name) { grown.add(name) }
     }
   }

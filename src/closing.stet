@@ -13,7 +13,9 @@ import ./access
 import ./catalog { Catalog, LastSpecies, Name }
 import ./deal { Share }
 import ./entry { Entry }
-import ./promises { is_all_due, keeps_promises, keeps_within_offers, total_asked }
+import ./promises {
+  as_counted, counts_alike, is_all_due, keeps_promises, keeps_within_offers, total_asked,
+}
 import ./saved_promises {
   has_checked_shares, has_each_once, has_true_supplies, is_valid, is_within_supplies,
   others_stay_valid, saved_entry, saved_order, saved_share, total_dealt, total_posted,
@@ -50,7 +52,7 @@ pub fn seal(edit state: State, edit tx: Tx, exchange: Str) {
 // The tables, the members' ids in the order of the first round, and the entry and share of each.
 type Outcome {
   catalog: Catalog,
-  last_species: Frozen<LastSpecies>,
+  last_species: Frozen<LastSpecies>?,
   order: List<Text>,
   entries: List<Entry>,
   shares: List<Share>,
@@ -59,7 +61,12 @@ type Outcome {
   claim keeps_within_offers(@entries, @shares)
   claim has_each_once(@order)
   claim every place, share in @shares {
-    keeps_promises(@catalog, place, @entries[place], share.cuttings) and is_all_due(share.cuttings)
+    keeps_promises(
+      @catalog,
+      place,
+      as_counted(@catalog, @last_species, @entries[place]),
+      share.cuttings,
+    ) and is_all_due(share.cuttings)
   }
 
 pub fn work_out(job: jobs.Job<Text>) -> Outcome {
@@ -83,7 +90,11 @@ fn draw_and_deal(state: State, accounts: Members, exchange: Str, seed: u64) -> O
   }
 
   claim identical(result.catalog, state.varieties.all().to_map())
-  claim result.shares == deal.deal(result.catalog, result.entries)
+  claim identical(result.last_species, state.last_species.row(exchange))
+  claim result.shares == deal.deal(
+    result.catalog,
+    result.entries.map(entry => entry.as_counted(result.catalog, result.last_species)),
+  )
 
   entrants = state.entries.all().under(exchange).keys().map(((_, member)) => member)
   prove every member: Text {
@@ -102,8 +113,13 @@ fn draw_and_deal(state: State, accounts: Members, exchange: Str, seed: u64) -> O
   rng.shuffle(edit order)
   catalog: Catalog = state.varieties.all().to_map()
   entries = order.map(member => access.sealed_entry(state, exchange, member))
-  last_species = state.last_species_in(exchange)
-  shares = deal.deal(catalog, entries.map(entry => entry.as_counted(catalog, last_species)))
+  last_species = state.last_species.get(exchange)
+  counted = entries.map(entry => entry.as_counted(catalog, last_species))
+  shares = deal.deal(catalog, counted)
+  prove every place, share in shares {
+    keeps_promises(catalog, place, counted[place], share.cuttings)
+  }
+
   Outcome { catalog, last_species, order, entries, shares }
 }
 
@@ -124,7 +140,7 @@ fn save(edit state: State, edit tx: Tx, exchange: Str, outcome: Outcome) {
 
   var dealt = state.exchanges.get(exchange) else panic("an exchange is never removed")
   if dealt.stage is not :sealed { panic("a job's result is saved once") }
-  if state.last_species_in(exchange) != outcome.last_species {
+  if state.last_species.get(exchange) != outcome.last_species {
     panic("no deletion reaches an exchange once it's sealed")
   }
 
@@ -162,6 +178,16 @@ fn save(edit state: State, edit tx: Tx, exchange: Str, outcome: Outcome) {
   // So this exchange is within its offers, and the others are as they were.
   prove if is_valid(old state) { is_within_supplies(state, exchange) }
   prove if is_valid(old state) { has_true_supplies(state, exchange) }
+  spec saved_species = state.last_species.row(exchange)
+  prove every entry in outcome.entries {
+    identical(
+      as_counted(outcome.catalog, saved_species, entry),
+      as_counted(outcome.catalog, outcome.last_species, entry),
+    )
+  } by {
+    counts_alike(outcome.catalog, saved_species, outcome.last_species, entry)
+  }
+
   prove has_checked_shares(state, exchange)
   proof others_stay_valid(old state, state, exchange)
 }

@@ -1,6 +1,7 @@
 // What one member privately hands in for an exchange.
 import json { Json }
 import ./catalog { Catalog, LastSpecies, Name, Zone }
+import ./promises
 
 // A tree that's known only by its species, such as a rootstock, can be grafted onto. It doesn't
 // count as a pollinator, since nobody knows when it blossoms.
@@ -41,12 +42,15 @@ pub fn Entry.has_room_for(self, cuttings: Int) -> Bool {
 
 // The entry as the deal and mending go by it. A tree whose variety has been deleted, and not saved
 // again, is known only by its species.
-pub fn Entry.as_counted(take self, catalog: Catalog, last_species: LastSpecies) -> Entry {
-  if last_species.is_empty() { return self }
+pub fn Entry.as_counted(take self, catalog: Catalog, last_species: Frozen<LastSpecies>?) -> Entry {
+  claim identical(result, promises.as_counted(catalog, last_species, old self)) by {
+    unfold promises.as_counted(catalog, last_species, old self)
+  }
 
+  kept = last_species else return self
   trees = @trees.map(tree => {
     :variety(name) = tree else return tree
-    species = last_species.get(name) else return tree
+    species = kept.get(name) else return tree
     if catalog.has(name) { tree } else { :species(species) }
   })
 

@@ -60,7 +60,7 @@ pub fn mark_posted(
   var share = access.dealt_share(state, exchange, recipient)
   tables = state.tables_of(exchange)
   entry = access.sealed_entry(state, exchange, recipient)
-    .as_counted(tables, state.last_species_in(exchange))
+    .as_counted(tables, state.last_species.get(exchange))
   has_left = access.who_has_left(members, order)
   coming = withholding.still_coming(tables, entry, share.cuttings, has_left)
   if not posting.varieties.all(name => coming.any(it => it.variety == name and it.donor == place)) {

@@ -1,9 +1,46 @@
 // What the deal promises each member, in terms of the curator's tables and that member's entry.
 // These definitions are only for claims, and share no code with the deal that they judge.
-import ./catalog { Catalog, Name }
+import ./catalog { Catalog, LastSpecies, Name }
 import ./deal { Cutting, CuttingStatus, Share }
 import ./entry { Check, Entry, Tree, Wish }
 import ./stock { Place }
+
+// A tree whose variety was deleted, and not saved again, is an unnamed tree of its last species.
+spec fn counted_tree(catalog: Catalog, last_species: Frozen<LastSpecies>?, tree: Tree) -> Tree {
+  if tree is :variety(name) and not catalog.has(name) and last_species?.get(name) is some(species) {
+    :species(species)
+  } else {
+    tree
+  }
+}
+
+// The promises below are made of this entry, and not of the one that was sent.
+pub spec fn as_counted(
+  catalog: Catalog,
+  last_species: Frozen<LastSpecies>?,
+  entry: Entry,
+) -> Entry {
+  opaque
+
+  claim identical(result, Entry { ..entry, trees: result.trees })
+
+  Entry { ..entry, trees: entry.trees.map(tree => counted_tree(catalog, last_species, tree)) }
+}
+
+pub proof fn counts_alike(
+  catalog: Catalog,
+  one: Frozen<LastSpecies>?,
+  other: Frozen<LastSpecies>?,
+  entry: Entry,
+) {
+  require one == other
+  claim identical(as_counted(catalog, one, entry), as_counted(catalog, other, entry)) by {
+    prove entry.trees.map(tree => counted_tree(catalog, one, tree))
+      == entry.trees.map(tree => counted_tree(catalog, other, tree))
+    unfold as_counted(catalog, one, entry)
+    unfold as_counted(catalog, other, entry)
+  }
+}
 
 pub spec fn has_waived(entry: Entry, name: Name, check: Check) -> Bool {
   any wish in entry.wishes { wish.variety == name and wish.waive.has(check) }

@@ -16,12 +16,14 @@ import ./promises {
 }
 import ./results
 import ./saved_promises {
-  forgets_no_posting, has_checked_shares, has_each_once, has_true_supplies, is_valid,
-  is_valid_exchange, is_within_supplies, others_stay_valid, saved_entry, saved_order, saved_share,
-  sticks_dealt, sticks_in_supply, sticks_posted, sticks_spent, total_dealt, total_posted,
+  counted_entry, saved_tables, forgets_no_posting, has_checked_shares, has_each_once,
+  has_true_supplies, is_valid, is_valid_exchange, is_within_supplies, others_stay_valid,
+  saved_entry, saved_order, saved_share, saved_supply, sticks_dealt, sticks_in_supply,
+  sticks_posted, sticks_spent, total_dealt, total_posted,
 }
 import ./state { database, State }
 import ./stock { Place }
+import ./supply { Supply }
 import ./withholding
 
 pub fn add_routes(edit router: http.Router<Text>) {
@@ -133,19 +135,96 @@ fn post_release(
 }
 
 pub fn release(edit state: State, tx: Tx, exchange: Str, donor_name: Str) {
+  claim if succeeds and is_valid(old state) { is_valid(state) }
+
+  // Nobody is left waiting for that donor.
+  claim if succeeds and is_valid(old state) {
+    dealt_in = saved_order(state, exchange)
+    if dealt_in.find_where(id => tx.members.get(id)?.name == donor_name) is some(place) {
+      every name: Name { total_dealt(state, exchange, place, name) <= 0 }
+    }
+  }
+
+  // Nothing else changes but the shares, which are mended, so nothing that's posted does.
+  claim if succeeds {
+    is_only_mended(State { ..old state, supplies: state.supplies }, state, tx.members, exchange)
+      and state.exchanges.row(exchange)?.stage is some(:dealt(_))
+      and forgets_no_posting(old state, state)
+      and every other: Text, member: Text {
+        key = (other, member)
+        identical(state.supplies.row(key), (old state).supplies.row(key))
+          or (other == exchange
+            and tx.members.get(member)?.name == donor_name
+            and state.supplies.row(key) is some(now)
+            and now.owner == member
+            and access.is_release(state.entries.row(key), (old state).supplies.row(key), now))
+      }
+  }
+
   order = state.order_of_turns(exchange)
   mend_for_leavers(edit state, tx, exchange)
   if order.first_where(id => tx.members.get(id)?.name == donor_name) is some(donor) {
-    entry = access.sealed_entry(state, exchange, donor)
-    supply = access.supply_of(state, exchange, donor).released(entry)
-    state.supplies.put((exchange, donor), Private(donor, supply))
+    cut_supplies(edit state, exchange, donor)
   }
 
+  prove if is_valid(old state) { is_mendable(state, exchange) }
   mend_shares(edit state, tx, exchange)
+  proof others_stay_valid(old state, state, exchange)
+}
+
+fn cut_supplies(edit state: State, exchange: Str, donor: Str) {
+  spec key = (exchange, donor)
+  claim identical(state, State { ..old state, supplies: state.supplies })
+    and state.supplies.differs_only_at((old state).supplies, key)
+    and forgets_no_posting(old state, state)
+  claim state.supplies.row(key) is some(now)
+    and now.owner == donor
+    and access.is_release(state.entries.row(key), (old state).supplies.row(key), now)
+  claim saved_entry(state, exchange, donor) is not none
+  claim every name: Name {
+    sticks_in_supply(state, exchange, donor, name) <= sticks_spent(state, exchange, donor, name)
+  }
+
+  claim if is_mendable(old state, exchange) { is_mendable(state, exchange) }
+
+  entry = access.sealed_entry(state, exchange, donor)
+  supply = access.supply_of(state, exchange, donor).released(entry)
+  state.supplies.put((exchange, donor), Private(donor, supply))
+
+  prove every place: Int, name: Name {
+    total_posted(state, exchange, place, name) == total_posted(old state, exchange, place, name)
+  }
+
+  prove every member: Text, name: Name {
+    sticks_spent(state, exchange, member, name) == sticks_spent(old state, exchange, member, name)
+  }
+
+  prove every member: Text, name: Name {
+    sticks_in_supply(state, exchange, member, name)
+      == if member != donor {
+        sticks_in_supply(old state, exchange, member, name)
+      } else if entry.offers.has(name) {
+        sticks_spent(old state, exchange, member, name)
+      } else {
+        0
+      }
+  }
+
+  prove saved_supply(state, exchange, donor) is some(cut)
+    and cut.posted == (saved_supply(old state, exchange, donor) else Supply {}).posted
+  prove saved_supply(state, exchange, donor) is some(cut) and every name, _ in entry.offers {
+    cut.sticks.get(name)
+      == ((saved_supply(old state, exchange, donor) else Supply {}).posted.get(name) else 0)
+  }
+
+  prove if has_true_supplies(old state, exchange) { has_true_supplies(state, exchange) }
 }
 
 // Which cuttings are due may depend on a mending that hasn't followed a leaver yet.
 fn mend_for_leavers(edit state: State, tx: Tx, exchange: Str) {
+  claim is_only_mended(old state, state, tx.members, exchange)
+  claim if succeeds and is_mendable(old state, exchange) { is_mendable(state, exchange) }
+
   order = state.order_of_turns(exchange)
   if order.any(id => tx.members.get(id) is none and state.entries.has((exchange, id))) {
     mend_shares(edit state, tx, exchange)
@@ -258,15 +337,16 @@ fn entry_if_present(
   tables: Catalog,
   member: Str,
 ) -> Entry? {
+  proved require identical(tables, saved_tables(state, exchange))
   claim (result is none) == (members.get(member) is none)
-  claim result is none or identical(result, saved_entry(state, exchange, member))
+  claim result is none or identical(result, counted_entry(state, exchange, member))
 
   if members.get(member) is none { return none }
-  access.sealed_entry(state, exchange, member).as_counted(tables, state.last_species_in(exchange))
+  access.sealed_entry(state, exchange, member).as_counted(tables, state.last_species.get(exchange))
 }
 
 fn unposted_wood(state: State, exchange: Str, donor: Str, entry: Entry?) -> Map<Name, Size> {
-  claim if entry is none or identical(entry, saved_entry(state, exchange, donor)) {
+  claim if entry is none or identical(entry, counted_entry(state, exchange, donor)) {
     every name: Name {
       (result.get(name) else 0) <= max(
         sticks_in_supply(state, exchange, donor, name) - sticks_spent(state, exchange, donor, name),

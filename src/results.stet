@@ -9,8 +9,8 @@ import ./deal { Cutting, CuttingStatus, Miss }
 import ./entry { Entry }
 import ./promises { is_stranded }
 import ./saved_promises {
-  cuttings_coming, is_valid, saved_entry, saved_order, saved_share, sticks_dealt, sticks_in_supply,
-  sticks_packed, sticks_spent, sticks_to_send, total_dealt,
+  counted_entry, cuttings_coming, is_valid, saved_entry, saved_order, saved_share, sticks_dealt,
+  sticks_in_supply, sticks_packed, sticks_spent, sticks_to_send, total_dealt,
 }
 import ./state { database, State }
 import ./withholding
@@ -74,7 +74,7 @@ pub fn share_view(
   claim if succeeds
       and state.dealt_tables.row(exchange) is some(tables)
       and saved_share(state, exchange, caller.id) is some(saved)
-      and saved_entry(state, exchange, caller.id) is some(entry) {
+      and counted_entry(state, exchange, caller.id) is some(entry) {
     result.cuttings.size == saved.cuttings.size and every i, shown in result.cuttings {
       shown.stranded == is_stranded(tables, entry, on_its_way, saved.cuttings[i])
     }
@@ -96,7 +96,7 @@ pub fn share_view(
   }
 
   (tables, has_left) = (state.tables_of(exchange), access.who_has_left(members, order))
-  entry = sent.as_counted(tables, state.last_species_in(exchange))
+  entry = sent.as_counted(tables, state.last_species.get(exchange))
   coming = withholding.still_coming(tables, entry, share.cuttings, has_left)
   prove coming == cuttings_coming(state, members, exchange, caller.id)
   stranded = stranded_in(state, exchange, entry, share.cuttings, coming)

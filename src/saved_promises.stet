@@ -7,8 +7,8 @@ import ./catalog { Catalog, Name }
 import ./deal { Cutting, Share }
 import ./entry { Entry }
 import ./promises {
-  has_all_it_needs, is_live, is_lost, is_safe_as_saved, is_safe_to_send, is_sent, keeps_promises,
-  sticks_asked, sticks_with,
+  as_counted, has_all_it_needs, is_live, is_lost, is_safe_as_saved, is_safe_to_send, is_sent,
+  keeps_promises, sticks_asked, sticks_with,
 }
 import ./state { State }
 import ./supply { Supply }
@@ -20,6 +20,21 @@ spec fn inside<T: Copy>(row: Private<T>?) -> T? {
 
 pub spec fn saved_entry(state: State, exchange: Str, member: Str) -> Entry? {
   inside(state.entries.row((exchange, member)))
+}
+
+// The entry as it's judged, in which a tree whose variety was deleted is known by its species.
+pub spec fn counted_entry(state: State, exchange: Str, member: Str) -> Entry? {
+  entry = try saved_entry(state, exchange, member)
+  as_counted(saved_tables(state, exchange), state.last_species.row(exchange), entry)
+}
+
+pub spec fn has_tree(state: State, exchange: Str, member: Str, name: Name) -> Bool {
+  saved_entry(state, exchange, member) is some(entry) and entry.trees.has(:variety(name))
+}
+
+// What a tree of this variety would count as, if the exchange closed now.
+pub spec fn species_of(state: State, exchange: Str, name: Name) -> Name? {
+  state.varieties.row(name)?.species else state.last_species.row(exchange)?.get(name)
 }
 
 pub spec fn saved_share(state: State, exchange: Str, member: Str) -> Share? {
@@ -114,7 +129,8 @@ pub spec fn has_checked_shares(state: State, exchange: Str) -> Bool {
     if state.dealt_tables.row(exchange) is some(tables)
         and saved_share(state, exchange, member) is some(share)
         and saved_entry(state, exchange, member) is some(entry) {
-      keeps_promises(tables, place, entry, share.cuttings)
+      counted = as_counted(tables, state.last_species.row(exchange), entry)
+      keeps_promises(tables, place, counted, share.cuttings)
     }
   }
 }
@@ -150,6 +166,7 @@ pub spec fn forgets_no_posting(before: State, after: State) -> Bool {
 pub spec fn is_same_in(exchange: Str, before: State, after: State) -> Bool {
   identical(before.exchanges.row(exchange), after.exchanges.row(exchange))
     and identical(before.dealt_tables.row(exchange), after.dealt_tables.row(exchange))
+    and identical(before.last_species.row(exchange), after.last_species.row(exchange))
     and every member: Text {
       key = (exchange, member)
       identical(before.entries.row(key), after.entries.row(key))
@@ -230,7 +247,7 @@ pub spec fn cuttings_coming(
 ) -> [Cutting] {
   share = saved_share(state, exchange, recipient) else return []
   entry =
-    saved_entry(state, exchange, recipient) else return share.cuttings.filter(it => is_live(it))
+    counted_entry(state, exchange, recipient) else return share.cuttings.filter(it => is_live(it))
   (tables, has_left) = (saved_tables(state, exchange), places_left(state, members, exchange))
   share.cuttings.filter(cutting => is_sent(tables, entry, share.cuttings, has_left, cutting))
 }
@@ -260,7 +277,7 @@ pub proof fn due_cuttings_are_safe(state: State, members: Members, exchange: Str
   require state.dealt_tables.row(exchange) is not none
     or has_lost_a_cutting(state, members, exchange, recipient)
   claim if saved_share(state, exchange, recipient) is some(share)
-      and saved_entry(state, exchange, recipient) is some(entry) {
+      and counted_entry(state, exchange, recipient) is some(entry) {
     is_safe_to_send(
       saved_tables(state, exchange),
       entry,
@@ -271,7 +288,7 @@ pub proof fn due_cuttings_are_safe(state: State, members: Members, exchange: Str
   }
 
   if saved_share(state, exchange, recipient) is some(share)
-      and saved_entry(state, exchange, recipient) is some(entry) {
+      and counted_entry(state, exchange, recipient) is some(entry) {
     all_that_is_due_is_safe(
       saved_tables(state, exchange),
       entry,

@@ -91,10 +91,6 @@ pub fn State.tables_of(self, exchange: Str) -> Frozen<Catalog> {
   @dealt_tables.get(exchange) else Frozen.of(@varieties.all().to_map())
 }
 
-pub fn State.last_species_in(self, exchange: Str) -> Frozen<LastSpecies> {
-  @last_species.get(exchange) else Frozen.of(LastSpecies())
-}
-
 // Deletes a removed member's rows in one exchange, in a change that's made for that member.
 pub fn State.remove_member(edit self, tx: Tx, exchange: Str) {
   claim if is_valid(old self) { is_valid(self) }
@@ -235,7 +231,9 @@ pub State is saved_state.Stored {
     kept_supplies = tx.keeps_rule(
       "only its donor or a release changes a supply, after the deal, and it goes only if they leave",
       supplies.all_changes(before.supplies, ((exchange, member), was, row) => match row {
-        some(supply) => (member == tx.user_id or (is_curator and access.is_release(was, supply)))
+        some(supply) => (member == tx.user_id
+            or (is_curator
+              and access.is_release(before.entries.get((exchange, member)), was, supply)))
           and supply.owner == member
           and before.exchanges.get(exchange)?.stage is some(:dealt(_))
         none => tx.members.get(member) is none

@@ -224,6 +224,8 @@ test "a donor changes only their own supply, and only after the deal" {
 
 fn may_set_anns_cox(user_id: Str, sticks: Size?, posted: Size) -> Bool {
   var before = with_exchange(dealt)
+  entry = Entry { ship_to: "the hall", zone: 6, offers: Map.of_pairs([("cox", 5)]) }
+  before.entries.put(("winter", "ann"), Private("ann", entry))
   was = Supply { sticks: Map.of_pairs([("cox", 3)]), posted: Map.of_pairs([("cox", 1)]) }
   before.supplies.put(("winter", "ann"), Private("ann", was))
 

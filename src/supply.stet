@@ -31,6 +31,12 @@ pub fn Supply.unposted(self, entry: Entry) -> Map<Name, Size> {
 
 // The supply of a donor who will send nothing more.
 pub fn Supply.released(self, entry: Entry) -> Supply {
+  claim identical(result.posted, @posted)
+  claim every name: Name {
+    result.sticks.get(name)
+      == if entry.offers.has(name) { some(@posted.get(name) else 0) } else { none }
+  }
+
   var sticks = Map<Name, Size>()
   for name, _ in entry.offers { sticks[name] = @posted.get(name) else 0 }
 
