@@ -43,9 +43,7 @@ pub fn Entry.has_room_for(self, cuttings: Int) -> Bool {
 // The entry as the deal and mending go by it. A tree whose variety has been deleted, and not saved
 // again, is known only by its species.
 pub fn Entry.as_counted(take self, catalog: Catalog, last_species: Frozen<LastSpecies>?) -> Entry {
-  claim identical(result, promises.as_counted(catalog, last_species, old self)) by {
-    unfold promises.as_counted(catalog, last_species, old self)
-  }
+  claim identical(result, promises.as_counted(catalog, last_species, old self))
 
   kept = last_species else return self
   trees = @trees.map(tree => {

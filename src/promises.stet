@@ -37,8 +37,6 @@ pub proof fn counts_alike(
   claim identical(as_counted(catalog, one, entry), as_counted(catalog, other, entry)) by {
     prove entry.trees.map(tree => counted_tree(catalog, one, tree))
       == entry.trees.map(tree => counted_tree(catalog, other, tree))
-    unfold as_counted(catalog, one, entry)
-    unfold as_counted(catalog, other, entry)
   }
 }
 

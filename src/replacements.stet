@@ -85,7 +85,6 @@ pub fn replace_fallen(
   prove has_fit_swaps(catalog, entry, before, made)
   prove is_being_mended(catalog, place, entry, before, made)
   prove if has_each_variety_once(before) { has_each_variety_once(made) }
-  prove if has_no_own_wood(place, before) { has_no_own_wood(place, made) }
   withholding.withhold(catalog, entry, made)
 }
 

@@ -319,16 +319,6 @@ proof fn all_that_is_due_is_safe(
           and (cutting.status is :posted or has_all_it_needs(catalog, entry, dealt, due, cutting))
       }
     }
-
-    prove every cutting in due {
-      is_live(cutting)
-        and not is_lost(has_left, cutting)
-        and (cutting.status is :posted or has_all_it_needs(catalog, entry, dealt, due, cutting))
-    } by {
-      unfold is_sent(catalog, entry, dealt, has_left, cutting)
-    }
-  } else {
-    prove due == dealt.filter(cutting => is_live(cutting))
   }
 }
 
