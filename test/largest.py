@@ -1,5 +1,5 @@
 #!/usr/bin/env python3
-"""Runs three exchanges at every limit through the built server, and checks what it sends back."""
+"""Runs four exchanges at every limit through the built server, and checks what it sends back."""
 import json
 import math
 import os
@@ -109,6 +109,27 @@ def widest_exchange(members):
     return tables, entries
 
 
+def chained_exchange(members):
+    """Everyone wishes for 50 triploids, whose partners all come from one donor.
+
+    Each spare partner is pollinated by the next. The last is self-fertile, but only ten members are
+    warm enough for it. So their shares are mended by one swap a pass, and the rest not at all.
+    """
+    wishes, partners, spares, trees = NAMES[:50], NAMES[50:100], NAMES[100:150], NAMES[150:350]
+    tables = {name: variety("apple", 360) for name in NAMES}
+    for i in range(50):
+        day = 6 * i + 2
+        tables[wishes[i]] = variety("apple", day, has_pollen=False)
+        tables[partners[i]] = variety("apple", day, is_self_fertile=True)
+        tables[spares[i]] = variety("apple", day, 7 if i == 49 else 1, is_self_fertile=i == 49)
+        tables[spares[i]]["blossom"] = {"first_day": day - 1, "last_day": day + 5}
+    entries = {m: entry(7 if 10 <= i < 20 else 6, trees, NAMES[-OFFERS:], 1000, wishes)
+               for i, m in enumerate(members)}
+    for donor, offered, sticks in [(0, wishes, 1000), (5, partners, 1000), (6, spares, 10)]:
+        entries[f"member{donor}"] = entry(6, trees, offered, sticks, [])
+    return tables, entries
+
+
 def pollinates(source, target):
     if "pollen_group" in source and source["pollen_group"] == target.get("pollen_group"):
         return False
@@ -117,7 +138,7 @@ def pollinates(source, target):
     return source["has_pollen"] and source["species"] == target["species"] and overlap
 
 
-def check(tables, entries, shares, packing_lists, short):
+def check(tables, entries, shares, packing_lists, short, least):
     for member, share in shares.items():
         trees = [tree["variety"] for tree in entries[member]["trees"]]
         stocks = {tables[name]["species"] for name in trees}
@@ -154,10 +175,10 @@ def check(tables, entries, shares, packing_lists, short):
         sent = [(donor, parcel["recipient"], name) for donor, packing_list in packing_lists.items()
                 for parcel in packing_list[field] for name in parcel["varieties"]]
         assert sorted(promised) == sorted(sent)
-    assert len(sent) >= 10_000
+    assert len(sent) >= least
 
 
-def run_exchange(name, curator, tokens, tables, entries):
+def run_exchange(name, curator, tokens, tables, entries, deleted=()):
     path = f"/exchanges/{name}"
     for_each(NAMES, lambda row: call(curator, "PUT", f"/varieties/{row}", tables[row]))
     assert call(curator, "GET", "/varieties")["varieties"] == tables
@@ -170,6 +191,10 @@ def run_exchange(name, curator, tokens, tables, entries):
     assert refusal(curator, "PUT", f"{path}/entry", first) == (409, "This exchange is full.")
     call(tokens["member0"], "PUT", f"{path}/entry", first)
 
+    if deleted:
+        timed(f"{name}: deleted {len(deleted)} varieties",
+              lambda: [call(curator, "DELETE", f"/varieties/{row}") for row in deleted])
+
     began = time.monotonic()
     call(curator, "POST", f"{path}/close")
     while any(e["status"] != "dealt" for e in call(curator, "GET", "/exchanges")["exchanges"]):
@@ -179,14 +204,14 @@ def run_exchange(name, curator, tokens, tables, entries):
     assert read_results(name, tokens, tables, entries).keys() == {"due"}
 
 
-def read_results(name, tokens, tables, entries, short=()):
+def read_results(name, tokens, tables, entries, short=(), least=10_000):
     """Checks every share and packing list, and returns how many cuttings have each status."""
     path, began = f"/exchanges/{name}", time.monotonic()
     shares = for_each(tokens, lambda member: call(tokens[member], "GET", f"{path}/share"))
     lists = for_each(tokens, lambda member: call(tokens[member], "GET", f"{path}/packing-list"))
     statuses = Counter(c["status"] for share in shares.values() for c in share["cuttings"])
     print(f"{name}: all read in {time.monotonic() - began:.1f} s, {dict(statuses)}")
-    check(tables, entries, shares, lists, short)
+    check(tables, entries, shares, lists, short, least)
     return statuses
 
 
@@ -219,6 +244,14 @@ try:
     run_exchange("mixed", curator, tokens, *mixed)
     run_exchange("widest", curator, tokens, *widest)
     run_exchange("slowest", curator, tokens, *slowest_exchange(tokens))
+
+    # Every tree's variety is deleted before this one closes.
+    chained = chained_exchange(tokens)
+    run_exchange("chained", curator, tokens, *chained, deleted=NAMES[150:350])
+    timed("chained: released the donor of every partner", lambda: call(
+        curator, "POST", "/exchanges/chained/release", {"donor": "member5"}))
+    released = [("member5", name) for name in NAMES[50:100]]
+    assert read_results("chained", tokens, *chained, released, least=1000)["due"] == 1000
 
     # The tables have been replaced since the first two were dealt.
     call(tokens.pop("member2"), "DELETE", "/me", {"password": PASSWORD})
