@@ -1,7 +1,10 @@
 # Notes
 
 ## Open questions
-None.
+- Should a withheld cutting pass to another donor, if that would let its lost pair be replaced? For
+  now it comes back only from its own donor, as rule 13 says. So if another share has taken that
+  stick, the pair stays lost even with spare wood of both, which rule 19 doesn't count as a
+  replacement.
 
 ## What must always hold
 1. I never get a variety that won't graft onto my trees or survive my winter, unless I waived that
@@ -82,8 +85,6 @@ None.
 - Where several of a share's partners are swapped, they go in the order dealt. A variety that was
   swapped out can come back in a later swap, even when the same mending tries the share again, and
   may then name itself in `replaces`.
-- A withheld cutting never passes to another donor. So if another share has taken its stick, its lost
-  pair stays lost, even with spare wood of both.
 - A supply needs confirming even if other donors could replace all that falls through. What's due
   includes any parcel that a leaver's mending is about to give that donor.
 - A release needs the donor's name just as shares spell it, capitals too. Any other gets the same

@@ -115,7 +115,7 @@ nothing changes. Replacements stay. A cutting that the same mending withheld is 
 it needed is back and its donor still has the stick.
 
 Exchanges that an earlier version dealt are mended too, but their earlier losses stay. An earlier
-version won't start on data that this one has changed, so back up before upgrading.
+version may not start on data that this one has changed, so back up before upgrading.
 
 There are three limits to this:
 - **Nobody is notified of a change.** A donor may be given a new parcel at any time, so they should
@@ -128,13 +128,16 @@ There are three limits to this:
 The tables hold 2,000 varieties, and an exchange 500 entries. An entry may have 200 trees, 50 wishes,
 and 200 offers of up to 1,000 sticks. At those limits a deal takes several seconds, and one
 exchange fits in 256 MB of memory. With too little it stays `closed`, so the tables can't be
-edited, and the log says why. Setting a supply or leaving then holds up other changes for about a
-tenth of a second, or a second or two if every share needs new partners. Until a leaver's losses are
-mended, the longest packing list takes about a quarter of a second.
+edited, and the log says why. Setting a supply, a release or leaving then holds up other changes for
+about a tenth of a second, or a second or two if every share needs new partners. With tables built
+to make every share need fifty tries, it took 36 seconds. A supply or a release that takes over a
+minute gets 503, and changes nothing. Until a leaver's losses are mended, the longest packing list
+takes up to half a second.
 
 ## How sure it is
 
 The proofs are about calls that return, and take the store and the other libraries at their word.
+Wherever they speak of a member's trees, one whose variety was deleted is an unnamed tree.
 
 **Proved of the deal,** for any tables and entries (src/promises.stet has the exact words):
 - Each cutting survives its recipient's winter, grafts onto one of their trees and has a pollinator
@@ -158,7 +161,7 @@ The proofs are about calls that return, and take the store and the other librari
 - A cutting whose donor has enough is never lost, swapped or passed on. It's withheld only if
   another in its share has a donor who's short.
 - A swapped partner pollinates its wish, survives the winter and grafts, whatever was waived. It
-  wasn't in the share already, and names the variety first dealt.
+  isn't any other cutting of the share, and names the variety first dealt.
 
 These would also hold if nothing were ever replaced. That replacements are made is only tested. So
 is that the server gives mending all of each donor's unposted wood, and saves just what it decides.
@@ -183,13 +186,16 @@ is that the server gives mending all of each donor's unposted wood, and saves ju
 - Whatever is replaced, each cutting survives the winter and grafts unless that was waived, and
   nobody has a variety twice or their own wood.
 - No share, as it's saved or shown, has more cuttings than its member's `max_cuttings`.
+- Deleting a variety leaves each tree in an open exchange with the species that it had, and the deal
+  goes by that. That it's kept from then until closing is only tested.
+- After a release nothing is due from that donor, and nothing that's posted has changed.
 - No edit to the tables after the deal changes a share or a packing list as it's read
   (src/privacy.stet). That swaps go by the deal's tables is only tested.
 
 These promises have three limits:
 - Those about supplies, pollinators and room rest on two checks that run every time. A deal is saved
-  only if the entries are still the ones that were dealt, and a mending only if each new donor has
-  the stick.
+  only if the entries and deleted varieties are still the ones that it went by, and a mending only
+  if each new donor has the stick.
 - They're proved of a store that began empty. Nothing rechecks rows that an earlier version saved.
 - Those that depend on the tables leave out an exchange that was dealt before tables were kept. Once
   a share there has lost a cutting, today's tables decide what's withheld, swapped in or stranded.
@@ -197,7 +203,8 @@ These promises have three limits:
 
 **Proved of every route and job** (`State.rules` in src/state.stet), and checked at each change too:
 - Only the curator changes the tables and closing times, and a closing time that has passed stays.
-- The tables don't change from any exchange's closing time until it's dealt.
+- The tables don't change from any exchange's closing time until it's dealt. What it knows of
+  deleted varieties never changes after that time.
 - A member changes only their own entry, and only until closing.
 - An exchange is sealed no earlier than its closing time, and dealt once.
 - After that, an entry never changes, and an entry, a share or a supply goes only when its member
@@ -221,7 +228,8 @@ giving up if they aren't.
 That doesn't cover timing, the other routes, the deal or mending. A share depends on everyone's
 entries, so `no_wood` does tell a member that a variety ran out or was never offered. In the same
 way, a cutting that stays on a packing list, drops off it or joins it says a little about its
-recipient's entry and turn.
+recipient's entry and turn. A curator who takes part, and releases a donor, sees their own share
+and packing list change as any member would.
 
 **Checked at every change,** but not proved: the limits of 2,000 varieties and 500 entries.
 
@@ -234,12 +242,15 @@ recipient's entry and turn.
 - Which cuttings fall through and which replace them, that mending withholds no more than it has to,
   the 60 days, and when a posting or a supply is refused. These are compared with a plain version
   too, in thousands of small exchanges.
+- That no mending loses a cutting that the wood it leaves spare could replace, and that a supply
+  changes no share unless it's confirmed. Both are tried in thousands of small exchanges.
+- That a release gets the same answer whoever is named, even on a full disk.
 - That a leaver's cuttings are mended even after a crash, and that an earlier version's losses stay.
 - The steps between the proved parts: that a request is accepted and saved as it was sent, that a
   route passes on its real caller and sends the answer, and that the deal runs, ends and is handed
   over to be saved. Generated exchanges go through the whole server, with members who post, run
-  short and leave and tables that change, and each share and packing list is compared with the plain
-  version's.
+  short, are released and leave and tables that change, and each share and packing list is compared
+  with the plain version's.
 - That no route at all gives away an entry's address, zone, trees, offers, wishes, waivers or
   `max_cuttings`, before or after the deal, beyond what a donor needs and what a member's own share
   shows. Scenes are run in two worlds to compare the replies.

@@ -1,4 +1,4 @@
-// Mends the shares once donors have run short or left. Like the deal, it's a pure function.
+// Mends the shares once donors have less wood than is due. Like the deal, it's a pure function.
 import ./catalog { Catalog, Name }
 import ./deal { Cutting, Share }
 import ./entry { Entry }

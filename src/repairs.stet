@@ -16,10 +16,10 @@ import ./promises {
 }
 import ./results
 import ./saved_promises {
-  counted_entry, saved_tables, forgets_no_posting, has_checked_shares, has_each_once,
-  has_true_supplies, is_valid, is_valid_exchange, is_within_supplies, others_stay_valid,
-  saved_entry, saved_order, saved_share, saved_supply, sticks_dealt, sticks_in_supply,
-  sticks_posted, sticks_spent, total_dealt, total_posted,
+  counted_entry, forgets_no_posting, has_checked_shares, has_each_once, has_true_supplies, is_valid,
+  is_valid_exchange, is_within_supplies, others_stay_valid, saved_entry, saved_order, saved_share,
+  saved_supply, saved_tables, sticks_dealt, sticks_in_supply, sticks_posted, sticks_spent,
+  total_dealt, total_posted,
 }
 import ./state { database, State }
 import ./stock { Place }

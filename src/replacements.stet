@@ -4,8 +4,8 @@ import ./deal { Cutting }
 import ./entry { Entry }
 import ./orchard { Orchard }
 import ./promises {
-  has_each_variety_once, has_fit_swaps, has_no_own_wood, has_received, is_fit_swap, is_mended_from,
-  keeps_promises, is_being_mended, is_kept_or_withheld,
+  has_each_variety_once, has_fit_swaps, has_no_own_wood, has_received, is_being_mended, is_fit_swap,
+  is_kept_or_withheld, is_mended_from, keeps_promises,
 }
 import ./stock { Place, Spare }
 import ./withholding

@@ -161,7 +161,7 @@ pub State is saved_state.Stored {
     proved require kept_tables_still
 
     kept_last_species = tx.keeps_rule(
-      "only the curator changes what an exchange knows of deleted varieties, and only until closing",
+      "only the curator tells an exchange of a deleted variety, and only until closing",
       last_species.all_changes(before.last_species, (exchange, _, _) => {
         is_curator and before.exchanges.get(exchange)?.status(tx.now) == :open
       }),
@@ -229,7 +229,7 @@ pub State is saved_state.Stored {
     proved require kept_cuttings
 
     kept_supplies = tx.keeps_rule(
-      "only its donor or a release changes a supply, after the deal, and it goes only if they leave",
+      "only its donor or a release changes a supply, after the deal, and only a leaver's goes",
       supplies.all_changes(before.supplies, ((exchange, member), was, row) => match row {
         some(supply) => (member == tx.user_id
             or (is_curator
