@@ -117,13 +117,15 @@ it needed is back and its donor still has the stick.
 Exchanges that an earlier version dealt are mended too, but their earlier losses stay. An earlier
 version may not start on data that this one has changed, so back up before upgrading.
 
-There are three limits to this:
+There are four limits to this:
+- **A withheld cutting comes back only from its own donor.** If another share has taken that stick,
+  its pair stays lost, even if other donors have spare wood of both.
 - **Nobody is notified of a change.** A donor may be given a new parcel at any time, so they should
   check their packing list now and then, and just before they post.
 - **Wood that was posted without saying so counts as unposted.** It may be shown as `lost` or
   `withheld`, or be replaced, while it's on its way.
-- **Postings are taken on trust.** A cutting that's marked as posted is never replaced, even if it
-  doesn't arrive.
+- **Offers and postings are taken on trust.** A cutting that's marked as posted is never replaced, even by a
+  release, and even if it doesn't arrive.
 
 The tables hold 2,000 varieties, and an exchange 500 entries. An entry may have 200 trees, 50 wishes,
 and 200 offers of up to 1,000 sticks. At those limits a deal takes several seconds, and one
