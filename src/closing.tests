@@ -1,4 +1,4 @@
-import ./entry { Entry }
+import ./samples { blank_entry }
 import ./state { Exchange }
 
 // A sealed exchange that this many members have entered, and a Tx that knows their accounts.
@@ -7,7 +7,7 @@ fn sealed_exchange(count: Int) -> (State, Tx) {
   state.exchanges.put("winter", Exchange { closes_at: Moment.epoch(), stage: :sealed })
   for i in 0..count {
     id = members.add_account(edit tx, "member{i}", members.no_password(), database).id
-    state.entries.put(("winter", id), Private(id, Entry { ship_to: "the hall", zone: 6 }))
+    state.entries.put(("winter", id), Private(id, blank_entry()))
   }
 
   (state, tx)

@@ -4,6 +4,7 @@ import random
 import ./catalog { Blossom, Catalog, Name, Variety }
 import ./deal { Cutting, Miss, Obstacle, Share }
 import ./entry { Check, Entry, Tree, Wish }
+import ./samples { blank_entry }
 import ./withholding
 
 pub data Model { catalog: Catalog, entries: List<Entry>, shares: List<Share> }
@@ -187,7 +188,7 @@ fn draw_tree(edit rng: random.Rng) -> Tree {
 pub fn draw_entry(edit rng: random.Rng) -> Entry {
   (offered, wanted) = (rng.sample(names, rng.below(6)), rng.sample(names, rng.below(7)))
   Entry {
-    ship_to: "the hall",
+    ..blank_entry(),
     zone: rng.between(4, 6),
     trees: List.filled_by(rng.below(4), _ => draw_tree(edit rng)),
     offers: Map.of(offered, name => (name, rng.between(1, 3))),

@@ -16,7 +16,7 @@ import ./deal { Cutting, CuttingStatus, Miss }
 import ./deal_model { draw_entry, draw_variety, maybe_limited, names }
 import ./entry { Entry, MaxCuttings, Sticks, Tree, Wish }
 import ./mending_model { Club, Step }
-import ./samples { apple, cherry }
+import ./samples { apple, fruit, rootstock, sample_catalog }
 
 fn with_server(scenario: fn()) {
   settings = ["CURATOR_NAME=curator", "CURATOR_PASSWORD=curator password"]
@@ -59,7 +59,7 @@ test "a variety that makes no sense is refused" with scenarios {
     cox = json.encode(apple(120, 130))
     expect curator.put("/varieties/Cox", cox).status() == 404
     expect curator.put("/varieties/cox", cox.replace("130", "119")).status() == 400
-    expect curator.put("/varieties/cox", cox.replace(`:4,`, `:14,`)).status() == 400
+    expect curator.put("/varieties/cox", cox.replace(`:5,`, `:14,`)).status() == 400
     expect curator.put("/varieties/cox", cox.replace(`["apple"]`, "[]")).status() == 400
   })
 }
@@ -67,10 +67,10 @@ test "a variety that makes no sense is refused" with scenarios {
 test "a pollen group is spelled like other names, and shown only if there is one" with scenarios {
   with_server(() => {
     curator = log_in("curator")
-    bing = json.encode(cherry("s3-s4"))
+    bing = json.encode(sample_catalog()["bing"])
     expect curator.put("/varieties/bing", bing.replace("s3-s4", "S3 S4")).text_at("field")
       == "pollen_group"
-    expect curator.put("/varieties/wild", json.encode(cherry(none))).status() == 200
+    expect curator.put("/varieties/wild", json.encode(fruit("cherry"))).status() == 200
     expect not curator.get("/varieties").contains("pollen_group")
     expect curator.put("/varieties/bing", bing).status() == 200
 
@@ -510,8 +510,6 @@ test "a donor is told what to cut and where it goes, and nobody else gets the ad
 }
 
 // ## Donors who leave after the deal
-
-const rootstock: Tree = :species("apple")
 
 // Deals an exchange of apples that all blossom together, of which only bramley has no pollen. Each
 // donor is a name and the varieties that they offer a stick of. Returns the curator and Bo.
@@ -1183,7 +1181,7 @@ test "a tree whose variety was deleted pollinates nothing, and takes a swap" wit
     expect share_of("bo") == "gala:due:ann +fiesta:due:cy"
 
     if is_saved_after_the_deal {
-      _ = curator.put("/varieties/coxx", json.encode(cherry(none)))
+      _ = curator.put("/varieties/coxx", json.encode(fruit("cherry")))
     }
 
     leave_and_wait("cy")

@@ -1,20 +1,6 @@
-import ./catalog { Variety }
 import ./deal { Miss }
 import ./entry { Wish }
-import ./samples { apple }
-
-fn apples() -> Catalog {
-  Map.of_pairs([
-    ("bramley", Variety { ..apple(120, 130), has_pollen: false }),
-    ("cox", apple(120, 130)),
-    ("early", apple(110, 120)),
-    ("falstaff", Variety { ..apple(120, 130), is_self_fertile: true }),
-    ("gala", apple(120, 130)),
-    ("late", apple(130, 140)),
-    ("scrumptious", Variety { ..apple(125, 140), is_self_fertile: true }),
-    ("tender", Variety { ..apple(120, 130), coldest_zone: 7 }),
-  ])
-}
+import ./samples { sample_catalog, wishing }
 
 // The share is at place 0, and the spare wood at place 3. These two donors have none to spare.
 const stays = 1
@@ -25,7 +11,7 @@ fn dealt(variety: Name, donor: Place, partner_of: Name? = none) -> Cutting {
 }
 
 fn mend_one(share: Share, spare: List<(Name, Size)>, wishes: [Wish] = []) -> Share {
-  entry = Entry { ship_to: "the hall", zone: 6, trees: [:species("apple")], wishes }
+  entry = Entry { ..wishing([]), wishes }
   kept = share.cuttings.filter(cutting => cutting.donor == stays)
   wood: List<Map<Name, Size>> = [
     Map(),
@@ -34,7 +20,7 @@ fn mend_one(share: Share, spare: List<(Name, Size)>, wishes: [Wish] = []) -> Sha
     Map.of_pairs(spare),
   ]
   shares = [share] + List.filled(3, Share {})
-  mend(apples(), [entry, entry, none, entry], wood, shares, true)[0]
+  mend(sample_catalog(), [entry, entry, none, entry], wood, shares, true)[0]
 }
 
 fn statuses(cuttings: [Cutting], spare: List<(Name, Size)>) -> Text {
@@ -46,30 +32,35 @@ fn described(cuttings: [Cutting]) -> Text {
 }
 
 test "a swap is the highest wish that passes every check, and that's no longer missed" {
-  missed = ["tender", "late"].map(variety => Miss { variety, reason: :no_wood })
-  share = Share { cuttings: [dealt("cox", stays), dealt("early", leaves, "cox")], missed }
-  wishes = [Wish { variety: "tender", waive: [:hardiness] }, Wish { variety: "late" }]
-  mended = mend_one(share, [("tender", 9), ("gala", 5), ("late", 1)], wishes)
-  expect mended.cuttings[1] == Cutting { ..dealt("late", 3, "cox"), replaces: "early" }
+  missed = ["tender", "elstar"].map(variety => Miss { variety, reason: :no_wood })
+  share = Share { cuttings: [dealt("cox", stays), dealt("discovery", leaves, "cox")], missed }
+  wishes = [Wish { variety: "tender", waive: [:hardiness] }, Wish { variety: "elstar" }]
+  mended = mend_one(share, [("tender", 9), ("gala", 5), ("elstar", 1)], wishes)
+  expect mended.cuttings[1] == Cutting { ..dealt("elstar", 3, "cox"), replaces: "discovery" }
   expect mended.missed == missed[..1]
 }
 
 test "a swap isn't one of the share's cuttings, even a lost one" {
   lost = Cutting { ..dealt("gala", leaves), status: :lost }
-  expect statuses([dealt("cox", stays), dealt("early", leaves, "cox"), lost], [("gala", 5)])
-    == "cox:withheld early:lost gala:lost"
+  expect statuses([dealt("cox", stays), dealt("discovery", leaves, "cox"), lost], [("gala", 5)])
+    == "cox:withheld discovery:lost gala:lost"
 }
 
 test "a posted wish gets a new partner, and a partner whose wish is lost isn't swapped" {
   posted = Cutting { ..dealt("cox", leaves), status: :posted }
-  partner = dealt("early", leaves, "cox")
+  partner = dealt("discovery", leaves, "cox")
   expect statuses([posted, partner], [("gala", 5)]) == "cox:posted gala:due"
-  expect statuses([dealt("cox", leaves), partner], [("gala", 5)]) == "cox:lost early:lost"
+  expect statuses([dealt("cox", leaves), partner], [("gala", 5)]) == "cox:lost discovery:lost"
 }
 
 test "a swap withholds what only the old partner pollinated" {
-  cuttings = [dealt("bramley", stays), dealt("falstaff", leaves, "bramley"), dealt("early", stays)]
-  expect statuses(cuttings, [("scrumptious", 1)]) == "bramley:due scrumptious:due early:withheld"
+  cuttings = [
+    dealt("bramley", stays),
+    dealt("falstaff", leaves, "bramley"),
+    dealt("discovery", stays),
+  ]
+  expect statuses(cuttings, [("scrumptious", 1)])
+    == "bramley:due scrumptious:due discovery:withheld"
 }
 
 test "a triploid's new partner may count on a cutting that it pollinates in turn" {
@@ -80,13 +71,13 @@ test "a triploid's new partner may count on a cutting that it pollinates in turn
 test "a partner that would be withheld gives way to the next choice" {
   cuttings = [
     dealt("cox", leaves),
-    dealt("early", stays, "cox"),
+    dealt("discovery", stays, "cox"),
     dealt("bramley", stays),
-    dealt("late", leaves, "bramley"),
+    dealt("elstar", leaves, "bramley"),
   ]
 
-  spare: List<(Name, Size)> = each([("gala", 9), ("falstaff", 1)], [("late", 9), ("falstaff", 1)])
-  expect statuses(cuttings, spare) == "cox:lost early:withheld bramley:due falstaff:due"
+  spare: List<(Name, Size)> = each([("gala", 9), ("falstaff", 1)], [("elstar", 9), ("falstaff", 1)])
+  expect statuses(cuttings, spare) == "cox:lost discovery:withheld bramley:due falstaff:due"
 }
 
 test "a swap that would be withheld leaves its variety for the next partner" {
@@ -94,7 +85,7 @@ test "a swap that would be withheld leaves its variety for the next partner" {
     dealt("bramley", stays),
     dealt("falstaff", leaves, "bramley"),
     dealt("cox", stays),
-    dealt("early", leaves, "cox"),
+    dealt("discovery", leaves, "cox"),
   ]
 
   expect statuses(cuttings, [("gala", 1)]) == "bramley:withheld falstaff:lost cox:due gala:due"
@@ -109,12 +100,12 @@ fn mend_two(
   wood: List<(Name, Size)>,
   is_wood_fresh: Bool = true,
 ) -> List<Text> {
-  entry = Entry { ship_to: "the hall", zone: 6, trees: [:species("apple")] }
+  entry = wishing([])
   shares = [Share { cuttings: bo }, Share { cuttings: eve }] + List.filled(3, Share {})
   kept: Map<Name, Size> =
     Map.of((bo + eve).filter(cutting => cutting.donor == keeper), it => (it.variety, 1))
   unposted: List<Map<Name, Size>> = [Map(), Map(), Map(), kept, Map.of_pairs(wood)]
-  mend(apples(), [entry, entry, none, entry, entry], unposted, shares, is_wood_fresh)[..2]
+  mend(sample_catalog(), [entry, entry, none, entry, entry], unposted, shares, is_wood_fresh)[..2]
     .map(share => described(share.cuttings))
 }
 
@@ -123,27 +114,27 @@ const keeper = 3
 
 test "freed wood replaces nothing once it's stale" {
   bo = [dealt("cox", leaves), dealt("gala", keeper, "cox")]
-  eve = [dealt("cox", keeper), dealt("late", leaves, "cox")]
+  eve = [dealt("cox", keeper), dealt("elstar", leaves, "cox")]
   expect mend_two(bo, eve, [], is_wood_fresh: false)
-    == ["cox:lost gala:withheld", "cox:withheld late:lost"]
+    == ["cox:lost gala:withheld", "cox:withheld elstar:lost"]
 }
 
 test "a withheld cutting doesn't come back once its stick has gone to another" {
-  bo = [dealt("late", leaves), dealt("gala", keeper, "late")]
+  bo = [dealt("elstar", leaves), dealt("gala", keeper, "elstar")]
   eve = [
     dealt("cox", leaves),
     dealt("gala", leaves, "cox"),
     dealt("bramley", leaves),
-    dealt("late", keeper, "bramley"),
+    dealt("elstar", keeper, "bramley"),
   ]
   expect mend_two(bo, eve, [("cox", 1)])
-    == ["late:lost gala:withheld", "cox:due gala:due bramley:lost late:withheld"]
+    == ["elstar:lost gala:withheld", "cox:due gala:due bramley:lost elstar:withheld"]
 }
 
 test "what an earlier mending withheld doesn't come back with the rest" {
   earlier = Cutting { ..dealt("bramley", 4), status: :withheld }
   bo = [dealt("cox", leaves), dealt("falstaff", keeper, "cox"), earlier]
-  eve = [dealt("early", leaves), dealt("cox", keeper, "early")]
+  eve = [dealt("discovery", leaves), dealt("cox", keeper, "discovery")]
   expect mend_two(bo, eve, [("bramley", 1)])[0] == "cox:due falstaff:due bramley:withheld"
 }
 
@@ -151,10 +142,11 @@ test "a swap stays when the first partner's wood is freed, which another pair ma
   bo = [
     dealt("cox", 4),
     dealt("gala", leaves, "cox"),
-    dealt("late", keeper),
-    dealt("scrumptious", leaves, "late"),
+    dealt("elstar", keeper),
+    dealt("scrumptious", leaves, "elstar"),
   ]
 
   eve = [dealt("bramley", leaves), dealt("gala", keeper, "bramley")]
-  expect mend_two(bo, eve, [("cox", 1), ("early", 1)])[0] == "cox:due early:due late:due gala:due"
+  expect mend_two(bo, eve, [("cox", 1), ("discovery", 1)])[0]
+    == "cox:due discovery:due elstar:due gala:due"
 }

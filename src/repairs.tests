@@ -5,10 +5,10 @@ import server/saved_state
 import ./catalog { Variety }
 import ./deal { Cutting, CuttingStatus }
 import ./deal_model { draw_entry, draw_variety, draw_world, maybe_limited, names }
-import ./entry { Sticks, Wish }
+import ./entry { Sticks }
 import ./mending_model { Club, Step }
 import ./posting { Posting }
-import ./samples { sample_catalog }
+import ./samples { offering, sample_catalog, wishing }
 import ./state { curator_role, Exchange }
 
 type Store { state: State, members: Members, order: List<Text>, now: Moment = Moment.epoch() }
@@ -98,16 +98,14 @@ fn draw_needy_world(edit rng: random.Rng) -> (Catalog, List<Entry>) {
   })
 
   wanted = rng.sample(names, rng.between(2, 4))
-  wishes = wanted.map(variety => Wish { variety })
-  plain = Entry { ship_to: "the hall", zone: 6, trees: [:species("apple")] }
   (
     catalog,
     [
-      Entry { ..plain, wishes },
-      Entry { ..plain, wishes: wishes.reversed(), offers: draw_entry(edit rng).offers },
-      Entry { ..plain, offers: Map.of(wanted, name => (name, 2)) },
-      Entry { ..plain, offers: Map.of(rng.sample(names, 4), name => (name, 9)) },
-      Entry { ..plain, offers: Map.of(rng.sample(names, 5), name => (name, rng.between(1, 2))) },
+      wishing(wanted),
+      Entry { ..wishing(wanted.reversed()), offers: draw_entry(edit rng).offers },
+      offering(wanted.map(name => (name, 2))),
+      offering(rng.sample(names, 4).map(name => (name, 9))),
+      offering(rng.sample(names, 5).map(name => (name, rng.between(1, 2)))),
     ],
   )
 }
@@ -118,14 +116,13 @@ fn draw_scarce_club(edit rng: random.Rng) -> Club {
     (name, Variety { ..draw_variety(edit rng), species: "apple", grafts_onto: ["apple"] })
   })
 
-  plain = Entry { ship_to: "the hall", zone: 6, trees: [:species("apple")] }
   wishers = List.filled_by(rng.between(2, 5), _ => {
-    wishes = rng.sample(names[..7], rng.between(1, 3)).map(variety => Wish { variety })
-    Entry { ..plain, zone: rng.between(4, 6), wishes }
+    wanted = rng.sample(names[..7], rng.between(1, 3))
+    Entry { ..wishing(wanted), zone: rng.between(4, 6) }
   })
 
   donors = List.filled_by(3, _ => {
-    Entry { ..plain, offers: Map.of(rng.sample(names[..7], 4), name => (name, rng.between(1, 2))) }
+    offering(rng.sample(names[..7], 4).map(name => (name, rng.between(1, 2))))
   })
 
   Club(catalog, wishers + donors)
@@ -262,9 +259,7 @@ test "no mending loses a cutting that the wood it leaves spare could replace" {
 
 // The members at places 0 and 1 each wish for cox, and these donors follow them.
 fn store_with(donors: [List<(Name, Sticks)>]) -> Store {
-  plain = Entry { ship_to: "the hall", zone: 6, trees: [:species("apple")] }
-  wishers = List.filled(2, Entry { ..plain, wishes: [Wish { variety: "cox" }] })
-  entries = wishers + donors.map(offers => Entry { ..plain, offers: Map.of_pairs(offers) })
+  entries = List.filled(2, wishing(["cox"])) + donors.map(offers => offering(offers))
   Store(Club(sample_catalog(), entries))
 }
 

@@ -1,8 +1,8 @@
-import ./samples { sample_catalog }
+import ./samples { sample_catalog, wishing }
 
 test "without its own tables, a share that's whole has nothing stranded" {
   var state = State {}
-  entry = Entry { ship_to: "the hall", zone: 6, trees: [:species("apple")] }
+  entry = wishing(["cox"])
   cox = Cutting { variety: "cox", donor: 0, status: :posted }
   fiesta = Cutting { variety: "fiesta", donor: 1, partner_of: "cox" }
 

@@ -2,7 +2,7 @@
 // would notice if a rule were weakened or removed.
 import server/members
 import ./deal { Cutting, CuttingStatus }
-import ./samples { apple, sample_catalog }
+import ./samples { apple, blank_entry, offering, sample_catalog }
 
 // Returns whether the rules let `user_id` make this edit to `before`.
 fn is_allowed(before: State, user_id: Str, make_edit: fn(edit State)) -> Bool {
@@ -14,7 +14,7 @@ fn is_allowed(before: State, user_id: Str, make_edit: fn(edit State)) -> Bool {
 }
 
 fn add_varieties(edit state: State, count: Int) {
-  for i in 0..count { state.varieties.put("apple-{i}", apple(120, 130)) }
+  for i in 0..count { state.varieties.put("apple-{i}", apple()) }
 }
 
 test "only the curator changes the tables" {
@@ -49,7 +49,7 @@ test "only the curator sets a closing time, and not once it has passed" {
 }
 
 fn enter(edit state: State, member: Str) {
-  state.entries.put(("winter", member), Private(member, Entry { ship_to: "the hall", zone: 6 }))
+  state.entries.put(("winter", member), Private(member, blank_entry()))
 }
 
 test "a member changes only their own entry" {
@@ -57,7 +57,7 @@ test "a member changes only their own entry" {
   expect is_allowed(before, "ann", state => enter(edit state, "ann"))
   expect not is_allowed(before, "curator", state => enter(edit state, "ann"))
 
-  for_bo = Private("bo", Entry { ship_to: "the hall", zone: 6 })
+  for_bo = Private("bo", blank_entry())
   expect not is_allowed(before, "ann", state => state.entries.put(("winter", "ann"), for_bo))
 
   enter(edit before, "ann")
@@ -121,7 +121,7 @@ test "the tables don't change while any exchange is closed and not yet dealt" {
     var before = with_exchange(exchange)
     before.exchanges.put("autumn", dealt)
     before.exchanges.put("year-after", open)
-    before.varieties.put("cox", apple(120, 130))
+    before.varieties.put("cox", apple())
     expect is_allowed(before, "curator", state => add_varieties(edit state, 1)) == may_edit
     expect is_allowed(before, "curator", state => state.varieties.remove("cox")) == may_edit
   }
@@ -224,8 +224,7 @@ test "a donor changes only their own supply, and only after the deal" {
 
 fn may_set_anns_cox(user_id: Str, sticks: Size?, posted: Size) -> Bool {
   var before = with_exchange(dealt)
-  entry = Entry { ship_to: "the hall", zone: 6, offers: Map.of_pairs([("cox", 5)]) }
-  before.entries.put(("winter", "ann"), Private("ann", entry))
+  before.entries.put(("winter", "ann"), Private("ann", offering([("cox", 5)])))
   was = Supply { sticks: Map.of_pairs([("cox", 3)]), posted: Map.of_pairs([("cox", 1)]) }
   before.supplies.put(("winter", "ann"), Private("ann", was))
 

@@ -1,15 +1,10 @@
 import ./entry { Sticks }
-import ./samples { apple }
+import ./samples { apple, offering }
 
 // A stock of one variety, of which each member offers this many sticks.
 fn stock_of(offers: [Sticks]) -> Stock {
-  entries = offers.map(sticks => Entry {
-    ship_to: "the hall",
-    zone: 6,
-    offers: Map.of_pairs([("cox", sticks), ("deleted", 9)]),
-  })
-
-  Stock(Map.of_pairs([("cox", apple(120, 130))]), entries)
+  entries = offers.map(sticks => offering([("cox", sticks), ("deleted", 9)]))
+  Stock(Map.of_pairs([("cox", apple())]), entries)
 }
 
 test "each stick comes from the donor who has the most left, or the earliest of them" {

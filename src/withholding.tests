@@ -1,9 +1,8 @@
-import ./entry { Wish }
-import ./samples { sample_catalog }
+import ./samples { sample_catalog, wishing }
 
 // These may be today's tables, for an exchange that an earlier version dealt.
 test "if the tables have lost a variety, it's withheld only once one of the member's donors leaves" {
-  entry = Entry { ship_to: "the hall", zone: 6, trees: [:variety("cox")] }
+  entry = wishing([], :variety("cox"))
   dealt = [
     Cutting { variety: "deleted", donor: 0 },
     Cutting { variety: "fiesta", donor: 0 },
@@ -16,9 +15,7 @@ test "if the tables have lost a variety, it's withheld only once one of the memb
 
 test "a posted cutting with no pollinator is stranded, unless that check was waived" {
   posted = [Cutting { variety: "cox", donor: 0, status: :posted }]
-  entry = Entry { ship_to: "the hall", zone: 6, trees: [:species("apple")] }
-  waived = Entry { ..entry, wishes: [Wish { variety: "cox", waive: [:pollinator] }] }
-  expect stranded(sample_catalog(), entry, posted) == posted
-  expect stranded(sample_catalog(), waived, posted) == []
-  expect stranded(sample_catalog(), Entry { ..entry, trees: [:variety("fiesta")] }, posted) == []
+  expect stranded(sample_catalog(), wishing(["cox"]), posted) == posted
+  expect stranded(sample_catalog(), wishing(["cox"], waive: [:pollinator]), posted) == []
+  expect stranded(sample_catalog(), wishing(["cox"], :variety("fiesta")), posted) == []
 }
