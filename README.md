@@ -228,7 +228,8 @@ giving up if they aren't.
   share or a supply. Other code can still test an exact guess at a whole one, as saving does.
 
 That doesn't cover timing, the other routes, the deal or mending. A share depends on everyone's
-entries, so `no_wood` does tell a member that a variety ran out or was never offered. In the same
+entries, so `no_wood` does tell a member that a variety ran out or was never offered, and their
+`turn` hints at how many entered. In the same
 way, a cutting that stays on a packing list, drops off it or joins it says a little about its
 recipient's entry and turn. A curator who takes part, and releases a donor, sees their own share
 and packing list change as any member would.

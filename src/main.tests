@@ -16,20 +16,17 @@ import ./deal { Cutting, CuttingStatus, Miss }
 import ./deal_model { draw_entry, draw_variety, maybe_limited, names }
 import ./entry { Entry, MaxCuttings, Sticks, Tree, Wish }
 import ./mending_model { Club, Step }
-import ./samples { apple, fruit, rootstock, sample_catalog }
-
-fn with_server(scenario: fn()) {
-  settings = ["CURATOR_NAME=curator", "CURATOR_PASSWORD=curator password"]
-  scenarios.run(main, settings: settings, scenario)
+import ./samples {
+  apple, blank_entry, fruit, offering, offering_one_each, rootstock, sample_catalog, wishing,
 }
-
-fn sign_up(name: Str) -> TestClient {
-  as_user(name).with_login(anonymous().post("/join", "name={name}&password={name}+password", :form))
-}
-
-fn log_in(name: Str) -> TestClient {
-  as_user(name)
-    .with_login(anonymous().post("/login", "name={name}&password={name}+password", :form))
+import ./scenes {
+  Entrant, SeenCutting, SeenPosted, SeenShare, after_deal, close, close_and_deal, confirm_supply,
+  cox_and_fiesta, cox_posted, cox_with_partner, enter, entry_path, falstaff_for_two,
+  in_order_of_turn, leave, leave_and_wait, log_in, misses_of, nothing_to_pack, one_donor,
+  only_for_bo, open_exchange, open_with, packing_list_of, packing_path, post_wood, read_share,
+  release_as_curator, save_samples, save_variety, send_entry, send_release, send_supply,
+  set_closing_time, share_of, share_path, sign_up, status_of_exchange, two_donors, wait_for_deal,
+  with_server, with_spare_cox,
 }
 
 // ## The curator's tables
@@ -37,7 +34,7 @@ fn log_in(name: Str) -> TestClient {
 test "the curator keeps the tables, members read them, and they survive a crash" with scenarios {
   with_server(() => {
     (curator, ann) = (log_in("curator"), sign_up("ann"))
-    cox = json.encode(apple(120, 130))
+    cox = json.encode(apple())
     expect ann.put("/varieties/cox", cox).status() == 403
     expect curator.put("/varieties/cox", cox).status() == 200
 
@@ -56,7 +53,7 @@ test "the curator keeps the tables, members read them, and they survive a crash"
 test "a variety that makes no sense is refused" with scenarios {
   with_server(() => {
     curator = log_in("curator")
-    cox = json.encode(apple(120, 130))
+    cox = json.encode(apple())
     expect curator.put("/varieties/Cox", cox).status() == 404
     expect curator.put("/varieties/cox", cox.replace("130", "119")).status() == 400
     expect curator.put("/varieties/cox", cox.replace(`:5,`, `:14,`)).status() == 400
@@ -70,7 +67,7 @@ test "a pollen group is spelled like other names, and shown only if there is one
     bing = json.encode(sample_catalog()["bing"])
     expect curator.put("/varieties/bing", bing.replace("s3-s4", "S3 S4")).text_at("field")
       == "pollen_group"
-    expect curator.put("/varieties/wild", json.encode(fruit("cherry"))).status() == 200
+    expect save_variety(curator, "wild", fruit("cherry")).status() == 200
     expect not curator.get("/varieties").contains("pollen_group")
     expect curator.put("/varieties/bing", bing).status() == 200
 
@@ -82,37 +79,26 @@ test "a pollen group is spelled like other names, and shown only if there is one
 
 // ## Exchanges
 
-fn schedule_at(client: TestClient, closes_at: Str) -> Reply {
-  client.put("/exchanges/winter", json.object().put("closes_at", closes_at).finish())
-}
-
-// A scene begins on 1 March 2027, just after 09:00.
-fn schedule(client: TestClient, date: Str) -> Reply { schedule_at(client, "{date}T09:00:00Z") }
-
-fn status_of_exchange(client: TestClient) -> Text {
-  client.get("/exchanges").text_at("exchanges.0.status")
-}
-
 test "the curator can move a closing time until it has passed" with scenarios {
   with_server(() => {
     (curator, ann) = (log_in("curator"), sign_up("ann"))
-    expect schedule(ann, "2027-03-02").status() == 403
-    expect schedule(curator, "2026-03-02").status() == 400
-    expect schedule(curator, "2027-03-02").status() == 200
-    expect schedule(curator, "2027-03-03").status() == 200
+    expect set_closing_time(ann, "2027-03-02T09:00:00Z").status() == 403
+    expect set_closing_time(curator, "2026-03-02T09:00:00Z").status() == 400
+    expect set_closing_time(curator, "2027-03-02T09:00:00Z").status() == 200
+    expect set_closing_time(curator, "2027-03-03T09:00:00Z").status() == 200
 
     wait(day)
     expect status_of_exchange(ann) == "open"
     wait(day + 1m)
     expect status_of_exchange(ann) == "dealt"
-    expect schedule(curator, "2027-03-09").text_at("error") == "closed"
+    expect set_closing_time(curator, "2027-03-09T09:00:00Z").text_at("error") == "closed"
   })
 }
 
 test "an exchange closes on time, even if that's between two milliseconds" with scenarios {
   with_server(() => {
     curator = log_in("curator")
-    _ = curator.put("/exchanges/winter", `{"closes_at":"2027-03-01T09:10:00.0009Z"}`)
+    _ = set_closing_time(curator, "2027-03-01T09:10:00.0009Z")
     wait(9m)
     expect status_of_exchange(curator) == "open"
     wait(62s)
@@ -123,9 +109,9 @@ test "an exchange closes on time, even if that's between two milliseconds" with 
 test "a closing time can't be after the year 9999 in UTC" with scenarios {
   with_server(() => {
     curator = log_in("curator")
-    refusal = schedule_at(curator, "9999-12-31T23:00:00-05:00")
+    refusal = set_closing_time(curator, "9999-12-31T23:00:00-05:00")
     expect refusal.status() == 400 and refusal.text_at("field") == "closes_at"
-    expect schedule_at(curator, "9999-12-31T23:00:00Z").status() == 200
+    expect set_closing_time(curator, "9999-12-31T23:00:00Z").status() == 200
   })
 }
 
@@ -140,7 +126,7 @@ test "a closing time is accepted just if it can be shown as RFC 3339" (seed: Int
       sign = if rng.chance(0.75) { "-" } else { "+" }
       closes_at = "9999-12-31T{clock}{sign}{hours_off.zero_pad(2)}:00"
 
-      reply = schedule_at(curator, closes_at)
+      reply = set_closing_time(curator, closes_at)
       if sign == "-" and hour + hours_off >= 24 {
         expect reply.status() == 400 and reply.text_at("field") == "closes_at"
       } else {
@@ -155,53 +141,36 @@ test "a closing time is accepted just if it can be shown as RFC 3339" (seed: Int
 
 // ## Entries
 
-const entry_path = "/exchanges/winter/entry"
-
-// Lists two apples that blossom together, opens an exchange until tomorrow, and returns the
-// curator.
-fn open_exchange() -> TestClient {
-  curator = log_in("curator")
-  _ = curator.put("/varieties/cox", json.encode(apple(120, 130)))
-  _ = curator.put("/varieties/discovery", json.encode(apple(118, 126)))
-  _ = schedule(curator, "2027-03-02")
-  curator
+// `fields` is the JSON of the entry's trees, offers and wishes, so it can leave some out.
+fn enter_fields(member: TestClient, fields: Str) -> Reply {
+  send_entry(member, "\{\"ship_to\":\"the hall\",\"zone\":6,{fields}}")
 }
 
-// `fields` is the JSON of the entry's trees, offers and wishes.
-fn enter(member: TestClient, fields: Str, exchange: Str = "winter") -> Reply {
-  member.put(
-    "/exchanges/{exchange}/entry",
-    "\{\"ship_to\":\"{member.name} Farm\",\"zone\":6,{fields}}",
-  )
-}
-
-const offers_both = `"offers":{"cox":1,"discovery":2}`
 const wants_cox = `"trees":[{"species":"apple"}],"wishes":[{"variety":"cox"}]`
-const wants_both = `"wishes":[{"variety":"cox","waive":["graft"]},{"variety":"discovery"}]`
 
 test "a member can replace or withdraw an entry until closing" with scenarios {
   with_server(() => {
     ann = sign_up("ann")
-    expect enter(ann, wants_cox).status() == 404
-    _ = open_exchange()
-    expect enter(ann, wants_cox).status() == 200
+    expect enter_fields(ann, wants_cox).status() == 404
+    _ = open_with([])
+    expect enter_fields(ann, wants_cox).status() == 200
     expect ann.delete(entry_path).status() == 204
     expect ann.get(entry_path).status() == 404
     expect ann.delete(entry_path).status() == 404
-    expect enter(ann, wants_cox).status() == 200
-    expect enter(ann, offers_both).status() == 200
+    expect enter_fields(ann, wants_cox).status() == 200
+    expect enter_fields(ann, `"offers":{"cox":1,"fiesta":2}`).status() == 200
 
     wait(day)
-    expect enter(ann, wants_cox).text_at("error") == "closed"
+    expect enter_fields(ann, wants_cox).text_at("error") == "closed"
     expect ann.delete(entry_path).text_at("error") == "closed"
     saved = ann.get(entry_path)
-    expect saved.int_at("offers.discovery") == 2 and saved.int_at("wishes.size") == 0
+    expect saved.int_at("offers.fiesta") == 2 and saved.int_at("wishes.size") == 0
   })
 }
 
 test "a mistake in an entry is refused, and its field is named" with scenarios {
   with_server(() => {
-    _ = open_exchange()
+    _ = open_with([])
     ann = sign_up("ann")
     for (fields, field) in [
       (`"trees":[{"variety":"cox"},{"variety":"cocks"}]`, "trees[1]"),
@@ -212,7 +181,7 @@ test "a mistake in an entry is refused, and its field is named" with scenarios {
       (`"wishes":[{"variety":"cox"},{"variety":"cox"}]`, "wishes"),
       (`"wishes":[{"variety":"cox","waive":["all"]}]`, "wishes[0].waive[0]"),
     ] {
-      reply = enter(ann, fields)
+      reply = enter_fields(ann, fields)
       expect reply.status() == 400 and reply.text_at("field") == field
     }
   })
@@ -223,13 +192,13 @@ fn with_max_cuttings(value: Str) -> Text { "{wants_cox},\"max_cuttings\":{value}
 test "an entry shows its max_cuttings just if it has one, also after a restart" with scenarios {
   value = each("1", "2", "100", "null")
   with_server(() => {
-    _ = open_exchange()
+    _ = open_with([])
     bo = sign_up("bo")
-    plain = enter(bo, wants_cox).body
+    plain = enter_fields(bo, wants_cox).body
     expect not plain.contains("max_cuttings")
 
-    _ = enter(bo, with_max_cuttings("7"))
-    saved = enter(bo, with_max_cuttings(value))
+    _ = enter_fields(bo, with_max_cuttings("7"))
+    saved = enter_fields(bo, with_max_cuttings(value))
     expect if value == "null" {
       saved.body == plain
     } else {
@@ -244,11 +213,11 @@ test "an entry shows its max_cuttings just if it has one, also after a restart" 
 
 test "max_cuttings is a whole number from 1 to 100" with scenarios {
   with_server(() => {
-    _ = open_exchange()
+    _ = open_with([])
     bo = sign_up("bo")
-    _ = enter(bo, with_max_cuttings("2"))
+    _ = enter_fields(bo, with_max_cuttings("2"))
     for value in ["0", "101", "-1", "1.5", `"2"`, `""`, "true", "[2]", `{}`, "9".repeat(30)] {
-      refusal = enter(bo, with_max_cuttings(value))
+      refusal = enter_fields(bo, with_max_cuttings(value))
       expect refusal.status() == 400 and refusal.text_at("field") == "max_cuttings"
       expect bo.get(entry_path).int_at("max_cuttings") == 2
     }
@@ -256,12 +225,12 @@ test "max_cuttings is a whole number from 1 to 100" with scenarios {
 }
 
 fn enter_from(member: TestClient, ship_to: Str) -> Reply {
-  member.put(entry_path, json.object().put("ship_to", ship_to).put("zone", 6).finish())
+  send_entry(member, json.object().put("ship_to", ship_to).put("zone", 6).finish())
 }
 
 test "an address may have line breaks, but not an escape character" with scenarios {
   with_server(() => {
-    _ = open_exchange()
+    _ = open_with([])
     ann = sign_up("ann")
     expect enter_from(ann, "1 Lane\r\nTown").status() == 200
 
@@ -273,7 +242,7 @@ test "an address may have line breaks, but not an escape character" with scenari
 
 test "an address can't reverse the text on a donor's screen" with scenarios {
   with_server(() => {
-    _ = open_exchange()
+    _ = open_with([])
     ann = sign_up("ann")
     _ = enter_from(ann, "12 Lane")
     for mark in ["\u{202e}", "\u{202a}", "\u{2066}", "\u{2069}"] {
@@ -286,7 +255,10 @@ test "an address can't reverse the text on a donor's screen" with scenarios {
 
 test "an address in any script reaches the donor as it was sent" with scenarios {
   ship_to: Text = each("12 רחוב הגפן\u{200f}", "Østre Allé 1\r\nOslo")
-  after_deal(cox_and_fiesta()[..2] + [("bo", Entry { ..wants("bo", ["cox"]).1, ship_to })], () => {
+  with_server(() => {
+    curator = open_with(two_donors())
+    _ = send_entry(log_in("bo"), json.encode(Entry { ..wishing(["cox"]), ship_to }))
+    close_and_deal(curator)
     expect log_in("ann").get(packing_path).text_at("parcels.0.ship_to") == ship_to
   })
 }
@@ -299,7 +271,7 @@ const isolates = "\u{2066}\u{2067}\u{2068}\u{2069}"
 // A name and an address are the only free text that one member sends to another. Neither may hold a
 // control character, but for an address's line breaks, and an address may hold anything else.
 fn try_in_free_text(chars: [Char]) {
-  _ = open_exchange()
+  _ = open_with([])
   ann = sign_up("ann")
   for char in chars {
     is_control = unicode.category(char).label == "Cc"
@@ -336,27 +308,9 @@ test "an address is refused only for a control character" (chars: List<Char>) wi
 
 // ## Closing
 
-const share_path = "/exchanges/winter/share"
-
-fn close(curator: TestClient) -> Reply { curator.post("/exchanges/winter/close", "") }
-
-fn wait_for_deal(client: TestClient) {
-  expect becomes_true(15m, () => status_of_exchange(client) == "dealt")
-}
-
-// Opens an exchange in which Ann offers two apples and Bo wants one, and returns the curator, Ann
-// and Bo.
-fn small_exchange() -> (TestClient, TestClient, TestClient) {
-  (curator, ann, bo) = (open_exchange(), sign_up("ann"), sign_up("bo"))
-  expect enter(ann, offers_both).status() == 200 and enter(bo, wants_cox).status() == 200
-  (curator, ann, bo)
-}
-
-const cox_with_partner = `[{"variety":"cox","donor":"ann","partner_of":null,"replaces":null,"status":"due","stranded":false},{"variety":"discovery","donor":"ann","partner_of":"cox","replaces":null,"status":"due","stranded":false}]`
-
 test "an exchange is dealt at its closing time, even if the server was down then" with scenarios {
   with_server(() => {
-    (curator, ann, bo) = small_exchange()
+    (curator, ann, bo) = (open_with(one_donor()), log_in("ann"), log_in("bo"))
     expect bo.get(share_path).text_at("error") == "not_dealt"
 
     kill()
@@ -370,7 +324,7 @@ test "an exchange is dealt at its closing time, even if the server was down then
     // Neither a change to the tables nor a clock that's set back alters the result.
     expect curator.delete("/varieties/cox").status() == 204
     move_clock(-3 * day)
-    expect enter(bo, `"trees":[]`).text_at("error") == "closed"
+    expect enter(bo, blank_entry()).text_at("error") == "closed"
     expect close(curator).text_at("error") == "closed"
     expect bo.get(share_path).json_at("cuttings") == cox_with_partner
   })
@@ -379,8 +333,8 @@ test "an exchange is dealt at its closing time, even if the server was down then
 test "of two members who want the last stick, the one who drew the earlier turn gets it"
     with scenarios {
   with_server(() => {
-    ((curator, _, bo), cy) = (small_exchange(), sign_up("cy"))
-    _ = enter(cy, wants_cox)
+    (curator, bo, cy) = (open_with(one_donor()), log_in("bo"), sign_up("cy"))
+    _ = enter(cy, wishing(["cox"]))
     expect close(bo).status() == 403 and close(curator).status() == 202
     wait_for_deal(bo)
 
@@ -392,15 +346,13 @@ test "of two members who want the last stick, the one who drew the earlier turn 
 
 test "each exchange has a draw of its own, so the same member isn't always first" with scenarios {
   with_server(() => {
-    (curator, ann, bo) = (open_exchange(), sign_up("ann"), sign_up("bo"))
+    (curator, ann, bo) = (open_with([]), sign_up("ann"), sign_up("bo"))
     turns = List.filled_by(24, year => {
       exchange = "winter-{year}"
-      path = "/exchanges/{exchange}"
-      _ = curator.put(path, `{"closes_at":"2027-03-02T09:00:00Z"}`)
-      _ = (enter(ann, offers_both, exchange), enter(bo, wants_cox, exchange))
-      _ = curator.post("{path}/close", "")
-      expect becomes_true(1m, () => ann.get("{path}/share").status() == 200)
-      ann.get("{path}/share").int_at("turn")
+      open_exchange(curator, exchange)
+      _ = (enter(ann, cox_and_fiesta(), exchange), enter(bo, wishing(["cox"]), exchange))
+      close_and_deal(curator, exchange)
+      read_share(ann, exchange).turn
     })
 
     expect turns.has(1) and turns.has(2)
@@ -410,10 +362,10 @@ test "each exchange has a draw of its own, so the same member isn't always first
 test "an entry that races with the closing is dealt if it was accepted, and only then"
     with scenarios {
   with_server(() => {
-    ((curator, _, _), cy) = (small_exchange(), sign_up("cy"))
+    (curator, cy) = (open_with(one_donor()), sign_up("cy"))
     statuses = simulate(only: [], () => {
       tasks
-        .map_index(3, i => if i == 0 { enter(cy, wants_cox) } else { close(curator) })
+        .map_index(3, i => if i == 0 { enter(cy, wishing(["cox"])) } else { close(curator) })
         .map(reply => reply.status())
     })
 
@@ -425,7 +377,7 @@ test "an entry that races with the closing is dealt if it was accepted, and only
 
 test "whatever fails during the closing, the exchange is dealt whole, and once" with scenarios {
   with_server(() => {
-    (curator, ann, bo) = small_exchange()
+    (curator, ann, bo) = (open_with(one_donor()), log_in("ann"), log_in("bo"))
     reply = simulate(() => {
       closing = close(curator)
       wait(1s)
@@ -433,7 +385,7 @@ test "whatever fails during the closing, the exchange is dealt whole, and once" 
     })
 
     if reply.end is not :status(202) { _ = close(curator) }
-    wait_for_deal(bo)
+    wait_for_deal(bo, limit: 15m)
     share = bo.get(share_path)
     expect share.json_at("cuttings") == cox_with_partner and ann.get(share_path).status() == 200
 
@@ -464,7 +416,7 @@ fn while_closed(curator: TestClient, is_by_clock: Bool, step: fn()) {
 test "the tables can't be edited from an exchange's closing until its deal" with scenarios {
   (is_by_clock, method) = (each(false, true), each("PUT", "DELETE"))
   with_server(() => {
-    (curator, _, bo) = small_exchange()
+    (curator, bo) = (open_with(one_donor()), log_in("bo"))
     tables = curator.get("/varieties").body
     body = if method == "PUT" { json.encode(apple(1, 9)) } else { "" }
     while_closed(curator, is_by_clock, () => {
@@ -482,26 +434,23 @@ test "the tables can't be edited from an exchange's closing until its deal" with
 
 // ## Packing lists
 
-const packing_path = "/exchanges/winter/packing-list"
-const nothing_to_pack = `{"sticks":{},"parcels":[],"posted":[]}`
-
 test "a donor is told what to cut and where it goes, and nobody else gets the addresses"
     with scenarios {
   with_server(() => {
-    ((curator, ann, bo), al, dee) = (small_exchange(), sign_up("al"), sign_up("dee"))
-    _ = enter(al, `"trees":[{"variety":"cox"}],"wishes":[{"variety":"discovery"}]`)
-    _ = enter(dee, `"wishes":[{"variety":"cox"}]`)
+    (curator, ann, bo) = (open_with(one_donor()), log_in("ann"), log_in("bo"))
+    (al, dee) = (sign_up("al"), sign_up("dee"))
+    _ = enter(al, wishing(["fiesta"], :variety("cox")))
+    _ = enter(dee, Entry { ..wishing(["cox"]), trees: [] })
     expect ann.get(packing_path).text_at("error") == "not_dealt"
-    _ = close(curator)
-    wait_for_deal(ann)
+    close_and_deal(curator)
 
     list = ann.get(packing_path)
-    expect list.int_at("sticks.cox") == 1 and list.int_at("sticks.discovery") == 2
+    expect list.int_at("sticks.cox") == 1 and list.int_at("sticks.fiesta") == 2
     expect list.int_at("parcels.size") == 2
     expect list.json_at("parcels.0")
-      == `{"recipient":"al","ship_to":"al Farm","varieties":["discovery"]}`
+      == `{"recipient":"al","ship_to":"al Farm","varieties":["fiesta"]}`
     expect list.json_at("parcels.1")
-      == `{"recipient":"bo","ship_to":"bo Farm","varieties":["cox","discovery"]}`
+      == `{"recipient":"bo","ship_to":"bo Farm","varieties":["cox","fiesta"]}`
 
     for other in [al, bo, dee] { expect other.get(packing_path).body == nothing_to_pack }
     expect not bo.get(share_path).contains("Farm")
@@ -511,196 +460,79 @@ test "a donor is told what to cut and where it goes, and nobody else gets the ad
 
 // ## Donors who leave after the deal
 
-// Deals an exchange of apples that all blossom together, of which only bramley has no pollen. Each
-// donor is a name and the varieties that they offer a stick of. Returns the curator and Bo.
-fn deal_to_bo(tree: Tree, wishes: [Wish], donors: [(Str, Str)]) -> (TestClient, TestClient) {
-  (curator, bo) = (log_in("curator"), sign_up("bo"))
-  for name in ["bramley", "cox", "discovery", "fiesta", "gala"] {
-    variety = Variety { ..apple(120, 130), has_pollen: name != "bramley" }
-    _ = curator.put("/varieties/{name}", json.encode(variety))
-  }
-
-  _ = schedule(curator, "2027-03-02")
-  entry = Entry { ship_to: "bo Farm", zone: 7, trees: [tree], wishes }
-  expect bo.put(entry_path, json.encode(entry)).status() == 200
-  for (name, varieties) in donors {
-    offers = varieties.words().map(variety => "\"{variety}\":1").join(",")
-    expect enter(sign_up(name), "\"offers\":\{{offers}}").status() == 200
-  }
-
-  _ = close(curator)
-  wait_for_deal(bo)
-  (curator, bo)
-}
-
-fn wishes_for(wanted: [Name]) -> List<Wish> { wanted.map(variety => Wish { variety }) }
-
-fn leave(name: Str) { expect log_in(name).delete("/me").status() == 204 }
-
-fn packing_list_of(name: Str, exchange: Str = "winter") -> Text {
-  log_in(name).get("/exchanges/{exchange}/packing-list").body
-}
-
-// Each of a member's cuttings and its status, in the order dealt.
-fn statuses_for(member: TestClient) -> Text {
-  share = json.decode_strict<SeenShare>(member.get(share_path).body)
-  share.cuttings.map(cutting => "{cutting.variety}:{cutting.status}").join(" ")
-}
-
-fn only_for_bo(name: Str) -> Text {
-  "\{\"sticks\":\{\"{name}\":1},\"parcels\":[\{\"recipient\":\"bo\",\"ship_to\":\"bo Farm\",\"varieties\":[\"{name}\"]}],\"posted\":[]}"
-}
-
-const ann_and_cy: List<(Str, Str)> = [("ann", "cox"), ("cy", "fiesta")]
-
 test "a wish and its partner are sent together or not at all, also after a restart" with scenarios {
-  (leaver, other, expected) =
-    each(("cy", "ann", "cox:withheld fiesta:lost"), ("ann", "cy", "cox:lost fiesta:withheld"))
-  with_server(() => {
-    (_, bo) = deal_to_bo(rootstock, wishes_for(["cox"]), ann_and_cy)
-    expect statuses_for(bo) == "cox:due fiesta:due" and packing_list_of(other) != nothing_to_pack
+  (leaver, other, expected) = each(
+    ("cy", "ann", "cox:withheld:ann +fiesta:lost:null"),
+    ("ann", "cy", "cox:lost:null +fiesta:withheld:cy"),
+  )
+
+  after_deal(two_donors(), () => {
+    expect share_of("bo") == "cox:due:ann +fiesta:due:cy"
+    expect packing_list_of(other) != nothing_to_pack
 
     leave(leaver)
-    expect statuses_for(bo) == expected and packing_list_of(other) == nothing_to_pack
-    expect bo.get(share_path).json_at("cuttings.{if leaver == "cy" { 1 } else { 0 }}.donor")
+    expect share_of("bo") == expected and packing_list_of(other) == nothing_to_pack
+    expect log_in("bo")
+        .get(share_path)
+        .json_at("cuttings.{if leaver == "cy" { 1 } else { 0 }}.donor")
       == "null"
     kill()
     start([])
-    expect statuses_for(bo) == expected and packing_list_of(other) == nothing_to_pack
+    expect share_of("bo") == expected and packing_list_of(other) == nothing_to_pack
   })
 }
 
 test "one withholding causes another, unless the pollinator check was waived" with scenarios {
   is_waived = each(false, true)
-  with_server(() => {
-    bramley = Wish { variety: "bramley", waive: if is_waived { [:pollinator] } else { [] } }
-    (_, bo) =
-      deal_to_bo(rootstock, wishes_for(["cox"]) + [bramley], ann_and_cy + [("di", "bramley")])
+  bramley = Wish { variety: "bramley", waive: if is_waived { [:pollinator] } else { [] } }
+  bo = Entry { ..wishing([]), wishes: [Wish { variety: "cox" }, bramley] }
+  after_deal(two_donors(bo) + [("di", offering([("bramley", 1)]))], () => {
     leave("cy")
-    expect statuses_for(bo)
-      == "cox:withheld fiesta:lost bramley:{if is_waived { "due" } else { "withheld" }}"
+    expect share_of("bo")
+      == "cox:withheld:ann +fiesta:lost:null bramley:{if is_waived { "due" } else { "withheld" }}:di"
     expect packing_list_of("ann") == nothing_to_pack
     expect packing_list_of("di") == if is_waived { only_for_bo("bramley") } else { nothing_to_pack }
   })
 }
 
 test "losing a cutting that nothing needs withholds nothing" with scenarios {
-  with_server(() => {
-    (_, bo) =
-      deal_to_bo(rootstock, wishes_for(["cox", "bramley"]), ann_and_cy + [("di", "bramley")])
+  after_deal(two_donors(wishing(["cox", "bramley"])) + [("di", offering([("bramley", 1)]))], () => {
     leave("di")
-    expect statuses_for(bo) == "cox:due fiesta:due bramley:lost"
+    expect share_of("bo") == "cox:due:ann +fiesta:due:cy bramley:lost:null"
     expect packing_list_of("ann") == only_for_bo("cox")
   })
 }
 
 test "cuttings that pollinate each other stay due, but don't save one that lost its partner"
     with scenarios {
-  (from_di, expected) =
-    each(("gala", "gala:withheld"), ("gala discovery", "gala:due discovery:due"))
-  with_server(() => {
-    wishes = wishes_for(["cox", "fiesta", "gala", "discovery"])
-    (_, bo) =
-      deal_to_bo(rootstock, wishes[..2 + from_di.words().count()], ann_and_cy + [("di", from_di)])
+  (count, expected) = each((1, "gala:withheld:di"), (2, "gala:due:di discovery:due:di"))
+  wanted: List<Name> = ["cox", "fiesta", "gala", "discovery"]
+  di = offering_one_each(wanted[2..2 + count])
+  after_deal(two_donors(wishing(wanted[..2 + count])) + [("di", di)], () => {
     leave("cy")
-    expect statuses_for(bo) == "cox:withheld fiesta:lost {expected}"
+    expect share_of("bo") == "cox:withheld:ann +fiesta:lost:null {expected}"
   })
 }
 
 test "what's withheld goes by the tables as they were at the deal" with scenarios {
-  with_server(() => {
-    (curator, bo) = deal_to_bo(:variety("cox"), wishes_for(["gala", "fiesta"]), [
-      ("ann", "gala"),
-      ("cy", "fiesta"),
-    ])
-    expect curator.delete("/varieties/cox").status() == 204
-    leave("cy")
-    expect statuses_for(bo) == "gala:due fiesta:lost"
-    expect packing_list_of("ann") == only_for_bo("gala")
-  })
+  bo = wishing(["gala", "fiesta"], :variety("cox"))
+  after_deal(
+    [("ann", offering([("gala", 1)])), ("cy", offering([("fiesta", 1)])), ("bo", bo)],
+    () => {
+      expect log_in("curator").delete("/varieties/cox").status() == 204
+      leave("cy")
+      expect share_of("bo") == "gala:due:ann fiesta:lost:null"
+      expect packing_list_of("ann") == only_for_bo("gala")
+    },
+  )
 }
 
 // ## Posting
 
-fn offers(name: Str, sticks: List<(Name, Sticks)>) -> (Text, Entry) {
-  (name, Entry { ship_to: "{name} Farm", zone: 7, offers: Map.of_pairs(sticks) })
-}
-
-fn wants(name: Str, wanted: [Name], sticks: List<(Name, Sticks)> = []) -> (Text, Entry) {
-  (name, Entry { ..offers(name, sticks).1, trees: [rootstock], wishes: wishes_for(wanted) })
-}
-
-// Opens an exchange of apples that all blossom together, and has these members enter it. Bramley
-// has no pollen, and falstaff is self-fertile.
-fn open_with(entries: [(Text, Entry)]) {
-  curator = log_in("curator")
-  for name in ["bramley", "cox", "discovery", "falstaff", "fiesta", "gala"] {
-    variety = Variety {
-      ..apple(120, 130),
-      coldest_zone: 5,
-      has_pollen: name != "bramley",
-      is_self_fertile: name == "falstaff",
-    }
-
-    _ = curator.put("/varieties/{name}", json.encode(variety))
-  }
-
-  open_and_enter(curator, entries)
-}
-
-fn open_and_enter(curator: TestClient, entries: [(Text, Entry)]) {
-  _ = schedule(curator, "2027-03-02")
-  for (name, entry) in entries {
-    expect sign_up(name).put(entry_path, json.encode(entry)).status() == 200
-  }
-}
-
-fn close_and_deal() {
-  curator = log_in("curator")
-  _ = close(curator)
-  wait_for_deal(curator)
-}
-
-fn after_deal(entries: [(Text, Entry)], scenario: fn()) {
-  with_server(() => {
-    open_with(entries)
-    close_and_deal()
-    scenario()
-  })
-}
-
-fn posting(recipient: Str, varieties: List<Name>) -> Text {
-  json.encode(SeenPosted { recipient, varieties })
-}
-
-fn post(donor: Str, recipient: Str, varieties: List<Name>) -> Reply {
-  log_in(donor).post("/exchanges/winter/posted", posting(recipient, varieties))
-}
-
-// Each of a member's cuttings, as in "cox:due:ann". A "+" marks a partner, and what it replaces
-// follows a "/".
-fn share_of(name: Str, exchange: Str = "winter") -> Text {
-  share = json.decode_strict<SeenShare>(log_in(name).get("/exchanges/{exchange}/share").body)
-  share.cuttings
-    .map(cutting => {
-      mark = if cutting.partner_of is none { "" } else { "+" }
-      replaced = if cutting.replaces is some(first) { "/{first}" } else { "" }
-      "{mark}{cutting.variety}{replaced}:{cutting.status}:{cutting.donor else "null"}"
-        + if cutting.stranded { ":stranded" } else { "" }
-    })
-    .join(" ")
-}
-
-fn cox_and_fiesta() -> List<(Text, Entry)> {
-  [offers("ann", [("cox", 1)]), offers("cy", [("fiesta", 1)]), wants("bo", ["cox"])]
-}
-
-const cox_posted = `{"sticks":{},"parcels":[],"posted":[{"recipient":"bo","varieties":["cox"]}]}`
-
 test "a posted cutting stays posted when its donor leaves, and keeps its pair due" with scenarios {
-  after_deal(cox_and_fiesta(), () => {
+  after_deal(two_donors(), () => {
     for _ in 0..2 {
-      reply = post("ann", "bo", ["cox"])
+      reply = post_wood(log_in("ann"), "bo", ["cox"])
       expect reply.status() == 200 and reply.body == cox_posted
     }
 
@@ -716,8 +548,8 @@ test "a posted cutting stays posted when its donor leaves, and keeps its pair du
 }
 
 test "a posted cutting is stranded if its pollinator is lost" with scenarios {
-  after_deal(cox_and_fiesta(), () => {
-    _ = post("ann", "bo", ["cox"])
+  after_deal(two_donors(), () => {
+    _ = post_wood(log_in("ann"), "bo", ["cox"])
     leave("cy")
     expect share_of("bo") == "cox:posted:ann:stranded +fiesta:lost:null"
   })
@@ -725,13 +557,13 @@ test "a posted cutting is stranded if its pollinator is lost" with scenarios {
 
 test "a posted cutting that has lost its pair still pollinates others, and needs them"
     with scenarios {
-  bo = wants("bo", ["cox", "fiesta", "gala", "bramley"])
-  after_deal(cox_and_fiesta()[..2] + [offers("di", [("gala", 1), ("bramley", 1)]), bo], () => {
-    _ = post("ann", "bo", ["cox"])
+  bo = wishing(["cox", "fiesta", "gala", "bramley"])
+  after_deal(two_donors(bo) + [("di", offering_one_each(["gala", "bramley"]))], () => {
+    _ = post_wood(log_in("ann"), "bo", ["cox"])
     leave("cy")
     expect share_of("bo") == "cox:posted:ann +fiesta:lost:null gala:due:di bramley:due:di"
 
-    _ = post("di", "bo", ["bramley"])
+    _ = post_wood(log_in("di"), "bo", ["bramley"])
     leave("di")
     expect share_of("bo")
       == "cox:posted:ann:stranded +fiesta:lost:null gala:lost:null bramley:posted:null"
@@ -740,54 +572,45 @@ test "a posted cutting that has lost its pair still pollinates others, and needs
 
 test "only what's due from the caller can be posted, and each refusal is the same" with scenarios {
   with_server(() => {
-    open_with(cox_and_fiesta())
-    early = post("ann", "bo", ["cox"])
+    curator = open_with(two_donors())
+    early = post_wood(log_in("ann"), "bo", ["cox"])
     expect early.status() == 409 and early.text_at("error") == "not_dealt"
-    close_and_deal()
+    close_and_deal(curator)
 
-    refusal = post("ann", "bo", ["cox", "fiesta"])
+    refusal = post_wood(log_in("ann"), "bo", ["cox", "fiesta"])
     expect refusal.status() == 409 and refusal.text_at("error") == "not_due"
     expect share_of("bo") == "cox:due:ann +fiesta:due:cy"
     for name in ["cy", "zed", "ann", "curator", ""] {
-      reply = post("ann", name, ["cox"])
+      reply = post_wood(log_in("ann"), name, ["cox"])
       expect reply.status() == 409 and reply.body == refusal.body
     }
 
-    expect post("ann", "bo", []).status() == 400
-    expect post("curator", "bo", ["cox"]).status() == 404
+    expect post_wood(log_in("ann"), "bo", []).status() == 400
+    expect post_wood(log_in("curator"), "bo", ["cox"]).status() == 404
 
     // Nor can it be once it's withheld, or its recipient has gone.
     leave(each("cy", "bo"))
-    expect post("ann", "bo", ["cox"]).body == refusal.body
+    expect post_wood(log_in("ann"), "bo", ["cox"]).body == refusal.body
   })
+}
+
+fn posted_to(recipient: Str, varieties: [Name]) -> Text {
+  json.encode(SeenPosted { recipient, varieties })
 }
 
 test "part of a parcel can be posted, to a member of any name" with scenarios {
   bo = each("bo", "Bo", "bo@example.com")
-  after_deal([offers("ann", [("cox", 1), ("fiesta", 1)]), wants(bo, ["cox"])], () => {
-    list = post("ann", bo, ["fiesta", "fiesta"])
+  after_deal([("ann", offering([("cox", 1), ("fiesta", 1)])), (bo, wishing(["cox"]))], () => {
+    list = post_wood(log_in("ann"), bo, ["fiesta", "fiesta"])
     expect list.json_at("sticks") == `{"cox":1}`
       and list.json_at("parcels.0.varieties") == `["cox"]`
-    expect list.json_at("posted.0") == posting(bo, ["fiesta"])
-    expect post("ann", bo, ["fiesta", "cox"]).json_at("posted.0") == posting(bo, ["cox", "fiesta"])
+    expect list.json_at("posted.0") == posted_to(bo, ["fiesta"])
+    expect post_wood(log_in("ann"), bo, ["fiesta", "cox"]).json_at("posted.0")
+      == posted_to(bo, ["cox", "fiesta"])
   })
 }
 
 // ## Short wood
-
-fn supply_path(variety: Str, exchange: Str = "winter") -> Text {
-  "/exchanges/{exchange}/supply/{variety}"
-}
-
-fn sticks_of(count: Int) -> Text { json.object().put("sticks", count).finish() }
-
-fn confirmed(count: Int) -> Text {
-  json.object().put("sticks", count).put("confirm", true).finish()
-}
-
-fn supply(donor: Str, variety: Str, count: Int) -> Reply {
-  log_in(donor).put(supply_path(variety), confirmed(count))
-}
 
 fn is_bad_count(reply: Reply) -> Bool {
   reply.status() == 400 and reply.text_at("field") == "sticks"
@@ -795,30 +618,33 @@ fn is_bad_count(reply: Reply) -> Bool {
 
 test "a supply is from the number posted up to the number offered" with scenarios {
   with_server(() => {
-    open_with(cox_and_fiesta())
-    early = supply("ann", "cox", 1)
+    curator = open_with(two_donors())
+    early = confirm_supply(log_in("ann"), "cox", 1)
     expect early.status() == 409 and early.text_at("error") == "not_dealt"
-    close_and_deal()
+    close_and_deal(curator)
 
-    expect is_bad_count(supply("ann", "cox", 2)) and is_bad_count(supply("ann", "cox", -1))
-    expect supply("ann", "fiesta", 0).status() == 404
-      and supply("curator", "cox", 0).status() == 404
-    expect supply("ann", "cox", 1).body == only_for_bo("cox")
+    expect is_bad_count(confirm_supply(log_in("ann"), "cox", 2))
+      and is_bad_count(confirm_supply(log_in("ann"), "cox", -1))
+    expect confirm_supply(log_in("ann"), "fiesta", 0).status() == 404
+      and confirm_supply(log_in("curator"), "cox", 0).status() == 404
+    expect confirm_supply(log_in("ann"), "cox", 1).body == only_for_bo("cox")
 
-    _ = post("ann", "bo", ["cox"])
-    expect is_bad_count(supply("ann", "cox", 0)) and supply("ann", "cox", 1).body == cox_posted
+    _ = post_wood(log_in("ann"), "bo", ["cox"])
+    expect is_bad_count(confirm_supply(log_in("ann"), "cox", 0))
+      and confirm_supply(log_in("ann"), "cox", 1).body == cox_posted
 
     // Wood that was posted to a member stays spent when they leave.
     leave("bo")
     wait(1m)
-    expect is_bad_count(supply("ann", "cox", 0)) and supply("ann", "cox", 1).body == nothing_to_pack
+    expect is_bad_count(confirm_supply(log_in("ann"), "cox", 0))
+      and confirm_supply(log_in("ann"), "cox", 1).body == nothing_to_pack
   })
 }
 
 test "a supply that would drop a cutting has to be confirmed, and then the loss stays"
     with scenarios {
-  after_deal([offers("ann", [("cox", 5), ("fiesta", 5)]), wants("bo", ["cox"])], () => {
-    (ann, path) = (log_in("ann"), supply_path("cox"))
+  after_deal([("ann", offering([("cox", 5), ("fiesta", 5)])), ("bo", wishing(["cox"]))], () => {
+    (ann, path) = (log_in("ann"), "/exchanges/winter/supply/cox")
     for body in [`{"sticks":0}`, `{"sticks":0,"confirm":false}`] {
       refusal = ann.put(path, body)
       expect refusal.status() == 409 and refusal.text_at("error") == "would_drop"
@@ -836,31 +662,26 @@ test "a supply that would drop a cutting has to be confirmed, and then the loss 
 }
 
 test "the warning says how many would fall through, and counts those posted" with scenarios {
-  wishers = ["bo", "cy", "di", "eve"].map(name => wants(name, ["falstaff"]))
-  after_deal([offers("ann", [("falstaff", 9)])] + wishers, () => {
-    _ = post("ann", "bo", ["falstaff"])
-    refusal = log_in("ann").put(supply_path("falstaff"), sticks_of(2))
+  wishers = ["bo", "cy", "di", "eve"].map(name => (name, wishing(["falstaff"])))
+  after_deal([("ann", offering([("falstaff", 9)]))] + wishers, () => {
+    _ = post_wood(log_in("ann"), "bo", ["falstaff"])
+    refusal = send_supply(log_in("ann"), "falstaff", 2)
     expect refusal.text_at("message")
       == "2 of the cuttings due from you would fall through, which can't be undone"
   })
 }
 
-fn in_order_of_turn(members: [Str]) -> List<Text> {
-  turns = members.map(name => (log_in(name).get(share_path).int_at("turn"), copy name))
-  turns.sorted().map(((_, name)) => name)
-}
-
 test "the latest turn falls through first, unless its pair is posted" with scenarios {
   is_pair_posted = each(false, true)
-  donors = [offers("ann", [("cox", 2)]), offers("cy", [("fiesta", 2)])]
-  after_deal(donors + [wants("bo", ["cox"]), wants("eve", ["cox"])], () => {
+  donors = [("ann", offering([("cox", 2)])), ("cy", offering([("fiesta", 2)]))]
+  after_deal(donors + [("bo", wishing(["cox"])), ("eve", wishing(["cox"]))], () => {
     [earlier, later] = in_order_of_turn(["bo", "eve"]) else panic("there are two")
-    if is_pair_posted { _ = post("cy", later, ["fiesta"]) }
+    if is_pair_posted { _ = post_wood(log_in("cy"), later, ["fiesta"]) }
     (keeper, loser) = if is_pair_posted { (later, earlier) } else { (earlier, later) }
 
     // The loss stays, even if the wood turns up again.
     for count in [1, 2] {
-      list = supply("ann", "cox", count)
+      list = confirm_supply(log_in("ann"), "cox", count)
       expect list.json_at("sticks") == `{"cox":1}` and list.text_at("parcels.0.recipient") == keeper
       expect share_of(loser) == "cox:lost:ann +fiesta:withheld:cy"
       expect share_of(keeper)
@@ -871,24 +692,15 @@ test "the latest turn falls through first, unless its pair is posted" with scena
 
 // ## Replacements
 
-fn leave_and_wait(name: Str) {
-  leave(name)
-  wait(1s)
-}
-
-fn with_more_cox() -> List<(Text, Entry)> {
-  [offers("ann", [("cox", 3)]), offers("di", [("cox", 2)])] + cox_and_fiesta()[1..]
-}
-
 test "a cutting that falls through passes to another donor" with scenarios {
   does_ann_leave = each(false, true)
-  after_deal(with_more_cox(), () => {
-    expect supply("ann", "cox", 1).body == only_for_bo("cox")
+  after_deal(with_spare_cox(), () => {
+    expect confirm_supply(log_in("ann"), "cox", 1).body == only_for_bo("cox")
     expect share_of("bo") == "cox:due:ann +fiesta:due:cy"
     if does_ann_leave {
       leave_and_wait("ann")
     } else {
-      expect supply("ann", "cox", 0).body == nothing_to_pack
+      expect confirm_supply(log_in("ann"), "cox", 0).body == nothing_to_pack
       expect log_in("ann").get(entry_path).int_at("offers.cox") == 3
     }
 
@@ -899,29 +711,23 @@ test "a cutting that falls through passes to another donor" with scenarios {
 
 test "nothing is replaced from 60 days after closing" with scenarios {
   is_late = each(false, true)
-  after_deal(with_more_cox(), () => {
+  after_deal(with_spare_cox(), () => {
     move_clock(60 * day - if is_late { 0s } else { 1m })
-    _ = supply("ann", "cox", 0)
+    _ = confirm_supply(log_in("ann"), "cox", 0)
     expect share_of("bo")
       == if is_late { "cox:lost:ann +fiesta:withheld:cy" } else { "cox:due:di +fiesta:due:cy" }
   })
 }
 
 test "a replacement isn't the member's own wood" with scenarios {
-  donors = [offers("ann", [("cox", 3)]), offers("cy", [("fiesta", 1)])]
-  after_deal(donors + [wants("bo", ["cox"], [("cox", 2)])], () => {
-    _ = supply("ann", "cox", 0)
-    expect share_of("bo") == "cox:lost:ann +fiesta:withheld:cy"
-  })
-}
-
-fn falstaff_for_two(from_ann: Sticks) -> List<(Text, Entry)> {
-  [
-    offers("ann", [("falstaff", from_ann)]),
-    offers("di", [("falstaff", 1)]),
-    wants("bo", ["falstaff"]),
-    wants("eve", ["falstaff"]),
-  ]
+  donors = [("ann", offering([("cox", 3)])), ("cy", offering([("fiesta", 1)]))]
+  after_deal(
+    donors + [("bo", Entry { ..wishing(["cox"]), offers: Map.of_pairs([("cox", 2)]) })],
+    () => {
+      _ = confirm_supply(log_in("ann"), "cox", 0)
+      expect share_of("bo") == "cox:lost:ann +fiesta:withheld:cy"
+    },
+  )
 }
 
 test "a leaver's wood is spare again, unless it was posted to them" with scenarios {
@@ -931,7 +737,10 @@ test "a leaver's wood is spare again, unless it was posted to them" with scenari
       log_in(name).get(share_path).text_at("cuttings.0.donor")
     }) else panic("there are two")
 
-    if is_posted { expect post(for_eve, "eve", ["falstaff"]).status() == 200 }
+    if is_posted {
+      expect post_wood(log_in(for_eve), "eve", ["falstaff"]).status() == 200
+    }
+
     leave("eve")
     leave_and_wait(for_bo)
     expect share_of("bo") == if is_posted { "falstaff:lost:null" } else { "falstaff:due:{for_eve}" }
@@ -941,8 +750,8 @@ test "a leaver's wood is spare again, unless it was posted to them" with scenari
 }
 
 test "a replacement that would be withheld at once isn't made" with scenarios {
-  donors = [offers("ann", [("cox", 2), ("fiesta", 1)]), offers("di", [("cox", 1)])]
-  after_deal(donors + [wants("bo", ["cox"])], () => {
+  donors = [("ann", offering([("cox", 2), ("fiesta", 1)])), ("di", offering([("cox", 1)]))]
+  after_deal(donors + [("bo", wishing(["cox"]))], () => {
     expect share_of("bo") == "cox:due:ann +fiesta:due:ann"
     leave_and_wait("ann")
     expect share_of("bo") == "cox:lost:null +fiesta:lost:null"
@@ -961,22 +770,22 @@ test "the last spare stick goes to the earlier turn" with scenarios {
 
 test "a partner that can't be passed on is swapped for another variety" with scenarios {
   donors = [
-    offers("ann", [("cox", 1)]),
-    offers("cy", [("fiesta", 3)]),
-    offers("di", [("bramley", 5), ("gala", 2), ("discovery", 1)]),
+    ("ann", offering([("cox", 1)])),
+    ("cy", offering([("fiesta", 3)])),
+    ("di", offering([("bramley", 5), ("gala", 2), ("discovery", 1)])),
   ]
 
-  after_deal(donors + [wants("bo", ["cox"])], () => {
+  after_deal(donors + [("bo", wishing(["cox"]))], () => {
     expect share_of("bo") == "cox:due:ann +fiesta:due:cy"
     leave_and_wait("cy")
     expect share_of("bo") == "cox:due:ann +gala/fiesta:due:di"
     expect log_in("bo").get(share_path).text_at("cuttings.1.partner_of") == "cox"
     expect packing_list_of("di") == only_for_bo("gala")
 
-    expect supply("di", "gala", 0).body == only_for_bo("discovery")
+    expect confirm_supply(log_in("di"), "gala", 0).body == only_for_bo("discovery")
     expect share_of("bo") == "cox:due:ann +discovery/fiesta:due:di"
     for (variety, count) in [("discovery", 0), ("gala", 2)] {
-      expect supply("di", variety, count).body == nothing_to_pack
+      expect confirm_supply(log_in("di"), variety, count).body == nothing_to_pack
       expect share_of("bo") == "cox:withheld:ann +discovery/fiesta:lost:di"
     }
   })
@@ -984,20 +793,9 @@ test "a partner that can't be passed on is swapped for another variety" with sce
 
 // ## Silent donors
 
-fn naming(donor: Str) -> Text { json.object().put("donor", donor).finish() }
-
-fn release(client: TestClient, donor: Str, exchange: Str = "winter") -> Reply {
-  client.post("/exchanges/{exchange}/release", naming(donor))
-}
-
-fn release_as_curator(donor: Str) {
-  reply = release(log_in("curator"), donor)
-  expect reply.status() == 204 and reply.body == ""
-}
-
 test "a released donor's cutting passes on, and doesn't go back to them" with scenarios {
-  after_deal(with_more_cox(), () => {
-    _ = post("cy", "bo", ["fiesta"])
+  after_deal(with_spare_cox(), () => {
+    _ = post_wood(log_in("cy"), "bo", ["fiesta"])
     release_as_curator("ann")
     for _ in 0..2 {
       expect share_of("bo") == "cox:due:di +fiesta:posted:cy"
@@ -1007,14 +805,14 @@ test "a released donor's cutting passes on, and doesn't go back to them" with sc
       start([])
     }
 
-    expect supply("di", "cox", 0).status() == 200
+    expect confirm_supply(log_in("di"), "cox", 0).status() == 200
     expect share_of("bo") == "cox:lost:di +fiesta:posted:cy:stranded"
   })
 }
 
 test "a release replaces nothing from 60 days after closing" with scenarios {
-  after_deal(with_more_cox(), () => {
-    _ = post("cy", "bo", ["fiesta"])
+  after_deal(with_spare_cox(), () => {
+    _ = post_wood(log_in("cy"), "bo", ["fiesta"])
     move_clock(60 * day)
     release_as_curator("ann")
     expect share_of("bo") == "cox:lost:ann +fiesta:posted:cy:stranded"
@@ -1023,8 +821,8 @@ test "a release replaces nothing from 60 days after closing" with scenarios {
 }
 
 test "a release leaves what's posted" with scenarios {
-  after_deal(with_more_cox(), () => {
-    _ = (post("cy", "bo", ["fiesta"]), post("ann", "bo", ["cox"]))
+  after_deal(with_spare_cox(), () => {
+    _ = (post_wood(log_in("cy"), "bo", ["fiesta"]), post_wood(log_in("ann"), "bo", ["cox"]))
     release_as_curator("ann")
     expect share_of("bo") == "cox:posted:ann +fiesta:posted:cy"
     expect packing_list_of("ann") == cox_posted
@@ -1034,15 +832,14 @@ test "a release leaves what's posted" with scenarios {
 test "only the curator releases, after the deal, and the answer is the same for anyone"
     with scenarios {
   with_server(() => {
-    open_with(with_more_cox())
-    (curator, _) = (log_in("curator"), sign_up("eve"))
-    early = release(curator, "ann")
+    (curator, _) = (open_with(with_spare_cox()), sign_up("eve"))
+    early = send_release(curator, "ann")
     expect early.status() == 409 and early.text_at("error") == "not_dealt"
-    close_and_deal()
+    close_and_deal(curator)
 
-    expect release(log_in("bo"), "ann").status() == 403
-    expect release(anonymous(), "ann").status() == 401
-    expect release(curator, "ann", "summer").status() == 404
+    expect send_release(log_in("bo"), "ann").status() == 403
+    expect send_release(anonymous(), "ann").status() == 401
+    expect send_release(curator, "ann", "summer").status() == 404
     for name in ["bo", "eve", "zed", "curator", ""] { release_as_curator(name) }
     expect share_of("bo") == "cox:due:ann +fiesta:due:cy"
 
@@ -1054,26 +851,29 @@ test "only the curator releases, after the deal, and the answer is the same for 
 }
 
 test "on a full disk too, a release gets the same answer for anyone" with scenarios {
-  after_deal(with_more_cox(), () => {
+  after_deal(with_spare_cox(), () => {
     curator = log_in("curator")
     set_disk_fault(:full)
-    expect release(curator, each("ann", "bo", "zed")).status() == 507
+    expect send_release(curator, each("ann", "bo", "zed")).status() == 507
   })
 }
 
 test "a released donor keeps their entry and share, and may raise a supply again" with scenarios {
   ann = each("ann", "ann@example.com")
-  others = [offers("di", [("falstaff", 2)]), wants("bo", ["falstaff"])]
-  after_deal([wants(ann, ["falstaff"], [("falstaff", 3)])] + others, () => {
-    entry = log_in(ann).get(entry_path).body
-    release_as_curator(ann)
-    expect log_in(ann).get(entry_path).body == entry
-    expect share_of(ann) == "falstaff:due:di" and share_of("bo") == "falstaff:due:di"
+  others = [("di", offering([("falstaff", 2)])), ("bo", wishing(["falstaff"]))]
+  after_deal(
+    [(ann, Entry { ..wishing(["falstaff"]), offers: Map.of_pairs([("falstaff", 3)]) })] + others,
+    () => {
+      entry = log_in(ann).get(entry_path).body
+      release_as_curator(ann)
+      expect log_in(ann).get(entry_path).body == entry
+      expect share_of(ann) == "falstaff:due:di" and share_of("bo") == "falstaff:due:di"
 
-    expect log_in(ann).put(supply_path("falstaff"), sticks_of(1)).body == nothing_to_pack
-    _ = supply("di", "falstaff", 0)
-    expect share_of("bo") == "falstaff:due:{ann}"
-  })
+      expect send_supply(log_in(ann), "falstaff", 1).body == nothing_to_pack
+      _ = confirm_supply(log_in("di"), "falstaff", 0)
+      expect share_of("bo") == "falstaff:due:{ann}"
+    },
+  )
 }
 
 // ## Wood that a mending frees
@@ -1081,30 +881,25 @@ test "a released donor keeps their entry and share, and may raise a supply again
 // Bo, Eve and their donors enter one exchange after another, until Bo draws a turn before Eve's,
 // and Cy before Di's. Returns that exchange.
 fn deal_cys_cox_to(bo: Entry) -> Text {
-  entries = [
+  entrants: List<Entrant> = [
     ("bo", bo),
-    wants("eve", ["cox"]),
-    offers("cy", [("cox", 1), ("fiesta", 1)]),
-    offers("di", [("cox", 1)]),
-    offers("ann", [("sundowner", 1)]),
+    ("eve", wishing(["cox"])),
+    ("cy", offering([("cox", 1), ("fiesta", 1)])),
+    ("di", offering([("cox", 1)])),
+    ("ann", offering([("tender", 1)])),
   ]
 
-  open_with([])
-  (curator, clients) = (log_in("curator"), entries.map(((name, _)) => sign_up(name)))
-  _ = curator.put("/varieties/sundowner", json.encode(Variety {
-    ..apple(120, 130),
-    coldest_zone: 8,
-  }))
-
+  curator = log_in("curator")
+  save_samples(curator, ["cox", "fiesta", "gala", "tender"])
+  clients = entrants.map(((name, _)) => sign_up(name))
   for draw in 0..100 {
-    path = "/exchanges/draw-{draw}"
-    _ = curator.put(path, `{"closes_at":"2027-03-02T09:00:00Z"}`)
-    for i, client in clients { _ = client.put("{path}/entry", json.encode(entries[i].1)) }
+    exchange = "draw-{draw}"
+    open_exchange(curator, exchange)
+    for i, client in clients { _ = enter(client, entrants[i].1, exchange) }
 
-    _ = curator.post("{path}/close", "")
-    expect becomes_true(1m, () => clients[0].get("{path}/share").status() == 200)
-    turns = clients.map(client => client.get("{path}/share").int_at("turn"))
-    if turns[0] < turns[1] and turns[2] < turns[3] { return "draw-{draw}" }
+    close_and_deal(curator, exchange)
+    turns = clients.map(client => read_share(client, exchange).turn)
+    if turns[0] < turns[1] and turns[2] < turns[3] { return exchange }
   }
 
   panic("one draw in four will do")
@@ -1113,15 +908,11 @@ fn deal_cys_cox_to(bo: Entry) -> Text {
 test "a lost cutting gets the stick that a later share frees" with scenarios {
   does_cy_leave = each(true, false)
   with_server(() => {
-    exchange = deal_cys_cox_to(Entry { ..wants("bo", ["cox"]).1, trees: [:variety("gala")] })
+    exchange = deal_cys_cox_to(wishing(["cox"], :variety("gala")))
     expect share_of("bo", exchange) == "cox:due:cy"
     expect share_of("eve", exchange) == "cox:due:di +fiesta:due:cy"
 
-    if does_cy_leave {
-      leave_and_wait("cy")
-    } else {
-      _ = release(log_in("curator"), "cy", exchange)
-    }
+    if does_cy_leave { leave_and_wait("cy") } else { release_as_curator("cy", exchange) }
 
     expect share_of("bo", exchange) == "cox:due:di"
     expect share_of("eve", exchange)
@@ -1132,12 +923,12 @@ test "a lost cutting gets the stick that a later share frees" with scenarios {
 
 test "what a mending withheld is due again once it has freed the pair's stick" with scenarios {
   with_server(() => {
-    exchange = deal_cys_cox_to(Entry { ..wants("bo", ["cox", "sundowner"]).1, zone: 8 })
-    expect share_of("bo", exchange) == "cox:due:cy +sundowner:due:ann"
+    exchange = deal_cys_cox_to(Entry { ..wishing(["cox", "tender"]), zone: 8 })
+    expect share_of("bo", exchange) == "cox:due:cy +tender:due:ann"
 
     leave_and_wait("cy")
-    expect share_of("bo", exchange) == "cox:due:di +sundowner:due:ann"
-    expect packing_list_of("ann", exchange) == only_for_bo("sundowner")
+    expect share_of("bo", exchange) == "cox:due:di +tender:due:ann"
+    expect packing_list_of("ann", exchange) == only_for_bo("tender")
     expect share_of("eve", exchange) == "cox:withheld:di +fiesta:lost:null"
   })
 }
@@ -1146,47 +937,48 @@ test "what a mending withheld is due again once it has freed the pair's stick" w
 
 // Bo's one tree is a coxx, which the curator deletes once everyone has entered. Returns the
 // curator.
-fn delete_bos_tree(wanted: [Name], donors: [(Text, Entry)]) -> TestClient {
-  curator = log_in("curator")
-  _ = curator.put("/varieties/coxx", json.encode(apple(120, 130)))
-  open_with(donors + [("bo", Entry { ..wants("bo", wanted).1, trees: [:variety("coxx")] })])
+fn delete_bos_tree(wanted: [Name], donors: [Entrant]) -> TestClient {
+  curator = open_with(donors + [("bo", wishing(wanted, :variety("coxx")))])
   expect curator.delete("/varieties/coxx").status() == 204
   curator
 }
 
 test "a tree whose variety was deleted takes grafts, but nothing else of it counts" with scenarios {
   with_server(() => {
-    _ = delete_bos_tree(["falstaff", "coxx"], [offers("ann", [("falstaff", 1), ("coxx", 1)])])
+    curator =
+      delete_bos_tree(["falstaff", "coxx"], [("ann", offering([("falstaff", 1), ("coxx", 1)]))])
     kill()
     start([])
     bo = log_in("bo")
     refusal = bo.put(entry_path, bo.get(entry_path).body)
     expect refusal.text_at("error") == "unlisted" and refusal.text_at("field") == "trees[0]"
 
-    close_and_deal()
+    close_and_deal(curator)
     expect share_of("bo") == "falstaff:due:ann" and misses_of("bo") == "coxx:unlisted"
     expect bo.get(entry_path).json_at("trees") == `[{"variety":"coxx"}]`
   })
 }
 
-fn gala_and_partners() -> List<(Text, Entry)> {
-  [offers("ann", [("gala", 1)]), offers("cy", [("fiesta", 3)]), offers("di", [("discovery", 1)])]
+fn gala_and_partners() -> List<Entrant> {
+  [
+    ("ann", offering([("gala", 1)])),
+    ("cy", offering([("fiesta", 3)])),
+    ("di", offering([("discovery", 1)])),
+  ]
 }
 
 test "a tree whose variety was deleted pollinates nothing, and takes a swap" with scenarios {
   is_saved_after_the_deal = each(false, true)
   with_server(() => {
     curator = delete_bos_tree(["gala"], gala_and_partners())
-    close_and_deal()
+    close_and_deal(curator)
     expect share_of("bo") == "gala:due:ann +fiesta:due:cy"
 
-    if is_saved_after_the_deal {
-      _ = curator.put("/varieties/coxx", json.encode(fruit("cherry")))
-    }
+    if is_saved_after_the_deal { _ = save_variety(curator, "coxx", fruit("cherry")) }
 
     leave_and_wait("cy")
     expect share_of("bo") == "gala:due:ann +discovery/fiesta:due:di"
-    _ = post("ann", "bo", ["gala"])
+    _ = post_wood(log_in("ann"), "bo", ["gala"])
     expect share_of("bo") == "gala:posted:ann +discovery/fiesta:due:di"
   })
 }
@@ -1194,16 +986,16 @@ test "a tree whose variety was deleted pollinates nothing, and takes a swap" wit
 test "a tree whose variety was deleted counts even before a leaver's share is mended"
     with scenarios {
   with_server(() => {
-    _ = delete_bos_tree(
+    curator = delete_bos_tree(
       ["gala", "fiesta", "bramley"],
-      [offers("ann", [("gala", 1), ("fiesta", 1)]), offers("cy", [("bramley", 1)])],
+      [("ann", offering([("gala", 1), ("fiesta", 1)])), ("cy", offering([("bramley", 1)]))],
     )
 
-    close_and_deal()
+    close_and_deal(curator)
     (ann, bo, cy) = (log_in("ann"), log_in("bo"), log_in("cy"))
     set_disk_fault(:slow(500ms))
     expect cy.delete("/me").status() == 204
-    expect statuses_for(bo) == "gala:due fiesta:due bramley:lost"
+    expect read_share(bo).described() == "gala:due:ann +fiesta:due:ann bramley:lost:null"
     expect ann.get(packing_path).json_at("sticks") == `{"fiesta":1,"gala":1}`
   })
 }
@@ -1211,8 +1003,8 @@ test "a tree whose variety was deleted counts even before a leaver's share is me
 test "a variety that's saved again before closing counts again" with scenarios {
   with_server(() => {
     curator = delete_bos_tree(["gala"], gala_and_partners())
-    _ = curator.put("/varieties/coxx", json.encode(apple(120, 130)))
-    close_and_deal()
+    save_samples(curator, ["coxx"])
+    close_and_deal(curator)
     expect share_of("bo") == "gala:due:ann"
   })
 }
@@ -1225,46 +1017,39 @@ test "whatever the curator saves or deletes, a tree takes grafts of its last spe
   var rng = random.new(seed)
   species: List<Name> = ["apple", "pear", "plum"]
   trees: List<Name> = ["a", "b", "c"]
-  of_species = species.map(name => json.encode(Variety {
-    ..apple(120, 130),
-    species: name,
-    grafts_onto: [name],
-    is_self_fertile: true,
-  }))
+  of_species = species.map(name => Variety { ..fruit(name), is_self_fertile: true })
 
   with_server(() => {
     (curator, ann, bo) = (log_in("curator"), sign_up("ann"), sign_up("bo"))
     var last_had = Map<Name, Name>()
     for i, tree in trees {
-      _ = curator.put("/varieties/{species[i]}", of_species[i])
-      _ = curator.put("/varieties/{tree}", of_species[i])
+      _ = save_variety(curator, species[i], of_species[i])
+      _ = save_variety(curator, tree, of_species[i])
       last_had[tree] = species[i]
     }
 
-    paths = ["/exchanges/winter", "/exchanges/winter-2"]
-    grown = paths.map(_ => rng.sample(trees, rng.between(1, 2)))
-    for i, path in paths {
-      _ = curator.put(path, `{"closes_at":"2027-03-02T09:00:00Z"}`)
-      _ = ann.put("{path}/entry", json.encode(one_each_from_ann(species).1))
-      entry = Entry { ..wants("bo", species).1, trees: grown[i].map(name => :variety(name)) }
-      expect bo.put("{path}/entry", json.encode(entry)).status() == 200
+    exchanges = ["winter", "winter-2"]
+    grown = exchanges.map(_ => rng.sample(trees, rng.between(1, 2)))
+    for i, exchange in exchanges {
+      open_exchange(curator, exchange)
+      _ = enter(ann, offering_one_each(species), exchange)
+      entry = Entry { ..wishing(species), trees: grown[i].map(name => :variety(name)) }
+      expect enter(bo, entry, exchange).status() == 200
     }
 
-    for i, path in paths {
+    for i, exchange in exchanges {
       for _ in 0..rng.below(8) {
         (tree, kind) = (trees[rng.below(3)], rng.below(3))
         if rng.chance(0.6) {
           _ = curator.delete("/varieties/{tree}")
         } else {
-          expect curator.put("/varieties/{tree}", of_species[kind]).status() == 200
+          expect save_variety(curator, tree, of_species[kind]).status() == 200
           last_had[tree] = species[kind]
         }
       }
 
-      _ = curator.post("{path}/close", "")
-      expect becomes_true(1m, () => bo.get("{path}/share").status() == 200)
-      share = json.decode_strict<SeenShare>(bo.get("{path}/share").body)
-      expect share.cuttings.map(cutting => cutting.variety)
+      close_and_deal(curator, exchange)
+      expect read_share(bo, exchange).cuttings.map(cutting => cutting.variety)
         == species.filter(name => grown[i].any(tree => last_had[tree] == name))
     }
   })
@@ -1272,44 +1057,14 @@ test "whatever the curator saves or deletes, a tree takes grafts of its last spe
 
 // ## Room
 
-// Deals among apples, and one pear. Three are self-fertile, and blossom after the others.
-fn after_deal_for_room(entries: [(Text, Entry)], scenario: fn()) {
-  early = Variety { ..apple(120, 130), coldest_zone: 5 }
-  late = Variety { ..apple(140, 150), coldest_zone: 5, is_self_fertile: true }
-  with_server(() => {
-    curator = log_in("curator")
-    for (varieties, variety) in [
-      ("cox fiesta gala", early),
-      ("falstaff greensleeves scrumptious", late),
-      ("sundowner", Variety { ..early, coldest_zone: 8 }),
-      ("comice", Variety { ..early, species: "pear", grafts_onto: ["pear"] }),
-    ] {
-      for name in varieties.words() { _ = curator.put("/varieties/{name}", json.encode(variety)) }
-    }
-
-    open_and_enter(curator, entries)
-    close_and_deal()
-    scenario()
-  })
-}
-
-fn bo_wants(wanted: [Name], max_cuttings: MaxCuttings?) -> (Text, Entry) {
-  ("bo", Entry { ..wants("bo", wanted).1, max_cuttings })
-}
-
-fn one_each_from_ann(offered: [Name]) -> (Text, Entry) {
-  offers("ann", offered.map(name => (name, 1)))
-}
-
-fn misses_of(name: Str) -> Text {
-  share = json.decode_strict<SeenShare>(log_in(name).get(share_path).body)
-  share.missed.map(miss => "{miss.variety}:{miss.reason.name}").join(" ")
+fn bo_wants(wanted: [Name], max_cuttings: MaxCuttings?) -> Entrant {
+  ("bo", Entry { ..wishing(wanted), max_cuttings })
 }
 
 test "a member is dealt no more than they have room for" with scenarios {
   limit: MaxCuttings? = each(some(2), some(3), some(100), none)
   wanted: List<Name> = ["scrumptious", "falstaff", "greensleeves"]
-  after_deal_for_room([one_each_from_ann(wanted), bo_wants(wanted, limit)], () => {
+  after_deal([("ann", offering_one_each(wanted)), bo_wants(wanted, limit)], () => {
     kill()
     start([])
     sticks = log_in("ann").get(packing_path).json_at("sticks")
@@ -1329,8 +1084,8 @@ test "a member is dealt no more than they have room for" with scenarios {
 // deal.tests tries both orders of turns.
 test "the wood that a full member leaves goes to another" with scenarios {
   wanted: List<Name> = ["falstaff", "greensleeves"]
-  ann = offers("ann", [("falstaff", 2), ("greensleeves", 1)])
-  after_deal_for_room([ann, bo_wants(wanted, 1), wants("eve", wanted)], () => {
+  ann = ("ann", offering([("falstaff", 2), ("greensleeves", 1)]))
+  after_deal([ann, bo_wants(wanted, 1), ("eve", wishing(wanted))], () => {
     expect share_of("eve") == "falstaff:due:ann greensleeves:due:ann" and misses_of("eve") == ""
     expect share_of("bo") == "falstaff:due:ann" and misses_of("bo") == "greensleeves:no_room"
   })
@@ -1338,38 +1093,39 @@ test "the wood that a full member leaves goes to another" with scenarios {
 
 test "a miss keeps its reason if more room wouldn't have helped" with scenarios {
   limit: MaxCuttings = each(1, 5)
-  ann = one_each_from_ann(["falstaff", "greensleeves", "sundowner", "comice"])
-  bo = bo_wants(["sundowner", "scrumptious", "falstaff", "comice", "greensleeves"], limit)
-  after_deal_for_room([ann, bo], () => {
+  ann = ("ann", offering_one_each(["falstaff", "greensleeves", "tender", "comice"]))
+  bo = bo_wants(["tender", "scrumptious", "falstaff", "comice", "greensleeves"], limit)
+  after_deal([ann, bo], () => {
     if limit == 1 {
       expect share_of("bo") == "falstaff:due:ann"
       expect misses_of("bo")
-        == "sundowner:too_cold scrumptious:no_room comice:incompatible greensleeves:no_room"
+        == "tender:too_cold scrumptious:no_room comice:incompatible greensleeves:no_room"
     } else {
       expect share_of("bo") == "falstaff:due:ann greensleeves:due:ann"
-      expect misses_of("bo") == "sundowner:too_cold scrumptious:no_wood comice:incompatible"
+      expect misses_of("bo") == "tender:too_cold scrumptious:no_wood comice:incompatible"
     }
   })
 }
 
 test "a partner takes up room, and a full member's partner is still swapped" with scenarios {
   donors = [
-    one_each_from_ann(["cox", "falstaff"]),
-    offers("cy", [("fiesta", 3)]),
-    offers("di", [("gala", 1)]),
+    ("ann", offering_one_each(["cox", "greensleeves"])),
+    ("cy", offering([("fiesta", 3)])),
+    ("di", offering([("gala", 1)])),
   ]
 
-  after_deal_for_room(donors + [bo_wants(["cox", "falstaff"], 2)], () => {
-    expect share_of("bo") == "cox:due:ann +fiesta:due:cy" and misses_of("bo") == "falstaff:no_room"
+  after_deal(donors + [bo_wants(["cox", "greensleeves"], 2)], () => {
+    expect share_of("bo") == "cox:due:ann +fiesta:due:cy"
+      and misses_of("bo") == "greensleeves:no_room"
     leave_and_wait("cy")
     expect share_of("bo") == "cox:due:ann +gala/fiesta:due:di"
-    expect misses_of("bo") == "falstaff:no_room"
+    expect misses_of("bo") == "greensleeves:no_room"
   })
 }
 
 test "a swap may be a wish that there was no room for" with scenarios {
-  donors = [one_each_from_ann(["cox", "gala"]), offers("cy", [("fiesta", 1)])]
-  after_deal_for_room(donors + [bo_wants(["cox", "fiesta", "gala"], 2)], () => {
+  donors = [("ann", offering_one_each(["cox", "gala"])), ("cy", offering([("fiesta", 1)]))]
+  after_deal(donors + [bo_wants(["cox", "fiesta", "gala"], 2)], () => {
     expect share_of("bo") == "cox:due:ann +fiesta:due:cy" and misses_of("bo") == "gala:no_room"
     leave_and_wait("cy")
     expect share_of("bo") == "cox:due:ann +gala/fiesta:due:ann" and misses_of("bo") == ""
@@ -1378,9 +1134,9 @@ test "a swap may be a wish that there was no room for" with scenarios {
 
 test "a lost cutting doesn't make room for a missed wish" with scenarios {
   wanted: List<Name> = ["falstaff", "greensleeves"]
-  after_deal_for_room([one_each_from_ann(wanted), bo_wants(wanted, 1)], () => {
+  after_deal([("ann", offering_one_each(wanted)), bo_wants(wanted, 1)], () => {
     expect share_of("bo") == "falstaff:due:ann"
-    expect supply("ann", "falstaff", 0).body == nothing_to_pack
+    expect confirm_supply(log_in("ann"), "falstaff", 0).body == nothing_to_pack
     expect share_of("bo") == "falstaff:lost:ann" and misses_of("bo") == "greensleeves:no_room"
   })
 }
@@ -1388,7 +1144,7 @@ test "a lost cutting doesn't make room for a missed wish" with scenarios {
 // ## Crashes and races after the deal
 
 test "whatever fails as a donor leaves, their cutting is replaced" with scenarios {
-  after_deal(with_more_cox(), () => {
+  after_deal(with_spare_cox(), () => {
     ann = log_in("ann")
     simulate(() => {
       _ = ann.delete("/me")
@@ -1403,11 +1159,11 @@ test "whatever fails as a donor leaves, their cutting is replaced" with scenario
 }
 
 test "until a leaver's cutting is replaced, its pair isn't sent" with scenarios {
-  after_deal(with_more_cox(), () => {
+  after_deal(with_spare_cox(), () => {
     (ann, bo, cy) = (log_in("ann"), log_in("bo"), log_in("cy"))
     set_disk_fault(:slow(500ms))
     expect ann.delete("/me").status() == 204
-    expect statuses_for(bo) == "cox:lost fiesta:withheld"
+    expect read_share(bo).described() == "cox:lost:null +fiesta:withheld:cy"
     expect cy.get(packing_path).body == nothing_to_pack
 
     power_loss()
@@ -1418,13 +1174,13 @@ test "until a leaver's cutting is replaced, its pair isn't sent" with scenarios 
 }
 
 test "a cutting that's posted as its donor runs short is sent once" with scenarios {
-  after_deal(with_more_cox(), () => {
+  after_deal(with_spare_cox(), () => {
     ann = log_in("ann")
     (posted, counted) = simulate(
       only: [],
       () => tasks.all(
-        () => ann.post("/exchanges/winter/posted", posting("bo", ["cox"])).status(),
-        () => ann.put(supply_path("cox"), confirmed(0)).status(),
+        () => post_wood(ann, "bo", ["cox"]).status(),
+        () => confirm_supply(ann, "cox", 0).status(),
       ),
     )
 
@@ -1438,13 +1194,13 @@ test "a cutting that's posted as its donor runs short is sent once" with scenari
 }
 
 test "a cutting that's posted as its donor is released is sent once" with scenarios {
-  after_deal(with_more_cox(), () => {
+  after_deal(with_spare_cox(), () => {
     (ann, curator) = (log_in("ann"), log_in("curator"))
     (posted, released) = simulate(
       only: [],
       () => tasks.all(
-        () => ann.post("/exchanges/winter/posted", posting("bo", ["cox"])).status(),
-        () => release(curator, "ann").status(),
+        () => post_wood(ann, "bo", ["cox"]).status(),
+        () => send_release(curator, "ann").status(),
       ),
     )
 
@@ -1458,14 +1214,11 @@ test "a cutting that's posted as its donor is released is sent once" with scenar
 }
 
 test "when two donors drop out at once, the last spare stick goes to one member" with scenarios {
-  after_deal(falstaff_for_two(1) + [offers("cy", [("falstaff", 1)])], () => {
+  after_deal(falstaff_for_two(1) + [("cy", offering([("falstaff", 1)]))], () => {
     donors = ["ann", "cy", "di"].sorted_by(name => packing_list_of(name) == nothing_to_pack)
     (short, leaver) = (log_in(donors[0]), log_in(donors[1]))
     simulate(only: [], () => {
-      _ = tasks.all(
-        () => short.put(supply_path("falstaff"), confirmed(0)),
-        () => leaver.delete("/me"),
-      )
+      _ = tasks.all(() => confirm_supply(short, "falstaff", 0), () => leaver.delete("/me"))
       wait(1s)
     })
 
@@ -1480,18 +1233,7 @@ test "when two donors drop out at once, the last spare stick goes to one member"
 
 data Player { client: TestClient, entry: Entry }
 
-data SeenCutting {
-  variety: Name,
-  donor: Text?,
-  partner_of: Name?,
-  replaces: Name?,
-  status: Text,
-  stranded: Bool,
-}
-
-data SeenShare is Json { turn: Int, cuttings: List<SeenCutting>, missed: List<Miss> }
 data SeenParcel { recipient: Text, ship_to: Text, varieties: List<Name> }
-data SeenPosted is Json { recipient: Text, varieties: List<Name> }
 
 data SeenList is Json {
   sticks: Map<Name, Int>,
@@ -1500,7 +1242,7 @@ data SeenList is Json {
 }
 
 // `players` are in the order of turns.
-fn expect_plain_results(path: Str, players: [Player], club: Club) {
+fn expect_plain_results(exchange: Str, players: [Player], club: Club) {
   for place in club.present() {
     (player, share) = (players[place], club.shares[place])
     cuttings = share.cuttings.map(cutting => {
@@ -1515,10 +1257,11 @@ fn expect_plain_results(path: Str, players: [Player], club: Club) {
       }
     })
 
-    expect json.decode_strict<SeenShare>(player.client.get("{path}/share").body)
+    expect read_share(player.client, exchange)
       == SeenShare { turn: place + 1, cuttings, missed: share.missed }
 
-    list = json.decode_strict<SeenList>(player.client.get("{path}/packing-list").body)
+    list =
+      json.decode_strict<SeenList>(player.client.get("/exchanges/{exchange}/packing-list").body)
     expect list == plain_packing_list(players, club, place)
     expect list.sticks.all((name, sticks) => sticks <= (player.entry.offers.get(name) else 0))
   }
@@ -1551,7 +1294,7 @@ fn plain_packing_list(players: [Player], club: Club, donor: Int) -> SeenList {
 fn carry_on(
   edit rng: random.Rng,
   curator: TestClient,
-  path: Str,
+  exchange: Str,
   players: [Player],
   edit club: Club,
 ) {
@@ -1560,39 +1303,37 @@ fn carry_on(
     step = club.draw_step(edit rng)
     reply = match step {
       :post(donor, to, varieties) =>
-        players[donor].client.post("{path}/posted", posting(players[to].client.name, varieties))
-      :supply(donor, variety, sticks, is_confirmed) => {
-        body = if is_confirmed { confirmed(sticks) } else { sticks_of(sticks) }
-        players[donor].client.put("{path}/supply/{variety}", body)
-      }
-      :release(donor) => curator.post("{path}/release", naming(players[donor].client.name))
+        post_wood(players[donor].client, players[to].client.name, varieties, exchange)
+      :supply(donor, variety, sticks, is_confirmed) =>
+        send_supply(players[donor].client, variety, sticks, is_confirmed, exchange)
+      :release(donor) => send_release(curator, players[donor].client.name, exchange)
       :leave(_) => continue
     }
 
     expect reply.status() == club.take_step(step)
   }
 
-  expect_plain_results(path, players, club)
+  expect_plain_results(exchange, players, club)
 }
 
 // Opens an exchange, and has most of the members enter it at the same time.
 fn enter_at_random(
   edit rng: random.Rng,
   curator: TestClient,
-  path: Str,
+  exchange: Str,
   clients: [TestClient],
 ) -> List<Player> {
-  expect curator.put(path, `{"closes_at":"2027-03-02T09:00:00Z"}`).status() == 200
+  open_exchange(curator, exchange)
   players = clients.filter(_ => rng.chance(0.85)).map(client => Player {
     client,
     entry: maybe_limited(edit rng, Entry {
       ..draw_entry(edit rng),
-      ship_to: "{client.name} at {path}",
+      ship_to: "{client.name} at {exchange}",
     }),
   })
 
   replies =
-    tasks.map(players, player => player.client.put("{path}/entry", json.encode(player.entry)))
+    tasks.map(players, player => send_entry(player.client, json.encode(player.entry), exchange))
   expect replies.all(reply => reply.status() == 200)
   players
 }
@@ -1603,28 +1344,25 @@ fn play_two_exchanges(seed: Int) {
   var rng = random.new(seed)
   curator = log_in("curator")
   catalog: Catalog = Map.of(names[..7], name => (name, draw_variety(edit rng)))
-  for name, variety in catalog { _ = curator.put("/varieties/{name}", json.encode(variety)) }
+  for name, variety in catalog { _ = save_variety(curator, name, variety) }
 
   // This makes every name and species that an entry may draw acceptable, until it's deleted.
-  _ = curator.put("/varieties/deleted", json.encode(Variety {
-    ..apple(1, 9),
-    grafts_onto: ["pear"],
-  }))
+  _ = save_variety(curator, "deleted", Variety { ..apple(1, 9), grafts_onto: ["pear"] })
 
   clients = rng.sample(["ann", "bo", "cy", "dee", "ed", "flo"], 6).map(name => sign_up(name))
-  paths = ["/exchanges/winter", "/exchanges/winter-2"]
-  entrants = paths.map(path => enter_at_random(edit rng, curator, path, clients))
+  exchanges = ["winter", "winter-2"]
+  entrants = exchanges.map(exchange => enter_at_random(edit rng, curator, exchange, clients))
   expect curator.delete("/varieties/deleted").status() == 204
 
   early = clients[1]
   expect early.delete("/me").status() == 204
-  _ = tasks.map(paths, path => curator.post("{path}/close", ""))
-  expect becomes_true(1m, () => curator.get("/exchanges").body.count("dealt") == 2)
+  _ = tasks.map(exchanges, exchange => close(curator, exchange))
+  for exchange in exchanges { wait_for_deal(curator, exchange) }
 
   by_turn = List.filled_by(2, i => {
     entrants[i]
       .filter(player => player.client.name != early.name)
-      .sorted_by(player => player.client.get("{paths[i]}/share").int_at("turn"))
+      .sorted_by(player => read_share(player.client, exchanges[i]).turn)
   })
 
   // The variety that was deleted was an apple.
@@ -1637,13 +1375,13 @@ fn play_two_exchanges(seed: Int) {
     }),
   })))
 
-  for i, path in paths {
-    expect_plain_results(path, by_turn[i], clubs[i])
-    carry_on(edit rng, curator, path, by_turn[i], edit clubs[i])
+  for i, exchange in exchanges {
+    expect_plain_results(exchange, by_turn[i], clubs[i])
+    carry_on(edit rng, curator, exchange, by_turn[i], edit clubs[i])
   }
 
   for name, _ in catalog {
-    expect curator.put("/varieties/{name}", json.encode(draw_variety(edit rng))).status() == 200
+    expect save_variety(curator, name, draw_variety(edit rng)).status() == 200
   }
 
   power_loss()
@@ -1651,13 +1389,13 @@ fn play_two_exchanges(seed: Int) {
   for late in clients[3..5] {
     expect late.delete("/me").status() == 204
     wait(1s)
-    for i, path in paths {
+    for i, exchange in exchanges {
       if by_turn[i].find_where(player => player.client.name == late.name) is some(place) {
         _ = clubs[i].take_step(:leave(place))
       }
 
-      expect_plain_results(path, by_turn[i], clubs[i])
-      carry_on(edit rng, curator, path, by_turn[i], edit clubs[i])
+      expect_plain_results(exchange, by_turn[i], clubs[i])
+      carry_on(edit rng, curator, exchange, by_turn[i], edit clubs[i])
     }
   }
 }
@@ -1675,52 +1413,64 @@ test "shares and packing lists agree with the plain version" (seed: Int) with sc
 fn ask_about(name: Str, outsiders: [TestClient]) {
   for outsider in outsiders {
     for variety in ["rare", "cox"] {
-      _ = outsider.post("/exchanges/winter/posted", posting(name, [variety]))
-      _ = outsider.put(supply_path(variety), confirmed(1))
+      _ = post_wood(outsider, name, [variety])
+      _ = confirm_supply(outsider, variety, 1)
     }
 
-    _ = release(outsider, name)
+    _ = send_release(outsider, name)
   }
 }
 
+// The search varies the requests that it sees, so these are written out. Given other shapes, it may
+// have the curator enter and then close. Their own `turn` then hints at how many entered, as any
+// member's does, which README.md lists as a limit of privacy.
+const donors_entry = `{"ship_to":"ann Farm","zone":6,"offers":{"cox":1,"fiesta":2}}`
+
+const wishers_entry =
+  `{"ship_to":"bo Farm","zone":6,"trees":[{"species":"apple"}],"wishes":[{"variety":"cox"}]}`
+
 test "nobody else can tell that Ann has entered, not even the curator" with scenarios {
-  fields = each(offers_both, wants_cox)
+  secret = each(donors_entry, wishers_entry)
   two_worlds.run(with_server, worlds => {
-    (curator, ann, bo) = (open_exchange(), sign_up("ann"), sign_up("bo"))
-    _ = enter(bo, wants_cox)
-    _ = worlds.secretly(owner: ann, outsiders: [bo, curator, anonymous()], () => enter(ann, fields))
+    (curator, ann, bo) = (open_with([]), sign_up("ann"), sign_up("bo"))
+    _ = send_entry(bo, wishers_entry)
+    _ = worlds.secretly(
+      owner: ann,
+      outsiders: [bo, curator, anonymous()],
+      () => send_entry(ann, secret),
+    )
     ask_about("ann", [bo, curator])
   })
 }
 
 test "a release doesn't tell the curator whether Ann entered, or what she offered" with scenarios {
-  fields = each(offers_both, wants_cox)
+  secret = each(donors_entry, wishers_entry)
   two_worlds.run(with_server, worlds => {
-    (curator, ann, bo) = (open_exchange(), sign_up("ann"), sign_up("bo"))
-    _ = enter(bo, wants_cox)
-    _ = worlds.secretly(owner: ann, outsiders: [curator, anonymous()], () => enter(ann, fields))
-    _ = close(curator)
-    wait_for_deal(curator)
+    (curator, ann, bo) = (open_with([]), sign_up("ann"), sign_up("bo"))
+    _ = send_entry(bo, wishers_entry)
+    _ = worlds.secretly(
+      owner: ann,
+      outsiders: [curator, anonymous()],
+      () => send_entry(ann, secret),
+    )
+    close_and_deal(curator)
     expect curator.delete(entry_path).status() == 409
     ask_about("ann", [curator])
   })
 }
 
-// Bo is dealt Ann's cox and discovery by either of these. They differ in all but his address: his
+// Bo is dealt Ann's cox and fiesta by either of these. They differ in all but his address: his
 // zone, trees, offers, waivers and room, the rank of his wishes, and whether he misses one.
 const plain_entry = `{"ship_to":"bo Farm","zone":6,"trees":[{"species":"apple"}],"offers":{"late":1},"wishes":[{"variety":"cox"}]}`
-const other_entry = `{"ship_to":"bo Farm","zone":9,"trees":[{"variety":"cox"}],"offers":{"late":5,"rare":2},"wishes":[{"variety":"rare"},{"variety":"discovery"},{"variety":"cox","waive":["hardiness"]}],"max_cuttings":2}`
+const other_entry = `{"ship_to":"bo Farm","zone":9,"trees":[{"variety":"cox"}],"offers":{"late":5,"rare":2},"wishes":[{"variety":"rare"},{"variety":"fiesta"},{"variety":"cox","waive":["hardiness"]}],"max_cuttings":2}`
 
 // Ann sends wood to Bo, who sends some to Cy. Returns the curator, Ann, Bo and Cy, before Bo
 // enters.
 fn chain_of_donors() -> (TestClient, TestClient, TestClient, TestClient) {
-  (curator, ann, bo, cy) = (open_exchange(), sign_up("ann"), sign_up("bo"), sign_up("cy"))
-  for name in ["late", "rare"] {
-    _ = curator.put("/varieties/{name}", json.encode(apple(150, 160)))
-  }
-
-  _ = enter(ann, offers_both)
-  _ = enter(cy, `"trees":[{"variety":"rare"}],"wishes":[{"variety":"late"}]`)
+  (curator, ann, bo, cy) = (open_with([]), sign_up("ann"), sign_up("bo"), sign_up("cy"))
+  save_samples(curator, ["late", "rare"])
+  _ = enter(ann, cox_and_fiesta())
+  _ = enter(cy, wishing(["late"], :variety("rare")))
   (curator, ann, bo, cy)
 }
 
@@ -1731,13 +1481,12 @@ test "a donor learns nothing of Bo's entry but his address and what to send him"
     _ = worlds.secretly_either(
       owner: bo,
       outsiders: [ann, cy, curator, anonymous()],
-      () => bo.put(entry_path, plain_entry),
-      () => bo.put(entry_path, other_entry),
+      () => send_entry(bo, plain_entry),
+      () => send_entry(bo, other_entry),
     )
 
     if is_dealt {
-      _ = close(curator)
-      wait_for_deal(curator)
+      close_and_deal(curator)
       expect ann.get(packing_path).int_at("parcels.0.varieties.size") == 2
       for outsider in [ann, cy, curator] { expect outsider.delete(entry_path).status() == 409 }
     }
@@ -1753,12 +1502,11 @@ test "after the deal, those who send Bo nothing can't tell his address or what h
     _ = worlds.secretly_either(
       owner: bo,
       outsiders: [cy, curator, anonymous()],
-      () => bo.put(entry_path, other_entry),
-      () => bo.put(entry_path, `{"ship_to":"The Old Mill","zone":3,"offers":{"late":1}}`),
+      () => send_entry(bo, other_entry),
+      () => send_entry(bo, `{"ship_to":"The Old Mill","zone":3,"offers":{"late":1}}`),
     )
 
-    _ = close(curator)
-    wait_for_deal(curator)
+    close_and_deal(curator)
     expect cy.get(share_path).text_at("cuttings.0.donor") == "bo"
     for outsider in [cy, curator] { expect outsider.delete(entry_path).status() == 409 }
     ask_about("bo", [cy, curator])
@@ -1768,19 +1516,18 @@ test "after the deal, those who send Bo nothing can't tell his address or what h
 test "a new donor learns no more than another, not even whether they send a partner"
     with scenarios {
   two_worlds.run(with_server, worlds => {
-    (curator, ann, bo, di) = (open_exchange(), sign_up("ann"), sign_up("bo"), sign_up("di"))
-    _ = (enter(ann, `"offers":{"cox":1,"discovery":2}`), enter(di, `"offers":{"discovery":1}`))
+    (curator, ann, bo, di) = (open_with([]), sign_up("ann"), sign_up("bo"), sign_up("di"))
+    _ = (enter(ann, cox_and_fiesta()), enter(di, offering([("fiesta", 1)])))
     _ = worlds.secretly_either(
       owner: bo,
       outsiders: [di, curator, anonymous()],
-      () => enter(bo, wants_cox),
-      () => enter(bo, `"trees":[{"variety":"cox"}],"wishes":[{"variety":"discovery"}]`),
+      () => enter(bo, wishing(["cox"])),
+      () => enter(bo, wishing(["fiesta"], :variety("cox"))),
     )
 
-    _ = close(curator)
-    wait_for_deal(curator)
-    _ = ann.put(supply_path("discovery"), confirmed(0))
-    expect di.get(packing_path).body == only_for_bo("discovery")
+    close_and_deal(curator)
+    _ = confirm_supply(ann, "fiesta", 0)
+    expect di.get(packing_path).body == only_for_bo("fiesta")
     for outsider in [di, curator] { expect outsider.delete(entry_path).status() == 409 }
     ask_about("bo", [di, curator])
   })
@@ -1790,9 +1537,8 @@ test "a new donor learns no more than another, not even whether they send a part
 
 test "a member who leaves after the deal drops out of the others' lists" with scenarios {
   with_server(() => {
-    (curator, ann, bo) = small_exchange()
-    _ = close(curator)
-    wait_for_deal(ann)
+    (curator, ann, bo) = (open_with(one_donor()), log_in("ann"), log_in("bo"))
+    close_and_deal(curator)
 
     has_donor_left = each(true, false)
     expect (if has_donor_left { ann } else { bo }).delete("/me").status() == 204
@@ -1808,10 +1554,9 @@ test "a member who leaves after the deal drops out of the others' lists" with sc
 
 test "the wood of a member who left before closing isn't dealt" with scenarios {
   with_server(() => {
-    (curator, ann, bo) = small_exchange()
+    (curator, ann, bo) = (open_with(one_donor()), log_in("ann"), log_in("bo"))
     expect ann.delete("/me").status() == 204
-    _ = close(curator)
-    wait_for_deal(bo)
+    close_and_deal(curator)
     expect bo.get(share_path).text_at("missed.0.reason") == "no_wood"
   })
 }
@@ -1819,9 +1564,9 @@ test "the wood of a member who left before closing isn't dealt" with scenarios {
 // Closes the exchange while members leave, each after their pause. The disk is slow, so that they
 // leave between a deal and its saving. It has to be dealt soon after the last has gone.
 fn close_amid_leavers(pauses: [Duration]) {
-  (curator, _, bo) = small_exchange()
+  (curator, bo) = (open_with(one_donor()), log_in("bo"))
   leavers = List.filled_by(pauses.size, i => sign_up("leaver{i}"))
-  for leaver in leavers { expect enter(leaver, `"trees":[]`).status() == 200 }
+  for leaver in leavers { expect enter(leaver, blank_entry()).status() == 200 }
 
   set_disk_fault(:slow(500ms))
   _ = tasks.map_index(pauses.size + 1, i => {
@@ -1848,7 +1593,7 @@ test "however many leave, the deal follows soon after the last" (seed: Int) with
 
 test "a session that has logged out can't read its member's entry" with scenarios {
   with_server(() => {
-    (_, ann, _) = small_exchange()
+    (_, ann) = (open_with(one_donor()), log_in("ann"))
     expect ann.post("/logout", "").status() == 204
     expect ann.get(entry_path).status() == 401
     expect log_in("ann").get(entry_path).text_at("ship_to") == "ann Farm"
@@ -1948,10 +1693,10 @@ test "with no join code, a code that's sent is ignored" with scenarios {
 
 test "saving an entry again takes no more room, even under a new idempotency key" with scenarios {
   with_server(() => {
-    (_, ann, _) = small_exchange()
+    (_, ann) = (open_with(one_donor()), log_in("ann"))
     rows = stored_rows().size
     for i in 0..20 {
-      expect enter(ann.with_header("idempotency-key", "key-{i}"), offers_both).status() == 200
+      expect enter(ann.with_header("idempotency-key", "key-{i}"), cox_and_fiesta()).status() == 200
     }
 
     expect stored_rows().size == rows
@@ -1959,13 +1704,13 @@ test "saving an entry again takes no more room, even under a new idempotency key
 }
 
 test "posting again or setting a supply again takes no more room" with scenarios {
-  after_deal(with_more_cox(), () => {
+  after_deal(with_spare_cox(), () => {
     ann = log_in("ann")
-    _ = ann.put(supply_path("cox"), sticks_of(3))
+    _ = send_supply(ann, "cox", 3)
     rows = stored_rows().size
     for i in 0..20 {
-      expect ann.post("/exchanges/winter/posted", posting("bo", ["cox"])).status() == 200
-      expect ann.put(supply_path("cox"), sticks_of(1 + i % 3)).status() == 200
+      expect post_wood(ann, "bo", ["cox"]).status() == 200
+      expect send_supply(ann, "cox", 1 + i % 3).status() == 200
     }
 
     expect stored_rows().size == rows
@@ -1974,11 +1719,11 @@ test "posting again or setting a supply again takes no more room" with scenarios
 
 test "deleting one variety after another takes no more room" with scenarios {
   with_server(() => {
-    curator = open_exchange()
+    curator = open_with([])
     sizes = List.filled_by(20, i => {
-      name = "name-{i.zero_pad(2)}"
-      _ = curator.put("/varieties/{name}", json.encode(apple(120, 130)))
-      if i % 2 == 0 { _ = enter(curator, "\"trees\":[\{\"variety\":\"{name}\"}]") }
+      name: Name = "name-{i.zero_pad(2)}"
+      _ = save_variety(curator, name, apple())
+      if i % 2 == 0 { _ = enter(curator, wishing([], :variety(name))) }
       expect curator.delete("/varieties/{name}").status() == 204
       (stored_rows().size, stored_rows("last_species").sum(row => row.value.size))
     })
@@ -1994,7 +1739,7 @@ type Errand = enter | withdraw | log_in_and_out | join_and_leave
 fn run_errand(member: TestClient, errand: Errand, key: Str) {
   keyed = member.with_header("idempotency-key", key)
   match errand {
-    :enter => expect enter(keyed, wants_cox).status() == 200
+    :enter => expect enter(keyed, wishing(["cox"])).status() == 200
     :withdraw => expect keyed.delete(entry_path).status() is 204 | 404
     :log_in_and_out | :join_and_leave => {
       (path, name) = if errand is :log_in_and_out {
@@ -2022,11 +1767,11 @@ test "the store grows only by accounts, sessions and entries that are still ther
   errands: List<Errand>,
 ) with scenarios {
   with_server(() => {
-    (_, ann, _) = small_exchange()
+    (_, ann) = (open_with(one_donor()), log_in("ann"))
     tables = stored_rows().map(row => row.table).sorted()
     for i, errand in errands { run_errand(ann, errand, "errand{i}") }
 
-    expect enter(ann, offers_both).status() == 200
+    expect enter(ann, cox_and_fiesta()).status() == 200
     wait(1m)
     expect stored_rows().map(row => row.table).sorted() == tables
   })
@@ -2037,19 +1782,19 @@ test "the store grows only by accounts, sessions and entries that are still ther
 // in the set-up.
 
 fn set_up_customer(name: Str) -> Customer {
-  (curator, owner, spare) = (open_exchange(), sign_up(name), log_in(name))
-  _ = enter(owner, "{offers_both},{wants_both}")
+  (curator, owner, spare) = (open_with([]), sign_up(name), log_in(name))
+  wishes = [Wish { variety: "cox", waive: [:graft] }, Wish { variety: "fiesta" }]
+  _ = enter(owner, Entry { ..cox_and_fiesta(), wishes })
 
   // An exchange that has been dealt, in which the member sends wood to a neighbor.
   (past, neighbor) =
     ("past-{curator.get("/exchanges").int_at("exchanges.size")}", sign_up("{name}2"))
-  _ = curator.put("/exchanges/{past}", `{"closes_at":"2027-03-02T09:00:00Z"}`)
-  _ = (enter(owner, offers_both, past), enter(neighbor, wants_cox, past))
-  _ = curator.post("/exchanges/{past}/close", "")
-  expect becomes_true(1m, () => neighbor.get("/exchanges/{past}/share").status() == 200)
-  expect owner.post("/exchanges/{past}/posted", posting(neighbor.name, ["cox"])).status() == 200
-  expect owner.put(supply_path("discovery", past), sticks_of(1)).status() == 200
-  expect release(curator, neighbor.name, past).status() == 204
+  open_exchange(curator, past)
+  _ = (enter(owner, cox_and_fiesta(), past), enter(neighbor, wishing(["cox"]), past))
+  close_and_deal(curator, past)
+  expect post_wood(owner, neighbor.name, ["cox"], past).status() == 200
+  expect send_supply(owner, "fiesta", 1, exchange: past).status() == 200
+  expect send_release(curator, neighbor.name, past).status() == 204
 
   Customer {
     people: [owner, neighbor],
