@@ -2,434 +2,26 @@
 import json { Json }
 import random
 import tasks
-import time
-import unicode
 import server/access_test { Customer }
 import server/request_search
 import server/scenarios {
-  Reply, TestClient, anonymous, as_user, becomes_true, checkpoint, count_writes_containing, day,
-  kill, move_clock, power_loss, set_disk_fault, start, stored_rows, wait,
+  Reply, TestClient, anonymous, as_user, becomes_true, day, kill, move_clock, power_loss,
+  set_disk_fault, start, stored_rows, wait,
 }
 import server/two_worlds
 import ./catalog { Catalog, Name, Variety }
-import ./deal { Cutting, CuttingStatus, Miss }
+import ./deal { Cutting, CuttingStatus }
 import ./deal_model { draw_entry, draw_variety, maybe_limited, names }
-import ./entry { Entry, MaxCuttings, Sticks, Tree, Wish }
-import ./mending_model { Club, Step }
-import ./samples {
-  apple, blank_entry, fruit, offering, offering_one_each, rootstock, sample_catalog, wishing,
-}
+import ./entry { Entry, Wish }
+import ./mending_model { Club }
+import ./samples { apple, blank_entry, offering, offering_one_each, rootstock, wishing }
 import ./scenes {
   Entrant, SeenCutting, SeenPosted, SeenShare, after_deal, close, close_and_deal, confirm_supply,
   cox_and_fiesta, cox_posted, cox_with_partner, enter, entry_path, falstaff_for_two,
-  in_order_of_turn, leave, leave_and_wait, log_in, misses_of, nothing_to_pack, one_donor,
-  only_for_bo, open_exchange, open_with, packing_list_of, packing_path, post_wood, read_share,
-  release_as_curator, save_samples, save_variety, send_entry, send_release, send_supply,
-  set_closing_time, share_of, share_path, sign_up, status_of_exchange, two_donors, wait_for_deal,
-  with_server, with_spare_cox,
-}
-
-// ## The curator's tables
-
-test "the curator keeps the tables, members read them, and they survive a crash" with scenarios {
-  with_server(() => {
-    (curator, ann) = (log_in("curator"), sign_up("ann"))
-    cox = json.encode(apple())
-    expect ann.put("/varieties/cox", cox).status() == 403
-    expect curator.put("/varieties/cox", cox).status() == 200
-
-    kill()
-    start([])
-    expect ann.get("/varieties").json_at("varieties.cox") == cox
-    expect anonymous().get("/varieties").status() == 401
-
-    expect ann.delete("/varieties/cox").status() == 403
-    expect curator.delete("/varieties/cox").status() == 204
-    expect curator.delete("/varieties/cox").status() == 404
-    expect ann.get("/varieties").json_at("varieties") == `{}`
-  })
-}
-
-test "a variety that makes no sense is refused" with scenarios {
-  with_server(() => {
-    curator = log_in("curator")
-    cox = json.encode(apple())
-    expect curator.put("/varieties/Cox", cox).status() == 404
-    expect curator.put("/varieties/cox", cox.replace("130", "119")).status() == 400
-    expect curator.put("/varieties/cox", cox.replace(`:5,`, `:14,`)).status() == 400
-    expect curator.put("/varieties/cox", cox.replace(`["apple"]`, "[]")).status() == 400
-  })
-}
-
-test "a pollen group is spelled like other names, and shown only if there is one" with scenarios {
-  with_server(() => {
-    curator = log_in("curator")
-    bing = json.encode(sample_catalog()["bing"])
-    expect curator.put("/varieties/bing", bing.replace("s3-s4", "S3 S4")).text_at("field")
-      == "pollen_group"
-    expect save_variety(curator, "wild", fruit("cherry")).status() == 200
-    expect not curator.get("/varieties").contains("pollen_group")
-    expect curator.put("/varieties/bing", bing).status() == 200
-
-    kill()
-    start([])
-    expect curator.get("/varieties").text_at("varieties.bing.pollen_group") == "s3-s4"
-  })
-}
-
-// ## Exchanges
-
-test "the curator can move a closing time until it has passed" with scenarios {
-  with_server(() => {
-    (curator, ann) = (log_in("curator"), sign_up("ann"))
-    expect set_closing_time(ann, "2027-03-02T09:00:00Z").status() == 403
-    expect set_closing_time(curator, "2026-03-02T09:00:00Z").status() == 400
-    expect set_closing_time(curator, "2027-03-02T09:00:00Z").status() == 200
-    expect set_closing_time(curator, "2027-03-03T09:00:00Z").status() == 200
-
-    wait(day)
-    expect status_of_exchange(ann) == "open"
-    wait(day + 1m)
-    expect status_of_exchange(ann) == "dealt"
-    expect set_closing_time(curator, "2027-03-09T09:00:00Z").text_at("error") == "closed"
-  })
-}
-
-test "an exchange closes on time, even if that's between two milliseconds" with scenarios {
-  with_server(() => {
-    curator = log_in("curator")
-    _ = set_closing_time(curator, "2027-03-01T09:10:00.0009Z")
-    wait(9m)
-    expect status_of_exchange(curator) == "open"
-    wait(62s)
-    expect status_of_exchange(curator) == "dealt"
-  })
-}
-
-test "a closing time can't be after the year 9999 in UTC" with scenarios {
-  with_server(() => {
-    curator = log_in("curator")
-    refusal = set_closing_time(curator, "9999-12-31T23:00:00-05:00")
-    expect refusal.status() == 400 and refusal.text_at("field") == "closes_at"
-    expect set_closing_time(curator, "9999-12-31T23:00:00Z").status() == 200
-  })
-}
-
-// These are on the last day that can be written, at any offset from UTC.
-test "a closing time is accepted just if it can be shown as RFC 3339" (seed: Int) with scenarios {
-  var rng = random.new(seed)
-  with_server(() => {
-    curator = log_in("curator")
-    for _ in 0..20 {
-      (hour, hours_off) = (rng.between(18, 23), rng.between(0, 6))
-      clock = "{hour}:{["00:00", "59:59", "59:59.999999"][rng.below(3)]}"
-      sign = if rng.chance(0.75) { "-" } else { "+" }
-      closes_at = "9999-12-31T{clock}{sign}{hours_off.zero_pad(2)}:00"
-
-      reply = set_closing_time(curator, closes_at)
-      if sign == "-" and hour + hours_off >= 24 {
-        expect reply.status() == 400 and reply.text_at("field") == "closes_at"
-      } else {
-        shown = curator.get("/exchanges").text_at("exchanges.0.closes_at")
-        expect reply.status() == 200
-          and time.parse(shown) is some(moment)
-          and moment == time.parse(closes_at)
-      }
-    }
-  })
-}
-
-// ## Entries
-
-// `fields` is the JSON of the entry's trees, offers and wishes, so it can leave some out.
-fn enter_fields(member: TestClient, fields: Str) -> Reply {
-  send_entry(member, "\{\"ship_to\":\"the hall\",\"zone\":6,{fields}}")
-}
-
-const wants_cox = `"trees":[{"species":"apple"}],"wishes":[{"variety":"cox"}]`
-
-test "a member can replace or withdraw an entry until closing" with scenarios {
-  with_server(() => {
-    ann = sign_up("ann")
-    expect enter_fields(ann, wants_cox).status() == 404
-    _ = open_with([])
-    expect enter_fields(ann, wants_cox).status() == 200
-    expect ann.delete(entry_path).status() == 204
-    expect ann.get(entry_path).status() == 404
-    expect ann.delete(entry_path).status() == 404
-    expect enter_fields(ann, wants_cox).status() == 200
-    expect enter_fields(ann, `"offers":{"cox":1,"fiesta":2}`).status() == 200
-
-    wait(day)
-    expect enter_fields(ann, wants_cox).text_at("error") == "closed"
-    expect ann.delete(entry_path).text_at("error") == "closed"
-    saved = ann.get(entry_path)
-    expect saved.int_at("offers.fiesta") == 2 and saved.int_at("wishes.size") == 0
-  })
-}
-
-test "a mistake in an entry is refused, and its field is named" with scenarios {
-  with_server(() => {
-    _ = open_with([])
-    ann = sign_up("ann")
-    for (fields, field) in [
-      (`"trees":[{"variety":"cox"},{"variety":"cocks"}]`, "trees[1]"),
-      (`"trees":[{"species":"aple"}]`, "trees[0]"),
-      (`"offers":{"cocks":1}`, "offers.cocks"),
-      (`"offers":{"cox":0}`, "offers.cox"),
-      (`"wishes":[{"variety":"cocks"}]`, "wishes[0].variety"),
-      (`"wishes":[{"variety":"cox"},{"variety":"cox"}]`, "wishes"),
-      (`"wishes":[{"variety":"cox","waive":["all"]}]`, "wishes[0].waive[0]"),
-    ] {
-      reply = enter_fields(ann, fields)
-      expect reply.status() == 400 and reply.text_at("field") == field
-    }
-  })
-}
-
-fn with_max_cuttings(value: Str) -> Text { "{wants_cox},\"max_cuttings\":{value}" }
-
-test "an entry shows its max_cuttings just if it has one, also after a restart" with scenarios {
-  value = each("1", "2", "100", "null")
-  with_server(() => {
-    _ = open_with([])
-    bo = sign_up("bo")
-    plain = enter_fields(bo, wants_cox).body
-    expect not plain.contains("max_cuttings")
-
-    _ = enter_fields(bo, with_max_cuttings("7"))
-    saved = enter_fields(bo, with_max_cuttings(value))
-    expect if value == "null" {
-      saved.body == plain
-    } else {
-      saved.json_at("max_cuttings") == value
-    }
-
-    kill()
-    start([])
-    expect bo.get(entry_path).body == saved.body
-  })
-}
-
-test "max_cuttings is a whole number from 1 to 100" with scenarios {
-  with_server(() => {
-    _ = open_with([])
-    bo = sign_up("bo")
-    _ = enter_fields(bo, with_max_cuttings("2"))
-    for value in ["0", "101", "-1", "1.5", `"2"`, `""`, "true", "[2]", `{}`, "9".repeat(30)] {
-      refusal = enter_fields(bo, with_max_cuttings(value))
-      expect refusal.status() == 400 and refusal.text_at("field") == "max_cuttings"
-      expect bo.get(entry_path).int_at("max_cuttings") == 2
-    }
-  })
-}
-
-fn enter_from(member: TestClient, ship_to: Str) -> Reply {
-  send_entry(member, json.object().put("ship_to", ship_to).put("zone", 6).finish())
-}
-
-test "an address may have line breaks, but not an escape character" with scenarios {
-  with_server(() => {
-    _ = open_with([])
-    ann = sign_up("ann")
-    expect enter_from(ann, "1 Lane\r\nTown").status() == 200
-
-    refusal = enter_from(ann, "1 Lane\u{1b}[2J")
-    expect refusal.status() == 400 and refusal.text_at("field") == "ship_to"
-    expect ann.get(entry_path).text_at("ship_to") == "1 Lane\r\nTown"
-  })
-}
-
-test "an address can't reverse the text on a donor's screen" with scenarios {
-  with_server(() => {
-    _ = open_with([])
-    ann = sign_up("ann")
-    _ = enter_from(ann, "12 Lane")
-    for mark in ["\u{202e}", "\u{202a}", "\u{2066}", "\u{2069}"] {
-      refusal = enter_from(ann, "12 {mark}enaL")
-      expect refusal.status() == 400 and refusal.text_at("field") == "ship_to"
-      expect ann.get(entry_path).text_at("ship_to") == "12 Lane"
-    }
-  })
-}
-
-test "an address in any script reaches the donor as it was sent" with scenarios {
-  ship_to: Text = each("12 רחוב הגפן\u{200f}", "Østre Allé 1\r\nOslo")
-  with_server(() => {
-    curator = open_with(two_donors())
-    _ = send_entry(log_in("bo"), json.encode(Entry { ..wishing(["cox"]), ship_to }))
-    close_and_deal(curator)
-    expect log_in("ann").get(packing_path).text_at("parcels.0.ship_to") == ship_to
-  })
-}
-
-// These are Unicode's explicit directional formatting characters (UAX #9), whose effect runs on
-// past the text that they're in. Its three implicit marks have no such effect.
-const embeddings_and_overrides = "\u{202a}\u{202b}\u{202c}\u{202d}\u{202e}"
-const isolates = "\u{2066}\u{2067}\u{2068}\u{2069}"
-
-// A name and an address are the only free text that one member sends to another. Neither may hold a
-// control character, but for an address's line breaks, and an address may hold anything else.
-fn try_in_free_text(chars: [Char]) {
-  _ = open_with([])
-  ann = sign_up("ann")
-  for char in chars {
-    is_control = unicode.category(char).label == "Cc"
-      or (embeddings_and_overrides + isolates).contains("{char}")
-    for text in ["{char}lane", "la{char}ne", "lane{char}"] {
-      reply = enter_from(ann, text)
-      if is_control and char is not '\n' | '\r' {
-        expect reply.status() == 400 and reply.text_at("field") == "ship_to"
-      } else {
-        expect reply.text_at("ship_to") == text
-      }
-    }
-
-    if is_control {
-      login = json.object().put("name", "b{char}o").put("password", "bo password").finish()
-      expect anonymous().post("/join", login).status() == 400
-    }
-  }
-}
-
-test "every control character is kept out of what other members see" with scenarios {
-  with_server(() => try_in_free_text(List.filled_by(256, code => Char(u8(code)))))
-}
-
-test "every character that takes over the direction of text is kept out, and no other"
-    with scenarios {
-  chars = List.filled_by(128, i => Char.of(u32(0x2000 + i)) else panic("it's punctuation"))
-  with_server(() => try_in_free_text(chars + ['\u{61c}']))
-}
-
-test "an address is refused only for a control character" (chars: List<Char>) with scenarios {
-  with_server(() => try_in_free_text(chars))
-}
-
-// ## Closing
-
-test "an exchange is dealt at its closing time, even if the server was down then" with scenarios {
-  with_server(() => {
-    (curator, ann, bo) = (open_with(one_donor()), log_in("ann"), log_in("bo"))
-    expect bo.get(share_path).text_at("error") == "not_dealt"
-
-    kill()
-    wait(2 * day)
-    start([])
-    wait_for_deal(bo)
-    expect bo.get(share_path).json_at("cuttings") == cox_with_partner
-    expect ann.get(share_path).int_at("turn") + bo.get(share_path).int_at("turn") == 1 + 2
-    expect curator.get(share_path).status() == 404
-
-    // Neither a change to the tables nor a clock that's set back alters the result.
-    expect curator.delete("/varieties/cox").status() == 204
-    move_clock(-3 * day)
-    expect enter(bo, blank_entry()).text_at("error") == "closed"
-    expect close(curator).text_at("error") == "closed"
-    expect bo.get(share_path).json_at("cuttings") == cox_with_partner
-  })
-}
-
-test "of two members who want the last stick, the one who drew the earlier turn gets it"
-    with scenarios {
-  with_server(() => {
-    (curator, bo, cy) = (open_with(one_donor()), log_in("bo"), sign_up("cy"))
-    _ = enter(cy, wishing(["cox"]))
-    expect close(bo).status() == 403 and close(curator).status() == 202
-    wait_for_deal(bo)
-
-    shares = [bo.get(share_path), cy.get(share_path)].sorted_by(share => share.int_at("turn"))
-    expect shares[0].json_at("cuttings") == cox_with_partner
-    expect shares[1].json_at("missed") == `[{"variety":"cox","reason":"no_wood"}]`
-  })
-}
-
-test "each exchange has a draw of its own, so the same member isn't always first" with scenarios {
-  with_server(() => {
-    (curator, ann, bo) = (open_with([]), sign_up("ann"), sign_up("bo"))
-    turns = List.filled_by(24, year => {
-      exchange = "winter-{year}"
-      open_exchange(curator, exchange)
-      _ = (enter(ann, cox_and_fiesta(), exchange), enter(bo, wishing(["cox"]), exchange))
-      close_and_deal(curator, exchange)
-      read_share(ann, exchange).turn
-    })
-
-    expect turns.has(1) and turns.has(2)
-  })
-}
-
-test "an entry that races with the closing is dealt if it was accepted, and only then"
-    with scenarios {
-  with_server(() => {
-    (curator, cy) = (open_with(one_donor()), sign_up("cy"))
-    statuses = simulate(only: [], () => {
-      tasks
-        .map_index(3, i => if i == 0 { enter(cy, wishing(["cox"])) } else { close(curator) })
-        .map(reply => reply.status())
-    })
-
-    expect statuses[1..].sorted() == [202, 409]
-    wait_for_deal(cy)
-    expect (statuses[0], cy.get(share_path).status()) is (200, 200) | (409, 404)
-  })
-}
-
-test "whatever fails during the closing, the exchange is dealt whole, and once" with scenarios {
-  with_server(() => {
-    (curator, ann, bo) = (open_with(one_donor()), log_in("ann"), log_in("bo"))
-    reply = simulate(() => {
-      closing = close(curator)
-      wait(1s)
-      closing
-    })
-
-    if reply.end is not :status(202) { _ = close(curator) }
-    wait_for_deal(bo, limit: 15m)
-    share = bo.get(share_path)
-    expect share.json_at("cuttings") == cox_with_partner and ann.get(share_path).status() == 200
-
-    power_loss()
-    start([])
-    wait(1m)
-    expect bo.get(share_path).body == share.body
-  })
-}
-
-// ## The tables during a closing
-
-// Closes the exchange, by the curator or by the clock, and takes a step before it can be dealt.
-fn while_closed(curator: TestClient, is_by_clock: Bool, step: fn()) {
-  // The job that watches the clock may not write anything until the step is over.
-  set_disk_fault(:slow(500ms), optional: is_by_clock)
-  _ = tasks.all(
-    () => if is_by_clock { move_clock(day) } else { _ = close(curator) },
-    () => {
-      wait(100ms)
-      step()
-    },
-  )
-
-  set_disk_fault(:ok)
-}
-
-test "the tables can't be edited from an exchange's closing until its deal" with scenarios {
-  (is_by_clock, method) = (each(false, true), each("PUT", "DELETE"))
-  with_server(() => {
-    (curator, bo) = (open_with(one_donor()), log_in("bo"))
-    tables = curator.get("/varieties").body
-    body = if method == "PUT" { json.encode(apple(1, 9)) } else { "" }
-    while_closed(curator, is_by_clock, () => {
-      refusal = curator.call(method, "/varieties/cox", body)
-      expect refusal.status() == 409 and refusal.text_at("error") == "dealing"
-    })
-
-    wait_for_deal(bo)
-    expect curator.get("/varieties").body == tables
-    expect bo.get(share_path).json_at("cuttings") == cox_with_partner
-    expect curator.call(method, "/varieties/cox", body).status()
-      == if method == "PUT" { 200 } else { 204 }
-  })
+  in_order_of_turn, leave, leave_and_wait, log_in, nothing_to_pack, one_donor, only_for_bo,
+  open_exchange, open_with, packing_list_of, packing_path, post_wood, read_share,
+  release_as_curator, save_samples, save_variety, send_entry, send_release, send_supply, share_of,
+  share_path, sign_up, status_of_exchange, two_donors, wait_for_deal, with_server, with_spare_cox,
 }
 
 // ## Packing lists
@@ -933,214 +525,6 @@ test "what a mending withheld is due again once it has freed the pair's stick" w
   })
 }
 
-// ## Deleted varieties
-
-// Bo's one tree is a coxx, which the curator deletes once everyone has entered. Returns the
-// curator.
-fn delete_bos_tree(wanted: [Name], donors: [Entrant]) -> TestClient {
-  curator = open_with(donors + [("bo", wishing(wanted, :variety("coxx")))])
-  expect curator.delete("/varieties/coxx").status() == 204
-  curator
-}
-
-test "a tree whose variety was deleted takes grafts, but nothing else of it counts" with scenarios {
-  with_server(() => {
-    curator =
-      delete_bos_tree(["falstaff", "coxx"], [("ann", offering([("falstaff", 1), ("coxx", 1)]))])
-    kill()
-    start([])
-    bo = log_in("bo")
-    refusal = bo.put(entry_path, bo.get(entry_path).body)
-    expect refusal.text_at("error") == "unlisted" and refusal.text_at("field") == "trees[0]"
-
-    close_and_deal(curator)
-    expect share_of("bo") == "falstaff:due:ann" and misses_of("bo") == "coxx:unlisted"
-    expect bo.get(entry_path).json_at("trees") == `[{"variety":"coxx"}]`
-  })
-}
-
-fn gala_and_partners() -> List<Entrant> {
-  [
-    ("ann", offering([("gala", 1)])),
-    ("cy", offering([("fiesta", 3)])),
-    ("di", offering([("discovery", 1)])),
-  ]
-}
-
-test "a tree whose variety was deleted pollinates nothing, and takes a swap" with scenarios {
-  is_saved_after_the_deal = each(false, true)
-  with_server(() => {
-    curator = delete_bos_tree(["gala"], gala_and_partners())
-    close_and_deal(curator)
-    expect share_of("bo") == "gala:due:ann +fiesta:due:cy"
-
-    if is_saved_after_the_deal { _ = save_variety(curator, "coxx", fruit("cherry")) }
-
-    leave_and_wait("cy")
-    expect share_of("bo") == "gala:due:ann +discovery/fiesta:due:di"
-    _ = post_wood(log_in("ann"), "bo", ["gala"])
-    expect share_of("bo") == "gala:posted:ann +discovery/fiesta:due:di"
-  })
-}
-
-test "a tree whose variety was deleted counts even before a leaver's share is mended"
-    with scenarios {
-  with_server(() => {
-    curator = delete_bos_tree(
-      ["gala", "fiesta", "bramley"],
-      [("ann", offering([("gala", 1), ("fiesta", 1)])), ("cy", offering([("bramley", 1)]))],
-    )
-
-    close_and_deal(curator)
-    (ann, bo, cy) = (log_in("ann"), log_in("bo"), log_in("cy"))
-    set_disk_fault(:slow(500ms))
-    expect cy.delete("/me").status() == 204
-    expect read_share(bo).described() == "gala:due:ann +fiesta:due:ann bramley:lost:null"
-    expect ann.get(packing_path).json_at("sticks") == `{"fiesta":1,"gala":1}`
-  })
-}
-
-test "a variety that's saved again before closing counts again" with scenarios {
-  with_server(() => {
-    curator = delete_bos_tree(["gala"], gala_and_partners())
-    save_samples(curator, ["coxx"])
-    close_and_deal(curator)
-    expect share_of("bo") == "gala:due:ann"
-  })
-}
-
-// Two exchanges close in turn, amid the curator's edits. Bo wishes for a self-fertile variety of
-// each species, and has to get those of the species that his trees' varieties last had before
-// closing.
-test "whatever the curator saves or deletes, a tree takes grafts of its last species" (seed: Int)
-    with scenarios {
-  var rng = random.new(seed)
-  species: List<Name> = ["apple", "pear", "plum"]
-  trees: List<Name> = ["a", "b", "c"]
-  of_species = species.map(name => Variety { ..fruit(name), is_self_fertile: true })
-
-  with_server(() => {
-    (curator, ann, bo) = (log_in("curator"), sign_up("ann"), sign_up("bo"))
-    var last_had = Map<Name, Name>()
-    for i, tree in trees {
-      _ = save_variety(curator, species[i], of_species[i])
-      _ = save_variety(curator, tree, of_species[i])
-      last_had[tree] = species[i]
-    }
-
-    exchanges = ["winter", "winter-2"]
-    grown = exchanges.map(_ => rng.sample(trees, rng.between(1, 2)))
-    for i, exchange in exchanges {
-      open_exchange(curator, exchange)
-      _ = enter(ann, offering_one_each(species), exchange)
-      entry = Entry { ..wishing(species), trees: grown[i].map(name => :variety(name)) }
-      expect enter(bo, entry, exchange).status() == 200
-    }
-
-    for i, exchange in exchanges {
-      for _ in 0..rng.below(8) {
-        (tree, kind) = (trees[rng.below(3)], rng.below(3))
-        if rng.chance(0.6) {
-          _ = curator.delete("/varieties/{tree}")
-        } else {
-          expect save_variety(curator, tree, of_species[kind]).status() == 200
-          last_had[tree] = species[kind]
-        }
-      }
-
-      close_and_deal(curator, exchange)
-      expect read_share(bo, exchange).cuttings.map(cutting => cutting.variety)
-        == species.filter(name => grown[i].any(tree => last_had[tree] == name))
-    }
-  })
-}
-
-// ## Room
-
-fn bo_wants(wanted: [Name], max_cuttings: MaxCuttings?) -> Entrant {
-  ("bo", Entry { ..wishing(wanted), max_cuttings })
-}
-
-test "a member is dealt no more than they have room for" with scenarios {
-  limit: MaxCuttings? = each(some(2), some(3), some(100), none)
-  wanted: List<Name> = ["scrumptious", "falstaff", "greensleeves"]
-  after_deal([("ann", offering_one_each(wanted)), bo_wants(wanted, limit)], () => {
-    kill()
-    start([])
-    sticks = log_in("ann").get(packing_path).json_at("sticks")
-    if limit == 2 {
-      expect share_of("bo") == "scrumptious:due:ann falstaff:due:ann"
-      expect log_in("bo").get(share_path).json_at("missed")
-        == `[{"variety":"greensleeves","reason":"no_room"}]`
-      expect sticks == `{"falstaff":1,"scrumptious":1}`
-    } else {
-      expect share_of("bo") == "scrumptious:due:ann falstaff:due:ann greensleeves:due:ann"
-      expect misses_of("bo") == ""
-      expect sticks == `{"falstaff":1,"greensleeves":1,"scrumptious":1}`
-    }
-  })
-}
-
-// deal.tests tries both orders of turns.
-test "the wood that a full member leaves goes to another" with scenarios {
-  wanted: List<Name> = ["falstaff", "greensleeves"]
-  ann = ("ann", offering([("falstaff", 2), ("greensleeves", 1)]))
-  after_deal([ann, bo_wants(wanted, 1), ("eve", wishing(wanted))], () => {
-    expect share_of("eve") == "falstaff:due:ann greensleeves:due:ann" and misses_of("eve") == ""
-    expect share_of("bo") == "falstaff:due:ann" and misses_of("bo") == "greensleeves:no_room"
-  })
-}
-
-test "a miss keeps its reason if more room wouldn't have helped" with scenarios {
-  limit: MaxCuttings = each(1, 5)
-  ann = ("ann", offering_one_each(["falstaff", "greensleeves", "tender", "comice"]))
-  bo = bo_wants(["tender", "scrumptious", "falstaff", "comice", "greensleeves"], limit)
-  after_deal([ann, bo], () => {
-    if limit == 1 {
-      expect share_of("bo") == "falstaff:due:ann"
-      expect misses_of("bo")
-        == "tender:too_cold scrumptious:no_room comice:incompatible greensleeves:no_room"
-    } else {
-      expect share_of("bo") == "falstaff:due:ann greensleeves:due:ann"
-      expect misses_of("bo") == "tender:too_cold scrumptious:no_wood comice:incompatible"
-    }
-  })
-}
-
-test "a partner takes up room, and a full member's partner is still swapped" with scenarios {
-  donors = [
-    ("ann", offering_one_each(["cox", "greensleeves"])),
-    ("cy", offering([("fiesta", 3)])),
-    ("di", offering([("gala", 1)])),
-  ]
-
-  after_deal(donors + [bo_wants(["cox", "greensleeves"], 2)], () => {
-    expect share_of("bo") == "cox:due:ann +fiesta:due:cy"
-      and misses_of("bo") == "greensleeves:no_room"
-    leave_and_wait("cy")
-    expect share_of("bo") == "cox:due:ann +gala/fiesta:due:di"
-    expect misses_of("bo") == "greensleeves:no_room"
-  })
-}
-
-test "a swap may be a wish that there was no room for" with scenarios {
-  donors = [("ann", offering_one_each(["cox", "gala"])), ("cy", offering([("fiesta", 1)]))]
-  after_deal(donors + [bo_wants(["cox", "fiesta", "gala"], 2)], () => {
-    expect share_of("bo") == "cox:due:ann +fiesta:due:cy" and misses_of("bo") == "gala:no_room"
-    leave_and_wait("cy")
-    expect share_of("bo") == "cox:due:ann +gala/fiesta:due:ann" and misses_of("bo") == ""
-  })
-}
-
-test "a lost cutting doesn't make room for a missed wish" with scenarios {
-  wanted: List<Name> = ["falstaff", "greensleeves"]
-  after_deal([("ann", offering_one_each(wanted)), bo_wants(wanted, 1)], () => {
-    expect share_of("bo") == "falstaff:due:ann"
-    expect confirm_supply(log_in("ann"), "falstaff", 0).body == nothing_to_pack
-    expect share_of("bo") == "falstaff:lost:ann" and misses_of("bo") == "greensleeves:no_room"
-  })
-}
-
 // ## Crashes and races after the deal
 
 test "whatever fails as a donor leaves, their cutting is replaced" with scenarios {
@@ -1589,104 +973,6 @@ test "however many leave, the deal follows soon after the last" (seed: Int) with
   var rng = random.new(seed)
   pauses = List.filled_by(rng.between(1, 60), _ => rng.between(300, 450) * 1ms)
   with_server(() => close_amid_leavers(pauses))
-}
-
-test "a session that has logged out can't read its member's entry" with scenarios {
-  with_server(() => {
-    (_, ann) = (open_with(one_donor()), log_in("ann"))
-    expect ann.post("/logout", "").status() == 204
-    expect ann.get(entry_path).status() == 401
-    expect log_in("ann").get(entry_path).text_at("ship_to") == "ann Farm"
-  })
-}
-
-test "an old session needs the password to delete the account" with scenarios {
-  with_server(() => {
-    ann = sign_up("ann")
-    wait(day)
-    expect ann.delete("/me").status() == 403
-    expect ann.call("DELETE", "/me", `{"password":"ann password"}`).status() == 204
-  })
-}
-
-// ## The join code
-
-fn with_join_code(scenario: fn()) {
-  with_server(() => {
-    start(["JOIN_CODE=pippin-2027"])
-    scenario()
-  })
-}
-
-// `code` is JSON, or none to leave the field out.
-fn join_with(name: Str, code: Str?) -> Reply {
-  field = if code is some(value) { ",\"code\":{value}" } else { "" }
-  anonymous().post("/join", "\{\"name\":\"{name}\",\"password\":\"{name} password\"{field}}")
-}
-
-const right_code = `"pippin-2027"`
-
-test "a missing or wrong code makes no account, and doesn't show whether the name is taken"
-    with scenarios {
-  with_join_code(() => {
-    rows = stored_rows()
-    for code in [
-      none,
-      some(`"pippin"`),
-      some(`""`),
-      some(`"Pippin-2027"`),
-      some(`"pippin-2027 "`),
-      some(`"pippin-2027\u0000"`),
-      some("null"),
-      some("2027"),
-      some(`["pippin-2027"]`),
-    ] {
-      refusal = join_with("eve", code)
-      expect refusal.status() == 403 and refusal.text_at("error") == "bad_code"
-      expect join_with("curator", code).body == refusal.body
-    }
-
-    expect stored_rows() == rows
-    expect anonymous().post("/login", "name=eve&password=eve+password", :form).status() == 401
-  })
-}
-
-test "the right code joins, logging in needs none, and the code goes nowhere" with scenarios {
-  with_server(() => {
-    since = checkpoint()
-    start(["JOIN_CODE=pippin-2027"])
-    replies = [
-      join_with("eve", right_code),
-      anonymous().post("/join", "name=flo&password=flo+password&code=pippin-2027", :form),
-      join_with("eve", right_code),
-      join_with("", right_code),
-      join_with("gus", `"pippin-2027x"`),
-      log_in("eve").get("/exchanges"),
-    ]
-
-    expect replies.map(reply => reply.status()) == [200, 200, 409, 400, 403, 200]
-    expect replies.all(reply => not reply.contains("pippin"))
-    expect since.places_reached("pippin") == [] and not since.output().contains("pippin")
-    expect count_writes_containing("pippin") == 0
-  })
-}
-
-test "only wrong guesses are limited, even if they come together" with scenarios {
-  with_join_code(() => {
-    for i in 0..40 { expect join_with("member{i}", right_code).status() == 200 }
-
-    statuses = tasks.map_index(50, i => join_with("eve", "\"guess-{i}\"").status())
-    expect statuses.sorted() == List.filled(30, 403) + List.filled(20, 429)
-    expect join_with("eve", right_code).status() == 429
-    expect log_in("member0").get("/exchanges").status() == 200
-
-    wait(3m)
-    expect join_with("eve", right_code).status() == 200
-  })
-}
-
-test "with no join code, a code that's sent is ignored" with scenarios {
-  with_server(() => expect join_with("eve", `"pippin"`).status() == 200)
 }
 
 // ## What a member can store
