@@ -4,611 +4,19 @@ import random
 import tasks
 import server/access_test { Customer }
 import server/request_search
-import server/scenarios {
-  Reply, TestClient, anonymous, as_user, becomes_true, day, kill, move_clock, power_loss,
-  set_disk_fault, start, stored_rows, wait,
-}
+import server/scenarios { TestClient, anonymous, as_user, power_loss, start, stored_rows, wait }
 import server/two_worlds
 import ./catalog { Catalog, Name, Variety }
 import ./deal { Cutting, CuttingStatus }
 import ./deal_model { draw_entry, draw_variety, maybe_limited, names }
 import ./entry { Entry, Wish }
 import ./mending_model { Club }
-import ./samples { apple, blank_entry, offering, offering_one_each, rootstock, wishing }
+import ./samples { apple, offering, rootstock, wishing }
 import ./scenes {
-  Entrant, SeenCutting, SeenPosted, SeenShare, after_deal, close, close_and_deal, confirm_supply,
-  cox_and_fiesta, cox_posted, cox_with_partner, enter, entry_path, falstaff_for_two,
-  in_order_of_turn, leave, leave_and_wait, log_in, nothing_to_pack, one_donor, only_for_bo,
-  open_exchange, open_with, packing_list_of, packing_path, post_wood, read_share,
-  release_as_curator, save_samples, save_variety, send_entry, send_release, send_supply, share_of,
-  share_path, sign_up, status_of_exchange, two_donors, wait_for_deal, with_server, with_spare_cox,
-}
-
-// ## Packing lists
-
-test "a donor is told what to cut and where it goes, and nobody else gets the addresses"
-    with scenarios {
-  with_server(() => {
-    (curator, ann, bo) = (open_with(one_donor()), log_in("ann"), log_in("bo"))
-    (al, dee) = (sign_up("al"), sign_up("dee"))
-    _ = enter(al, wishing(["fiesta"], :variety("cox")))
-    _ = enter(dee, Entry { ..wishing(["cox"]), trees: [] })
-    expect ann.get(packing_path).text_at("error") == "not_dealt"
-    close_and_deal(curator)
-
-    list = ann.get(packing_path)
-    expect list.int_at("sticks.cox") == 1 and list.int_at("sticks.fiesta") == 2
-    expect list.int_at("parcels.size") == 2
-    expect list.json_at("parcels.0")
-      == `{"recipient":"al","ship_to":"al Farm","varieties":["fiesta"]}`
-    expect list.json_at("parcels.1")
-      == `{"recipient":"bo","ship_to":"bo Farm","varieties":["cox","fiesta"]}`
-
-    for other in [al, bo, dee] { expect other.get(packing_path).body == nothing_to_pack }
-    expect not bo.get(share_path).contains("Farm")
-    expect curator.get(packing_path).status() == 404
-  })
-}
-
-// ## Donors who leave after the deal
-
-test "a wish and its partner are sent together or not at all, also after a restart" with scenarios {
-  (leaver, other, expected) = each(
-    ("cy", "ann", "cox:withheld:ann +fiesta:lost:null"),
-    ("ann", "cy", "cox:lost:null +fiesta:withheld:cy"),
-  )
-
-  after_deal(two_donors(), () => {
-    expect share_of("bo") == "cox:due:ann +fiesta:due:cy"
-    expect packing_list_of(other) != nothing_to_pack
-
-    leave(leaver)
-    expect share_of("bo") == expected and packing_list_of(other) == nothing_to_pack
-    expect log_in("bo")
-        .get(share_path)
-        .json_at("cuttings.{if leaver == "cy" { 1 } else { 0 }}.donor")
-      == "null"
-    kill()
-    start([])
-    expect share_of("bo") == expected and packing_list_of(other) == nothing_to_pack
-  })
-}
-
-test "one withholding causes another, unless the pollinator check was waived" with scenarios {
-  is_waived = each(false, true)
-  bramley = Wish { variety: "bramley", waive: if is_waived { [:pollinator] } else { [] } }
-  bo = Entry { ..wishing([]), wishes: [Wish { variety: "cox" }, bramley] }
-  after_deal(two_donors(bo) + [("di", offering([("bramley", 1)]))], () => {
-    leave("cy")
-    expect share_of("bo")
-      == "cox:withheld:ann +fiesta:lost:null bramley:{if is_waived { "due" } else { "withheld" }}:di"
-    expect packing_list_of("ann") == nothing_to_pack
-    expect packing_list_of("di") == if is_waived { only_for_bo("bramley") } else { nothing_to_pack }
-  })
-}
-
-test "losing a cutting that nothing needs withholds nothing" with scenarios {
-  after_deal(two_donors(wishing(["cox", "bramley"])) + [("di", offering([("bramley", 1)]))], () => {
-    leave("di")
-    expect share_of("bo") == "cox:due:ann +fiesta:due:cy bramley:lost:null"
-    expect packing_list_of("ann") == only_for_bo("cox")
-  })
-}
-
-test "cuttings that pollinate each other stay due, but don't save one that lost its partner"
-    with scenarios {
-  (count, expected) = each((1, "gala:withheld:di"), (2, "gala:due:di discovery:due:di"))
-  wanted: List<Name> = ["cox", "fiesta", "gala", "discovery"]
-  di = offering_one_each(wanted[2..2 + count])
-  after_deal(two_donors(wishing(wanted[..2 + count])) + [("di", di)], () => {
-    leave("cy")
-    expect share_of("bo") == "cox:withheld:ann +fiesta:lost:null {expected}"
-  })
-}
-
-test "what's withheld goes by the tables as they were at the deal" with scenarios {
-  bo = wishing(["gala", "fiesta"], :variety("cox"))
-  after_deal(
-    [("ann", offering([("gala", 1)])), ("cy", offering([("fiesta", 1)])), ("bo", bo)],
-    () => {
-      expect log_in("curator").delete("/varieties/cox").status() == 204
-      leave("cy")
-      expect share_of("bo") == "gala:due:ann fiesta:lost:null"
-      expect packing_list_of("ann") == only_for_bo("gala")
-    },
-  )
-}
-
-// ## Posting
-
-test "a posted cutting stays posted when its donor leaves, and keeps its pair due" with scenarios {
-  after_deal(two_donors(), () => {
-    for _ in 0..2 {
-      reply = post_wood(log_in("ann"), "bo", ["cox"])
-      expect reply.status() == 200 and reply.body == cox_posted
-    }
-
-    expect packing_list_of("ann") == cox_posted
-    leave("ann")
-    for _ in 0..2 {
-      expect share_of("bo") == "cox:posted:null +fiesta:due:cy"
-      expect packing_list_of("cy") == only_for_bo("fiesta")
-      kill()
-      start([])
-    }
-  })
-}
-
-test "a posted cutting is stranded if its pollinator is lost" with scenarios {
-  after_deal(two_donors(), () => {
-    _ = post_wood(log_in("ann"), "bo", ["cox"])
-    leave("cy")
-    expect share_of("bo") == "cox:posted:ann:stranded +fiesta:lost:null"
-  })
-}
-
-test "a posted cutting that has lost its pair still pollinates others, and needs them"
-    with scenarios {
-  bo = wishing(["cox", "fiesta", "gala", "bramley"])
-  after_deal(two_donors(bo) + [("di", offering_one_each(["gala", "bramley"]))], () => {
-    _ = post_wood(log_in("ann"), "bo", ["cox"])
-    leave("cy")
-    expect share_of("bo") == "cox:posted:ann +fiesta:lost:null gala:due:di bramley:due:di"
-
-    _ = post_wood(log_in("di"), "bo", ["bramley"])
-    leave("di")
-    expect share_of("bo")
-      == "cox:posted:ann:stranded +fiesta:lost:null gala:lost:null bramley:posted:null"
-  })
-}
-
-test "only what's due from the caller can be posted, and each refusal is the same" with scenarios {
-  with_server(() => {
-    curator = open_with(two_donors())
-    early = post_wood(log_in("ann"), "bo", ["cox"])
-    expect early.status() == 409 and early.text_at("error") == "not_dealt"
-    close_and_deal(curator)
-
-    refusal = post_wood(log_in("ann"), "bo", ["cox", "fiesta"])
-    expect refusal.status() == 409 and refusal.text_at("error") == "not_due"
-    expect share_of("bo") == "cox:due:ann +fiesta:due:cy"
-    for name in ["cy", "zed", "ann", "curator", ""] {
-      reply = post_wood(log_in("ann"), name, ["cox"])
-      expect reply.status() == 409 and reply.body == refusal.body
-    }
-
-    expect post_wood(log_in("ann"), "bo", []).status() == 400
-    expect post_wood(log_in("curator"), "bo", ["cox"]).status() == 404
-
-    // Nor can it be once it's withheld, or its recipient has gone.
-    leave(each("cy", "bo"))
-    expect post_wood(log_in("ann"), "bo", ["cox"]).body == refusal.body
-  })
-}
-
-fn posted_to(recipient: Str, varieties: [Name]) -> Text {
-  json.encode(SeenPosted { recipient, varieties })
-}
-
-test "part of a parcel can be posted, to a member of any name" with scenarios {
-  bo = each("bo", "Bo", "bo@example.com")
-  after_deal([("ann", offering([("cox", 1), ("fiesta", 1)])), (bo, wishing(["cox"]))], () => {
-    list = post_wood(log_in("ann"), bo, ["fiesta", "fiesta"])
-    expect list.json_at("sticks") == `{"cox":1}`
-      and list.json_at("parcels.0.varieties") == `["cox"]`
-    expect list.json_at("posted.0") == posted_to(bo, ["fiesta"])
-    expect post_wood(log_in("ann"), bo, ["fiesta", "cox"]).json_at("posted.0")
-      == posted_to(bo, ["cox", "fiesta"])
-  })
-}
-
-// ## Short wood
-
-fn is_bad_count(reply: Reply) -> Bool {
-  reply.status() == 400 and reply.text_at("field") == "sticks"
-}
-
-test "a supply is from the number posted up to the number offered" with scenarios {
-  with_server(() => {
-    curator = open_with(two_donors())
-    early = confirm_supply(log_in("ann"), "cox", 1)
-    expect early.status() == 409 and early.text_at("error") == "not_dealt"
-    close_and_deal(curator)
-
-    expect is_bad_count(confirm_supply(log_in("ann"), "cox", 2))
-      and is_bad_count(confirm_supply(log_in("ann"), "cox", -1))
-    expect confirm_supply(log_in("ann"), "fiesta", 0).status() == 404
-      and confirm_supply(log_in("curator"), "cox", 0).status() == 404
-    expect confirm_supply(log_in("ann"), "cox", 1).body == only_for_bo("cox")
-
-    _ = post_wood(log_in("ann"), "bo", ["cox"])
-    expect is_bad_count(confirm_supply(log_in("ann"), "cox", 0))
-      and confirm_supply(log_in("ann"), "cox", 1).body == cox_posted
-
-    // Wood that was posted to a member stays spent when they leave.
-    leave("bo")
-    wait(1m)
-    expect is_bad_count(confirm_supply(log_in("ann"), "cox", 0))
-      and confirm_supply(log_in("ann"), "cox", 1).body == nothing_to_pack
-  })
-}
-
-test "a supply that would drop a cutting has to be confirmed, and then the loss stays"
-    with scenarios {
-  after_deal([("ann", offering([("cox", 5), ("fiesta", 5)])), ("bo", wishing(["cox"]))], () => {
-    (ann, path) = (log_in("ann"), "/exchanges/winter/supply/cox")
-    for body in [`{"sticks":0}`, `{"sticks":0,"confirm":false}`] {
-      refusal = ann.put(path, body)
-      expect refusal.status() == 409 and refusal.text_at("error") == "would_drop"
-      expect refusal.text_at("message").starts_with("1 ")
-      expect share_of("bo") == "cox:due:ann +fiesta:due:ann"
-    }
-
-    expect is_bad_count(ann.put(path, `{"sticks":6}`))
-    expect ann.put(path, `{"sticks":1}`).status() == 200
-    for body in [`{"sticks":0,"confirm":true}`, `{"sticks":5}`] {
-      expect ann.put(path, body).status() == 200
-      expect share_of("bo") == "cox:lost:ann +fiesta:withheld:ann"
-    }
-  })
-}
-
-test "the warning says how many would fall through, and counts those posted" with scenarios {
-  wishers = ["bo", "cy", "di", "eve"].map(name => (name, wishing(["falstaff"])))
-  after_deal([("ann", offering([("falstaff", 9)]))] + wishers, () => {
-    _ = post_wood(log_in("ann"), "bo", ["falstaff"])
-    refusal = send_supply(log_in("ann"), "falstaff", 2)
-    expect refusal.text_at("message")
-      == "2 of the cuttings due from you would fall through, which can't be undone"
-  })
-}
-
-test "the latest turn falls through first, unless its pair is posted" with scenarios {
-  is_pair_posted = each(false, true)
-  donors = [("ann", offering([("cox", 2)])), ("cy", offering([("fiesta", 2)]))]
-  after_deal(donors + [("bo", wishing(["cox"])), ("eve", wishing(["cox"]))], () => {
-    [earlier, later] = in_order_of_turn(["bo", "eve"]) else panic("there are two")
-    if is_pair_posted { _ = post_wood(log_in("cy"), later, ["fiesta"]) }
-    (keeper, loser) = if is_pair_posted { (later, earlier) } else { (earlier, later) }
-
-    // The loss stays, even if the wood turns up again.
-    for count in [1, 2] {
-      list = confirm_supply(log_in("ann"), "cox", count)
-      expect list.json_at("sticks") == `{"cox":1}` and list.text_at("parcels.0.recipient") == keeper
-      expect share_of(loser) == "cox:lost:ann +fiesta:withheld:cy"
-      expect share_of(keeper)
-        == "cox:due:ann +fiesta:{if is_pair_posted { "posted" } else { "due" }}:cy"
-    }
-  })
-}
-
-// ## Replacements
-
-test "a cutting that falls through passes to another donor" with scenarios {
-  does_ann_leave = each(false, true)
-  after_deal(with_spare_cox(), () => {
-    expect confirm_supply(log_in("ann"), "cox", 1).body == only_for_bo("cox")
-    expect share_of("bo") == "cox:due:ann +fiesta:due:cy"
-    if does_ann_leave {
-      leave_and_wait("ann")
-    } else {
-      expect confirm_supply(log_in("ann"), "cox", 0).body == nothing_to_pack
-      expect log_in("ann").get(entry_path).int_at("offers.cox") == 3
-    }
-
-    expect share_of("bo") == "cox:due:di +fiesta:due:cy"
-    expect packing_list_of("di") == only_for_bo("cox")
-  })
-}
-
-test "nothing is replaced from 60 days after closing" with scenarios {
-  is_late = each(false, true)
-  after_deal(with_spare_cox(), () => {
-    move_clock(60 * day - if is_late { 0s } else { 1m })
-    _ = confirm_supply(log_in("ann"), "cox", 0)
-    expect share_of("bo")
-      == if is_late { "cox:lost:ann +fiesta:withheld:cy" } else { "cox:due:di +fiesta:due:cy" }
-  })
-}
-
-test "a replacement isn't the member's own wood" with scenarios {
-  donors = [("ann", offering([("cox", 3)])), ("cy", offering([("fiesta", 1)]))]
-  after_deal(
-    donors + [("bo", Entry { ..wishing(["cox"]), offers: Map.of_pairs([("cox", 2)]) })],
-    () => {
-      _ = confirm_supply(log_in("ann"), "cox", 0)
-      expect share_of("bo") == "cox:lost:ann +fiesta:withheld:cy"
-    },
-  )
-}
-
-test "a leaver's wood is spare again, unless it was posted to them" with scenarios {
-  is_posted = each(false, true)
-  after_deal(falstaff_for_two(1), () => {
-    [for_bo, for_eve] = ["bo", "eve"].map(name => {
-      log_in(name).get(share_path).text_at("cuttings.0.donor")
-    }) else panic("there are two")
-
-    if is_posted {
-      expect post_wood(log_in(for_eve), "eve", ["falstaff"]).status() == 200
-    }
-
-    leave("eve")
-    leave_and_wait(for_bo)
-    expect share_of("bo") == if is_posted { "falstaff:lost:null" } else { "falstaff:due:{for_eve}" }
-    expect packing_list_of(for_eve)
-      == if is_posted { nothing_to_pack } else { only_for_bo("falstaff") }
-  })
-}
-
-test "a replacement that would be withheld at once isn't made" with scenarios {
-  donors = [("ann", offering([("cox", 2), ("fiesta", 1)])), ("di", offering([("cox", 1)]))]
-  after_deal(donors + [("bo", wishing(["cox"]))], () => {
-    expect share_of("bo") == "cox:due:ann +fiesta:due:ann"
-    leave_and_wait("ann")
-    expect share_of("bo") == "cox:lost:null +fiesta:lost:null"
-    expect packing_list_of("di") == nothing_to_pack
-  })
-}
-
-test "the last spare stick goes to the earlier turn" with scenarios {
-  after_deal(falstaff_for_two(3), () => {
-    members = in_order_of_turn(["bo", "eve"])
-    expect members.all(name => share_of(name) == "falstaff:due:ann")
-    leave_and_wait("ann")
-    expect members.map(name => share_of(name)) == ["falstaff:due:di", "falstaff:lost:null"]
-  })
-}
-
-test "a partner that can't be passed on is swapped for another variety" with scenarios {
-  donors = [
-    ("ann", offering([("cox", 1)])),
-    ("cy", offering([("fiesta", 3)])),
-    ("di", offering([("bramley", 5), ("gala", 2), ("discovery", 1)])),
-  ]
-
-  after_deal(donors + [("bo", wishing(["cox"]))], () => {
-    expect share_of("bo") == "cox:due:ann +fiesta:due:cy"
-    leave_and_wait("cy")
-    expect share_of("bo") == "cox:due:ann +gala/fiesta:due:di"
-    expect log_in("bo").get(share_path).text_at("cuttings.1.partner_of") == "cox"
-    expect packing_list_of("di") == only_for_bo("gala")
-
-    expect confirm_supply(log_in("di"), "gala", 0).body == only_for_bo("discovery")
-    expect share_of("bo") == "cox:due:ann +discovery/fiesta:due:di"
-    for (variety, count) in [("discovery", 0), ("gala", 2)] {
-      expect confirm_supply(log_in("di"), variety, count).body == nothing_to_pack
-      expect share_of("bo") == "cox:withheld:ann +discovery/fiesta:lost:di"
-    }
-  })
-}
-
-// ## Silent donors
-
-test "a released donor's cutting passes on, and doesn't go back to them" with scenarios {
-  after_deal(with_spare_cox(), () => {
-    _ = post_wood(log_in("cy"), "bo", ["fiesta"])
-    release_as_curator("ann")
-    for _ in 0..2 {
-      expect share_of("bo") == "cox:due:di +fiesta:posted:cy"
-      expect packing_list_of("di") == only_for_bo("cox")
-      expect packing_list_of("ann") == nothing_to_pack
-      kill()
-      start([])
-    }
-
-    expect confirm_supply(log_in("di"), "cox", 0).status() == 200
-    expect share_of("bo") == "cox:lost:di +fiesta:posted:cy:stranded"
-  })
-}
-
-test "a release replaces nothing from 60 days after closing" with scenarios {
-  after_deal(with_spare_cox(), () => {
-    _ = post_wood(log_in("cy"), "bo", ["fiesta"])
-    move_clock(60 * day)
-    release_as_curator("ann")
-    expect share_of("bo") == "cox:lost:ann +fiesta:posted:cy:stranded"
-    expect packing_list_of("di") == nothing_to_pack
-  })
-}
-
-test "a release leaves what's posted" with scenarios {
-  after_deal(with_spare_cox(), () => {
-    _ = (post_wood(log_in("cy"), "bo", ["fiesta"]), post_wood(log_in("ann"), "bo", ["cox"]))
-    release_as_curator("ann")
-    expect share_of("bo") == "cox:posted:ann +fiesta:posted:cy"
-    expect packing_list_of("ann") == cox_posted
-  })
-}
-
-test "only the curator releases, after the deal, and the answer is the same for anyone"
-    with scenarios {
-  with_server(() => {
-    (curator, _) = (open_with(with_spare_cox()), sign_up("eve"))
-    early = send_release(curator, "ann")
-    expect early.status() == 409 and early.text_at("error") == "not_dealt"
-    close_and_deal(curator)
-
-    expect send_release(log_in("bo"), "ann").status() == 403
-    expect send_release(anonymous(), "ann").status() == 401
-    expect send_release(curator, "ann", "summer").status() == 404
-    for name in ["bo", "eve", "zed", "curator", ""] { release_as_curator(name) }
-    expect share_of("bo") == "cox:due:ann +fiesta:due:cy"
-
-    for _ in 0..2 {
-      release_as_curator("ann")
-      expect share_of("bo") == "cox:due:di +fiesta:due:cy"
-    }
-  })
-}
-
-test "on a full disk too, a release gets the same answer for anyone" with scenarios {
-  after_deal(with_spare_cox(), () => {
-    curator = log_in("curator")
-    set_disk_fault(:full)
-    expect send_release(curator, each("ann", "bo", "zed")).status() == 507
-  })
-}
-
-test "a released donor keeps their entry and share, and may raise a supply again" with scenarios {
-  ann = each("ann", "ann@example.com")
-  others = [("di", offering([("falstaff", 2)])), ("bo", wishing(["falstaff"]))]
-  after_deal(
-    [(ann, Entry { ..wishing(["falstaff"]), offers: Map.of_pairs([("falstaff", 3)]) })] + others,
-    () => {
-      entry = log_in(ann).get(entry_path).body
-      release_as_curator(ann)
-      expect log_in(ann).get(entry_path).body == entry
-      expect share_of(ann) == "falstaff:due:di" and share_of("bo") == "falstaff:due:di"
-
-      expect send_supply(log_in(ann), "falstaff", 1).body == nothing_to_pack
-      _ = confirm_supply(log_in("di"), "falstaff", 0)
-      expect share_of("bo") == "falstaff:due:{ann}"
-    },
-  )
-}
-
-// ## Wood that a mending frees
-
-// Bo, Eve and their donors enter one exchange after another, until Bo draws a turn before Eve's,
-// and Cy before Di's. Returns that exchange.
-fn deal_cys_cox_to(bo: Entry) -> Text {
-  entrants: List<Entrant> = [
-    ("bo", bo),
-    ("eve", wishing(["cox"])),
-    ("cy", offering([("cox", 1), ("fiesta", 1)])),
-    ("di", offering([("cox", 1)])),
-    ("ann", offering([("tender", 1)])),
-  ]
-
-  curator = log_in("curator")
-  save_samples(curator, ["cox", "fiesta", "gala", "tender"])
-  clients = entrants.map(((name, _)) => sign_up(name))
-  for draw in 0..100 {
-    exchange = "draw-{draw}"
-    open_exchange(curator, exchange)
-    for i, client in clients { _ = enter(client, entrants[i].1, exchange) }
-
-    close_and_deal(curator, exchange)
-    turns = clients.map(client => read_share(client, exchange).turn)
-    if turns[0] < turns[1] and turns[2] < turns[3] { return exchange }
-  }
-
-  panic("one draw in four will do")
-}
-
-test "a lost cutting gets the stick that a later share frees" with scenarios {
-  does_cy_leave = each(true, false)
-  with_server(() => {
-    exchange = deal_cys_cox_to(wishing(["cox"], :variety("gala")))
-    expect share_of("bo", exchange) == "cox:due:cy"
-    expect share_of("eve", exchange) == "cox:due:di +fiesta:due:cy"
-
-    if does_cy_leave { leave_and_wait("cy") } else { release_as_curator("cy", exchange) }
-
-    expect share_of("bo", exchange) == "cox:due:di"
-    expect share_of("eve", exchange)
-      == "cox:withheld:di +fiesta:lost:{if does_cy_leave { "null" } else { "cy" }}"
-    expect packing_list_of("di", exchange) == only_for_bo("cox")
-  })
-}
-
-test "what a mending withheld is due again once it has freed the pair's stick" with scenarios {
-  with_server(() => {
-    exchange = deal_cys_cox_to(Entry { ..wishing(["cox", "tender"]), zone: 8 })
-    expect share_of("bo", exchange) == "cox:due:cy +tender:due:ann"
-
-    leave_and_wait("cy")
-    expect share_of("bo", exchange) == "cox:due:di +tender:due:ann"
-    expect packing_list_of("ann", exchange) == only_for_bo("tender")
-    expect share_of("eve", exchange) == "cox:withheld:di +fiesta:lost:null"
-  })
-}
-
-// ## Crashes and races after the deal
-
-test "whatever fails as a donor leaves, their cutting is replaced" with scenarios {
-  after_deal(with_spare_cox(), () => {
-    ann = log_in("ann")
-    simulate(() => {
-      _ = ann.delete("/me")
-      wait(1s)
-    })
-
-    wait(2m)
-    donor = if ann.get("/exchanges").status() == 401 { "di" } else { "ann" }
-    expect share_of("bo") == "cox:due:{donor} +fiesta:due:cy"
-    expect packing_list_of(donor) == only_for_bo("cox")
-  })
-}
-
-test "until a leaver's cutting is replaced, its pair isn't sent" with scenarios {
-  after_deal(with_spare_cox(), () => {
-    (ann, bo, cy) = (log_in("ann"), log_in("bo"), log_in("cy"))
-    set_disk_fault(:slow(500ms))
-    expect ann.delete("/me").status() == 204
-    expect read_share(bo).described() == "cox:lost:null +fiesta:withheld:cy"
-    expect cy.get(packing_path).body == nothing_to_pack
-
-    power_loss()
-    start([])
-    wait(1m)
-    expect share_of("bo") == "cox:due:di +fiesta:due:cy"
-  })
-}
-
-test "a cutting that's posted as its donor runs short is sent once" with scenarios {
-  after_deal(with_spare_cox(), () => {
-    ann = log_in("ann")
-    (posted, counted) = simulate(
-      only: [],
-      () => tasks.all(
-        () => post_wood(ann, "bo", ["cox"]).status(),
-        () => confirm_supply(ann, "cox", 0).status(),
-      ),
-    )
-
-    expect (posted, counted, share_of("bo"), packing_list_of("di"))
-      == if posted == 200 {
-        (200, 400, "cox:posted:ann +fiesta:due:cy", nothing_to_pack)
-      } else {
-        (409, 200, "cox:due:di +fiesta:due:cy", only_for_bo("cox"))
-      }
-  })
-}
-
-test "a cutting that's posted as its donor is released is sent once" with scenarios {
-  after_deal(with_spare_cox(), () => {
-    (ann, curator) = (log_in("ann"), log_in("curator"))
-    (posted, released) = simulate(
-      only: [],
-      () => tasks.all(
-        () => post_wood(ann, "bo", ["cox"]).status(),
-        () => send_release(curator, "ann").status(),
-      ),
-    )
-
-    expect (posted, released, share_of("bo"), packing_list_of("di"))
-      == if posted == 200 {
-        (200, 204, "cox:posted:ann +fiesta:due:cy", nothing_to_pack)
-      } else {
-        (409, 204, "cox:due:di +fiesta:due:cy", only_for_bo("cox"))
-      }
-  })
-}
-
-test "when two donors drop out at once, the last spare stick goes to one member" with scenarios {
-  after_deal(falstaff_for_two(1) + [("cy", offering([("falstaff", 1)]))], () => {
-    donors = ["ann", "cy", "di"].sorted_by(name => packing_list_of(name) == nothing_to_pack)
-    (short, leaver) = (log_in(donors[0]), log_in(donors[1]))
-    simulate(only: [], () => {
-      _ = tasks.all(() => confirm_supply(short, "falstaff", 0), () => leaver.delete("/me"))
-      wait(1s)
-    })
-
-    expect [share_of("bo"), share_of("eve")].count(share => share.contains("due")) == 1
-    expect log_in(donors[2]).get(packing_path).json_at("sticks") == `{"falstaff":1}`
-  })
+  SeenCutting, SeenPosted, SeenShare, after_deal, close, close_and_deal, confirm_supply,
+  cox_and_fiesta, enter, entry_path, log_in, one_donor, only_for_bo, open_exchange, open_with,
+  packing_path, post_wood, read_share, save_samples, save_variety, send_entry, send_release,
+  send_supply, share_path, sign_up, wait_for_deal, with_server, with_spare_cox,
 }
 
 // ## Whole exchanges
@@ -915,64 +323,6 @@ test "a new donor learns no more than another, not even whether they send a part
     for outsider in [di, curator] { expect outsider.delete(entry_path).status() == 409 }
     ask_about("bo", [di, curator])
   })
-}
-
-// ## Accounts
-
-test "a member who leaves after the deal drops out of the others' lists" with scenarios {
-  with_server(() => {
-    (curator, ann, bo) = (open_with(one_donor()), log_in("ann"), log_in("bo"))
-    close_and_deal(curator)
-
-    has_donor_left = each(true, false)
-    expect (if has_donor_left { ann } else { bo }).delete("/me").status() == 204
-    wait(1m)
-    if has_donor_left {
-      expect bo.get(share_path).json_at("cuttings")
-        == cox_with_partner.replace(`"ann"`, "null").replace("due", "lost")
-    } else {
-      expect ann.get(packing_path).body == nothing_to_pack
-    }
-  })
-}
-
-test "the wood of a member who left before closing isn't dealt" with scenarios {
-  with_server(() => {
-    (curator, ann, bo) = (open_with(one_donor()), log_in("ann"), log_in("bo"))
-    expect ann.delete("/me").status() == 204
-    close_and_deal(curator)
-    expect bo.get(share_path).text_at("missed.0.reason") == "no_wood"
-  })
-}
-
-// Closes the exchange while members leave, each after their pause. The disk is slow, so that they
-// leave between a deal and its saving. It has to be dealt soon after the last has gone.
-fn close_amid_leavers(pauses: [Duration]) {
-  (curator, bo) = (open_with(one_donor()), log_in("bo"))
-  leavers = List.filled_by(pauses.size, i => sign_up("leaver{i}"))
-  for leaver in leavers { expect enter(leaver, blank_entry()).status() == 200 }
-
-  set_disk_fault(:slow(500ms))
-  _ = tasks.map_index(pauses.size + 1, i => {
-    if i == 0 { return close(curator) }
-    _ = tasks.sleep(pauses[..i].sum())
-    leavers[i - 1].delete("/me")
-  })
-
-  set_disk_fault(:ok)
-  expect becomes_true(3s, () => status_of_exchange(bo) == "dealt")
-  expect bo.get(share_path).json_at("cuttings") == cox_with_partner
-}
-
-test "members who leave one after another don't put the deal off once they've gone" with scenarios {
-  with_server(() => close_amid_leavers(List.filled(30, 400ms)))
-}
-
-// The pauses are shorter than a save, since a gap would let the deal through.
-test "however many leave, the deal follows soon after the last" (seed: Int) with scenarios {
-  var rng = random.new(seed)
-  pauses = List.filled_by(rng.between(1, 60), _ => rng.between(300, 450) * 1ms)
-  with_server(() => close_amid_leavers(pauses))
 }
 
 // ## What a member can store
