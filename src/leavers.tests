@@ -3,6 +3,7 @@
 import random
 import tasks
 import server/scenarios { becomes_true, kill, power_loss, set_disk_fault, start, wait }
+import ./bare_store { store_with }
 import ./catalog { Name }
 import ./entry { Entry, Wish }
 import ./samples { blank_entry, offering, offering_one_each, wishing }
@@ -57,10 +58,8 @@ test "however many leave, the deal follows soon after the last" (seed: Int) with
 // ## After the deal
 
 test "a member who leaves after the deal drops out of the others' lists" with scenarios {
-  with_server(() => {
-    (curator, ann, bo) = (open_with(one_donor()), log_in("ann"), log_in("bo"))
-    close_and_deal(curator)
-
+  after_deal(one_donor(), () => {
+    (ann, bo) = (log_in("ann"), log_in("bo"))
     has_donor_left = each(true, false)
     expect (if has_donor_left { ann } else { bo }).delete("/me").status() == 204
     wait(1m)
@@ -99,15 +98,13 @@ test "a wish and its partner are sent together or not at all, also after a resta
   )
 
   after_deal(two_donors(), () => {
-    expect share_of("bo") == "cox:due:ann +fiesta:due:cy"
+    bo = log_in("bo")
+    expect read_share(bo).described() == "cox:due:ann +fiesta:due:cy"
     expect packing_list_of(other) != nothing_to_pack
 
     leave(leaver)
-    expect share_of("bo") == expected and packing_list_of(other) == nothing_to_pack
-    expect log_in("bo")
-        .get(share_path)
-        .json_at("cuttings.{if leaver == "cy" { 1 } else { 0 }}.donor")
-      == "null"
+    expect read_share(bo).described() == expected and packing_list_of(other) == nothing_to_pack
+    expect bo.get(share_path).contains(`"donor":null`)
     kill()
     start([])
     expect share_of("bo") == expected and packing_list_of(other) == nothing_to_pack
@@ -148,15 +145,13 @@ test "cuttings that pollinate each other stay due, but don't save one that lost 
 
 test "what's withheld goes by the tables as they were at the deal" with scenarios {
   bo = wishing(["gala", "fiesta"], :variety("cox"))
-  after_deal(
-    [("ann", offering([("gala", 1)])), ("cy", offering([("fiesta", 1)])), ("bo", bo)],
-    () => {
-      expect log_in("curator").delete("/varieties/cox").status() == 204
-      leave("cy")
-      expect share_of("bo") == "gala:due:ann fiesta:lost:null"
-      expect packing_list_of("ann") == only_for_bo("gala")
-    },
-  )
+  donors = [("ann", offering([("gala", 1)])), ("cy", offering([("fiesta", 1)]))]
+  after_deal(donors + [("bo", bo)], () => {
+    expect log_in("curator").delete("/varieties/cox").status() == 204
+    leave("cy")
+    expect share_of("bo") == "gala:due:ann fiesta:lost:null"
+    expect packing_list_of("ann") == only_for_bo("gala")
+  })
 }
 
 // ## Cuttings that were posted first
@@ -246,4 +241,33 @@ test "when two donors drop out at once, the last spare stick goes to one member"
     expect [share_of("bo"), share_of("eve")].count(share => share.contains("due")) == 1
     expect log_in(donors[2]).get(packing_path).json_at("sticks") == `{"falstaff":1}`
   })
+}
+
+// ## While a leaver's rows remain
+
+test "a leaver's shares are mended before a supply that follows is counted" {
+  var store = store_with([[("cox", 4)], [("cox", 2)], [("fiesta", 2)]])
+  store.delete_account(2)
+  expect store.take_step(:supply(3, "cox", 1, false)) == 409
+  _ = store.take_step(:supply(3, "cox", 1, true))
+  store.clean_up(2)
+  expect store.cuttings(0) == "cox:due:3 fiesta:due:4"
+  expect store.cuttings(1) == "cox:lost:3 fiesta:withheld:4"
+}
+
+test "a leaver neither gets wood nor gives it while their rows remain" {
+  var store = store_with([[("cox", 1)], [("cox", 1)], [("fiesta", 2)]])
+  leaver = each(0, 2)
+  for place in [leaver, 3] { store.delete_account(place) }
+  for place in [3, leaver] { store.clean_up(place) }
+  expect store.cuttings(1)
+    == if leaver == 0 { "cox:due:2 fiesta:due:4" } else { "cox:lost:3 fiesta:withheld:4" }
+}
+
+test "a release that follows a leaver also takes back what their mending gave that donor" {
+  var store = store_with([[("cox", 6)], [("cox", 4)], [("fiesta", 2)], [("cox", 1)]])
+  store.delete_account(2)
+  _ = store.take_step(:release(3))
+  expect store.cuttings(0) == "cox:due:5 fiesta:due:4"
+  expect store.cuttings(1) == "cox:lost:3 fiesta:withheld:4"
 }

@@ -1,4 +1,6 @@
 import server/scenarios { anonymous, day, kill, move_clock, set_disk_fault, start }
+import ./bare_store { Store, each_step }
+import ./deal { Cutting }
 import ./entry { Entry }
 import ./samples { offering, wishing }
 import ./scenes {
@@ -88,4 +90,21 @@ test "a released donor keeps their entry and share, and may raise a supply again
       expect share_of("bo") == "falstaff:due:{ann}"
     },
   )
+}
+
+fn Store.all_cuttings(self) -> List<Cutting> { @shares().flat_map(((_, share)) => share.cuttings) }
+
+// This judges what the real code saves, without asking how the plain version would mend it.
+test "nobody waits for a released donor, and nothing that's posted changes" {
+  set_time_limit(120s)
+  each_step((before, step, after) => {
+    :release(donor) = step else return
+    expect after.all_cuttings().all(it => it.status is not :due or it.donor != donor)
+    expect after.all_cuttings().filter(it => it.status is :posted)
+      == before.all_cuttings().filter(it => it.status is :posted)
+
+    var twice = copy after
+    _ = twice.take_step(step)
+    expect twice.shares() == after.shares()
+  })
 }

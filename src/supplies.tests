@@ -1,4 +1,5 @@
 import server/scenarios { Reply, wait }
+import ./bare_store { each_step }
 import ./samples { offering, wishing }
 import ./scenes {
   after_deal, close_and_deal, confirm_supply, cox_posted, in_order_of_turn, leave, log_in,
@@ -81,5 +82,19 @@ test "the latest turn falls through first, unless its pair is posted" with scena
       expect share_of(keeper)
         == "cox:due:ann +fiesta:{if is_pair_posted { "posted" } else { "due" }}:cy"
     }
+  })
+}
+
+// This judges what the real code saves, without asking how the plain version would mend it.
+test "a supply changes no share unless it's confirmed, and needn't be if it's harmless" {
+  set_time_limit(120s)
+  each_step((before, step, _) => {
+    :supply(donor, variety, sticks, _) = step else return
+    var plain = copy before, confirmed = copy before
+    status = plain.take_step(:supply(donor, variety, sticks, false))
+    confirmed_status = confirmed.take_step(:supply(donor, variety, sticks, true))
+
+    expect plain.shares() == before.shares()
+    expect status == if confirmed.shares() == before.shares() { confirmed_status } else { 409 }
   })
 }
