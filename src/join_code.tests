@@ -1,6 +1,6 @@
 import tasks
 import server/scenarios {
-  Reply, anonymous, checkpoint, count_writes_containing, start, stored_rows, wait,
+  Reply, TestClient, anonymous, checkpoint, count_writes_containing, start, stored_rows, wait,
 }
 import ./scenes { log_in, with_server }
 
@@ -12,9 +12,9 @@ fn with_join_code(scenario: fn()) {
 }
 
 // `code` is JSON, or none to leave the field out.
-fn join_with(name: Str, code: Str?) -> Reply {
+fn join_with(name: Str, code: Str?, caller: TestClient = anonymous()) -> Reply {
   field = if code is some(value) { ",\"code\":{value}" } else { "" }
-  anonymous().post("/join", "\{\"name\":\"{name}\",\"password\":\"{name} password\"{field}}")
+  caller.post("/join", "\{\"name\":\"{name}\",\"password\":\"{name} password\"{field}}")
 }
 
 const right_code = `"pippin-2027"`
@@ -75,6 +75,27 @@ test "only wrong guesses are limited, even if they come together" with scenarios
 
     wait(3m)
     expect join_with("eve", right_code).status() == 200
+  })
+}
+
+fn through_proxy(address: Str) -> TestClient {
+  anonymous()
+    .with_host("wood.example")
+    .with_header("x-forwarded-for", address)
+    .with_header("x-forwarded-proto", "https")
+}
+
+test "behind a proxy, a stranger's guesses lock a member out unless the server is told of it"
+    with scenarios {
+  is_told = each(true, false)
+  with_server(() => {
+    variables: List<Text> = ["JOIN_CODE=pippin-2027", "HOSTS=wood.example"]
+    start(if is_told { variables + ["STET_BEHIND_PROXY=https"] } else { variables })
+
+    (stranger, member) = (through_proxy("203.0.113.9"), through_proxy("198.51.100.7"))
+    statuses = List.filled_by(31, _ => join_with("eve", `"guess"`, stranger).status())
+    expect statuses == List.filled(30, 403) + [429]
+    expect join_with("ann", right_code, member).status() == if is_told { 200 } else { 429 }
   })
 }
 

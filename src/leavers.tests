@@ -10,8 +10,8 @@ import ./samples { blank_entry, offering, offering_one_each, wishing }
 import ./scenes {
   after_deal, close, close_and_deal, confirm_supply, cox_posted, cox_with_partner, enter,
   falstaff_for_two, leave, leave_and_wait, log_in, nothing_to_pack, one_donor, only_for_bo,
-  open_with, packing_list_of, packing_path, post_wood, read_share, share_of, share_path, sign_up,
-  status_of_exchange, two_donors, with_server, with_spare_cox,
+  open_with, packing_list_of, packing_path, post_wood, read_share, send_supply, share_of,
+  share_path, sign_up, status_of_exchange, two_donors, with_server, with_spare_cox,
 }
 
 // ## Before the deal
@@ -140,6 +140,19 @@ test "cuttings that pollinate each other stay due, but don't save one that lost 
   after_deal(two_donors(wishing(wanted[..2 + count])) + [("di", di)], () => {
     leave("cy")
     expect share_of("bo") == "cox:withheld:ann +fiesta:lost:null {expected}"
+  })
+}
+
+test "a withheld cutting shows as lost once its donor leaves, and isn't replaced" with scenarios {
+  after_deal(with_spare_cox(), () => {
+    cy = log_in("cy")
+    _ = confirm_supply(cy, "fiesta", 0)
+    expect share_of("bo") == "cox:withheld:ann +fiesta:lost:cy"
+
+    expect send_supply(cy, "fiesta", 1).status() == 200
+    leave_and_wait("ann")
+    expect share_of("bo") == "cox:lost:null +fiesta:lost:cy"
+    expect packing_list_of("cy") == nothing_to_pack and packing_list_of("di") == nothing_to_pack
   })
 }
 

@@ -4,9 +4,9 @@ import ./deal { Cutting }
 import ./entry { Entry }
 import ./samples { offering, wishing }
 import ./scenes {
-  after_deal, close_and_deal, confirm_supply, cox_posted, entry_path, log_in, nothing_to_pack,
-  only_for_bo, open_with, packing_list_of, post_wood, release_as_curator, send_release, send_supply,
-  share_of, sign_up, with_server, with_spare_cox,
+  after_deal, close_and_deal, confirm_supply, cox_posted, enter, entry_path, leave_and_wait, log_in,
+  nothing_to_pack, only_for_bo, open_exchange, open_with, packing_list_of, post_wood,
+  release_as_curator, send_release, send_supply, share_of, sign_up, with_server, with_spare_cox,
 }
 
 test "a released donor's cutting passes on, and doesn't go back to them" with scenarios {
@@ -63,6 +63,31 @@ test "only the curator releases, after the deal, and the answer is the same for 
       release_as_curator("ann")
       expect share_of("bo") == "cox:due:di +fiesta:due:cy"
     }
+  })
+}
+
+test "a release needs a donor's name, just as it's spelled" with scenarios {
+  after_deal(with_spare_cox(), () => {
+    release_as_curator("Ann")
+    expect share_of("bo") == "cox:due:ann +fiesta:due:cy"
+
+    refusal = log_in("curator").post("/exchanges/winter/release", `{}`)
+    expect refusal.status() == 400 and refusal.text_at("field") == "donor"
+  })
+}
+
+test "a release is for one exchange, and leaving is for all" with scenarios {
+  after_deal(with_spare_cox(), () => {
+    curator = log_in("curator")
+    open_exchange(curator, "second")
+    for (name, entry) in with_spare_cox() { _ = enter(log_in(name), entry, "second") }
+    close_and_deal(curator, "second")
+
+    release_as_curator("ann")
+    expect share_of("bo") == "cox:due:di +fiesta:due:cy"
+    expect share_of("bo", "second") == "cox:due:ann +fiesta:due:cy"
+    leave_and_wait("ann")
+    expect share_of("bo", "second") == "cox:due:di +fiesta:due:cy"
   })
 }
 

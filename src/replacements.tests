@@ -3,9 +3,9 @@ import server/scenarios { day, move_clock }
 import ./samples { offering, wishing }
 import ./scenes {
   Entrant, after_deal, close_and_deal, confirm_supply, enter, entry_path, falstaff_for_two,
-  in_order_of_turn, leave_and_wait, log_in, nothing_to_pack, only_for_bo, open_exchange,
-  packing_list_of, read_share, release_as_curator, save_samples, share_of, share_path, sign_up,
-  with_server, with_spare_cox,
+  in_order_of_turn, leave_and_wait, log_in, misses_of, nothing_to_pack, only_for_bo, open_exchange,
+  packing_list_of, read_share, release_as_curator, save_samples, send_supply, share_of, share_path,
+  sign_up, two_donors, with_server, with_spare_cox,
 }
 
 test "a cutting that falls through passes to another donor" with scenarios {
@@ -85,6 +85,22 @@ test "a partner that can't be passed on is swapped for another variety" with sce
       expect confirm_supply(log_in("di"), variety, count).body == nothing_to_pack
       expect share_of("bo") == "cox:withheld:ann +discovery/fiesta:lost:di"
     }
+  })
+}
+
+test "a partner that was swapped out isn't missed, and can come back in a later swap"
+    with scenarios {
+  after_deal(two_donors(wishing(["cox", "fiesta"])) + [("di", offering([("gala", 1)]))], () => {
+    expect share_of("bo") == "cox:due:ann +fiesta:due:cy"
+    _ = confirm_supply(log_in("cy"), "fiesta", 0)
+    expect share_of("bo") == "cox:due:ann +gala/fiesta:due:di"
+
+    expect send_supply(log_in("cy"), "fiesta", 1).status() == 200
+    expect share_of("bo") == "cox:due:ann +gala/fiesta:due:di" and misses_of("bo") == ""
+
+    _ = confirm_supply(log_in("di"), "gala", 0)
+    expect share_of("bo") == "cox:due:ann +fiesta/fiesta:due:cy"
+    expect read_share(log_in("bo")).cuttings[1].partner_of == "cox"
   })
 }
 

@@ -3,8 +3,8 @@ import ./bare_store { each_step }
 import ./samples { offering, wishing }
 import ./scenes {
   after_deal, close_and_deal, confirm_supply, cox_posted, in_order_of_turn, leave, log_in,
-  nothing_to_pack, only_for_bo, open_with, post_wood, send_supply, share_of, two_donors,
-  with_server,
+  nothing_to_pack, only_for_bo, open_with, post_wood, release_as_curator, send_supply, share_of,
+  two_donors, with_server, with_spare_cox,
 }
 
 fn is_bad_count(reply: Reply) -> Bool {
@@ -53,6 +53,23 @@ test "a supply that would drop a cutting has to be confirmed, and then the loss 
       expect ann.put(path, body).status() == 200
       expect share_of("bo") == "cox:lost:ann +fiesta:withheld:ann"
     }
+  })
+}
+
+test "a loss needs confirming even if it could be replaced, but spare wood just goes"
+    with scenarios {
+  after_deal(with_spare_cox(), () => {
+    ann = log_in("ann")
+    refusal = send_supply(ann, "cox", 0)
+    expect refusal.status() == 409 and refusal.text_at("error") == "would_drop"
+    mistake = ann.put("/exchanges/winter/supply/cox", `{"sticks":0,"confirm":"yes"}`)
+    expect mistake.status() == 400 and mistake.text_at("field") == "confirm"
+    expect share_of("bo") == "cox:due:ann +fiesta:due:cy"
+
+    list = send_supply(log_in("di"), "cox", 0)
+    expect list.status() == 200 and list.body == nothing_to_pack
+    release_as_curator("ann")
+    expect share_of("bo") == "cox:lost:ann +fiesta:withheld:cy"
   })
 }
 

@@ -169,6 +169,16 @@ test "a variety that's saved again before closing counts again" with scenarios {
   })
 }
 
+test "a variety that's deleted twice leaves its trees the species that it had last" with scenarios {
+  with_server(() => {
+    curator = delete_bos_tree(["falstaff"], [("ann", offering([("falstaff", 1)]))])
+    _ = save_variety(curator, "coxx", Variety { ..apple(), species: "pear" })
+    expect curator.delete("/varieties/coxx").status() == 204
+    close_and_deal(curator)
+    expect share_of("bo") == "" and misses_of("bo") == "falstaff:incompatible"
+  })
+}
+
 // Two exchanges close in turn, amid the curator's edits. Bo wishes for a self-fertile variety of
 // each species, and has to get those of the species that his trees' varieties last had before
 // closing.
