@@ -152,9 +152,8 @@ fn parcel_for(
   )
 
   counted = entry.as_counted(tables, state.last_species.get(exchange))
-  due = withholding.still_coming(tables, counted, share.cuttings, has_left)
-  prove due == cuttings_coming(state, members, exchange, member)
-  varieties = deal.varieties_from(due, donor, :due)
+  cuttings = withholding.as_they_stand(tables, counted, share.cuttings, has_left)
+  varieties = deal.varieties_from(cuttings, donor, :due)
   if varieties.is_empty() { return none }
   Parcel { recipient, ship_to: counted.ship_to, varieties }
 }

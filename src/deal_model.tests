@@ -253,7 +253,8 @@ test "they agree on what's still due in 10,000 worlds that donors have left" {
     gone = List.filled_by(entries.size, place => place).filter(_ => rng.chance(0.3))
     has_left = List.filled_by(entries.size, place => gone.has(place))
     for place, share in deal.deal(catalog, entries) {
-      due = withholding.still_coming(catalog, entries[place], share.cuttings, has_left)
+      standing = withholding.as_they_stand(catalog, entries[place], share.cuttings, has_left)
+      due = standing.filter(cutting => cutting.status is :due)
       expect due == plain_due(catalog, entries[place], share.cuttings, gone)
 
       for cutting in share.cuttings.filter(c => not gone.has(c.donor) and not due.has(c)) {

@@ -62,10 +62,8 @@ pub fn mark_posted(
   entry = access.sealed_entry(state, exchange, recipient)
     .as_counted(tables, state.last_species.get(exchange))
   has_left = access.who_has_left(members, order)
-  coming = withholding.still_coming(tables, entry, share.cuttings, has_left)
-  if not posting.varieties.all(name => coming.any(it => it.variety == name and it.donor == place)) {
-    fail not_due()
-  }
+  cuttings = withholding.as_they_stand(tables, entry, share.cuttings, has_left)
+  if not posting.varieties.all(name => is_coming_from(place, name, cuttings)) { fail not_due() }
 
   var supply = access.supply_of(state, exchange, donor)
   post_cuttings(edit share.cuttings, edit supply, place, posting.varieties)
@@ -76,6 +74,12 @@ pub fn mark_posted(
   prove if is_valid(old state) { is_valid(state) } by {
     posting_stays_valid(old state, state, exchange, donor, recipient, posting.varieties)
   }
+}
+
+fn is_coming_from(donor: Place, name: Name, cuttings: [Cutting]) -> Bool {
+  cuttings.any(
+    cutting => cutting.is_coming() and cutting.donor == donor and cutting.variety == name
+  )
 }
 
 // Marks these varieties as posted if they're due from this donor, and counts them.

@@ -72,9 +72,9 @@ pub fn replace_fallen(
   offered = with_swaps(catalog, spare, place, entry, passed, partners)
 
   // A replacement that would be withheld at once isn't made.
-  coming = withholding.safe_to_send(catalog, entry, offered, [])
+  checked = withholding.withhold(catalog, entry, offered)
   made = List.filled_by(cuttings.size, at => {
-    if coming.has(offered[at]) { offered[at] } else { cuttings[at] }
+    if checked[at].is_coming() { offered[at] } else { cuttings[at] }
   })
 
   prove every i, was in before {
@@ -150,7 +150,7 @@ fn with_swaps(
     }
 
     reliable = counted_on.filter(cutting => {
-      has_pair = offered.all(other => other.is_coming() or not other.is_paired_with(cutting))
+      has_pair = withholding.has_its_pair(offered, cutting)
       is_needy = partners.any(at => passed[at] == cutting)
         and needs_pollinator(catalog, entry, orchard, cutting.variety)
       cutting.status is :posted or (has_pair and not is_needy)

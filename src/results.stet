@@ -97,38 +97,33 @@ pub fn share_view(
 
   (tables, has_left) = (state.tables_of(exchange), access.who_has_left(members, order))
   entry = sent.as_counted(tables, state.last_species.get(exchange))
-  coming = withholding.still_coming(tables, entry, share.cuttings, has_left)
-  prove coming == cuttings_coming(state, members, exchange, caller.id)
-  stranded = stranded_in(state, exchange, entry, share.cuttings, coming)
-  cuttings = share.cuttings.map(cutting => CuttingView {
-    variety: cutting.variety,
-    donor: members.get(order[cutting.donor])?.name,
-    partner_of: cutting.partner_of,
-    replaces: cutting.replaces,
-    status: if coming.has(cutting) {
-      cutting.status
-    } else if cutting.status is :lost or has_left[cutting.donor] {
-      :lost
-    } else {
-      :withheld
-    },
-    stranded: stranded.has(cutting),
+  standing = withholding.as_they_stand(tables, entry, share.cuttings, has_left)
+  stranded = stranded_in(state, exchange, entry, standing)
+  cuttings = standing.map(cutting => {
+    donor = members.get(order[cutting.donor])?.name
+    CuttingView {
+      variety: cutting.variety,
+      donor,
+      partner_of: cutting.partner_of,
+      replaces: cutting.replaces,
+      status: shown_status(cutting.status, has_donor_left: donor is none),
+      stranded: stranded.has(cutting),
+    }
   })
 
   ShareView { turn: place + 1, cuttings, missed: share.missed }
 }
 
-fn stranded_in(
-  state: State,
-  exchange: Str,
-  entry: Entry,
-  cuttings: [Cutting],
-  coming: [Cutting],
-) -> List<Cutting> {
+// A cutting that's saved as withheld never changes, but it shows as lost once its donor has left.
+fn shown_status(status: CuttingStatus, has_donor_left: Bool) -> CuttingStatus {
+  if status is :withheld and has_donor_left { :lost } else { status }
+}
+
+fn stranded_in(state: State, exchange: Str, entry: Entry, cuttings: [Cutting]) -> List<Cutting> {
   // The deal checked a whole share by the right tables, so today's don't overrule it.
-  is_whole = coming.size == cuttings.size and coming.all(cutting => cutting.replaces is none)
+  is_whole = cuttings.all(cutting => cutting.is_coming() and cutting.replaces is none)
   if is_whole and not state.dealt_tables.has(exchange) { return [] }
-  withholding.stranded(state.tables_of(exchange), entry, coming)
+  withholding.stranded(state.tables_of(exchange), entry, cuttings)
 }
 
 // `sticks` is how many of each variety to cut, for all of the parcels together.

@@ -12,11 +12,11 @@ test "without its own tables, a share that's whole has nothing stranded" {
   fiesta = Cutting { variety: "fiesta", donor: 1, partner_of: "cox" }
 
   // The curator has deleted every variety since the deal.
-  expect stranded_in(state, "winter", entry, [cox, fiesta], [cox, fiesta]) == []
-  expect stranded_in(state, "winter", entry, [cox, fiesta], [cox]) == [cox]
+  expect stranded_in(state, "winter", entry, [cox, fiesta]) == []
+  expect stranded_in(state, "winter", entry, [cox, Cutting { ..fiesta, status: :lost }]) == [cox]
 
   state.dealt_tables.put("winter", Frozen.of(sample_catalog()))
-  expect stranded_in(state, "winter", entry, [cox, fiesta], [cox, fiesta]) == []
+  expect stranded_in(state, "winter", entry, [cox, fiesta]) == []
 }
 
 test "a donor is told what to cut and where it goes, and nobody else gets the addresses"

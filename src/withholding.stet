@@ -1,174 +1,123 @@
 // Decides which of a member's cuttings are still sent once others have fallen through. Like the
-// deal, it's a pure function of the tables and the member's entry.
+// deal, it's a pure function of the tables and the member's entry. Each function here takes all of
+// a share's cuttings, whatever their status. Those that are due or posted are `coming`.
 import ./catalog { Catalog, Name }
 import ./deal { Cutting }
 import ./entry { Entry }
 import ./promises {
-  can_pollinate, grows_species, has_all_it_needs, has_pollinator, is_lost, is_safe_as_saved,
-  is_safe_to_send, is_sent, is_stranded, only_drops, thrives,
+  can_pollinate, grows_species, has_all_it_needs, has_pollinator, is_live, is_lost,
+  is_safe_as_saved, is_safe_to_send, is_sent, is_stranded, only_drops, thrives,
 }
 
-// The cuttings that are posted, or still due. `has_left` says, for each place in the order of
-// turns, whether that member has gone.
-pub fn still_coming(
+// The saved cuttings, with the statuses that they have now. `has_left` says, for each place in the
+// order of turns, whether that member has gone.
+pub fn as_they_stand(
   catalog: Catalog,
   entry: Entry,
-  dealt: [Cutting],
+  saved: [Cutting],
   has_left: [Bool],
 ) -> List<Cutting> {
-  claim result == dealt.filter(cutting => is_sent(catalog, entry, dealt, has_left, cutting))
-
-  claim every cutting in dealt { cutting.status is not :posted or result.has(cutting) }
+  spec coming = result.filter(cutting => is_live(cutting))
+  claim only_drops(saved, result)
+  claim coming == saved.filter(cutting => is_sent(catalog, entry, saved, has_left, cutting))
+  claim every i, was in saved {
+    if was.status is :due { (result[i].status is :lost) == is_lost(has_left, was) }
+  }
 
   // Nothing is sent without its pair or a pollinator, or by a donor who has left.
-  claim if is_safe_as_saved(catalog, entry, dealt)
-      or any cutting in dealt { is_lost(has_left, cutting) } {
-    is_safe_to_send(catalog, entry, dealt, has_left, result)
+  claim if is_safe_as_saved(catalog, entry, saved)
+      or any cutting in saved { is_lost(has_left, cutting) } {
+    is_safe_to_send(catalog, entry, saved, has_left, coming)
+      and is_safe_as_saved(catalog, entry, result)
   }
 
   // The deal or the last mending has checked the share as it's saved, and by the right tables even
   // if they weren't kept.
-  if not dealt.any(cutting => has_lost_donor(has_left, cutting)) {
-    return dealt.filter(cutting => cutting.is_coming())
-  }
+  if not saved.any(cutting => has_lost_donor(has_left, cutting)) { return saved }
 
-  coming = safe_to_send(catalog, entry, dealt, has_left)
-  prove every cutting in dealt {
-    coming.has(cutting) == is_sent(catalog, entry, dealt, has_left, cutting)
-  }
-
-  coming
-}
-
-// The cuttings, with the statuses that they have now that these members have left.
-pub fn as_they_stand(
-  catalog: Catalog,
-  entry: Entry,
-  dealt: [Cutting],
-  has_left: [Bool],
-) -> List<Cutting> {
-  claim only_drops(dealt, result)
-  claim if is_safe_as_saved(catalog, entry, dealt) { is_safe_as_saved(catalog, entry, result) }
-
-  with_statuses(dealt, has_left, still_coming(catalog, entry, dealt, has_left))
-}
-
-// The cuttings, with those withheld that need one that isn't coming.
-pub fn withhold(catalog: Catalog, entry: Entry, cuttings: [Cutting]) -> List<Cutting> {
-  claim only_drops(cuttings, result) and is_safe_as_saved(catalog, entry, result)
-  claim every i, was in cuttings { result[i] == was or result[i].status is :withheld }
-
-  // No more is withheld than is needed.
-  claim every sent: List<Cutting> {
-    if is_safe_to_send(catalog, entry, cuttings, [], sent) {
-      every i, cutting in cuttings {
-        if sent.has(cutting) { result[i] == cutting }
-      }
-    }
-  }
-
-  with_statuses(cuttings, [], safe_to_send(catalog, entry, cuttings, []))
-}
-
-fn with_statuses(dealt: [Cutting], has_left: [Bool], coming: [Cutting]) -> List<Cutting> {
-  claim only_drops(dealt, result)
-  claim every i, cutting in dealt {
-    (result[i] == cutting) == (cutting.status is not :due or coming.has(cutting))
-  }
-
-  claim every i, was in dealt {
-    result[i] == was or (result[i].status is :lost) == is_lost(has_left, was)
-  }
-
-  claim every catalog: Catalog, entry: Entry {
-    if is_safe_to_send(catalog, entry, dealt, has_left, coming) {
-      is_safe_as_saved(catalog, entry, result)
-    }
-  }
-
-  dealt.map(cutting => {
-    if cutting.status is not :due or coming.has(cutting) { return cutting }
-    Cutting { ..cutting, status: if has_lost_donor(has_left, cutting) { :lost } else { :withheld } }
+  with_losses = saved.map(cutting => {
+    if has_lost_donor(has_left, cutting) { Cutting { ..cutting, status: :lost } } else { cutting }
   })
+
+  withhold(catalog, entry, with_losses)
 }
 
 fn has_lost_donor(has_left: [Bool], cutting: Cutting) -> Bool {
   cutting.status is :due and has_left.get(cutting.donor) == true
 }
 
-// The most of these cuttings that can be sent, with their pairs and their pollinators.
-pub fn safe_to_send(
-  catalog: Catalog,
-  entry: Entry,
-  dealt: [Cutting],
-  has_left: [Bool],
-) -> List<Cutting> {
-  claim result == dealt.filter(cutting => result.has(cutting))
-  claim is_safe_to_send(catalog, entry, dealt, has_left, result)
-  claim every cutting in dealt { cutting.status is not :posted or result.has(cutting) }
-  claim every sent: List<Cutting> {
-    if is_safe_to_send(catalog, entry, dealt, has_left, sent) {
-      every cutting in sent { result.has(cutting) }
-    }
-  }
-
-  var due = dealt.filter(cutting => cutting.is_coming() and not has_lost_donor(has_left, cutting))
+// The cuttings, with those withheld that need one that isn't coming.
+pub fn withhold(catalog: Catalog, entry: Entry, cuttings: [Cutting]) -> List<Cutting> {
+  claim only_withholds(cuttings, result) and is_safe_as_saved(catalog, entry, result)
+  claim withholds_no_more_than_needed(catalog, entry, cuttings, result)
 
   // One withholding may cause another, so this goes on until a pass finds none.
+  var checked = copy cuttings
   loop {
-    invariant due == dealt.filter(cutting => due.has(cutting))
-    invariant every sent: List<Cutting> {
-      if is_safe_to_send(catalog, entry, dealt, has_left, sent) {
-        every cutting in sent { due.has(cutting) }
-      }
+    invariant only_withholds(cuttings, checked)
+    invariant withholds_no_more_than_needed(catalog, entry, cuttings, checked)
+
+    is_needy = needy_ones(catalog, entry, checked)
+    if not is_needy.has(true) { return checked }
+    for at, edit cutting in checked {
+      if is_needy[at] { cutting.status = :withheld }
     }
-
-    kept = without_needy(catalog, entry, dealt, due)
-    if kept.size == due.size { return due }
-
-    prove kept == due.filter(cutting => kept.has(cutting))
-    proof filters_twice(dealt, due, kept)
-    due = kept
   }
 }
 
-proof fn filters_twice(all: [Cutting], some_of: [Cutting], fewer: [Cutting]) {
-  require every cutting in fewer { some_of.has(cutting) }
-  claim all.filter(cutting => some_of.has(cutting)).filter(cutting => fewer.has(cutting))
-    == all.filter(cutting => fewer.has(cutting))
+spec fn only_withholds(before: [Cutting], after: [Cutting]) -> Bool {
+  only_drops(before, after)
+    and every i, was in before { after[i] == was or after[i].status is :withheld }
 }
 
-fn without_needy(
+// Each cutting that there's any safe way to send is as it was.
+spec fn withholds_no_more_than_needed(
   catalog: Catalog,
   entry: Entry,
-  dealt: [Cutting],
-  due: [Cutting],
-) -> List<Cutting> {
-  claim result == due.filter(cutting => {
-    cutting.status is :posted or has_all_it_needs(catalog, entry, dealt, due, cutting)
-  })
+  before: [Cutting],
+  after: [Cutting],
+) -> Bool {
+  before.size == after.size and every sent: List<Cutting> {
+    if is_safe_to_send(catalog, entry, before, [], sent) {
+      every i, cutting in before {
+        if sent.has(cutting) { after[i] == cutting }
+      }
+    }
+  }
+}
 
-  sources = pollen_sources(catalog, entry, due)
+// Whether each cutting is due, but lacks its pair or a pollinator.
+fn needy_ones(catalog: Catalog, entry: Entry, cuttings: [Cutting]) -> List<Bool> {
+  spec live = cuttings.filter(cutting => is_live(cutting))
+  claim result.size == cuttings.size and every i, cutting in cuttings {
+    result[i]
+      == (cutting.status is :due and not has_all_it_needs(catalog, entry, cuttings, live, cutting))
+  }
+
+  coming = cuttings.filter(cutting => cutting.is_coming())
+  sources = pollen_sources(catalog, entry, coming)
   prove every name: Name {
-    if has_pollinator(catalog, entry, due, name) { is_pollinated_by(catalog, sources, name) }
+    if has_pollinator(catalog, entry, coming, name) { is_pollinated_by(catalog, sources, name) }
   }
 
   prove every name: Name {
-    if is_pollinated_by(catalog, sources, name) { has_pollinator(catalog, entry, due, name) }
+    if is_pollinated_by(catalog, sources, name) { has_pollinator(catalog, entry, coming, name) }
   }
 
-  due.filter(cutting => {
-    cutting.status is :posted
-      or (has_its_pair(dealt, due, cutting)
-        and (waives_pollinator(entry, cutting.variety)
-          or is_pollinated_by(catalog, sources, cutting.variety)))
+  cuttings.map(cutting => {
+    if cutting.status is not :due { return false }
+    name = cutting.variety
+    not has_its_pair(cuttings, cutting)
+      or not (waives_pollinator(entry, name) or is_pollinated_by(catalog, sources, name))
   })
 }
 
 // The posted cuttings that would have been withheld for want of a pollinator.
-pub fn stranded(catalog: Catalog, entry: Entry, coming: [Cutting]) -> List<Cutting> {
-  claim result == coming.filter(cutting => is_stranded(catalog, entry, coming, cutting))
+pub fn stranded(catalog: Catalog, entry: Entry, cuttings: [Cutting]) -> List<Cutting> {
+  spec live = cuttings.filter(cutting => is_live(cutting))
+  claim result == live.filter(cutting => is_stranded(catalog, entry, live, cutting))
 
+  coming = cuttings.filter(cutting => cutting.is_coming())
   sources = pollen_sources(catalog, entry, coming)
 
   // The sources say just what the promise does.
@@ -187,8 +136,8 @@ pub fn stranded(catalog: Catalog, entry: Entry, coming: [Cutting]) -> List<Cutti
   })
 }
 
-fn has_its_pair(dealt: [Cutting], due: [Cutting], cutting: Cutting) -> Bool {
-  dealt.all(other => not other.is_paired_with(cutting) or due.has(other))
+pub fn has_its_pair(cuttings: [Cutting], cutting: Cutting) -> Bool {
+  cuttings.all(other => other.is_coming() or not other.is_paired_with(cutting))
 }
 
 pub fn waives_pollinator(entry: Entry, name: Name) -> Bool {

@@ -9,8 +9,9 @@ test "if the tables have lost a variety, it's withheld only once one of the memb
     Cutting { variety: "discovery", donor: 1 },
   ]
 
-  expect still_coming(sample_catalog(), entry, dealt, [false, false, true]) == dealt
-  expect still_coming(sample_catalog(), entry, dealt, [false, true, false]) == dealt[1..2]
+  expect as_they_stand(sample_catalog(), entry, dealt, [false, false, true]) == dealt
+  expect as_they_stand(sample_catalog(), entry, dealt, [false, true, false]).map(it => it.status)
+    == [:withheld, :due, :lost]
 }
 
 test "a posted cutting with no pollinator is stranded, unless that check was waived" {
