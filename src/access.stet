@@ -4,17 +4,17 @@ import json { Json }
 import server/http
 import server/members { Members }
 import server/private_rows { Private }
-import ./catalog { Catalog, Name }
+import ./catalog { Name }
 import ./deal { Cutting, Share }
 import ./entry { Entry }
 import ./saved_promises {
   cuttings_coming, has_tree, is_parcel_for, parcel_due, parcel_posted, parcels_due, parcels_posted,
-  places_left, saved_order, saved_tables, sticks_packed, sticks_to_send,
+  saved_order, sticks_packed, sticks_to_send,
 }
+import ./standing { DealtExchange }
 import ./state { State }
 import ./stock { Place }
 import ./supply { Supply }
-import ./withholding
 
 pub fn own_entry(state: State, caller: http.SignedIn<Text>, exchange: Str) -> Entry {
   claim before private_rows.read_as(owner) { owner == caller.id }
@@ -81,11 +81,10 @@ pub fn own_parcels(
       == by_recipient(parcels_due(state, members, exchange, place).filter_map(parcel => parcel))
   }
 
-  order = state.order_of_turns(exchange)
+  dealt = DealtExchange(state, members, exchange)
+  order = dealt.order
   donor = error.found(order.find_where(id => id == caller.id))
-  (tables, has_left) = (state.tables_of(exchange), who_has_left(members, order))
-  by_place =
-    order.map(member => parcel_for(state, members, exchange, tables, has_left, member, donor))
+  by_place = order.map(member => parcel_for(state, members, exchange, dealt, member, donor))
   prove by_place == parcels_due(state, members, exchange, donor)
   parcels = by_place.filter_map(parcel => parcel)
   prove every i in 0..order.size {
@@ -108,10 +107,6 @@ pub fn own_parcels(
   sorted
 }
 
-pub fn who_has_left(members: Members, order: [Text]) -> List<Bool> {
-  order.map(member => members.get(member) is none)
-}
-
 fn by_recipient(parcels: [Parcel]) -> List<Parcel> {
   parcels.sorted_by(parcel => parcel.recipient[..])
 }
@@ -125,13 +120,11 @@ fn parcel_for(
   state: State,
   members: Members,
   exchange: Str,
-  tables: Catalog,
-  has_left: [Bool],
+  dealt: DealtExchange,
   member: Str,
   donor: Place,
 ) -> Parcel? {
-  proved require identical(tables, saved_tables(state, exchange))
-  proved require has_left == places_left(state, members, exchange)
+  proved require dealt.is_current(state, members, exchange)
   claim result == parcel_due(state, members, exchange, member, donor)
   claim if result is some(parcel) {
     is_parcel_for(state, members, exchange, member, donor, parcel)
@@ -151,11 +144,10 @@ fn parcel_for(
     state.entries.get((exchange, member)) else panic("a share is removed along with its entry")
   )
 
-  counted = entry.as_counted(tables, state.last_species.get(exchange))
-  cuttings = withholding.as_they_stand(tables, counted, share.cuttings, has_left)
-  varieties = deal.varieties_from(cuttings, donor, :due)
+  standing = dealt.standing(entry, share)
+  varieties = deal.varieties_from(standing.share.cuttings, donor, :due)
   if varieties.is_empty() { return none }
-  Parcel { recipient, ship_to: counted.ship_to, varieties }
+  Parcel { recipient, ship_to: standing.entry.ship_to, varieties }
 }
 
 // A parcel that's on its way. The donor has no more need of the address.

@@ -7,7 +7,7 @@ import server/private_rows { Private }
 import server/verbs { Verbs }
 import ./access
 import ./catalog { Catalog, Name }
-import ./deal { Cutting }
+import ./deal { Cutting, Share }
 import ./entry { Entry }
 import ./promises { keeps_promises, sticks_asked, sticks_with }
 import ./results
@@ -16,10 +16,10 @@ import ./saved_promises {
   one_share_changes, others_stay_valid, saved_order, saved_share, saved_supply, sticks_dealt,
   sticks_in_supply, sticks_posted, sticks_spent, total_dealt,
 }
+import ./standing { DealtExchange }
 import ./state { database, State }
 import ./stock { Place }
 import ./supply { Supply }
-import ./withholding
 
 pub fn add_routes(edit router: http.Router<Text>) {
   router.write("POST /exchanges/:exchange/posted", post)
@@ -51,19 +51,15 @@ pub fn mark_posted(
     }
   }
 
-  order = state.order_of_turns(exchange)
-  place = error.found(order.find_where(id => id == donor))
+  dealt = DealtExchange(state, members, exchange)
+  place = error.found(dealt.order.find_where(id => id == donor))
 
   // `members.by_name` wouldn't find a name that looks like an email address.
   recipient =
-    order.first_where(id => members.get(id)?.name == posting.recipient) else fail not_due()
+    dealt.order.first_where(id => members.get(id)?.name == posting.recipient) else fail not_due()
   var share = access.dealt_share(state, exchange, recipient)
-  tables = state.tables_of(exchange)
-  entry = access.sealed_entry(state, exchange, recipient)
-    .as_counted(tables, state.last_species.get(exchange))
-  has_left = access.who_has_left(members, order)
-  cuttings = withholding.as_they_stand(tables, entry, share.cuttings, has_left)
-  if not posting.varieties.all(name => is_coming_from(place, name, cuttings)) { fail not_due() }
+  standing = dealt.standing(access.sealed_entry(state, exchange, recipient), share).share
+  if not posting.varieties.all(name => is_coming_from(place, name, standing)) { fail not_due() }
 
   var supply = access.supply_of(state, exchange, donor)
   post_cuttings(edit share.cuttings, edit supply, place, posting.varieties)
@@ -76,8 +72,8 @@ pub fn mark_posted(
   }
 }
 
-fn is_coming_from(donor: Place, name: Name, cuttings: [Cutting]) -> Bool {
-  cuttings.any(
+fn is_coming_from(donor: Place, name: Name, share: Share) -> Bool {
+  share.cuttings.any(
     cutting => cutting.is_coming() and cutting.donor == donor and cutting.variety == name
   )
 }

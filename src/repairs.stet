@@ -7,7 +7,7 @@ import server/private_rows { Private }
 import server/saved_state { Tx }
 import server/verbs { Verbs }
 import ./access
-import ./catalog { Catalog, Name }
+import ./catalog { Name }
 import ./deal { Share }
 import ./entry { Entry }
 import ./mending
@@ -21,10 +21,10 @@ import ./saved_promises {
   saved_supply, saved_tables, sticks_dealt, sticks_in_supply, sticks_posted, sticks_spent,
   total_dealt, total_posted,
 }
+import ./standing { DealtExchange, Standing }
 import ./state { database, State }
 import ./stock { Place }
 import ./supply { Supply }
-import ./withholding
 
 pub fn add_routes(edit router: http.Router<Text>) {
   // At the limits, mending can take longer than a change is usually given.
@@ -109,11 +109,11 @@ pub fn set_supply(edit state: State, tx: Tx, exchange: Str, variety: Name, count
 // This goes by the shares as they stand, since a cutting that an earlier version withheld is still
 // saved as due.
 fn sticks_due(state: State, members: Members, exchange: Str, donor: Place, variety: Name) -> Int {
-  order = state.order_of_turns(exchange)
-  (tables, has_left) = (state.tables_of(exchange), access.who_has_left(members, order))
-  order.sum(member => {
-    entry = entry_if_present(state, members, exchange, tables, member)
-    share = standing_share(state, exchange, tables, has_left, member, entry)
+  dealt = DealtExchange(state, members, exchange)
+  dealt.order.sum(member => {
+    if members.get(member) is none { return 0 }
+    entry = access.sealed_entry(state, exchange, member)
+    share = dealt.standing(entry, access.dealt_share(state, exchange, member)).share
     share.cuttings.count(it => it.status is :due and it.donor == donor and it.variety == variety)
   })
 }
@@ -273,20 +273,15 @@ fn mend_shares(edit state: State, tx: Tx, exchange: Str) {
   claim if succeeds { state.exchanges.row(exchange)?.stage is some(:dealt(_)) }
   claim if succeeds and is_mendable(old state, exchange) { is_valid_exchange(state, exchange) }
 
-  (order, tables) = (state.order_of_turns(exchange), state.tables_of(exchange))
+  dealt = DealtExchange.before_mending(state, exchange)
+  order = dealt.order
   is_wood_fresh = tx.now < error.found(state.exchanges.get(exchange)).closes_at + wood_keeps_for
-  entries = order.map(member => entry_if_present(state, tx.members, exchange, tables, member))
+  (entries, shares) = load_shares(state, tx.members, exchange, dealt)
   unposted = List.filled_by(order.size, place => {
     unposted_wood(state, exchange, order[place], entries[place])
   })
 
-  // Earlier versions deleted a leaver's rows without mending the others' shares. Those losses stay.
-  is_long_gone = order.map(member => not state.entries.has((exchange, member)))
-  shares = List.filled_by(order.size, place => {
-    standing_share(state, exchange, tables, is_long_gone, order[place], entries[place])
-  })
-
-  mended = mending.mend(tables, entries, unposted, shares, is_wood_fresh)
+  mended = mending.mend(dealt.tables, entries, unposted, shares, is_wood_fresh)
   prove every place, member in order {
     if tx.members.get(member) is not none {
       saved_share(state, exchange, member) is some(was)
@@ -330,19 +325,60 @@ fn mend_shares(edit state: State, tx: Tx, exchange: Str) {
   }
 }
 
-fn entry_if_present(
+// Each member's entry and share, by place. One who has left has no entry, and an empty share.
+fn load_shares(
   state: State,
   members: Members,
   exchange: Str,
-  tables: Catalog,
-  member: Str,
-) -> Entry? {
-  proved require identical(tables, saved_tables(state, exchange))
-  claim (result is none) == (members.get(member) is none)
-  claim result is none or identical(result, counted_entry(state, exchange, member))
+  dealt: DealtExchange,
+) -> (List<Entry?>, List<Share>) {
+  proved require dealt.is_of(state, exchange)
+  claim result.0.size == dealt.order.size and result.1.size == dealt.order.size
+  claim every place, member in dealt.order {
+    is_loaded(state, members, exchange, member, result.0[place], result.1[place])
+  }
 
-  if members.get(member) is none { return none }
-  access.sealed_entry(state, exchange, member).as_counted(tables, state.last_species.get(exchange))
+  var entries = List<Entry?>(), shares = List<Share>()
+  for place, member in dealt.order {
+    invariant entries.size == place and shares.size == place and every done in 0..place {
+      is_loaded(state, members, exchange, dealt.order[done], entries[done], shares[done])
+    }
+
+    if members.get(member) is none {
+      entries.push(none)
+      shares.push(Share {})
+    } else {
+      sent = access.sealed_entry(state, exchange, member)
+      Standing { entry, share } =
+        take dealt.standing(sent, access.dealt_share(state, exchange, member))
+      entries.push(entry)
+      shares.push(share)
+    }
+  }
+
+  (entries, shares)
+}
+
+// The share is as it's saved, less some cuttings that were due, and still keeps its promises.
+spec fn is_loaded(
+  state: State,
+  members: Members,
+  exchange: Str,
+  member: Str,
+  entry: Entry?,
+  share: Share,
+) -> Bool {
+  own = entry else return members.get(member) is none
+  tables = saved_tables(state, exchange)
+  members.get(member) is not none
+    and identical(entry, counted_entry(state, exchange, member))
+    and saved_share(state, exchange, member) is some(saved)
+    and only_drops(saved.cuttings, share.cuttings)
+    and every place: Int {
+      if keeps_promises(tables, place, own, saved.cuttings) {
+        keeps_promises(tables, place, own, share.cuttings)
+      }
+    }
 }
 
 fn unposted_wood(state: State, exchange: Str, donor: Str, entry: Entry?) -> Map<Name, Size> {
@@ -356,29 +392,6 @@ fn unposted_wood(state: State, exchange: Str, donor: Str, entry: Entry?) -> Map<
   }
 
   access.supply_of(state, exchange, donor).unposted(entry else return Map())
-}
-
-fn standing_share(
-  state: State,
-  exchange: Str,
-  tables: Catalog,
-  has_left: [Bool],
-  member: Str,
-  entry: Entry?,
-) -> Share {
-  claim if entry is some(own) {
-    saved_share(state, exchange, member) is some(saved)
-      and only_drops(saved.cuttings, result.cuttings)
-      and every place: Int {
-        if keeps_promises(tables, place, own, saved.cuttings) {
-          keeps_promises(tables, place, own, result.cuttings)
-        }
-      }
-  }
-
-  own = entry else return Share {}
-  share = access.dealt_share(state, exchange, member)
-  Share { ..share, cuttings: withholding.as_they_stand(tables, own, share.cuttings, has_left) }
 }
 
 fn save_shares(edit state: State, members: Members, exchange: Str, order: [Text], shares: [Share]) {

@@ -5,15 +5,14 @@ import server/members { Members }
 import server/verbs { Verbs }
 import ./access { Parcel, PostedParcel }
 import ./catalog { Name }
-import ./deal { Cutting, CuttingStatus, Miss }
-import ./entry { Entry }
+import ./deal { CuttingStatus, Miss }
 import ./promises { is_stranded }
 import ./saved_promises {
   counted_entry, cuttings_coming, is_valid, saved_entry, saved_order, saved_share, sticks_dealt,
   sticks_in_supply, sticks_packed, sticks_spent, sticks_to_send, total_dealt,
 }
+import ./standing { DealtExchange }
 import ./state { database, State }
-import ./withholding
 
 pub fn add_routes(edit router: http.Router<Text>) {
   router.read("GET /exchanges/:exchange/share", show_share)
@@ -88,19 +87,17 @@ pub fn share_view(
     result.cuttings.size <= limit
   }
 
-  order = state.order_of_turns(exchange)
+  dealt = DealtExchange(state, members, exchange)
   share = access.own_share(state, caller, exchange)
-  place = order.find_where(id => id == caller.id) else panic("whoever has a share had a turn")
+  place = dealt.order.find_where(id => id == caller.id) else panic("whoever has a share had a turn")
   sent = access.own_entry(state, caller, exchange) catch _ {
     panic("a share is removed along with its entry")
   }
 
-  (tables, has_left) = (state.tables_of(exchange), access.who_has_left(members, order))
-  entry = sent.as_counted(tables, state.last_species.get(exchange))
-  standing = withholding.as_they_stand(tables, entry, share.cuttings, has_left)
-  stranded = stranded_in(state, exchange, entry, standing)
-  cuttings = standing.map(cutting => {
-    donor = members.get(order[cutting.donor])?.name
+  standing = dealt.standing(sent, share)
+  stranded = dealt.stranded(standing)
+  cuttings = standing.share.cuttings.map(cutting => {
+    donor = members.get(dealt.order[cutting.donor])?.name
     CuttingView {
       variety: cutting.variety,
       donor,
@@ -111,19 +108,12 @@ pub fn share_view(
     }
   })
 
-  ShareView { turn: place + 1, cuttings, missed: share.missed }
+  ShareView { turn: place + 1, cuttings, missed: standing.share.missed }
 }
 
 // A cutting that's saved as withheld never changes, but it shows as lost once its donor has left.
 fn shown_status(status: CuttingStatus, has_donor_left: Bool) -> CuttingStatus {
   if status is :withheld and has_donor_left { :lost } else { status }
-}
-
-fn stranded_in(state: State, exchange: Str, entry: Entry, cuttings: [Cutting]) -> List<Cutting> {
-  // The deal checked a whole share by the right tables, so today's don't overrule it.
-  is_whole = cuttings.all(cutting => cutting.is_coming() and cutting.replaces is none)
-  if is_whole and not state.dealt_tables.has(exchange) { return [] }
-  withholding.stranded(state.tables_of(exchange), entry, cuttings)
 }
 
 // `sticks` is how many of each variety to cut, for all of the parcels together.

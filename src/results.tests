@@ -1,22 +1,9 @@
 import server/scenarios
-import ./samples { sample_catalog, wishing }
+import ./entry { Entry }
+import ./samples { wishing }
 import ./scenes {
   close_and_deal, enter, log_in, nothing_to_pack, one_donor, open_with, packing_path, share_path,
   sign_up, with_server,
-}
-
-test "without its own tables, a share that's whole has nothing stranded" {
-  var state = State {}
-  entry = wishing(["cox"])
-  cox = Cutting { variety: "cox", donor: 0, status: :posted }
-  fiesta = Cutting { variety: "fiesta", donor: 1, partner_of: "cox" }
-
-  // The curator has deleted every variety since the deal.
-  expect stranded_in(state, "winter", entry, [cox, fiesta]) == []
-  expect stranded_in(state, "winter", entry, [cox, Cutting { ..fiesta, status: :lost }]) == [cox]
-
-  state.dealt_tables.put("winter", Frozen.of(sample_catalog()))
-  expect stranded_in(state, "winter", entry, [cox, fiesta]) == []
 }
 
 test "a donor is told what to cut and where it goes, and nobody else gets the addresses"
