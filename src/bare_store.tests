@@ -10,11 +10,13 @@ import ./catalog { Catalog, Name, Variety }
 import ./deal { Share }
 import ./deal_model { draw_entry, draw_variety, draw_world, maybe_limited, names }
 import ./entry { Entry, Sticks }
+import ./leavers
 import ./mending_model { Club, Step }
 import ./posting { Posting }
-import ./repairs { Count }
+import ./releases
 import ./samples { offering, sample_catalog, wishing }
 import ./state { Exchange, State, curator_role, database }
+import ./supplies { Count }
 
 pub data Store { state: State, members: Members, order: List<Text>, now: Moment = Moment.epoch() }
 
@@ -65,8 +67,8 @@ pub fn Store.delete_account(edit self, place: Int) {
 }
 
 pub fn Store.clean_up(edit self, place: Int) {
-  @change(place, (state, tx) => expect repairs.leave_one_exchange(edit state, edit tx, ""))
-  @change(place, (state, tx) => expect not repairs.leave_one_exchange(edit state, edit tx, ""))
+  @change(place, (state, tx) => expect leavers.leave_one_exchange(edit state, edit tx, ""))
+  @change(place, (state, tx) => expect not leavers.leave_one_exchange(edit state, edit tx, ""))
 }
 
 // Returns the status of the reply, as `Club.take_step` does.
@@ -78,11 +80,11 @@ pub fn Store.take_step(edit self, step: Step) -> Int {
         posting.mark_posted(edit state, tx.members, "winter", tx.user_id, request)
       })
       :supply(donor, variety, sticks, confirm) => @change(donor, (state, tx) => {
-        repairs.set_supply(edit state, tx, "winter", variety, Count { sticks, confirm })
+        supplies.set_supply(edit state, tx, "winter", variety, Count { sticks, confirm })
       })
       :release(donor) => {
         @change_as("curator", curator_role, (state, tx) => {
-          repairs.release(edit state, tx, "winter", "member{donor}")
+          releases.release(edit state, tx, "winter", "member{donor}")
         })
 
         return 204

@@ -16,11 +16,13 @@ import ./closing
 import ./entries
 import ./exchanges
 import ./join_code { JoinCode }
+import ./leavers
 import ./posting
 import ./privacy
-import ./repairs
+import ./releases
 import ./results
 import ./state { curator_role, database }
+import ./supplies
 import ./varieties
 
 // These are the only ways to look inside an entry, a share or a supply.
@@ -33,10 +35,10 @@ claim never uses private_rows.read_as except [
   access.is_release,
   access.varieties_grown,
   closing.work_out,
+  leavers.leave_one_exchange,
   posting.mark_posted,
-  repairs.set_supply,
-  repairs.release,
-  repairs.leave_one_exchange,
+  releases.release,
+  supplies.set_supply,
 ]
 
 fn add_routes(edit router: http.Router<Text>) {
@@ -46,7 +48,9 @@ fn add_routes(edit router: http.Router<Text>) {
   entries.add_routes(edit router)
   results.add_routes(edit router)
   posting.add_routes(edit router)
-  repairs.add_routes(edit router)
+  supplies.add_routes(edit router)
+  releases.add_routes(edit router)
+  leavers.add_tasks(edit router)
   closing.add_tasks(edit router)
   router.health("/healthz", () => true)
 }

@@ -55,8 +55,7 @@ pub type State {
   pub shares: store.Table<(Text, Text), Private<Share>> = store.Table(),
   pub supplies: store.Table<(Text, Text), Private<Supply>> = store.Table(),
 
-  // This gives every release something to save. Otherwise a wait for the disk, or a refusal when
-  // it's full, would tell the curator that whoever they named has entered.
+  // See `releases.always_save_something`.
   pub releases: Int = 0,
 }
 

@@ -1,0 +1,101 @@
+// The route by which a donor says how much wood they really have.
+import error
+import json { Json }
+import server/http { Request, Response, SignedIn }
+import server/members { Members }
+import server/private_rows { Private }
+import server/saved_state { Tx }
+import server/verbs { Verbs }
+import ./access
+import ./catalog { Name }
+import ./results
+import ./saved_mending { catch_up_with_leavers, is_mendable, is_only_mended, mend_and_save }
+import ./saved_promises {
+  forgets_no_posting, is_valid, others_stay_valid, sticks_in_supply, total_posted,
+}
+import ./standing { DealtExchange }
+import ./state { database, State }
+import ./stock { Place }
+
+pub fn add_routes(edit router: http.Router<Text>) {
+  router.with(saved_mending.route_options, group => {
+    group.write("PUT /exchanges/:exchange/supply/:variety", put_supply)
+  })
+}
+
+pub data Count is Json { sticks: Int, confirm: Bool = false }
+
+fn put_supply(
+  caller: SignedIn<Text>,
+  request: Request,
+  exchange: Name,
+  variety: Name,
+  count: Count,
+) -> Response {
+  database.write(request, caller, (state, tx) => {
+    set_supply(edit state, tx, exchange, variety, count)
+    http.json_of(200, results.packing_list(state, tx.members, caller, exchange))
+  })
+}
+
+pub fn set_supply(edit state: State, tx: Tx, exchange: Str, variety: Name, count: Count) {
+  claim if succeeds and is_valid(old state) { is_valid(state) }
+  claim if succeeds {
+    sticks_in_supply(state, exchange, tx.user_id, variety) == count.sticks
+  }
+
+  // Nothing else changes but the shares, which are mended.
+  claim if succeeds {
+    is_only_mended(State { ..old state, supplies: state.supplies }, state, tx.members, exchange)
+      and state.exchanges.row(exchange)?.stage is some(:dealt(_))
+      and state.supplies.differs_only_at((old state).supplies, (exchange, tx.user_id))
+      and state.supplies.row((exchange, tx.user_id))?.owner == tx.user_id
+      and forgets_no_posting(old state, state)
+  }
+
+  (donor, order) = (tx.user_id, state.order_of_turns(exchange))
+  own_place = error.found(order.find_where(id => id == donor))
+
+  offered = error.found(access.sealed_entry(state, exchange, donor).offers.get(variety))
+  var supply = access.supply_of(state, exchange, donor)
+  posted = supply.posted.get(variety) else 0
+  if not (posted <= count.sticks <= offered) {
+    refusal = error.bad_request("must be from the number posted up to the number offered")
+    fail error.with_field(refusal, "sticks")
+  }
+
+  catch_up_with_leavers(edit state, tx, exchange)
+  if not count.confirm {
+    excess = posted + sticks_due(state, tx.members, exchange, own_place, variety) - count.sticks
+    if excess > 0 {
+      fail error.conflict(
+        "{excess} of the cuttings due from you would fall through, which can't be undone",
+        code: "would_drop",
+      )
+    }
+  }
+
+  spec caught_up = state
+  prove if is_valid(old state) { is_mendable(state, exchange) }
+  supply.sticks[variety] = count.sticks
+  state.supplies.put((exchange, donor), Private(donor, supply))
+  prove every place: Int, name: Name {
+    total_posted(state, exchange, place, name) == total_posted(caught_up, exchange, place, name)
+  }
+
+  prove if is_valid(old state) { is_mendable(state, exchange) }
+  mend_and_save(edit state, tx, exchange)
+  proof others_stay_valid(old state, state, exchange)
+}
+
+// This goes by the shares as they stand, since a cutting that an earlier version withheld is still
+// saved as due.
+fn sticks_due(state: State, members: Members, exchange: Str, donor: Place, variety: Name) -> Int {
+  dealt = DealtExchange(state, members, exchange)
+  dealt.order.sum(member => {
+    if members.get(member) is none { return 0 }
+    entry = access.sealed_entry(state, exchange, member)
+    share = dealt.standing(entry, access.dealt_share(state, exchange, member)).share
+    share.cuttings.count(it => it.status is :due and it.donor == donor and it.variety == variety)
+  })
+}
