@@ -11,7 +11,8 @@ import ./catalog { Name }
 import ./results
 import ./saved_mending { catch_up_with_leavers, is_mendable, is_only_mended, mend_and_save }
 import ./saved_promises {
-  forgets_no_posting, is_valid, others_stay_valid, sticks_in_supply, total_posted,
+  forgets_no_posting, is_valid, others_stay_valid, sticks_in_entry, sticks_in_supply, sticks_spent,
+  total_posted,
 }
 import ./standing { DealtExchange }
 import ./state { database, State }
@@ -53,49 +54,79 @@ pub fn set_supply(edit state: State, tx: Tx, exchange: Str, variety: Name, count
       and forgets_no_posting(old state, state)
   }
 
-  (donor, order) = (tx.user_id, state.order_of_turns(exchange))
-  own_place = error.found(order.find_where(id => id == donor))
-
-  offered = error.found(access.sealed_entry(state, exchange, donor).offers.get(variety))
-  var supply = access.supply_of(state, exchange, donor)
-  posted = supply.posted.get(variety) else 0
-  if not (posted <= count.sticks <= offered) {
-    refusal = error.bad_request("must be from the number posted up to the number offered")
-    fail error.with_field(refusal, "sticks")
-  }
-
+  donor = tx.user_id
+  place = error.found(state.order_of_turns(exchange).find_where(id => id == donor))
+  unposted = check_count(state, exchange, donor, variety, count.sticks)
   catch_up_with_leavers(edit state, tx, exchange)
   if not count.confirm {
-    excess = posted + sticks_due(state, tx.members, exchange, own_place, variety) - count.sticks
-    if excess > 0 {
-      fail error.conflict(
-        "{excess} of the cuttings due from you would fall through, which can't be undone",
-        code: "would_drop",
-      )
-    }
+    require_no_loss(state, tx.members, exchange, place, variety, unposted)
   }
 
-  spec caught_up = state
-  prove if is_valid(old state) { is_mendable(state, exchange) }
-  supply.sticks[variety] = count.sticks
-  state.supplies.put((exchange, donor), Private(donor, supply))
-  prove every place: Int, name: Name {
-    total_posted(state, exchange, place, name) == total_posted(caught_up, exchange, place, name)
-  }
-
+  save_count(edit state, exchange, donor, variety, count.sticks)
   prove if is_valid(old state) { is_mendable(state, exchange) }
   mend_and_save(edit state, tx, exchange)
   proof others_stay_valid(old state, state, exchange)
 }
 
-// This goes by the shares as they stand, since a cutting that an earlier version withheld is still
-// saved as due.
-fn sticks_due(state: State, members: Members, exchange: Str, donor: Place, variety: Name) -> Int {
+// Fails unless the donor could have this many sticks. Returns how many of them aren't posted.
+fn check_count(state: State, exchange: Str, donor: Str, variety: Name, sticks: Int) -> Int {
+  claim if succeeds { is_possible(state, exchange, donor, variety, sticks) }
+
+  offered = error.found(access.sealed_entry(state, exchange, donor).offers.get(variety))
+  posted = access.supply_of(state, exchange, donor).posted.get(variety) else 0
+  if not (posted <= sticks <= offered) {
+    refusal = error.bad_request("must be from the number posted up to the number offered")
+    fail error.with_field(refusal, "sticks")
+  }
+
+  sticks - posted
+}
+
+spec fn is_possible(state: State, exchange: Str, donor: Str, variety: Name, sticks: Int) -> Bool {
+  sticks_spent(state, exchange, donor, variety)
+    <= sticks
+    <= sticks_in_entry(state, exchange, donor, variety)
+}
+
+// Fails if more of this variety is due from the donor than they have unposted.
+fn require_no_loss(
+  state: State,
+  members: Members,
+  exchange: Str,
+  donor: Place,
+  variety: Name,
+  unposted: Int,
+) {
   dealt = DealtExchange(state, members, exchange)
-  dealt.order.sum(member => {
+  due = dealt.order.sum(member => {
     if members.get(member) is none { return 0 }
     entry = access.sealed_entry(state, exchange, member)
     share = dealt.standing(entry, access.dealt_share(state, exchange, member)).share
     share.cuttings.count(it => it.status is :due and it.donor == donor and it.variety == variety)
   })
+
+  if due > unposted {
+    fail error.conflict(
+      "{due - unposted} of the cuttings due from you would fall through, which can't be undone",
+      code: "would_drop",
+    )
+  }
+}
+
+fn save_count(edit state: State, exchange: Str, donor: Str, variety: Name, sticks: Int) {
+  proved require is_possible(state, exchange, donor, variety, sticks)
+  claim identical(state, State { ..old state, supplies: state.supplies })
+    and state.supplies.differs_only_at((old state).supplies, (exchange, donor))
+    and state.supplies.row((exchange, donor))?.owner == donor
+    and forgets_no_posting(old state, state)
+  claim sticks_in_supply(state, exchange, donor, variety) == sticks
+  claim if is_mendable(old state, exchange) { is_mendable(state, exchange) }
+
+  var supply = access.supply_of(state, exchange, donor)
+  supply.sticks[variety] = sticks
+  state.supplies.put((exchange, donor), Private(donor, supply))
+
+  prove every place: Int, name: Name {
+    total_posted(state, exchange, place, name) == total_posted(old state, exchange, place, name)
+  }
 }
