@@ -40,8 +40,8 @@ fn withdraw(caller: SignedIn<Text>, request: Request, exchange: Name) -> Respons
   })
 }
 
-// An address goes to a donor's screen. This isn't part of its type, since older entries that break
-// it still have to be read.
+// An address goes to a donor's screen. This isn't part of its type, since addresses that were
+// saved before this rule still have to be read.
 fn require_printable(ship_to: Str) {
   if ship_to.chars.any(char => is_control(char) and char is not '\n' | '\r') {
     refusal = error.bad_request("can't have control characters other than line breaks")

@@ -168,7 +168,7 @@ pub fn supply_is_hidden(
   proof_only(identical(before, after))
 }
 
-// No edit to the tables makes a difference to a reply about an exchange that has its own.
+// No edit to the tables makes a difference to a reply, unless it's about a tableless deal.
 pub fn later_tables_are_ignored(
   edit state: State,
   members: Members,

@@ -123,7 +123,7 @@ pub spec fn has_true_supplies(state: State, exchange: Str) -> Bool {
   }
 }
 
-// Each share keeps the promises to its member by the tables that were saved with it, if any were.
+// Each share keeps the promises to its member by the deal's tables, unless it's a tableless deal.
 pub spec fn has_checked_shares(state: State, exchange: Str) -> Bool {
   every place, member in saved_order(state, exchange) {
     if state.dealt_tables.row(exchange) is some(tables)
@@ -226,7 +226,7 @@ pub proof fn new_state_is_valid() { claim is_valid(State {}) }
 
 // ## What's still due
 
-// An exchange that an earlier version dealt goes by today's tables.
+// A tableless deal goes by today's tables.
 pub spec fn saved_tables(state: State, exchange: Str) -> Catalog {
   if state.dealt_tables.row(exchange) is some(tables) {
     tables

@@ -4,6 +4,7 @@ import server/members { Members }
 import ./catalog { Catalog, LastSpecies }
 import ./deal { Cutting, Share }
 import ./entry { Entry }
+import ./older_data
 import ./saved_promises { places_left, saved_order, saved_tables }
 import ./state { State }
 import ./withholding
@@ -12,7 +13,7 @@ import ./withholding
 pub type DealtExchange {
   pub readonly order: List<Text>,  // The members' ids, by place.
   pub readonly tables: Frozen<Catalog>,
-  has_own_tables: Bool,
+  is_tableless: Bool,
   last_species: Frozen<LastSpecies>?,
   has_left: List<Bool>,  // By place.
 }
@@ -36,19 +37,21 @@ pub fn DealtExchange.new(state: State, members: Members, exchange: Str) -> Dealt
   read_exchange(state, exchange, member => members.get(member) is none)
 }
 
-// The exchange as a mending finds it. A leaver whose rows remain doesn't count as gone yet, since
-// the mending has to find their cuttings due in order to replace them.
-//
-// Earlier versions deleted a leaver's rows without mending the others' shares. Those losses stay.
+// The exchange as a mending finds it, in which only a forgotten leaver's cuttings are lost already.
+// Any other leaver's are still due, so that the mending can replace them.
 pub fn DealtExchange.before_mending(state: State, exchange: Str) -> DealtExchange {
-  read_exchange(state, exchange, member => not state.entries.has((exchange, member)))
+  read_exchange(
+    state,
+    exchange,
+    member => older_data.may_be_forgotten_leaver(state, exchange, member),
+  )
 }
 
 fn read_exchange(state: State, exchange: Str, has_left: fn(Str) -> Bool) -> DealtExchange {
   order = state.order_of_turns(exchange)
   DealtExchange {
-    tables: state.tables_of(exchange),
-    has_own_tables: state.dealt_tables.has(exchange),
+    tables: state.dealt_tables.get(exchange) else older_data.stand_in_tables(state),
+    is_tableless: older_data.is_tableless(state, exchange),
     last_species: state.last_species.get(exchange),
     has_left: order.map(member => has_left(member)),
     order,
@@ -64,9 +67,6 @@ pub fn DealtExchange.standing(self, take sent: Entry, take saved: Share) -> Stan
 
 pub fn DealtExchange.stranded(self, standing: Standing) -> List<Cutting> {
   cuttings = standing.share.cuttings
-
-  // The deal checked a whole share by the right tables, so today's don't overrule it.
-  is_whole = cuttings.all(cutting => cutting.is_coming() and cutting.replaces is none)
-  if is_whole and not @has_own_tables { return [] }
+  if @is_tableless and older_data.has_lost_no_variety(cuttings) { return [] }
   withholding.stranded(@tables, standing.entry, cuttings)
 }

@@ -9,7 +9,7 @@ import ./catalog { Catalog, LastSpecies, Name, Variety }
 import ./deal { Share }
 import ./entry { Entry }
 import ./saved_promises {
-  forgets_no_posting, is_valid, others_stay_valid, saved_tables, total_dealt, total_posted,
+  forgets_no_posting, is_valid, others_stay_valid, total_dealt, total_posted,
 }
 import ./supply { Supply }
 
@@ -44,7 +44,7 @@ pub type State {
   pub varieties: store.Table<Name, Variety> = store.Table(),
   pub exchanges: store.Table<Text, Exchange, store.InMemory, ExchangeIndexes> = store.Table(),
 
-  // By exchange: the tables that it was dealt by. Earlier versions didn't keep them.
+  // By exchange: the tables that it was dealt by. A tableless deal has none (older_data.stet).
   pub dealt_tables: store.Table<Text, Frozen<Catalog>> = store.Table(),
 
   // By exchange: the varieties of its entries' trees that were deleted while it was open.
@@ -81,13 +81,6 @@ pub fn State.order_of_turns(self, exchange: Str) -> List<Text> {
     else fail error.conflict("this exchange hasn't been dealt yet", code: "not_dealt")
 
   order
-}
-
-// An exchange that an earlier version dealt has no tables of its own, so it goes by today's.
-pub fn State.tables_of(self, exchange: Str) -> Frozen<Catalog> {
-  claim identical(result, Frozen.of(saved_tables(self, exchange)))
-
-  @dealt_tables.get(exchange) else Frozen.of(@varieties.all().to_map())
 }
 
 // Deletes a removed member's rows in one exchange, in a change that's made for that member.

@@ -245,11 +245,3 @@ test "a deal saves the tables that it used, and they never change" {
   expect not is_allowed(dealt_by(Map()), "curator", keep_tables)
   expect not is_allowed(dealt_by(Map()), "curator", state => state.dealt_tables.remove("winter"))
 }
-
-test "an exchange that was dealt before its tables were kept goes by today's" {
-  var (kept, older) = (dealt_by(sample_catalog()), with_exchange(dealt))
-  add_varieties(edit kept, 1)
-  add_varieties(edit older, 1)
-  expect kept.tables_of("winter").keys() == sample_catalog().keys()
-  expect older.tables_of("winter").keys() == ["apple-0"]
-}

@@ -94,7 +94,7 @@ pub fn Stock.take_stick(edit self, row: Int, recipient: Place) -> Place {
   giver
 }
 
-// This goes by name, since an older exchange may have dealt a variety that today's tables lack.
+// This goes by name, since a tableless deal may have a variety that today's tables lack.
 pub type Spare { piles: Map<Name, Pile> }
 
 pub spec fn Spare.left(self, donor: Place, name: Name) -> Int {

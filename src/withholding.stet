@@ -31,8 +31,7 @@ pub fn as_they_stand(
       and is_safe_as_saved(catalog, entry, result)
   }
 
-  // The deal or the last mending has checked the share as it's saved, and by the right tables even
-  // if they weren't kept.
+  // The share was checked when it was saved. A tableless deal relies on this (older_data.stet).
   if not saved.any(cutting => has_lost_donor(has_left, cutting)) { return saved }
 
   with_losses = saved.map(cutting => {
