@@ -234,7 +234,7 @@ pub fn varieties_grown(state: State, exchange: Str) -> Set<Name> {
     }
 
     spec so_far = grown
-    trees = sealed_entry(state, exchange, member).trees
+    trees = entry_of(state, exchange, member).trees
     for at, tree in trees {
       invariant every name: Name {
         grown.has(name) == (so_far.has(name) or trees[..at].has(:variety(name)))
@@ -247,12 +247,13 @@ pub fn varieties_grown(state: State, exchange: Str) -> Set<Name> {
   grown
 }
 
-// Anyone's entry, share and supply. main.stet keeps these for the deal and the changes after it.
-pub fn sealed_entry(state: State, exchange: Str, member: Str) -> Entry {
+// Anyone's entry, share and supply, at any stage of an exchange. Only the functions that main.stet
+// lists may use these.
+pub fn entry_of(state: State, exchange: Str, member: Str) -> Entry {
   contents(state.entries.get((exchange, member)) else panic("this member has entered"))
 }
 
-pub fn dealt_share(state: State, exchange: Str, member: Str) -> Share {
+pub fn share_of(state: State, exchange: Str, member: Str) -> Share {
   contents(state.shares.get((exchange, member)) else panic("this member was dealt in"))
 }
 

@@ -102,9 +102,7 @@ pub fn Store.take_step(edit self, step: Step) -> Int {
   200
 }
 
-pub fn Store.share(self, place: Int) -> Share {
-  access.dealt_share(@state, "winter", @order[place])
-}
+pub fn Store.share(self, place: Int) -> Share { access.share_of(@state, "winter", @order[place]) }
 
 // The shares of those who haven't left, by their place.
 pub fn Store.shares(self) -> List<(Int, Share)> {

@@ -18,7 +18,7 @@ import ./promises {
 }
 import ./saved_promises {
   has_checked_shares, has_each_once, has_true_supplies, is_valid, is_within_supplies,
-  others_stay_valid, saved_entry, saved_order, saved_share, total_dealt, total_posted,
+  others_stay_valid, saved_entry, saved_order, saved_share, total_due, total_posted,
 }
 import ./state { database, State }
 
@@ -112,7 +112,7 @@ fn draw_and_deal(state: State, accounts: Members, exchange: Str, seed: u64) -> O
   var rng = random.new(seed)
   rng.shuffle(edit order)
   catalog: Catalog = state.varieties.all().to_map()
-  entries = order.map(member => access.sealed_entry(state, exchange, member))
+  entries = order.map(member => access.entry_of(state, exchange, member))
   last_species = state.last_species.get(exchange)
   counted = entries.map(entry => entry.as_counted(catalog, last_species))
   shares = deal.deal(catalog, counted)
@@ -170,7 +170,7 @@ fn save(edit state: State, edit tx: Tx, exchange: Str, outcome: Outcome) {
   state.dealt_tables.insert(exchange, Frozen.of(outcome.catalog))
 
   prove every place: Int, name: Name {
-    total_dealt(state, exchange, place, name) == total_asked(outcome.shares, place, name)
+    total_due(state, exchange, place, name) == total_asked(outcome.shares, place, name)
   }
 
   prove every place: Int, name: Name { total_posted(state, exchange, place, name) == 0 }

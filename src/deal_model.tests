@@ -127,12 +127,12 @@ pub fn plain_deal(catalog: Catalog, entries: [Entry]) -> List<Share> {
 
 // ## After donors have left
 
-// Whether the member could be sent just `parcel`, out of all the cuttings that they were `dealt`.
-fn is_safe_to_send(catalog: Catalog, entry: Entry, dealt: [Cutting], parcel: [Cutting]) -> Bool {
+// Whether the member could be sent just `parcel`, out of all their `saved` cuttings.
+fn is_safe_to_send(catalog: Catalog, entry: Entry, saved: [Cutting], parcel: [Cutting]) -> Bool {
   model = Model { catalog, entries: [entry], shares: [Share { cuttings: parcel }] }
   sent = parcel.map(cutting => cutting.variety)
   unposted = parcel.filter(cutting => cutting.status is :due).map(cutting => cutting.variety)
-  dealt.all(c => if c.partner_of is some(wish) and (unposted.has(wish) or unposted.has(c.variety)) {
+  saved.all(c => if c.partner_of is some(wish) and (unposted.has(wish) or unposted.has(c.variety)) {
     sent.has(wish) == sent.has(c.variety)
   } else {
     true
@@ -145,15 +145,20 @@ fn is_safe_to_send(catalog: Catalog, entry: Entry, dealt: [Cutting], parcel: [Cu
 
 // Tries every choice of the cuttings that could still come, and returns the largest that's
 // safe. `gone` has the places of those who have left.
-pub fn plain_due(catalog: Catalog, entry: Entry, dealt: [Cutting], gone: [Int]) -> List<Cutting> {
+pub fn plain_coming(
+  catalog: Catalog,
+  entry: Entry,
+  saved: [Cutting],
+  gone: [Int],
+) -> List<Cutting> {
   var choices: List<List<Cutting>> = [[]]
-  for cutting in dealt {
+  for cutting in saved {
     if cutting.status is :posted or (cutting.status is :due and not gone.has(cutting.donor)) {
       choices += choices.map(choice => choice + [cutting])
     }
   }
 
-  safe = choices.filter(choice => is_safe_to_send(catalog, entry, dealt, choice))
+  safe = choices.filter(choice => is_safe_to_send(catalog, entry, saved, choice))
   safe.max_by(choice => choice.size) else panic("it's safe to send nothing")
 }
 
@@ -255,7 +260,7 @@ test "they agree on what's still due in 10,000 worlds that donors have left" {
     for place, share in deal.deal(catalog, entries) {
       standing = withholding.as_they_stand(catalog, entries[place], share.cuttings, has_left)
       due = standing.filter(cutting => cutting.status is :due)
-      expect due == plain_due(catalog, entries[place], share.cuttings, gone)
+      expect due == plain_coming(catalog, entries[place], share.cuttings, gone)
 
       for cutting in share.cuttings.filter(c => not gone.has(c.donor) and not due.has(c)) {
         withheld += 1

@@ -4,7 +4,7 @@ import ./deal { Cutting, Share }
 import ./entry { Entry }
 import ./promises {
   has_fit_swaps, is_being_mended, is_kept_or_withheld, is_mended_from, is_short_of, keeps_promises,
-  only_drops, spares_the_rest, sticks_asked, sticks_in, total_asked,
+  only_drops, spares_the_rest, sticks_asked, sticks_held, total_asked,
 }
 import ./replacements
 import ./stock { Place, Spare }
@@ -22,7 +22,7 @@ pub fn mend(
   require entries.size == shares.size
   claim result.size == shares.size
   claim every donor: Place, name: Name {
-    total_asked(result, donor, name) <= sticks_in(unposted, donor, name)
+    total_asked(result, donor, name) <= sticks_held(unposted, donor, name)
   }
 
   claim every place, share in shares {
@@ -71,7 +71,7 @@ fn has_new_loss(before: Share, now: Share) -> Bool {
 // Every stick is either due to someone or spare.
 spec fn is_accounted_for(unposted: [Map<Name, Size>], shares: [Share], spare: Spare) -> Bool {
   every donor: Place, name: Name {
-    total_asked(shares, donor, name) + spare.left(donor, name) == sticks_in(unposted, donor, name)
+    total_asked(shares, donor, name) + spare.left(donor, name) == sticks_held(unposted, donor, name)
   }
 }
 
@@ -140,7 +140,7 @@ fn fall_through(edit spare: Spare, shares: [Share]) -> List<Share> {
   for place, share in shares {
     invariant fallen.size == shares.size
 
-    reserve(edit spare, share.cuttings, edit fallen[place], needs_posted_pair: true)
+    make_due_again(edit spare, share.cuttings, edit fallen[place], needs_posted_pair: true)
   }
 
   for place, share in shares {
@@ -150,7 +150,7 @@ fn fall_through(edit spare: Spare, shares: [Share]) -> List<Share> {
       has_all_there_is(spare, shares[done].cuttings, fallen[done].cuttings)
     }
 
-    reserve(edit spare, share.cuttings, edit fallen[place], needs_posted_pair: false)
+    make_due_again(edit spare, share.cuttings, edit fallen[place], needs_posted_pair: false)
   }
 
   prove every place, share in shares {
@@ -203,7 +203,12 @@ fn with_nothing_due(share: Share) -> Share {
 }
 
 // Makes a share's cuttings due again as they were `before`, if their donors have the wood.
-fn reserve(edit spare: Spare, before: [Cutting], edit share: Share, needs_posted_pair: Bool) {
+fn make_due_again(
+  edit spare: Spare,
+  before: [Cutting],
+  edit share: Share,
+  needs_posted_pair: Bool,
+) {
   proved require only_drops(before, share.cuttings)
   claim only_drops(before, share.cuttings)
   claim needs_posted_pair or has_all_there_is(spare, before, share.cuttings)
@@ -259,8 +264,8 @@ fn mend_share(
     withholding.withhold(catalog, entry, share.cuttings)
   }
 
-  spare.release(share.cuttings)
-  spare.reserve(cuttings)
+  spare.put_back_sticks(share.cuttings)
+  spare.take_sticks(cuttings)
   share.missed.retain(miss => cuttings.all(cutting => cutting.variety != miss.variety))
   share.cuttings = cuttings
 }

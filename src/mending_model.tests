@@ -3,7 +3,7 @@
 import random
 import ./catalog { Catalog, Name }
 import ./deal { Cutting, CuttingStatus, Share }
-import ./deal_model { Model, names, plain_deal, plain_due }
+import ./deal_model { Model, names, plain_deal, plain_coming }
 import ./entry { Entry }
 
 // Members are known by their place in the order of turns.
@@ -160,7 +160,8 @@ fn Club.mend_share(edit self, place: Int, was_due: [Int]) {
   @shares[place] = Share { cuttings, missed }
 }
 
-// Follows the ticket's steps. If a replacement would be withheld, it starts again without that one.
+// Follows README.md's three steps. If a replacement would be withheld, it starts again without that
+// one.
 fn Club.replaced(self, place: Int, lost: List<Cutting>, fallen: [Int]) -> List<Cutting> {
   if @is_wood_stale { return lost }
 
@@ -219,7 +220,7 @@ fn Club.from_spare_wood(self, place: Int, cutting: Cutting) -> List<Cutting> {
 }
 
 fn Club.withheld(self, place: Int, cuttings: [Cutting]) -> List<Cutting> {
-  coming = plain_due(@catalog, @entries[place], cuttings, [])
+  coming = plain_coming(@catalog, @entries[place], cuttings, [])
   cuttings.map(it => if it.status is :due and not coming.has(it) {
     Cutting { ..it, status: :withheld }
   } else {

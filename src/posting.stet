@@ -13,8 +13,8 @@ import ./promises { keeps_promises, sticks_asked, sticks_with }
 import ./results
 import ./saved_promises {
   has_checked_shares, has_true_supplies, is_valid, is_valid_exchange, is_within_supplies,
-  one_share_changes, others_stay_valid, saved_order, saved_share, saved_supply, sticks_dealt,
-  sticks_in_supply, sticks_posted, sticks_spent, total_dealt,
+  one_share_changes, others_stay_valid, saved_order, saved_share, saved_supply, sticks_due,
+  sticks_in_supply, sticks_posted, sticks_spent, total_due,
 }
 import ./standing { DealtExchange }
 import ./state { database, State }
@@ -57,8 +57,8 @@ pub fn mark_posted(
   // `members.by_name` wouldn't find a name that looks like an email address.
   recipient =
     dealt.order.first_where(id => members.get(id)?.name == posting.recipient) else fail not_due()
-  var share = access.dealt_share(state, exchange, recipient)
-  standing = dealt.standing(access.sealed_entry(state, exchange, recipient), share).share
+  var share = access.share_of(state, exchange, recipient)
+  standing = dealt.standing(access.entry_of(state, exchange, recipient), share).share
   if not posting.varieties.all(name => is_coming_from(place, name, standing)) { fail not_due() }
 
   var supply = access.supply_of(state, exchange, donor)
@@ -154,14 +154,14 @@ proof fn posting_stays_valid(
     every name: Name {
       added =
         sticks_spent(after, exchange, other, name) - sticks_spent(before, exchange, other, name)
-      sticks_dealt(after, exchange, recipient, at, name) + added
-          == sticks_dealt(before, exchange, recipient, at, name)
+      sticks_due(after, exchange, recipient, at, name) + added
+          == sticks_due(before, exchange, recipient, at, name)
         and sticks_posted(after, exchange, recipient, at, name) - added
           == sticks_posted(before, exchange, recipient, at, name)
     }
   }
 
-  prove every at: Int, name: Name { total_dealt(after, exchange, at, name) >= 0 }
+  prove every at: Int, name: Name { total_due(after, exchange, at, name) >= 0 }
   prove is_within_supplies(after, exchange)
   prove has_true_supplies(after, exchange)
   if saved_share(before, exchange, recipient) is some(was)

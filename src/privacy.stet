@@ -11,7 +11,7 @@ import ./entry { Entry }
 import ./results { PackingList, ShareView }
 import ./saved_promises {
   cuttings_coming, has_lost_a_cutting, parcel_due, parcels_due, parcels_posted, saved_entry,
-  saved_order, varieties_due, varieties_posted, whole_share_is_due,
+  saved_order, varieties_due, varieties_posted, whole_share_is_coming,
 }
 import ./state { State }
 import ./supply { Supply }
@@ -96,8 +96,8 @@ pub fn entry_is_hidden(
   after = reply_to(state, members, visit)
   spec sends_other_wood = wood_between(state, members, exchange, visit.caller.id, member)
     != wood_between(old state, members, exchange, visit.caller.id, member)
-  proof whole_share_is_due(state, members, exchange, member)
-  proof whole_share_is_due(old state, members, exchange, member)
+  proof whole_share_is_coming(state, members, exchange, member)
+  proof whole_share_is_coming(old state, members, exchange, member)
   prove has_lost_wood == has_lost_a_cutting(state, members, exchange, member)
   prove has_lost_wood or not sends_other_wood
   prove every recipient: Text {

@@ -283,7 +283,8 @@ pub spec fn grants_highest_first(catalog: Catalog, entries: [Entry], shares: [Sh
 }
 
 // ## After the deal
-// `dealt` is all of one member's cuttings, and `has_left` says which places' members have gone.
+// `saved` is all of one member's saved cuttings, and `has_left` says which places' members have
+// gone.
 
 // It was posted or due when its share was saved.
 pub spec fn is_live(cutting: Cutting) -> Bool { cutting.status is not :withheld | :lost }
@@ -300,11 +301,11 @@ pub spec fn are_a_pair(one: Cutting, other: Cutting) -> Bool {
 pub spec fn has_all_it_needs(
   catalog: Catalog,
   entry: Entry,
-  dealt: [Cutting],
+  saved: [Cutting],
   sent: [Cutting],
   cutting: Cutting,
 ) -> Bool {
-  (every other in dealt {
+  (every other in saved {
     if are_a_pair(cutting, other) { sent.has(other) }
   })
     and (has_pollinator(catalog, entry, sent, cutting.variety)
@@ -321,15 +322,15 @@ pub spec fn is_stranded(catalog: Catalog, entry: Entry, sent: [Cutting], cutting
 pub spec fn is_safe_to_send(
   catalog: Catalog,
   entry: Entry,
-  dealt: [Cutting],
+  saved: [Cutting],
   has_left: [Bool],
   sent: [Cutting],
 ) -> Bool {
   every cutting in sent {
-    dealt.has(cutting)
+    saved.has(cutting)
       and is_live(cutting)
       and not is_lost(has_left, cutting)
-      and (cutting.status is :posted or has_all_it_needs(catalog, entry, dealt, sent, cutting))
+      and (cutting.status is :posted or has_all_it_needs(catalog, entry, saved, sent, cutting))
   }
 }
 
@@ -338,14 +339,14 @@ pub spec fn is_safe_to_send(
 pub spec fn is_sent(
   catalog: Catalog,
   entry: Entry,
-  dealt: [Cutting],
+  saved: [Cutting],
   has_left: [Bool],
   cutting: Cutting,
 ) -> Bool {
   opaque
-  (is_live(cutting) and every other in dealt { not is_lost(has_left, other) })
+  (is_live(cutting) and every other in saved { not is_lost(has_left, other) })
     or any sent: List<Cutting> {
-      sent.has(cutting) and is_safe_to_send(catalog, entry, dealt, has_left, sent)
+      sent.has(cutting) and is_safe_to_send(catalog, entry, saved, has_left, sent)
     }
 }
 
@@ -392,14 +393,14 @@ pub spec fn keeps_promises(
 // ## Mending
 // These compare one member's cuttings `before` and `after` it.
 
-pub spec fn sticks_in(wood: [Map<Name, Size>], donor: Int, name: Name) -> Int {
+pub spec fn sticks_held(wood: [Map<Name, Size>], donor: Int, name: Name) -> Int {
   if 0 <= donor < wood.size { wood[donor].get(name) else 0 } else { 0 }
 }
 
 // These shares ask this cutting's donor for more of its variety than they have.
 pub spec fn is_short_of(wood: [Map<Name, Size>], shares: [Share], cutting: Cutting) -> Bool {
   total_asked(shares, cutting.donor, cutting.variety)
-    > sticks_in(wood, cutting.donor, cutting.variety)
+    > sticks_held(wood, cutting.donor, cutting.variety)
 }
 
 // A cutting whose donor has enough isn't lost or replaced. It may be withheld, but only if another

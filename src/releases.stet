@@ -9,7 +9,7 @@ import ./catalog { Name }
 import ./saved_mending { catch_up_with_leavers, is_mendable, is_only_mended, mend_and_save }
 import ./saved_promises {
   forgets_no_posting, has_true_supplies, is_valid, others_stay_valid, saved_entry, saved_order,
-  saved_supply, sticks_in_supply, sticks_spent, total_dealt, total_posted,
+  saved_supply, sticks_in_supply, sticks_spent, total_due, total_posted,
 }
 import ./state { database, State }
 import ./supply { Supply }
@@ -47,7 +47,7 @@ pub fn release(edit state: State, tx: Tx, exchange: Str, donor_name: Str) {
   claim if succeeds and is_valid(old state) {
     dealt_in = saved_order(state, exchange)
     if dealt_in.find_where(id => tx.members.get(id)?.name == donor_name) is some(place) {
-      every name: Name { total_dealt(state, exchange, place, name) <= 0 }
+      every name: Name { total_due(state, exchange, place, name) <= 0 }
     }
   }
 
@@ -93,7 +93,7 @@ fn cut_supplies(edit state: State, exchange: Str, donor: Str) {
 
   claim if is_mendable(old state, exchange) { is_mendable(state, exchange) }
 
-  entry = access.sealed_entry(state, exchange, donor)
+  entry = access.entry_of(state, exchange, donor)
   supply = access.supply_of(state, exchange, donor).released(entry)
   state.supplies.put((exchange, donor), Private(donor, supply))
 

@@ -8,8 +8,8 @@ import ./catalog { Name }
 import ./deal { CuttingStatus, Miss }
 import ./promises { is_stranded }
 import ./saved_promises {
-  counted_entry, cuttings_coming, is_valid, saved_entry, saved_order, saved_share, sticks_dealt,
-  sticks_in_supply, sticks_packed, sticks_spent, sticks_to_send, total_dealt,
+  counted_entry, cuttings_coming, is_valid, saved_entry, saved_order, saved_share, sticks_due,
+  sticks_in_supply, sticks_packed, sticks_spent, sticks_to_send, total_due,
 }
 import ./standing { DealtExchange }
 import ./state { database, State }
@@ -157,18 +157,18 @@ pub fn packing_list(
   spec place = saved_order(state, exchange).find_where(id => id == caller.id) else -1
   prove every member: Text, name: Name {
     sticks_to_send(state, members, exchange, member, place, name)
-      <= sticks_dealt(state, exchange, member, place, name)
+      <= sticks_due(state, exchange, member, place, name)
   }
 
   prove every name: Name {
-    sticks_packed(parcels, name) <= total_dealt(state, exchange, place, name)
+    sticks_packed(parcels, name) <= total_due(state, exchange, place, name)
   }
 
   posted = access.own_posted(state, members, caller, exchange)
-  PackingList { sticks: sticks_in(parcels), parcels, posted }
+  PackingList { sticks: sticks_to_cut(parcels), parcels, posted }
 }
 
-fn sticks_in(parcels: [Parcel]) -> Map<Name, Int> {
+fn sticks_to_cut(parcels: [Parcel]) -> Map<Name, Int> {
   claim every name: Name { (result.get(name) else 0) == sticks_packed(parcels, name) }
 
   var sticks = Map<Name, Int>()

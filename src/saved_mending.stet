@@ -11,12 +11,12 @@ import ./deal { Share }
 import ./entry { Entry }
 import ./mending
 import ./promises {
-  is_mended_from, keeps_promises, only_drops, sticks_asked, sticks_in, total_asked,
+  is_mended_from, keeps_promises, only_drops, sticks_asked, sticks_held, total_asked,
 }
 import ./saved_promises {
   counted_entry, has_checked_shares, has_each_once, has_true_supplies, is_valid_exchange,
-  is_within_supplies, saved_entry, saved_order, saved_share, saved_tables, sticks_dealt,
-  sticks_in_supply, sticks_posted, sticks_spent, total_dealt, total_posted,
+  is_within_supplies, saved_entry, saved_order, saved_share, saved_tables, sticks_due,
+  sticks_in_supply, sticks_posted, sticks_spent, total_due, total_posted,
 }
 import ./standing { DealtExchange, Standing }
 import ./state { State }
@@ -53,13 +53,13 @@ pub fn mend_and_save(edit state: State, tx: Tx, exchange: Str) {
   prove if is_mendable(old state, exchange) { is_valid_exchange(state, exchange) } by {
     prove every place, member in order {
       every donor: Int, name: Name {
-        sticks_dealt(state, exchange, member, donor, name)
+        sticks_due(state, exchange, member, donor, name)
           <= sticks_asked(mended[place].cuttings, donor, name)
       }
     }
 
     prove every donor: Int, name: Name {
-      total_dealt(state, exchange, donor, name) <= total_asked(mended, donor, name)
+      total_due(state, exchange, donor, name) <= total_asked(mended, donor, name)
     }
 
     prove every member: Text, donor: Int, name: Name {
@@ -73,7 +73,7 @@ pub fn mend_and_save(edit state: State, tx: Tx, exchange: Str) {
 
     prove every place, donor in order {
       saved_entry(state, exchange, donor) is none or every name: Name {
-        sticks_in(unposted, place, name) + sticks_spent(state, exchange, donor, name)
+        sticks_held(unposted, place, name) + sticks_spent(state, exchange, donor, name)
           <= sticks_in_supply(state, exchange, donor, name)
       }
     }
@@ -118,9 +118,9 @@ fn load_shares(
       entries.push(none)
       shares.push(Share {})
     } else {
-      sent = access.sealed_entry(state, exchange, member)
+      sent = access.entry_of(state, exchange, member)
       Standing { entry, share } =
-        take dealt.standing(sent, access.dealt_share(state, exchange, member))
+        take dealt.standing(sent, access.share_of(state, exchange, member))
       entries.push(entry)
       shares.push(share)
     }

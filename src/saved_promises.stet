@@ -49,20 +49,15 @@ pub spec fn saved_order(state: State, exchange: Str) -> [Text] {
   if state.exchanges.row(exchange)?.stage is some(:dealt(order)) { order } else { [] }
 }
 
-// How many sticks of a variety this recipient's share has due from the donor at this place.
-pub spec fn sticks_dealt(
-  state: State,
-  exchange: Str,
-  recipient: Str,
-  place: Int,
-  name: Name,
-) -> Int {
+// How many sticks of a variety this recipient's share has saved as due from the donor at this
+// place.
+pub spec fn sticks_due(state: State, exchange: Str, recipient: Str, place: Int, name: Name) -> Int {
   share = saved_share(state, exchange, recipient) else return 0
   sticks_asked(share.cuttings, place, name)
 }
 
-pub spec fn total_dealt(state: State, exchange: Str, place: Int, name: Name) -> Int {
-  saved_order(state, exchange).sum(member => sticks_dealt(state, exchange, member, place, name))
+pub spec fn total_due(state: State, exchange: Str, place: Int, name: Name) -> Int {
+  saved_order(state, exchange).sum(member => sticks_due(state, exchange, member, place, name))
 }
 
 pub spec fn sticks_posted(
@@ -105,7 +100,7 @@ pub spec fn sticks_in_supply(state: State, exchange: Str, donor: Str, name: Name
 pub spec fn is_within_supplies(state: State, exchange: Str) -> Bool {
   every place, donor in saved_order(state, exchange) {
     saved_entry(state, exchange, donor) is none or every name: Name {
-      total_dealt(state, exchange, place, name) + sticks_spent(state, exchange, donor, name)
+      total_due(state, exchange, place, name) + sticks_spent(state, exchange, donor, name)
         <= sticks_in_supply(state, exchange, donor, name)
     }
   }
@@ -192,7 +187,7 @@ proof fn same_rows_stay_valid(before: State, after: State, exchange: Str) {
   claim is_valid_exchange(after, exchange)
 
   prove every place: Int, name: Name {
-    total_dealt(after, exchange, place, name) == total_dealt(before, exchange, place, name)
+    total_due(after, exchange, place, name) == total_due(before, exchange, place, name)
   }
 
   prove every place: Int, name: Name {
@@ -210,9 +205,9 @@ pub proof fn one_share_changes(before: State, after: State, exchange: Str, membe
   }
 
   claim every place: Int, name: Name {
-    total_dealt(after, exchange, place, name) - total_dealt(before, exchange, place, name)
-      == sticks_dealt(after, exchange, member, place, name)
-        - sticks_dealt(before, exchange, member, place, name)
+    total_due(after, exchange, place, name) - total_due(before, exchange, place, name)
+      == sticks_due(after, exchange, member, place, name)
+        - sticks_due(before, exchange, member, place, name)
   }
 
   claim every place: Int, name: Name {
@@ -263,7 +258,7 @@ pub spec fn has_lost_a_cutting(
 }
 
 // Nothing more is withheld from a member whose donors are all still there.
-pub proof fn whole_share_is_due(state: State, members: Members, exchange: Str, recipient: Str) {
+pub proof fn whole_share_is_coming(state: State, members: Members, exchange: Str, recipient: Str) {
   claim if not has_lost_a_cutting(state, members, exchange, recipient)
       and saved_share(state, exchange, recipient) is some(share) {
     cuttings_coming(state, members, exchange, recipient) == share.cuttings.filter(it => is_live(it))
@@ -289,7 +284,7 @@ pub proof fn due_cuttings_are_safe(state: State, members: Members, exchange: Str
 
   if saved_share(state, exchange, recipient) is some(share)
       and counted_entry(state, exchange, recipient) is some(entry) {
-    all_that_is_due_is_safe(
+    all_that_is_coming_is_safe(
       saved_tables(state, exchange),
       entry,
       share.cuttings,
@@ -299,24 +294,25 @@ pub proof fn due_cuttings_are_safe(state: State, members: Members, exchange: Str
   }
 }
 
-proof fn all_that_is_due_is_safe(
+proof fn all_that_is_coming_is_safe(
   catalog: Catalog,
   entry: Entry,
-  dealt: [Cutting],
+  saved: [Cutting],
   has_left: [Bool],
-  due: [Cutting],
+  coming: [Cutting],
 ) {
-  require is_safe_as_saved(catalog, entry, dealt)
-    or any cutting in dealt { is_lost(has_left, cutting) }
-  require due == dealt.filter(cutting => is_sent(catalog, entry, dealt, has_left, cutting))
-  claim is_safe_to_send(catalog, entry, dealt, has_left, due)
+  require is_safe_as_saved(catalog, entry, saved)
+    or any cutting in saved { is_lost(has_left, cutting) }
+  require coming == saved.filter(cutting => is_sent(catalog, entry, saved, has_left, cutting))
+  claim is_safe_to_send(catalog, entry, saved, has_left, coming)
 
-  if any cutting in dealt { is_lost(has_left, cutting) } {
+  if any cutting in saved { is_lost(has_left, cutting) } {
     prove every sent: List<Cutting>, cutting: Cutting {
-      if is_safe_to_send(catalog, entry, dealt, has_left, sent) and sent.has(cutting) {
+      if is_safe_to_send(catalog, entry, saved, has_left, sent) and sent.has(cutting) {
         is_live(cutting)
           and not is_lost(has_left, cutting)
-          and (cutting.status is :posted or has_all_it_needs(catalog, entry, dealt, due, cutting))
+          and (cutting.status is :posted
+            or has_all_it_needs(catalog, entry, saved, coming, cutting))
       }
     }
   }

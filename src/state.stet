@@ -8,9 +8,7 @@ import ./access
 import ./catalog { Catalog, LastSpecies, Name, Variety }
 import ./deal { Share }
 import ./entry { Entry }
-import ./saved_promises {
-  forgets_no_posting, is_valid, others_stay_valid, total_dealt, total_posted,
-}
+import ./saved_promises { forgets_no_posting, is_valid, others_stay_valid, total_due, total_posted }
 import ./supply { Supply }
 
 pub const curator_role = 1
@@ -106,7 +104,7 @@ pub fn State.remove_member(edit self, tx: Tx, exchange: Str) {
   @supplies.remove((exchange, tx.user_id))
 
   prove every place: Int, name: Name {
-    total_dealt(self, exchange, place, name) <= total_dealt(old self, exchange, place, name)
+    total_due(self, exchange, place, name) <= total_due(old self, exchange, place, name)
   }
 
   prove every place: Int, name: Name {

@@ -2,7 +2,7 @@
 import ./catalog { Catalog, Name }
 import ./deal { Cutting }
 import ./entry { Entry }
-import ./promises { sticks_asked, sticks_in, sticks_offered }
+import ./promises { sticks_asked, sticks_held, sticks_offered }
 
 // A member's position in the order of turns, from 0.
 pub type Place = Size
@@ -103,12 +103,14 @@ pub spec fn Spare.left(self, donor: Place, name: Name) -> Int {
 
 // `wood` has each donor's sticks, in the order of turns.
 pub fn Spare.new(wood: [Map<Name, Size>]) -> Spare {
-  claim every donor: Place, name: Name { result.left(donor, name) == sticks_in(wood, donor, name) }
+  claim every donor: Place, name: Name {
+    result.left(donor, name) == sticks_held(wood, donor, name)
+  }
 
   var spare = Spare { piles: Map() }
   for donor, own in wood {
     invariant every other: Place, name: Name {
-      spare.left(other, name) == sticks_in(wood[..donor], other, name)
+      spare.left(other, name) == sticks_held(wood[..donor], other, name)
     }
 
     for variety, sticks in own {
@@ -117,7 +119,7 @@ pub fn Spare.new(wood: [Map<Name, Size>]) -> Spare {
           == if other == donor and _rest.has(name) {
             0
           } else {
-            sticks_in(wood[..donor + 1], other, name)
+            sticks_held(wood[..donor + 1], other, name)
           }
       }
 
@@ -169,7 +171,7 @@ pub fn Spare.take_stick(edit self, donor: Place, name: Name) -> Bool {
 }
 
 // Takes a stick for each of these that's due.
-pub fn Spare.reserve(edit self, cuttings: [Cutting]) {
+pub fn Spare.take_sticks(edit self, cuttings: [Cutting]) {
   claim every donor: Place, name: Name {
     @left(donor, name) == (old self).left(donor, name) - sticks_asked(cuttings, donor, name)
   }
@@ -182,7 +184,7 @@ pub fn Spare.reserve(edit self, cuttings: [Cutting]) {
 }
 
 // Puts back the stick of each of these that's due.
-pub fn Spare.release(edit self, cuttings: [Cutting]) {
+pub fn Spare.put_back_sticks(edit self, cuttings: [Cutting]) {
   claim every donor: Place, name: Name {
     @left(donor, name) == (old self).left(donor, name) + sticks_asked(cuttings, donor, name)
   }

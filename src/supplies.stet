@@ -72,7 +72,7 @@ pub fn set_supply(edit state: State, tx: Tx, exchange: Str, variety: Name, count
 fn check_count(state: State, exchange: Str, donor: Str, variety: Name, sticks: Int) -> Int {
   claim if succeeds { is_possible(state, exchange, donor, variety, sticks) }
 
-  offered = error.found(access.sealed_entry(state, exchange, donor).offers.get(variety))
+  offered = error.found(access.entry_of(state, exchange, donor).offers.get(variety))
   posted = access.supply_of(state, exchange, donor).posted.get(variety) else 0
   if not (posted <= sticks <= offered) {
     refusal = error.bad_request("must be from the number posted up to the number offered")
@@ -100,8 +100,8 @@ fn require_no_loss(
   dealt = DealtExchange(state, members, exchange)
   due = dealt.order.sum(member => {
     if members.get(member) is none { return 0 }
-    entry = access.sealed_entry(state, exchange, member)
-    share = dealt.standing(entry, access.dealt_share(state, exchange, member)).share
+    entry = access.entry_of(state, exchange, member)
+    share = dealt.standing(entry, access.share_of(state, exchange, member)).share
     share.cuttings.count(it => it.status is :due and it.donor == donor and it.variety == variety)
   })
 
