@@ -7,9 +7,10 @@ import server/private_rows { Private }
 import ./catalog { Name }
 import ./deal { Cutting, Share }
 import ./entry { Entry }
+import ./promises { is_live, sticks_asked }
 import ./saved_promises {
   cuttings_coming, has_tree, is_parcel_for, parcel_due, parcel_posted, parcels_due, parcels_posted,
-  saved_order, sticks_packed, sticks_to_send,
+  saved_order, sticks_packed, sticks_to_send, varieties_due,
 }
 import ./standing { DealtExchange }
 import ./state { State }
@@ -145,9 +146,22 @@ fn parcel_for(
   )
 
   standing = dealt.standing(entry, share)
+  spec coming = standing.share.cuttings.filter(cutting => is_live(cutting))
+  prove coming == cuttings_coming(state, members, exchange, member)
+  proof all_that_is_due_is_coming(standing.share.cuttings, donor)
   varieties = deal.varieties_from(standing.share.cuttings, donor, :due)
+  prove varieties == varieties_due(state, members, exchange, member, donor)
   if varieties.is_empty() { return none }
   Parcel { recipient, ship_to: standing.entry.ship_to, varieties }
+}
+
+proof fn all_that_is_due_is_coming(cuttings: [Cutting], donor: Int) {
+  spec coming = cuttings.filter(cutting => is_live(cutting))
+  claim coming.filter(cutting => cutting.donor == donor and cutting.status is :due)
+    == cuttings.filter(cutting => cutting.donor == donor and cutting.status == :due)
+  claim every name: Name {
+    sticks_asked(coming, donor, name) == sticks_asked(cuttings, donor, name)
+  }
 }
 
 // A parcel that's on its way. The donor has no more need of the address.

@@ -118,6 +118,7 @@ fn without_failures(
   cuttings: [Cutting],
   proposed: [Cutting],
 ) -> List<Cutting> {
+  require cuttings.size == proposed.size
   claim result.size == proposed.size
   claim every i, cutting in result { cutting == proposed[i] or cutting == cuttings[i] }
 

@@ -6,7 +6,7 @@ import server/verbs { Verbs }
 import ./access { Parcel, PostedParcel }
 import ./catalog { Name }
 import ./deal { CuttingStatus, Miss }
-import ./promises { is_stranded }
+import ./promises { is_live, is_stranded }
 import ./saved_promises {
   counted_entry, cuttings_coming, is_valid, saved_entry, saved_order, saved_share, sticks_due,
   sticks_in_supply, sticks_packed, sticks_spent, sticks_to_send, total_due,
@@ -94,8 +94,16 @@ pub fn share_view(
     panic("a share is removed along with its entry")
   }
 
+  spec as_saved = share.cuttings
   standing = dealt.standing(sent, share)
+  spec now = standing.share.cuttings
+  prove now.filter(cutting => is_live(cutting)) == on_its_way
+  prove every i, was in as_saved { is_live(now[i]) == on_its_way.has(was) }
   stranded = dealt.stranded(standing)
+  prove state.dealt_tables.row(exchange) is none or every i, was in as_saved {
+    stranded.has(now[i]) == is_stranded(dealt.tables, standing.entry, on_its_way, was)
+  }
+
   cuttings = standing.share.cuttings.map(cutting => {
     donor = members.get(dealt.order[cutting.donor])?.name
     CuttingView {

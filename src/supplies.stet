@@ -11,8 +11,8 @@ import ./catalog { Name }
 import ./results
 import ./saved_mending { catch_up_with_leavers, is_mendable, is_only_mended, mend_and_save }
 import ./saved_promises {
-  forgets_no_posting, is_valid, others_stay_valid, sticks_in_entry, sticks_in_supply, sticks_spent,
-  total_posted,
+  forgets_no_posting, has_true_supplies, is_valid, others_stay_valid, sticks_in_entry,
+  sticks_in_supply, sticks_spent, total_posted,
 }
 import ./standing { DealtExchange }
 import ./state { database, State }
@@ -129,4 +129,19 @@ fn save_count(edit state: State, exchange: Str, donor: Str, variety: Name, stick
   prove every place: Int, name: Name {
     total_posted(state, exchange, place, name) == total_posted(old state, exchange, place, name)
   }
+
+  prove every member: Text, name: Name {
+    sticks_spent(state, exchange, member, name) == sticks_spent(old state, exchange, member, name)
+  }
+
+  prove every member: Text, name: Name {
+    sticks_in_supply(state, exchange, member, name)
+      == if member == donor and name == variety {
+        sticks
+      } else {
+        sticks_in_supply(old state, exchange, member, name)
+      }
+  }
+
+  prove if has_true_supplies(old state, exchange) { has_true_supplies(state, exchange) }
 }

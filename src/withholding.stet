@@ -1,6 +1,6 @@
 // Decides which of a member's cuttings are still sent once others have fallen through. Like the
-// deal, it's a pure function of the tables and the member's entry. Each function here takes all of
-// a share's cuttings, whatever their status. Those that are due or posted are `coming`.
+// deal, it's a pure function of the tables and the member's entry. Each public function here takes
+// all of a share's cuttings, whatever their status. Those that are due or posted are `coming`.
 import ./catalog { Catalog, Name }
 import ./deal { Cutting }
 import ./entry { Entry }
@@ -21,6 +21,10 @@ pub fn as_they_stand(
   claim only_drops(saved, result)
   claim coming == saved.filter(cutting => is_sent(catalog, entry, saved, has_left, cutting))
   claim every i, was in saved {
+    is_live(result[i]) == is_sent(catalog, entry, saved, has_left, was)
+  }
+
+  claim every i, was in saved {
     if was.status is :due { (result[i].status is :lost) == is_lost(has_left, was) }
   }
 
@@ -38,7 +42,10 @@ pub fn as_they_stand(
     if has_lost_donor(has_left, cutting) { Cutting { ..cutting, status: :lost } } else { cutting }
   })
 
-  withhold(catalog, entry, with_losses)
+  now = withhold(catalog, entry, with_losses)
+  proof keeps_what_is_sent(catalog, entry, saved, has_left, with_losses, now)
+  proof filters_alike(catalog, entry, saved, has_left, now, saved.size)
+  now
 }
 
 fn has_lost_donor(has_left: [Bool], cutting: Cutting) -> Bool {
@@ -64,27 +71,6 @@ pub fn withhold(catalog: Catalog, entry: Entry, cuttings: [Cutting]) -> List<Cut
   }
 }
 
-spec fn only_withholds(before: [Cutting], after: [Cutting]) -> Bool {
-  only_drops(before, after)
-    and every i, was in before { after[i] == was or after[i].status is :withheld }
-}
-
-// Each cutting that there's any safe way to send is as it was.
-spec fn withholds_no_more_than_needed(
-  catalog: Catalog,
-  entry: Entry,
-  before: [Cutting],
-  after: [Cutting],
-) -> Bool {
-  before.size == after.size and every sent: List<Cutting> {
-    if is_safe_to_send(catalog, entry, before, [], sent) {
-      every i, cutting in before {
-        if sent.has(cutting) { after[i] == cutting }
-      }
-    }
-  }
-}
-
 // Whether each cutting is due, but lacks its pair or a pollinator.
 fn needy_ones(catalog: Catalog, entry: Entry, cuttings: [Cutting]) -> List<Bool> {
   spec live = cuttings.filter(cutting => is_live(cutting))
@@ -94,15 +80,8 @@ fn needy_ones(catalog: Catalog, entry: Entry, cuttings: [Cutting]) -> List<Bool>
   }
 
   coming = cuttings.filter(cutting => cutting.is_coming())
+  prove coming == live
   sources = pollen_sources(catalog, entry, coming)
-  prove every name: Name {
-    if has_pollinator(catalog, entry, coming, name) { is_pollinated_by(catalog, sources, name) }
-  }
-
-  prove every name: Name {
-    if is_pollinated_by(catalog, sources, name) { has_pollinator(catalog, entry, coming, name) }
-  }
-
   cuttings.map(cutting => {
     if cutting.status is not :due { return false }
     name = cutting.variety
@@ -114,21 +93,13 @@ fn needy_ones(catalog: Catalog, entry: Entry, cuttings: [Cutting]) -> List<Bool>
 // The posted cuttings that would have been withheld for want of a pollinator.
 pub fn stranded(catalog: Catalog, entry: Entry, cuttings: [Cutting]) -> List<Cutting> {
   spec live = cuttings.filter(cutting => is_live(cutting))
-  claim result == live.filter(cutting => is_stranded(catalog, entry, live, cutting))
+  claim result == cuttings.filter(cutting => is_stranded(catalog, entry, live, cutting))
 
   coming = cuttings.filter(cutting => cutting.is_coming())
+  prove coming == live
   sources = pollen_sources(catalog, entry, coming)
 
-  // The sources say just what the promise does.
-  prove every name: Name {
-    if is_pollinated_by(catalog, sources, name) { has_pollinator(catalog, entry, coming, name) }
-  }
-
-  prove every name: Name {
-    if has_pollinator(catalog, entry, coming, name) { is_pollinated_by(catalog, sources, name) }
-  }
-
-  coming.filter(cutting => {
+  cuttings.filter(cutting => {
     cutting.status is :posted
       and not waives_pollinator(entry, cutting.variety)
       and not is_pollinated_by(catalog, sources, cutting.variety)
@@ -152,6 +123,11 @@ fn pollen_sources(catalog: Catalog, entry: Entry, cuttings: [Cutting]) -> List<I
     result.has(row)
       == (entry.trees.has(:variety(name))
         or (thrives(catalog, entry, name) and any cutting in cuttings { cutting.variety == name }))
+  }
+
+  // The sources say just what the promise does.
+  claim every name: Name {
+    is_pollinated_by(catalog, result, name) == has_pollinator(catalog, entry, cuttings, name)
   }
 
   var stocks = Set<Name>(), sources = List<Int>()
@@ -189,6 +165,14 @@ fn pollen_sources(catalog: Catalog, entry: Entry, cuttings: [Cutting]) -> List<I
     }
   }
 
+  prove every name: Name {
+    if has_pollinator(catalog, entry, cuttings, name) { is_pollinated_by(catalog, sources, name) }
+  }
+
+  prove every name: Name {
+    if is_pollinated_by(catalog, sources, name) { has_pollinator(catalog, entry, cuttings, name) }
+  }
+
   sources
 }
 
@@ -202,4 +186,90 @@ fn is_pollinated_by(catalog: Catalog, sources: [Int], name: Name) -> Bool {
   variety = catalog.value_at(row)
   variety.is_self_fertile
     or sources.any(source => source != row and catalog.value_at(source).pollinates(variety))
+}
+
+// ## What the claims above say, and why they hold
+
+spec fn only_withholds(before: [Cutting], after: [Cutting]) -> Bool {
+  only_drops(before, after)
+    and every i, was in before { after[i] == was or after[i].status is :withheld }
+}
+
+// Each cutting that there's any safe way to send is as it was.
+spec fn withholds_no_more_than_needed(
+  catalog: Catalog,
+  entry: Entry,
+  before: [Cutting],
+  after: [Cutting],
+) -> Bool {
+  before.size == after.size and every sent: List<Cutting> {
+    if is_safe_to_send(catalog, entry, before, [], sent) {
+      every i, cutting in before {
+        if sent.has(cutting) { after[i] == cutting }
+      }
+    }
+  }
+}
+
+// Marking the leavers' cuttings as lost, and then withholding, leaves just those that can be sent.
+proof fn keeps_what_is_sent(
+  catalog: Catalog,
+  entry: Entry,
+  saved: [Cutting],
+  has_left: [Bool],
+  with_losses: [Cutting],
+  now: List<Cutting>,
+) {
+  require any cutting in saved { is_lost(has_left, cutting) }
+  require with_losses.size == saved.size and every i, was in saved {
+    with_losses[i] == if is_lost(has_left, was) { Cutting { ..was, status: :lost } } else { was }
+  }
+
+  require only_withholds(with_losses, now), is_safe_as_saved(catalog, entry, now)
+  require withholds_no_more_than_needed(catalog, entry, with_losses, now)
+  claim every i, was in saved {
+    is_live(now[i]) == is_sent(catalog, entry, saved, has_left, was)
+  }
+
+  coming = now.filter(cutting => is_live(cutting))
+  prove only_drops(saved, now)
+  prove is_safe_to_send(catalog, entry, saved, has_left, coming)
+  prove every i, was in saved {
+    if is_live(now[i]) {
+      coming.has(was) and is_sent(catalog, entry, saved, has_left, was)
+    }
+  }
+
+  prove every sent: List<Cutting> {
+    if is_safe_to_send(catalog, entry, saved, has_left, sent) {
+      is_safe_to_send(catalog, entry, with_losses, [], sent)
+    }
+  }
+
+  prove every sent: List<Cutting> {
+    every i, was in saved {
+      if is_safe_to_send(catalog, entry, saved, has_left, sent) and sent.has(was) {
+        with_losses[i] == was and is_live(now[i])
+      }
+    }
+  }
+}
+
+proof fn filters_alike(
+  catalog: Catalog,
+  entry: Entry,
+  saved: [Cutting],
+  has_left: [Bool],
+  now: [Cutting],
+  end: Int,
+) {
+  require only_drops(saved, now), 0 <= end <= saved.size
+  require every i, was in saved {
+    is_live(now[i]) == is_sent(catalog, entry, saved, has_left, was)
+  }
+
+  claim now[..end].filter(cutting => is_live(cutting))
+    == saved[..end].filter(cutting => is_sent(catalog, entry, saved, has_left, cutting))
+
+  if end > 0 { filters_alike(catalog, entry, saved, has_left, now, end - 1) }
 }
