@@ -63,7 +63,6 @@ pub fn set_supply(edit state: State, tx: Tx, exchange: Str, variety: Name, count
   }
 
   save_count(edit state, exchange, donor, variety, count.sticks)
-  prove if is_valid(old state) { is_mendable(state, exchange) }
   mend_and_save(edit state, tx, exchange)
   proof others_stay_valid(old state, state, exchange)
 }

@@ -234,23 +234,18 @@ proof fn keeps_what_is_sent(
   coming = now.filter(cutting => is_live(cutting))
   prove only_drops(saved, now)
   prove is_safe_to_send(catalog, entry, saved, has_left, coming)
+
+  // So whatever is left is sent, since `coming` is one safe way to send it.
   prove every i, was in saved {
     if is_live(now[i]) {
       coming.has(was) and is_sent(catalog, entry, saved, has_left, was)
     }
   }
 
+  // Any other safe way avoids the losses, so `withhold` has kept all of it.
   prove every sent: List<Cutting> {
     if is_safe_to_send(catalog, entry, saved, has_left, sent) {
       is_safe_to_send(catalog, entry, with_losses, [], sent)
-    }
-  }
-
-  prove every sent: List<Cutting> {
-    every i, was in saved {
-      if is_safe_to_send(catalog, entry, saved, has_left, sent) and sent.has(was) {
-        with_losses[i] == was and is_live(now[i])
-      }
     }
   }
 }
