@@ -61,19 +61,35 @@ These are in a member's words. README.md explains share, partner and mending.
 - With room for just one more cutting, a wish that needs a partner is passed over, and the turn goes
   to the next wish that fits. So a limit of 1 rules out every such wish. That wish is `no_room` only
   if it and a partner both had wood, and otherwise has its usual reason.
+- Once a member is full, each miss is `no_room`, unless it's `unlisted`, `too_cold` or
+  `incompatible`. With `max_cuttings` left out or null, there's no limit.
 
-### Tables and exchanges
+### Tables, exchanges and entries
 - An entry may only use names that are in the tables, and the deal uses the tables as they are at
-  closing. A wish for a variety that was deleted before then is missed as `unlisted`.
+  closing. If a variety was deleted before then, and not saved again, offers of it count for
+  nothing, and a wish for it is missed as `unlisted`. Its trees are unnamed trees of the species
+  that it last had, so they take grafts and pollinate nothing.
+- While any exchange is `closed`, an edit to the tables gets 409 `dealing`.
+- An address may have line feeds and carriage returns, but no other control characters, nor those
+  that can reverse text (U+202A to U+202E and U+2066 to U+2069).
 - Blossom that runs over New Year can't be recorded.
 - A closing time has to be in the future, and no later than the year 9999 in UTC. A closed exchange
   can't be reopened or deleted.
 
 ### Packing, supplies and releases
 - A donor sees the name and address of each member they pack for. A recipient sees only a donor's
-  name. A parcel lists its varieties by name, so it doesn't show how they were ranked.
-- A supply needs confirming even if other donors could replace all that falls through. What's due
-  includes any parcel that a leaver's mending is about to give that donor.
+  name. A parcel lists its varieties by name, so it doesn't show how they were ranked. A
+  parcel that's posted no longer shows the address.
+- Before the deal, a share, a packing list, a posting, a supply or a release gets 409 `not_dealt`.
+  A posting or a supply that works returns the packing list.
+- A posting names its recipient as the packing list does. Unless each variety is due from the caller
+  or posted already, it gets 409 `not_due`.
+- A supply is from the number posted up to the offer. If it's too few for what's posted and due, and
+  isn't confirmed, it gets 409 `would_drop`, whose message says how many would fall through. That's
+  so even if other donors could replace them all. What's due includes any parcel that a leaver's
+  mending is about to give that donor.
+- A release cuts each of the donor's supplies down to the number posted. They keep their account,
+  entry and share, and may raise a supply again.
 - A release needs the donor's name just as shares spell it, capitals too. Any other gets the same
   204 and does nothing. Like a confirmed supply it can't be undone, and the donor isn't told.
 - A member or a curator who claims 1,000 sticks of a variety takes those orders from the real
@@ -83,14 +99,19 @@ These are in a member's words. README.md explains share, partner and mending.
 - A member who deletes their account before the deal is left out of it, and if it's under way it
   starts again at once. After the deal their parcels drop off the donors' lists, posted or not. Wood
   that was due to them is spare again, and wood that was posted to them stays spent.
-- For the moment until the shares are mended, a leaver's cuttings show as `lost`, and those that
-  need them as `withheld`, which can't be posted.
+- A cutting's `donor` is null once they've left. For the moment until the shares are mended, those
+  that were due from them show as `lost`, and those that need these as `withheld`, which can't be
+  posted.
 - If a `withheld` cutting's donor leaves, it shows as `lost`, and isn't replaced.
 
 ### Mending
 - A wish is withheld with its partner, even if another cutting could pollinate it. Beyond that no
   more is withheld than is needed, so cuttings that pollinate each other stay `due`. Pollinators
   count as in the deal, by the tables as they were then. A withheld cutting's wood is spare.
+- Between donors with as much spare, a cutting passes to the one with the earliest turn.
+- After the last share, each one that has just lost a cutting is tried again, in order of turn,
+  until nothing changes. Replacements stay. A cutting that the same mending withheld is `due` again
+  once what it needed is back.
 - When a replacement would be withheld at once, the next choice is tried. A partner that would have
   no pollinator from a new donor is swapped instead, and a swap doesn't count on pollen from a
   cutting that's about to be withheld.
@@ -104,6 +125,7 @@ These are in a member's words. README.md explains share, partner and mending.
 - The 60 days run from `closes_at` to the mending, and not to when the donor left.
 
 ### Accounts and requests
+- A missing or wrong join code gets 403 `bad_code`.
 - Each network address gets 30 wrong join codes, and one more every two minutes. Past that it gets
   429, even with the right code. A request with no code isn't counted, and a restart resets the
   count.
@@ -115,7 +137,9 @@ These are in a member's words. README.md explains share, partner and mending.
   had worked may get 404 or 409, as for a withdrawal or a closing.
 
 ### Data from earlier versions
-- An exchange that was dealt before tables were kept with each deal goes by today's, so there an
-  edit can change what's withheld, swapped in or `stranded`, despite rule 6. It affects only a share
-  in which a cutting has been lost or swapped.
+- A tableless deal is the one exception to rule 6, and only for a share in which a cutting has been
+  lost or swapped.
+- Exchanges that an earlier version dealt are mended too, but what they lost before there was any
+  mending stays lost.
+- An address that an earlier version saved is still sent as it is, whatever its characters.
 - A tree counts for nothing if an earlier version deleted its variety.

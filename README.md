@@ -1,29 +1,108 @@
 # Winter Grafting Wood Exchange
 
-An HTTP service that shares out fruit tree cuttings from sealed wish lists, making sure that each
-new variety will have a pollinator where it's going.
+Home orchardists swap fruit tree cuttings each winter, to graft onto their own trees. This HTTP
+service shares those cuttings out from sealed wish lists, and makes sure that each new variety will
+have a pollinator where it's going.
 
-A curator keeps the tables of varieties and opens an exchange. Each member hands in a sealed entry:
-their winter cold, their trees, the wood they can spare, their ranked wishes and, if they like, how
-many cuttings they have room for. At closing the members are drawn into a random order, and take
-turns forward and then back. Each turn grants the highest wish that can be granted, with a
-pollinating partner if it needs one. Then each member can read their share and their packing list.
-Donors say what they post. If one runs short or leaves, or falls silent and is released by the
-curator, the shares are mended from spare wood.
+A *curator* keeps tables of each variety's hardiness, graft compatibility and blossom time, and
+opens an exchange. Each member hands in a private *entry*, with their winter cold, their trees, the
+wood they can spare and their ranked wishes. At closing comes the *deal*. The members are drawn into
+a random order, and take turns forward and then back. Each turn grants the highest wish that can be
+granted.
 
-## Running it
+The cuttings that a member gets are their *share*. If nothing of theirs would pollinate a wish, it
+comes with a *partner*, which is a cutting of a variety that will. The two are a *pair*. Each donor
+gets a packing list of the cuttings that are *due* from them, and says what they've posted. If they
+turn out to have less than they offered, they set their *supply* to what they really have.
+
+A due cutting *falls through* if its donor runs short, leaves, or falls silent and is *released* by
+the curator. *Mending* then replaces it from spare wood if it can. Otherwise it's *lost*, and any
+cutting that needs it is *withheld*.
+
+## What a member can rely on
+
+Each promise here is proved, except where it says that something is only tested.
+
+- **Your cuttings suit your orchard.** Each one, even a replacement, survives your winter and grafts
+  onto one of your trees, unless you waived that check. You never get a variety twice, your own
+  wood, or more cuttings than the limit that you set.
+- **They'll be pollinated.** Whoever leaves or runs short, no cutting is due without its pair. Nor
+  is one due without a pollinator among your trees and your due or posted cuttings, unless you
+  waived that check. A variety's own pollen group never counts. If a posted cutting has no
+  pollinator and no waiver, your share shows it as *stranded*.
+- **The deal follows your wishes.** You're dealt in once, by your own entry, and get only your
+  wishes and the partners that they need. The wood that's left over couldn't grant you another wish
+  that you have room for, or a higher one than you were granted. It's only tested that each exchange
+  has its own draw, that turns go back and forth, and that a wish beats lower ones even if its wood
+  runs out later. So are the choice of partner and donor, and which wishes are shown as missed, and
+  why.
+- **Your share stands.** An exchange is dealt once, and no later edit to the tables changes a share
+  or a packing list as it's read. A cutting that's saved as posted, lost or withheld never changes.
+  Mending never takes a cutting whose donor has enough, though it may withhold one if another of
+  your donors is short. After a release, nothing is due from that donor.
+- **You're never asked for more than you have.** What you've posted and what you're asked to cut
+  never add up to more than your supply, which is at most your offer. Your packing list has just the
+  cuttings that shares show as due from you, with their members' addresses. Nobody is asked to send
+  a member a variety that has been posted to them.
+- **Only you act for you.** Nobody else changes your entry, and nor can you after closing. Only you
+  mark your wood as posted or set your supply, except that a release cuts it to what you've posted.
+  Only the curator changes the tables and closing times, and the tables stay as they are from a
+  closing until its deal.
+- **Your entry is private.** Nothing in your saved entry, share or supply makes a difference to what
+  another member reads as their entry, share or packing list. The exception is that those who send
+  you wood see your address, and the varieties that they send or have posted. Between your donor's
+  leaving and the mending, which those are can depend on your entry too.
+
+### Where the proofs stop
+
+- They cover calls that return, and take the store and the other libraries at their word. Sealing an
+  exchange, saving a deal and deleting a leaver's rows keep the rules by checking that they're due,
+  and giving up if they aren't.
+- The promises about supplies, pollinators and your limit rest on two checks that run every time. A
+  deal is saved only if the entries and deleted varieties are still the ones that it went by, and a
+  mending only if each new donor has the stick.
+- They're proved of a store that began empty. Nothing rechecks rows that an earlier version saved.
+- Those that depend on the tables leave out a *tableless deal*, which is one from before each deal
+  saved its tables. Once a share there has lost a cutting, today's tables decide what's withheld,
+  replaced or stranded, so an edit can withhold a cutting for good.
+- A tree whose variety was deleted counts as an unnamed tree. It's proved that the deletion keeps
+  its species and that the deal goes by it, and only tested that it's kept until closing.
+- The proofs of mending would hold if nothing were ever replaced. It's only tested that replacements
+  are made, which ones are, that no spare wood is overlooked, and that no more is withheld than has
+  to be. So is that mending gets the deal's tables and all unposted wood, and that just what it
+  decides is saved.
+- The proof of privacy doesn't cover timing, the other routes, the deal or mending. A share depends
+  on everyone's entries, so a missed wish can show that a variety ran out or was never offered, and
+  your turn hints at how many entered. A cutting that stays on a packing list, leaves it or joins it
+  says a little about its recipient. A curator who takes part sees what a release does to their own
+  share and list.
+- The compiler checks that only the functions that src/main.stet lists look inside an entry, a share
+  or a supply. Other code can still test an exact guess at a whole one.
+
+### What else is only tested
+
+Thousands of small exchanges are compared with slow, plain versions of the deal and of mending.
+They test which cuttings fall through, when it's too late to replace them, when a posting or a
+supply is refused, and that an unconfirmed supply changes no share. Other tests run the whole
+server, and cover these things:
+
+- A request is checked and saved as it was sent, a route passes on its real caller and sends the
+  answer, and the deal runs, ends and is saved, even while members are leaving.
+- No route gives away more of an entry than is said above, and a release gets the same answer
+  whoever is named, even on a full disk.
+- The join code is checked, limited and kept out of replies and logs. It's proved only that no
+  account is made until that check has passed.
+- Closing and mending survive crashes, full disks and races, an earlier version's losses stay,
+  repeated requests don't make the store grow, and the largest exchanges work.
+
+## Running a winter's exchange
+
+Build the server and start it. It makes the curator's account at the first start.
 
     stet build
     CURATOR_NAME=curator CURATOR_PASSWORD='a long password' tmp/main
 
-It listens on `HOST` (127.0.0.1) and `PORT` (8080), and keeps its data in the folder `DATA` (data).
-When it's deployed, `HOSTS` lists the names that it answers to. The curator's account is made at the
-first start. To add another curator, start it with a new name.
-
-To keep strangers out, also set `JOIN_CODE`, and give it to the members. Guesses are limited for
-each network address, so choose a long one. The server won't start if it's empty.
-
-In another shell, here's a whole exchange:
+Then run this in another shell.
 
 ```sh
 token() {
@@ -33,233 +112,117 @@ token() {
 as() { curl -s -w '\n' -H "Authorization: Bearer $1" -X $2 127.0.0.1:8080$3 --json "$4"; }
 curator=$(token login curator) ann=$(token join ann) bo=$(token join bo)
 
-for name in cox fiesta; do
-  as $curator PUT /varieties/$name '{"species": "apple", "coldest_zone": 5, "grafts_onto": ["apple"],
-    "blossom": {"first_day": 120, "last_day": 130}, "is_self_fertile": false, "has_pollen": true}'
+# The curator lists three apples that blossom together, and opens an exchange.
+for name in cox fiesta gala; do
+  as $curator PUT /varieties/$name '{"species": "apple", "coldest_zone": 5,
+    "grafts_onto": ["apple"], "blossom": {"first_day": 120, "last_day": 130},
+    "is_self_fertile": false, "has_pollen": true}'
 done
 as $curator PUT /exchanges/winter '{"closes_at": "2099-02-01T00:00:00Z"}'
 
+# Ann offers wood, and Bo wishes for cox.
 as $ann PUT /exchanges/winter/entry '{"ship_to": "1 Pippin Lane", "zone": 7,
-  "offers": {"cox": 3, "fiesta": 2}}'
+  "offers": {"cox": 3, "fiesta": 2, "gala": 1}}'
 as $bo PUT /exchanges/winter/entry '{"ship_to": "2 Russet Road", "zone": 6,
   "trees": [{"species": "apple"}], "wishes": [{"variety": "cox"}]}'
 
+# The curator closes it early. Bo is dealt cox, with fiesta as its partner.
 as $curator POST /exchanges/winter/close; sleep 1
-as $bo GET /exchanges/winter/share          # cox, and fiesta to pollinate it
-as $ann GET /exchanges/winter/packing-list  # one stick of each, for 2 Russet Road
+as $bo GET /exchanges/winter/share
+as $ann GET /exchanges/winter/packing-list
 
+# Ann posts the cox, and finds that she has no fiesta. Mending swaps in her gala.
 as $ann POST /exchanges/winter/posted '{"recipient": "bo", "varieties": ["cox"]}'
 as $ann PUT /exchanges/winter/supply/fiesta '{"sticks": 0, "confirm": true}'
-as $bo GET /exchanges/winter/share          # fiesta is lost, so cox is posted but stranded
+as $bo GET /exchanges/winter/share
 ```
+
+### How a share is mended
+
+When a donor has too few, the latest turns lose out, and those whose pair is posted lose out last.
+Each share is then mended in order of turn, from wood that's neither posted nor due:
+
+1. The cutting passes to the donor with the most of it spare.
+2. Failing that, a partner whose wish is still coming is swapped for another variety, which is
+   chosen as in the deal.
+3. The rest are lost, and whatever needs them is withheld. A replacement that would be withheld at
+   once isn't made.
+
+Mending has these limits:
+
+- Nothing is replaced from 60 days after closing, and a loss stays even if wood turns up later.
+- A withheld cutting comes back only from its own donor. If another share has taken that stick, its
+  pair stays lost, even if other donors have spare wood of both.
+- Nobody is notified of a change, so donors should check their packing lists now and then, and just
+  before they post.
+- Offers and postings are taken on trust. A cutting that's marked as posted is never replaced, even
+  if it doesn't arrive. One that was posted without saying so may be lost or replaced on its way.
 
 ## Routes
 
 | Route | Who | What it does |
 |-|-|-|
-| `POST /join`, `POST /login` | anyone | Takes a `name` and `password`, and returns a bearer `token`. If there's a `JOIN_CODE`, joining needs it as `code`, or gets 403 `bad_code` |
+| `POST /join`, `POST /login` | anyone | Takes a `name`, a `password` and any join `code`, and returns a bearer `token` |
 | `POST /logout`, `DELETE /me` | member | Ends the session, or deletes the account and its entries |
-| `GET /varieties` | member | The curator's tables |
-| `PUT`, `DELETE /varieties/:name` | curator | Saves or deletes a variety. While any exchange is `closed`, it gets 409 `dealing` |
-| `GET /exchanges` | member | Each exchange, and whether it's `open`, `closed` or `dealt` |
+| `GET /varieties` | member | Shows the tables |
+| `PUT`, `DELETE /varieties/:name` | curator | Saves or deletes a variety |
+| `GET /exchanges` | member | Shows whether each exchange is `open`, `closed` or `dealt` |
 | `PUT /exchanges/:name` | curator | Opens an exchange, or moves its `closes_at` |
-| `POST /exchanges/:name/close` | curator | Closes it now, ahead of its time |
-| `GET`, `PUT`, `DELETE /exchanges/:name/entry` | member | Their own entry |
-| `GET /exchanges/:name/share` | member | Their `turn`, their `cuttings`, and why each other wish was `missed` |
-| `GET /exchanges/:name/packing-list` | member | The `sticks` to cut, and the `parcels` to send, of cuttings that are `due`. `posted` is like `parcels`, without addresses |
-| `POST /exchanges/:name/posted` | member | Marks `varieties` as posted to a `recipient`, who's named as on the packing list, and returns that list. Unless each is due from the caller or posted already, it gets 409 `not_due` |
-| `PUT /exchanges/:name/supply/:variety` | member | Says how many `sticks` they really have, from the number posted up to their offer, and returns the packing list. If that's too few for what's posted and due, it needs `"confirm": true`, or gets 409 `would_drop`, whose message says how many would fall through. **A confirmed loss can't be undone,** even by raising the supply again |
-| `POST /exchanges/:name/release` | curator | Cuts each of a `donor`'s supplies down to the number posted, so all that's due from them falls through. They keep their account, entry and share, and may raise a supply again. It's 204 whoever is named, or 409 `not_dealt` before the deal |
-| `GET /healthz` | anyone | Whether the server is up |
+| `POST /exchanges/:name/close` | curator | Closes it now |
+| `GET`, `PUT`, `DELETE /exchanges/:name/entry` | member | Shows, saves or withdraws their entry |
+| `GET /exchanges/:name/share` | member | Shows their `turn`, their `cuttings`, and why each other wish was `missed` |
+| `GET /exchanges/:name/packing-list` | member | Shows the `sticks` to cut, the `parcels` to send and what's `posted` |
+| `POST /exchanges/:name/posted` | member | Marks `varieties` as posted to a `recipient` |
+| `PUT /exchanges/:name/supply/:variety` | member | Sets their supply to so many `sticks`. If a cutting would fall through, it needs `"confirm": true`, and **can't be undone** |
+| `POST /exchanges/:name/release` | curator | Releases a `donor`, so all that's due from them falls through |
+| `GET /healthz` | anyone | Says whether the server is up |
 
-- **Names** of varieties, species, pollen groups and exchanges are lower-case letters, digits and
+- Names of varieties, species, pollen groups and exchanges are lower-case letters, digits and
   hyphens.
-- **Cold** is a USDA zone, from 1 (coldest) to 13. **Blossom** is in days of the year, at any one
-  reference orchard. `has_pollen` is false for a triploid.
-- **A `pollen_group`,** such as `s3-s4`, is optional. Two varieties in the same group never
-  pollinate each other.
-- **An address** (`ship_to`) may have line feeds and carriage returns, but no other control
-  characters, nor those that can reverse text (U+202A to U+202E and U+2066 to U+2069). One that an
-  earlier version saved is still sent as it is.
-- **A tree** is `{"variety": "cox"}`, or `{"species": "quince"}` for a rootstock or an unnamed tree.
-- **A tree whose variety is deleted** before closing counts as an unnamed tree of the species that
-  it last had, unless the name is saved again in time. It takes grafts, and pollinates nothing. The
-  service can't tell a renaming from a deletion, so after one, ask members to send their entries
-  again with the new name. Until then their offers of it and wishes for it count for nothing.
-- **A wish** may waive checks for itself, as in
+- A `zone` is a USDA zone, from 1 (coldest) to 13. Blossom is in days of the year, at any one
+  reference orchard. `has_pollen` is false for a triploid, and varieties with the same optional
+  `pollen_group` never pollinate each other.
+- A tree is `{"variety": "cox"}`, or `{"species": "quince"}` for a rootstock or an unnamed tree.
+- A wish may waive checks, as in
   `{"variety": "cox", "waive": ["hardiness", "graft", "pollinator"]}`.
-- **An entry's `max_cuttings`,** from 1 to 100, is the most that its share may have. Left out or
-  null, there's no limit. A partner counts, so a wish that needs one is passed over unless both fit.
-  A cutting that's later lost or withheld makes no room.
-- **A cutting's `status`** is `posted` for good once its donor says so. It's `lost` if it fell
-  through and wasn't replaced. It's `withheld` if the wish or partner that it was paired with is no
-  longer `due` or `posted`, or if it has no pollinator left and that check wasn't waived. Otherwise
-  it's `due`. Its `donor` is null if they've left.
-- **A cutting is `stranded`** if it's posted, and has no pollinator and no waiver of that check.
-- **A miss** is `unlisted`, `too_cold`, `incompatible`, `no_wood`, `no_pollinator` or `no_room`.
-  Once a member is full, each miss that isn't one of the first three is `no_room`. So is a wish that
-  would have come with a partner, had there been room for both.
-- **An error** is `{"error": CODE, "message": …}`, with a `field` if it's about one.
+- An entry may limit its share with `max_cuttings`, from 1 to 100. Partners count.
+- A cutting's `status` is `due`, `posted`, `lost` or `withheld`, and it's `stranded` if it's posted
+  with no pollinator and no waiver. A partner names its wish in `partner_of`, and a swapped one
+  names the variety first dealt in `replaces`.
+- A miss is `unlisted`, `too_cold`, `incompatible`, `no_wood`, `no_pollinator` or `no_room`.
+- An error is `{"error": CODE, "message": …}`, with a `field` if it's about one.
 
-A due cutting falls through if its donor leaves, is released or has too few. Then the latest turn
-goes first, except that those whose pair is posted go last. Those shares are mended in order of
-turn, from wood that's neither posted nor due:
-1. The cutting passes to the donor with the most of it spare, and then the earliest turn.
-2. Failing that, a partner whose wish is still coming is swapped for another variety, chosen as in
-   the deal. Its `replaces` names the variety first dealt.
-3. The rest are `lost`. A replacement that would be withheld at once isn't made, and none is made
-   from 60 days after closing.
+The service can't tell a renamed variety from a deleted one, so after a renaming, ask members to
+send their entries again. NOTES.md has the finer rules.
 
-After the last share, each one that has just lost a cutting is tried again, in order of turn, until
-nothing changes. Replacements stay. A cutting that the same mending withheld is `due` again if what
-it needed is back and its donor still has the stick.
+## Looking after the server
 
-Exchanges that an earlier version dealt are mended too, but their earlier losses stay. An earlier
-version may not start on data that this one has changed, so back up before upgrading.
+| Setting | What it's for |
+|-|-|
+| `HOST`, `PORT` | Where it listens, which is 127.0.0.1 and 8080 by default |
+| `DATA` | The folder for its data, which is `data` by default |
+| `HOSTS` | The names that it answers to once it's deployed |
+| `CURATOR_NAME`, `CURATOR_PASSWORD` | A curator's account. To add another, start it with a new name |
+| `JOIN_CODE` | A code that members need in order to join. Choose a long one. It can't be empty |
 
-There are four limits to this:
-- **A withheld cutting comes back only from its own donor.** If another share has taken that stick,
-  its pair stays lost, even if other donors have spare wood of both.
-- **Nobody is notified of a change.** A donor may be given a new parcel at any time, so they should
-  check their packing list now and then, and just before they post.
-- **Wood that was posted without saying so counts as unposted.** It may be shown as `lost` or
-  `withheld`, or be replaced, while it's on its way.
-- **Offers and postings are taken on trust.** A cutting that's marked as posted is never replaced, even by a
-  release, and even if it doesn't arrive.
+**Behind a proxy, set `STET_BEHIND_PROXY=https`,** and have the proxy set `X-Forwarded-For`. Wrong
+join codes are limited for each network address, and without this setting every caller has the
+proxy's. One stranger's guesses would then stop everyone from joining.
 
-The tables hold 2,000 varieties, and an exchange 500 entries. An entry may have 200 trees, 50 wishes,
-and 200 offers of up to 1,000 sticks. At those limits a deal takes several seconds, and one
-exchange fits in 256 MB of memory. With too little it stays `closed`, so the tables can't be
-edited, and the log says why. Setting a supply, a release or leaving then holds up other changes for
-about a tenth of a second, or a second or two if every share needs new partners. With tables built
-to make every share need fifty tries, it took 36 seconds. A supply or a release that takes over a
-minute gets 503, and changes nothing. Until a leaver's losses are mended, the longest packing list
-takes up to half a second.
+Back up before upgrading, since an earlier version may not start on data that this one has changed.
 
-## How sure it is
+The tables hold 2,000 varieties and an exchange 500 entries, which is checked at every change but
+not proved. An entry may have 200 trees, 50 wishes, and 200 offers of up to 1,000 sticks. One such
+exchange fits in 256 MB. With too little memory it stays `closed`, and the log says why.
 
-The proofs are about calls that return, and take the store and the other libraries at their word.
-Wherever they speak of a member's trees, one whose variety was deleted is an unnamed tree.
+These times were measured at those limits, on four cores. A supply, a release or a leaver holds up
+all other changes while it's mended. A supply or a release that takes over a minute gets 503, and
+changes nothing.
 
-**Proved of the deal,** for any tables and entries (src/promises.stet has the exact words):
-- Each cutting survives its recipient's winter, grafts onto one of their trees and has a pollinator
-  there, unless they waived that check for that variety. So a cutting that needs a partner is never
-  dealt without one.
-- A tree, a cutting or a partner never counts as the pollinator of another variety in its own pollen
-  group.
-- Each cutting was wished for, or comes along with the one that it pollinates.
-- A partner is added only for a wish that had no pollinator yet and didn't waive that check. There's
-  just one, and it passes all three checks itself.
-- Nobody gets two sticks of a variety, or their own wood.
-- No donor is asked for more sticks of a variety than they offered.
-- Nobody gets more cuttings than their `max_cuttings`.
-- Nobody misses a wish as `no_room` unless they set a limit, and end at it or one short of it.
-- The wood that's left over couldn't grant anyone another wish that they have room for, with its
-  partner if it needs one.
-- Nobody is granted a wish while a higher one that fits could be granted from that leftover wood.
-
-**Proved of mending,** for any tables, shares and supplies (src/mending.stet):
-- No donor is left with more due than they have unposted.
-- A cutting whose donor has enough is never lost, swapped or passed on. It's withheld only if
-  another in its share has a donor who's short.
-- A swapped partner pollinates its wish, survives the winter and grafts, whatever was waived. It
-  isn't any other cutting of the share, and names the variety first dealt.
-
-These would also hold if nothing were ever replaced. That replacements are made is only tested. So
-is that the server gives mending all of each donor's unposted wood, and saves just what it decides.
-
-**Proved of what's saved and shown** (src/saved_promises.stet, and the claims that use it):
-- Everyone who has an entry and an account is dealt in once, by their own entry. Saving a deal
-  stores its order of turns, the tables that it used, and each share under its own member.
-- A member is shown their own share, with the name of each stick's donor. A cutting is `lost` just
-  if it was saved as that, or its donor has left without posting it. It's `stranded` just if it's
-  posted, with no pollinator and no waiver.
-- A cutting is `due` just if it was saved as that, except between a donor's leaving and the mending.
-  Then each of their recipients is still due as many cuttings as can be sent with their pairs, and
-  with a pollinator or a waiver.
-- A packing list has a parcel for each remaining member who is due that donor's wood, with just that
-  wood and that member's address. Its `sticks` are the sum of its parcels, and `posted` has just
-  what that donor has posted to each remaining member.
-- What a donor is asked to cut and what they've posted never add up to more than their supply, which
-  is never more than their offer. A posted stick still counts if its recipient leaves.
-- Nobody is asked to send a member a variety that has been posted to them.
-- Whoever leaves or runs short, no cutting is due without its pair, or without a pollinator among
-  its recipient's trees and due or posted cuttings, unless they waived that check.
-- Whatever is replaced, each cutting survives the winter and grafts unless that was waived, and
-  nobody has a variety twice or their own wood.
-- No share, as it's saved or shown, has more cuttings than its member's `max_cuttings`.
-- Deleting a variety leaves each tree in an open exchange with the species that it had, and the deal
-  goes by that. That it's kept from then until closing is only tested.
-- After a release nothing is due from that donor, and nothing that's posted has changed.
-- No edit to the tables after the deal changes a share or a packing list as it's read
-  (src/privacy.stet). That swaps go by the deal's tables is only tested.
-
-These promises have three limits:
-- Those about supplies, pollinators and room rest on two checks that run every time. A deal is saved
-  only if the entries and deleted varieties are still the ones that it went by, and a mending only
-  if each new donor has the stick.
-- They're proved of a store that began empty. Nothing rechecks rows that an earlier version saved.
-- Those that depend on the tables leave out an exchange that was dealt before tables were kept. Once
-  a share there has lost a cutting, today's tables decide what's withheld, swapped in or stranded.
-  So an edit can withhold a cutting for good.
-
-**Proved of every route and job** (`State.rules` in src/state.stet), and checked at each change too:
-- Only the curator changes the tables and closing times, and a closing time that has passed stays.
-- The tables don't change from any exchange's closing time until it's dealt. What it knows of
-  deleted varieties never changes after that time.
-- A member changes only their own entry, and only until closing.
-- An exchange is sealed no earlier than its closing time, and dealt once.
-- After that, an entry never changes, and an entry, a share or a supply goes only when its member
-  leaves. The deal saves a copy of the tables, which never changes either.
-- A cutting that's saved as posted, lost or withheld never changes. Only its donor posts one, and
-  only a partner changes its variety.
-- A supply changes only after the deal. Nobody but its donor changes it, except that the curator may
-  cut it down to the number posted.
-
-Sealing, saving a deal and deleting a leaver's rows keep these by checking that they're due, and
-giving up if they aren't.
-
-**Proved of privacy** (src/privacy.stet):
-- Nothing in another member's saved entry, share or supply makes a difference to the entry, share or
-  packing list that I read, or to a refusal of one. The exception is that if I send them wood, I get
-  their address and the varieties that I send or have posted. While one of their donors has left and
-  their share isn't mended, which those are can also depend on their entry.
-- The compiler checks that only the functions that src/main.stet lists can look inside an entry, a
-  share or a supply. Other code can still test an exact guess at a whole one, as saving does.
-
-That doesn't cover timing, the other routes, the deal or mending. A share depends on everyone's
-entries, so `no_wood` does tell a member that a variety ran out or was never offered, and their
-`turn` hints at how many entered. In the same
-way, a cutting that stays on a packing list, drops off it or joins it says a little about its
-recipient's entry and turn. A curator who takes part, and releases a donor, sees their own share
-and packing list change as any member would.
-
-**Checked at every change,** but not proved: the limits of 2,000 varieties and 500 entries.
-
-**Only tested:**
-- That turns go back and forth, that each exchange has its own draw, which partner and donor are
-  chosen, and which wishes are listed in `missed`, and why. Also that a wish beats lower ones even
-  if its wood runs out later in the deal. All but the draw are compared with a slow, plain version
-  of the deal.
-- That an exchange in which nobody sets `max_cuttings` is dealt as before, by the same comparison.
-- Which cuttings fall through and which replace them, that mending withholds no more than it has to,
-  the 60 days, and when a posting or a supply is refused. These are compared with a plain version
-  too, in thousands of small exchanges.
-- That no mending loses a cutting that the wood it leaves spare could replace, and that a supply
-  changes no share unless it's confirmed. Both are tried in thousands of small exchanges.
-- That a release gets the same answer whoever is named, even on a full disk.
-- That a leaver's cuttings are mended even after a crash, and that an earlier version's losses stay.
-- The steps between the proved parts: that a request is accepted and saved as it was sent, that a
-  route passes on its real caller and sends the answer, and that the deal runs, ends and is handed
-  over to be saved. Generated exchanges go through the whole server, with members who post, run
-  short, are released and leave and tables that change, and each share and packing list is compared
-  with the plain version's.
-- That no route at all gives away an entry's address, zone, trees, offers, wishes, waivers or
-  `max_cuttings`, before or after the deal, beyond what a donor needs and what a member's own share
-  shows. Scenes are run in two worlds to compare the replies.
-- That the deal follows soon after members stop leaving, and that repeated requests don't make the
-  store grow.
-- That addresses, `max_cuttings` and closing times are checked, and what the join code's check
-  accepts, limits and keeps out of replies and logs. It's proved only that `POST /join` makes no
-  account until that check has passed.
-- Crashes, full disks and races during a closing or a mending, and the largest exchanges.
+| Work | Seconds |
+|-|-|
+| A deal | 1 to 4, or 11 with tables built to be slow |
+| A supply or a release that changes no share | under 0.1 |
+| A mending in which every share loses partners | 2.5 to 3.5 |
+| The same, with tables built so that every share needs fifty tries | 42, or 51 on a busy machine |
+| The longest packing list | 0.03, or 0.2 until a leaver's losses are mended |
