@@ -40,7 +40,8 @@ pub fn replace_fallen(
   pass_to_other_donors(spare, place, before, edit proposed)
   prove is_being_mended(catalog, place, entry, before, proposed)
 
-  // The share has lost no variety. A tableless deal relies on this (older_data.stet).
+  // No variety has gone, so there's nothing to check. A tableless deal relies on this
+  // (older_data.stet).
   if differs_only_in_donors(before, proposed) { return proposed }
 
   // Step 2: failing that, a partner whose wish is still coming is swapped.

@@ -18,12 +18,14 @@ pub type DealtExchange {
   has_left: List<Bool>,  // By place.
 }
 
+// It's this exchange as it's saved.
 pub spec fn DealtExchange.is_of(self, state: State, exchange: Str) -> Bool {
   @order == saved_order(state, exchange)
     and identical(@tables, Frozen.of(saved_tables(state, exchange)))
     and identical(@last_species, state.last_species.row(exchange))
 }
 
+// It also knows just who has left.
 pub spec fn DealtExchange.is_current(self, state: State, members: Members, exchange: Str) -> Bool {
   @is_of(state, exchange) and @has_left == places_left(state, members, exchange)
 }
