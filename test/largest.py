@@ -8,7 +8,7 @@ import subprocess
 import time
 import urllib.error
 import urllib.request
-from collections import Counter
+from collections import Counter, defaultdict
 from concurrent.futures import ThreadPoolExecutor
 
 VARIETIES, MEMBERS, TREES, OFFERS, WISHES = 2000, 500, 200, 200, 50
@@ -156,12 +156,16 @@ def check(tables, entries, shares, packing_lists, short, least):
         assert room > 0 or not reasons & {"no_wood", "no_pollinator"}
         assert room < 2 or "no_room" not in reasons
         assert all(cutting["donor"] != member for cutting in share["cuttings"])
+        by_species = defaultdict(list)
+        for name in received + trees:
+            by_species[tables[name]["species"]].append(name)
         for name in received:
             wood = tables[name]
             assert wood["coldest_zone"] <= entries[member]["zone"]
             assert stocks & set(wood["grafts_onto"])
             assert wood["is_self_fertile"] or any(
-                other != name and pollinates(tables[other], wood) for other in trees + received)
+                other != name and pollinates(tables[other], wood)
+                for other in by_species[wood["species"]])
 
     for donor, packing_list in packing_lists.items():
         packed = Counter(name for parcel in packing_list["parcels"] for name in parcel["varieties"])
