@@ -221,8 +221,8 @@ changes nothing.
 
 | Work | Seconds |
 |-|-|
-| A deal | 1 to 4, or 11 with tables built to be slow |
+| A deal | 1 to 4, or 9 to 11 with tables built to be slow |
 | A supply or a release that changes no share | under 0.1 |
-| A mending in which every share loses partners | 2.5 to 3.5 |
+| A mending in which every share loses partners | 2 to 3.5 |
 | The same, with tables built so that every share needs fifty tries | 42, or 51 on a busy machine |
 | The longest packing list | 0.03, or 0.2 until a leaver's losses are mended |
